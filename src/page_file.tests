@@ -1,0 +1,55 @@
+import system { FakeDisk }
+import ./job { Job }
+import ./page { Change }
+
+with Fs, Disk, FileInfo, FileControl = FakeDisk.new()
+
+fn new_file() -> PageFile {
+  io.make_folders("db")
+  create("db", Shape { nodes: 2, pages: 3 })
+  PageFile.open("db")
+}
+
+fn page_at(number: PageNumber, version: Int) -> Page {
+  var page = Page.blank(number)
+  for slot in 0..version {
+    job = Job { owner: "ada", state: :done, cpu_seconds: slot }
+    page.apply(Change { slot: 99 - slot, job })
+  }
+
+  page
+}
+
+test "a new file has its shape and blank pages" {
+  pages = new_file()
+  expect pages.shape == Shape { nodes: 2, pages: 3 }
+  number = each(0..3)
+  expect pages.read(number) == Page.blank(number)
+}
+
+test "an older copy never replaces a newer image" {
+  pages = new_file()
+  expect pages.save([0, 2], number => page_at(number, 5)) == 2
+  expect pages.save([0, 1, 2], number => page_at(number, 4)) == 1
+  expect pages.read(1) == page_at(1, 4) and pages.read(2) == page_at(2, 5)
+}
+
+test "a power cut during a save leaves each page old or new, and never torn" {
+  pages = new_file()
+  Disk.garbles_torn_writes = true
+  Disk.power_loss_after = each(0..12)
+  is_saved = (pages.save([0, 1], number => page_at(number, 5)) == 2) catch _ { false }
+  Disk.restart(each(0..8))
+
+  reopened = PageFile.open("db")
+  for number in 0..2 {
+    image = reopened.read(number)
+    expect image == page_at(number, 5) or (not is_saved and image == Page.blank(number))
+  }
+}
+
+test "a damaged header or staging file is refused" {
+  _ = new_file()
+  Fs.write_file(each("db/pages", "db/pages.staged"), List.filled(4 + page_bytes, u8(0)))
+  expect PageFile.open("db") fails error.Error { .. }
+}
