@@ -1,0 +1,165 @@
+// One node's log: a header, and then entries of a fixed size.
+//
+// The header counts the entries that are known to be synced. That tells damage, which is among
+// those entries, from the torn end that a crash can leave after them.
+import crc
+import error
+import io
+import ./job
+import ./page { Change, PageNumber, Slot, Version }
+import ./page_file { NodeNumber, PageCount }
+
+const magic = "weave log 1\n"
+
+// The header is the count and its checksum, and then the magic and the node. The count comes first
+// so that no stretch of damage can take both it and an entry without being noticed.
+const count_bytes = 12
+pub const header_bytes = count_bytes + magic.size + 1
+
+// An entry is a body and a label, each with a checksum. Both name the page and the version, so if
+// the body is damaged, the label still says which page has a gap.
+const label_bytes = 16
+const body_bytes = label_bytes + 1 + job.record_bytes
+pub const entry_bytes = body_bytes + label_bytes
+
+// The change that brought a page to `version`. It's none if only the label could be read.
+pub data Entry { node: NodeNumber, page: PageNumber, version: Version, change: Change? }
+
+pub type NodeLog { path: Path, pub readonly node: NodeNumber }
+
+pub fn NodeLog.of(folder: Path, node: NodeNumber) -> NodeLog {
+  claim result.node == node
+
+  NodeLog { path: "{folder}/node-{node}.log", node }
+}
+
+// Returns once the entries are on the disk.
+pub fn NodeLog.append(self, entries: [Entry]) {
+  claim before io.File.sync(_) { io.File.write_at returned _ }
+  claim if succeeds { io.File.sync returned _ }
+
+  file = io.open_to_write(@path, create: false, durable: false)
+  count = @checked_count(file) else fail error.other("node {@node}'s log changed while in use")
+  file.write_at(header_bytes + count * entry_bytes, encode_entries(entries, count))
+  file.sync()
+
+  // This needs no sync of its own. If it's lost, the entries are still read as the log's end.
+  file.write_at(0, encode_count(count + entries.size))
+}
+
+// Returns the number of entries, if the file ends just where its header says.
+fn NodeLog.checked_count(self, file: io.File) -> Int? {
+  count = try @synced_count(try file.read_exact(0, header_bytes))
+  if i128(count) * entry_bytes == file.size() - header_bytes { count } else { none }
+}
+
+// Makes these entries the whole log, all at once. It writes a new file, since a sync that failed in
+// an earlier run may have left bytes in the old one that can be read but aren't on the disk.
+pub fn NodeLog.replace(self, entries: [Entry]) {
+  if entries.is_empty() and @is_blank() { return }
+  io.save(@path, @encode_header(entries.size) + encode_entries(entries, 0))
+}
+
+pub fn NodeLog.exists(self) -> Bool { io.exists(@path) }
+
+// Whether the file is there, with a header and nothing else.
+pub fn NodeLog.is_blank(self) -> Bool {
+  file = io.open(@path) catch io.Error { reason: :missing, .. } { return false }
+  file.size() == header_bytes and file.read_all() == @encode_header(0)
+}
+
+// Passes on each entry that can be read. Returns false if the log may have had others, in which
+// case there's no telling which pages they changed.
+pub fn NodeLog.scan(self, pages: PageCount, found: fn(Entry)) -> Bool {
+  file = io.open(@path) catch io.Error { reason: :missing, .. } { return false }
+  var reader = file.into_reader()
+  if reader.fill(header_bytes) < header_bytes { return false }
+  synced = @synced_count(reader.buffered()[..header_bytes])
+  reader.skip(header_bytes)
+
+  var index = 0, is_whole = synced is not none
+  while reader.fill(entry_bytes) >= entry_bytes {
+    entry = decode_entry(reader.buffered()[..entry_bytes], index, @node)
+    is_torn = synced is some(count) and index >= count and entry?.change is none
+    if is_torn { break }
+    if entry is some(readable) and readable.page < pages {
+      found(readable)
+    } else {
+      is_whole = false
+    }
+
+    reader.skip(entry_bytes)
+    index += 1
+  }
+
+  is_whole and synced is some(count) and index >= count
+}
+
+fn encode_count(count: Int) -> List<u8> {
+  var out = List<u8>()
+  out.put_le64(u64(count))
+  out.put_le32(crc.crc32c(0, out))
+  out
+}
+
+fn NodeLog.encode_header(self, count: Int) -> List<u8> {
+  concat([encode_count(count), magic, [u8(@node)]])
+}
+
+// Returns none if this isn't the header of this node's log. The count is written in place, so a
+// power cut can tear it, and then no entry is known to be synced.
+fn NodeLog.synced_count(self, header: [u8]) -> Size? {
+  if header[count_bytes..] != @encode_header(0)[count_bytes..] { return none }
+  if header.load_le32(8) != crc.crc32c(0, header[..8]) { return 0 }
+  Size.of(header.load_le64(0))
+}
+
+// The checksum starts from the entry's index, so that bytes in the wrong place don't pass.
+fn checksum(bytes: [u8], index: Int) -> u32 { crc.crc32c(u32.wrap(index), bytes) }
+
+fn encode_entries(entries: [Entry], first_index: Int) -> List<u8> {
+  var out = List<u8>()
+  for at, entry in entries {
+    if entry.change is some(change) {
+      put_name(entry, edit out)
+      out.push(u8(change.slot))
+      job.encode(change.job, edit out)
+      out.put_le32(checksum(out.last_items(body_bytes - 4), first_index + at))
+    } else {
+      out.grow_by(body_bytes, 0)
+    }
+
+    put_name(entry, edit out)
+    out.put_le32(checksum(out.last_items(label_bytes - 4), first_index + at))
+  }
+
+  out
+}
+
+fn put_name(entry: Entry, edit out: List<u8>) {
+  out.put_le32(u32(entry.page))
+  out.put_le64(u64(entry.version))
+}
+
+fn decode_entry(bytes: [u8], index: Int, node: NodeNumber) -> Entry? {
+  body = bytes[..body_bytes]
+  if decode_name(body, index) is some((page, version)) and decode_change(body) is some(change) {
+    return Entry { node, page, version, change }
+  }
+
+  (page, version) = try decode_name(bytes[body_bytes..], index)
+  Entry { node, page, version, change: none }
+}
+
+// Reads the start of a body or a label, if the checksum at its end is right.
+fn decode_name(part: [u8], index: Int) -> (PageNumber, Version)? {
+  end = part.size - 4
+  if part.load_le32(end) != checksum(part[..end], index) { return none }
+  version = try Version.of(part.load_le64(4))
+  if version == 0 { none } else { (Int(part.load_le32(0)), version) }
+}
+
+fn decode_change(body: [u8]) -> Change? {
+  slot = try Slot.of(body[12])
+  Change { slot, job: job.decode(body[13..13 + job.record_bytes]) catch _ { return none } }
+}
