@@ -1,0 +1,38 @@
+// The folder that holds a table: the page file and one log for each node.
+import error
+import io
+import ./node_log { NodeLog }
+import ./page_file { PageFile, Shape }
+
+// Other runs are kept out for as long as this is open.
+pub type Store { lock: io.Lock, pub readonly pages: PageFile, pub readonly logs: List<NodeLog> }
+
+fn lock_folder(folder: Path) -> io.Lock {
+  io.lock("{folder}/", 0s) catch io.Error { reason: :busy, .. } {
+    fail error.other("the store is in use by another run")
+  }
+}
+
+fn logs_in(folder: Path, shape: Shape) -> List<NodeLog> {
+  List.filled_by(shape.nodes, at => NodeLog.of(folder, at + 1))
+}
+
+// The page file comes last, so a store that was only partly made can be created again.
+pub fn create(folder: Path, shape: Shape) {
+  io.make_folders(folder)
+  _lock = lock_folder(folder)
+  logs = logs_in(folder, shape)
+  if page_file.exists_in(folder) or logs.any(log => log.exists() and not log.is_blank()) {
+    fail error.other("there's already a store in that folder")
+  }
+
+  for log in logs { log.replace([]) }
+  page_file.create(folder, shape)
+}
+
+pub fn Store.open(folder: Path) -> Store {
+  lock = lock_folder(folder)
+  pages = PageFile.open(folder)
+  logs = logs_in(folder, pages.shape)
+  Store { lock, pages, logs }
+}
