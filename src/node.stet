@@ -1,0 +1,83 @@
+// One simulated node: its copies of pages, and the changes that it hasn't logged yet.
+//
+// The copies are private to this module, and `hand_over` is the only function that gives one out.
+// Keep it so, since that's where the rule "log first" is enforced.
+import ./job { Job }
+import ./node_log { Entry, NodeLog }
+import ./page { Change, Page, PageNumber, Slot, Version }
+import ./page_file { NodeNumber }
+
+pub type Node {
+  log: NodeLog,
+  pub readonly is_up: Bool = true,
+  copies: Map<PageNumber, Page> = Map(),
+  pub readonly unlogged: List<Entry> = [],
+  unlogged_pages: Set<PageNumber> = Set(),
+}
+  claim every entry in @unlogged { @unlogged_pages.has(entry.page) }
+
+pub fn Node.new(take log: NodeLog) -> Node { Node { log } }
+
+pub fn Node.number(self) -> NodeNumber { @log.node }
+pub fn Node.page_numbers(self) -> List<PageNumber> { @copies.keys() }
+
+// Returns none if the node has no copy of the page.
+pub fn Node.version_of(self, page: PageNumber) -> Version? { @copies.get(page)?.version }
+
+pub fn Node.job_at(self, page: PageNumber, slot: Slot) -> Job? { @copies[page].jobs[slot] }
+
+// Changes the node's copy, and returns its new version. Nothing is written yet.
+pub fn Node.change(edit self, page: PageNumber, change: Change) -> Version {
+  // Every change to a copy waits to be logged, under the page's next version.
+  claim old @version_of(page) == result - 1 and @version_of(page) == result
+  claim @unlogged == old @unlogged + [Entry { node: @number(), page, version: result, change }]
+
+  @copies[page].apply(change)
+  version = @copies[page].version
+  @unlogged_pages.add(page)
+  @unlogged.push(Entry { node: @log.node, page, version, change })
+  version
+}
+
+// Logs all the waiting changes with one sync, and returns how many there were.
+pub fn Node.sync(edit self) -> Int {
+  claim identical(@copies, old @copies)
+  claim if succeeds { @unlogged.is_empty() } else { @unlogged == old @unlogged }
+  claim if succeeds and not (old @unlogged).is_empty() {
+    any NodeLog.append(log, entries) returned _ { log == @log and entries == old @unlogged }
+  }
+
+  count = @unlogged.size
+  if count > 0 { @log.append(@unlogged) }
+  @unlogged.clear()
+  @unlogged_pages.clear()
+  count
+}
+
+// Gives out a page, for another node or for the page file. The node keeps its copy, which recovery
+// may start from.
+pub fn Node.hand_over(edit self, page: PageNumber) -> Page {
+  // A page never leaves before its changes are durably logged.
+  claim if succeeds and (old @unlogged).any(entry => entry.page == page) {
+    any NodeLog.append(log, entries) returned _ { log == @log and entries == old @unlogged }
+  }
+
+  claim if succeeds { result.version == old @version_of(page) }
+  claim identical(@copies, old @copies)
+
+  if @unlogged_pages.has(page) { _ = @sync() }
+  @copies[page]
+}
+
+pub fn Node.receive(edit self, take page: Page) {
+  require @is_up and not @unlogged_pages.has(page.number)
+
+  number = page.number
+  @copies[number] = page
+}
+
+pub fn Node.drop_copies(edit self) {
+  require @unlogged.is_empty()
+
+  @copies.clear()
+}
