@@ -1,0 +1,112 @@
+// The nodes, working together on one store.
+//
+// There's no directory of owners. The steps of a simulation happen one at a time, so a page's
+// newest copy is simply the one with the highest version, and the page file is only read when no
+// node has a copy.
+import ./job { Action, Job }
+import ./node { Node }
+import ./page { Change, Page, PageNumber, Slot, Version, slots_per_page }
+import ./page_file { NodeNumber }
+import ./store { Store }
+
+pub type JobId = Int where it >= 0
+
+// Where a node got a page from.
+pub type Source = own_copy | node(NodeNumber) | page_file
+
+// A job as a node now sees it, and the page that it's on.
+pub data Reply { id: JobId, job: Job?, page: PageNumber, version: Version, source: Source }
+
+// A refused step changes no job, and the cluster carries on. After any other failure it can't be
+// known what's on the disk, so the cluster has to be dropped and opened again.
+pub type Refused =
+  | no_such_node(NodeNumber)
+  | no_such_job(JobId)
+  | job(JobId, job.Refusal)
+  | damaged_page(PageNumber)
+
+pub type Cluster { store: Store, nodes: List<Node> }
+
+pub fn Cluster.open(folder: Path) -> Cluster {
+  store = Store.open(folder)
+  nodes = store.logs.map(log => Node.new(log))
+  Cluster { store, nodes }
+}
+
+pub fn Cluster.show(edit self, node: NodeNumber, id: JobId) -> Reply {
+  at = @index_of(node)
+  (page, slot) = @place_of(id)
+  source = @fetch(at, page)
+  version = @nodes[at].version_of(page) else panic("a fetched page has a copy")
+  Reply { id, job: @nodes[at].job_at(page, slot), page, version, source }
+}
+
+// The change is only in the node's memory until it syncs, or the page leaves it.
+pub fn Cluster.act(edit self, node: NodeNumber, id: JobId, action: Action) -> Reply {
+  before = @show(node, id)
+  changed = job.after(before.job, action) catch refusal { fail Refused.job(id, refusal) }
+  (page, slot) = @place_of(id)
+  version = @nodes[@index_of(node)].change(page, Change { slot, job: changed })
+  Reply { ..before, job: changed, version }
+}
+
+// Returns how many changes the node logged.
+pub fn Cluster.sync(edit self, node: NodeNumber) -> Int { @nodes[@index_of(node)].sync() }
+
+// Saves the node's copies in the page file, and returns how many were newer than what it had.
+pub fn Cluster.save(edit self, node: NodeNumber) -> Int {
+  edit saver = @nodes[@index_of(node)]
+  @store.pages.save(saver.page_numbers().sorted(), page => saver.hand_over(page))
+}
+
+// Saves every changed page, and then empties the nodes' memory and their logs. Returns how many
+// pages it saved.
+pub fn Cluster.checkpoint(edit self) -> Int {
+  var held = Set<PageNumber>()
+  for node in @nodes { held.extend(node.page_numbers()) }
+  saved = @store.pages.save(held.keys().sorted(), page => {
+    holder = newest_holder(@nodes, page) else panic("a held page has a holder")
+    @nodes[holder].hand_over(page)
+  })
+
+  for edit node in @nodes { node.drop_copies() }
+  for log in @store.logs { log.replace([]) }
+  saved
+}
+
+fn Cluster.index_of(self, node: NodeNumber) -> Size {
+  if node > @nodes.size { fail Refused.no_such_node(node) }
+  node - 1
+}
+
+fn Cluster.place_of(self, id: JobId) -> (PageNumber, Slot) {
+  page = id / slots_per_page
+  if page >= @store.pages.shape.pages { fail Refused.no_such_job(id) }
+  (page, id % slots_per_page)
+}
+
+// Gets the page's newest copy into the memory of the node at this index.
+fn Cluster.fetch(edit self, at: Size, page: PageNumber) -> Source {
+  holder = newest_holder(@nodes, page) else {
+    @nodes[at].receive(@store.pages.read(page) else fail Refused.damaged_page(page))
+    return :page_file
+  }
+
+  if @nodes[at].version_of(page) == @nodes[holder].version_of(page) { return :own_copy }
+  passed = @nodes[holder].hand_over(page)
+  @nodes[at].receive(passed)
+  :node(@nodes[holder].number())
+}
+
+// Returns the index of the first node that has the page's highest version.
+fn newest_holder(nodes: [Node], page: PageNumber) -> Size? {
+  claim (result is none) == nodes.all(node => node.version_of(page) is none)
+  claim if result is some(holder) {
+    holder < nodes.size
+      and nodes[holder].version_of(page) is some(newest)
+      and every node in nodes { (node.version_of(page) else 0) <= newest }
+  }
+
+  holder = try nodes.find_max_by(node => node.version_of(page) else -1)
+  if nodes[holder].version_of(page) is none { none } else { holder }
+}
