@@ -2,6 +2,8 @@
 import cli
 import error
 import io
+import ./cluster { Cluster }
+import ./driver { BadLine }
 import ./page { slots_per_page }
 import ./page_file { NodeNumber, PageCount, Shape }
 import ./report
@@ -9,8 +11,9 @@ import ./store { Store }
 
 // Keeps a table of jobs in one page file, which simulated nodes share.
 type Command =
-  | init(folder: cli.File, Sizes)  // create a store
-  | list(folder: cli.File)         // print every job
+  | init(folder: cli.File, Sizes)             // create a store
+  | run(folder: cli.File, script: cli.File?)  // take the steps in a script, or on standard input
+  | list(folder: cli.File)                    // print every job
 
 data Sizes {
   nodes: NodeNumber = 3,  // how many nodes share the table
@@ -22,6 +25,7 @@ Sizes is cli.Cli
 
 const exit_ok: u8 = 0
 const exit_out_of_service: u8 = 1
+const exit_bad_input: u8 = 2
 const exit_store_failed: u8 = 3
 
 fn init(folder: Path, sizes: Sizes) -> u8 {
@@ -29,6 +33,20 @@ fn init(folder: Path, sizes: Sizes) -> u8 {
   nodes = sizes.nodes.with_noun("node", "nodes")
   Console.print("created a store for {nodes} and jobs 0 to {sizes.pages * slots_per_page - 1}")
   exit_ok
+}
+
+fn run(folder: Path, script: cli.File?) -> u8 {
+  input = io.reader_or_stdin(script?.path()) catch e {
+    return io.report(exit_bad_input, "weave: {e}")
+  }
+
+  var cluster = Cluster.open(folder), exit_code = exit_ok
+  driver.run(edit cluster, input) catch BadLine { number, mistake } {
+    exit_code = io.report(exit_bad_input, "weave: line {number}: {mistake.message}")
+  }
+
+  _ = cluster.checkpoint()
+  exit_code
 }
 
 fn list(folder: Path) -> u8 {
@@ -53,6 +71,7 @@ fn list(folder: Path) -> u8 {
 fn perform(command: Command) -> u8 {
   match command {
     :init(folder, sizes) => init(folder.path(), sizes)
+    :run(folder, script) => run(folder.path(), script)
     :list(folder) => list(folder.path())
   }
 }

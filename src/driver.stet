@@ -1,0 +1,30 @@
+// Takes a script's steps on a cluster, and prints what happens.
+import io
+import ./cluster { Cluster, Refused }
+import ./report
+import ./script { Mistake, Step }
+
+pub data BadLine { number: Int, mistake: Mistake }
+
+// Each step is taken as soon as its line arrives, so a person can type them.
+pub fn run(edit cluster: Cluster, take input: io.Reader) {
+  var number = 0
+  input.each_line(line => {
+    number += 1
+    parsed = script.parse(line) catch mistake { fail BadLine { number, mistake } }
+    step = parsed else return
+    take_step(edit cluster, step) catch Refused(reason) {
+      Console.print(report.refusal_line(reason))
+    }
+  })
+}
+
+fn take_step(edit cluster: Cluster, step: Step) {
+  match step {
+    :act(node, id, action) => Console.print(report.reply_line(node, cluster.act(node, id, action)))
+    :show(node, id) => Console.print(report.reply_line(node, cluster.show(node, id)))
+    :sync(node) => Console.print("node {node}: logged {report.changes(cluster.sync(node))}")
+    :save(node) => Console.print("node {node}: saved {report.pages(cluster.save(node))}")
+    :checkpoint => Console.print("checkpoint: saved {report.pages(cluster.checkpoint())}")
+  }
+}
