@@ -3,11 +3,15 @@
 // There's no directory of owners. The steps of a simulation happen one at a time, so a page's
 // newest copy is simply the one with the highest version, and the page file is only read when no
 // node has a copy.
+part recovery
+
 import ./job { Action, Job }
 import ./node { Node }
+import ./node_log { Entry }
 import ./page { Change, Page, PageNumber, Slot, Version, slots_per_page }
-import ./page_file { NodeNumber }
+import ./page_file { NodeNumber, PageFile }
 import ./store { Store }
+import ./weave
 
 pub type JobId = Int where it >= 0
 
@@ -21,11 +25,15 @@ pub data Reply { id: JobId, job: Job?, page: PageNumber, version: Version, sourc
 // known what's on the disk, so the cluster has to be dropped and opened again.
 pub type Refused =
   | no_such_node(NodeNumber)
+  | node_down(NodeNumber)
+  | node_up(NodeNumber)
+  | all_down
   | no_such_job(JobId)
   | job(JobId, job.Refusal)
   | damaged_page(PageNumber)
+  | awaiting_recovery(PageNumber)
 
-pub type Cluster { store: Store, nodes: List<Node> }
+pub type Cluster { store: Store, nodes: List<Node>, outages: Map<PageNumber, Outage> = Map() }
 
 pub fn Cluster.open(folder: Path) -> Cluster {
   store = Store.open(folder)
@@ -34,7 +42,7 @@ pub fn Cluster.open(folder: Path) -> Cluster {
 }
 
 pub fn Cluster.show(edit self, node: NodeNumber, id: JobId) -> Reply {
-  at = @index_of(node)
+  at = @index_of_living(node)
   (page, slot) = @place_of(id)
   source = @fetch(at, page)
   version = @nodes[at].version_of(page) else panic("a fetched page has a copy")
@@ -46,37 +54,56 @@ pub fn Cluster.act(edit self, node: NodeNumber, id: JobId, action: Action) -> Re
   before = @show(node, id)
   changed = job.after(before.job, action) catch refusal { fail Refused.job(id, refusal) }
   (page, slot) = @place_of(id)
-  version = @nodes[@index_of(node)].change(page, Change { slot, job: changed })
+  version = @nodes[@index_of_living(node)].change(page, Change { slot, job: changed })
   Reply { ..before, job: changed, version }
 }
 
 // Returns how many changes the node logged.
-pub fn Cluster.sync(edit self, node: NodeNumber) -> Int { @nodes[@index_of(node)].sync() }
+pub fn Cluster.sync(edit self, node: NodeNumber) -> Int { @nodes[@index_of_living(node)].sync() }
 
 // Saves the node's copies in the page file, and returns how many were newer than what it had.
 pub fn Cluster.save(edit self, node: NodeNumber) -> Int {
-  edit saver = @nodes[@index_of(node)]
+  edit saver = @nodes[@index_of_living(node)]
   @store.pages.save(saver.page_numbers().sorted(), page => saver.hand_over(page))
 }
 
-// Saves every changed page, and then empties the nodes' memory and their logs. Returns how many
-// pages it saved.
+// Saves every changed page, and then empties the nodes' memory and their logs, apart from the
+// entries of pages that are out of service. Returns how many pages it saved.
 pub fn Cluster.checkpoint(edit self) -> Int {
+  // No log is cut before the pages are safe.
+  claim before Store.cut_logs(_, _) { PageFile.save returned _ }
+
+  if @first_living() is none { fail Refused.all_down }
+  saved = @save_newest_copies()
+
+  // With the logs gone, nothing would show that an old copy is outdated.
+  for edit node in @nodes { node.drop_copies() }
+  @store.cut_logs(@outages.values().flat_map(outage => outage.entries))
+  saved
+}
+
+pub fn Cluster.first_living(self) -> NodeNumber? {
+  @nodes.first_where(node => node.is_up)?.number()
+}
+
+fn Cluster.save_newest_copies(edit self) -> Int {
   var held = Set<PageNumber>()
   for node in @nodes { held.extend(node.page_numbers()) }
-  saved = @store.pages.save(held.keys().sorted(), page => {
+  @store.pages.save(held.keys().sorted(), page => {
     holder = newest_holder(@nodes, page) else panic("a held page has a holder")
     @nodes[holder].hand_over(page)
   })
-
-  for edit node in @nodes { node.drop_copies() }
-  for log in @store.logs { log.replace([]) }
-  saved
 }
 
 fn Cluster.index_of(self, node: NodeNumber) -> Size {
   if node > @nodes.size { fail Refused.no_such_node(node) }
   node - 1
+}
+
+fn Cluster.index_of_living(self, node: NodeNumber) -> Size {
+  at = @index_of(node)
+  if not @nodes[at].is_up { fail Refused.node_down(node) }
+  at
 }
 
 fn Cluster.place_of(self, id: JobId) -> (PageNumber, Slot) {
@@ -87,6 +114,7 @@ fn Cluster.place_of(self, id: JobId) -> (PageNumber, Slot) {
 
 // Gets the page's newest copy into the memory of the node at this index.
 fn Cluster.fetch(edit self, at: Size, page: PageNumber) -> Source {
+  if @outages.has(page) { fail Refused.awaiting_recovery(page) }
   holder = newest_holder(@nodes, page) else {
     @nodes[at].receive(@store.pages.read(page) else fail Refused.damaged_page(page))
     return :page_file

@@ -1,3 +1,4 @@
+import io
 import system { FakeDisk }
 import ./page_file { Shape }
 
@@ -56,4 +57,54 @@ test "a refused step changes nothing" {
   expect cluster.show(1, 400) fails Refused.no_such_job(400)
   expect cluster.act(1, 399, :start) fails Refused.job(399, :missing)
   expect cluster.show(1, 399).version == 0 and cluster.sync(1) == 0
+}
+
+test "a crash takes only the pages that lost their newest copy out of service" {
+  var cluster = new_cluster()
+  for id in [0, 100, 200] { _ = cluster.act(1, id, :submit("ada")) }
+  _ = cluster.act(2, 200, :start)
+  _ = cluster.save(2)  // The newest copy of page 2 is in the page file, and node 1's is older.
+  _ = cluster.act(2, 0, :start)
+  _ = cluster.sync(2)  // Only node 2 has the newest copy of page 0.
+
+  // This is never logged, so node 1's copy of page 1 is the newest.
+  _ = cluster.act(2, 100, :start)
+
+  expect cluster.crash([2]) == (1, Assessment { on_living_nodes: 1, in_page_file: 1, lost: [0] })
+  expect cluster.show(1, 0) fails Refused.awaiting_recovery(0)
+  expect cluster.act(3, 100, :start) is Reply { version: 2, source: :node(1), .. }
+  expect cluster.show(1, 200) is Reply { version: 2, source: :page_file, .. }
+}
+
+test "a dead node does nothing until it restarts" {
+  var cluster = new_cluster()
+  _ = cluster.act(2, 0, :submit("ada"))
+  expect cluster.crash([2, 4]) fails Refused.no_such_node(4)
+  expect cluster.restart(2) fails Refused.node_up(2)
+  expect cluster.crash([2, 2]) == (1, Assessment {})
+  expect cluster.show(2, 0) fails Refused.node_down(2)
+  cluster.restart(2)
+  expect cluster.show(2, 0).job is none
+  _ = cluster.crash([1, 2, 3])
+  expect cluster.checkpoint() fails Refused.all_down
+}
+
+test "a checkpoint keeps the entries of lost pages" {
+  var cluster = new_cluster()
+  _ = cluster.act(1, 0, :submit("ada"))
+  _ = cluster.act(1, 100, :submit("ada"))
+  _ = cluster.act(2, 0, :start)
+  _ = cluster.sync(2)
+  _ = cluster.crash([2])
+  _ = cluster.checkpoint()
+  expect cluster.logged(1) == [(0, 1)] and cluster.logged(2) == [(0, 2)]
+}
+
+test "if a log turns out to be broken, the living nodes save their pages" {
+  var cluster = new_cluster()
+  _ = cluster.act(1, 0, :submit("ada"))
+  _ = cluster.show(2, 0)
+  io.remove("db/node-1.log")
+  expect cluster.crash([1]) fails BrokenLog { node: 1 }
+  expect cluster.saved_version(0) == 1
 }

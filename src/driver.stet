@@ -26,5 +26,13 @@ fn take_step(edit cluster: Cluster, step: Step) {
     :sync(node) => Console.print("node {node}: logged {report.changes(cluster.sync(node))}")
     :save(node) => Console.print("node {node}: saved {report.pages(cluster.save(node))}")
     :checkpoint => Console.print("checkpoint: saved {report.pages(cluster.checkpoint())}")
+    :crash(nodes) => {
+      (unlogged, assessment) = cluster.crash(nodes)
+      Console.print(report.crash_line(unlogged, assessment))
+    }
+    :restart(node) => {
+      cluster.restart(node)
+      Console.print("node {node}: restarted")
+    }
   }
 }

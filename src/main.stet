@@ -2,7 +2,7 @@
 import cli
 import error
 import io
-import ./cluster { Cluster }
+import ./cluster { BrokenLog, Cluster }
 import ./driver { BadLine }
 import ./page { slots_per_page }
 import ./page_file { NodeNumber, PageCount, Shape }
@@ -45,7 +45,7 @@ fn run(folder: Path, script: cli.File?) -> u8 {
     exit_code = io.report(exit_bad_input, "weave: line {number}: {mistake.message}")
   }
 
-  _ = cluster.checkpoint()
+  if cluster.first_living() is not none { _ = cluster.checkpoint() }
   exit_code
 }
 
@@ -81,6 +81,8 @@ fn main() -> u8 {
   perform(command) catch e {
     match e {
       io.Error(failure) => io.report(exit_store_failed, "weave: {failure}")
+      BrokenLog(log) => io.report(exit_store_failed, "weave: node {log.node}'s log can't be read")
+      cluster.Refused(_) => panic("each refusal is handled at its step")
       error.Error(failure) => io.report(exit_store_failed, "weave: {failure.reason}")
     }
   }

@@ -76,8 +76,23 @@ pub fn Node.receive(edit self, take page: Page) {
   @copies[number] = page
 }
 
+pub fn Node.drop_copy(edit self, page: PageNumber) {
+  require not @unlogged_pages.has(page)
+
+  _ = @copies.swap_remove(page)
+}
+
 pub fn Node.drop_copies(edit self) {
   require @unlogged.is_empty()
 
   @copies.clear()
 }
+
+// Loses all that's in memory, and returns how many unlogged changes that included.
+pub fn Node.die(edit self) -> Int {
+  lost = @unlogged.size
+  self = Node { log: @log, is_up: false }
+  lost
+}
+
+pub fn Node.restart(edit self) { @is_up = true }

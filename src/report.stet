@@ -1,5 +1,5 @@
 // The wording of what the commands print.
-import ./cluster { Refused, Reply }
+import ./cluster { Assessment, Refused, Reply }
 import ./job { Job }
 
 pub fn pages(count: Int) -> Text { count.with_noun("page", "pages") }
@@ -23,8 +23,24 @@ pub fn reply_line(node: Int, reply: Reply) -> Text {
 pub fn refusal_line(refused: Refused) -> Text {
   match refused {
     :no_such_node(node) => "refused: there's no node {node}"
+    :node_down(node) => "refused: node {node} is down"
+    :node_up(node) => "refused: node {node} is already up"
+    :all_down => "refused: every node is down"
     :no_such_job(id) => "refused: job {id} is past the end of the table"
     :job(id, refusal) => "refused: job {id} {refusal.message}"
     :damaged_page(page) => "refused: page {page} is damaged in the page file"
+    :awaiting_recovery(page) => "refused: page {page} is waiting for recovery"
   }
+}
+
+pub fn crash_line(unlogged: Int, assessment: Assessment) -> Text {
+  Assessment { on_living_nodes, in_page_file, lost } = assessment
+  numbers = lost.map(page => "{page}").join(" ")
+  "crash: {changes(unlogged)} never logged; newest copies: {on_living_nodes} on living nodes, "
+    + "{in_page_file} in the page file, {lost.size} lost"
+    + if lost.is_empty() {
+      ""
+    } else {
+      " ({if lost.size == 1 { "page" } else { "pages" }} {numbers})"
+    }
 }

@@ -9,6 +9,8 @@ pub type Step =
   | sync(NodeNumber)
   | save(NodeNumber)
   | checkpoint
+  | crash(List<NodeNumber>)
+  | restart(NodeNumber)
 
 pub table Mistake | message: LogLine {
   not_utf8        | "the line isn't UTF-8"
@@ -22,8 +24,11 @@ pub table Mistake | message: LogLine {
 // Returns none for a line that's blank, or only has a comment.
 pub fn parse(line: [u8]) -> Step? {
   text = line.cut('#').0.utf8() else fail Mistake.not_utf8
-  match text.words().list() {
+  words = text.words().list()
+  match words {
     [] => none
+    ["crash", _, ..] => :crash(words[1..].map(word => parse_node(word)))
+    ["restart", node] => :restart(parse_node(node))
     [node, "submit", id, owner] => act(node, id, :submit(parse_owner(owner)))
     [node, "start", id] => act(node, id, :start)
     [node, "charge", id, seconds] => act(node, id, :charge(parse_seconds(seconds)))

@@ -1,8 +1,9 @@
 // The folder that holds a table: the page file and one log for each node.
 import error
 import io
-import ./node_log { NodeLog }
-import ./page_file { PageFile, Shape }
+import ./node_log { Entry, NodeLog }
+import ./page { PageNumber }
+import ./page_file { NodeNumber, PageFile, Shape }
 
 // Other runs are kept out for as long as this is open.
 pub type Store { lock: io.Lock, pub readonly pages: PageFile, pub readonly logs: List<NodeLog> }
@@ -35,4 +36,25 @@ pub fn Store.open(folder: Path) -> Store {
   pages = PageFile.open(folder)
   logs = logs_in(folder, pages.shape)
   Store { lock, pages, logs }
+}
+
+// The entries of all the logs. `broken` lists the nodes whose logs may have had more.
+pub data Logs { by_page: Map<PageNumber, List<Entry>> = Map(), broken: List<NodeNumber> = [] }
+
+pub fn Store.read_logs(self) -> Logs {
+  var found = Logs {}
+  for log in @logs {
+    is_whole = log.scan(@pages.shape.pages, entry => {
+      found.by_page.get_or_insert(entry.page, []).push(entry)
+    })
+
+    if not is_whole { found.broken.push(log.node) }
+  }
+
+  found
+}
+
+// Cuts each log down to its own share of these entries.
+pub fn Store.cut_logs(self, keep: [Entry]) {
+  for log in @logs { log.replace(keep.filter(entry => entry.node == log.node)) }
 }
