@@ -9,7 +9,7 @@ import ./job { Action, Job }
 import ./node { Node }
 import ./node_log { Entry }
 import ./page { Change, Page, PageNumber, Slot, Version, slots_per_page }
-import ./page_file { NodeNumber, PageFile }
+import ./page_file { NodeNumber, PageCount, PageFile }
 import ./store { Store }
 import ./weave
 
@@ -30,15 +30,25 @@ pub type Refused =
   | all_down
   | no_such_job(JobId)
   | job(JobId, job.Refusal)
-  | damaged_page(PageNumber)
   | awaiting_recovery(PageNumber)
+  | out_of_service(PageNumber, Obstacle)
 
-pub type Cluster { store: Store, nodes: List<Node>, outages: Map<PageNumber, Outage> = Map() }
+pub type Cluster {
+  store: Store,
+  nodes: List<Node>,
+  outages: Map<PageNumber, Outage> = Map(),
+  waiting: Deque<PageNumber> = Deque(),  // the outages that recovery hasn't tried yet, in order
+}
 
-pub fn Cluster.open(folder: Path) -> Cluster {
+// However the last run ended, all its nodes are dead now, so this is a recovery like any other.
+// Its checkpoint also rids the logs of torn ends, before anything is added to them.
+pub fn Cluster.open(folder: Path) -> (Cluster, List<Recovered>) {
   store = Store.open(folder)
   nodes = store.logs.map(log => Node.new(log))
-  Cluster { store, nodes }
+  var cluster = Cluster { store, nodes }
+  _ = cluster.assess()
+  recovered = cluster.settle()
+  (cluster, recovered)
 }
 
 pub fn Cluster.show(edit self, node: NodeNumber, id: JobId) -> Reply {
@@ -108,15 +118,31 @@ fn Cluster.index_of_living(self, node: NodeNumber) -> Size {
 
 fn Cluster.place_of(self, id: JobId) -> (PageNumber, Slot) {
   page = id / slots_per_page
-  if page >= @store.pages.shape.pages { fail Refused.no_such_job(id) }
+  if page >= @page_count() { fail Refused.no_such_job(id) }
   (page, id % slots_per_page)
+}
+
+fn Cluster.check_in_service(self, page: PageNumber) {
+  outage = @outages.get(page) else return
+  obstacle = outage.obstacle else fail Refused.awaiting_recovery(page)
+  fail Refused.out_of_service(page, obstacle)
+}
+
+pub fn Cluster.page_count(self) -> PageCount { @store.pages.shape.pages }
+
+// Reads a page that no node has a copy of, as none has after a checkpoint.
+pub fn Cluster.read_saved(self, page: PageNumber) -> Page {
+  require newest_holder(@nodes, page) is none
+
+  @check_in_service(page)
+  @store.pages.read(page) else fail Refused.out_of_service(page, :no_image)
 }
 
 // Gets the page's newest copy into the memory of the node at this index.
 fn Cluster.fetch(edit self, at: Size, page: PageNumber) -> Source {
-  if @outages.has(page) { fail Refused.awaiting_recovery(page) }
+  @check_in_service(page)
   holder = newest_holder(@nodes, page) else {
-    @nodes[at].receive(@store.pages.read(page) else fail Refused.damaged_page(page))
+    @nodes[at].receive(@read_saved(page))
     return :page_file
   }
 

@@ -6,7 +6,7 @@ with Fs, Disk, FileInfo, FileControl = FakeDisk.new()
 
 fn new_cluster() -> Cluster {
   store.create("db", Shape { nodes: 3, pages: 4 })
-  Cluster.open("db")
+  Cluster.open("db").0
 }
 
 fn Cluster.saved_version(self, page: PageNumber) -> Version? { @store.pages.read(page)?.version }

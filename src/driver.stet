@@ -1,6 +1,6 @@
 // Takes a script's steps on a cluster, and prints what happens.
 import io
-import ./cluster { Cluster, Refused }
+import ./cluster { Cluster, Recovered, Refused }
 import ./report
 import ./script { Mistake, Step }
 
@@ -14,7 +14,7 @@ pub fn run(edit cluster: Cluster, take input: io.Reader) {
     parsed = script.parse(line) catch mistake { fail BadLine { number, mistake } }
     step = parsed else return
     take_step(edit cluster, step) catch Refused(reason) {
-      Console.print(report.refusal_line(reason))
+      Console.print("refused: {report.refusal(reason)}")
     }
   })
 }
@@ -34,5 +34,13 @@ fn take_step(edit cluster: Cluster, step: Step) {
       cluster.restart(node)
       Console.print("node {node}: restarted")
     }
+    :recover(node, limit) => {
+      print_recovered(cluster.recover(node, limit))
+      Console.print("node {node}: {report.pages(cluster.waiting_count())} left to recover")
+    }
   }
+}
+
+pub fn print_recovered(recovered: [Recovered]) {
+  for each in recovered { Console.print(report.recovery_line(each)) }
 }

@@ -2,17 +2,18 @@
 import cli
 import error
 import io
-import ./cluster { BrokenLog, Cluster }
+import ./cluster { BrokenLog, Cluster, Refused }
 import ./driver { BadLine }
 import ./page { slots_per_page }
 import ./page_file { NodeNumber, PageCount, Shape }
 import ./report
-import ./store { Store }
+import ./store
 
 // Keeps a table of jobs in one page file, which simulated nodes share.
 type Command =
   | init(folder: cli.File, Sizes)             // create a store
   | run(folder: cli.File, script: cli.File?)  // take the steps in a script, or on standard input
+  | recover(folder: cli.File)                 // rebuild the pages that the last run lost
   | list(folder: cli.File)                    // print every job
 
 data Sizes {
@@ -40,21 +41,36 @@ fn run(folder: Path, script: cli.File?) -> u8 {
     return io.report(exit_bad_input, "weave: {e}")
   }
 
-  var cluster = Cluster.open(folder), exit_code = exit_ok
+  (opened, recovered) = Cluster.open(folder)
+  driver.print_recovered(recovered)
+  var cluster = take opened, has_bad_line = false
   driver.run(edit cluster, input) catch BadLine { number, mistake } {
-    exit_code = io.report(exit_bad_input, "weave: line {number}: {mistake.message}")
+    io.print_error("weave: line {number}: {mistake.message}")
+    has_bad_line = true
   }
 
-  if cluster.first_living() is not none { _ = cluster.checkpoint() }
-  exit_code
+  driver.print_recovered(cluster.settle())
+  if has_bad_line { exit_bad_input } else { service_code(cluster) }
+}
+
+fn recover(folder: Path) -> u8 {
+  (cluster, recovered) = Cluster.open(folder)
+  driver.print_recovered(recovered)
+  if recovered.is_empty() { Console.print("recovery: no page lost its newest copy") }
+  service_code(cluster)
+}
+
+fn service_code(cluster: Cluster) -> u8 {
+  if cluster.stopped_count() > 0 { exit_out_of_service } else { exit_ok }
 }
 
 fn list(folder: Path) -> u8 {
-  opened = Store.open(folder)
+  (cluster, _) = Cluster.open(folder)
   var exit_code = exit_ok
-  for number in 0..opened.pages.shape.pages {
-    page = opened.pages.read(number) else {
-      exit_code = io.report(exit_out_of_service, "weave: page {number} is damaged")
+  for number in 0..cluster.page_count() {
+    page = cluster.read_saved(number) catch Refused(reason) {
+      io.print_error("weave: {report.refusal(reason)}")
+      exit_code = exit_out_of_service
       continue
     }
 
@@ -72,6 +88,7 @@ fn perform(command: Command) -> u8 {
   match command {
     :init(folder, sizes) => init(folder.path(), sizes)
     :run(folder, script) => run(folder.path(), script)
+    :recover(folder) => recover(folder.path())
     :list(folder) => list(folder.path())
   }
 }
@@ -82,7 +99,7 @@ fn main() -> u8 {
     match e {
       io.Error(failure) => io.report(exit_store_failed, "weave: {failure}")
       BrokenLog(log) => io.report(exit_store_failed, "weave: node {log.node}'s log can't be read")
-      cluster.Refused(_) => panic("each refusal is handled at its step")
+      Refused(_) => panic("each refusal is handled at its step")
       error.Error(failure) => io.report(exit_store_failed, "weave: {failure.reason}")
     }
   }

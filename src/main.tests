@@ -51,8 +51,10 @@ test "a wrong command line or folder is refused" with scenarios {
 test "a damaged page is reported" with scenarios {
   with_store(() => {
     flip_byte("db/pages", 2 * 4096 + 100)
-    expect run_command("list db")
-      == CommandResult { exit_code: 1, stderr: "weave: page 1 is damaged\n" }
+    expect run_command("list db") == CommandResult {
+      exit_code: 1,
+      stderr: "weave: page 1 is out of service: it's damaged in the page file\n",
+    }
   })
 }
 
@@ -85,5 +87,100 @@ test "a bad line ends the script, and the steps before it are kept" with scenari
     expect result.exit_code == 2 and result.stderr == "weave: line 3: expected a job's number\n"
     expect run_command("list db") == CommandResult { stdout: "job 1 ada queued 0s\n" }
     expect run_command("run db missing").exit_code == 2
+  })
+}
+
+// Node 1 logs v1 and v4 of page 0, node 2 logs v2, and node 3 logs v3. Node 2 also logs page 1.
+const relay = """
+  1 submit 7 ada
+  2 start 7
+  3 charge 7 10
+  1 charge 7 5
+  1 sync
+  2 submit 100 bob
+  2 sync
+
+  """
+
+fn crash_all_after(script: Str) {
+  expect run_command("run db", input: "{script}crash 1 2 3\n").exit_code == 0
+}
+
+test "recovery starts from the best image, while the other pages stay in service" with scenarios {
+  with_store(() => {
+    steps = """
+      crash 1 3
+      2 show 7
+      2 start 100
+      restart 3
+      3 recover 0
+      3 recover
+      2 finish 7
+      """
+    result = run_command("run db", input: relay + steps)
+    expect result.exit_code == 0
+    expect result.stdout.lines()[7..] == [
+      "crash: 0 changes never logged; newest copies: 1 on living nodes, 0 in the page file, "
+        + "1 lost (page 0)",
+      "refused: page 0 is waiting for recovery",
+      "node 2: job 100 bob running 0s (page 1 v2)",
+      "node 3: restarted",
+      "node 3: 1 page left to recover",
+      "recovery: page 0 rebuilt to v4, from v2 on node 2 and logs 1 3",
+      "node 3: 0 pages left to recover",
+      "node 2: job 7 ada done 15s (page 0 v5, passed by node 3)",
+    ]
+  })
+}
+
+test "after every node has died, the next run recovers" with scenarios {
+  with_store(() => {
+    crash_all_after(relay + "1 finish 7\n")
+    expect run_command("recover db").stdout.lines() == [
+      "recovery: page 0 rebuilt to v4, from v0 in the page file and logs 1 2 3",
+      "recovery: page 1 rebuilt to v1, from v0 in the page file and log 2",
+    ]
+    expect run_command("recover db")
+      == CommandResult { stdout: "recovery: no page lost its newest copy\n" }
+    expect run_command("list db")
+      == CommandResult { stdout: "job 7 ada running 15s\njob 100 bob queued 0s\n" }
+  })
+}
+
+test "a gap keeps one page out of service, until the log is put back" with scenarios {
+  with_store(() => {
+    crash_all_after(relay)
+    good_log = read_file_bytes("db/node-3.log") else panic("the log exists")
+    flip_byte("db/node-3.log", 40)
+    outage = "page 0 is out of service: gap after v2, and the logs go on to v4"
+    expect run_command("run db", input: "1 charge 7 1\n1 start 100\n") == CommandResult {
+      exit_code: 1,
+      stdout: "recovery: {outage}\n"
+        + "recovery: page 1 rebuilt to v1, from v0 in the page file and log 2\n"
+        + "refused: {outage}\n"
+        + "node 1: job 100 bob running 0s (page 1 v2, read from the page file)\n",
+    }
+
+    expect run_command("list db") == CommandResult {
+      exit_code: 1,
+      stdout: "job 100 bob running 0s\n",
+      stderr: "weave: {outage}\n",
+    }
+
+    write_file("db/node-3.log", good_log)
+    expect run_command("list db")
+      == CommandResult { stdout: "job 7 ada running 15s\njob 100 bob running 0s\n" }
+  })
+}
+
+test "damage to a page's last entry is a gap too, in every later run" with scenarios {
+  with_store(() => {
+    crash_all_after(relay)
+    flip_byte("db/node-2.log", 40 + 73)
+    _ = run_command("recover db")
+    expect run_command("recover db") == CommandResult {
+      exit_code: 1,
+      stdout: "recovery: page 1 is out of service: gap after v0, and the logs go on to v1\n",
+    }
   })
 }

@@ -2,8 +2,18 @@
 // each page got, and that's compared with the copies that are left.
 part of cluster
 
-// A page that lost its newest copy, with its entries from all the logs.
-pub data Outage { entries: List<Entry> }
+// A page that lost its newest copy, with its entries from all the logs. It has an obstacle once
+// recovery has tried it and failed.
+pub data Outage { entries: List<Entry>, obstacle: Obstacle? = none }
+
+pub type Obstacle = gap(reached: Version, newest: Version) | no_image
+
+// The image that a rebuild started from, and the logs that it drew on. If the image has no holder,
+// it was the page file's.
+pub data Rebuilt { holder: NodeNumber?, from: Version, to: Version, logs: List<NodeNumber> }
+
+pub type Outcome = rebuilt(Rebuilt) | stopped(Obstacle)
+pub data Recovered { page: PageNumber, outcome: Outcome }
 
 // Where the newest copies of the logged pages are, after a crash.
 pub data Assessment { on_living_nodes: Int = 0, in_page_file: Int = 0, lost: List<PageNumber> = [] }
@@ -38,6 +48,7 @@ fn Cluster.assess(edit self) -> Assessment {
 
   var assessment = Assessment {}
   @outages.clear()
+  @waiting.clear()
   for page in logs.by_page.keys().sorted() {
     entries = logs.by_page.swap_remove(page) else panic("the page is one of the keys")
     newest = weave.newest_version(entries)
@@ -49,6 +60,7 @@ fn Cluster.assess(edit self) -> Assessment {
       assessment.in_page_file += 1
     } else {
       @outages[page] = Outage { entries }
+      @waiting.push_back(page)
       assessment.lost.push(page)
     }
   }
@@ -59,3 +71,55 @@ fn Cluster.assess(edit self) -> Assessment {
 fn survives(nodes: [Node], page: PageNumber, newest: Version) -> Bool {
   nodes.any(node => node.version_of(page) is some(version) and version >= newest)
 }
+
+// The node rebuilds the lost pages, or just the first `limit` of them, so that other steps can come
+// in between. Each is back in service as soon as it's rebuilt.
+pub fn Cluster.recover(edit self, node: NodeNumber, limit: Int? = none) -> List<Recovered> {
+  at = @index_of_living(node)
+  var recovered = List<Recovered>()
+  while recovered.size != limit and @waiting.pop_front() is some(page) {
+    outcome = @recover_page(at, page)
+    if outcome is :stopped(obstacle) { @outages[page].obstacle = obstacle }
+    recovered.push(Recovered { page, outcome })
+  }
+
+  recovered
+}
+
+pub fn Cluster.waiting_count(self) -> Int { @waiting.size }
+
+// The rebuilt page is only put in the node's memory. Its entries stay in the logs until a
+// checkpoint has saved it, so nothing is lost if this node dies too.
+fn Cluster.recover_page(edit self, at: Size, page: PageNumber) -> Outcome {
+  entries = @outages[page].entries
+  (image, holder) = @best_image(page) else return :stopped(:no_image)
+  rebuilt = weave.rebuild(image, entries)
+  (from, to, newest) = (image.version, rebuilt.version, weave.newest_version(entries))
+  if to < newest { return :stopped(:gap(to, newest)) }
+
+  logs = Set.of(entries.filter(entry => entry.version > from).map(entry => entry.node))
+  _ = @outages.swap_remove(page)
+  @nodes[at].receive(rebuilt)
+  :rebuilt(Rebuilt { holder, from, to, logs: logs.keys().sorted() })
+}
+
+// Returns the highest version among the living nodes' copies and the page file's image.
+fn Cluster.best_image(edit self, page: PageNumber) -> (Page, NodeNumber?)? {
+  saved = @store.pages.read(page)
+  holder = newest_holder(@nodes, page) else return (try saved, none)
+  held = @nodes[holder].hand_over(page)
+  if saved is some(image) and image.version > held.version { return (image, none) }
+  (held, @nodes[holder].number())
+}
+
+// Recovers what's still waiting, and takes a checkpoint. If every node is down, nobody can, and
+// it's left to the next run.
+pub fn Cluster.settle(edit self) -> List<Recovered> {
+  node = @first_living() else return []
+  recovered = @recover(node)
+  _ = @checkpoint()
+  recovered
+}
+
+// Counts the pages that recovery has tried and couldn't bring back.
+pub fn Cluster.stopped_count(self) -> Int { @outages.size - @waiting.size }

@@ -1,5 +1,5 @@
 // The wording of what the commands print.
-import ./cluster { Assessment, Refused, Reply }
+import ./cluster { Assessment, Obstacle, Recovered, Refused, Reply }
 import ./job { Job }
 
 pub fn pages(count: Int) -> Text { count.with_noun("page", "pages") }
@@ -20,27 +20,47 @@ pub fn reply_line(node: Int, reply: Reply) -> Text {
   "node {node}: {job_line(reply.id, reply.job)} (page {reply.page} v{reply.version}{source})"
 }
 
-pub fn refusal_line(refused: Refused) -> Text {
+pub fn refusal(refused: Refused) -> Text {
   match refused {
-    :no_such_node(node) => "refused: there's no node {node}"
-    :node_down(node) => "refused: node {node} is down"
-    :node_up(node) => "refused: node {node} is already up"
-    :all_down => "refused: every node is down"
-    :no_such_job(id) => "refused: job {id} is past the end of the table"
-    :job(id, refusal) => "refused: job {id} {refusal.message}"
-    :damaged_page(page) => "refused: page {page} is damaged in the page file"
-    :awaiting_recovery(page) => "refused: page {page} is waiting for recovery"
+    :no_such_node(node) => "there's no node {node}"
+    :node_down(node) => "node {node} is down"
+    :node_up(node) => "node {node} is already up"
+    :all_down => "every node is down"
+    :no_such_job(id) => "job {id} is past the end of the table"
+    :job(id, refusal) => "job {id} {refusal.message}"
+    :awaiting_recovery(page) => "page {page} is waiting for recovery"
+    :out_of_service(page, obstacle) => outage(page, obstacle)
   }
+}
+
+fn outage(page: Int, obstacle: Obstacle) -> Text {
+  match obstacle {
+    :gap(reached, newest) => {
+      "page {page} is out of service: gap after v{reached}, and the logs go on to v{newest}"
+    }
+    :no_image => "page {page} is out of service: it's damaged in the page file"
+  }
+}
+
+// Such as "page 3", or "pages 3 5".
+fn numbered(noun: Str, numbers: [Int]) -> Text {
+  "{noun}{if numbers.size == 1 { "" } else { "s" }} {numbers.map(n => "{n}").join(" ")}"
 }
 
 pub fn crash_line(unlogged: Int, assessment: Assessment) -> Text {
   Assessment { on_living_nodes, in_page_file, lost } = assessment
-  numbers = lost.map(page => "{page}").join(" ")
+  which = if lost.is_empty() { "" } else { " ({numbered("page", lost)})" }
   "crash: {changes(unlogged)} never logged; newest copies: {on_living_nodes} on living nodes, "
-    + "{in_page_file} in the page file, {lost.size} lost"
-    + if lost.is_empty() {
-      ""
-    } else {
-      " ({if lost.size == 1 { "page" } else { "pages" }} {numbers})"
+    + "{in_page_file} in the page file, {lost.size} lost{which}"
+}
+
+pub fn recovery_line(recovered: Recovered) -> Text {
+  match recovered.outcome {
+    :stopped(obstacle) => "recovery: {outage(recovered.page, obstacle)}"
+    :rebuilt(rebuilt) => {
+      place = if rebuilt.holder is some(node) { "on node {node}" } else { "in the page file" }
+      "recovery: page {recovered.page} rebuilt to v{rebuilt.to}, from v{rebuilt.from} {place} "
+        + "and {numbered("log", rebuilt.logs)}"
     }
+  }
 }

@@ -11,6 +11,7 @@ pub type Step =
   | checkpoint
   | crash(List<NodeNumber>)
   | restart(NodeNumber)
+  | recover(NodeNumber, limit: Int?)
 
 pub table Mistake | message: LogLine {
   not_utf8        | "the line isn't UTF-8"
@@ -19,6 +20,7 @@ pub table Mistake | message: LogLine {
   bad_job         | "expected a job's number"
   bad_owner       | "an owner is 1 to {job.max_owner_bytes} letters, digits, dots, dashes or underscores"
   bad_seconds     | "expected a whole number of seconds"
+  bad_limit       | "expected how many pages to recover"
 }
 
 // Returns none for a line that's blank, or only has a comment.
@@ -37,6 +39,8 @@ pub fn parse(line: [u8]) -> Step? {
     [node, "show", id] => :show(parse_node(node), parse_job(id))
     [node, "sync"] => :sync(parse_node(node))
     [node, "save"] => :save(parse_node(node))
+    [node, "recover"] => :recover(parse_node(node), none)
+    [node, "recover", limit] => :recover(parse_node(node), parse_limit(limit))
     ["checkpoint"] => :checkpoint
     else => fail Mistake.unknown_step
   }
@@ -56,6 +60,10 @@ fn parse_job(word: Str) -> JobId {
 
 fn parse_seconds(word: Str) -> Seconds {
   Seconds.of(word.to_int() else fail Mistake.bad_seconds) else fail Mistake.bad_seconds
+}
+
+fn parse_limit(word: Str) -> Int {
+  if word.to_int() is some(limit) and limit >= 0 { limit } else { fail Mistake.bad_limit }
 }
 
 fn parse_owner(word: Str) -> Owner { Owner.of(word) else fail Mistake.bad_owner }

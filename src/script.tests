@@ -13,4 +13,5 @@ test "each mistake is named" {
   expect parse("1 show {each("-1", "x", "9223372036854775808")}") fails Mistake.bad_job
   expect parse("1 submit 1 {each("a/b", "é", "a234567890123456789012345678901")}") fails :bad_owner
   expect parse("1 charge 1 {each("-1", "1.5")}") fails Mistake.bad_seconds
+  expect parse("1 recover {each("-1", "all")}") fails Mistake.bad_limit
 }
