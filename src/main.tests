@@ -1,5 +1,8 @@
 // These tests run the real main on a simulated machine.
-import server/scenarios { CommandResult, read_file_bytes, remove_file, run_command, write_file }
+import server/scenarios {
+  CommandResult, check_all_or_nothing, check_concurrent, power_loss, read_file_bytes, remove_file,
+  run_command, write_file,
+}
 
 // Runs a scene on a machine that has a new store in db.
 fn with_store(scene: fn()) {
@@ -182,5 +185,44 @@ test "damage to a page's last entry is a gap too, in every later run" with scena
       exit_code: 1,
       stdout: "recovery: page 1 is out of service: gap after v0, and the logs go on to v1\n",
     }
+  })
+}
+
+test "whatever fails during a recovery, the table is the same afterward" with scenarios {
+  with_store(() => {
+    crash_all_after(relay)
+    check_all_or_nothing("recover db", reads: ["list db"])
+  })
+}
+
+test "whatever fails during a run, a change that was reported as logged is kept" with scenarios {
+  with_store(() => {
+    result = simulate(() => run_command("run db", input: relay + "crash 1\n2 recover\n"))
+    power_loss()
+    listed = run_command("list db")
+    expect listed.exit_code == 0
+    if result.stdout.contains("passed by node 1") { expect listed.stdout.contains("job 7 ada") }
+    if result.stdout.contains("node 1: logged") { expect listed.stdout.contains("running 15s") }
+    if result.stdout.contains("node 2: logged") { expect listed.stdout.contains("job 100 bob") }
+  })
+}
+
+test "whatever fails during init, it can be finished" with scenarios {
+  with_store(() => {
+    _ = simulate(() => run_command("init other --pages 1"))
+    if read_file_bytes("other/pages") is none {
+      expect run_command("init other --pages 1").exit_code == 0
+    }
+
+    expect run_command("list other") == CommandResult {}
+  })
+}
+
+test "two runs at once act as if one ran after the other" with scenarios {
+  with_store(() => {
+    write_file("first", "1 submit 7 ada\n2 start 7\n")
+    write_file("second", "2 submit 7 bob\n")
+    second = each("run db second", "list db")
+    check_concurrent("run db first", second, reads: ["list db"], busy: ["in use"])
   })
 }

@@ -1,5 +1,6 @@
 // Takes long random walks on a cluster, beside a model that's written from the spec. The model has
 // no logs or images: it just remembers every change, and who has seen how many of them.
+import io
 import random
 import system { FakeDisk }
 import ./cluster { Cluster, Refused }
@@ -182,5 +183,30 @@ fn new_walk(seed: Int) -> Walk {
 test "a cluster agrees with the model, whichever nodes die" {
   var walk = new_walk(each(0..40))
   for _ in 0..2 { walk.run(250) }
+  walk.run(0)
+}
+
+// A failing sync leaves bytes that the next run can read, but that a later power cut takes away.
+type Fault = power_cut | failing_sync | failing_change
+
+// Each run is ended by a fault, often during the recovery from the one before.
+test "no logged change is lost, however often the power or the disk fails" {
+  var walk = new_walk(each(0..150))
+  Disk.garbles_torn_writes = walk.rng.below(2) == 0
+  for _ in 0..8 {
+    delay = walk.rng.below(if walk.rng.below(2) == 0 { 15 } else { 80 })
+    fault = Fault.all[walk.rng.below(Fault.all.size)]
+    match fault {
+      :power_cut => Disk.power_loss_after = delay
+      :failing_sync => Disk.syncs_before_failure = delay / 3
+      :failing_change => Disk.failing_changes = [delay]
+    }
+
+    walk.run(60) catch io.Error(_) {}
+    (Disk.power_loss_after, Disk.syncs_before_failure, Disk.failing_changes) = (-1, none, [])
+    if fault is :power_cut { Disk.restart(walk.rng.below(100)) }
+  }
+
+  Disk.restart(walk.rng.below(100))
   walk.run(0)
 }
