@@ -7,7 +7,7 @@ import ./driver { BadLine }
 import ./page { slots_per_page }
 import ./page_file { NodeNumber, PageCount, Shape }
 import ./report
-import ./store
+import ./store { Store }
 
 // Keeps a table of jobs in one page file, which simulated nodes share.
 type Command =
@@ -15,6 +15,7 @@ type Command =
   | run(folder: cli.File, script: cli.File?)  // take the steps in a script, or on standard input
   | recover(folder: cli.File)                 // rebuild the pages that the last run lost
   | list(folder: cli.File)                    // print every job
+  | logs(folder: cli.File)                    // print the logs, woven together, without recovering
 
 data Sizes {
   nodes: NodeNumber = 3,  // how many nodes share the table
@@ -84,11 +85,26 @@ fn list(folder: Path) -> u8 {
   exit_code
 }
 
+fn print_logs(folder: Path) -> u8 {
+  opened = Store.open(folder)
+  logs = opened.read_logs()
+  for page in logs.by_page.keys().sorted() {
+    Console.print(report.image_line(page, opened.pages.read(page)))
+    for entry in logs.by_page[page].sorted_by(entry => entry.version) {
+      Console.print(report.entry_line(entry))
+    }
+  }
+
+  if logs.broken.first() is some(node) { fail BrokenLog { node } }
+  exit_ok
+}
+
 fn perform(command: Command) -> u8 {
   match command {
     :init(folder, sizes) => init(folder.path(), sizes)
     :run(folder, script) => run(folder.path(), script)
     :recover(folder) => recover(folder.path())
+    :logs(folder) => print_logs(folder.path())
     :list(folder) => list(folder.path())
   }
 }

@@ -226,3 +226,19 @@ test "two runs at once act as if one ran after the other" with scenarios {
     check_concurrent("run db first", second, reads: ["list db"], busy: ["in use"])
   })
 }
+
+test "logs shows each page's entries in version order" with scenarios {
+  with_store(() => {
+    crash_all_after(relay)
+    flip_byte("db/node-3.log", 40)
+    expect run_command("logs db").stdout.lines() == [
+      "page 0: v0 in the page file",
+      "  v1 in log 1: job 7 ada queued 0s",
+      "  v2 in log 2: job 7 ada running 0s",
+      "  v3 in log 3: damaged",
+      "  v4 in log 1: job 7 ada running 15s",
+      "page 1: v0 in the page file",
+      "  v1 in log 2: job 100 bob queued 0s",
+    ]
+  })
+}

@@ -1,6 +1,8 @@
 // The wording of what the commands print.
 import ./cluster { Assessment, Obstacle, Recovered, Refused, Reply }
 import ./job { Job }
+import ./node_log { Entry }
+import ./page { Page, slots_per_page }
 
 pub fn pages(count: Int) -> Text { count.with_noun("page", "pages") }
 pub fn changes(count: Int) -> Text { count.with_noun("change", "changes") }
@@ -63,4 +65,15 @@ pub fn recovery_line(recovered: Recovered) -> Text {
         + "and {numbered("log", rebuilt.logs)}"
     }
   }
+}
+
+pub fn image_line(number: Int, image: Page?) -> Text {
+  page = image else return "page {number}: damaged in the page file"
+  "page {number}: v{page.version} in the page file"
+}
+
+pub fn entry_line(entry: Entry) -> Text {
+  start = "  v{entry.version} in log {entry.node}"
+  change = entry.change else return "{start}: damaged"
+  "{start}: {job_line(entry.page * slots_per_page + change.slot, change.job)}"
 }
