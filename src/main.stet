@@ -7,6 +7,7 @@ import ./driver { BadLine }
 import ./page { slots_per_page }
 import ./page_file { NodeNumber, PageCount, Shape }
 import ./report
+import ./salvage
 import ./store { Store }
 
 // Keeps a table of jobs in one page file, which simulated nodes share.
@@ -16,6 +17,7 @@ type Command =
   | recover(folder: cli.File)                 // rebuild the pages that the last run lost
   | list(folder: cli.File)                    // print every job
   | logs(folder: cli.File)                    // print the logs, woven together, without recovering
+  | salvage(folder: cli.File)                 // give up what can't be recovered
 
 data Sizes {
   nodes: NodeNumber = 3,  // how many nodes share the table
@@ -99,12 +101,24 @@ fn print_logs(folder: Path) -> u8 {
   exit_ok
 }
 
+fn run_salvage(folder: Path) -> u8 {
+  done = salvage.salvage(Store.open(folder))
+  for node in done.broken_logs {
+    Console.print("salvage: gave up what couldn't be read of node {node}'s log")
+  }
+
+  for page in done.pages { Console.print(report.salvage_line(page)) }
+  Console.print("salvage: every page is in service")
+  exit_ok
+}
+
 fn perform(command: Command) -> u8 {
   match command {
     :init(folder, sizes) => init(folder.path(), sizes)
     :run(folder, script) => run(folder.path(), script)
     :recover(folder) => recover(folder.path())
     :logs(folder) => print_logs(folder.path())
+    :salvage(folder) => run_salvage(folder.path())
     :list(folder) => list(folder.path())
   }
 }
@@ -114,7 +128,13 @@ fn main() -> u8 {
   perform(command) catch e {
     match e {
       io.Error(failure) => io.report(exit_store_failed, "weave: {failure}")
-      BrokenLog(log) => io.report(exit_store_failed, "weave: node {log.node}'s log can't be read")
+      BrokenLog(log) => {
+        advice = "Put back a good copy, or run `weave salvage`."
+        io.print_error(
+          "weave: node {log.node}'s log is missing, cut short or past reading. {advice}"
+        )
+        exit_store_failed
+      }
       Refused(_) => panic("each refusal is handled at its step")
       error.Error(failure) => io.report(exit_store_failed, "weave: {failure.reason}")
     }

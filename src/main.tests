@@ -242,3 +242,47 @@ test "logs shows each page's entries in version order" with scenarios {
     ]
   })
 }
+
+test "without one of the logs, nothing is served until a salvage" with scenarios {
+  with_store(() => {
+    crash_all_after(relay)
+    remove_file("db/node-3.log")
+    expect run_command(each("list db", "recover db", "run db")) == refusal(
+      "node 3's log is missing, cut short or past reading. Put back a good copy, or run `weave salvage`."
+    )
+    expect run_command("logs db").exit_code == 3
+
+    expect run_command("salvage db").stdout.lines() == [
+      "salvage: gave up what couldn't be read of node 3's log",
+      "salvage: page 0 was rebuilt to v2, giving up 2 changes",
+      "salvage: page 1 was rebuilt to v1",
+      "salvage: every page is in service",
+    ]
+    expect_run([("3 finish 7", "node 3: job 7 ada done 0s (page 0 v5, read from the page file)")])
+  })
+}
+
+test "a page with no image left is out of service until a salvage" with scenarios {
+  with_store(() => {
+    expect run_command("run db", input: "1 submit 7 ada\n").exit_code == 0
+    crash_all_after("1 start 7\n1 sync\n")
+    flip_byte("db/pages", 4096 + 100)
+    expect run_command("recover db") == CommandResult {
+      exit_code: 1,
+      stdout: "recovery: page 0 is out of service: it's damaged in the page file\n",
+    }
+
+    expect run_command("salvage db").stdout.lines()[0]
+      == "salvage: page 0 was damaged in the page file, so it started blank and was rebuilt to v0, "
+        + "giving up 2 changes"
+    expect run_command("list db") == CommandResult {}
+  })
+}
+
+test "whatever fails during a salvage, running it again finishes the work" with scenarios {
+  with_store(() => {
+    crash_all_after(relay)
+    flip_byte("db/node-3.log", 40)
+    check_all_or_nothing("salvage db", reads: ["list db"])
+  })
+}

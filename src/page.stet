@@ -35,6 +35,13 @@ pub fn Page.apply(edit self, change: Change) {
   @version += 1
 }
 
+// Moves the version on without the changes in between. This is only for salvage.
+pub fn Page.skip_to(edit self, version: Version) {
+  require version >= @version
+
+  @version = version
+}
+
 pub fn Page.encode(self) -> List<u8> {
   var block = List<u8>()
   block.put_le32(0)

@@ -3,6 +3,7 @@ import ./cluster { Assessment, Obstacle, Recovered, Refused, Reply }
 import ./job { Job }
 import ./node_log { Entry }
 import ./page { Page, slots_per_page }
+import ./salvage { Salvaged }
 
 pub fn pages(count: Int) -> Text { count.with_noun("page", "pages") }
 pub fn changes(count: Int) -> Text { count.with_noun("change", "changes") }
@@ -76,4 +77,11 @@ pub fn entry_line(entry: Entry) -> Text {
   start = "  v{entry.version} in log {entry.node}"
   change = entry.change else return "{start}: damaged"
   "{start}: {job_line(entry.page * slots_per_page + change.slot, change.job)}"
+}
+
+pub fn salvage_line(salvaged: Salvaged) -> Text {
+  Salvaged { page, had_image, kept, newest } = salvaged
+  start = if had_image { "" } else { "was damaged in the page file, so it started blank and " }
+  loss = if kept < newest { ", giving up {changes(newest - kept)}" } else { "" }
+  "salvage: page {page} {start}was rebuilt to v{kept}{loss}"
 }
