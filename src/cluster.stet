@@ -39,6 +39,17 @@ pub type Cluster {
   outages: Map<PageNumber, Outage> = Map(),
   waiting: Deque<PageNumber> = Deque(),  // the outages that recovery hasn't tried yet, in order
 }
+  // A page is only out of service if no living node has its newest copy.
+  claim every page, outage in @outages { is_outdated_everywhere(@nodes, page, outage.entries) }
+
+// Whether the logs have a later version of the page than any node does.
+spec fn is_outdated_everywhere(nodes: [Node], page: PageNumber, entries: [Entry]) -> Bool {
+  every node in nodes {
+    if node.version_of(page) is some(version) {
+      any entry in entries { entry.version > version }
+    }
+  }
+}
 
 // However the last run ended, all its nodes are dead now, so this is a recovery like any other.
 // Its checkpoint also rids the logs of torn ends, before anything is added to them.
@@ -123,6 +134,8 @@ fn Cluster.place_of(self, id: JobId) -> (PageNumber, Slot) {
 }
 
 fn Cluster.check_in_service(self, page: PageNumber) {
+  claim fails == @outages.has(page)
+
   outage = @outages.get(page) else return
   obstacle = outage.obstacle else fail Refused.awaiting_recovery(page)
   fail Refused.out_of_service(page, obstacle)
@@ -140,6 +153,13 @@ pub fn Cluster.read_saved(self, page: PageNumber) -> Page {
 
 // Gets the page's newest copy into the memory of the node at this index.
 fn Cluster.fetch(edit self, at: Size, page: PageNumber) -> Source {
+  // No node works on a lost page, or on a copy that's older than another node's.
+  claim if succeeds {
+    not @outages.has(page)
+      and @nodes[at].version_of(page) is some(version)
+      and every node in @nodes { (node.version_of(page) else 0) <= version }
+  }
+
   @check_in_service(page)
   holder = newest_holder(@nodes, page) else {
     @nodes[at].receive(@read_saved(page))

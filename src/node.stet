@@ -15,6 +15,7 @@ pub type Node {
   unlogged_pages: Set<PageNumber> = Set(),
 }
   claim every entry in @unlogged { @unlogged_pages.has(entry.page) }
+  claim every number, held in @copies { held.number == number }
 
 pub fn Node.new(take log: NodeLog) -> Node { Node { log } }
 
@@ -62,7 +63,10 @@ pub fn Node.hand_over(edit self, page: PageNumber) -> Page {
     any NodeLog.append(log, entries) returned _ { log == @log and entries == old @unlogged }
   }
 
-  claim if succeeds { result.version == old @version_of(page) }
+  claim if succeeds {
+    result.number == page and result.version == old @version_of(page)
+  }
+
   claim identical(@copies, old @copies)
 
   if @unlogged_pages.has(page) { _ = @sync() }

@@ -91,6 +91,17 @@ pub fn Cluster.waiting_count(self) -> Int { @waiting.size }
 // The rebuilt page is only put in the node's memory. Its entries stay in the logs until a
 // checkpoint has saved it, so nothing is lost if this node dies too.
 fn Cluster.recover_page(edit self, at: Size, page: PageNumber) -> Outcome {
+  // A page whose newest copy survives on a living node is never rebuilt.
+  claim before weave.rebuild(image, entries) {
+    image.number == page and is_outdated_everywhere(old @nodes, page, entries)
+  }
+
+  // A page only goes back in service with all that the logs have of it.
+  claim if succeeds and not @outages.has(page) {
+    @nodes[at].version_of(page) is some(version)
+      and every entry in (old @outages)[page].entries { entry.version <= version }
+  }
+
   entries = @outages[page].entries
   (image, holder) = @best_image(page) else return :stopped(:no_image)
   rebuilt = weave.rebuild(image, entries)
@@ -105,6 +116,12 @@ fn Cluster.recover_page(edit self, at: Size, page: PageNumber) -> Outcome {
 
 // Returns the highest version among the living nodes' copies and the page file's image.
 fn Cluster.best_image(edit self, page: PageNumber) -> (Page, NodeNumber?)? {
+  claim if succeeds and result is some((image, _)) {
+    image.number == page
+      and (every node in old @nodes { (node.version_of(page) else 0) <= image.version })
+      and every PageFile.read(_, _) returned saved { (saved?.version else 0) <= image.version }
+  }
+
   saved = @store.pages.read(page)
   holder = newest_holder(@nodes, page) else return (try saved, none)
   held = @nodes[holder].hand_over(page)
