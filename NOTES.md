@@ -17,3 +17,24 @@
 4. No logged change is lost, whichever nodes die and whenever the power fails.
 5. Nobody is given an outdated or damaged page.
 6. Pages that didn't lose their newest copy stay in service during recovery.
+
+## Other rules
+- An owner is 1 to 30 ASCII letters, digits, dots, dashes or underscores.
+- A store's numbers of nodes and pages never change. `init` refuses a folder that has a page file,
+  or a log with anything in it that it would replace.
+- One run uses a store at a time. Another is refused at once, with exit code 3.
+- Every run starts with all its nodes up.
+- A step on a lost page is refused, and doesn't start its recovery.
+- A node gets the page before it judges an action, so a refused action may still move a page.
+- When a page with unlogged changes leaves a node, all that node's changes are logged.
+- A bad line ends a script. The steps before it are kept, as at a normal end.
+- If the disk fails, the run stops at once, as if every node had died.
+- If a `crash` finds a log that's missing or past reading, the living nodes save their pages, and
+  the run stops.
+- Two entries that disagree about one version of a page are a gap. Two that agree count as one.
+- After a power cut, damage to the last batch in a log can't be told from a torn write, and is
+  dropped like one.
+- An older copy of a log or of the page file looks sound, so putting one back may lose changes
+  without a gap to show it. Nor may a log be put back after a salvage.
+- A salvaged page keeps its changes up to the gap, and takes the highest version in the logs. If it
+  had no image, it starts blank.
