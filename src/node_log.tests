@@ -1,3 +1,4 @@
+import codec
 import system { FakeDisk }
 import ./job { Job }
 
@@ -100,4 +101,51 @@ test "a torn count loses nothing" {
   log = log_with(3)
   flip_bytes(0, count_bytes)
   expect read_back(log) == (entries(3), true)
+}
+
+test "an entry in the wrong place doesn't pass for the one that belongs there" {
+  log = log_with(3)
+  (from, to) = (each(0..3), each(0..3))
+  if from == to { return }
+  size = each(body_bytes, entry_bytes)
+  var contents = io.read(file_name)
+  for at in 0..size {
+    contents[header_bytes + to * entry_bytes + at] =
+      contents[header_bytes + from * entry_bytes + at]
+  }
+
+  io.save(file_name, contents)
+
+  // If the label is still the right one, it names the gap.
+  var expected = entries(3)
+  if size == body_bytes { expected[to].change = none } else { _ = expected.remove(to) }
+  expect read_back(log) == (expected, size == body_bytes)
+}
+
+test "a stale entry past the end of a log is a torn end" {
+  log = log_with(2)
+  contents = io.read(file_name)
+  io.save(file_name, contents + contents.last_items(entry_bytes))
+  expect read_back(log) == (entries(2), true)
+}
+
+fn from_hex(parts: [Text]) -> List<u8> {
+  codec.from_hex(parts.join("").replace(" ", "")) else panic("the parts are hex")
+}
+
+// These bytes were worked out apart from the code. Stores on people's disks depend on them.
+const stored_entries: List<Text> = [
+  "01000000 0100000000000000 00",
+  "03 03 616461000000000000000000000000000000000000000000000000000000 0000000000000000",
+  "d4ee78b0 01000000 0100000000000000 4a1c2d53",
+  "01000000 0200000000000000 01",
+  "03 03 616461000000000000000000000000000000000000000000000000000000 0100000000000000",
+  "9e31c7c4 01000000 0200000000000000 134f18b9",
+]
+
+test "a log's bytes stay as they are" {
+  log = log_with(2)
+  header = "0200000000000000 c448501e 7765617665206c6f6720310a 02"
+  expect io.read(file_name) == from_hex([header]) + from_hex(stored_entries)
+  expect read_back(log) == (entries(2), true)
 }

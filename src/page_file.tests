@@ -53,3 +53,34 @@ test "a damaged header or staging file is refused" {
   Fs.write_file(each("db/pages", "db/pages.staged"), List.filled(4 + page_bytes, u8(0)))
   expect PageFile.open("db") fails error.Error { .. }
 }
+
+test "damage to the header's shape, or a header that's cut short, is refused" {
+  _ = new_file()
+  var contents = io.read("db/pages")
+  at = each(0..magic.size + 13)
+  if each(false, true) { contents[at] ^= 1 } else { contents.truncate(at) }
+  io.save("db/pages", contents)
+  expect PageFile.open("db") fails error.Error { .. }
+}
+
+test "a page that's cut short or in another's place is damaged, and saving it mends that" {
+  pages = new_file()
+  file = io.open_to_write("db/pages")
+  if each(false, true) {
+    file.write_at(offset_of(2), page_at(1, 9).encode())
+  } else {
+    file.resize(offset_of(3) - 1)
+  }
+
+  expect pages.read(2) is none and pages.read(1) == Page.blank(1)
+  expect pages.save([2], number => page_at(number, 0)) == 1
+  expect pages.read(2) == Page.blank(2)
+}
+
+test "a staging file is refused if a page is under the wrong number, or past the end" {
+  _ = new_file()
+  (number, page) = each((1, page_at(2, 5)), (3, page_at(3, 5)))
+  io.save("db/pages.staged", concat([u32(number).le_bytes(), page.encode()]))
+  expect PageFile.open("db") fails error.Error { .. }
+  expect io.read("db/pages").size == offset_of(3)
+}
