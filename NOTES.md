@@ -32,8 +32,11 @@
 - If a `crash` finds a log that's missing or past reading, the living nodes save their pages, and
   the run stops.
 - Two entries that disagree about one version of a page are a gap. Two that agree count as one.
-- After a power cut, damage to the last batch in a log can't be told from a torn write, and is
-  dropped like one.
+- A log's header counts its synced entries, in three copies. If none can be read, the log is past
+  reading. If the latest count never reached the disk, as after a kill or a power cut, or both its
+  copies are damaged, then damage to the last batch can't be told from a torn write. That batch is
+  dropped from the damage on.
+- Logs in the first format, which had one copy of the count, are read, and then replaced.
 - An older copy of a log or of the page file looks sound, so putting one back may lose changes
   without a gap to show it. Nor may a log be put back after a salvage.
 - A salvaged page keeps its changes up to the gap, and takes the highest version in the logs. If it

@@ -3,6 +3,7 @@ import server/scenarios {
   CommandResult, check_all_or_nothing, check_concurrent, power_loss, read_file_bytes, remove_file,
   run_command, write_file,
 }
+import ./node_log
 
 // Runs a scene on a machine that has a new store in db.
 fn with_store(scene: fn()) {
@@ -28,6 +29,11 @@ fn flip_byte(path: Str, at: Int) {
   var contents = read_file_bytes(path) else panic("the file exists")
   contents[at] ^= 0x40
   write_file(path, contents)
+}
+
+// Damages the entry's change, and leaves its label.
+fn damage_entry(node: Int, index: Int) {
+  flip_byte("db/node-{node}.log", node_log.header_bytes + index * node_log.entry_bytes + 15)
 }
 
 test "a new store is empty" with scenarios {
@@ -154,7 +160,7 @@ test "a gap keeps one page out of service, until the log is put back" with scena
   with_store(() => {
     crash_all_after(relay)
     good_log = read_file_bytes("db/node-3.log") else panic("the log exists")
-    flip_byte("db/node-3.log", 40)
+    damage_entry(node: 3, index: 0)
     outage = "page 0 is out of service: gap after v2, and the logs go on to v4"
     expect run_command("run db", input: "1 charge 7 1\n1 start 100\n") == CommandResult {
       exit_code: 1,
@@ -179,11 +185,24 @@ test "a gap keeps one page out of service, until the log is put back" with scena
 test "damage to a page's last entry is a gap too, in every later run" with scenarios {
   with_store(() => {
     crash_all_after(relay)
-    flip_byte("db/node-2.log", 40 + 73)
+    damage_entry(node: 2, index: 1)
     _ = run_command("recover db")
     expect run_command("recover db") == CommandResult {
       exit_code: 1,
       stdout: "recovery: page 1 is out of service: gap after v0, and the logs go on to v1\n",
+    }
+  })
+}
+
+test "a gap is still found if the log's count is damaged too" with scenarios {
+  with_store(() => {
+    crash_all_after(relay)
+    damage_entry(node: 2, index: 1)
+    flip_byte("db/node-2.log", each(0, 12, 24))
+    expect run_command("list db") == CommandResult {
+      exit_code: 1,
+      stdout: "job 7 ada running 15s\n",
+      stderr: "weave: page 1 is out of service: gap after v0, and the logs go on to v1\n",
     }
   })
 }
@@ -230,7 +249,7 @@ test "two runs at once act as if one ran after the other" with scenarios {
 test "logs shows each page's entries in version order" with scenarios {
   with_store(() => {
     crash_all_after(relay)
-    flip_byte("db/node-3.log", 40)
+    damage_entry(node: 3, index: 0)
     expect run_command("logs db").stdout.lines() == [
       "page 0: v0 in the page file",
       "  v1 in log 1: job 7 ada queued 0s",
@@ -282,7 +301,7 @@ test "a page with no image left is out of service until a salvage" with scenario
 test "whatever fails during a salvage, running it again finishes the work" with scenarios {
   with_store(() => {
     crash_all_after(relay)
-    flip_byte("db/node-3.log", 40)
+    damage_entry(node: 3, index: 0)
     check_all_or_nothing("salvage db", reads: ["list db"])
   })
 }

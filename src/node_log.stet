@@ -9,12 +9,18 @@ import ./job
 import ./page { Change, PageNumber, Slot, Version }
 import ./page_file { NodeNumber, PageCount }
 
-const magic = "weave log 1\n"
+const magic = "weave log 2\n"
 
-// The header is the count and its checksum, and then the magic and the node. The count comes first
-// so that no stretch of damage can take both it and an entry without being noticed.
+// The header has three copies of the count, each with a checksum, and then the magic and the node.
+// An append writes two of the copies. So a damaged byte leaves one of those, and a power cut that
+// tears both leaves the third, which has the count from the append before.
 const count_bytes = 12
-pub const header_bytes = count_bytes + magic.size + 1
+const counts_bytes = 3 * count_bytes
+pub const header_bytes = counts_bytes + magic.size + 1
+
+// The first format had one copy of the count. It's still read, until a checkpoint replaces the log.
+const first_magic = "weave log 1\n"
+const first_header_bytes = count_bytes + first_magic.size + 1
 
 // An entry is a body and a label, each with a checksum. Both name the page and the version, so if
 // the body is damaged, the label still says which page has a gap.
@@ -39,18 +45,24 @@ pub fn NodeLog.append(self, entries: [Entry]) {
   claim if succeeds { io.File.sync returned _ }
 
   file = io.open_to_write(@path, create: false, durable: false)
-  count = @checked_count(file) else fail error.other("node {@node}'s log changed while in use")
+  header = file.read_exact(0, header_bytes) else []
+  count = @checked_count(header, file.size())
+    else fail error.other("node {@node}'s log changed while in use")
+
   file.write_at(header_bytes + count * entry_bytes, encode_entries(entries, count))
   file.sync()
 
   // This needs no sync of its own. If it's lost, the entries are still read as the log's end.
-  file.write_at(0, encode_count(count + entries.size))
+  // The copy that's spared is at one end or the other, and has the count until now.
+  spares_first = decode_count(header[..count_bytes]) == count
+  encoded = encode_count(count + entries.size)
+  file.write_at(if spares_first { count_bytes } else { 0 }, encoded + encoded)
 }
 
 // Returns the number of entries, if the file ends just where its header says.
-fn NodeLog.checked_count(self, file: io.File) -> Int? {
-  count = try @synced_count(try file.read_exact(0, header_bytes))
-  if i128(count) * entry_bytes == file.size() - header_bytes { count } else { none }
+fn NodeLog.checked_count(self, header: [u8], file_size: Size) -> Int? {
+  count = try @synced_count(header, magic)
+  if i128(count) * entry_bytes == file_size - header_bytes { count } else { none }
 }
 
 // Makes these entries the whole log, all at once. It writes a new file, since a sync that failed in
@@ -73,9 +85,18 @@ pub fn NodeLog.is_blank(self) -> Bool {
 pub fn NodeLog.scan(self, pages: PageCount, found: fn(Entry)) -> Bool {
   file = io.open(@path) catch io.Error { reason: :missing, .. } { return false }
   var reader = file.into_reader()
-  if reader.fill(header_bytes) < header_bytes { return false }
-  synced = @synced_count(reader.buffered()[..header_bytes])
-  reader.skip(header_bytes)
+  _ = reader.fill(header_bytes)
+  is_first_format =
+    reader.buffered().slice(count_bytes, first_header_bytes - 1) == first_magic.bytes
+  (size, format) = if is_first_format {
+    (first_header_bytes, first_magic)
+  } else {
+    (header_bytes, magic)
+  }
+
+  header = reader.buffered().slice(0, size) else return false
+  synced = @synced_count(header, format)
+  reader.skip(size)
 
   var index = 0, is_whole = synced is not none
   while reader.fill(entry_bytes) >= entry_bytes {
@@ -102,16 +123,20 @@ fn encode_count(count: Int) -> List<u8> {
   out
 }
 
-fn NodeLog.encode_header(self, count: Int) -> List<u8> {
-  concat([encode_count(count), magic, [u8(@node)]])
+fn decode_count(bytes: [u8]) -> Size? {
+  if bytes.load_le32(8) == crc.crc32c(0, bytes[..8]) { Size.of(bytes.load_le64(0)) } else { none }
 }
 
-// Returns none if this isn't the header of this node's log. The count is written in place, so a
-// power cut can tear it, and then no entry is known to be synced.
-fn NodeLog.synced_count(self, header: [u8]) -> Size? {
-  if header[count_bytes..] != @encode_header(0)[count_bytes..] { return none }
-  if header.load_le32(8) != crc.crc32c(0, header[..8]) { return 0 }
-  Size.of(header.load_le64(0))
+fn NodeLog.encode_header(self, count: Int) -> List<u8> {
+  encoded = encode_count(count)
+  concat([encoded, encoded, encoded, magic, [u8(@node)]])
+}
+
+// Returns none if this isn't the header of this node's log, or if no copy of the count can be read.
+// Without one, damage to any entry would pass for a torn end, and hide all the entries after it.
+fn NodeLog.synced_count(self, header: [u8], format: Str) -> Size? {
+  counts = try header.strip_suffix(concat([format, [u8(@node)]]))
+  counts.chunks(count_bytes).filter_map(bytes => decode_count(bytes)).max()
 }
 
 // The checksum starts from the entry's index, so that bytes in the wrong place don't pass.

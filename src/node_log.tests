@@ -99,8 +99,15 @@ test "a log isn't whole if it's cut short, missing, another node's or another st
 
 test "a torn count loses nothing" {
   log = log_with(3)
-  flip_bytes(0, count_bytes)
+  (from, to) = each((0, 1), (1, 2), (2, 3), (0, 2), (1, 3))
+  flip_bytes(from * count_bytes, to * count_bytes)
   expect read_back(log) == (entries(3), true)
+}
+
+test "a log isn't whole if no copy of its count can be read, but its entries are still read" {
+  log = log_with(3)
+  flip_bytes(0, counts_bytes)
+  expect read_back(log) == (entries(3), false)
 }
 
 test "an entry in the wrong place doesn't pass for the one that belongs there" {
@@ -134,6 +141,8 @@ fn from_hex(parts: [Text]) -> List<u8> {
 }
 
 // These bytes were worked out apart from the code. Stores on people's disks depend on them.
+const stored_count = "0200000000000000 c448501e"
+
 const stored_entries: List<Text> = [
   "01000000 0100000000000000 00",
   "03 03 616461000000000000000000000000000000000000000000000000000000 0000000000000000",
@@ -145,7 +154,110 @@ const stored_entries: List<Text> = [
 
 test "a log's bytes stay as they are" {
   log = log_with(2)
-  header = "0200000000000000 c448501e 7765617665206c6f6720310a 02"
-  expect io.read(file_name) == from_hex([header]) + from_hex(stored_entries)
+  header = from_hex([
+    "0000000000000000 8ab2288c",
+    stored_count,
+    stored_count,
+    "7765617665206c6f6720320a 02",
+  ])
+  expect io.read(file_name) == header + from_hex(stored_entries)
   expect read_back(log) == (entries(2), true)
+}
+
+test "a log in the first format is still read, if its one count is" {
+  log = log_with(0)
+  header = from_hex([stored_count, "7765617665206c6f6720310a 02"])
+  io.save(file_name, header + from_hex(stored_entries))
+  expect read_back(log) == (entries(2), true)
+
+  flip_bytes(0, 1)
+  expect read_back(log) == (entries(2), false)
+
+  io.save(file_name, from_hex(["0000000000000000 8ab2288c 7765617665206c6f6720310a 02"]))
+  expect read_back(log) == ([], true)
+  log.replace([])
+  log.append(entries(1))
+  expect read_back(log) == (entries(1), true)
+}
+
+// A log whose three entries were each added by a sync of their own.
+fn log_of_three_batches() -> NodeLog {
+  log = log_with(0)
+  for entry in entries(3) { log.append([entry]) }
+  log
+}
+
+// Each entry has to be read as it was written, or else as a gap, unless the log says it isn't
+// whole.
+fn expect_no_hidden_loss(log: NodeLog, written: [Entry]) {
+  (found, is_whole) = read_back(log)
+  expect found.all(
+    entry => written.any(was => entry == was or entry == Entry { ..was, change: none })
+  )
+  if is_whole {
+    expect found.map(entry => entry.version) == written.map(entry => entry.version)
+  }
+}
+
+test "no two damaged bytes hide a loss" {
+  log = if each(false, true) { log_with(3) } else { log_of_three_batches() }
+  sound = io.read(file_name)
+
+  // Every fourth byte is enough to reach each checksum, and what it covers.
+  for first in 0..sound.size by 4 {
+    for second in first + 1..sound.size by 4 {
+      var contents = copy sound
+      contents[first] ^= 0x40
+      contents[second] ^= 0x01
+      Fs.write_file(file_name, contents)
+      expect_no_hidden_loss(log, entries(3))
+    }
+  }
+}
+
+test "a damaged byte in the header doesn't hide that a log was cut short" {
+  log = log_of_three_batches()
+  at = each(0..header_bytes)
+  flip_bytes(at, at + 1)
+  contents = io.read(file_name)
+  io.save(file_name, contents[..contents.size - each(1, entry_bytes, 3 * entry_bytes)])
+  expect not read_back(log).1
+}
+
+test "no stretch of damage hides a loss" {
+  log = log_of_three_batches()
+  sound = io.read(file_name)
+  for from in 0..sound.size by 3 {
+    for to in from + 1..=sound.size by 7 {
+      var contents = copy sound
+      for at in from..to { contents[at] = 0 }
+      Fs.write_file(file_name, contents)
+      expect_no_hidden_loss(log, entries(3))
+    }
+  }
+}
+
+test "after a power cut, a gap that a checkpoint kept doesn't take later entries with it" {
+  var written = entries(each(2..=4))
+  written[0].change = none
+  log = log_with(0)
+  log.replace(written[..1])
+  for entry in written[1..] { log.append([entry]) }
+  Disk.garbles_torn_writes = true
+  Disk.restart(each(0..30))
+  expect read_back(log) == (written, true)
+}
+
+test "after a power cut, damage before the last batch is still a gap" {
+  var written = entries(each(2..=5))
+  log = log_with(0)
+  for entry in written { log.append([entry]) }
+  Disk.garbles_torn_writes = true
+  Disk.restart(each(0..30))
+
+  damaged = written.size - 2
+  at = header_bytes + damaged * entry_bytes
+  flip_bytes(at, at + 1)
+  written[damaged].change = none
+  expect read_back(log) == (written, true)
 }
