@@ -1,12 +1,16 @@
 // Takes long random walks on a cluster, beside a model that's written from the spec. The model has
-// no logs or images: it just remembers every change, and who has seen how many of them.
+// no logs or images: it just remembers every change, who has seen how many of them, and what has
+// been damaged.
 import io
 import random
 import system { FakeDisk }
-import ./cluster { Cluster, Refused }
+import ./cluster { Assessment, BrokenLog, Cluster, Obstacle, Recovered, Refused }
 import ./job { Action, Job }
+import ./node_log { entry_bytes, header_bytes }
+import ./page { Page, page_bytes }
 import ./page_file { Shape }
-import ./store
+import ./salvage
+import ./store { Store }
 
 with Fs, Disk, FileInfo, FileControl = FakeDisk.new()
 
@@ -17,10 +21,14 @@ const slots = [0, 1, 99]
 data ModelPage {
   changes: List<(Int, Job?)> = [],  // each change's slot and job, so its size is the version
   logged: Int = 0,
-  writer: Int = 0,  // the node that made the latest change
-  saved: Int = 0,
+  writer: Int = 0,              // the node that made the latest change
+  cut: Int = 0,                 // the logs no longer have the versions up to this one
+  saved: Int? = 0,              // none if the page file's image is damaged
   held: Map<Int, Int> = Map(),  // the version that each node has
+  damaged: Set<Int> = Set(),    // the versions whose entries are damaged
+  gaps: Set<Int> = Set(),       // those that already were when the page was lost
   is_lost: Bool = false,
+  stopped_by: Obstacle? = none,
 }
 
 fn ModelPage.job(self, slot: Int) -> Job? {
@@ -28,12 +36,31 @@ fn ModelPage.job(self, slot: Int) -> Job? {
   change.1
 }
 
-fn ModelPage.best_image(self) -> Int { max(@held.values().max() else 0, @saved) }
+fn ModelPage.best_image(self) -> Int? {
+  held = @held.values().max() else return @saved
+  max(held, @saved else 0)
+}
+
+// What would keep a lost page from being rebuilt.
+fn ModelPage.obstacle(self) -> Obstacle? {
+  image = @best_image() else return :no_image
+  gap = try @gaps.keys().filter(version => version > image).min()
+  :gap(gap - 1, @logged)
+}
+
+// Why the page can't be served, if it can't.
+fn ModelPage.refusal(self, number: Int) -> Refused? {
+  if @stopped_by is some(obstacle) { return :out_of_service(number, obstacle) }
+  if @is_lost { return :awaiting_recovery(number) }
+  if @best_image() is none { :out_of_service(number, :no_image) } else { none }
+}
 
 data Walk {
   rng: random.Rng,
   pages: List<ModelPage> = List.filled(page_count, ModelPage {}),
   down: Set<Int> = Set(),
+  does_damage: Bool = false,
+  met: Set<Text> = Set(),  // the kinds of trouble that the walk has run into
 }
 
 fn Walk.log_changes_of(edit self, node: Int) {
@@ -62,9 +89,13 @@ fn Walk.choose_action(edit self, slot: Job?) -> (Action, Job?) {
 fn Walk.touch(edit self, edit cluster: Cluster, node: Int) {
   (number, slot) = (@rng.below(page_count), slots[@rng.below(slots.size)])
   id = number * 100 + slot
-  if @pages[number].is_lost {
-    expect cluster.show(node, id) fails Refused.awaiting_recovery(number)
-    return
+  if @pages[number].refusal(number) is some(refusal) {
+    _ = cluster.show(node, id) catch Refused(reason) {
+      expect reason == refusal
+      return
+    }
+
+    panic("a page that's out of service was served")
   }
 
   shown = cluster.show(node, id)
@@ -86,48 +117,125 @@ fn Walk.save(edit self, edit cluster: Cluster, node: Int) {
   for number in 0..page_count {
     version = @pages[number].held.get(node) else continue
     if version > @pages[number].logged { @before_leaving(number) }
-    @pages[number].saved = max(@pages[number].saved, version)
+    @pages[number].saved = max(@pages[number].saved else 0, version)
   }
 }
 
 fn Walk.checkpoint(edit self, edit cluster: Cluster) {
   _ = cluster.checkpoint()
   for edit page in @pages {
-    (page.logged, page.saved) = (page.changes.size, page.best_image())
+    page.saved = page.best_image()
     page.held.clear()
+    if not page.is_lost {
+      (page.logged, page.cut) = (page.changes.size, page.changes.size)
+    }
+
+    // The entries that are kept are written again, as they were read.
+    page.damaged = page.gaps
   }
+}
+
+// Returns how many unlogged changes died with the nodes, and where the newest copies are.
+fn Walk.lose(edit self, nodes: [Int]) -> (Int, Assessment) {
+  var unlogged = 0, assessment = Assessment {}
+  @down.extend(nodes)
+  for number, edit page in @pages {
+    if nodes.has(page.writer) {
+      unlogged += page.changes.size - page.logged
+      page.changes.truncate(page.logged)
+    }
+
+    page.held.retain((holder, _) => not nodes.has(holder))
+    if page.logged == page.cut and not page.is_lost { continue }
+    (page.is_lost, page.stopped_by, page.gaps) = (false, none, Set())
+    if page.held.any((_, version) => version >= page.logged) {
+      assessment.on_living_nodes += 1
+    } else if page.saved == page.logged {
+      assessment.in_page_file += 1
+      page.held.clear()
+    } else {
+      assessment.lost.push(number)
+      (page.is_lost, page.gaps) = (true, page.damaged)
+    }
+  }
+
+  (unlogged, assessment)
 }
 
 fn Walk.crash(edit self, edit cluster: Cluster, nodes: [Int]) {
-  (_, assessment) = cluster.crash(nodes.map(node => node))
-  @down.extend(nodes)
-  for edit page in @pages {
-    if nodes.has(page.writer) { page.changes.truncate(page.logged) }
-    page.held.retain((holder, _) => not nodes.has(holder))
-    page.is_lost = page.best_image() < page.changes.size
-  }
-
-  expect assessment.lost == @lost_pages()
+  found = cluster.crash(nodes.map(node => node))
+  expect found == @lose(nodes)
 }
 
-fn Walk.lost_pages(self) -> List<Int> {
-  List.filled_by(page_count, number => number).filter(number => @pages[number].is_lost)
+fn Walk.waiting_pages(self) -> List<Int> {
+  List
+    .filled_by(page_count, number => number)
+    .filter(number => { @pages[number].is_lost and @pages[number].stopped_by is none })
 }
 
 fn Walk.recover(edit self, edit cluster: Cluster, node: Int) {
   limit = 1 + @rng.below(2)
-  recovered = cluster.recover(node, limit)
-  expect recovered.map(each => Int(each.page)) == @lost_pages().first_items(limit)
+  @expect_recovered(cluster.recover(node, limit), node, limit)
+}
+
+fn Walk.expect_recovered(edit self, recovered: [Recovered], node: Int, limit: Int) {
+  expect recovered.map(each => Int(each.page)) == @waiting_pages().first_items(limit)
   for each in recovered {
     edit page = @pages[each.page]
-    :rebuilt(rebuilt) = each.outcome else panic("no log has a gap")
-    expect rebuilt.from == page.best_image() and rebuilt.to == page.changes.size
-    page.held[node] = page.changes.size
-    page.is_lost = false
+    match each.outcome {
+      :stopped(obstacle) => {
+        expect obstacle == page.obstacle()
+        page.stopped_by = obstacle
+        @met.add(if obstacle is :no_image { "no image" } else { "gap" })
+      }
+      :rebuilt(rebuilt) => {
+        expect page.obstacle() is none
+        expect rebuilt.from == page.best_image() and rebuilt.to == page.changes.size
+        if not page.gaps.is_empty() { @met.add("gap before the image") }
+        if page.saved is none { @met.add("only a node's image") }
+        page.held[node] = page.changes.size
+        (page.is_lost, page.gaps) = (false, Set())
+      }
+    }
   }
 }
 
+// The sync comes first, since damage to a batch whose count isn't on the disk looks like a torn
+// write.
+fn flip_byte(file: io.File, at: Int) {
+  file.sync()
+  bytes = file.read_exact(at, 1) else panic("the file has that byte")
+  file.write_at(at, [bytes[0] ^ 0x40])
+  file.sync()
+}
+
+fn Walk.any_log(edit self) -> Path { "db/node-{1 + @rng.below(node_count)}.log" }
+
+// Damages a page in the page file, or the change in a log's entry.
+fn Walk.damage(edit self) {
+  if @rng.below(5) == 0 {
+    number = @rng.below(page_count)
+    if @pages[number].saved.take() is none { return }
+    return flip_byte(
+      io.open_to_write("db/pages"),
+      (number + 1) * page_bytes + @rng.below(page_bytes),
+    )
+  }
+
+  log = io.open_to_write(@any_log())
+  count = (log.size() - header_bytes) / entry_bytes
+  if count == 0 { return }
+  at = header_bytes + @rng.below(count) * entry_bytes
+  label = log.read_exact(at + entry_bytes - 16, 16) else panic("the log has that entry")
+  edit page = @pages[label.load_le32(0)]
+  version = Int(label.load_le64(4))
+  if page.damaged.has(version) { return }
+  page.damaged.add(version)
+  flip_byte(log, at + @rng.below(entry_bytes - 16))
+}
+
 fn Walk.step(edit self, edit cluster: Cluster) {
+  if @does_damage and @rng.below(12) == 0 { return @damage() }
   node = 1 + @rng.below(node_count)
   if @down.has(node) {
     cluster.restart(node)
@@ -150,34 +258,92 @@ fn Walk.step(edit self, edit cluster: Cluster) {
   }
 }
 
+fn ModelPage.expect_jobs(self, found: Page) {
+  for slot, job in found.jobs { expect job == @job(slot) }
+}
+
+// The page as it is when it's in the page file, and nowhere else.
+fn settled(take changes: List<(Int, Job?)>) -> ModelPage {
+  version = changes.size
+  ModelPage { changes, logged: version, cut: version, saved: version }
+}
+
 // Starts a run. Each page has to have all its logged changes, and may have some of the next ones.
-fn Walk.open(edit self) -> Cluster {
-  (cluster, _) = Cluster.open("db")
-  for number in 0..page_count {
-    found = cluster.read_saved(number)
-    edit page = @pages[number]
-    expect page.logged <= found.version <= page.changes.size
-    page = ModelPage {
-      changes: page.changes[..found.version],
-      logged: found.version,
-      saved: found.version,
+// It can only be out of service because of damage. If the run before had no fault, the model also
+// knows just what recovery has to do.
+fn Walk.open(edit self, is_after_fault: Bool) -> Cluster {
+  (cluster, recovered) = Cluster.open("db")
+  if not is_after_fault {
+    _ = @lose([1, 2, 3])
+    @expect_recovered(recovered, node: 1, limit: page_count)
+  }
+
+  for number, edit page in @pages {
+    found = cluster.read_saved(number) catch Refused(refusal) {
+      :out_of_service(_, obstacle) = refusal else panic("a run recovers before it starts")
+      if not is_after_fault { expect refusal == page.refusal(number) }
+      page.settle_out_of_service(obstacle, is_lost: recovered.any(each => each.page == number))
+      continue
     }
 
-    for slot, job in found.jobs { expect job == page.job(slot) }
+    if not is_after_fault { expect page.refusal(number) is none }
+    expect page.logged <= found.version <= page.changes.size
+    page = settled(page.changes[..found.version])
+    page.expect_jobs(found)
   }
 
   @down.clear()
   cluster
 }
 
-fn Walk.run(edit self, steps: Int) {
-  var cluster = @open()
+fn ModelPage.settle_out_of_service(edit self, obstacle: Obstacle, is_lost: Bool) {
+  match obstacle {
+    :no_image => {
+      expect @saved is none
+      if not is_lost {
+        self = ModelPage { ..settled(@changes[..@logged]), saved: none }
+      }
+    }
+    :gap(reached, newest) => {
+      expect @damaged.has(reached + 1) and @logged <= newest <= @changes.size
+      @changes.truncate(newest)
+      (@logged, @saved) = (newest, reached)
+    }
+  }
+
+  // All its entries count as damaged from here on, so that the walk leaves them alone.
+  @damaged = Set.of(List.filled_by(if is_lost { @changes.size } else { 0 }, at => at + 1))
+  (@gaps, @held, @writer, @is_lost) = (@damaged, Map(), 0, is_lost)
+  @stopped_by = if is_lost { obstacle } else { none }
+}
+
+fn Walk.run(edit self, steps: Int, is_after_fault: Bool = false) {
+  var cluster = @open(is_after_fault)
   for _ in 0..steps { @step(edit cluster) }
 }
 
-fn new_walk(seed: Int) -> Walk {
+// A page keeps its changes up to its gap, and those that are given up change no job. This has to
+// come just after a run of no steps.
+fn Walk.salvage(edit self) {
+  opened = Store.open("db")
+  done = salvage.salvage(opened)
+  for number, edit page in @pages {
+    salvaged = done.pages.first_where(each => each.page == number)
+    expect (salvaged is none) == (page.refusal(number) is none)
+    if salvaged is some(given_up) {
+      if page.stopped_by is some(:gap(reached, newest)) {
+        expect given_up.kept == reached and given_up.newest == newest
+      }
+
+      skipped = List.filled<(Int, Job?)>(given_up.newest - given_up.kept, (-1, none))
+      page = settled(page.changes[..given_up.kept] + skipped)
+    }
+  }
+}
+
+fn new_walk(seed: Int, does_damage: Bool = false) -> Walk {
   store.create("db", Shape { nodes: node_count, pages: page_count })
-  Walk { rng: random.new(seed) }
+  Walk { rng: random.new(seed), does_damage }
 }
 
 test "a cluster agrees with the model, whichever nodes die" {
@@ -186,12 +352,51 @@ test "a cluster agrees with the model, whichever nodes die" {
   walk.run(0)
 }
 
+// Between runs, a log goes missing or is cut short, and then is put back with a damaged count.
+fn Walk.mislay_log(edit self) {
+  path = @any_log()
+  contents = io.read(path)
+  if @rng.below(2) == 0 {
+    io.remove(path)
+  } else {
+    io.save(path, contents[..@rng.below(contents.size)])
+  }
+
+  expect Cluster.open("db") fails BrokenLog { .. }
+  io.save(path, contents)
+  flip_byte(io.open_to_write(path), @rng.below(36))
+}
+
+fn Walk.run_with_damage(edit self, runs: Int) {
+  for _ in 0..runs {
+    @run(70)
+    if @rng.below(2) == 0 { @mislay_log() }
+    if @rng.below(2) == 0 {
+      @run(0)
+      @salvage()
+    }
+  }
+
+  @run(0)
+}
+
+test "a cluster agrees with the model, whatever is damaged" {
+  var walk = new_walk(each(0..100), does_damage: true)
+  walk.run_with_damage(6)
+}
+
+test "walks with damage run into every kind of trouble" {
+  var walk = new_walk(0, does_damage: true)
+  walk.run_with_damage(300)
+  expect walk.met == Set.of(["gap", "no image", "gap before the image", "only a node's image"])
+}
+
 // A failing sync leaves bytes that the next run can read, but that a later power cut takes away.
 type Fault = power_cut | failing_sync | failing_change
 
 // Each run is ended by a fault, often during the recovery from the one before.
 test "no logged change is lost, however often the power or the disk fails" {
-  var walk = new_walk(each(0..150))
+  var walk = new_walk(each(0..150), does_damage: each(false, true))
   Disk.garbles_torn_writes = walk.rng.below(2) == 0
   for _ in 0..8 {
     delay = walk.rng.below(if walk.rng.below(2) == 0 { 15 } else { 80 })
@@ -202,11 +407,11 @@ test "no logged change is lost, however often the power or the disk fails" {
       :failing_change => Disk.failing_changes = [delay]
     }
 
-    walk.run(60) catch io.Error(_) {}
+    walk.run(60, is_after_fault: true) catch io.Error(_) {}
     (Disk.power_loss_after, Disk.syncs_before_failure, Disk.failing_changes) = (-1, none, [])
     if fault is :power_cut { Disk.restart(walk.rng.below(100)) }
   }
 
   Disk.restart(walk.rng.below(100))
-  walk.run(0)
+  walk.run(0, is_after_fault: true)
 }
