@@ -96,10 +96,39 @@ fn Cluster.recover_page(edit self, at: Size, page: PageNumber) -> Outcome {
     image.number == page and is_outdated_everywhere(old @nodes, page, entries)
   }
 
-  // A page only goes back in service with all that the logs have of it.
+  // It starts from the best surviving image, and is given all the entries that were found.
+  claim before weave.rebuild(image, entries) {
+    (every node in old @nodes { (node.version_of(page) else 0) <= image.version })
+      and (any PageFile.read(_, number) returned saved {
+        number == page and (saved?.version else 0) <= image.version
+      })
+      and is_from_node_or_file(image)
+      and entries == (old @outages)[page].entries
+  }
+
+  // A page only goes back in service as it was rebuilt, and with all that the logs have of it.
+  claim before Node.receive(_, received) {
+    any weave.rebuild(_, _) returned rebuilt { rebuilt == received }
+  }
+
   claim if succeeds and not @outages.has(page) {
     @nodes[at].version_of(page) is some(version)
       and every entry in (old @outages)[page].entries { entry.version <= version }
+  }
+
+  // Only a gap, or having no image at all, keeps it out.
+  claim if succeeds {
+    match result {
+      :rebuilt(_) => not @outages.has(page)
+      :stopped(:gap(reached, _)) => {
+        (any weave.rebuild(_, _) returned rebuilt { rebuilt.version == reached })
+          and any entry in (old @outages)[page].entries { entry.version > reached }
+      }
+      :stopped(:no_image) => {
+        (every node in old @nodes { node.version_of(page) is none })
+          and any PageFile.read(_, number) returned saved { number == page and saved is none }
+      }
+    }
   }
 
   entries = @outages[page].entries
@@ -112,6 +141,12 @@ fn Cluster.recover_page(edit self, at: Size, page: PageNumber) -> Outcome {
   _ = @outages.swap_remove(page)
   @nodes[at].receive(rebuilt)
   :rebuilt(Rebuilt { holder, from, to, logs: logs.keys().sorted() })
+}
+
+// Whether the page is one that a node has handed over, or that was read from the page file.
+spec fn is_from_node_or_file(page: Page) -> Bool {
+  (any Node.hand_over(_, _) returned handed { handed == page })
+    or any PageFile.read(_, _) returned saved { saved == page }
 }
 
 // Returns the highest version among the living nodes' copies and the page file's image.
