@@ -9,7 +9,7 @@ import ./job { Action, Job }
 import ./node { Node }
 import ./node_log { Entry }
 import ./page { Change, Page, PageNumber, Slot, Version, slots_per_page }
-import ./page_file { NodeNumber, PageCount, PageFile }
+import ./page_file { NodeNumber, PageCount, PageFile, forgets_nothing, pages_per_batch }
 import ./store { Store }
 import ./weave
 
@@ -85,14 +85,26 @@ pub fn Cluster.sync(edit self, node: NodeNumber) -> Int { @nodes[@index_of_livin
 // Saves the node's copies in the page file, and returns how many were newer than what it had.
 pub fn Cluster.save(edit self, node: NodeNumber) -> Int {
   edit saver = @nodes[@index_of_living(node)]
-  @store.pages.save(saver.page_numbers().sorted(), page => saver.hand_over(page))
+  var saved = 0
+  for batch in saver.page_numbers().sorted().chunks(pages_per_batch) {
+    saved += @store.pages.save(batch.map(page => saver.hand_over(page)))
+  }
+
+  saved
 }
 
 // Saves every changed page, and then empties the nodes' memory and their logs, apart from the
 // entries of pages that are out of service. Returns how many pages it saved.
 pub fn Cluster.checkpoint(edit self) -> Int {
-  // No log is cut before the pages are safe.
-  claim before Store.cut_logs(_, _) { PageFile.save returned _ }
+  // No log is cut until the page file has every node's version of every page, or a later one.
+  claim before Store.cut_logs(cut, _) { is_all_saved(old @nodes, cut.pages) }
+
+  // The entries of lost pages are kept.
+  claim before Store.cut_logs(_, kept) {
+    every _, outage in old @outages {
+      every entry in outage.entries { kept.has(entry) }
+    }
+  }
 
   if @first_living() is none { fail Refused.all_down }
   saved = @save_newest_copies()
@@ -107,13 +119,77 @@ pub fn Cluster.first_living(self) -> NodeNumber? {
   @nodes.first_where(node => node.is_up)?.number()
 }
 
+spec fn is_saved(nodes: [Node], file: PageFile, page: PageNumber) -> Bool {
+  every node in nodes { (node.version_of(page) else 0) <= file.known_version(page) }
+}
+
+spec fn is_all_saved(nodes: [Node], file: PageFile) -> Bool {
+  every page: PageNumber { is_saved(nodes, file, page) }
+}
+
+spec fn have_same_copies(was: [Node], now: [Node]) -> Bool {
+  now.size == was.size and every at in 0..now.size {
+    every page: PageNumber { now[at].version_of(page) == was[at].version_of(page) }
+  }
+}
+
 fn Cluster.save_newest_copies(edit self) -> Int {
+  claim if succeeds { is_all_saved(old @nodes, @store.pages) }
+
+  held = held_pages(@nodes)
+  var saved = 0, done = 0
+  while done < held.size {
+    invariant have_same_copies(old @nodes, @nodes)
+    invariant every page in held[..done] { is_saved(old @nodes, @store.pages, page) }
+
+    batch = held[done..].first_items(pages_per_batch)
+    saved += @store.pages.save(newest_copies(edit @nodes, batch))
+    done += batch.size
+  }
+
+  saved
+}
+
+// Returns the pages that any node has a copy of, in order.
+fn held_pages(nodes: [Node]) -> List<PageNumber> {
+  claim every page: PageNumber {
+    result.has(page) or every node in nodes { node.version_of(page) is none }
+  }
+
   var held = Set<PageNumber>()
-  for node in @nodes { held.extend(node.page_numbers()) }
-  @store.pages.save(held.keys().sorted(), page => {
-    holder = newest_holder(@nodes, page) else panic("a held page has a holder")
-    @nodes[holder].hand_over(page)
-  })
+  for at, node in nodes {
+    invariant every page: PageNumber {
+      held.has(page) or every done in nodes[..at] { done.version_of(page) is none }
+    }
+
+    held.extend(node.page_numbers())
+  }
+
+  held.keys().sorted()
+}
+
+fn newest_copies(edit nodes: List<Node>, pages: [PageNumber]) -> List<Page> {
+  claim have_same_copies(old nodes, nodes)
+  claim if succeeds {
+    result.size == pages.size and every at, newest in result {
+      newest.number == pages[at]
+        and every node in old nodes { (node.version_of(newest.number) else 0) <= newest.version }
+    }
+  }
+
+  var copies = List<Page>()
+  for done, page in pages {
+    invariant have_same_copies(old nodes, nodes)
+    invariant copies.size == done and every at, newest in copies {
+      newest.number == pages[at]
+        and every node in old nodes { (node.version_of(newest.number) else 0) <= newest.version }
+    }
+
+    holder = newest_holder(nodes, page) else panic("a held page has a holder")
+    copies.push(nodes[holder].hand_over(page))
+  }
+
+  copies
 }
 
 fn Cluster.index_of(self, node: NodeNumber) -> Size {

@@ -108,3 +108,12 @@ test "if a log turns out to be broken, the living nodes save their pages" {
   expect cluster.crash([1]) fails BrokenLog { node: 1 }
   expect cluster.saved_version(0) == 1
 }
+
+test "a save and a checkpoint miss no page at the edge of a batch" {
+  count = pages_per_batch + 1
+  store.create("db", Shape { nodes: 1, pages: count })
+  var cluster = Cluster.open("db").0
+  for page in 0..count { _ = cluster.act(1, page * 100, :submit("ada")) }
+  expect (if each(false, true) { cluster.save(1) } else { cluster.checkpoint() }) == count
+  for page in 0..count { expect cluster.saved_version(page) == 1 }
+}

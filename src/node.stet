@@ -20,7 +20,12 @@ pub type Node {
 pub fn Node.new(take log: NodeLog) -> Node { Node { log } }
 
 pub fn Node.number(self) -> NodeNumber { @log.node }
-pub fn Node.page_numbers(self) -> List<PageNumber> { @copies.keys() }
+
+pub fn Node.page_numbers(self) -> List<PageNumber> {
+  claim every page: PageNumber { result.has(page) == (@version_of(page) is not none) }
+
+  @copies.keys()
+}
 
 // Returns none if the node has no copy of the page.
 pub fn Node.version_of(self, page: PageNumber) -> Version? { @copies.get(page)?.version }

@@ -5,12 +5,14 @@
 import crc
 import error
 import io
-import ./page { Page, PageNumber, page_bytes }
+import ./page { Page, PageNumber, Version, page_bytes }
 
 pub const max_nodes = 255
 
 const magic = "weave pages 1\n"
-const pages_per_batch = 1024
+
+// How many pages to save at a time, so that a large save needn't hold them all twice.
+pub const pages_per_batch = 1024
 
 pub type NodeNumber = Int where 1 <= it <= max_nodes
 pub type PageCount = Int where 1 <= it < 1 << 32
@@ -18,7 +20,32 @@ pub type PageCount = Int where 1 <= it < 1 << 32
 // The size of a store, which is fixed when it's created.
 pub data Shape { nodes: NodeNumber, pages: PageCount }
 
-pub type PageFile { folder: Path, file: io.File, pub readonly shape: Shape }
+pub type PageFile {
+  folder: Path,
+  file: io.File,
+  pub readonly shape: Shape,
+
+  // For proofs: versions that were read from the file, or were written and synced. Only `has` and
+  // `write` may add to it.
+  known: ProofOnly<SpecMap<PageNumber, Version>> = proof_only(SpecMap<PageNumber, Version>()),
+}
+
+// The file is known to have had the page at this version or a later one.
+pub spec fn PageFile.known_version(self, number: PageNumber) -> Version {
+  @known.get(number) else 0
+}
+
+pub spec fn forgets_nothing(was: PageFile, now: PageFile) -> Bool {
+  every number: PageNumber { now.known_version(number) >= was.known_version(number) }
+}
+
+// Pages that are about to be saved, as pairs of a page's number and its block.
+type Batch {
+  pairs: List<u8> = [],
+  size: Size = 0,
+  versions: ProofOnly<SpecMap<PageNumber, Version>> = proof_only(SpecMap<PageNumber, Version>()),
+}
+  claim @size > 0 or every number: PageNumber { not @versions.has(number) }
 
 fn path_in(folder: Path) -> Path { "{folder}/pages" }
 fn staging_path_in(folder: Path) -> Path { "{folder}/pages.staged" }
@@ -74,30 +101,87 @@ pub fn PageFile.read(self, number: PageNumber) -> Page? {
   Page.decode(number, try @file.read_exact(offset_of(number), page_bytes))
 }
 
-// Durably saves each of the pages that's newer than the file's image of it, and counts those.
-// `load` is asked for one page at a time, so that only a batch of them is held here.
-pub fn PageFile.save<E>(self, numbers: [PageNumber], load: fn(PageNumber) -> Page fails E) -> Int {
-  var saved = 0
-  for batch in numbers.chunks(pages_per_batch) {
-    var staged = List<u8>()
-    for number in batch {
-      page = load(number)
-      if @read(number) is some(image) and image.version >= page.version { continue }
-      staged.put_le32(u32(number))
-      staged.append(page.encode())
-      saved += 1
+// Whether the file has a sound image of the page, at this version or a later one.
+pub fn PageFile.has(edit self, number: PageNumber, version: Version) -> Bool {
+  claim if succeeds {
+    any PageFile.read(_, asked) returned saved {
+      asked == number and result == (saved is some(image) and image.version >= version)
     }
-
-    if staged.is_empty() { continue }
-    io.save(staging_path_in(@folder), staged)
-    @write_staged(staged)
   }
 
-  saved
+  claim every other: PageNumber {
+    was = (old self).known_version(other)
+    @known_version(other)
+      == if succeeds and result and other == number { max(was, version) } else { was }
+  }
+
+  image = @read(number) else return false
+  if image.version < version { return false }
+  @known = proof_only(@known.with_entry(number, max(@known_version(number), version)))
+  true
+}
+
+// Durably saves each of the pages that's newer than the file's image of it, and counts those.
+pub fn PageFile.save(edit self, pages: [Page]) -> Int {
+  claim if succeeds {
+    every page in pages { @known_version(page.number) >= page.version }
+  }
+
+  claim forgets_nothing(old self, self)
+
+  // An older copy never replaces a newer image.
+  claim before Batch.add(_, page) {
+    last PageFile.has(_, page.number, page.version) returned false
+  }
+
+  var batch = Batch {}
+  for at, page in pages {
+    invariant forgets_nothing(old self, self)
+    invariant every done in pages[..at] {
+      max(@known_version(done.number), batch.versions.get(done.number) else 0) >= done.version
+    }
+
+    if not @has(page.number, page.version) { batch.add(page) }
+  }
+
+  if batch.size > 0 { @write(batch) }
+  batch.size
+}
+
+fn Batch.add(edit self, page: Page) {
+  claim @pairs == old @pairs + u32(page.number).le_bytes() + page.encode()
+
+  @pairs.extend(u32(page.number).le_bytes())
+  @pairs.append(page.encode())
+  @size += 1
+  @versions = proof_only(
+    @versions.with_entry(page.number, max(@versions.get(page.number) else 0, page.version))
+  )
+}
+
+fn PageFile.write(edit self, batch: Batch) {
+  // Nothing is written in place until the whole batch is in the staging file.
+  claim before PageFile.write_staged(_, pairs) {
+    pairs == batch.pairs
+      and any io.save(_, staged, durable) returned _ { durable and staged == pairs }
+  }
+
+  claim if succeeds { PageFile.write_staged returned _ } else { identical(@known, old @known) }
+
+  io.save(staging_path_in(@folder), batch.pairs)
+  @write_staged(batch.pairs)
+  @known = proof_only(
+    @known.union(batch.versions.filter((number, version) => version > @known_version(number)))
+  )
 }
 
 // The staging file holds pairs of a page's number and its block.
 fn PageFile.write_staged(self, staged: [u8]) {
+  // The staging file stays until all that was written has been synced.
+  claim before io.remove(_, _) { io.File.sync returned _ }
+  claim before io.File.write_at(_, _, _) { io.File.sync never called }
+  claim if succeeds { io.File.sync returned _ }
+
   for pair in staged.chunks(4 + page_bytes) {
     number = checked_number(pair, @shape) else fail error.other("the staging file is damaged")
     @file.write_at(offset_of(number), pair[4..])

@@ -28,17 +28,17 @@ test "a new file has its shape and blank pages" {
 }
 
 test "an older copy never replaces a newer image" {
-  pages = new_file()
-  expect pages.save([0, 2], number => page_at(number, 5)) == 2
-  expect pages.save([0, 1, 2], number => page_at(number, 4)) == 1
+  var pages = new_file()
+  expect pages.save([page_at(0, 5), page_at(2, 5)]) == 2
+  expect pages.save([page_at(0, 4), page_at(1, 4), page_at(2, 4)]) == 1
   expect pages.read(1) == page_at(1, 4) and pages.read(2) == page_at(2, 5)
 }
 
 test "a power cut during a save leaves each page old or new, and never torn" {
-  pages = new_file()
+  var pages = new_file()
   Disk.garbles_torn_writes = true
   Disk.power_loss_after = each(0..12)
-  is_saved = (pages.save([0, 1], number => page_at(number, 5)) == 2) catch _ { false }
+  is_saved = (pages.save([page_at(0, 5), page_at(1, 5)]) == 2) catch _ { false }
   Disk.restart(each(0..8))
 
   reopened = PageFile.open("db")
@@ -64,7 +64,7 @@ test "damage to the header's shape, or a header that's cut short, is refused" {
 }
 
 test "a page that's cut short or in another's place is damaged, and saving it mends that" {
-  pages = new_file()
+  var pages = new_file()
   file = io.open_to_write("db/pages")
   if each(false, true) {
     file.write_at(offset_of(2), page_at(1, 9).encode())
@@ -73,7 +73,7 @@ test "a page that's cut short or in another's place is damaged, and saving it me
   }
 
   expect pages.read(2) is none and pages.read(1) == Page.blank(1)
-  expect pages.save([2], number => page_at(number, 0)) == 1
+  expect pages.save([page_at(2, 0)]) == 1
   expect pages.read(2) == Page.blank(2)
 }
 

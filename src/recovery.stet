@@ -54,7 +54,7 @@ fn Cluster.assess(edit self) -> Assessment {
     newest = weave.newest_version(entries)
     if survives(@nodes, page, newest) {
       assessment.on_living_nodes += 1
-    } else if @store.pages.read(page) is some(image) and image.version >= newest {
+    } else if @store.pages.has(page, newest) {
       // Any copies that are left are older, and mustn't be taken for the newest.
       for edit node in @nodes { node.drop_copy(page) }
       assessment.in_page_file += 1

@@ -2,7 +2,7 @@
 // what can't be recovered, so it only ever runs when a person asks for it.
 import ./node_log { Entry }
 import ./page { Page, PageNumber, Version }
-import ./page_file { NodeNumber }
+import ./page_file { NodeNumber, pages_per_batch }
 import ./store { Store }
 import ./weave
 
@@ -12,22 +12,25 @@ pub data Salvaged { page: PageNumber, had_image: Bool, kept: Version, newest: Ve
 pub data Salvage { pages: List<Salvaged>, broken_logs: List<NodeNumber> }
 
 // Saves each page as far as it can be rebuilt, and empties the logs.
-pub fn salvage(store: Store) -> Salvage {
+pub fn salvage(take store: Store) -> Salvage {
   logs = store.read_logs()
   var behind = List<PageNumber>()
   for number in 0..store.pages.shape.pages {
     newest = weave.newest_version(logs.by_page.get(number) else [])
-    is_current = store.pages.read(number) is some(image) and image.version >= newest
-    if not is_current { behind.push(number) }
+    if not store.pages.has(number, newest) { behind.push(number) }
   }
 
   var pages = List<Salvaged>()
-  _ = store.pages.save(behind, number => {
-    (page, salvaged) =
-      salvage_page(number, store.pages.read(number), logs.by_page.get(number) else [])
-    pages.push(salvaged)
-    page
-  })
+  for batch in behind.chunks(pages_per_batch) {
+    rebuilt = batch.map(number => {
+      (page, salvaged) =
+        salvage_page(number, store.pages.read(number), logs.by_page.get(number) else [])
+      pages.push(salvaged)
+      page
+    })
+
+    _ = store.pages.save(rebuilt)
+  }
 
   store.cut_logs([])
   Salvage { pages, broken_logs: logs.broken }

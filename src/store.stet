@@ -6,7 +6,7 @@ import ./page { PageNumber }
 import ./page_file { NodeNumber, PageFile, Shape }
 
 // Other runs are kept out for as long as this is open.
-pub type Store { lock: io.Lock, pub readonly pages: PageFile, pub readonly logs: List<NodeLog> }
+pub type Store { lock: io.Lock, pub pages: PageFile, pub readonly logs: List<NodeLog> }
 
 fn lock_folder(folder: Path) -> io.Lock {
   io.lock("{folder}/", 0s) catch io.Error { reason: :busy, .. } {
@@ -56,5 +56,9 @@ pub fn Store.read_logs(self) -> Logs {
 
 // Cuts each log down to its own share of these entries.
 pub fn Store.cut_logs(self, keep: [Entry]) {
+  claim before NodeLog.replace(log, entries) {
+    every entry in keep { entry.node != log.node or entries.has(entry) }
+  }
+
   for log in @logs { log.replace(keep.filter(entry => entry.node == log.node)) }
 }
