@@ -51,6 +51,15 @@ spec fn is_outdated_everywhere(nodes: [Node], page: PageNumber, entries: [Entry]
   }
 }
 
+// Whether the copy that a node would be given has this version of the page, or a later one.
+spec fn is_up_to_date(nodes: [Node], file: PageFile, page: PageNumber, version: Version) -> Bool {
+  if every node in nodes { node.version_of(page) is none } {
+    file.known_version(page) >= version
+  } else {
+    any node in nodes { node.version_of(page) is some(held) and held >= version }
+  }
+}
+
 // However the last run ended, all its nodes are dead now, so this is a recovery like any other.
 // Its checkpoint also rids the logs of torn ends, before anything is added to them.
 pub fn Cluster.open(folder: Path) -> (Cluster, List<Recovered>) {

@@ -39,6 +39,19 @@ pub fn Cluster.restart(edit self, node: NodeNumber) {
 // Works out which pages have lost their newest copy, and takes just those out of service. It starts
 // afresh each time, so nodes may also die during a recovery.
 fn Cluster.assess(edit self) -> Assessment {
+  // Every lost page is found. A page is only in service afterward, whether or not it was before, if
+  // its best copy has all that the logs have of it.
+  claim if succeeds {
+    any Store.read_logs(_) returned logs {
+      logs.broken.is_empty() and every page, entries in logs.by_page { @is_assessed(page, entries) }
+    }
+  }
+
+  // A page whose newest copy is in the page file stays in service too.
+  claim if succeeds {
+    every page, outage in @outages { is_not_in_file(page, outage.entries) }
+  }
+
   var logs = @store.read_logs()
   if logs.broken.first() is some(node) {
     // The living nodes may have the only record of some changes.
@@ -49,14 +62,29 @@ fn Cluster.assess(edit self) -> Assessment {
   var assessment = Assessment {}
   @outages.clear()
   @waiting.clear()
-  for page in logs.by_page.keys().sorted() {
+  spec found = logs.by_page
+  pages = logs.by_page.keys().sorted()
+  for at, page in pages {
+    invariant every other: PageNumber {
+      if logs.by_page.get(other) is some(entries) {
+        found.get(other) == entries and not @outages.has(other)
+      } else if found.get(other) is some(entries) {
+        @is_assessed(other, entries)
+      } else {
+        true
+      }
+    }
+
+    invariant every done in pages[..at] { not logs.by_page.has(done) }
+    invariant every lost, outage in @outages { is_not_in_file(lost, outage.entries) }
+
     entries = logs.by_page.swap_remove(page) else panic("the page is one of the keys")
     newest = weave.newest_version(entries)
     if survives(@nodes, page, newest) {
       assessment.on_living_nodes += 1
     } else if @store.pages.has(page, newest) {
       // Any copies that are left are older, and mustn't be taken for the newest.
-      for edit node in @nodes { node.drop_copy(page) }
+      drop_copies_of(edit @nodes, page)
       assessment.in_page_file += 1
     } else {
       @outages[page] = Outage { entries }
@@ -66,6 +94,32 @@ fn Cluster.assess(edit self) -> Assessment {
   }
 
   assessment
+}
+
+spec fn Cluster.is_assessed(self, page: PageNumber, entries: [Entry]) -> Bool {
+  if @outages.get(page) is some(outage) {
+    outage.entries == entries and @waiting.items().has(page)
+  } else {
+    every entry in entries { is_up_to_date(@nodes, @store.pages, page, entry.version) }
+  }
+}
+
+// Whether the page file was asked for the newest of these versions, and didn't have it.
+spec fn is_not_in_file(page: PageNumber, entries: [Entry]) -> Bool {
+  any PageFile.has(_, number, version) returned false {
+    number == page and version == weave.newest_version(entries)
+  }
+}
+
+fn drop_copies_of(edit nodes: List<Node>, page: PageNumber) {
+  claim nodes.size == old nodes.size
+  claim every at, node in nodes {
+    every other: PageNumber {
+      node.version_of(other) == if other == page { none } else { (old nodes)[at].version_of(other) }
+    }
+  }
+
+  for edit node in nodes { node.drop_copy(page) }
 }
 
 fn survives(nodes: [Node], page: PageNumber, newest: Version) -> Bool {
