@@ -38,9 +38,47 @@ pub type Cluster {
   nodes: List<Node>,
   outages: Map<PageNumber, Outage> = Map(),
   waiting: Deque<PageNumber> = Deque(),  // the outages that recovery hasn't tried yet, in order
+
+  // For proofs: the entries that the logs had when nodes last died, and every change since then.
+  history: ProofOnly<List<Entry>> = proof_only([]),
+
+  // For proofs: the page file has never given out an older page than it was known to have.
+  is_file_faithful: ProofOnly<Bool> = proof_only(true),
 }
   // A page is only out of service if no living node has its newest copy.
   claim every page, outage in @outages { is_outdated_everywhere(@nodes, page, outage.entries) }
+  // Each change is in a living node's copy or in the page file, or else is waiting for recovery.
+  claim every entry in @history { is_kept(@nodes, @store.pages, @outages, entry) }
+  // No page that's in service is outdated.
+  claim not @is_file_faithful or every entry in @history {
+    @outages.has(entry.page) or is_up_to_date(@nodes, @store.pages, entry.page, entry.version)
+  }
+
+spec fn is_kept(
+  nodes: [Node],
+  file: PageFile,
+  outages: Map<PageNumber, Outage>,
+  entry: Entry,
+) -> Bool {
+  if outages.get(entry.page) is some(outage) { return outage.entries.has(entry) }
+  file.known_version(entry.page) >= entry.version or any node in nodes {
+    node.version_of(entry.page) is some(held) and held >= entry.version
+  }
+}
+
+// Whether the logs were read, and the history has all that was found in them.
+spec fn has_all_logged(history: [Entry]) -> Bool {
+  any Store.read_logs(_) returned logs {
+    logs.broken.is_empty() and every _, entries in logs.by_page {
+      every entry in entries { history.has(entry) }
+    }
+  }
+}
+
+// Whether this version of the page has every change in the history.
+spec fn Cluster.is_newest(self, page: PageNumber, version: Version) -> Bool {
+  every entry in @history { entry.page != page or entry.version <= version }
+}
 
 // Whether the logs have a later version of the page than any node does.
 spec fn is_outdated_everywhere(nodes: [Node], page: PageNumber, entries: [Entry]) -> Bool {
@@ -63,6 +101,8 @@ spec fn is_up_to_date(nodes: [Node], file: PageFile, page: PageNumber, version: 
 // However the last run ended, all its nodes are dead now, so this is a recovery like any other.
 // Its checkpoint also rids the logs of torn ends, before anything is added to them.
 pub fn Cluster.open(folder: Path) -> (Cluster, List<Recovered>) {
+  claim if succeeds { has_all_logged(result.0.history) }
+
   store = Store.open(folder)
   nodes = store.logs.map(log => Node.new(log))
   var cluster = Cluster { store, nodes }
@@ -72,6 +112,9 @@ pub fn Cluster.open(folder: Path) -> (Cluster, List<Recovered>) {
 }
 
 pub fn Cluster.show(edit self, node: NodeNumber, id: JobId) -> Reply {
+  // Nobody is given an outdated page.
+  claim if succeeds and @is_file_faithful { @is_newest(result.page, result.version) }
+
   at = @index_of_living(node)
   (page, slot) = @place_of(id)
   source = @fetch(at, page)
@@ -81,10 +124,21 @@ pub fn Cluster.show(edit self, node: NodeNumber, id: JobId) -> Reply {
 
 // The change is only in the node's memory until it syncs, or the page leaves it.
 pub fn Cluster.act(edit self, node: NodeNumber, id: JobId, action: Action) -> Reply {
+  // The change gets a version that no other change to its page has.
+  claim if succeeds and @is_file_faithful {
+    every entry in old @history { entry.page != result.page or entry.version < result.version }
+  }
+
+  claim every Node.change(_, page, change) returned version {
+    @history == old @history + [Entry { node, page, version, change }]
+  }
+
   before = @show(node, id)
   changed = job.after(before.job, action) catch refusal { fail Refused.job(id, refusal) }
   (page, slot) = @place_of(id)
-  version = @nodes[@index_of_living(node)].change(page, Change { slot, job: changed })
+  change = Change { slot, job: changed }
+  version = @nodes[@index_of_living(node)].change(page, change)
+  @history = proof_only(@history + [Entry { node, page, version, change }])
   Reply { ..before, job: changed, version }
 }
 
@@ -96,6 +150,8 @@ pub fn Cluster.save(edit self, node: NodeNumber) -> Int {
   edit saver = @nodes[@index_of_living(node)]
   var saved = 0
   for batch in saver.page_numbers().sorted().chunks(pages_per_batch) {
+    invariant forgets_nothing(old @store.pages, @store.pages)
+
     saved += @store.pages.save(batch.map(page => saver.hand_over(page)))
   }
 
@@ -108,6 +164,13 @@ pub fn Cluster.checkpoint(edit self) -> Int {
   // No log is cut until the page file has every node's version of every page, or a later one.
   claim before Store.cut_logs(cut, _) { is_all_saved(old @nodes, cut.pages) }
 
+  // Each entry that's cut is in a saved page.
+  claim before Store.cut_logs(cut, kept) {
+    every entry in old @history {
+      kept.has(entry) or cut.pages.known_version(entry.page) >= entry.version
+    }
+  }
+
   // The entries of lost pages are kept.
   claim before Store.cut_logs(_, kept) {
     every _, outage in old @outages {
@@ -119,9 +182,17 @@ pub fn Cluster.checkpoint(edit self) -> Int {
   saved = @save_newest_copies()
 
   // With the logs gone, nothing would show that an old copy is outdated.
-  for edit node in @nodes { node.drop_copies() }
+  drop_all_copies(edit @nodes)
   @store.cut_logs(@outages.values().flat_map(outage => outage.entries))
   saved
+}
+
+fn drop_all_copies(edit nodes: List<Node>) {
+  claim every node in nodes {
+    every page: PageNumber { node.version_of(page) is none }
+  }
+
+  for edit node in nodes { node.drop_copies() }
 }
 
 pub fn Cluster.first_living(self) -> NodeNumber? {
@@ -144,11 +215,13 @@ spec fn have_same_copies(was: [Node], now: [Node]) -> Bool {
 
 fn Cluster.save_newest_copies(edit self) -> Int {
   claim if succeeds { is_all_saved(old @nodes, @store.pages) }
+  claim have_same_copies(old @nodes, @nodes) and forgets_nothing(old @store.pages, @store.pages)
 
   held = held_pages(@nodes)
   var saved = 0, done = 0
   while done < held.size {
     invariant have_same_copies(old @nodes, @nodes)
+    invariant forgets_nothing(old @store.pages, @store.pages)
     invariant every page in held[..done] { is_saved(old @nodes, @store.pages, page) }
 
     batch = held[done..].first_items(pages_per_batch)
@@ -231,6 +304,13 @@ pub fn Cluster.page_count(self) -> PageCount { @store.pages.shape.pages }
 // Reads a page that no node has a copy of, as none has after a checkpoint.
 pub fn Cluster.read_saved(self, page: PageNumber) -> Page {
   require newest_holder(@nodes, page) is none
+  claim if succeeds {
+    last PageFile.read(_, page) returned saved and saved == result
+  }
+
+  claim if succeeds and @is_file_faithful and result.version >= @store.pages.known_version(page) {
+    result.number == page and @is_newest(page, result.version)
+  }
 
   @check_in_service(page)
   @store.pages.read(page) else fail Refused.out_of_service(page, :no_image)
@@ -238,6 +318,8 @@ pub fn Cluster.read_saved(self, page: PageNumber) -> Page {
 
 // Gets the page's newest copy into the memory of the node at this index.
 fn Cluster.fetch(edit self, at: Size, page: PageNumber) -> Source {
+  claim before Node.receive(_, received) { is_from_node_or_file(received) }
+
   // No node works on a lost page, or on a copy that's older than another node's.
   claim if succeeds {
     not @outages.has(page)
@@ -247,7 +329,10 @@ fn Cluster.fetch(edit self, at: Size, page: PageNumber) -> Source {
 
   @check_in_service(page)
   holder = newest_holder(@nodes, page) else {
-    @nodes[at].receive(@read_saved(page))
+    saved = @read_saved(page)
+    @is_file_faithful =
+      proof_only(@is_file_faithful and saved.version >= @store.pages.known_version(page))
+    @nodes[at].receive(saved)
     return :page_file
   }
 

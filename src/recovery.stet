@@ -23,7 +23,10 @@ pub data BrokenLog { node: NodeNumber }
 
 // The nodes lose their copies and their unlogged changes. Returns how many changes that was.
 pub fn Cluster.crash(edit self, nodes: [NodeNumber]) -> (Int, Assessment) {
+  claim if succeeds { has_all_logged(@history) }
+
   dying = nodes.map(node => @index_of_living(node))
+  @history = proof_only([])  // It starts again from what the logs have.
   var unlogged = 0
   for at in dying { unlogged += @nodes[at].die() }
   (unlogged, @assess())
@@ -47,6 +50,8 @@ fn Cluster.assess(edit self) -> Assessment {
     }
   }
 
+  claim if succeeds { has_all_logged(@history) }
+
   // A page whose newest copy is in the page file stays in service too.
   claim if succeeds {
     every page, outage in @outages { is_not_in_file(page, outage.entries) }
@@ -60,6 +65,7 @@ fn Cluster.assess(edit self) -> Assessment {
   }
 
   var assessment = Assessment {}
+  @history = proof_only([])
   @outages.clear()
   @waiting.clear()
   spec found = logs.by_page
@@ -73,6 +79,11 @@ fn Cluster.assess(edit self) -> Assessment {
       } else {
         true
       }
+    }
+
+    invariant every entry in @history { not logs.by_page.has(entry.page) }
+    invariant every other, entries in found {
+      logs.by_page.has(other) or every entry in entries { @history.has(entry) }
     }
 
     invariant every done in pages[..at] { not logs.by_page.has(done) }
@@ -91,6 +102,8 @@ fn Cluster.assess(edit self) -> Assessment {
       @waiting.push_back(page)
       assessment.lost.push(page)
     }
+
+    @history = proof_only(@history + found[page])
   }
 
   assessment

@@ -41,7 +41,23 @@ pub fn Store.open(folder: Path) -> Store {
 // The entries of all the logs. `broken` lists the nodes whose logs may have had more.
 pub data Logs { by_page: Map<PageNumber, List<Entry>> = Map(), broken: List<NodeNumber> = [] }
 
+spec fn is_filed_by_page(by_page: Map<PageNumber, List<Entry>>) -> Bool {
+  every page, entries in by_page {
+    every entry in entries { entry.page == page }
+  }
+}
+
 pub fn Store.read_logs(self) -> Logs {
+  claim if succeeds { is_filed_by_page(result.by_page) }
+
+  // Every log is read, and one that isn't whole is reported.
+  claim if succeeds {
+    every log in @logs {
+      result.broken.has(log.node)
+        or any NodeLog.scan(scanned, _, _) returned true { scanned == log }
+    }
+  }
+
   var found = Logs {}
   for log in @logs {
     is_whole = log.scan(@pages.shape.pages, entry => {
