@@ -112,6 +112,15 @@ pub fn Cluster.open(folder: Path) -> (Cluster, List<Recovered>) {
 }
 
 pub fn Cluster.show(edit self, node: NodeNumber, id: JobId) -> Reply {
+  // A page is only refused if it's lost, or has no copy and is damaged in the page file.
+  claim if fails Refused(:awaiting_recovery(page)) {
+    page == id / slots_per_page and @outages.has(page)
+  }
+
+  claim if fails Refused(:out_of_service(page, _)) {
+    page == id / slots_per_page and (@outages.has(page) or PageFile.read(_, page) returned none)
+  }
+
   // Nobody is given an outdated page.
   claim if succeeds and @is_file_faithful { @is_newest(result.page, result.version) }
 

@@ -4,11 +4,14 @@ import error
 import io
 import ./cluster { BrokenLog, Cluster, Refused }
 import ./driver { BadLine }
-import ./page { slots_per_page }
+import ./node { Node }
+import ./node_log { NodeLog }
+import ./page { Page, slots_per_page }
 import ./page_file { NodeNumber, PageCount, Shape }
 import ./report
 import ./salvage
 import ./store { Store }
+import ./weave
 
 // Keeps a table of jobs in one page file, which simulated nodes share.
 type Command =
@@ -26,6 +29,17 @@ data Sizes {
 
 Command is cli.Cli
 Sizes is cli.Cli
+
+// The claims on these functions are about the whole program, since there's no other way in.
+claim never uses Store.cut_logs except [Cluster.checkpoint, salvage.salvage]
+claim never uses NodeLog.replace except [Store.cut_logs, store.create]
+claim never uses Node.change except [Cluster.act]
+claim never uses Node.receive except [Cluster.fetch, Cluster.recover_page]
+claim never uses weave.rebuild except [Cluster.recover_page, salvage.salvage]
+
+// Changes are only given up when a person asks for that.
+claim never uses Page.skip_to except [salvage.salvage]
+claim never uses salvage.salvage except [run_salvage]
 
 const exit_ok: u8 = 0
 const exit_out_of_service: u8 = 1
@@ -113,6 +127,8 @@ fn run_salvage(folder: Path) -> u8 {
 }
 
 fn perform(command: Command) -> u8 {
+  claim before salvage.salvage(_) { command is :salvage(_) }
+
   match command {
     :init(folder, sizes) => init(folder.path(), sizes)
     :run(folder, script) => run(folder.path(), script)

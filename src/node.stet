@@ -16,6 +16,10 @@ pub type Node {
 }
   claim every entry in @unlogged { @unlogged_pages.has(entry.page) }
   claim every number, held in @copies { held.number == number }
+  // Nothing can be taken from a dead node.
+  claim @is_up or (@copies.is_empty() and @unlogged.is_empty())
+  // A change only stops waiting when it's logged, or when its node dies.
+  claim every method except [sync, hand_over, die] { (old @unlogged).is_prefix_of(@unlogged) }
 
 pub fn Node.new(take log: NodeLog) -> Node { Node { log } }
 
@@ -67,6 +71,9 @@ pub fn Node.hand_over(edit self, page: PageNumber) -> Page {
   claim if succeeds and (old @unlogged).any(entry => entry.page == page) {
     any NodeLog.append(log, entries) returned _ { log == @log and entries == old @unlogged }
   }
+
+  claim @unlogged == old @unlogged
+    or any NodeLog.append(log, entries) returned _ { log == @log and entries == old @unlogged }
 
   claim if succeeds {
     result.number == page and result.version == old @version_of(page)

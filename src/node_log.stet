@@ -44,6 +44,18 @@ pub fn NodeLog.append(self, entries: [Entry]) {
   claim before io.File.sync(_) { io.File.write_at returned _ }
   claim if succeeds { io.File.sync returned _ }
 
+  // What's synced is these entries, just after the ones that the header counts.
+  claim before io.File.sync(_) {
+    any NodeLog.checked_count(_, _, _) returned some(count) {
+      any io.File.write_at(_, at, bytes) returned _ {
+        at == header_bytes + count * entry_bytes and bytes == encode_entries(entries, count)
+      }
+    }
+  }
+
+  // The header doesn't count them until they're synced.
+  claim before io.File.write_at(_, at, _) { at >= header_bytes or io.File.sync returned _ }
+
   file = io.open_to_write(@path, create: false, durable: false)
   header = file.read_exact(0, header_bytes) else []
   count = @checked_count(header, file.size())

@@ -2,8 +2,8 @@
 // what can't be recovered, so it only ever runs when a person asks for it.
 import ./node_log { Entry }
 import ./page { Page, PageNumber, Version }
-import ./page_file { NodeNumber, pages_per_batch }
-import ./store { Store }
+import ./page_file { NodeNumber, PageFile, forgets_nothing, pages_per_batch }
+import ./store { Logs, Store }
 import ./weave
 
 // The page has its changes up to `kept`. Any others, up to `newest`, are given up.
@@ -11,25 +11,53 @@ pub data Salvaged { page: PageNumber, had_image: Bool, kept: Version, newest: Ve
 
 pub data Salvage { pages: List<Salvaged>, broken_logs: List<NodeNumber> }
 
+spec fn is_caught_up(file: PageFile, logs: Logs, number: PageNumber) -> Bool {
+  entries = logs.by_page.get(number) else return true
+  every entry in entries { entry.version <= file.known_version(number) }
+}
+
 // Saves each page as far as it can be rebuilt, and empties the logs.
 pub fn salvage(take store: Store) -> Salvage {
+  // No log is cut until the page file has each page at the highest version in the logs.
+  claim before Store.cut_logs(cut, _) {
+    any Store.read_logs(_) returned logs {
+      every number in 0..cut.pages.shape.pages { is_caught_up(cut.pages, logs, number) }
+    }
+  }
+
   logs = store.read_logs()
   var behind = List<PageNumber>()
   for number in 0..store.pages.shape.pages {
+    invariant store.pages.shape == (old store).pages.shape
+    invariant every done in 0..number { behind.has(done) or is_caught_up(store.pages, logs, done) }
+
     newest = weave.newest_version(logs.by_page.get(number) else [])
     if not store.pages.has(number, newest) { behind.push(number) }
   }
 
-  var pages = List<Salvaged>()
-  for batch in behind.chunks(pages_per_batch) {
-    rebuilt = batch.map(number => {
+  var pages = List<Salvaged>(), done = 0
+  while done < behind.size {
+    invariant store.pages.shape == (old store).pages.shape
+    invariant every number in 0..store.pages.shape.pages {
+      behind[done..].has(number) or is_caught_up(store.pages, logs, number)
+    }
+
+    batch = behind[done..].first_items(pages_per_batch)
+    var rebuilt = List<Page>()
+    for at, number in batch {
+      invariant rebuilt.size == at and every index, page in rebuilt {
+        page.number == batch[index]
+          and every entry in logs.by_page.get(page.number) else [] { entry.version <= page.version }
+      }
+
       (page, salvaged) =
         salvage_page(number, store.pages.read(number), logs.by_page.get(number) else [])
+      rebuilt.push(page)
       pages.push(salvaged)
-      page
-    })
+    }
 
     _ = store.pages.save(rebuilt)
+    done += batch.size
   }
 
   store.cut_logs([])
@@ -37,6 +65,9 @@ pub fn salvage(take store: Store) -> Salvage {
 }
 
 fn salvage_page(number: PageNumber, image: Page?, entries: [Entry]) -> (Page, Salvaged) {
+  require image is none or image?.number == number
+  claim result.0.number == number and every entry in entries { entry.version <= result.0.version }
+
   var page = weave.rebuild(image else Page.blank(number), entries)
   newest = weave.newest_version(entries)
   salvaged = Salvaged { page: number, had_image: image is not none, kept: page.version, newest }
