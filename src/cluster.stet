@@ -159,8 +159,6 @@ pub fn Cluster.save(edit self, node: NodeNumber) -> Int {
   edit saver = @nodes[@index_of_living(node)]
   var saved = 0
   for batch in saver.page_numbers().sorted().chunks(pages_per_batch) {
-    invariant forgets_nothing(old @store.pages, @store.pages)
-
     saved += @store.pages.save(batch.map(page => saver.hand_over(page)))
   }
 

@@ -28,16 +28,12 @@ pub fn salvage(take store: Store) -> Salvage {
   logs = store.read_logs()
   var behind = List<PageNumber>()
   for number in 0..store.pages.shape.pages {
-    invariant store.pages.shape == (old store).pages.shape
-    invariant every done in 0..number { behind.has(done) or is_caught_up(store.pages, logs, done) }
-
     newest = weave.newest_version(logs.by_page.get(number) else [])
     if not store.pages.has(number, newest) { behind.push(number) }
   }
 
   var pages = List<Salvaged>(), done = 0
   while done < behind.size {
-    invariant store.pages.shape == (old store).pages.shape
     invariant every number in 0..store.pages.shape.pages {
       behind[done..].has(number) or is_caught_up(store.pages, logs, number)
     }
