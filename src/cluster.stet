@@ -112,7 +112,7 @@ pub fn Cluster.open(folder: Path) -> (Cluster, List<Recovered>) {
 }
 
 pub fn Cluster.show(edit self, node: NodeNumber, id: JobId) -> Reply {
-  // A page is only refused if it's lost, or has no copy and is damaged in the page file.
+  // A page is only refused if it's lost, or is damaged in the page file.
   claim if fails Refused(:awaiting_recovery(page)) {
     page == id / slots_per_page and @outages.has(page)
   }
@@ -123,6 +123,11 @@ pub fn Cluster.show(edit self, node: NodeNumber, id: JobId) -> Reply {
 
   // Nobody is given an outdated page.
   claim if succeeds and @is_file_faithful { @is_newest(result.page, result.version) }
+  claim if succeeds {
+    result.page == id / slots_per_page
+      and @nodes[node - 1].version_of(result.page) == result.version
+      and @nodes[node - 1].job_at(result.page, id % slots_per_page) == result.job
+  }
 
   at = @index_of_living(node)
   (page, slot) = @place_of(id)
@@ -185,19 +190,24 @@ pub fn Cluster.checkpoint(edit self) -> Int {
     }
   }
 
+  // No copy outlasts the entries that would show it to be outdated.
+  claim if succeeds { have_no_copies(@nodes) }
+
   if @first_living() is none { fail Refused.all_down }
   saved = @save_newest_copies()
-
-  // With the logs gone, nothing would show that an old copy is outdated.
   drop_all_copies(edit @nodes)
   @store.cut_logs(@outages.values().flat_map(outage => outage.entries))
   saved
 }
 
-fn drop_all_copies(edit nodes: List<Node>) {
-  claim every node in nodes {
+spec fn have_no_copies(nodes: [Node]) -> Bool {
+  every node in nodes {
     every page: PageNumber { node.version_of(page) is none }
   }
+}
+
+fn drop_all_copies(edit nodes: List<Node>) {
+  claim have_no_copies(nodes)
 
   for edit node in nodes { node.drop_copies() }
 }

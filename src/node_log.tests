@@ -136,6 +136,16 @@ test "a stale entry past the end of a log is a torn end" {
   expect read_back(log) == (entries(2), true)
 }
 
+test "a torn entry isn't a gap, even if its label reached the disk" {
+  log = log_with(2)
+  earlier = io.read(file_name)
+  log.append(entries(4)[2..])
+  io.save(file_name, earlier[..header_bytes] + io.read(file_name)[header_bytes..])
+  at = header_bytes + 2 * entry_bytes
+  flip_bytes(at, at + 1)
+  expect read_back(log) == (entries(2), true)
+}
+
 fn from_hex(parts: [Text]) -> List<u8> {
   codec.from_hex(parts.join("").replace(" ", "")) else panic("the parts are hex")
 }
