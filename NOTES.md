@@ -38,6 +38,7 @@
   dropped from the damage on.
 - Logs in the first format, which had one copy of the count, are read, and then replaced.
 - An older copy of a log or of the page file looks sound, so putting one back may lose changes
-  without a gap to show it. Nor may a log be put back after a salvage.
+  without a gap to show it. So may an entry from another log, at the same place in this one. Nor may
+  a log be put back after a salvage.
 - A salvaged page keeps its changes up to the gap, and takes the highest version in the logs. If it
   had no image, it starts blank.
