@@ -1,3 +1,4 @@
+import error
 import io
 import system { FakeDisk }
 import ./page_file { Shape }
@@ -116,4 +117,28 @@ test "a save and a checkpoint miss no page at the edge of a batch" {
   for page in 0..count { _ = cluster.act(1, page * 100, :submit("ada")) }
   expect (if each(false, true) { cluster.save(1) } else { cluster.checkpoint() }) == count
   for page in 0..count { expect cluster.saved_version(page) == 1 }
+}
+
+test "a forgotten run leaves alone a new store that has taken its folder's place" {
+  var forgotten = new_cluster()
+  io.remove_tree("db")
+  var newer = new_cluster()
+  _ = newer.act(1, 0, :submit("ada"))
+  _ = newer.sync(1)
+  _ = take newer
+
+  _ = forgotten.settle() catch _ { [] }
+  expect Cluster.open("db").0.read_saved(0).version == 1
+}
+
+test "no log is cut once a copy has taken the page file's place" {
+  var cluster = new_cluster()
+  _ = cluster.act(1, 0, :submit("ada"))
+  _ = cluster.sync(1)
+  io.rename("db/pages", "db/pages.old")
+  io.copy_file("db/pages.old", "db/pages")
+
+  expect cluster.checkpoint() fails error.Error { .. }
+  _ = take cluster
+  expect Cluster.open("db").0.read_saved(0).version == 1
 }
