@@ -415,3 +415,42 @@ test "no logged change is lost, however often the power or the disk fails" {
   Disk.restart(walk.rng.below(100))
   walk.run(0, is_after_fault: true)
 }
+
+// Takes steps until they're done, or the run has to stop.
+fn Walk.carry_on(edit self, take cluster: Cluster) {
+  for _ in 0..60 {
+    @step(edit cluster) catch _ { return }
+  }
+}
+
+// Moves a file aside, and leaves a copy of it under its name.
+fn swap_for_copy(path: Path) {
+  io.rename(path, "aside")
+  io.copy_file("aside", path)
+}
+
+test "no logged change is lost if a file is swapped for its copy during a run" {
+  var walk = new_walk(each(0..30))
+  var cluster = walk.open(is_after_fault: false)
+  for _ in 0..walk.rng.below(60) { walk.step(edit cluster) }
+  swap_for_copy(if each(false, true) { "db/pages" } else { walk.any_log() })
+  walk.carry_on(cluster)
+  walk.run(0, is_after_fault: true)
+}
+
+test "if the folder is swapped for its copy during a run, both are sound stores" {
+  var walk = new_walk(each(0..30))
+  var cluster = walk.open(is_after_fault: false)
+  for _ in 0..walk.rng.below(60) { walk.step(edit cluster) }
+  io.rename("db", "moved")
+  io.make_folders("db")
+  for name in io.list_names("moved") { io.copy_file("moved/{name}", "db/{name}") }
+  var as_copied = copy walk
+  walk.carry_on(cluster)
+
+  // The copy has what was logged until then, and the folder that was moved has all that was logged.
+  as_copied.run(0, is_after_fault: true)
+  io.remove_tree("db")
+  io.rename("moved", "db")
+  walk.run(0, is_after_fault: true)
+}
