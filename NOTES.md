@@ -23,6 +23,8 @@
 - A store's numbers of nodes and pages never change. `init` refuses a folder that has a page file,
   or a log with anything in it that it would replace.
 - One run uses a store at a time. Another is refused at once, with exit code 3.
+- A run stops with exit code 3 if it finds that its folder or its page file was moved or replaced.
+  What it had logged is kept. The folder may be a link, but the files in it may not.
 - Every run starts with all its nodes up.
 - A step on a lost page is refused, and doesn't start its recovery.
 - A node gets the page before it judges an action, so a refused action may still move a page.

@@ -1,12 +1,13 @@
 import io
 import system { FakeDisk }
+import ./home { Home }
 
 with Fs, Disk, FileInfo, FileControl = FakeDisk.new()
 
 // A node with blank copies of pages 0 and 1, which has changed page 0 twice.
 fn busy_node() -> Node {
   io.make_folders("db")
-  log = NodeLog.of("db", 1)
+  log = NodeLog.of(Home.at("db"), 1)
   log.replace([])
   var node = Node.new(log)
   for page in 0..2 { node.receive(Page.blank(page)) }
@@ -16,7 +17,7 @@ fn busy_node() -> Node {
 
 fn logged_versions() -> List<Int> {
   var versions = List<Int>()
-  expect NodeLog.of("db", 1).scan(2, entry => versions.push(entry.version))
+  expect NodeLog.of(Home.at("db"), 1).scan(2, entry => versions.push(entry.version))
   versions
 }
 

@@ -5,6 +5,7 @@
 import crc
 import error
 import io
+import ./home { Home }
 import ./job
 import ./page { Change, PageNumber, Slot, Version }
 import ./page_file { NodeNumber, PageCount }
@@ -31,13 +32,15 @@ pub const entry_bytes = body_bytes + label_bytes
 // The change that brought a page to `version`. It's none if only the label could be read.
 pub data Entry { node: NodeNumber, page: PageNumber, version: Version, change: Change? }
 
-pub type NodeLog { path: Path, pub readonly node: NodeNumber }
+pub type NodeLog { home: Home, pub readonly node: NodeNumber }
 
-pub fn NodeLog.of(folder: Path, node: NodeNumber) -> NodeLog {
+pub fn NodeLog.of(home: Home, node: NodeNumber) -> NodeLog {
   claim result.node == node
 
-  NodeLog { path: "{folder}/node-{node}.log", node }
+  NodeLog { home, node }
 }
+
+fn NodeLog.name(self) -> Text { "node-{@node}.log" }
 
 // Returns once the entries are on the disk.
 pub fn NodeLog.append(self, entries: [Entry]) {
@@ -56,7 +59,7 @@ pub fn NodeLog.append(self, entries: [Entry]) {
   // The header doesn't count them until they're synced.
   claim before io.File.write_at(_, at, _) { at >= header_bytes or io.File.sync returned _ }
 
-  file = io.open_to_write(@path, create: false, durable: false)
+  file = @home.open().open_to_write(@name(), create: false)
   header = file.read_exact(0, header_bytes) else []
   count = @checked_count(header, file.size())
     else fail error.other("node {@node}'s log changed while in use")
@@ -81,21 +84,21 @@ fn NodeLog.checked_count(self, header: [u8], file_size: Size) -> Int? {
 // an earlier run may have left bytes in the old one that can be read but aren't on the disk.
 pub fn NodeLog.replace(self, entries: [Entry]) {
   if entries.is_empty() and @is_blank() { return }
-  io.save(@path, @encode_header(entries.size) + encode_entries(entries, 0))
+  @home.open().save(@name(), @encode_header(entries.size) + encode_entries(entries, 0))
 }
 
-pub fn NodeLog.exists(self) -> Bool { io.exists(@path) }
+pub fn NodeLog.exists(self) -> Bool { @home.open().exists(@name()) }
 
 // Whether the file is there, with a header and nothing else.
 pub fn NodeLog.is_blank(self) -> Bool {
-  file = io.open(@path) catch io.Error { reason: :missing, .. } { return false }
+  file = @home.open().open(@name()) catch io.Error { reason: :missing, .. } { return false }
   file.size() == header_bytes and file.read_all() == @encode_header(0)
 }
 
 // Passes on each entry that can be read. Returns false if the log may have had others, in which
 // case there's no telling which pages they changed.
 pub fn NodeLog.scan(self, pages: PageCount, found: fn(Entry)) -> Bool {
-  file = io.open(@path) catch io.Error { reason: :missing, .. } { return false }
+  file = @home.open().open(@name()) catch io.Error { reason: :missing, .. } { return false }
   var reader = file.into_reader()
   _ = reader.fill(header_bytes)
   is_first_format =

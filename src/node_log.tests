@@ -16,7 +16,7 @@ fn entries(count: Int) -> List<Entry> {
 
 fn log_with(count: Int) -> NodeLog {
   io.make_folders("db")
-  log = NodeLog.of("db", 2)
+  log = NodeLog.of(Home.at("db"), 2)
   log.replace([])
   if count > 0 { log.append(entries(count)) }
   log
@@ -87,7 +87,7 @@ test "a log isn't whole if it's cut short, missing, another node's or another st
   expect read_back(log, pages: 1) == ([], false)
 
   io.save("db/node-1.log", contents)
-  expect not read_back(NodeLog.of("db", 1)).1
+  expect not read_back(NodeLog.of(Home.at("db"), 1)).1
 
   io.save(file_name, contents[..each(0, header_bytes, contents.size - 1)])
   expect not read_back(log).1

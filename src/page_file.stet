@@ -5,11 +5,14 @@
 import crc
 import error
 import io
+import ./home { Home }
 import ./page { Page, PageNumber, Version, page_bytes }
 
 pub const max_nodes = 255
 
 const magic = "weave pages 1\n"
+const file_name = "pages"
+const staging_name = "pages.staged"
 
 // How many pages to save at a time, so that a large save needn't hold them all twice.
 pub const pages_per_batch = 1024
@@ -21,7 +24,7 @@ pub type PageCount = Int where 1 <= it < 1 << 32
 pub data Shape { nodes: NodeNumber, pages: PageCount }
 
 pub type PageFile {
-  folder: Path,
+  home: Home,
   file: io.File,
   pub readonly shape: Shape,
 
@@ -47,8 +50,6 @@ type Batch {
 }
   claim @size > 0 or every number: PageNumber { not @versions.has(number) }
 
-fn path_in(folder: Path) -> Path { "{folder}/pages" }
-fn staging_path_in(folder: Path) -> Path { "{folder}/pages.staged" }
 fn offset_of(number: PageNumber) -> Int { (number + 1) * page_bytes }
 
 fn encode_header(shape: Shape) -> List<u8> {
@@ -68,30 +69,36 @@ fn decode_header(block: [u8]) -> Shape? {
 }
 
 // A staging file counts, since its pages would be written over those of a new page file.
-pub fn exists_in(folder: Path) -> Bool {
-  io.exists(path_in(folder)) or io.exists(staging_path_in(folder))
+pub fn exists_in(folder: io.Folder) -> Bool {
+  folder.exists(file_name) or folder.exists(staging_name)
 }
 
 // Writes every block now, so that saving a page never has to grow the file.
-pub fn create(folder: Path, shape: Shape) {
-  io.save_with(path_in(folder), add => {
+pub fn create(folder: io.Folder, shape: Shape) {
+  folder.save_with(file_name, add => {
     add(encode_header(shape))
     for number in 0..shape.pages { add(Page.blank(number).encode()) }
   })
 }
 
 // Opens the file, and finishes any batch that an earlier run left staged.
-pub fn PageFile.open(folder: Path) -> PageFile {
-  file = io.open_to_write(path_in(folder), create: false)
+pub fn PageFile.open(home: Home) -> PageFile {
+  folder = home.open()
+  file = folder.open_to_write(file_name, create: false)
   header = file.read_exact(0, page_bytes) else []
   shape = decode_header(header) else fail error.other("the page file's header is damaged")
-  pages = PageFile { folder, file, shape }
+  pages = PageFile { home, file, shape }
 
   // An earlier run may have been killed between saving a file and syncing its name.
-  io.sync(folder)
-  staged = io.read(staging_path_in(folder)) catch io.Error { reason: :missing, .. } { return pages }
+  folder.sync()
+  staged = folder.read(staging_name) catch io.Error { reason: :missing, .. } { return pages }
   pages.write_staged(staged)
   pages
+}
+
+// Whether this is still the file that the next run would open.
+pub fn PageFile.is_in_place(self) -> Bool {
+  @home.open().stat(file_name) is some(named) and named.is_same_file(@file.stat())
 }
 
 // Returns none if the page's block is damaged.
@@ -163,12 +170,12 @@ fn PageFile.write(edit self, batch: Batch) {
   // Nothing is written in place until the whole batch is in the staging file.
   claim before PageFile.write_staged(_, pairs) {
     pairs == batch.pairs
-      and any io.save(_, staged, durable) returned _ { durable and staged == pairs }
+      and any io.Folder.save(_, _, staged, _, durable) returned _ { durable and staged == pairs }
   }
 
   claim if succeeds { PageFile.write_staged returned _ } else { identical(@known, old @known) }
 
-  io.save(staging_path_in(@folder), batch.pairs)
+  @home.open().save(staging_name, batch.pairs)
   @write_staged(batch.pairs)
   @known = proof_only(
     @known.union(batch.versions.filter((number, version) => version > @known_version(number)))
@@ -178,7 +185,7 @@ fn PageFile.write(edit self, batch: Batch) {
 // The staging file holds pairs of a page's number and its block.
 fn PageFile.write_staged(self, staged: [u8]) {
   // The staging file stays until all that was written has been synced.
-  claim before io.remove(_, _) { io.File.sync returned _ }
+  claim before io.Folder.remove(_, _, _) { io.File.sync returned _ }
   claim before io.File.write_at(_, _, _) { io.File.sync never called }
   claim if succeeds { io.File.sync returned _ }
 
@@ -190,7 +197,7 @@ fn PageFile.write_staged(self, staged: [u8]) {
   @file.sync()
 
   // If a power cut brings the file back, it only repeats the latest writes.
-  io.remove(staging_path_in(@folder), durable: false)
+  @home.open().remove(staging_name, durable: false)
 }
 
 // Returns the pair's page number, if its block really is that page.

@@ -1,6 +1,7 @@
 // The folder that holds a table: the page file and one log for each node.
 import error
 import io
+import ./home { Home }
 import ./node_log { Entry, NodeLog }
 import ./page { PageNumber }
 import ./page_file { NodeNumber, PageFile, Shape }
@@ -8,21 +9,23 @@ import ./page_file { NodeNumber, PageFile, Shape }
 // Other runs are kept out for as long as this is open.
 pub type Store { lock: io.Lock, pub pages: PageFile, pub readonly logs: List<NodeLog> }
 
-fn lock_folder(folder: Path) -> io.Lock {
-  io.lock("{folder}/", 0s) catch io.Error { reason: :busy, .. } {
+fn lock_folder(folder: io.Folder) -> io.Lock {
+  folder.lock(0s) catch io.Error { reason: :busy, .. } {
     fail error.other("the store is in use by another run")
   }
 }
 
-fn logs_in(folder: Path, shape: Shape) -> List<NodeLog> {
-  List.filled_by(shape.nodes, at => NodeLog.of(folder, at + 1))
+fn logs_in(home: Home, shape: Shape) -> List<NodeLog> {
+  List.filled_by(shape.nodes, at => NodeLog.of(home, at + 1))
 }
 
 // The page file comes last, so a store that was only partly made can be created again.
-pub fn create(folder: Path, shape: Shape) {
-  io.make_folders(folder)
+pub fn create(path: Path, shape: Shape) {
+  io.make_folders(path)
+  home = Home.at(path)
+  folder = home.open()
   _lock = lock_folder(folder)
-  logs = logs_in(folder, shape)
+  logs = logs_in(home, shape)
   if page_file.exists_in(folder) or logs.any(log => log.exists() and not log.is_blank()) {
     fail error.other("there's already a store in that folder")
   }
@@ -31,10 +34,11 @@ pub fn create(folder: Path, shape: Shape) {
   page_file.create(folder, shape)
 }
 
-pub fn Store.open(folder: Path) -> Store {
-  lock = lock_folder(folder)
-  pages = PageFile.open(folder)
-  logs = logs_in(folder, pages.shape)
+pub fn Store.open(path: Path) -> Store {
+  home = Home.at(path)
+  lock = lock_folder(home.open())
+  pages = PageFile.open(home)
+  logs = logs_in(home, pages.shape)
   Store { lock, pages, logs }
 }
 
@@ -76,5 +80,7 @@ pub fn Store.cut_logs(self, keep: [Entry]) {
     every entry in keep { entry.node != log.node or entries.has(entry) }
   }
 
+  // What this run saved is in the file that it opened, so any other may still need the entries.
+  if not @pages.is_in_place() { fail error.other("the page file was replaced while in use") }
   for log in @logs { log.replace(keep.filter(entry => entry.node == log.node)) }
 }

@@ -1,0 +1,17 @@
+// The folder that a store is in. Its path might lead to another store later in a run, and the run's
+// lock wouldn't cover that one. So the path is private, and `open` is the only way to the files.
+import error
+import io
+
+pub type Home { path: Path, first_seen: io.Stat }
+
+pub fn Home.at(path: Path) -> Home {
+  first_seen = io.Folder.open_to_edit(path).stat() else fail io.error(path, :missing)
+  Home { path, first_seen }
+}
+
+pub fn Home.open(self) -> io.Folder {
+  folder = io.Folder.open_to_edit(@path)
+  if folder.stat() is some(seen) and seen.is_same_file(@first_seen) { return folder }
+  fail error.other("the store's folder was replaced while in use")
+}
