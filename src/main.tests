@@ -1,7 +1,7 @@
 // These tests run the real main on a simulated machine.
 import server/scenarios {
   CommandResult, check_all_or_nothing, check_concurrent, power_loss, read_file_bytes, remove_file,
-  run_command, write_file,
+  run_command, start_command, wait_for, write_file,
 }
 import ./node_log
 
@@ -303,5 +303,23 @@ test "whatever fails during a salvage, running it again finishes the work" with 
     crash_all_after(relay)
     damage_entry(node: 3, index: 0)
     check_all_or_nothing("salvage db", reads: ["list db"])
+  })
+}
+
+test "if a log goes missing during a run, the living nodes save what they had logged"
+    with scenarios {
+  with_store(() => {
+    running = start_command("run db")
+    running.type_text("1 submit 7 ada\n1 sync\n1 submit 107 bob\n2 submit 207 eve\n")
+    wait_for(1s, () => running.stdout().contains("job 207"))
+    remove_file("db/node-1.log")
+    running.type_text(each("crash 3\n", "1 sync\n", "2 show 107\n", "1 save\n", "checkpoint\n", ""))
+    running.close_input()
+    expect running.wait_for_exit(1s) == 3
+
+    // Job 107 couldn't be logged, so its page couldn't leave node 1.
+    expect run_command("salvage db").exit_code == 0
+    expect run_command("list db")
+      == CommandResult { stdout: "job 7 ada queued 0s\njob 207 eve queued 0s\n" }
   })
 }
