@@ -323,3 +323,59 @@ test "if a log goes missing during a run, the living nodes save what they had lo
       == CommandResult { stdout: "job 7 ada queued 0s\njob 207 eve queued 0s\n" }
   })
 }
+
+// Node 1 or 2 submits a job on one of the pages, and may then sync.
+data Submission { node: Worker, page: SmallPage, syncs: Bool }
+type Worker = Int where 1 <= it <= 2
+type SmallPage = Int where 0 <= it <= 3
+type Submissions = List<Submission> where it.size <= 12
+
+// The jobs that no other node has seen, on the pages where this node has unlogged changes.
+fn stranded_jobs(submissions: [Submission], node: Int) -> Set<Int> {
+  var unseen = List<Int>(), unlogged_pages = Set<Int>()
+  for slot, each in submissions {
+    if each.node == node {
+      unseen.push(each.page * 100 + slot)
+      unlogged_pages.add(each.page)
+      if each.syncs { unlogged_pages.clear() }
+    } else {
+      unseen.retain(id => id / 100 != each.page)
+      if unlogged_pages.has(each.page) { unlogged_pages.clear() }
+    }
+  }
+
+  Set.of(unseen.filter(id => unlogged_pages.has(id / 100)))
+}
+
+test "a log that's lost during a run only costs the pages that can't leave its node" (
+  submissions: Submissions,
+  loser: Worker,
+  is_removed: Bool,
+  next_step: u8,
+) with scenarios {
+  with_store(() => {
+    running = start_command("run db")
+    var ids = List<Int>()
+    for slot, each in submissions {
+      ids.push(each.page * 100 + slot)
+      running.type_text("{each.node} submit {ids[slot]} ada\n")
+      if each.syncs { running.type_text("{each.node} sync\n") }
+    }
+
+    running.type_text("3 sync\n")
+    wait_for(10s, () => running.stdout().contains("node 3"))
+    log = "db/node-{loser}.log"
+    if is_removed { remove_file(log) } else { write_file(log, "cut") }
+
+    steps: List<Text> = ["crash 3", "{loser} sync", "{loser} save", "3 show 0", "checkpoint", ""]
+    running.type_text("{steps[Int(next_step) % steps.size]}\n")
+    running.close_input()
+    expect running.wait_for_exit(10s) is not none
+
+    stranded = stranded_jobs(submissions, loser)
+    kept = ids.filter(id => not stranded.has(id)).sorted()
+    expect run_command("salvage db").exit_code == 0
+    expect run_command("list db")
+      == CommandResult { stdout: kept.map(id => "job {id} ada queued 0s\n").join("") }
+  })
+}
