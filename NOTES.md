@@ -31,8 +31,8 @@
 - When a page with unlogged changes leaves a node, all that node's changes are logged.
 - A bad line ends a script. The steps before it are kept, as at a normal end.
 - If the disk fails, the run stops at once, as if every node had died.
-- If a `crash` finds a log that's missing or past reading, the living nodes save their pages, and
-  the run stops.
+- If a step finds a log that's missing or past reading, the living nodes save their pages, and the
+  run stops. A page with changes that can't be added to that log isn't saved, because of rule 1.
 - Two entries that disagree about one version of a page are a gap. Two that agree count as one.
 - A log's header counts its synced entries, in three copies. If none can be read, the log is past
   reading. If the latest count never reached the disk, as after a kill or a power cut, or both its

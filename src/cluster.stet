@@ -7,7 +7,7 @@ part recovery
 
 import ./job { Action, Job }
 import ./node { Node }
-import ./node_log { Entry }
+import ./node_log { BrokenLog, Entry }
 import ./page { Change, Page, PageNumber, Slot, Version, slots_per_page }
 import ./page_file { NodeNumber, PageCount, PageFile, forgets_nothing, pages_per_batch }
 import ./store { Store }
@@ -22,7 +22,8 @@ pub type Source = own_copy | node(NodeNumber) | page_file
 pub data Reply { id: JobId, job: Job?, page: PageNumber, version: Version, source: Source }
 
 // A refused step changes no job, and the cluster carries on. After any other failure it can't be
-// known what's on the disk, so the cluster has to be dropped and opened again.
+// known what's on the disk, so the cluster has to be dropped and opened again. If that failure is a
+// BrokenLog, call `rescue` first.
 pub type Refused =
   | no_such_node(NodeNumber)
   | node_down(NodeNumber)
@@ -162,9 +163,13 @@ pub fn Cluster.sync(edit self, node: NodeNumber) -> Int { @nodes[@index_of_livin
 // Saves the node's copies in the page file, and returns how many were newer than what it had.
 pub fn Cluster.save(edit self, node: NodeNumber) -> Int {
   edit saver = @nodes[@index_of_living(node)]
+  save_copies(edit saver, saver.page_numbers(), edit @store.pages)
+}
+
+fn save_copies(edit node: Node, pages: [PageNumber], edit file: PageFile) -> Int {
   var saved = 0
-  for batch in saver.page_numbers().sorted().chunks(pages_per_batch) {
-    saved += @store.pages.save(batch.map(page => saver.hand_over(page)))
+  for batch in pages.sorted().chunks(pages_per_batch) {
+    saved += file.save(batch.map(page => node.hand_over(page)))
   }
 
   saved

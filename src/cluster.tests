@@ -107,6 +107,7 @@ test "if a log turns out to be broken, the living nodes save their pages" {
   _ = cluster.show(2, 0)
   io.remove("db/node-1.log")
   expect cluster.crash([1]) fails BrokenLog { node: 1 }
+  cluster.rescue()
   expect cluster.saved_version(0) == 1
 }
 

@@ -2,10 +2,10 @@
 import cli
 import error
 import io
-import ./cluster { BrokenLog, Cluster, Refused }
+import ./cluster { Cluster, Refused }
 import ./driver { BadLine }
 import ./node { Node }
-import ./node_log { NodeLog }
+import ./node_log { BrokenLog, NodeLog }
 import ./page { Page, slots_per_page }
 import ./page_file { NodeNumber, PageCount, Shape }
 import ./report
@@ -60,7 +60,15 @@ fn run(folder: Path, script: cli.File?) -> u8 {
 
   (opened, recovered) = Cluster.open(folder)
   driver.print_recovered(recovered)
-  var cluster = take opened, has_bad_line = false
+  var cluster = take opened
+  run_script(edit cluster, input) catch BrokenLog(log) {
+    cluster.rescue()
+    fail log
+  }
+}
+
+fn run_script(edit cluster: Cluster, take input: io.Reader) -> u8 {
+  var has_bad_line = false
   driver.run(edit cluster, input) catch BadLine { number, mistake } {
     io.print_error("weave: line {number}: {mistake.message}")
     has_bad_line = true

@@ -4,9 +4,9 @@
 import io
 import random
 import system { FakeDisk }
-import ./cluster { Assessment, BrokenLog, Cluster, Obstacle, Recovered, Refused }
+import ./cluster { Assessment, Cluster, Obstacle, Recovered, Refused }
 import ./job { Action, Job }
-import ./node_log { entry_bytes, header_bytes }
+import ./node_log { BrokenLog, entry_bytes, header_bytes }
 import ./page { Page, page_bytes }
 import ./page_file { Shape }
 import ./salvage

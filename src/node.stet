@@ -34,6 +34,8 @@ pub fn Node.page_numbers(self) -> List<PageNumber> {
 // Returns none if the node has no copy of the page.
 pub fn Node.version_of(self, page: PageNumber) -> Version? { @copies.get(page)?.version }
 
+pub fn Node.has_unlogged_changes(self, page: PageNumber) -> Bool { @unlogged_pages.has(page) }
+
 pub fn Node.job_at(self, page: PageNumber, slot: Slot) -> Job? { @copies[page].jobs[slot] }
 
 // Changes the node's copy, and returns its new version. Nothing is written yet.

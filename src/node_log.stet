@@ -3,7 +3,6 @@
 // The header counts the entries that are known to be synced. That tells damage, which is among
 // those entries, from the torn end that a crash can leave after them.
 import crc
-import error
 import io
 import ./home { Home }
 import ./job
@@ -32,6 +31,9 @@ pub const entry_bytes = body_bytes + label_bytes
 // The change that brought a page to `version`. It's none if only the label could be read.
 pub data Entry { node: NodeNumber, page: PageNumber, version: Version, change: Change? }
 
+// Part of this node's log can't be read, so any page might be missing changes.
+pub data BrokenLog { node: NodeNumber }
+
 pub type NodeLog { home: Home, pub readonly node: NodeNumber }
 
 pub fn NodeLog.of(home: Home, node: NodeNumber) -> NodeLog {
@@ -59,10 +61,13 @@ pub fn NodeLog.append(self, entries: [Entry]) {
   // The header doesn't count them until they're synced.
   claim before io.File.write_at(_, at, _) { at >= header_bytes or io.File.sync returned _ }
 
-  file = @home.open().open_to_write(@name(), create: false)
+  folder = @home.open()
+  file = folder.open_to_write(@name(), create: false) catch io.Error { reason: :missing, .. } {
+    fail BrokenLog { node: @node }
+  }
+
   header = file.read_exact(0, header_bytes) else []
-  count = @checked_count(header, file.size())
-    else fail error.other("node {@node}'s log changed while in use")
+  count = @checked_count(header, file.size()) else fail BrokenLog { node: @node }
 
   file.write_at(header_bytes + count * entry_bytes, encode_entries(entries, count))
   file.sync()

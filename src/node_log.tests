@@ -91,7 +91,7 @@ test "a log isn't whole if it's cut short, missing, another node's or another st
 
   io.save(file_name, contents[..each(0, header_bytes, contents.size - 1)])
   expect not read_back(log).1
-  expect log.append(entries(1)) fails error.Error { .. }
+  expect log.append(entries(1)) fails BrokenLog { node: 2 }
 
   io.remove(file_name)
   expect read_back(log) == ([], false)

@@ -18,9 +18,6 @@ pub data Recovered { page: PageNumber, outcome: Outcome }
 // Where the newest copies of the logged pages are, after a crash.
 pub data Assessment { on_living_nodes: Int = 0, in_page_file: Int = 0, lost: List<PageNumber> = [] }
 
-// Part of this node's log can't be read, so any page might be missing changes.
-pub data BrokenLog { node: NodeNumber }
-
 // The nodes lose their copies and their unlogged changes. Returns how many changes that was.
 pub fn Cluster.crash(edit self, nodes: [NodeNumber]) -> (Int, Assessment) {
   claim if succeeds { has_all_logged(@history) }
@@ -58,11 +55,7 @@ fn Cluster.assess(edit self) -> Assessment {
   }
 
   var logs = @store.read_logs()
-  if logs.broken.first() is some(node) {
-    // The living nodes may have the only record of some changes.
-    _ = @save_newest_copies()
-    fail BrokenLog { node }
-  }
+  if logs.broken.first() is some(node) { fail BrokenLog { node } }
 
   var assessment = Assessment {}
   @history = proof_only([])
@@ -238,6 +231,16 @@ pub fn Cluster.settle(edit self) -> List<Recovered> {
   recovered = @recover(node)
   _ = @checkpoint()
   recovered
+}
+
+// A broken log ends the run, and the living nodes may have the only record of what was in it. So
+// they save every page that may leave them, which is all but those with changes for that log.
+pub fn Cluster.rescue(edit self) {
+  for edit node in @nodes {
+    _ = node.sync() catch BrokenLog(_) { 0 }
+    pages = node.page_numbers().filter(page => not node.has_unlogged_changes(page))
+    _ = save_copies(edit node, pages, edit @store.pages)
+  }
 }
 
 // Counts the pages that recovery has tried and couldn't bring back.
