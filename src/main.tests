@@ -379,3 +379,32 @@ test "a log that's lost during a run only costs the pages that can't leave its n
       == CommandResult { stdout: kept.map(id => "job {id} ada queued 0s\n").join("") }
   })
 }
+
+const store_files: List<Text> = [
+  "db/pages", "db/node-1.log", "db/node-2.log", "db/node-3.log", "db/pages.staged",
+]
+
+const relay_jobs = "job 7 ada running 15s\njob 100 bob queued 0s\n"
+
+fn contents_of(path: Str) -> List<u8> { read_file_bytes(path) else panic("the file exists") }
+
+// Leaves the store as if a recovery had been killed just after it staged its pages. Every change is
+// then in two files.
+fn stage_relay() {
+  crash_all_after(relay)
+  before = store_files[..4].map(path => contents_of(path))
+  expect run_command("recover db").exit_code == 0
+  saved = contents_of("db/pages").chunks(4096).map(block => copy block)
+  for at, contents in before { write_file(store_files[at], contents) }
+  write_file("db/pages.staged", concat([[0, 0, 0, 0], saved[1], [1, 0, 0, 0], saved[2]]))
+}
+
+test "salvage gets past a damaged header or staging file" with scenarios {
+  with_store(() => {
+    stage_relay()
+    flip_byte(each("db/pages", "db/pages.staged"), 15)
+    expect run_command("list db").exit_code == 3
+    expect run_command("salvage db").exit_code == 0
+    expect run_command("list db") == CommandResult { stdout: relay_jobs }
+  })
+}
