@@ -408,3 +408,27 @@ test "salvage gets past a damaged header or staging file" with scenarios {
     expect run_command("list db") == CommandResult { stdout: relay_jobs }
   })
 }
+
+test "whichever file is damaged, salvage brings back all that the others have" with scenarios {
+  with_store(() => {
+    stage_relay()
+    path = store_files[each(0..store_files.size)]
+    var contents = contents_of(path)
+    at = contents.size * each(0..7) / 7
+    match each("flipped", "zeroed", "cut") {
+      "flipped" => contents[at] ^= 1
+      "zeroed" => for zeroed in at..min(at + 512, contents.size) { contents[zeroed] = 0 }
+      // Without its header or any page, a page file is as good as missing.
+      else => contents.truncate(if path == "db/pages" { max(at, 4096) } else { at })
+    }
+
+    write_file(path, contents)
+    expect run_command("salvage db").exit_code == 0
+    expect run_command("list db") == CommandResult { stdout: relay_jobs }
+    expect_run([
+      ("3 show 399", "node 3: job 399 empty (page 3 v0, read from the page file)"),
+      ("3 show 400", "refused: job 400 is past the end of the table"),
+      ("4 sync", "refused: there's no node 4"),
+    ])
+  })
+}
