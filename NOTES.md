@@ -20,8 +20,9 @@
 
 ## Other rules
 - An owner is 1 to 30 ASCII letters, digits, dots, dashes or underscores.
-- A store's numbers of nodes and pages never change. `init` refuses a folder that has a page file,
-  or a log with anything in it that it would replace.
+- A store's numbers of nodes and pages never change, except that if the page file's header is
+  damaged, `salvage` takes them from the last log that's there and the page file's size.
+- `init` refuses a folder that has a page file, or a log with anything in it that it would replace.
 - One run uses a store at a time. Another is refused at once, with exit code 3.
 - A run stops with exit code 3 if it finds that its folder or its page file was moved or replaced.
   What it had logged is kept. The folder may be a link, but the files in it may not.

@@ -40,6 +40,7 @@ claim never uses weave.rebuild except [Cluster.recover_page, salvage.salvage]
 // Changes are only given up when a person asks for that.
 claim never uses Page.skip_to except [salvage.salvage]
 claim never uses salvage.salvage except [run_salvage]
+claim never uses page_file.mend except [run_salvage]
 
 const exit_ok: u8 = 0
 const exit_out_of_service: u8 = 1
@@ -124,6 +125,12 @@ fn print_logs(folder: Path) -> u8 {
 }
 
 fn run_salvage(folder: Path) -> u8 {
+  mended = store.mend(folder)
+  if mended.guessed is some(shape) { Console.print(report.header_line(shape)) }
+  if mended.had_damaged_batch {
+    Console.print("salvage: gave up what couldn't be read of the staging file")
+  }
+
   done = salvage.salvage(Store.open(folder))
   for node in done.broken_logs {
     Console.print("salvage: gave up what couldn't be read of node {node}'s log")

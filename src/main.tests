@@ -402,9 +402,18 @@ fn stage_relay() {
 test "salvage gets past a damaged header or staging file" with scenarios {
   with_store(() => {
     stage_relay()
-    flip_byte(each("db/pages", "db/pages.staged"), 15)
+    (path, mended) = each(
+      (
+        "db/pages",
+        "the page file's header was damaged, so the store is taken to have 3 nodes and 4 pages",
+      ),
+      ("db/pages.staged", "gave up what couldn't be read of the staging file"),
+    )
+
+    flip_byte(path, 15)
     expect run_command("list db").exit_code == 3
-    expect run_command("salvage db").exit_code == 0
+    result = run_command("salvage db")
+    expect result.exit_code == 0 and result.stdout.lines()[0] == "salvage: {mended}"
     expect run_command("list db") == CommandResult { stdout: relay_jobs }
   })
 }
@@ -430,5 +439,25 @@ test "whichever file is damaged, salvage brings back all that the others have" w
       ("3 show 400", "refused: job 400 is past the end of the table"),
       ("4 sync", "refused: there's no node 4"),
     ])
+  })
+}
+
+test "whatever fails while salvage mends the page file, no job is lost" with scenarios {
+  with_store(() => {
+    stage_relay()
+    for path in ["db/pages", "db/pages.staged"] { flip_byte(path, 15) }
+    _ = simulate(() => run_command("salvage db"))
+    power_loss()
+    expect run_command("salvage db").exit_code == 0
+    expect run_command("list db") == CommandResult { stdout: relay_jobs }
+  })
+}
+
+test "salvage leaves alone a page file that has no header and no sound page" with scenarios {
+  with_store(() => {
+    contents = "text".repeat(each(0, 1000, 5000))
+    write_file("db/pages", contents)
+    expect run_command("salvage db") == refusal("the page file is past saving")
+    expect contents_of("db/pages") == contents.bytes
   })
 }

@@ -13,6 +13,7 @@ pub const max_nodes = 255
 const magic = "weave pages 1\n"
 const file_name = "pages"
 const staging_name = "pages.staged"
+const pair_bytes = 4 + page_bytes
 
 // How many pages to save at a time, so that a large save needn't hold them all twice.
 pub const pages_per_batch = 1024
@@ -96,6 +97,42 @@ pub fn PageFile.open(home: Home) -> PageFile {
   pages
 }
 
+// What kept a page file from being opened. If its header did, this has the shape that it was given.
+pub data Mended { guessed: Shape?, had_damaged_batch: Bool }
+
+// Lets the file be opened again, if its header or the staging file is damaged. A damaged header is
+// given this many nodes. This is only for salvage.
+pub fn mend(folder: io.Folder, nodes: NodeNumber?) -> Mended {
+  file = folder.open(file_name)
+  stored = decode_header(file.read_exact(0, page_bytes) else [])
+  shape = stored else guess_shape(file, nodes) else fail error.other("the page file is past saving")
+  staged = folder.read(staging_name) catch io.Error { reason: :missing, .. } { [] }
+  sound = concat(staged.chunks(pair_bytes).filter(pair => checked_number(pair, shape) is not none))
+  had_damaged_batch = sound.size < staged.size
+
+  // It's written anew, since a page that's dropped from the batch may have been written in place by
+  // a run whose sync failed. That page can be read, but isn't on the disk.
+  if stored is none or had_damaged_batch {
+    folder.save_with(file_name, add => {
+      add(encode_header(shape))
+      file.read_with(at: page_bytes, f: chunk => add(chunk))
+    })
+  }
+
+  if had_damaged_batch { folder.save(staging_name, sound) }
+  Mended { guessed: if stored is none { shape } else { none }, had_damaged_batch }
+}
+
+// Returns none if no page in the file is sound, since it may not be a page file at all.
+fn guess_shape(file: io.File, nodes: NodeNumber?) -> Shape? {
+  pages = try PageCount.of(file.size().ceil_div(page_bytes) - 1)
+  for number in 0..pages {
+    if read_page(file, number) is not none { return Shape { nodes: try nodes, pages } }
+  }
+
+  none
+}
+
 // Whether this is still the file that the next run would open.
 pub fn PageFile.is_in_place(self) -> Bool {
   @home.open().stat(file_name) is some(named) and named.is_same_file(@file.stat())
@@ -105,7 +142,11 @@ pub fn PageFile.is_in_place(self) -> Bool {
 pub fn PageFile.read(self, number: PageNumber) -> Page? {
   claim if succeeds and result is some(page) { page.number == number }
 
-  Page.decode(number, try @file.read_exact(offset_of(number), page_bytes))
+  read_page(@file, number)
+}
+
+fn read_page(file: io.File, number: PageNumber) -> Page? {
+  Page.decode(number, try file.read_exact(offset_of(number), page_bytes))
 }
 
 // Whether the file has a sound image of the page, at this version or a later one.
@@ -189,7 +230,7 @@ fn PageFile.write_staged(self, staged: [u8]) {
   claim before io.File.write_at(_, _, _) { io.File.sync never called }
   claim if succeeds { io.File.sync returned _ }
 
-  for pair in staged.chunks(4 + page_bytes) {
+  for pair in staged.chunks(pair_bytes) {
     number = checked_number(pair, @shape) else fail error.other("the staging file is damaged")
     @file.write_at(offset_of(number), pair[4..])
   }

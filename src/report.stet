@@ -3,6 +3,7 @@ import ./cluster { Assessment, Obstacle, Recovered, Refused, Reply }
 import ./job { Job }
 import ./node_log { Entry }
 import ./page { Page, slots_per_page }
+import ./page_file { Shape }
 import ./salvage { Salvaged }
 
 pub fn pages(count: Int) -> Text { count.with_noun("page", "pages") }
@@ -77,6 +78,11 @@ pub fn entry_line(entry: Entry) -> Text {
   start = "  v{entry.version} in log {entry.node}"
   change = entry.change else return "{start}: damaged"
   "{start}: {job_line(entry.page * slots_per_page + change.slot, change.job)}"
+}
+
+pub fn header_line(guessed: Shape) -> Text {
+  "salvage: the page file's header was damaged, so the store is taken to have "
+    + "{guessed.nodes.with_noun("node", "nodes")} and {pages(guessed.pages)}"
 }
 
 pub fn salvage_line(salvaged: Salvaged) -> Text {

@@ -4,7 +4,7 @@ import io
 import ./home { Home }
 import ./node_log { Entry, NodeLog }
 import ./page { PageNumber }
-import ./page_file { NodeNumber, PageFile, Shape }
+import ./page_file { Mended, NodeNumber, PageFile, Shape, max_nodes }
 
 // Other runs are kept out for as long as this is open.
 pub type Store { lock: io.Lock, pub pages: PageFile, pub readonly logs: List<NodeLog> }
@@ -32,6 +32,19 @@ pub fn create(path: Path, shape: Shape) {
 
   for log in logs { log.replace([]) }
   page_file.create(folder, shape)
+}
+
+// Mends any damage that keeps the store from being opened. This is only for salvage.
+pub fn mend(path: Path) -> Mended {
+  home = Home.at(path)
+  folder = home.open()
+  _lock = lock_folder(folder)
+  var last_with_log: NodeNumber? = none
+  for node in 1..=max_nodes {
+    if NodeLog.of(home, node).exists() { last_with_log = node }
+  }
+
+  page_file.mend(folder, nodes: last_with_log)
 }
 
 pub fn Store.open(path: Path) -> Store {
