@@ -461,3 +461,11 @@ test "salvage leaves alone a page file that has no header and no sound page" wit
     expect contents_of("db/pages") == contents.bytes
   })
 }
+
+test "a gap gives exit code 1, even if the script ends with every node down" with scenarios {
+  with_store(() => {
+    crash_all_after(relay)
+    damage_entry(node: 3, index: 0)
+    expect run_command("run db", input: "crash 1 2 3\n").exit_code == 1
+  })
+}
