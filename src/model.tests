@@ -29,6 +29,7 @@ data ModelPage {
   gaps: Set<Int> = Set(),       // those that already were when the page was lost
   is_lost: Bool = false,
   stopped_by: Obstacle? = none,
+  was_stopped: Bool = false,  // by its latest recovery, even if a crash has queued it again
 }
 
 fn ModelPage.job(self, slot: Int) -> Job? {
@@ -157,6 +158,8 @@ fn Walk.lose(edit self, nodes: [Int]) -> (Int, Assessment) {
       assessment.lost.push(number)
       (page.is_lost, page.gaps) = (true, page.damaged)
     }
+
+    page.was_stopped = page.was_stopped and page.is_lost
   }
 
   (unlogged, assessment)
@@ -182,6 +185,7 @@ fn Walk.expect_recovered(edit self, recovered: [Recovered], node: Int, limit: In
   expect recovered.map(each => Int(each.page)) == @waiting_pages().first_items(limit)
   for each in recovered {
     edit page = @pages[each.page]
+    page.was_stopped = each.outcome is :stopped(_)
     match each.outcome {
       :stopped(obstacle) => {
         expect obstacle == page.obstacle()
@@ -315,11 +319,15 @@ fn ModelPage.settle_out_of_service(edit self, obstacle: Obstacle, is_lost: Bool)
   @damaged = Set.of(List.filled_by(if is_lost { @changes.size } else { 0 }, at => at + 1))
   (@gaps, @held, @writer, @is_lost) = (@damaged, Map(), 0, is_lost)
   @stopped_by = if is_lost { obstacle } else { none }
+  @was_stopped = is_lost
 }
 
 fn Walk.run(edit self, steps: Int, is_after_fault: Bool = false) {
   var cluster = @open(is_after_fault)
-  for _ in 0..steps { @step(edit cluster) }
+  for _ in 0..steps {
+    @step(edit cluster)
+    expect cluster.stopped_count() == @pages.count(page => page.was_stopped)
+  }
 }
 
 // A page keeps its changes up to its gap, and those that are given up change no job. This has to
