@@ -38,7 +38,8 @@ pub type Cluster {
   store: Store,
   nodes: List<Node>,
   outages: Map<PageNumber, Outage> = Map(),
-  waiting: Deque<PageNumber> = Deque(),  // the outages that recovery hasn't tried yet, in order
+  waiting: Deque<PageNumber> = Deque(),  // the outages that recovery has yet to try, in order
+  stopped: Set<PageNumber> = Set(),  // those whose last try failed, even if they're waiting again
 
   // For proofs: the entries that the logs had when nodes last died, and every change since then.
   history: ProofOnly<List<Entry>> = proof_only([]),

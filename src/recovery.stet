@@ -99,6 +99,7 @@ fn Cluster.assess(edit self) -> Assessment {
     @history = proof_only(@history + found[page])
   }
 
+  @stopped.retain(page => @outages.has(page))
   assessment
 }
 
@@ -139,7 +140,13 @@ pub fn Cluster.recover(edit self, node: NodeNumber, limit: Int? = none) -> List<
   var recovered = List<Recovered>()
   while recovered.size != limit and @waiting.pop_front() is some(page) {
     outcome = @recover_page(at, page)
-    if outcome is :stopped(obstacle) { @outages[page].obstacle = obstacle }
+    if outcome is :stopped(obstacle) {
+      @outages[page].obstacle = obstacle
+      @stopped.add(page)
+    } else {
+      _ = @stopped.swap_remove(page)
+    }
+
     recovered.push(Recovered { page, outcome })
   }
 
@@ -244,4 +251,4 @@ pub fn Cluster.rescue(edit self) {
 }
 
 // Counts the pages that recovery has tried and couldn't bring back.
-pub fn Cluster.stopped_count(self) -> Int { @outages.size - @waiting.size }
+pub fn Cluster.stopped_count(self) -> Int { @stopped.size }
