@@ -469,3 +469,11 @@ test "a gap gives exit code 1, even if the script ends with every node down" wit
     expect run_command("run db", input: "crash 1 2 3\n").exit_code == 1
   })
 }
+
+test "a script that opens but can't be read is a wrong script" with scenarios {
+  with_store(() => {
+    write_file("scripts/first", "1 sync\n")
+    expect run_command("run db scripts")
+      == CommandResult { exit_code: 2, stderr: "weave: \"scripts\": it's a folder\n" }
+  })
+}
