@@ -4,19 +4,24 @@ import ./cluster { Cluster, Recovered, Refused }
 import ./report
 import ./script { Mistake, Step }
 
-pub data BadLine { number: Int, mistake: Mistake }
+pub type BadScript = line(number: Int, mistake: Mistake) | unreadable(io.Error)
 
 // Each step is taken as soon as its line arrives, so a person can type them.
 pub fn run(edit cluster: Cluster, take input: io.Reader) {
   var number = 0
-  input.each_line(line => {
+  while next_line(edit input) is some(line) {
     number += 1
-    parsed = script.parse(line) catch mistake { fail BadLine { number, mistake } }
-    step = parsed else return
+    parsed = script.parse(line) catch mistake { fail BadScript.line(number, mistake) }
+    step = parsed else continue
     take_step(edit cluster, step) catch Refused(reason) {
       Console.print("refused: {report.refusal(reason)}")
     }
-  })
+  }
+}
+
+// A plain io.Error would be taken for a failure of the store.
+fn next_line(edit input: io.Reader) -> List<u8>? {
+  input.read_line() catch failure { fail BadScript.unreadable(failure) }
 }
 
 fn take_step(edit cluster: Cluster, step: Step) {

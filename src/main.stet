@@ -3,7 +3,7 @@ import cli
 import error
 import io
 import ./cluster { Cluster, Refused }
-import ./driver { BadLine }
+import ./driver { BadScript }
 import ./node { Node }
 import ./node_log { BrokenLog, NodeLog }
 import ./page { Page, slots_per_page }
@@ -69,14 +69,18 @@ fn run(folder: Path, script: cli.File?) -> u8 {
 }
 
 fn run_script(edit cluster: Cluster, take input: io.Reader) -> u8 {
-  var has_bad_line = false
-  driver.run(edit cluster, input) catch BadLine { number, mistake } {
-    io.print_error("weave: line {number}: {mistake.message}")
-    has_bad_line = true
+  var is_script_bad = false
+  driver.run(edit cluster, input) catch BadScript(fault) {
+    match fault {
+      :line(number, mistake) => io.print_error("weave: line {number}: {mistake.message}")
+      :unreadable(failure) => io.print_error("weave: {failure}")
+    }
+
+    is_script_bad = true
   }
 
   driver.print_recovered(cluster.settle())
-  if has_bad_line { exit_bad_input } else { service_code(cluster) }
+  if is_script_bad { exit_bad_input } else { service_code(cluster) }
 }
 
 fn recover(folder: Path) -> u8 {
