@@ -143,3 +143,12 @@ test "no log is cut once a copy has taken the page file's place" {
   _ = take cluster
   expect Cluster.open("db").0.read_saved(0).version == 1
 }
+
+test "a save doesn't read the pages that the node has saved before" {
+  var cluster = new_cluster()
+  for page in 0..4 { _ = cluster.act(1, page * 100, :submit("ada")) }
+  _ = cluster.save(1)
+  reads = Disk.read_at.calls.size
+  expect cluster.save(1) == 0
+  expect Disk.read_at.calls.size == reads
+}
