@@ -152,3 +152,30 @@ test "a save doesn't read the pages that the node has saved before" {
   expect cluster.save(1) == 0
   expect Disk.read_at.calls.size == reads
 }
+
+// Counts the reads for some steps on page 0, after node 1 has changed and saved this many others.
+fn reads_for(steps: [Str], other_pages: Int) -> Int {
+  io.remove_tree("db")
+  store.create("db", Shape { nodes: 2, pages: 9 })
+  var cluster = Cluster.open("db").0
+  for page in 1..=other_pages { _ = cluster.act(1, page * 100, :submit("ada")) }
+  _ = cluster.save(1)
+
+  before = Disk.read_at.calls.size
+  for slot, step in steps {
+    match step {
+      "change" => _ = cluster.act(1, slot, :submit("ada"))
+      "pass" => _ = cluster.act(2, slot, :submit("ada"))
+      "sync" => _ = cluster.sync(1)
+      else => _ = cluster.save(1)
+    }
+  }
+
+  Disk.read_at.calls.size - before
+}
+
+// A crash and a checkpoint are left out, since they're about every page.
+test "what a step reads doesn't grow with the pages that it leaves alone" {
+  steps = List.filled_by(3, _ => each("change", "pass", "sync", "save"))
+  expect reads_for(steps, other_pages: 8) == reads_for(steps, other_pages: 1)
+}
