@@ -30,6 +30,8 @@
 - A step on a lost page is refused, and doesn't start its recovery.
 - A node gets the page before it judges an action, so a refused action may still move a page.
 - When a page with unlogged changes leaves a node, all that node's changes are logged.
+- `save` only looks at the pages that the node has got or changed since its last one. A checkpoint
+  looks at every copy, so it also mends a page that was damaged in the page file after it was saved.
 - A bad or unreadable line ends a script. The steps before it are kept, as at a normal end.
 - If the disk fails, the run stops at once, as if every node had died.
 - If a step finds a log that's missing or past reading, the living nodes save their pages, and the

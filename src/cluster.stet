@@ -161,10 +161,12 @@ pub fn Cluster.act(edit self, node: NodeNumber, id: JobId, action: Action) -> Re
 // Returns how many changes the node logged.
 pub fn Cluster.sync(edit self, node: NodeNumber) -> Int { @nodes[@index_of_living(node)].sync() }
 
-// Saves the node's copies in the page file, and returns how many were newer than what it had.
+// Saves the copies that the node has got or changed since its last save, and returns how many were
+// newer than what the page file had.
 pub fn Cluster.save(edit self, node: NodeNumber) -> Int {
   edit saver = @nodes[@index_of_living(node)]
-  save_copies(edit saver, saver.page_numbers(), edit @store.pages)
+  pages = saver.take_fresh_pages()
+  save_copies(edit saver, pages, edit @store.pages)
 }
 
 fn save_copies(edit node: Node, pages: [PageNumber], edit file: PageFile) -> Int {

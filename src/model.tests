@@ -25,6 +25,7 @@ data ModelPage {
   cut: Int = 0,                 // the logs no longer have the versions up to this one
   saved: Int? = 0,              // none if the page file's image is damaged
   held: Map<Int, Int> = Map(),  // the version that each node has
+  fresh: Set<Int> = Set(),      // the nodes that got or changed their copy since they last saved
   damaged: Set<Int> = Set(),    // the versions whose entries are damaged
   gaps: Set<Int> = Set(),       // those that already were when the page was lost
   is_lost: Bool = false,
@@ -35,6 +36,11 @@ data ModelPage {
 fn ModelPage.job(self, slot: Int) -> Job? {
   change = @changes.last_where(each => each.0 == slot) else return none
   change.1
+}
+
+fn ModelPage.give_newest_to(edit self, node: Int) {
+  if @held.get(node) != @changes.size { @fresh.add(node) }
+  @held[node] = @changes.size
 }
 
 fn ModelPage.best_image(self) -> Int? {
@@ -110,13 +116,14 @@ fn Walk.touch(edit self, edit cluster: Cluster, node: Int) {
     @pages[number].writer = node
   }
 
-  @pages[number].held[node] = @pages[number].changes.size
+  @pages[number].give_newest_to(node)
 }
 
 fn Walk.save(edit self, edit cluster: Cluster, node: Int) {
   _ = cluster.save(node)
   for number in 0..page_count {
     version = @pages[number].held.get(node) else continue
+    if not @pages[number].fresh.swap_remove(node) { continue }
     if version > @pages[number].logged { @before_leaving(number) }
     @pages[number].saved = max(@pages[number].saved else 0, version)
   }
@@ -197,7 +204,7 @@ fn Walk.expect_recovered(edit self, recovered: [Recovered], node: Int, limit: In
         expect rebuilt.from == page.best_image() and rebuilt.to == page.changes.size
         if not page.gaps.is_empty() { @met.add("gap before the image") }
         if page.saved is none { @met.add("only a node's image") }
-        page.held[node] = page.changes.size
+        page.give_newest_to(node)
         (page.is_lost, page.gaps) = (false, Set())
       }
     }

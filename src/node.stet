@@ -13,7 +13,9 @@ pub type Node {
   copies: Map<PageNumber, Page> = Map(),
   pub readonly unlogged: List<Entry> = [],
   unlogged_pages: Set<PageNumber> = Set(),
+  fresh_pages: Set<PageNumber> = Set(),  // the copies that are new or changed since its last save
 }
+  claim every page in @fresh_pages { @copies.has(page) }
   claim every entry in @unlogged { @unlogged_pages.has(entry.page) }
   claim every number, held in @copies { held.number == number }
   // Nothing can be taken from a dead node.
@@ -29,6 +31,11 @@ pub fn Node.page_numbers(self) -> List<PageNumber> {
   claim every page: PageNumber { result.has(page) == (@version_of(page) is not none) }
 
   @copies.keys()
+}
+
+// Returns the pages that the node has got or changed since the last call.
+pub fn Node.take_fresh_pages(edit self) -> List<PageNumber> {
+  replace(edit @fresh_pages, Set()).keys()
 }
 
 // Returns none if the node has no copy of the page.
@@ -47,6 +54,7 @@ pub fn Node.change(edit self, page: PageNumber, change: Change) -> Version {
   @copies[page].apply(change)
   version = @copies[page].version
   @unlogged_pages.add(page)
+  @fresh_pages.add(page)
   @unlogged.push(Entry { node: @log.node, page, version, change })
   version
 }
@@ -92,18 +100,21 @@ pub fn Node.receive(edit self, take page: Page) {
 
   number = page.number
   @copies[number] = page
+  @fresh_pages.add(number)
 }
 
 pub fn Node.drop_copy(edit self, page: PageNumber) {
   require not @unlogged_pages.has(page)
 
   _ = @copies.swap_remove(page)
+  _ = @fresh_pages.swap_remove(page)
 }
 
 pub fn Node.drop_copies(edit self) {
   require @unlogged.is_empty()
 
   @copies.clear()
+  @fresh_pages.clear()
 }
 
 // Loses all that's in memory, and returns how many unlogged changes that included.
