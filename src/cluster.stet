@@ -170,6 +170,9 @@ pub fn Cluster.save(edit self, node: NodeNumber) -> Int {
 }
 
 fn save_copies(edit node: Node, pages: [PageNumber], edit file: PageFile) -> Int {
+  claim every page: PageNumber { node.version_of(page) == (old node).version_of(page) }
+  claim forgets_nothing(old file, file)
+
   var saved = 0
   for batch in pages.sorted().chunks(pages_per_batch) {
     saved += file.save(batch.map(page => node.hand_over(page)))

@@ -93,6 +93,8 @@ pub fn Store.cut_logs(self, keep: [Entry]) {
     every entry in keep { entry.node != log.node or entries.has(entry) }
   }
 
+  claim before NodeLog.replace(_, _) { PageFile.is_in_place returned true }
+
   // What this run saved is in the file that it opened, so any other may still need the entries.
   if not @pages.is_in_place() { fail error.other("the page file was replaced while in use") }
   for log in @logs { log.replace(keep.filter(entry => entry.node == log.node)) }
