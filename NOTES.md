@@ -1,6 +1,15 @@
 # Notes
 
 ## Open questions about the spec
+- **Should a file that's put back be checked?** Today an older log or page file, or another store's
+  log, passes for sound. It can lose logged changes or bring in wrong jobs, with exit code 0. A log
+  that's put back after a salvage can undo later work. Stamping each file with its store and its
+  checkpoint would catch most of these, but needs a new format, and would refuse some good copies.
+- **Is one sync for each append enough?** If the power fails before a log's count is on the disk, and
+  its last batch is then damaged, logged changes are dropped without a word. A second sync would
+  close that gap, at about twice the cost of passing a page.
+- **Should salvage keep the changes after a gap?** Today it gives them up, though each entry has its
+  whole job. If a page has no image, that's usually all its jobs.
 - **Are there transactions?** The spec speaks only of changes to pages. So each change touches one
   job and stands alone, and there's no undo.
 - **Is a change that was never logged part of a page's "newest copy"?** No. It dies with its node,
@@ -26,6 +35,8 @@
 - One run uses a store at a time. Another is refused at once, with exit code 3.
 - A run stops with exit code 3 if it finds that its folder or its page file was moved or replaced.
   What it had logged is kept. The folder may be a link, but the files in it may not.
+- `recover` only reads the pages that are in the logs. It takes `list` to find any other page that's
+  damaged in the page file.
 - Every run starts with all its nodes up.
 - A step on a lost page is refused, and doesn't start its recovery.
 - A node gets the page before it judges an action, so a refused action may still move a page.
