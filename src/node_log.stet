@@ -42,7 +42,7 @@ pub fn NodeLog.of(home: Home, node: NodeNumber) -> NodeLog {
   NodeLog { home, node }
 }
 
-fn NodeLog.name(self) -> Text { "node-{@node}.log" }
+pub fn NodeLog.name(self) -> Text { "node-{@node}.log" }
 
 // Returns once the entries are on the disk.
 pub fn NodeLog.append(self, entries: [Entry]) {

@@ -15,8 +15,8 @@ fn lock_folder(folder: io.Folder) -> io.Lock {
   }
 }
 
-fn logs_in(home: Home, shape: Shape) -> List<NodeLog> {
-  List.filled_by(shape.nodes, at => NodeLog.of(home, at + 1))
+fn logs_in(home: Home, nodes: NodeNumber) -> List<NodeLog> {
+  List.filled_by(nodes, at => NodeLog.of(home, at + 1))
 }
 
 // The page file comes last, so a store that was only partly made can be created again.
@@ -25,7 +25,7 @@ pub fn create(path: Path, shape: Shape) {
   home = Home.at(path)
   folder = home.open()
   _lock = lock_folder(folder)
-  logs = logs_in(home, shape)
+  logs = logs_in(home, shape.nodes)
   if page_file.exists_in(folder) or logs.any(log => log.exists() and not log.is_blank()) {
     fail error.other("there's already a store in that folder")
   }
@@ -39,19 +39,16 @@ pub fn mend(path: Path) -> Mended {
   home = Home.at(path)
   folder = home.open()
   _lock = lock_folder(folder)
-  var last_with_log: NodeNumber? = none
-  for node in 1..=max_nodes {
-    if NodeLog.of(home, node).exists() { last_with_log = node }
-  }
-
-  page_file.mend(folder, nodes: last_with_log)
+  names = folder.list_names()
+  logs = logs_in(home, max_nodes)
+  page_file.mend(folder, nodes: logs.last_where(log => names.has(log.name()))?.node)
 }
 
 pub fn Store.open(path: Path) -> Store {
   home = Home.at(path)
   lock = lock_folder(home.open())
   pages = PageFile.open(home)
-  logs = logs_in(home, pages.shape)
+  logs = logs_in(home, pages.shape.nodes)
   Store { lock, pages, logs }
 }
 
