@@ -6,10 +6,12 @@ import server/scenarios {
 import ./node_log
 
 // Runs a scene on a machine that has a new store in db.
-fn with_store(scene: fn()) {
+fn with_store(scene: fn()) { with_store_of(pages: 4, scene) }
+
+fn with_store_of(pages: Int, scene: fn()) {
   scenarios.run(main, autostart: false, () => {
-    expect run_command("init db --nodes 3 --pages 4")
-      == CommandResult { stdout: "created a store for 3 nodes and jobs 0 to 399\n" }
+    expect run_command("init db --nodes 3 --pages {pages}")
+      == CommandResult { stdout: "created a store for 3 nodes and jobs 0 to {pages * 100 - 1}\n" }
     scene()
   })
 }
@@ -388,15 +390,19 @@ const relay_jobs = "job 7 ada running 15s\njob 100 bob queued 0s\n"
 
 fn contents_of(path: Str) -> List<u8> { read_file_bytes(path) else panic("the file exists") }
 
+fn stage_first_two_pages() {
+  saved = contents_of("db/pages").chunks(4096).map(block => copy block)
+  write_file("db/pages.staged", concat([[0, 0, 0, 0], saved[1], [1, 0, 0, 0], saved[2]]))
+}
+
 // Leaves the store as if a recovery had been killed just after it staged its pages. Every change is
 // then in two files.
 fn stage_relay() {
   crash_all_after(relay)
   before = store_files[..4].map(path => contents_of(path))
   expect run_command("recover db").exit_code == 0
-  saved = contents_of("db/pages").chunks(4096).map(block => copy block)
+  stage_first_two_pages()
   for at, contents in before { write_file(store_files[at], contents) }
-  write_file("db/pages.staged", concat([[0, 0, 0, 0], saved[1], [1, 0, 0, 0], saved[2]]))
 }
 
 test "salvage gets past a damaged header or staging file" with scenarios {
@@ -439,6 +445,51 @@ test "whichever file is damaged, salvage brings back all that the others have" w
       ("3 show 400", "refused: job 400 is past the end of the table"),
       ("4 sync", "refused: there's no node 4"),
     ])
+  })
+}
+
+fn expect_salvaged(jobs: Str) {
+  expect run_command("salvage db").exit_code == 0
+  expect run_command("list db") == CommandResult { stdout: jobs }
+}
+
+test "with the header damaged, salvage reads each log that's left, whichever others are missing"
+    with scenarios {
+  with_store_of(pages: 2, () => {
+    writer = each(1..=3)
+    crash_all_after("{writer} submit 7 ada\n{writer} sync\n")
+    for node in 1..=3 {
+      if node != writer and each(false, true) { remove_file("db/node-{node}.log") }
+    }
+
+    flip_byte("db/pages", 15)
+    expect_salvaged("job 7 ada queued 0s\n")
+  })
+}
+
+test "salvage keeps each page that's sound in either the page file or the staging file"
+    with scenarios {
+  with_store_of(pages: 2, () => {
+    expect run_command("run db", input: "1 submit 7 ada\n1 submit 105 bob\n").exit_code == 0
+    stage_first_two_pages()
+    for page in 0..2 {
+      path = each("db/pages", "db/pages.staged", "neither")
+      if path != "neither" {
+        flip_byte(path, contents_of(path).size - (2 - page) * 4096 + 100)
+      }
+    }
+
+    expect_salvaged("job 7 ada queued 0s\njob 105 bob queued 0s\n")
+  })
+}
+
+test "with the header damaged, salvage counts a last page that's cut short" with scenarios {
+  with_store_of(pages: 2, () => {
+    crash_all_after("1 submit 105 bob\n1 sync\n")
+    flip_byte("db/pages", 15)
+    contents = contents_of("db/pages")
+    write_file("db/pages", contents[..contents.size - each(0, 1, 2048, 4095)])
+    expect_salvaged("job 105 bob queued 0s\n")
   })
 }
 
