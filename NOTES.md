@@ -5,18 +5,6 @@
   log, passes for sound. It can lose logged changes or bring in wrong jobs, with exit code 0. A log
   that's put back after a salvage can undo later work. Stamping each file with its store and its
   checkpoint would catch most of these, but needs a new format, and would refuse some good copies.
-- **Is one sync for each append enough?** If the power fails before a log's count is on the disk, and
-  its last batch is then damaged, logged changes are dropped without a word. A second sync would
-  close that gap, at about twice the cost of passing a page.
-- **Should salvage keep the changes after a gap?** Today it gives them up, though each entry has its
-  whole job. If a page has no image, that's usually all its jobs.
-- **Are there transactions?** The spec speaks only of changes to pages. So each change touches one
-  job and stands alone, and there's no undo.
-- **Is a change that was never logged part of a page's "newest copy"?** No. It dies with its node,
-  and nobody else has seen it. If a living node has the last logged version, that copy is the
-  newest, and the page isn't rebuilt.
-- **What becomes of a page after a gap?** The spec only says that recovery stops. The page stays out
-  of service, since serving it would hide the loss and reuse version numbers.
 
 ## Rules that must always hold
 1. A page never leaves a node, for another node or for the page file, before its changes are
@@ -38,6 +26,9 @@
 - `recover` only reads the pages that are in the logs. It takes `list` to find any other page that's
   damaged in the page file.
 - Every run starts with all its nodes up.
+- Each change touches one job and stands alone. There are no transactions, and no undo.
+- A change that was never logged is no part of its page's newest copy. It dies with its node. If a
+  living node has the last logged version, that copy is the newest, and the page isn't rebuilt.
 - A step on a lost page is refused, and doesn't start its recovery.
 - A node gets the page before it judges an action, so a refused action may still move a page.
 - When a page with unlogged changes leaves a node, all that node's changes are logged.
@@ -49,9 +40,9 @@
   run stops. A page with changes that can't be added to that log isn't saved, because of rule 1.
 - Two entries that disagree about one version of a page are a gap. Two that agree count as one.
 - A log's header counts its synced entries, in three copies. If none can be read, the log is past
-  reading. If the latest count never reached the disk, as after a kill or a power cut, or both its
-  copies are damaged, then damage to the last batch can't be told from a torn write. That batch is
-  dropped from the damage on.
+  reading. An append syncs just once, before it writes the count. So if the latest count never
+  reached the disk, as after a kill or a power cut, or both its copies are damaged, then damage to
+  the last batch can't be told from a torn write. That batch is dropped from the damage on.
 - Logs in the first format, which had one copy of the count, are read, and then replaced.
 - An older copy of a log or of the page file looks sound, so putting one back may lose changes
   without a gap to show it. So may an entry from another log, at the same place in this one. Nor may
