@@ -528,3 +528,38 @@ test "a script that opens but can't be read is a wrong script" with scenarios {
       == CommandResult { exit_code: 2, stderr: "weave: \"scripts\": it's a folder\n" }
   })
 }
+
+// Returns each of the store's files, or none for one that's missing.
+fn all_files() -> List<List<u8>?> { store_files.map(path => read_file_bytes(path)) }
+
+fn run_and_die(script: Str, folder: Str = "db") {
+  expect run_command("run {folder}", input: "{script}\n1 sync\ncrash 1 2 3\n").exit_code == 0
+}
+
+// Puts the wrong file in the store. No command may serve or change anything then, and the store has
+// to have these jobs once the right file is back.
+fn expect_refused(name: Str, wrong: [u8], reason: Str, jobs: Str) {
+  path = "db/{name}"
+  right = read_file_bytes(path)
+  write_file(path, wrong)
+  before = all_files()
+  for command in ["run db", "recover db", "list db", "logs db"] {
+    expect run_command(command, input: "1 submit 8 eve\n")
+      == refusal("\"{name}\" {reason}. Put back the right file, or run `weave salvage`.")
+    expect all_files() == before
+  }
+
+  if right is some(contents) { write_file(path, contents) } else { remove_file(path) }
+  expect run_command("list db") == CommandResult { stdout: jobs }
+}
+
+test "a file from another store is refused" with scenarios {
+  with_store(() => {
+    run_and_die("1 submit 7 ada")
+    expect run_command("init other {each("--pages 4", "--pages 9 --nodes 5")}").exit_code == 0
+    run_and_die("1 submit 7 eve", folder: "other")
+    name = each("node-1.log", "node-2.log", "pages")
+    wrong = contents_of("other/{name}")
+    expect_refused(name, wrong, "comes from another store", "job 7 ada queued 0s\n")
+  })
+}
