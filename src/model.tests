@@ -1,6 +1,7 @@
 // Takes long random walks on a cluster, beside a model that's written from the spec. The model has
 // no logs or images: it just remembers every change, who has seen how many of them, and what has
 // been damaged.
+import error
 import io
 import random
 import system { FakeDisk }
@@ -409,24 +410,25 @@ test "walks with damage run into every kind of trouble" {
 // A failing sync leaves bytes that the next run can read, but that a later power cut takes away.
 type Fault = power_cut | failing_sync | failing_change
 
+fn Walk.run_until_fault(edit self) {
+  delay = @rng.below(if @rng.below(2) == 0 { 15 } else { 80 })
+  fault = Fault.all[@rng.below(Fault.all.size)]
+  match fault {
+    :power_cut => Disk.power_loss_after = delay
+    :failing_sync => Disk.syncs_before_failure = delay / 3
+    :failing_change => Disk.failing_changes = [delay]
+  }
+
+  @run(60, is_after_fault: true) catch io.Error(_) {}
+  (Disk.power_loss_after, Disk.syncs_before_failure, Disk.failing_changes) = (-1, none, [])
+  if fault is :power_cut { Disk.restart(@rng.below(100)) }
+}
+
 // Each run is ended by a fault, often during the recovery from the one before.
 test "no logged change is lost, however often the power or the disk fails" {
   var walk = new_walk(each(0..150), does_damage: each(false, true))
   Disk.garbles_torn_writes = walk.rng.below(2) == 0
-  for _ in 0..8 {
-    delay = walk.rng.below(if walk.rng.below(2) == 0 { 15 } else { 80 })
-    fault = Fault.all[walk.rng.below(Fault.all.size)]
-    match fault {
-      :power_cut => Disk.power_loss_after = delay
-      :failing_sync => Disk.syncs_before_failure = delay / 3
-      :failing_change => Disk.failing_changes = [delay]
-    }
-
-    walk.run(60, is_after_fault: true) catch io.Error(_) {}
-    (Disk.power_loss_after, Disk.syncs_before_failure, Disk.failing_changes) = (-1, none, [])
-    if fault is :power_cut { Disk.restart(walk.rng.below(100)) }
-  }
-
+  for _ in 0..8 { walk.run_until_fault() }
   Disk.restart(walk.rng.below(100))
   walk.run(0, is_after_fault: true)
 }
@@ -468,4 +470,55 @@ test "if the folder is swapped for its copy during a run, both are sound stores"
   io.remove_tree("db")
   io.rename("moved", "db")
   walk.run(0, is_after_fault: true)
+}
+
+// The contents of a store's files, by name.
+type Files = Map<Text, List<u8>>
+
+const file_names: List<Text> = ["pages", "pages.staged", "node-1.log", "node-2.log", "node-3.log"]
+
+fn copy_files() -> Files {
+  Map.of(file_names.filter(name => io.exists("db/{name}")), name => (name, io.read("db/{name}")))
+}
+
+// Makes a new folder of these files, as copying a whole folder does.
+fn restore_files(files: Files) {
+  io.remove_tree("db")
+  io.make_folders("db")
+  for name, contents in files { io.save("db/{name}", contents) }
+}
+
+// Makes some runs, which end in all sorts of ways, and returns a copy of the files after each.
+fn Walk.run_and_copy(edit self, runs: Int) -> List<Files> {
+  List.filled_by(runs, _ => {
+    if @rng.below(2) == 0 { @run_until_fault() } else { @run(@rng.below(3) * 6, true) }
+    copy_files()
+  })
+}
+
+// Tries each of the copied files by itself in the walk's store. Either the store has just the jobs
+// that it should, or it's refused, with that file named and nothing changed.
+fn Walk.try_each_file(self, copies: [Files]) {
+  right = copy_files()
+  for files in copies {
+    for name, contents in files {
+      var wrong = copy right, walk = copy self
+      wrong[name] = contents
+      restore_files(wrong)
+      walk.run(0, is_after_fault: true) catch error.Error(failure) {
+        expect "{failure.reason}".contains("\"{name}\"")
+        expect wrong != right and copy_files() == wrong
+      }
+    }
+  }
+}
+
+test "no file from another store loses a change or brings in a job" {
+  seed = each(0..25)
+  var other = new_walk(seed + 1000)
+  copies = other.run_and_copy(4)
+  io.remove_tree("db")
+  var walk = new_walk(seed)
+  _ = walk.run_and_copy(walk.rng.below(4))
+  walk.try_each_file(copies)
 }
