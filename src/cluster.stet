@@ -109,6 +109,7 @@ pub fn Cluster.open(folder: Path) -> (Cluster, List<Recovered>) {
   nodes = store.logs.map(log => Node.new(log))
   var cluster = Cluster { store, nodes }
   _ = cluster.assess()
+  cluster.store.adopt_logs()
   recovered = cluster.settle()
   (cluster, recovered)
 }

@@ -41,6 +41,7 @@ claim never uses weave.rebuild except [Cluster.recover_page, salvage.salvage]
 claim never uses Page.skip_to except [salvage.salvage]
 claim never uses salvage.salvage except [run_salvage]
 claim never uses page_file.mend except [run_salvage]
+claim never uses Store.open_to_salvage except [run_salvage]
 
 const exit_ok: u8 = 0
 const exit_out_of_service: u8 = 1
@@ -135,7 +136,7 @@ fn run_salvage(folder: Path) -> u8 {
     Console.print("salvage: gave up what couldn't be read of the staging file")
   }
 
-  done = salvage.salvage(Store.open(folder))
+  done = salvage.salvage(Store.open_to_salvage(folder))
   for node in done.broken_logs {
     Console.print("salvage: gave up what couldn't be read of node {node}'s log")
   }

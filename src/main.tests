@@ -35,7 +35,7 @@ fn flip_byte(path: Str, at: Int) {
 
 // Damages the entry's change, and leaves its label.
 fn damage_entry(node: Int, index: Int) {
-  flip_byte("db/node-{node}.log", node_log.header_bytes + index * node_log.entry_bytes + 15)
+  flip_byte("db/node-{node}.log", node_log.sealed_bytes + index * node_log.entry_bytes + 15)
 }
 
 test "a new store is empty" with scenarios {
@@ -390,9 +390,10 @@ const relay_jobs = "job 7 ada running 15s\njob 100 bob queued 0s\n"
 
 fn contents_of(path: Str) -> List<u8> { read_file_bytes(path) else panic("the file exists") }
 
-fn stage_first_two_pages() {
+fn stage_first_two_pages(header: [u8]) {
   saved = contents_of("db/pages").chunks(4096).map(block => copy block)
-  write_file("db/pages.staged", concat([[0, 0, 0, 0], saved[1], [1, 0, 0, 0], saved[2]]))
+  pages = concat([[0, 0, 0, 0], saved[1], [1, 0, 0, 0], saved[2]])
+  write_file("db/pages.staged", concat([[0xff, 0xff, 0xff, 0xff], header, pages]))
 }
 
 // Leaves the store as if a recovery had been killed just after it staged its pages. Every change is
@@ -401,7 +402,7 @@ fn stage_relay() {
   crash_all_after(relay)
   before = store_files[..4].map(path => contents_of(path))
   expect run_command("recover db").exit_code == 0
-  stage_first_two_pages()
+  stage_first_two_pages(header: before[0][..4096])
   for at, contents in before { write_file(store_files[at], contents) }
 }
 
@@ -416,6 +417,8 @@ test "salvage gets past a damaged header or staging file" with scenarios {
       ("db/pages.staged", "gave up what couldn't be read of the staging file"),
     )
 
+    // While the staging file is sound, it has the header too.
+    if path == "db/pages" { remove_file("db/pages.staged") }
     flip_byte(path, 15)
     expect run_command("list db").exit_code == 3
     result = run_command("salvage db")
@@ -471,7 +474,7 @@ test "salvage keeps each page that's sound in either the page file or the stagin
     with scenarios {
   with_store_of(pages: 2, () => {
     expect run_command("run db", input: "1 submit 7 ada\n1 submit 105 bob\n").exit_code == 0
-    stage_first_two_pages()
+    stage_first_two_pages(header: contents_of("db/pages")[..4096])
     for page in 0..2 {
       path = each("db/pages", "db/pages.staged", "neither")
       if path != "neither" {
@@ -561,5 +564,83 @@ test "a file from another store is refused" with scenarios {
     name = each("node-1.log", "node-2.log", "pages")
     wrong = contents_of("other/{name}")
     expect_refused(name, wrong, "comes from another store", "job 7 ada queued 0s\n")
+  })
+}
+
+// This was written before files had stamps. It has `relay_jobs`, and every log has some entries.
+const old_store = embed "../test/old-store/"
+
+fn with_old_store(scene: fn()) {
+  scenarios.run(main, autostart: false, () => {
+    for (name, contents) in old_store { write_file("db/{name}", contents) }
+    scene()
+  })
+}
+
+test "a store in the old format opens, and knows its files from then on" with scenarios {
+  with_old_store(() => {
+    old_log = contents_of("db/node-1.log")
+    expect run_command(each("recover db", "salvage db")).exit_code == 0
+    reason = "is in an old format, so it's an older copy or another store's"
+    expect_refused("node-1.log", old_log, reason, relay_jobs)
+  })
+}
+
+test "a store in the old format refuses a newer store's file" with scenarios {
+  with_old_store(() => {
+    expect run_command("init other").exit_code == 0
+    name = each("node-1.log", "pages")
+    expect_refused(name, contents_of("other/{name}"), "comes from another store", relay_jobs)
+  })
+}
+
+test "a store in the old format finishes its staged batch" with scenarios {
+  with_old_store(() => {
+    write_file("db/pages.staged", concat([[0, 0, 0, 0], contents_of("db/pages")[4096..8192]]))
+    flip_byte("db/pages", 4096 + 100)
+    expect run_command("list db") == CommandResult { stdout: relay_jobs }
+  })
+}
+
+test "whatever fails while a store gets its stamps, the table is the same afterward"
+    with scenarios {
+  with_old_store(() => { check_all_or_nothing("recover db", reads: ["list db"]) })
+}
+
+test "with just one log, a refusal names both files that might be another store's" with scenarios {
+  with_store(() => {
+    for folder in ["one", "other"] { expect run_command("init {folder} --nodes 1").exit_code == 0 }
+    name = each("node-1.log", "pages")
+    write_file("one/{name}", contents_of("other/{name}"))
+    result = run_command("list one")
+    expect result.exit_code == 3 and result.stderr.contains(`"node-1.log" or "pages" comes from`)
+  })
+}
+
+test "salvage gives up another store's log, even if the page file's header is damaged"
+    with scenarios {
+  with_store(() => {
+    crash_all_after("2 submit 100 bob\n2 sync\n")
+    expect run_command("init other").exit_code == 0
+    run_and_die("1 submit 7 eve", folder: "other")
+    write_file("db/node-1.log", contents_of("other/node-1.log"))
+    if each(false, true) { flip_byte("db/pages", 15) }
+    expect run_command("salvage db").stdout.lines().last_items(3) == [
+      "salvage: gave up what couldn't be read of node 1's log",
+      "salvage: page 1 was rebuilt to v1",
+      "salvage: every page is in service",
+    ]
+    expect run_command("list db") == CommandResult { stdout: "job 100 bob queued 0s\n" }
+  })
+}
+
+test "salvage keeps the entries of logs that have swapped names" with scenarios {
+  with_store(() => {
+    crash_all_after(relay)
+    (first, second) = (contents_of("db/node-1.log"), contents_of("db/node-2.log"))
+    write_file("db/node-1.log", second)
+    write_file("db/node-2.log", first)
+    expect run_command("list db").exit_code == 3
+    expect_salvaged(relay_jobs)
   })
 }

@@ -7,7 +7,7 @@ import random
 import system { FakeDisk }
 import ./cluster { Assessment, Cluster, Obstacle, Recovered, Refused }
 import ./job { Action, Job }
-import ./node_log { BrokenLog, entry_bytes, header_bytes }
+import ./node_log { BrokenLog, entry_bytes, sealed_bytes }
 import ./page { Page, page_bytes }
 import ./page_file { Shape }
 import ./salvage
@@ -235,9 +235,9 @@ fn Walk.damage(edit self) {
   }
 
   log = io.open_to_write(@any_log())
-  count = (log.size() - header_bytes) / entry_bytes
+  count = (log.size() - sealed_bytes) / entry_bytes
   if count == 0 { return }
-  at = header_bytes + @rng.below(count) * entry_bytes
+  at = sealed_bytes + @rng.below(count) * entry_bytes
   label = log.read_exact(at + entry_bytes - 16, 16) else panic("the log has that entry")
   edit page = @pages[label.load_le32(0)]
   version = Int(label.load_le64(4))
@@ -341,7 +341,7 @@ fn Walk.run(edit self, steps: Int, is_after_fault: Bool = false) {
 // A page keeps its changes up to its gap, and those that are given up change no job. This has to
 // come just after a run of no steps.
 fn Walk.salvage(edit self) {
-  opened = Store.open("db")
+  opened = Store.open_to_salvage("db")
   done = salvage.salvage(opened)
   for number, edit page in @pages {
     salvaged = done.pages.first_where(each => each.page == number)

@@ -1,6 +1,7 @@
 import io
 import system { FakeDisk }
 import ./home { Home }
+import ./stamp { Seal }
 
 with Fs, Disk, FileInfo, FileControl = FakeDisk.new()
 
@@ -8,7 +9,7 @@ with Fs, Disk, FileInfo, FileControl = FakeDisk.new()
 fn busy_node() -> Node {
   io.make_folders("db")
   log = NodeLog.of(Home.at("db"), 1)
-  log.replace([])
+  log.replace([], Seal {})
   var node = Node.new(log)
   for page in 0..2 { node.receive(Page.blank(page)) }
   for slot in 0..2 { _ = node.change(0, Change { slot, job: none }) }

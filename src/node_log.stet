@@ -1,15 +1,17 @@
-// One node's log: a header, and then entries of a fixed size.
+// One node's log: a header, a seal, and then entries of a fixed size.
 //
 // The header counts the entries that are known to be synced. That tells damage, which is among
 // those entries, from the torn end that a crash can leave after them.
 import crc
+import cursor
 import io
 import ./home { Home }
 import ./job
 import ./page { Change, PageNumber, Slot, Version }
 import ./page_file { NodeNumber, PageCount }
+import ./stamp { Seal, Stamp, Token }
 
-const magic = "weave log 2\n"
+const magic = "weave log 3\n"
 
 // The header has three copies of the count, each with a checksum, and then the magic and the node.
 // An append writes two of the copies. So a damaged byte leaves one of those, and a power cut that
@@ -18,7 +20,9 @@ const count_bytes = 12
 const counts_bytes = 3 * count_bytes
 pub const header_bytes = counts_bytes + magic.size + 1
 
-// The first format had one copy of the count. It's still read, until a checkpoint replaces the log.
+// The second format had no seal, and the first also had just one copy of the count. They're still
+// read, until a checkpoint replaces the log.
+const second_magic = "weave log 2\n"
 const first_magic = "weave log 1\n"
 const first_header_bytes = count_bytes + first_magic.size + 1
 
@@ -28,11 +32,22 @@ const label_bytes = 16
 const body_bytes = label_bytes + 1 + job.record_bytes
 pub const entry_bytes = body_bytes + label_bytes
 
+// The seal takes the place of a first entry, and is counted as one. So the entries can be read even
+// if there's no telling which of the last two formats they're in.
+pub const sealed_bytes = header_bytes + entry_bytes
+
 // The change that brought a page to `version`. It's none if only the label could be read.
 pub data Entry { node: NodeNumber, page: PageNumber, version: Version, change: Change? }
 
 // Part of this node's log can't be read, so any page might be missing changes.
 pub data BrokenLog { node: NodeNumber }
+
+// What a log's first bytes and its size say. It has no seal if it's missing or they're damaged.
+pub data Head {
+  seal: Seal? = none,
+  has_grown: Bool = false,  // since it was sealed
+  is_blank: Bool = false,   // it's sound, and has no entries
+}
 
 pub type NodeLog { home: Home, pub readonly node: NodeNumber }
 
@@ -87,17 +102,60 @@ fn NodeLog.checked_count(self, header: [u8], file_size: Size) -> Int? {
 
 // Makes these entries the whole log, all at once. It writes a new file, since a sync that failed in
 // an earlier run may have left bytes in the old one that can be read but aren't on the disk.
-pub fn NodeLog.replace(self, entries: [Entry]) {
-  if entries.is_empty() and @is_blank() { return }
-  @home.open().save(@name(), @encode_header(entries.size) + encode_entries(entries, 0))
+pub fn NodeLog.replace(self, entries: [Entry], seal: Seal) {
+  @save(seal, encode_entries(entries, 1))
+}
+
+fn NodeLog.save(self, seal: Seal, encoded: [u8]) {
+  header = @encode_header(1 + encoded.size / entry_bytes, magic)
+  @home.open().save(@name(), concat([header, encode_seal(seal, encoded.size), encoded]))
 }
 
 pub fn NodeLog.exists(self) -> Bool { @home.open().exists(@name()) }
 
-// Whether the file is there, with a header and nothing else.
-pub fn NodeLog.is_blank(self) -> Bool {
-  file = @home.open().open(@name()) catch io.Error { reason: :missing, .. } { return false }
-  file.size() == header_bytes and file.read_all() == @encode_header(0)
+pub fn NodeLog.head(self) -> Head {
+  file = @home.open().open(@name()) catch io.Error { reason: :missing, .. } { return Head {} }
+  size = file.size()
+  start = file.read_exact(0, min(size, sealed_bytes)) else return Head {}
+  if seal_in(start) is some((seal, sealed_size)) {
+    is_blank = size == sealed_bytes and start.starts_with(@encode_header(1, magic))
+    return Head { seal, has_grown: size - sealed_bytes > sealed_size, is_blank }
+  }
+
+  is_second_format = start.slice(counts_bytes, header_bytes - 1) == second_magic.bytes
+  if not is_second_format and not is_first_format(start) { return Head {} }
+  Head { seal: Seal {}, is_blank: start == @encode_header(0, second_magic) }
+}
+
+fn is_first_format(start: [u8]) -> Bool {
+  start.slice(count_bytes, first_header_bytes - 1) == first_magic.bytes
+}
+
+// `size` is that of the entries that are written with it.
+fn encode_seal(seal: Seal, size: Size) -> List<u8> {
+  var out = List<u8>()
+  seal.stamp.encode(edit out)
+  seal.token.encode(edit out)
+  out.put_le64(u64(size))
+  out.grow_to(entry_bytes - 4, 0)
+  out.put_le32(crc.crc32c(0, out))
+  out
+}
+
+// Reads the seal and its size from the start of a log.
+fn seal_in(start: [u8]) -> (Seal, Size)? {
+  bytes = try start.slice(header_bytes, sealed_bytes)
+  var from = cursor.new(bytes)
+  (stamp, token, stored_size) = (
+    Stamp.decode(edit from),
+    Token.decode(edit from),
+    from.le64(),
+  ) catch _ {
+    return none
+  }
+
+  (seal, size) = (Seal { stamp, token }, try Size.of(stored_size))
+  if bytes == encode_seal(seal, size) { (seal, size) } else { none }
 }
 
 // Passes on each entry that can be read. Returns false if the log may have had others, in which
@@ -105,20 +163,19 @@ pub fn NodeLog.is_blank(self) -> Bool {
 pub fn NodeLog.scan(self, pages: PageCount, found: fn(Entry)) -> Bool {
   file = @home.open().open(@name()) catch io.Error { reason: :missing, .. } { return false }
   var reader = file.into_reader()
-  _ = reader.fill(header_bytes)
-  is_first_format =
-    reader.buffered().slice(count_bytes, first_header_bytes - 1) == first_magic.bytes
-  (size, format) = if is_first_format {
+  _ = reader.fill(sealed_bytes)
+  is_sealed = seal_in(reader.buffered()) is not none
+  (size, format) = if is_first_format(reader.buffered()) {
     (first_header_bytes, first_magic)
   } else {
-    (header_bytes, magic)
+    (header_bytes, if is_sealed { magic } else { second_magic })
   }
 
   header = reader.buffered().slice(0, size) else return false
   synced = @synced_count(header, format)
-  reader.skip(size)
+  reader.skip(if is_sealed { sealed_bytes } else { size })
 
-  var index = 0, is_whole = synced is not none
+  var index = if is_sealed { 1 } else { 0 }, is_whole = synced is not none
   while reader.fill(entry_bytes) >= entry_bytes {
     entry = decode_entry(reader.buffered()[..entry_bytes], index, @node)
     is_torn = synced is some(count) and index >= count and entry?.change is none
@@ -147,9 +204,9 @@ fn decode_count(bytes: [u8]) -> Size? {
   if bytes.load_le32(8) == crc.crc32c(0, bytes[..8]) { Size.of(bytes.load_le64(0)) } else { none }
 }
 
-fn NodeLog.encode_header(self, count: Int) -> List<u8> {
+fn NodeLog.encode_header(self, count: Int, format: Str) -> List<u8> {
   encoded = encode_count(count)
-  concat([encoded, encoded, encoded, magic, [u8(@node)]])
+  concat([encoded, encoded, encoded, format, [u8(@node)]])
 }
 
 // Returns none if this isn't the header of this node's log, or if no copy of the count can be read.

@@ -5,6 +5,7 @@ import ./job { Job }
 with Fs, Disk, FileInfo, FileControl = FakeDisk.new()
 
 const file_name = "db/node-2.log"
+const seal = Seal { stamp: Stamp { store: 1, nonce: 2 }, token: Token { turn: 3 } }
 
 // The entries for page 1, from version 1 on.
 fn entries(count: Int) -> List<Entry> {
@@ -17,7 +18,7 @@ fn entries(count: Int) -> List<Entry> {
 fn log_with(count: Int) -> NodeLog {
   io.make_folders("db")
   log = NodeLog.of(Home.at("db"), 2)
-  log.replace([])
+  log.replace([], seal)
   if count > 0 { log.append(entries(count)) }
   log
 }
@@ -41,7 +42,7 @@ test "entries read back" (kept: List<(u8, u32, Change?)>, added: u8) {
   })
 
   log = log_with(0)
-  log.replace(first)
+  log.replace(first, seal)
   log.append(entries(added % 4))
   expect read_back(log) == (first + entries(added % 4), true)
 }
@@ -67,7 +68,7 @@ test "a power cut during an append keeps the earlier entries, and a prefix of th
 test "a damaged byte costs at most a change, and never the name of its page" {
   log = log_with(3)
   (index, offset) = (each(0..3), each(0..entry_bytes))
-  at = header_bytes + index * entry_bytes + offset
+  at = sealed_bytes + index * entry_bytes + offset
   flip_bytes(at, at + 1)
 
   var expected = entries(3)
@@ -77,7 +78,7 @@ test "a damaged byte costs at most a change, and never the name of its page" {
 
 test "a log isn't whole if an entry is past reading, but the others are still read" {
   log = log_with(3)
-  flip_bytes(header_bytes, header_bytes + entry_bytes)
+  flip_bytes(sealed_bytes, sealed_bytes + entry_bytes)
   expect read_back(log) == (entries(3)[1..], false)
 }
 
@@ -89,7 +90,7 @@ test "a log isn't whole if it's cut short, missing, another node's or another st
   io.save("db/node-1.log", contents)
   expect not read_back(NodeLog.of(Home.at("db"), 1)).1
 
-  io.save(file_name, contents[..each(0, header_bytes, contents.size - 1)])
+  io.save(file_name, contents[..each(0, header_bytes, sealed_bytes, contents.size - 1)])
   expect not read_back(log).1
   expect log.append(entries(1)) fails BrokenLog { node: 2 }
 
@@ -117,8 +118,8 @@ test "an entry in the wrong place doesn't pass for the one that belongs there" {
   size = each(body_bytes, entry_bytes)
   var contents = io.read(file_name)
   for at in 0..size {
-    contents[header_bytes + to * entry_bytes + at] =
-      contents[header_bytes + from * entry_bytes + at]
+    contents[sealed_bytes + to * entry_bytes + at] =
+      contents[sealed_bytes + from * entry_bytes + at]
   }
 
   io.save(file_name, contents)
@@ -141,7 +142,7 @@ test "a torn entry isn't a gap, even if its label reached the disk" {
   earlier = io.read(file_name)
   log.append(entries(4)[2..])
   io.save(file_name, earlier[..header_bytes] + io.read(file_name)[header_bytes..])
-  at = header_bytes + 2 * entry_bytes
+  at = sealed_bytes + 2 * entry_bytes
   flip_bytes(at, at + 1)
   expect read_back(log) == (entries(2), true)
 }
@@ -162,16 +163,19 @@ const stored_entries: List<Text> = [
   "9e31c7c4 01000000 0200000000000000 134f18b9",
 ]
 
-test "a log's bytes stay as they are" {
-  log = log_with(2)
+test "a log in the second format is still read, even if its magic is damaged" {
+  log = log_with(0)
   header = from_hex([
     "0000000000000000 8ab2288c",
     stored_count,
     stored_count,
     "7765617665206c6f6720320a 02",
   ])
-  expect io.read(file_name) == header + from_hex(stored_entries)
-  expect read_back(log) == (entries(2), true)
+  io.save(file_name, header + from_hex(stored_entries))
+  expect read_back(log) == (entries(2), true) and log.head().seal == Seal {}
+
+  flip_bytes(counts_bytes, header_bytes)
+  expect read_back(log) == (entries(2), false) and log.head().seal is none
 }
 
 test "a log in the first format is still read, if its one count is" {
@@ -185,7 +189,7 @@ test "a log in the first format is still read, if its one count is" {
 
   io.save(file_name, from_hex(["0000000000000000 8ab2288c 7765617665206c6f6720310a 02"]))
   expect read_back(log) == ([], true)
-  log.replace([])
+  log.replace([], seal)
   log.append(entries(1))
   expect read_back(log) == (entries(1), true)
 }
@@ -227,7 +231,7 @@ test "no two damaged bytes hide a loss" {
 
 test "a damaged byte in the header doesn't hide that a log was cut short" {
   log = log_of_three_batches()
-  at = each(0..header_bytes)
+  at = each(0..sealed_bytes)
   flip_bytes(at, at + 1)
   contents = io.read(file_name)
   io.save(file_name, contents[..contents.size - each(1, entry_bytes, 3 * entry_bytes)])
@@ -251,7 +255,7 @@ test "after a power cut, a gap that a checkpoint kept doesn't take later entries
   var written = entries(each(2..=4))
   written[0].change = none
   log = log_with(0)
-  log.replace(written[..1])
+  log.replace(written[..1], seal)
   for entry in written[1..] { log.append([entry]) }
   Disk.garbles_torn_writes = true
   Disk.restart(each(0..30))
@@ -266,8 +270,16 @@ test "after a power cut, damage before the last batch is still a gap" {
   Disk.restart(each(0..30))
 
   damaged = written.size - 2
-  at = header_bytes + damaged * entry_bytes
+  at = sealed_bytes + damaged * entry_bytes
   flip_bytes(at, at + 1)
   written[damaged].change = none
   expect read_back(log) == (written, true)
+}
+
+test "a log isn't whole if its seal is damaged, but its entries are still read" {
+  log = log_with(3)
+  expect log.head() == Head { seal, has_grown: true }
+  at = each(header_bytes..sealed_bytes)
+  flip_bytes(at, at + 1)
+  expect read_back(log) == (entries(3), false) and log.head() == Head {}
 }

@@ -1,19 +1,26 @@
 // The page file that all nodes share: a header block, and then one block for each page.
 //
 // Pages are written in place, where a power cut could tear one. So each batch is first saved whole
-// in a staging file, and the next run writes it again if it finds that file.
+// in a staging file, and the next run writes it again if it finds that file. A batch begins
+// with the header, which says what page file it's for.
 import crc
+import cursor
 import error
 import io
 import ./home { Home }
 import ./page { Page, PageNumber, Version, page_bytes }
+import ./stamp { Listing, Misfit, Roll }
 
 pub const max_nodes = 255
 
-const magic = "weave pages 1\n"
-const file_name = "pages"
+const magic = "weave pages 2\n"
+const first_magic = "weave pages 1\n"  // That header had no roll.
+pub const file_name = "pages"
 const staging_name = "pages.staged"
 const pair_bytes = 4 + page_bytes
+
+// No page has this number, so the header is staged under it.
+const header_number: u32 = 0xffff_ffff
 
 // How many pages to save at a time, so that a large save needn't hold them all twice.
 pub const pages_per_batch = 1024
@@ -24,10 +31,13 @@ pub type PageCount = Int where 1 <= it < 1 << 32
 // The size of a store, which is fixed when it's created.
 pub data Shape { nodes: NodeNumber, pages: PageCount }
 
+data Header { shape: Shape, roll: Roll }
+
 pub type PageFile {
   home: Home,
   file: io.File,
   pub readonly shape: Shape,
+  pub readonly roll: Roll,
 
   // For proofs: versions that were read from the file, or were written and synced. Only `has` and
   // `write` may add to it.
@@ -43,7 +53,7 @@ pub spec fn forgets_nothing(was: PageFile, now: PageFile) -> Bool {
   every number: PageNumber { now.known_version(number) >= was.known_version(number) }
 }
 
-// Pages that are about to be saved, as pairs of a page's number and its block.
+// The header and the pages that are about to be saved, as pairs of a number and a block.
 type Batch {
   pairs: List<u8> = [],
   size: Size = 0,
@@ -53,20 +63,51 @@ type Batch {
 
 fn offset_of(number: PageNumber) -> Int { (number + 1) * page_bytes }
 
-fn encode_header(shape: Shape) -> List<u8> {
-  var block = copy magic.bytes
-  block.put_le32(u32(shape.nodes))
-  block.put_le32(u32(shape.pages))
+fn Header.encode(self) -> List<u8> {
+  is_stamped = @roll.stamp.is_set()
+  var block = copy (if is_stamped { magic } else { first_magic }).bytes
+  block.put_le32(u32(@shape.nodes))
+  block.put_le32(u32(@shape.pages))
+  if is_stamped { @roll.encode(edit block) }
   block.put_le32(crc.crc32c(0, block))
   block.grow_to(page_bytes, 0)
   block
 }
 
-fn decode_header(block: [u8]) -> Shape? {
+fn Header.decode(block: [u8]) -> Header? {
   nodes = try NodeNumber.of(try block.le32(magic.size))
   pages = try PageCount.of(try block.le32(magic.size + 4))
-  shape = Shape { nodes, pages }
-  if block == encode_header(shape) { shape } else { none }
+  var rest = cursor.new(block[magic.size + 8..])
+  roll = if block.starts_with(first_magic) {
+    Roll.unstamped(nodes)
+  } else {
+    Roll.decode(edit rest, nodes) catch _ { return none }
+  }
+
+  header = Header { shape: Shape { nodes, pages }, roll }
+  if block == header.encode() { header } else { none }
+}
+
+fn Header.as_pair(self) -> List<u8> { concat([header_number.le_bytes(), @encode()]) }
+
+fn PageFile.header(self) -> Header { Header { shape: @shape, roll: @roll } }
+
+// A power cut can tear the header, but only while it's staged.
+fn read_header(file: io.File, folder: io.Folder) -> Header? {
+  Header.decode(file.read_exact(0, page_bytes) else []) else read_staged(folder)?.header
+}
+
+// A staging file's header, if it has a sound one, and all that follows.
+data Staged { header: Header?, pairs: List<u8> }
+
+fn read_staged(folder: io.Folder) -> Staged? {
+  bytes = folder.read(staging_name) catch io.Error { reason: :missing, .. } { return none }
+  header = staged_header(bytes) else return Staged { header: none, pairs: bytes }
+  Staged { header, pairs: bytes[pair_bytes..] }
+}
+
+fn staged_header(bytes: [u8]) -> Header? {
+  if bytes.le32(0) == header_number { Header.decode(try bytes.slice(4, pair_bytes)) } else { none }
 }
 
 // A staging file counts, since its pages would be written over those of a new page file.
@@ -75,52 +116,94 @@ pub fn exists_in(folder: io.Folder) -> Bool {
 }
 
 // Writes every block now, so that saving a page never has to grow the file.
-pub fn create(folder: io.Folder, shape: Shape) {
+pub fn create(folder: io.Folder, shape: Shape, roll: Roll) {
   folder.save_with(file_name, add => {
-    add(encode_header(shape))
+    add(Header { shape, roll }.encode())
     for number in 0..shape.pages { add(Page.blank(number).encode()) }
   })
 }
 
-// Opens the file, and finishes any batch that an earlier run left staged.
+// This changes nothing. Call `finish_batch` next, once the file is known to be the right one.
 pub fn PageFile.open(home: Home) -> PageFile {
   folder = home.open()
   file = folder.open_to_write(file_name, create: false)
-  header = file.read_exact(0, page_bytes) else []
-  shape = decode_header(header) else fail error.other("the page file's header is damaged")
-  pages = PageFile { home, file, shape }
+  stored = read_header(file, folder)
+  Header { shape, roll } = stored else fail error.other("the page file's header is damaged")
+  PageFile { home, file, shape, roll }
+}
 
+// Finishes any batch that an earlier run left staged.
+pub fn PageFile.finish_batch(self) {
   // An earlier run may have been killed between saving a file and syncing its name.
+  folder = @home.open()
   folder.sync()
-  staged = folder.read(staging_name) catch io.Error { reason: :missing, .. } { return pages }
-  pages.write_staged(staged)
-  pages
+  staged = read_staged(folder) else return
+
+  // A new roll that never reached the page file can be dropped, since nothing relies on it yet.
+  if staged.pairs.is_empty() and staged.header != @header() {
+    return folder.remove(staging_name, durable: false)
+  }
+
+  if @misfit_of(staged) is some(misfit) { fail stamp.refusal([staging_name], misfit) }
+  @write_staged(@header().as_pair() + staged.pairs)
+}
+
+fn PageFile.misfit_of(self, staged: Staged) -> Misfit? {
+  if staged.header is some(header) and header != @header() {
+    return if header.roll.stamp.store == @roll.stamp.store { :older } else { :foreign }
+  }
+
+  if staged.pairs.chunks(pair_bytes).any(pair => checked_page(pair, @shape) is none) {
+    fail error.other("the staging file is damaged")
+  }
+
+  if staged.header is none and @roll.stamp.is_set() { :unstamped } else { none }
+}
+
+// Durably gives the header a new stamp, and these listings.
+pub fn PageFile.restamp(edit self, take logs: List<Listing>) {
+  @check_in_place()
+  header = Header { shape: @shape, roll: Roll { stamp: @roll.stamp.next(), logs } }
+  @write(Batch { pairs: header.as_pair() })
+  @roll = header.roll
 }
 
 // What kept a page file from being opened. If its header did, this has the shape that it was given.
 pub data Mended { guessed: Shape?, had_damaged_batch: Bool }
 
-// Lets the file be opened again, if its header or the staging file is damaged. A damaged header is
-// given this many nodes. This is only for salvage.
-pub fn mend(folder: io.Folder, nodes: NodeNumber?) -> Mended {
+// Lets the file be opened again, if its header is damaged, or the staging file is damaged or
+// doesn't belong. A damaged header is given this roll. This is only for salvage.
+pub fn mend(folder: io.Folder, roll: Roll) -> Mended {
   file = folder.open(file_name)
-  stored = decode_header(file.read_exact(0, page_bytes) else [])
-  shape = stored else guess_shape(file, nodes) else fail error.other("the page file is past saving")
-  staged = folder.read(staging_name) catch io.Error { reason: :missing, .. } { [] }
-  sound = concat(staged.chunks(pair_bytes).filter(pair => checked_number(pair, shape) is not none))
-  had_damaged_batch = sound.size < staged.size
+  staged = read_staged(folder) else Staged { header: none, pairs: [] }
+  stored = read_header(file, folder)
+  header = stored else {
+    shape = guess_shape(file, NodeNumber.of(roll.logs.size))
+      else fail error.other("the page file is past saving")
+
+    Header { shape, roll }
+  }
+
+  // A batch that has no header might be an older copy, so it never takes a page back.
+  may_belong = staged.header is none or staged.header == header
+  sound = concat(staged.pairs.chunks(pair_bytes).filter(pair => {
+    page = checked_page(pair, header.shape) else return false
+    may_belong and page.version >= (read_page(file, page.number)?.version else 0)
+  }))
+
+  had_damaged_batch = sound.size < staged.pairs.size
 
   // It's written anew, since a page that's dropped from the batch may have been written in place by
   // a run whose sync failed. That page can be read, but isn't on the disk.
   if stored is none or had_damaged_batch {
     folder.save_with(file_name, add => {
-      add(encode_header(shape))
+      add(header.encode())
       file.read_with(at: page_bytes, f: chunk => add(chunk))
     })
   }
 
-  if had_damaged_batch { folder.save(staging_name, sound) }
-  Mended { guessed: if stored is none { shape } else { none }, had_damaged_batch }
+  if not staged.pairs.is_empty() { folder.save(staging_name, header.as_pair() + sound) }
+  Mended { guessed: if stored is none { header.shape } else { none }, had_damaged_batch }
 }
 
 // Returns none if no page in the file is sound, since it may not be a page file at all.
@@ -136,6 +219,11 @@ fn guess_shape(file: io.File, nodes: NodeNumber?) -> Shape? {
 // Whether this is still the file that the next run would open.
 pub fn PageFile.is_in_place(self) -> Bool {
   @home.open().stat(file_name) is some(named) and named.is_same_file(@file.stat())
+}
+
+// What this run saved is in the file that it opened, so it can't vouch for any other.
+pub fn PageFile.check_in_place(self) {
+  if not @is_in_place() { fail error.other("the page file was replaced while in use") }
 }
 
 // Returns none if the page's block is damaged.
@@ -182,7 +270,7 @@ pub fn PageFile.save(edit self, pages: [Page]) -> Int {
     last PageFile.has(_, page.number, page.version) returned false
   }
 
-  var batch = Batch {}
+  var batch = Batch { pairs: @header().as_pair() }
   for at, page in pages {
     invariant forgets_nothing(old self, self)
     invariant every done in pages[..at] {
@@ -223,7 +311,6 @@ fn PageFile.write(edit self, batch: Batch) {
   )
 }
 
-// The staging file holds pairs of a page's number and its block.
 fn PageFile.write_staged(self, staged: [u8]) {
   // The staging file stays until all that was written has been synced.
   claim before io.Folder.remove(_, _, _) { io.File.sync returned _ }
@@ -231,8 +318,8 @@ fn PageFile.write_staged(self, staged: [u8]) {
   claim if succeeds { io.File.sync returned _ }
 
   for pair in staged.chunks(pair_bytes) {
-    number = checked_number(pair, @shape) else fail error.other("the staging file is damaged")
-    @file.write_at(offset_of(number), pair[4..])
+    number = pair.load_le32(0)
+    @file.write_at(if number == header_number { 0 } else { offset_of(number) }, pair[4..])
   }
 
   @file.sync()
@@ -241,8 +328,8 @@ fn PageFile.write_staged(self, staged: [u8]) {
   @home.open().remove(staging_name, durable: false)
 }
 
-// Returns the pair's page number, if its block really is that page.
-fn checked_number(pair: [u8], shape: Shape) -> PageNumber? {
+// Returns the pair's page, if its block really is the page that its number says.
+fn checked_page(pair: [u8], shape: Shape) -> Page? {
   number = Int(try pair.le32(0))
-  if number < shape.pages and Page.decode(number, pair[4..]) is not none { number } else { none }
+  if number < shape.pages { Page.decode(number, pair[4..]) } else { none }
 }

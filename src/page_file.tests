@@ -4,10 +4,16 @@ import ./page { Change }
 
 with Fs, Disk, FileInfo, FileControl = FakeDisk.new()
 
+fn reopen() -> PageFile {
+  pages = PageFile.open(Home.at("db"))
+  pages.finish_batch()
+  pages
+}
+
 fn new_file() -> PageFile {
   io.make_folders("db")
-  create(Home.at("db").open(), Shape { nodes: 2, pages: 3 })
-  PageFile.open(Home.at("db"))
+  create(Home.at("db").open(), Shape { nodes: 2, pages: 3 }, Roll.fresh(2))
+  reopen()
 }
 
 fn page_at(number: PageNumber, version: Int) -> Page {
@@ -41,7 +47,7 @@ test "a power cut during a save leaves each page old or new, and never torn" {
   is_saved = (pages.save([page_at(0, 5), page_at(1, 5)]) == 2) catch _ { false }
   Disk.restart(each(0..8))
 
-  reopened = PageFile.open(Home.at("db"))
+  reopened = reopen()
   for number in 0..2 {
     image = reopened.read(number)
     expect image == page_at(number, 5) or (not is_saved and image == Page.blank(number))
@@ -51,7 +57,7 @@ test "a power cut during a save leaves each page old or new, and never torn" {
 test "a damaged header or staging file is refused" {
   _ = new_file()
   Fs.write_file(each("db/pages", "db/pages.staged"), List.filled(4 + page_bytes, u8(0)))
-  expect PageFile.open(Home.at("db")) fails error.Error { .. }
+  expect reopen() fails error.Error { .. }
 }
 
 test "damage to the header's shape, or a header that's cut short, is refused" {
@@ -60,7 +66,7 @@ test "damage to the header's shape, or a header that's cut short, is refused" {
   at = each(0..magic.size + 13)
   if each(false, true) { contents[at] ^= 1 } else { contents.truncate(at) }
   io.save("db/pages", contents)
-  expect PageFile.open(Home.at("db")) fails error.Error { .. }
+  expect reopen() fails error.Error { .. }
 }
 
 test "a page that's cut short or in another's place is damaged, and saving it mends that" {
@@ -78,9 +84,9 @@ test "a page that's cut short or in another's place is damaged, and saving it me
 }
 
 test "a staging file is refused if a page is under the wrong number, or past the end" {
-  _ = new_file()
+  header = new_file().header().as_pair()
   (number, page) = each((1, page_at(2, 5)), (3, page_at(3, 5)))
-  io.save("db/pages.staged", concat([u32(number).le_bytes(), page.encode()]))
-  expect PageFile.open(Home.at("db")) fails error.Error { .. }
+  io.save("db/pages.staged", concat([header, u32(number).le_bytes(), page.encode()]))
+  expect reopen() fails error.Error { .. }
   expect io.read("db/pages").size == offset_of(3)
 }

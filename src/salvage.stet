@@ -25,6 +25,7 @@ pub fn salvage(take store: Store) -> Salvage {
     }
   }
 
+  store.adopt_logs()
   logs = store.read_logs()
   var behind = List<PageNumber>()
   for number in 0..store.pages.shape.pages {

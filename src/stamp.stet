@@ -1,0 +1,112 @@
+// How a store knows its own files. The page file's header has a roll, which lists a random token
+// for each log, and each log begins with a seal, which has its token.
+//
+// Two files can't change at once. So a log gets a new token first, and the roll lists it afterward.
+// Until then, the log is known by having the roll's own stamp, and no entries since its seal.
+import cursor { Cursor }
+import error
+import system
+
+// Names one roll of one store. The default stands for a file in a format that had no stamps.
+pub data Stamp {
+  store: u64 = 0,
+  nonce: u64 = 0,  // random, so that copies of a folder differ once they're used
+}
+
+pub data Token { turn: u32 = 0 }
+
+// A log's token, and the stamp that the roll had when the log was last written whole.
+pub data Seal { stamp: Stamp = Stamp {}, token: Token = Token {} }
+
+// What the page file says of one log.
+pub data Listing { token: Token = Token {} }
+
+// `logs` is in the order of the nodes.
+pub data Roll { stamp: Stamp, logs: List<Listing> }
+
+// Why a file doesn't belong.
+pub table Misfit | reason: LogLine {
+  foreign        | "comes from another store"
+  unstamped      | "is in an old format, so it's an older copy or another store's"
+  older          | "is an older copy"
+}
+
+pub type Verdict = own | refused(Misfit)
+
+pub fn Stamp.is_set(self) -> Bool { @store != 0 }
+
+// This is never 0, which is what the old formats count as.
+fn random_number() -> u64 { Random.bytes(8).load_le64(0) | 1 }
+
+pub fn Token.fresh() -> Token { Token { turn: u32.wrap(random_number()) } }
+
+// A store gets its id along with its first stamp.
+pub fn Stamp.next(self) -> Stamp {
+  Stamp { store: if @is_set() { @store } else { random_number() }, nonce: random_number() }
+}
+
+pub fn Roll.unstamped(nodes: Size) -> Roll {
+  Roll { stamp: Stamp {}, logs: List.filled(nodes, Listing {}) }
+}
+
+pub fn Roll.fresh(nodes: Size) -> Roll {
+  Roll {
+    stamp: Stamp {}.next(),
+    logs: List.filled_by(nodes, _ => Listing { token: Token.fresh() }),
+  }
+}
+
+// Stands in for a roll that was lost. It lists the logs of the store that most of them come from.
+pub fn Roll.guess(seals: [Seal?]) -> Roll {
+  stamps = seals.filter_map(seal => seal?.stamp).filter(stamp => stamp.is_set())
+  stamp = stamps.max_by(one => stamps.count(other => other.store == one.store)) else Stamp {}
+  logs = seals.map(found => {
+    seal = found else return Listing {}
+    is_own = seal.stamp.store == stamp.store or not seal.stamp.is_set()
+    Listing { token: if is_own { seal.token } else { Token.fresh() } }
+  })
+
+  Roll { stamp, logs }
+}
+
+// `has_grown` says whether anything was added to the log after it was sealed.
+pub fn Roll.judge(self, seal: Seal, has_grown: Bool) -> Verdict {
+  if seal.stamp.is_set() and seal.stamp.store != @stamp.store { return :refused(:foreign) }
+
+  // A log that's under another node's name is broken, but salvage can still use its entries.
+  if @logs.any(listing => listing.token == seal.token) { return :own }
+  if not seal.stamp.is_set() { return :refused(:unstamped) }
+  if seal.stamp == @stamp and not has_grown { :own } else { :refused(:older) }
+}
+
+// Whether the log at this index can keep its token.
+pub fn Roll.is_current(self, at: Size, seal: Seal) -> Bool {
+  seal.stamp.store == @stamp.store and seal.token == @logs[at].token
+}
+
+pub fn Stamp.encode(self, edit out: List<u8>) {
+  out.put_le64(@store)
+  out.put_le64(@nonce)
+}
+
+pub fn Stamp.decode(edit from: Cursor) -> Stamp { Stamp { store: from.le64(), nonce: from.le64() } }
+
+pub fn Token.encode(self, edit out: List<u8>) { out.put_le32(@turn) }
+
+pub fn Token.decode(edit from: Cursor) -> Token { Token { turn: from.le32() } }
+
+pub fn Roll.encode(self, edit out: List<u8>) {
+  @stamp.encode(edit out)
+  for listing in @logs { listing.token.encode(edit out) }
+}
+
+pub fn Roll.decode(edit from: Cursor, nodes: Size) -> Roll {
+  stamp = Stamp.decode(edit from)
+  Roll { stamp, logs: List.filled_by(nodes, _ => Listing { token: Token.decode(edit from) }) }
+}
+
+// The failure for a file that doesn't belong. `names` has two if either might be the wrong one.
+pub fn refusal(names: [Str], misfit: Misfit) -> error.Error {
+  quoted = system.unquoted_line(names.map(name => "\"{name}\"").join(" or "))
+  error.other("{quoted} {misfit.reason}. Put back the right file, or run `weave salvage`.")
+}
