@@ -644,3 +644,12 @@ test "salvage keeps the entries of logs that have swapped names" with scenarios 
     expect_salvaged(relay_jobs)
   })
 }
+
+test "an older copy of the page file is refused" with scenarios {
+  with_store(() => {
+    expect run_command("run db", input: "1 submit 7 ada\n").exit_code == 0
+    older = contents_of("db/pages")
+    expect run_command("run db", input: "1 start 7\n1 charge 7 42\n").exit_code == 0
+    expect_refused("pages", older, "is an older copy", "job 7 ada running 42s\n")
+  })
+}
