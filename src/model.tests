@@ -522,3 +522,10 @@ test "no file from another store loses a change or brings in a job" {
   _ = walk.run_and_copy(walk.rng.below(4))
   walk.try_each_file(copies)
 }
+
+test "no older page file or staging file loses a change or brings in a job" {
+  var walk = new_walk(each(0..40))
+  var copies = [copy_files()] + walk.run_and_copy(5)
+  for edit files in copies { files.retain((name, _) => name.starts_with("pages")) }
+  walk.try_each_file(copies)
+}
