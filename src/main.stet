@@ -131,12 +131,17 @@ fn print_logs(folder: Path) -> u8 {
 
 fn run_salvage(folder: Path) -> u8 {
   mended = store.mend(folder)
+  opened = Store.open_to_salvage(folder)
+  if opened.is_page_file_older {
+    Console.print("salvage: the page file was an older copy, so later changes may be lost")
+  }
+
   if mended.guessed is some(shape) { Console.print(report.header_line(shape)) }
   if mended.had_damaged_batch {
     Console.print("salvage: gave up what couldn't be read of the staging file")
   }
 
-  done = salvage.salvage(Store.open_to_salvage(folder))
+  done = salvage.salvage(opened)
   for node in done.broken_logs {
     Console.print("salvage: gave up what couldn't be read of node {node}'s log")
   }

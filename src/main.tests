@@ -653,3 +653,83 @@ test "an older copy of the page file is refused" with scenarios {
     expect_refused("pages", older, "is an older copy", "job 7 ada running 42s\n")
   })
 }
+
+const older_page_file = "salvage: the page file was an older copy, so later changes may be lost"
+
+// Only the page file had job 7's start. The logs have its finish, and job 100.
+fn put_back_older_page_file() {
+  expect run_command("run db", input: "1 submit 7 ada\n").exit_code == 0
+  older = contents_of("db/pages")
+  crash_all_after("1 start 7\ncheckpoint\n2 finish 7\n2 sync\n3 submit 100 bob\n3 sync\n")
+  write_file("db/pages", older)
+}
+
+test "salvage says that the page file was an older copy, and rebuilds what the logs allow"
+    with scenarios {
+  with_store(() => {
+    put_back_older_page_file()
+    expect run_command("salvage db").stdout.lines() == [
+      older_page_file,
+      "salvage: page 0 was rebuilt to v1, giving up 2 changes",
+      "salvage: page 1 was rebuilt to v1",
+      "salvage: every page is in service",
+    ]
+    expect run_command("list db")
+      == CommandResult { stdout: "job 7 ada queued 0s\njob 100 bob queued 0s\n" }
+  })
+}
+
+test "whatever fails during a salvage, an older page file isn't served without a word"
+    with scenarios {
+  with_store(() => {
+    put_back_older_page_file()
+    result = simulate(() => run_command("salvage db"))
+    power_loss()
+    listed = run_command("list db")
+    jobs = "job 7 ada queued 0s\njob 100 bob queued 0s\n"
+    if listed.exit_code == 3 {
+      expect listed.stderr.contains(`"pages" is an older copy`)
+    } else {
+      expect result.stdout.contains(older_page_file) and listed == CommandResult { stdout: jobs }
+    }
+
+    expect_salvaged(jobs)
+  })
+}
+
+test "a page file from before the store had stamps is an older copy" with scenarios {
+  with_old_store(() => {
+    older = contents_of("db/pages")
+    expect run_command("recover db").exit_code == 0
+    expect_refused("pages", older, "is an older copy", relay_jobs)
+    write_file("db/pages", older)
+    expect run_command("salvage db").stdout.lines()[0] == older_page_file
+    expect run_command("list db") == CommandResult { stdout: "job 7 ada queued 0s\n" }
+  })
+}
+
+test "an older staging file is refused, and salvage doesn't use it" with scenarios {
+  with_store(() => {
+    expect run_command("run db", input: "1 submit 7 ada\n").exit_code == 0
+    stage_first_two_pages(header: contents_of("db/pages")[..4096])
+    staged = contents_of("db/pages.staged")
+    expect run_command("run db", input: "1 start 7\n").exit_code == 0
+    (older, reason) = each(
+      (staged[..], "is an older copy"),
+      (staged[4100..], "is in an old format, so it's an older copy or another store's"),
+    )
+
+    expect_refused("pages.staged", older, reason, "job 7 ada running 0s\n")
+    write_file("db/pages.staged", older)
+    expect_salvaged("job 7 ada running 0s\n")
+  })
+}
+
+test "a refusal doesn't finish a staged batch" with scenarios {
+  with_store(() => {
+    stage_relay()
+    expect run_command("init other").exit_code == 0
+    wrong = contents_of("other/node-3.log")
+    expect_refused("node-3.log", wrong, "comes from another store", relay_jobs)
+  })
+}

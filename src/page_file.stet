@@ -9,7 +9,7 @@ import error
 import io
 import ./home { Home }
 import ./page { Page, PageNumber, Version, page_bytes }
-import ./stamp { Listing, Misfit, Roll }
+import ./stamp { Misfit, Roll }
 
 pub const max_nodes = 255
 
@@ -160,10 +160,10 @@ fn PageFile.misfit_of(self, staged: Staged) -> Misfit? {
   if staged.header is none and @roll.stamp.is_set() { :unstamped } else { none }
 }
 
-// Durably gives the header a new stamp, and these listings.
-pub fn PageFile.restamp(edit self, take logs: List<Listing>) {
+// Durably gives the header this roll, under the stamp that follows its own.
+pub fn PageFile.restamp(edit self, roll: Roll) {
   @check_in_place()
-  header = Header { shape: @shape, roll: Roll { stamp: @roll.stamp.next(), logs } }
+  header = Header { shape: @shape, roll: Roll { ..roll, stamp: roll.stamp.next() } }
   @write(Batch { pairs: header.as_pair() })
   @roll = header.roll
 }

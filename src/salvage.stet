@@ -25,7 +25,8 @@ pub fn salvage(take store: Store) -> Salvage {
     }
   }
 
-  store.adopt_logs()
+  // An older page file has to go on being refused until its pages are rebuilt.
+  if not store.is_page_file_older { store.adopt_logs() }
   logs = store.read_logs()
   var behind = List<PageNumber>()
   for number in 0..store.pages.shape.pages {
@@ -57,6 +58,7 @@ pub fn salvage(take store: Store) -> Salvage {
     done += batch.size
   }
 
+  store.adopt_logs()
   store.cut_logs([])
   Salvage { pages, broken_logs: logs.broken }
 }

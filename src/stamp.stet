@@ -1,5 +1,6 @@
 // How a store knows its own files. The page file's header has a roll, which lists a random token
-// for each log, and each log begins with a seal, which has its token.
+// for each log, and each log begins with a seal, which has its token. The seal also has
+// the roll's stamp, which moves on before any log is cut, so it shows up an older page file.
 //
 // Two files can't change at once. So a log gets a new token first, and the roll lists it afterward.
 // Until then, the log is known by having the roll's own stamp, and no entries since its seal.
@@ -10,7 +11,8 @@ import system
 // Names one roll of one store. The default stands for a file in a format that had no stamps.
 pub data Stamp {
   store: u64 = 0,
-  nonce: u64 = 0,  // random, so that copies of a folder differ once they're used
+  serial: u64 = 0,  // counts the rolls
+  nonce: u64 = 0,   // random, so that copies of a folder differ once they're used
 }
 
 pub data Token { turn: u32 = 0 }
@@ -31,9 +33,12 @@ pub table Misfit | reason: LogLine {
   older          | "is an older copy"
 }
 
-pub type Verdict = own | refused(Misfit)
+// A log that's `ahead` was sealed under a later roll, so it's the page file that doesn't belong.
+pub type Verdict = own | ahead | refused(Misfit)
 
 pub fn Stamp.is_set(self) -> Bool { @store != 0 }
+
+pub fn Stamp.order(self) -> u64 { @serial }
 
 // This is never 0, which is what the old formats count as.
 fn random_number() -> u64 { Random.bytes(8).load_le64(0) | 1 }
@@ -42,7 +47,8 @@ pub fn Token.fresh() -> Token { Token { turn: u32.wrap(random_number()) } }
 
 // A store gets its id along with its first stamp.
 pub fn Stamp.next(self) -> Stamp {
-  Stamp { store: if @is_set() { @store } else { random_number() }, nonce: random_number() }
+  store = if @is_set() { @store } else { random_number() }
+  Stamp { store, serial: @serial + 1, nonce: random_number() }
 }
 
 pub fn Roll.unstamped(nodes: Size) -> Roll {
@@ -59,7 +65,8 @@ pub fn Roll.fresh(nodes: Size) -> Roll {
 // Stands in for a roll that was lost. It lists the logs of the store that most of them come from.
 pub fn Roll.guess(seals: [Seal?]) -> Roll {
   stamps = seals.filter_map(seal => seal?.stamp).filter(stamp => stamp.is_set())
-  stamp = stamps.max_by(one => stamps.count(other => other.store == one.store)) else Stamp {}
+  latest = stamps.max_by(one => (stamps.count(other => other.store == one.store), one.order()))
+  stamp = latest else Stamp {}
   logs = seals.map(found => {
     seal = found else return Listing {}
     is_own = seal.stamp.store == stamp.store or not seal.stamp.is_set()
@@ -71,7 +78,11 @@ pub fn Roll.guess(seals: [Seal?]) -> Roll {
 
 // `has_grown` says whether anything was added to the log after it was sealed.
 pub fn Roll.judge(self, seal: Seal, has_grown: Bool) -> Verdict {
-  if seal.stamp.is_set() and seal.stamp.store != @stamp.store { return :refused(:foreign) }
+  if @stamp.is_set() and seal.stamp.is_set() and seal.stamp.store != @stamp.store {
+    return :refused(:foreign)
+  }
+
+  if seal.stamp.order() > @stamp.order() { return :ahead }
 
   // A log that's under another node's name is broken, but salvage can still use its entries.
   if @logs.any(listing => listing.token == seal.token) { return :own }
@@ -86,10 +97,13 @@ pub fn Roll.is_current(self, at: Size, seal: Seal) -> Bool {
 
 pub fn Stamp.encode(self, edit out: List<u8>) {
   out.put_le64(@store)
+  out.put_le64(@serial)
   out.put_le64(@nonce)
 }
 
-pub fn Stamp.decode(edit from: Cursor) -> Stamp { Stamp { store: from.le64(), nonce: from.le64() } }
+pub fn Stamp.decode(edit from: Cursor) -> Stamp {
+  Stamp { store: from.le64(), serial: from.le64(), nonce: from.le64() }
+}
 
 pub fn Token.encode(self, edit out: List<u8>) { out.put_le32(@turn) }
 

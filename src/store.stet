@@ -16,6 +16,7 @@ pub type Store {
   // How the logs were found when it was opened. One that has no seal to read is in neither.
   accepted: Map<NodeNumber, Seal> = Map(),
   refused: Map<NodeNumber, Misfit> = Map(),
+  pub readonly is_page_file_older: Bool,
 }
 
 fn lock_folder(folder: io.Folder) -> io.Lock {
@@ -66,7 +67,7 @@ pub fn Store.open(path: Path) -> Store {
   store
 }
 
-// A log that doesn't belong is taken to be missing.
+// The page file is trusted, even if it's an older copy. A refused log is taken to be missing.
 pub fn Store.open_to_salvage(path: Path) -> Store {
   store = Store.inspect(path)
   store.pages.finish_batch()
@@ -79,20 +80,30 @@ fn Store.inspect(path: Path) -> Store {
   pages = PageFile.open(home)
   logs = logs_in(home, pages.shape.nodes)
   var accepted = Map<NodeNumber, Seal>(), refused = Map<NodeNumber, Misfit>()
+  var ahead = Map<NodeNumber, Seal>()
   for log in logs {
     head = log.head()
     seal = head.seal else continue
     match pages.roll.judge(seal, head.has_grown) {
       :own => accepted[log.node] = seal
+      :ahead => ahead[log.node] = seal
       :refused(misfit) => refused[log.node] = misfit
     }
   }
 
-  Store { lock, pages, logs, accepted, refused }
+  // All of a store's logs are stamped together. So if the page file and another log have no stamp,
+  // a log that has one is from elsewhere.
+  is_page_file_older = not ahead.is_empty() and (pages.roll.stamp.is_set() or accepted.is_empty())
+  for node, seal in ahead {
+    if is_page_file_older { accepted[node] = seal } else { refused[node] = :foreign }
+  }
+
+  Store { lock, pages, logs, accepted, refused, is_page_file_older }
 }
 
 // Names the file that doesn't belong. If no log agrees with the page file, that may be the one.
 fn Store.refusal(self) -> error.Error? {
+  if @is_page_file_older { return stamp.refusal([page_file.file_name], :older) }
   log = try @logs.first_where(each => @refused.has(each.node))
   misfit = @refused[log.node]
   if @accepted.is_empty() and @refused.size > 1 {
@@ -104,12 +115,16 @@ fn Store.refusal(self) -> error.Error? {
   }
 }
 
-// Lists each log that was accepted under its own token. This has to come before any other change,
-// which might take away the grounds for accepting it. It also stamps a store that has no stamp.
+// Makes the roll agree with each log that was accepted, and stamps a store that has no stamp. Do
+// this before other changes, which might take away the grounds for accepting a log.
 pub fn Store.adopt_logs(edit self) {
-  var listings = copy @pages.roll.logs
-  for node, seal in @accepted { listings[node - 1].token = seal.token }
-  if listings != @pages.roll.logs or not @pages.roll.stamp.is_set() { @pages.restamp(listings) }
+  var roll = copy @pages.roll
+  for node, seal in @accepted {
+    roll.logs[node - 1].token = seal.token
+    if seal.stamp.order() > roll.stamp.order() { roll.stamp = seal.stamp }
+  }
+
+  if roll != @pages.roll or not roll.stamp.is_set() { @pages.restamp(roll) }
 }
 
 // The entries of all the logs. `broken` lists the nodes whose logs may have had more.
@@ -153,15 +168,22 @@ pub fn Store.cut_logs(edit self, keep: [Entry]) {
   claim before NodeLog.replace(_, _, _) { PageFile.is_in_place returned true }
 
   @pages.check_in_place()
-  roll = @pages.roll
-  var listings = copy roll.logs
+  var roll = copy @pages.roll, cuts = List<(Size, List<Entry>)>()
   for at, log in @logs {
     (head, share) = (log.head(), keep.filter(entry => entry.node == log.node))
     is_current = head.seal is some(seal) and roll.is_current(at, seal)
-    if is_current and head.is_blank and share.is_empty() { continue }
-    if not is_current { listings[at].token = Token.fresh() }
-    log.replace(share, Seal { stamp: roll.stamp, token: listings[at].token })
+    if not is_current { roll.logs[at].token = Token.fresh() }
+    if not (is_current and head.is_blank and share.is_empty()) { cuts.push((at, share)) }
   }
 
-  if listings != roll.logs { @pages.restamp(listings) }
+  if cuts.is_empty() { return }
+
+  // No earlier copy of the page file has this stamp, so none can pass for one that has what's cut.
+  @pages.restamp(@pages.roll)
+  roll.stamp = @pages.roll.stamp
+  for (at, share) in cuts {
+    @logs[at].replace(share, Seal { stamp: roll.stamp, token: roll.logs[at].token })
+  }
+
+  if roll != @pages.roll { @pages.restamp(roll) }
 }
