@@ -733,3 +733,12 @@ test "a refusal doesn't finish a staged batch" with scenarios {
     expect_refused("node-3.log", wrong, "comes from another store", relay_jobs)
   })
 }
+
+test "an older copy of a log is refused" with scenarios {
+  with_store(() => {
+    expect run_command("run db", input: "1 submit 7 ada\n").exit_code == 0
+    older = contents_of("db/node-1.log")
+    run_and_die("1 start 7")
+    expect_refused("node-1.log", older, "is an older copy", "job 7 ada running 0s\n")
+  })
+}
