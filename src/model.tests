@@ -498,7 +498,7 @@ fn Walk.run_and_copy(edit self, runs: Int) -> List<Files> {
 
 // Tries each of the copied files by itself in the walk's store. Either the store has just the jobs
 // that it should, or it's refused, with that file named and nothing changed.
-fn Walk.try_each_file(self, copies: [Files]) {
+fn Walk.try_each_file(self, copies: [Files], must_name: Bool = true) {
   right = copy_files()
   for files in copies {
     for name, contents in files {
@@ -506,7 +506,7 @@ fn Walk.try_each_file(self, copies: [Files]) {
       wrong[name] = contents
       restore_files(wrong)
       walk.run(0, is_after_fault: true) catch error.Error(failure) {
-        expect "{failure.reason}".contains("\"{name}\"")
+        if must_name { expect "{failure.reason}".contains("\"{name}\"") }
         expect wrong != right and copy_files() == wrong
       }
     }
@@ -523,9 +523,22 @@ test "no file from another store loses a change or brings in a job" {
   walk.try_each_file(copies)
 }
 
-test "no older page file or staging file loses a change or brings in a job" {
+test "no older copy of a file loses a change or brings in a job" {
   var walk = new_walk(each(0..40))
-  var copies = [copy_files()] + walk.run_and_copy(5)
-  for edit files in copies { files.retain((name, _) => name.starts_with("pages")) }
+  copies = [copy_files()] + walk.run_and_copy(5)
   walk.try_each_file(copies)
+}
+
+// The two folders have the same store's id. A log that's ahead looks just like a page file that's
+// behind, so the refusal may name the wrong one.
+test "no file from a copy of the folder loses a change or brings in a job, once both are used" {
+  seed = each(0..40)
+  var walk = new_walk(seed)
+  _ = walk.run_and_copy(2)
+  at_copying = copy_files()
+  var other = Walk { ..walk, rng: random.new(seed + 1000) }
+  copies = other.run_and_copy(3)
+  restore_files(at_copying)
+  _ = walk.run_and_copy(walk.rng.below(4))
+  walk.try_each_file(copies, must_name: false)
 }
