@@ -160,7 +160,9 @@ pub fn Cluster.act(edit self, node: NodeNumber, id: JobId, action: Action) -> Re
 }
 
 // Returns how many changes the node logged.
-pub fn Cluster.sync(edit self, node: NodeNumber) -> Int { @nodes[@index_of_living(node)].sync() }
+pub fn Cluster.sync(edit self, node: NodeNumber) -> Int {
+  @nodes[@index_of_living(node)].sync(edit @store.pages)
+}
 
 // Saves the copies that the node has got or changed since its last save, and returns how many were
 // newer than what the page file had.
@@ -176,7 +178,8 @@ fn save_copies(edit node: Node, pages: [PageNumber], edit file: PageFile) -> Int
 
   var saved = 0
   for batch in pages.sorted().chunks(pages_per_batch) {
-    saved += file.save(batch.map(page => node.hand_over(page)))
+    copies = batch.map(page => node.hand_over(page, edit file))
+    saved += file.save(copies)
   }
 
   saved
@@ -254,7 +257,8 @@ fn Cluster.save_newest_copies(edit self) -> Int {
     invariant every page in held[..done] { is_saved(old @nodes, @store.pages, page) }
 
     batch = held[done..].first_items(pages_per_batch)
-    saved += @store.pages.save(newest_copies(edit @nodes, batch))
+    copies = newest_copies(edit @nodes, batch, edit @store.pages)
+    saved += @store.pages.save(copies)
     done += batch.size
   }
 
@@ -279,7 +283,7 @@ fn held_pages(nodes: [Node]) -> List<PageNumber> {
   held.keys().sorted()
 }
 
-fn newest_copies(edit nodes: List<Node>, pages: [PageNumber]) -> List<Page> {
+fn newest_copies(edit nodes: List<Node>, pages: [PageNumber], edit file: PageFile) -> List<Page> {
   claim have_same_copies(old nodes, nodes)
   claim if succeeds {
     result.size == pages.size and every at, newest in result {
@@ -297,7 +301,7 @@ fn newest_copies(edit nodes: List<Node>, pages: [PageNumber]) -> List<Page> {
     }
 
     holder = newest_holder(nodes, page) else panic("a held page has a holder")
-    copies.push(nodes[holder].hand_over(page))
+    copies.push(nodes[holder].hand_over(page, edit file))
   }
 
   copies
@@ -366,7 +370,7 @@ fn Cluster.fetch(edit self, at: Size, page: PageNumber) -> Source {
   }
 
   if @nodes[at].version_of(page) == @nodes[holder].version_of(page) { return :own_copy }
-  passed = @nodes[holder].hand_over(page)
+  passed = @nodes[holder].hand_over(page, edit @store.pages)
   @nodes[at].receive(passed)
   :node(@nodes[holder].number())
 }

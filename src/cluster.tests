@@ -179,3 +179,27 @@ test "what a step reads doesn't grow with the pages that it leaves alone" {
   steps = List.filled_by(3, _ => each("change", "pass", "sync", "save"))
   expect reads_for(steps, other_pages: 8) == reads_for(steps, other_pages: 1)
 }
+
+test "after each node's first append, passing a page takes just two writes and a sync" {
+  var cluster = new_cluster()
+  _ = cluster.act(1, 0, :submit("ada"))
+  _ = cluster.act(1, 0, :start)
+  for _ in 0..2 {
+    for node in [1, 2, 3, 1] { _ = cluster.act(node, 0, :charge(1)) }
+    for node in [2, 3, 1] {
+      (changes, reads) = (Disk.changes_tried, Disk.read_at.calls.size)
+      _ = cluster.act(node, 0, :charge(1))
+      expect Disk.changes_tried - changes == 3 and Disk.read_at.calls.size - reads == 1
+    }
+
+    _ = cluster.checkpoint()
+  }
+}
+
+test "a log that has taken another's place during a run isn't given a new seal" {
+  var cluster = new_cluster()
+  store.create("other", Shape { nodes: 3, pages: 4 })
+  io.copy_file("other/node-1.log", "db/node-1.log")
+  _ = cluster.act(1, 0, :submit("ada"))
+  expect cluster.sync(1) fails BrokenLog { node: 1 }
+}

@@ -33,6 +33,7 @@ Sizes is cli.Cli
 // The claims on these functions are about the whole program, since there's no other way in.
 claim never uses Store.cut_logs except [Cluster.checkpoint, salvage.salvage]
 claim never uses NodeLog.replace except [Store.cut_logs, store.create]
+claim never uses NodeLog.append except [Node.sync]
 claim never uses Node.change except [Cluster.act]
 claim never uses Node.receive except [Cluster.fetch, Cluster.recover_page]
 claim never uses weave.rebuild except [Cluster.recover_page, salvage.salvage]

@@ -5,7 +5,7 @@
 import ./job { Job }
 import ./node_log { Entry, NodeLog }
 import ./page { Change, Page, PageNumber, Slot, Version }
-import ./page_file { NodeNumber }
+import ./page_file { NodeNumber, PageFile }
 
 pub type Node {
   log: NodeLog,
@@ -60,7 +60,7 @@ pub fn Node.change(edit self, page: PageNumber, change: Change) -> Version {
 }
 
 // Logs all the waiting changes with one sync, and returns how many there were.
-pub fn Node.sync(edit self) -> Int {
+pub fn Node.sync(edit self, edit file: PageFile) -> Int {
   claim identical(@copies, old @copies)
   claim if succeeds { @unlogged.is_empty() } else { @unlogged == old @unlogged }
   claim if succeeds and not (old @unlogged).is_empty() {
@@ -68,7 +68,11 @@ pub fn Node.sync(edit self) -> Int {
   }
 
   count = @unlogged.size
-  if count > 0 { @log.append(@unlogged) }
+  if count > 0 {
+    @log.prepare(edit file)
+    @log.append(@unlogged)
+  }
+
   @unlogged.clear()
   @unlogged_pages.clear()
   count
@@ -76,7 +80,7 @@ pub fn Node.sync(edit self) -> Int {
 
 // Gives out a page, for another node or for the page file. The node keeps its copy, which recovery
 // may start from.
-pub fn Node.hand_over(edit self, page: PageNumber) -> Page {
+pub fn Node.hand_over(edit self, page: PageNumber, edit file: PageFile) -> Page {
   // A page never leaves before its changes are durably logged.
   claim if succeeds and (old @unlogged).any(entry => entry.page == page) {
     any NodeLog.append(log, entries) returned _ { log == @log and entries == old @unlogged }
@@ -91,7 +95,7 @@ pub fn Node.hand_over(edit self, page: PageNumber) -> Page {
 
   claim identical(@copies, old @copies)
 
-  if @unlogged_pages.has(page) { _ = @sync() }
+  if @unlogged_pages.has(page) { _ = @sync(edit file) }
   @copies[page]
 }
 

@@ -1,20 +1,21 @@
 import io
 import system { FakeDisk }
 import ./home { Home }
-import ./stamp { Seal }
+import ./page_file { Shape }
+import ./store
 
 with Fs, Disk, FileInfo, FileControl = FakeDisk.new()
 
 // A node with blank copies of pages 0 and 1, which has changed page 0 twice.
 fn busy_node() -> Node {
-  io.make_folders("db")
-  log = NodeLog.of(Home.at("db"), 1)
-  log.replace([], Seal {})
-  var node = Node.new(log)
+  store.create("db", Shape { nodes: 1, pages: 2 })
+  var node = Node.new(NodeLog.of(Home.at("db"), 1))
   for page in 0..2 { node.receive(Page.blank(page)) }
   for slot in 0..2 { _ = node.change(0, Change { slot, job: none }) }
   node
 }
+
+fn open_pages() -> PageFile { PageFile.open(Home.at("db")) }
 
 fn logged_versions() -> List<Int> {
   var versions = List<Int>()
@@ -23,22 +24,23 @@ fn logged_versions() -> List<Int> {
 }
 
 test "the changes of a page that has left survive a power cut" {
-  var node = busy_node()
+  var node = busy_node(), pages = open_pages()
   expect logged_versions().is_empty()
-  expect node.hand_over(0).version == 2
+  expect node.hand_over(0, edit pages).version == 2
   Disk.restart(each(0..6))
   expect logged_versions() == [1, 2]
 }
 
 test "a page without waiting changes leaves without a write" {
-  var node = busy_node()
-  expect node.hand_over(1) == Page.blank(1)
+  var node = busy_node(), pages = open_pages()
+  expect node.hand_over(1, edit pages) == Page.blank(1)
   expect logged_versions().is_empty() and node.unlogged.size == 2
 }
 
 test "a page stays if its changes can't be synced" {
-  var node = busy_node()
+  var node = busy_node(), pages = open_pages()
+  if each(false, true) { node.log.prepare(edit pages) }
   Disk.failing_syncs = 1
-  expect node.hand_over(0) fails io.Error { .. }
+  expect node.hand_over(0, edit pages) fails io.Error { .. }
   expect node.unlogged.size == 2
 }

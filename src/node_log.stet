@@ -8,8 +8,8 @@ import io
 import ./home { Home }
 import ./job
 import ./page { Change, PageNumber, Slot, Version }
-import ./page_file { NodeNumber, PageCount }
-import ./stamp { Seal, Stamp, Token }
+import ./page_file { NodeNumber, PageCount, PageFile }
+import ./stamp { Listing, Seal, Stamp, Token }
 
 const magic = "weave log 3\n"
 
@@ -59,6 +59,25 @@ pub fn NodeLog.of(home: Home, node: NodeNumber) -> NodeLog {
 
 pub fn NodeLog.name(self) -> Text { "node-{@node}.log" }
 
+// Makes sure that no copy of the log from before the last checkpoint can pass for it. This has to
+// come before each append, and only does anything for the first after a checkpoint.
+pub fn NodeLog.prepare(self, edit pages: PageFile) {
+  listing = pages.roll.logs[@node - 1]
+  if listing.is_open { return }
+
+  // A new seal would vouch for whatever has taken the log's place.
+  if @head().seal?.token != listing.token { fail BrokenLog { node: @node } }
+  (file, _, count) = @open_to_append()
+  kept = file.read_exact(sealed_bytes, (count - 1) * entry_bytes)
+    else fail BrokenLog { node: @node }
+
+  var roll = copy pages.roll
+  token = Token.fresh()
+  roll.logs[@node - 1] = Listing { token, is_open: true }
+  @save(Seal { stamp: roll.stamp, token }, kept)
+  pages.restamp(roll)
+}
+
 // Returns once the entries are on the disk.
 pub fn NodeLog.append(self, entries: [Entry]) {
   claim before io.File.sync(_) { io.File.write_at returned _ }
@@ -76,14 +95,7 @@ pub fn NodeLog.append(self, entries: [Entry]) {
   // The header doesn't count them until they're synced.
   claim before io.File.write_at(_, at, _) { at >= header_bytes or io.File.sync returned _ }
 
-  folder = @home.open()
-  file = folder.open_to_write(@name(), create: false) catch io.Error { reason: :missing, .. } {
-    fail BrokenLog { node: @node }
-  }
-
-  header = file.read_exact(0, header_bytes) else []
-  count = @checked_count(header, file.size()) else fail BrokenLog { node: @node }
-
+  (file, header, count) = @open_to_append()
   file.write_at(header_bytes + count * entry_bytes, encode_entries(entries, count))
   file.sync()
 
@@ -92,6 +104,18 @@ pub fn NodeLog.append(self, entries: [Entry]) {
   spares_first = decode_count(header[..count_bytes]) == count
   encoded = encode_count(count + entries.size)
   file.write_at(if spares_first { count_bytes } else { 0 }, encoded + encoded)
+}
+
+// Returns the file, its header, and the count there.
+fn NodeLog.open_to_append(self) -> (io.File, List<u8>, Int) {
+  folder = @home.open()
+  file = folder.open_to_write(@name(), create: false) catch io.Error { reason: :missing, .. } {
+    fail BrokenLog { node: @node }
+  }
+
+  header = file.read_exact(0, header_bytes) else []
+  count = @checked_count(header, file.size()) else fail BrokenLog { node: @node }
+  (file, header, count)
 }
 
 // Returns the number of entries, if the file ends just where its header says.

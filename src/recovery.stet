@@ -212,7 +212,7 @@ fn Cluster.recover_page(edit self, at: Size, page: PageNumber) -> Outcome {
 
 // Whether the page is one that a node has handed over, or that was read from the page file.
 spec fn is_from_node_or_file(page: Page) -> Bool {
-  (any Node.hand_over(_, _) returned handed { handed == page })
+  (any Node.hand_over(_, _, _) returned handed { handed == page })
     or any PageFile.read(_, _) returned saved { saved == page }
 }
 
@@ -226,7 +226,7 @@ fn Cluster.best_image(edit self, page: PageNumber) -> (Page, NodeNumber?)? {
 
   saved = @store.pages.read(page)
   holder = newest_holder(@nodes, page) else return (try saved, none)
-  held = @nodes[holder].hand_over(page)
+  held = @nodes[holder].hand_over(page, edit @store.pages)
   if saved is some(image) and image.version > held.version { return (image, none) }
   (held, @nodes[holder].number())
 }
@@ -244,7 +244,7 @@ pub fn Cluster.settle(edit self) -> List<Recovered> {
 // they save every page that may leave them, which is all but those with changes for that log.
 pub fn Cluster.rescue(edit self) {
   for edit node in @nodes {
-    _ = node.sync() catch BrokenLog(_) { 0 }
+    _ = node.sync(edit @store.pages) catch BrokenLog(_) { 0 }
     pages = node.page_numbers().filter(page => not node.has_unlogged_changes(page))
     _ = save_copies(edit node, pages, edit @store.pages)
   }

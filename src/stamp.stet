@@ -2,6 +2,7 @@
 // for each log, and each log begins with a seal, which has its token. The seal also has
 // the roll's stamp, which moves on before any log is cut, so it shows up an older page file.
 //
+// A log gets a new token for its first append after each checkpoint, which shows up an older log.
 // Two files can't change at once. So a log gets a new token first, and the roll lists it afterward.
 // Until then, the log is known by having the roll's own stamp, and no entries since its seal.
 import cursor { Cursor }
@@ -21,7 +22,10 @@ pub data Token { turn: u32 = 0 }
 pub data Seal { stamp: Stamp = Stamp {}, token: Token = Token {} }
 
 // What the page file says of one log.
-pub data Listing { token: Token = Token {} }
+pub data Listing {
+  token: Token = Token {},
+  is_open: Bool = false,  // the token is new since the last checkpoint, so the log may be added to
+}
 
 // `logs` is in the order of the nodes.
 pub data Roll { stamp: Stamp, logs: List<Listing> }
@@ -87,7 +91,8 @@ pub fn Roll.judge(self, seal: Seal, has_grown: Bool) -> Verdict {
   // A log that's under another node's name is broken, but salvage can still use its entries.
   if @logs.any(listing => listing.token == seal.token) { return :own }
   if not seal.stamp.is_set() { return :refused(:unstamped) }
-  if seal.stamp == @stamp and not has_grown { :own } else { :refused(:older) }
+  if seal.stamp != @stamp { return :refused(:older) }
+  if has_grown { :ahead } else { :own }
 }
 
 // Whether the log at this index can keep its token.
@@ -111,12 +116,19 @@ pub fn Token.decode(edit from: Cursor) -> Token { Token { turn: from.le32() } }
 
 pub fn Roll.encode(self, edit out: List<u8>) {
   @stamp.encode(edit out)
-  for listing in @logs { listing.token.encode(edit out) }
+  for listing in @logs {
+    listing.token.encode(edit out)
+    out.push(if listing.is_open { 1 } else { 0 })
+  }
 }
 
 pub fn Roll.decode(edit from: Cursor, nodes: Size) -> Roll {
   stamp = Stamp.decode(edit from)
-  Roll { stamp, logs: List.filled_by(nodes, _ => Listing { token: Token.decode(edit from) }) }
+  Roll { stamp, logs: List.filled_by(nodes, _ => Listing.decode(edit from)) }
+}
+
+fn Listing.decode(edit from: Cursor) -> Listing {
+  Listing { token: Token.decode(edit from), is_open: from.u8() == 1 }
 }
 
 // The failure for a file that doesn't belong. `names` has two if either might be the wrong one.

@@ -5,7 +5,7 @@ import ./home { Home }
 import ./node_log { Entry, NodeLog }
 import ./page { PageNumber }
 import ./page_file { Mended, NodeNumber, PageFile, Shape, max_nodes }
-import ./stamp { Misfit, Roll, Seal, Token }
+import ./stamp { Listing, Misfit, Roll, Seal, Token }
 
 // Other runs are kept out for as long as this is open.
 pub type Store {
@@ -168,21 +168,26 @@ pub fn Store.cut_logs(edit self, keep: [Entry]) {
   claim before NodeLog.replace(_, _, _) { PageFile.is_in_place returned true }
 
   @pages.check_in_place()
-  var roll = copy @pages.roll, cuts = List<(Size, List<Entry>)>()
+  var roll = copy @pages.roll, cuts = List<(Size, List<Entry>, Token)>()
   for at, log in @logs {
     (head, share) = (log.head(), keep.filter(entry => entry.node == log.node))
-    is_current = head.seal is some(seal) and roll.is_current(at, seal)
-    if not is_current { roll.logs[at].token = Token.fresh() }
-    if not (is_current and head.is_blank and share.is_empty()) { cuts.push((at, share)) }
+    token = roll.logs[at].token
+    roll.logs[at] = Listing { token }
+    if not (head.seal is some(seal) and roll.is_current(at, seal)) {
+      cuts.push((at, share, Token.fresh()))
+    } else if not (head.is_blank and share.is_empty()) {
+      cuts.push((at, share, token))
+    }
   }
 
-  if cuts.is_empty() { return }
+  if cuts.is_empty() and roll == @pages.roll { return }
 
   // No earlier copy of the page file has this stamp, so none can pass for one that has what's cut.
-  @pages.restamp(@pages.roll)
+  @pages.restamp(roll)
   roll.stamp = @pages.roll.stamp
-  for (at, share) in cuts {
-    @logs[at].replace(share, Seal { stamp: roll.stamp, token: roll.logs[at].token })
+  for (at, share, token) in cuts {
+    @logs[at].replace(share, Seal { stamp: roll.stamp, token })
+    roll.logs[at].token = token
   }
 
   if roll != @pages.roll { @pages.restamp(roll) }
