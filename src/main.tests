@@ -539,6 +539,10 @@ fn run_and_die(script: Str, folder: Str = "db") {
   expect run_command("run {folder}", input: "{script}\n1 sync\ncrash 1 2 3\n").exit_code == 0
 }
 
+fn misfit(name: Str, reason: Str) -> CommandResult {
+  refusal("\"{name}\" {reason}. Put back the right file, or run `weave salvage`.")
+}
+
 // Puts the wrong file in the store. No command may serve or change anything then, and the store has
 // to have these jobs once the right file is back.
 fn expect_refused(name: Str, wrong: [u8], reason: Str, jobs: Str) {
@@ -547,8 +551,7 @@ fn expect_refused(name: Str, wrong: [u8], reason: Str, jobs: Str) {
   write_file(path, wrong)
   before = all_files()
   for command in ["run db", "recover db", "list db", "logs db"] {
-    expect run_command(command, input: "1 submit 8 eve\n")
-      == refusal("\"{name}\" {reason}. Put back the right file, or run `weave salvage`.")
+    expect run_command(command, input: "1 submit 8 eve\n") == misfit(name, reason)
     expect all_files() == before
   }
 
@@ -740,5 +743,102 @@ test "an older copy of a log is refused" with scenarios {
     older = contents_of("db/node-1.log")
     run_and_die("1 start 7")
     expect_refused("node-1.log", older, "is an older copy", "job 7 ada running 0s\n")
+  })
+}
+
+const gap_in_page_0 = "page 0 is out of service: gap after v2, and the logs go on to v4"
+
+// Steps on other pages, by the node whose log has the gap.
+const meanwhile: List<Text> = [
+  "3 submit 200 eve\n",
+  "3 submit 200 eve\n3 sync\ncrash 1 2 3\n",
+  "3 submit 200 eve\n3 sync\ncrash 3\ncheckpoint\n1 recover\n",
+  "3 submit 200 eve\ncheckpoint\n3 submit 201 eve\n3 purge 201\n3 sync\ncrash 3\ncheckpoint\n",
+]
+
+// Makes a gap in node 3's log, uses the other pages, and returns the good copy.
+fn use_store_with_gap(script: Str, entries_start: Int = node_log.sealed_bytes) -> List<u8> {
+  good_log = contents_of("db/node-3.log")
+  flip_byte("db/node-3.log", entries_start + 15)
+  expect run_command("run db", input: script).exit_code == 1
+  expect run_command("recover db").stdout.contains(gap_in_page_0)
+  good_log
+}
+
+test "a good copy mends a gap, whatever its node did to other pages before `recover`"
+    with scenarios {
+  with_store(() => {
+    crash_all_after(relay)
+    good_log = use_store_with_gap(meanwhile[each(0..meanwhile.size)])
+    if each(false, true) {
+      remove_file("db/node-3.log")
+      expect run_command("recover db").exit_code == 3
+    }
+
+    write_file("db/node-3.log", good_log)
+    expect run_command("logs db").exit_code == 0
+    expect run_command("list db")
+      == CommandResult { stdout: relay_jobs + "job 200 eve queued 0s\n" }
+  })
+}
+
+test "a good copy in the old format mends a gap too" with scenarios {
+  with_old_store(() => {
+    script = "3 submit 101 eve\n"
+    write_file("db/node-3.log", use_store_with_gap(script, entries_start: node_log.header_bytes))
+    expect run_command("list db")
+      == CommandResult { stdout: relay_jobs + "job 101 eve queued 0s\n" }
+  })
+}
+
+test "a good copy mends a gap, though another of its pages has been damaged since" with scenarios {
+  with_store(() => {
+    crash_all_after(relay + "3 submit 300 eve\n3 sync\n")
+    write_file("db/node-3.log", use_store_with_gap(meanwhile[0]))
+    flip_byte("db/pages", 4 * 4096 + 100)
+    listed = run_command("list db")
+    expect listed.exit_code == 1 and listed.stdout == relay_jobs + "job 200 eve queued 0s\n"
+  })
+}
+
+test "whatever fails after a good copy is put back, it still mends the gap" with scenarios {
+  with_store(() => {
+    crash_all_after(relay)
+    write_file("db/node-3.log", use_store_with_gap(meanwhile[0]))
+    check_all_or_nothing("{each("recover", "salvage")} db", reads: ["list db"])
+  })
+}
+
+test "a copy that would mend a gap is refused if it lacks a change that's still needed"
+    with scenarios {
+  with_store(() => {
+    crash_all_after(relay)
+    good_log = use_store_with_gap("")
+    expect run_command("run db", input: "3 submit 200 eve\n3 sync\ncrash 1 2 3\n").exit_code == 1
+
+    // A second gap keeps that change in the log through a recovery.
+    if each(false, true) {
+      damage_entry(node: 3, index: 1)
+      expect run_command("recover db").exit_code == 1
+    }
+
+    write_file("db/node-3.log", good_log)
+    expect run_command("list db") == misfit("node-3.log", "is an older copy")
+  })
+}
+
+test "a log from before a gap's entry, or with another in its place, doesn't mend the gap"
+    with scenarios {
+  with_store(() => {
+    for path in store_files[..4] { write_file("other/{path[3..]}", contents_of(path)) }
+    if each(false, true) {
+      script = relay.replace("charge 7 10", "charge 7 99") + "crash 1 2 3\n"
+      expect run_command("run other", input: script).exit_code == 0
+    }
+
+    crash_all_after(relay)
+    _ = use_store_with_gap(meanwhile[0])
+    write_file("db/node-3.log", contents_of("other/node-3.log"))
+    expect run_command("list db") == misfit("node-3.log", "is an older copy")
   })
 }

@@ -72,7 +72,7 @@ pub fn NodeLog.prepare(self, edit pages: PageFile) {
     else fail BrokenLog { node: @node }
 
   var roll = copy pages.roll
-  token = Token.fresh()
+  token = listing.token.next(keeps_entries: not kept.is_empty())
   roll.logs[@node - 1] = Listing { token, is_open: true }
   @save(Seal { stamp: roll.stamp, token }, kept)
   pages.restamp(roll)
@@ -247,7 +247,7 @@ fn encode_entries(entries: [Entry], first_index: Int) -> List<u8> {
   var out = List<u8>()
   for at, entry in entries {
     if entry.change is some(change) {
-      put_name(entry, edit out)
+      entry.put_name(edit out)
       out.push(u8(change.slot))
       job.encode(change.job, edit out)
       out.put_le32(checksum(out.last_items(body_bytes - 4), first_index + at))
@@ -255,16 +255,16 @@ fn encode_entries(entries: [Entry], first_index: Int) -> List<u8> {
       out.grow_by(body_bytes, 0)
     }
 
-    put_name(entry, edit out)
+    entry.put_name(edit out)
     out.put_le32(checksum(out.last_items(label_bytes - 4), first_index + at))
   }
 
   out
 }
 
-fn put_name(entry: Entry, edit out: List<u8>) {
-  out.put_le32(u32(entry.page))
-  out.put_le64(u64(entry.version))
+pub fn Entry.put_name(self, edit out: List<u8>) {
+  out.put_le32(u32(@page))
+  out.put_le64(u64(@version))
 }
 
 fn decode_entry(bytes: [u8], index: Int, node: NodeNumber) -> Entry? {

@@ -16,7 +16,8 @@ pub data Stamp {
   nonce: u64 = 0,   // random, so that copies of a folder differ once they're used
 }
 
-pub data Token { turn: u32 = 0 }
+// `line` stays the same for as long as the log has entries, and `turn` is new in each token.
+pub data Token { line: u32 = 0, turn: u32 = 0 }
 
 // A log's token, and the stamp that the roll had when the log was last written whole.
 pub data Seal { stamp: Stamp = Stamp {}, token: Token = Token {} }
@@ -25,6 +26,10 @@ pub data Seal { stamp: Stamp = Stamp {}, token: Token = Token {} }
 pub data Listing {
   token: Token = Token {},
   is_open: Bool = false,  // the token is new since the last checkpoint, so the log may be added to
+
+  // A digest of the entries that are still needed, if the last checkpoint kept some and there have
+  // been no more. An older copy of the log will do if it has the same line, and just those.
+  needed: u32? = none,
 }
 
 // `logs` is in the order of the nodes.
@@ -47,7 +52,13 @@ pub fn Stamp.order(self) -> u64 { @serial }
 // This is never 0, which is what the old formats count as.
 fn random_number() -> u64 { Random.bytes(8).load_le64(0) | 1 }
 
-pub fn Token.fresh() -> Token { Token { turn: u32.wrap(random_number()) } }
+pub fn Token.fresh() -> Token {
+  Token { line: u32.wrap(random_number()), turn: u32.wrap(random_number()) }
+}
+
+pub fn Token.next(self, keeps_entries: Bool) -> Token {
+  if keeps_entries { Token { ..Token.fresh(), line: @line } } else { Token.fresh() }
+}
 
 // A store gets its id along with its first stamp.
 pub fn Stamp.next(self) -> Stamp {
@@ -110,15 +121,20 @@ pub fn Stamp.decode(edit from: Cursor) -> Stamp {
   Stamp { store: from.le64(), serial: from.le64(), nonce: from.le64() }
 }
 
-pub fn Token.encode(self, edit out: List<u8>) { out.put_le32(@turn) }
+pub fn Token.encode(self, edit out: List<u8>) {
+  out.put_le32(@line)
+  out.put_le32(@turn)
+}
 
-pub fn Token.decode(edit from: Cursor) -> Token { Token { turn: from.le32() } }
+pub fn Token.decode(edit from: Cursor) -> Token { Token { line: from.le32(), turn: from.le32() } }
 
 pub fn Roll.encode(self, edit out: List<u8>) {
   @stamp.encode(edit out)
   for listing in @logs {
     listing.token.encode(edit out)
     out.push(if listing.is_open { 1 } else { 0 })
+    out.push(if listing.needed is none { 0 } else { 1 })
+    out.put_le32(listing.needed else 0)
   }
 }
 
@@ -128,7 +144,9 @@ pub fn Roll.decode(edit from: Cursor, nodes: Size) -> Roll {
 }
 
 fn Listing.decode(edit from: Cursor) -> Listing {
-  Listing { token: Token.decode(edit from), is_open: from.u8() == 1 }
+  (token, is_open) = (Token.decode(edit from), from.u8() == 1)
+  (has_needed, digest) = (from.u8() == 1, from.le32())
+  Listing { token, is_open, needed: if has_needed { digest } else { none } }
 }
 
 // The failure for a file that doesn't belong. `names` has two if either might be the wrong one.

@@ -1,9 +1,10 @@
 // The folder that holds a table: the page file and one log for each node.
+import crc
 import error
 import io
 import ./home { Home }
 import ./node_log { Entry, NodeLog }
-import ./page { PageNumber }
+import ./page { PageNumber, Version }
 import ./page_file { Mended, NodeNumber, PageFile, Shape, max_nodes }
 import ./stamp { Listing, Misfit, Roll, Seal, Token }
 
@@ -87,6 +88,7 @@ fn Store.inspect(path: Path) -> Store {
     match pages.roll.judge(seal, head.has_grown) {
       :own => accepted[log.node] = seal
       :ahead => ahead[log.node] = seal
+      :refused(:older | :unstamped) if is_good_copy(log, seal, pages) => accepted[log.node] = seal
       :refused(misfit) => refused[log.node] = misfit
     }
   }
@@ -99,6 +101,40 @@ fn Store.inspect(path: Path) -> Store {
   }
 
   Store { lock, pages, logs, accepted, refused, is_page_file_older }
+}
+
+// Whether an older copy of a log has just the entries that are still needed, as the copy that mends
+// a gap does. Its entries for pages that have been damaged since they were saved don't spoil it.
+fn is_good_copy(log: NodeLog, seal: Seal, pages: PageFile) -> Bool {
+  listing = pages.roll.logs[log.node - 1]
+  if listing.needed is none or listing.token.line != seal.token.line { return false }
+
+  var entries = List<Entry>()
+  _ = log.scan(pages.shape.pages, entry => entries.push(entry))
+  saved = saved_versions(pages, entries)
+  listing.needed == digest_of_needed(entries, saved)
+    or listing.needed == digest_of_needed(entries.filter(entry => saved.has(entry.page)), saved)
+}
+
+// The page file's version of each of the entries' pages, unless it's damaged there.
+fn saved_versions(pages: PageFile, entries: [Entry]) -> Map<PageNumber, Version> {
+  var saved = Map<PageNumber, Version>()
+  for number in Set.of(entries.map(entry => entry.page)) {
+    if pages.read(number) is some(image) { saved[number] = image.version }
+  }
+
+  saved
+}
+
+// Covers the page and version of each entry that isn't in a saved page, and is none if they all
+// are. It leaves out their changes, since those may be damaged.
+fn digest_of_needed(entries: [Entry], saved: Map<PageNumber, Version>) -> u32? {
+  needed = entries.filter(entry => entry.version > (saved.get(entry.page) else 0))
+  if needed.is_empty() { return none }
+
+  var names = List<u8>()
+  for entry in needed.sorted_by(each => (each.page, each.version)) { entry.put_name(edit names) }
+  crc.crc32c(0, names)
 }
 
 // Names the file that doesn't belong. If no log agrees with the page file, that may be the one.
@@ -168,13 +204,14 @@ pub fn Store.cut_logs(edit self, keep: [Entry]) {
   claim before NodeLog.replace(_, _, _) { PageFile.is_in_place returned true }
 
   @pages.check_in_place()
+  saved = saved_versions(@pages, keep)
   var roll = copy @pages.roll, cuts = List<(Size, List<Entry>, Token)>()
   for at, log in @logs {
     (head, share) = (log.head(), keep.filter(entry => entry.node == log.node))
     token = roll.logs[at].token
-    roll.logs[at] = Listing { token }
+    roll.logs[at] = Listing { token, needed: digest_of_needed(share, saved) }
     if not (head.seal is some(seal) and roll.is_current(at, seal)) {
-      cuts.push((at, share, Token.fresh()))
+      cuts.push((at, share, token.next(keeps_entries: not share.is_empty())))
     } else if not (head.is_blank and share.is_empty()) {
       cuts.push((at, share, token))
     }
