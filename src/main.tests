@@ -842,3 +842,15 @@ test "a log from before a gap's entry, or with another in its place, doesn't men
     expect run_command("list db") == misfit("node-3.log", "is an older copy")
   })
 }
+
+test "a log from before a salvage is refused" with scenarios {
+  with_store(() => {
+    run_and_die("1 submit 7 ada\n1 start 7")
+    name = each("node-2.log", "node-1.log")
+    older = contents_of("db/{name}")
+    remove_file("db/node-1.log")
+    expect_salvaged("")
+    expect run_command("run db", input: "{each(3, 2)} submit 7 bob\n").exit_code == 0
+    expect_refused(name, older, "dates from before a salvage", "job 7 bob queued 0s\n")
+  })
+}
