@@ -498,7 +498,7 @@ fn Walk.run_and_copy(edit self, runs: Int) -> List<Files> {
 
 // Tries each of the copied files by itself in the walk's store. Either the store has just the jobs
 // that it should, or it's refused, with that file named and nothing changed.
-fn Walk.try_each_file(self, copies: [Files], must_name: Bool = true) {
+fn Walk.try_each_file(self, copies: [Files], must_name: Bool = true, must_refuse: Bool = false) {
   right = copy_files()
   for files in copies {
     for name, contents in files {
@@ -508,7 +508,11 @@ fn Walk.try_each_file(self, copies: [Files], must_name: Bool = true) {
       walk.run(0, is_after_fault: true) catch error.Error(failure) {
         if must_name { expect "{failure.reason}".contains("\"{name}\"") }
         expect wrong != right and copy_files() == wrong
+        continue
       }
+
+      // A staging file that has no pages is just dropped.
+      expect not must_refuse or (name == "pages.staged" and contents.size == 4 + page_bytes)
     }
   }
 }
@@ -541,4 +545,15 @@ test "no file from a copy of the folder loses a change or brings in a job, once 
   restore_files(at_copying)
   _ = walk.run_and_copy(walk.rng.below(4))
   walk.try_each_file(copies, must_name: false)
+}
+
+test "every file from before a salvage is refused" {
+  var walk = new_walk(each(0..25), does_damage: each(false, true))
+  copies = [copy_files()] + walk.run_and_copy(3)
+  walk.run(0, is_after_fault: true)
+  walk.run(0)
+  at_salvage = copy_files()
+  walk.salvage()
+  _ = walk.run_and_copy(walk.rng.below(3))
+  walk.try_each_file(copies + [at_salvage], must_refuse: true)
 }
