@@ -854,3 +854,29 @@ test "a log from before a salvage is refused" with scenarios {
     expect_refused(name, older, "dates from before a salvage", "job 7 bob queued 0s\n")
   })
 }
+
+test "once an older page file is salvaged, the newer one dates from before that salvage"
+    with scenarios {
+  with_store(() => {
+    older = contents_of("db/pages")
+    expect run_command("run db", input: "1 submit 7 ada\ncheckpoint\n".repeat(3)).exit_code == 0
+    newer = contents_of("db/pages")
+    write_file("db/pages", older)
+    expect_salvaged("")
+    expect_refused("pages", newer, "is an older copy", jobs: "")
+  })
+}
+
+test "salvage gives up a log from before the last one, even if the page file's header is damaged"
+    with scenarios {
+  with_store(() => {
+    run_and_die("1 submit 7 ada\n1 start 7")
+    older = contents_of("db/node-1.log")
+    remove_file("db/node-1.log")
+    expect_salvaged("")
+    expect run_command("run db", input: "2 submit 7 bob\n").exit_code == 0
+    write_file("db/node-1.log", older)
+    if each(false, true) { flip_byte("db/pages", 15) }
+    expect_salvaged("job 7 bob queued 0s\n")
+  })
+}

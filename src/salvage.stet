@@ -58,7 +58,7 @@ pub fn salvage(take store: Store) -> Salvage {
     done += batch.size
   }
 
-  store.adopt_logs()
+  store.count_salvage()
   store.cut_logs([])
   Salvage { pages, broken_logs: logs.broken }
 }

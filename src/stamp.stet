@@ -12,6 +12,7 @@ import system
 // Names one roll of one store. The default stands for a file in a format that had no stamps.
 pub data Stamp {
   store: u64 = 0,
+  salvages: u64 = 0,
   serial: u64 = 0,  // counts the rolls
   nonce: u64 = 0,   // random, so that copies of a folder differ once they're used
 }
@@ -39,6 +40,7 @@ pub data Roll { stamp: Stamp, logs: List<Listing> }
 pub table Misfit | reason: LogLine {
   foreign        | "comes from another store"
   unstamped      | "is in an old format, so it's an older copy or another store's"
+  before_salvage | "dates from before a salvage"
   older          | "is an older copy"
 }
 
@@ -47,7 +49,8 @@ pub type Verdict = own | ahead | refused(Misfit)
 
 pub fn Stamp.is_set(self) -> Bool { @store != 0 }
 
-pub fn Stamp.order(self) -> u64 { @serial }
+// Salvage may start from an older page file, so later rolls can repeat the serials of earlier ones.
+pub fn Stamp.order(self) -> (u64, u64) { (@salvages, @serial) }
 
 // This is never 0, which is what the old formats count as.
 fn random_number() -> u64 { Random.bytes(8).load_le64(0) | 1 }
@@ -63,7 +66,7 @@ pub fn Token.next(self, keeps_entries: Bool) -> Token {
 // A store gets its id along with its first stamp.
 pub fn Stamp.next(self) -> Stamp {
   store = if @is_set() { @store } else { random_number() }
-  Stamp { store, serial: @serial + 1, nonce: random_number() }
+  Stamp { ..self, store, serial: @serial + 1, nonce: random_number() }
 }
 
 pub fn Roll.unstamped(nodes: Size) -> Roll {
@@ -77,14 +80,16 @@ pub fn Roll.fresh(nodes: Size) -> Roll {
   }
 }
 
-// Stands in for a roll that was lost. It lists the logs of the store that most of them come from.
+// Stands in for a roll that was lost. It lists the logs of the store that most of them come from,
+// apart from any that missed its latest salvage.
 pub fn Roll.guess(seals: [Seal?]) -> Roll {
   stamps = seals.filter_map(seal => seal?.stamp).filter(stamp => stamp.is_set())
   latest = stamps.max_by(one => (stamps.count(other => other.store == one.store), one.order()))
   stamp = latest else Stamp {}
   logs = seals.map(found => {
     seal = found else return Listing {}
-    is_own = seal.stamp.store == stamp.store or not seal.stamp.is_set()
+    is_own = (seal.stamp.store == stamp.store or not seal.stamp.is_set())
+      and seal.stamp.salvages == stamp.salvages
     Listing { token: if is_own { seal.token } else { Token.fresh() } }
   })
 
@@ -102,23 +107,27 @@ pub fn Roll.judge(self, seal: Seal, has_grown: Bool) -> Verdict {
   // A log that's under another node's name is broken, but salvage can still use its entries.
   if @logs.any(listing => listing.token == seal.token) { return :own }
   if not seal.stamp.is_set() { return :refused(:unstamped) }
+  if seal.stamp.salvages < @stamp.salvages { return :refused(:before_salvage) }
   if seal.stamp != @stamp { return :refused(:older) }
   if has_grown { :ahead } else { :own }
 }
 
 // Whether the log at this index can keep its token.
 pub fn Roll.is_current(self, at: Size, seal: Seal) -> Bool {
-  seal.stamp.store == @stamp.store and seal.token == @logs[at].token
+  seal.stamp.store == @stamp.store
+    and seal.stamp.salvages == @stamp.salvages
+    and seal.token == @logs[at].token
 }
 
 pub fn Stamp.encode(self, edit out: List<u8>) {
   out.put_le64(@store)
+  out.put_le64(@salvages)
   out.put_le64(@serial)
   out.put_le64(@nonce)
 }
 
 pub fn Stamp.decode(edit from: Cursor) -> Stamp {
-  Stamp { store: from.le64(), serial: from.le64(), nonce: from.le64() }
+  Stamp { store: from.le64(), salvages: from.le64(), serial: from.le64(), nonce: from.le64() }
 }
 
 pub fn Token.encode(self, edit out: List<u8>) {

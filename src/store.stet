@@ -151,16 +151,29 @@ fn Store.refusal(self) -> error.Error? {
   }
 }
 
-// Makes the roll agree with each log that was accepted, and stamps a store that has no stamp. Do
-// this before other changes, which might take away the grounds for accepting a log.
-pub fn Store.adopt_logs(edit self) {
+// The roll as it has to be to agree with each log that was accepted.
+fn Store.agreed_roll(self) -> Roll {
   var roll = copy @pages.roll
   for node, seal in @accepted {
     roll.logs[node - 1].token = seal.token
     if seal.stamp.order() > roll.stamp.order() { roll.stamp = seal.stamp }
   }
 
+  roll
+}
+
+// Lists each log that was accepted, and stamps a store that has no stamp. Do this before other
+// changes, which might take away the grounds for accepting a log.
+pub fn Store.adopt_logs(edit self) {
+  roll = @agreed_roll()
   if roll != @pages.roll or not roll.stamp.is_set() { @pages.restamp(roll) }
+}
+
+// The next cut then gives every log a new token, so no file from before this is accepted again.
+pub fn Store.count_salvage(edit self) {
+  var roll = @agreed_roll()
+  roll.stamp.salvages += 1
+  @pages.restamp(roll)
 }
 
 // The entries of all the logs. `broken` lists the nodes whose logs may have had more.
