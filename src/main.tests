@@ -417,8 +417,7 @@ test "salvage gets past a damaged header or staging file" with scenarios {
       ("db/pages.staged", "gave up what couldn't be read of the staging file"),
     )
 
-    // While the staging file is sound, it has the header too.
-    if path == "db/pages" { remove_file("db/pages.staged") }
+    if path == "db/pages" and each(false, true) { remove_file("db/pages.staged") }
     flip_byte(path, 15)
     expect run_command("list db").exit_code == 3
     result = run_command("salvage db")

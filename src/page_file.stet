@@ -2,7 +2,7 @@
 //
 // Pages are written in place, where a power cut could tear one. So each batch is first saved whole
 // in a staging file, and the next run writes it again if it finds that file. A batch begins
-// with the header, which says what page file it's for.
+// with the header, which says what page file it's for. A new header is a batch by itself.
 import crc
 import cursor
 import error
@@ -92,9 +92,12 @@ fn Header.as_pair(self) -> List<u8> { concat([header_number.le_bytes(), @encode(
 
 fn PageFile.header(self) -> Header { Header { shape: @shape, roll: @roll } }
 
-// A power cut can tear the header, but only while it's staged.
+// A power cut can tear the header, but only while it's staged by itself.
 fn read_header(file: io.File, folder: io.Folder) -> Header? {
-  Header.decode(file.read_exact(0, page_bytes) else []) else read_staged(folder)?.header
+  Header.decode(file.read_exact(0, page_bytes) else []) else {
+    staged = try read_staged(folder)
+    return if staged.pairs.is_empty() { staged.header } else { none }
+  }
 }
 
 // A staging file's header, if it has a sound one, and all that follows.
@@ -172,17 +175,13 @@ pub fn PageFile.restamp(edit self, roll: Roll) {
 pub data Mended { guessed: Shape?, had_damaged_batch: Bool }
 
 // Lets the file be opened again, if its header is damaged, or the staging file is damaged or
-// doesn't belong. A damaged header is given this roll. This is only for salvage.
+// doesn't belong. If the header has to be guessed, it's given this roll. This is only for salvage.
 pub fn mend(folder: io.Folder, roll: Roll) -> Mended {
   file = folder.open(file_name)
   staged = read_staged(folder) else Staged { header: none, pairs: [] }
   stored = read_header(file, folder)
-  header = stored else {
-    shape = guess_shape(file, NodeNumber.of(roll.logs.size))
-      else fail error.other("the page file is past saving")
-
-    Header { shape, roll }
-  }
+  found = stored else copy staged.header else guess_header(file, roll)
+  header = found else fail error.other("the page file is past saving")
 
   // A batch that has no header might be an older copy, so it never takes a page back.
   may_belong = staged.header is none or staged.header == header
@@ -204,6 +203,10 @@ pub fn mend(folder: io.Folder, roll: Roll) -> Mended {
 
   if not staged.pairs.is_empty() { folder.save(staging_name, header.as_pair() + sound) }
   Mended { guessed: if stored is none { header.shape } else { none }, had_damaged_batch }
+}
+
+fn guess_header(file: io.File, roll: Roll) -> Header? {
+  Header { shape: try guess_shape(file, NodeNumber.of(roll.logs.size)), roll }
 }
 
 // Returns none if no page in the file is sound, since it may not be a page file at all.
@@ -317,9 +320,9 @@ fn PageFile.write_staged(self, staged: [u8]) {
   claim before io.File.write_at(_, _, _) { io.File.sync never called }
   claim if succeeds { io.File.sync returned _ }
 
-  for pair in staged.chunks(pair_bytes) {
-    number = pair.load_le32(0)
-    @file.write_at(if number == header_number { 0 } else { offset_of(number) }, pair[4..])
+  if staged.size == pair_bytes { @file.write_at(0, staged[4..]) }
+  for pair in staged[pair_bytes..].chunks(pair_bytes) {
+    @file.write_at(offset_of(pair.load_le32(0)), pair[4..])
   }
 
   @file.sync()

@@ -1,6 +1,7 @@
 import system { FakeDisk }
 import ./job { Job }
 import ./page { Change }
+import ./stamp { Listing, Stamp, Token }
 
 with Fs, Disk, FileInfo, FileControl = FakeDisk.new()
 
@@ -89,4 +90,20 @@ test "a staging file is refused if a page is under the wrong number, or past the
   io.save("db/pages.staged", concat([header, u32(number).le_bytes(), page.encode()]))
   expect reopen() fails error.Error { .. }
   expect io.read("db/pages").size == offset_of(3)
+}
+
+test "a power cut leaves the largest header old or new, and never torn" {
+  io.make_folders("db")
+  create(Home.at("db").open(), Shape { nodes: max_nodes, pages: 1 }, Roll.fresh(max_nodes))
+  var pages = reopen()
+  before = copy pages.roll
+  logs = before.logs.map(_ => Listing { token: Token.fresh(), needed: 7 })
+  Disk.garbles_torn_writes = each(false, true)
+  Disk.power_loss_after = each(0..10)
+  pages.restamp(Roll { ..before, logs }) catch _ {}
+  Disk.restart(each(0..8))
+
+  after = reopen()
+  expect after.roll == pages.roll or (pages.roll == before and after.roll.logs == logs)
+  expect after.read(0) == Page.blank(0) and not io.exists("db/pages.staged")
 }
