@@ -879,3 +879,41 @@ test "salvage gives up a log from before the last one, even if the page file's h
     expect_salvaged("job 7 bob queued 0s\n")
   })
 }
+
+test "a copy of a log can't bring back an unsynced batch that the store has gone on without"
+    with scenarios {
+  with_store(() => {
+    running = start_command("run db")
+    running.type_text("1 submit 7 ada\n1 sync\n")
+    wait_for(1s, () => running.stdout().contains("logged"))
+    without_batch = contents_of("db/node-1.log")
+    running.type_text("1 start 7\n1 charge 7 42\n1 sync\ncrash 1 2 3\n")
+    running.close_input()
+    expect running.wait_for_exit(1s) == 0
+
+    // This is what a power cut can leave, if the run was killed before that last sync.
+    with_batch = contents_of("db/node-1.log")
+    write_file("db/node-1.log", without_batch)
+    expect run_command("run db", input: "2 purge 7\n").exit_code == 0
+    expect_refused("node-1.log", with_batch, "is an older copy", jobs: "")
+  })
+}
+
+test "a copy of a log does for a missing one, so long as its node has logged nothing since"
+    with scenarios {
+  with_store(() => {
+    crash_all_after(relay)
+    good_log = contents_of("db/node-3.log")
+    jobs = if each(false, true) {
+      relay_jobs
+    } else {
+      expect run_command("run db", input: "1 submit 200 eve\n").exit_code == 0
+      relay_jobs + "job 200 eve queued 0s\n"
+    }
+
+    remove_file("db/node-3.log")
+    expect run_command("recover db").exit_code == 3
+    write_file("db/node-3.log", good_log)
+    expect run_command("list db") == CommandResult { stdout: jobs }
+  })
+}

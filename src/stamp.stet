@@ -90,7 +90,7 @@ pub fn Roll.guess(seals: [Seal?]) -> Roll {
     seal = found else return Listing {}
     is_own = (seal.stamp.store == stamp.store or not seal.stamp.is_set())
       and seal.stamp.salvages == stamp.salvages
-    Listing { token: if is_own { seal.token } else { Token.fresh() } }
+    Listing { token: if is_own { seal.token } else { Token.fresh() }, is_open: true }
   })
 
   Roll { stamp, logs }

@@ -86,6 +86,7 @@ fn Store.inspect(path: Path) -> Store {
     head = log.head()
     seal = head.seal else continue
     match pages.roll.judge(seal, head.has_grown) {
+      :own if head.has_grown and has_stray_entries(log, pages) => refused[log.node] = :older
       :own => accepted[log.node] = seal
       :ahead => ahead[log.node] = seal
       :refused(:older | :unstamped) if is_good_copy(log, seal, pages) => accepted[log.node] = seal
@@ -109,11 +110,27 @@ fn is_good_copy(log: NodeLog, seal: Seal, pages: PageFile) -> Bool {
   listing = pages.roll.logs[log.node - 1]
   if listing.needed is none or listing.token.line != seal.token.line { return false }
 
-  var entries = List<Entry>()
-  _ = log.scan(pages.shape.pages, entry => entries.push(entry))
+  entries = entries_of(log, pages)
   saved = saved_versions(pages, entries)
   listing.needed == digest_of_needed(entries, saved)
     or listing.needed == digest_of_needed(entries.filter(entry => saved.has(entry.page)), saved)
+}
+
+// Whether the log goes past a page, though the last checkpoint saved all that it had. Then it's a
+// copy with a batch that the store lost to a power cut, and whose versions may have been reused.
+fn has_stray_entries(log: NodeLog, pages: PageFile) -> Bool {
+  listing = pages.roll.logs[log.node - 1]
+  if listing.is_open or listing.needed is not none { return false }
+
+  entries = entries_of(log, pages)
+  saved = saved_versions(pages, entries)
+  entries.any(entry => saved.get(entry.page) is some(version) and entry.version > version)
+}
+
+fn entries_of(log: NodeLog, pages: PageFile) -> List<Entry> {
+  var entries = List<Entry>()
+  _ = log.scan(pages.shape.pages, entry => entries.push(entry))
+  entries
 }
 
 // The page file's version of each of the entries' pages, unless it's damaged there.
