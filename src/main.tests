@@ -917,3 +917,19 @@ test "a copy of a log does for a missing one, so long as its node has logged not
     expect run_command("list db") == CommandResult { stdout: jobs }
   })
 }
+
+test "a staging file that has no pages can't take the place of one that mends a torn page"
+    with scenarios {
+  with_store(() => {
+    older = contents_of("db/pages")[..4096]
+    stage_relay()
+    flip_byte("db/pages", 4096 + 100)
+    expect run_command("init other").exit_code == 0
+    (header, reason) = each(
+      (older, "is an older copy"),
+      (contents_of("other/pages")[..4096], "comes from another store"),
+    )
+
+    expect_refused("pages.staged", concat([[0xff, 0xff, 0xff, 0xff], header]), reason, relay_jobs)
+  })
+}

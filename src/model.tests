@@ -496,23 +496,36 @@ fn Walk.run_and_copy(edit self, runs: Int) -> List<Files> {
   })
 }
 
+// A page file that's copied after a power cut may have a torn page. That's damage like any other.
+fn Walk.note_torn_pages(edit self, contents: [u8]) {
+  for number, edit page in @pages {
+    block = contents[(number + 1) * page_bytes..][..page_bytes]
+    if Page.decode(number, block) is none { page.saved = none }
+  }
+}
+
 // Tries each of the copied files by itself in the walk's store. Either the store has just the jobs
 // that it should, or it's refused, with that file named and nothing changed.
-fn Walk.try_each_file(self, copies: [Files], must_name: Bool = true, must_refuse: Bool = false) {
+fn Walk.try_each_file(
+  self,
+  copies: [Files],
+  is_from_copy: Bool = false,
+  must_refuse: Bool = false,
+) {
   right = copy_files()
   for files in copies {
     for name, contents in files {
       var wrong = copy right, walk = copy self
       wrong[name] = contents
       restore_files(wrong)
+      if name == "pages" or is_from_copy { walk.note_torn_pages(wrong["pages"]) }
       walk.run(0, is_after_fault: true) catch error.Error(failure) {
-        if must_name { expect "{failure.reason}".contains("\"{name}\"") }
+        if not is_from_copy { expect "{failure.reason}".contains("\"{name}\"") }
         expect wrong != right and copy_files() == wrong
         continue
       }
 
-      // A staging file that has no pages is just dropped.
-      expect not must_refuse or (name == "pages.staged" and contents.size == 4 + page_bytes)
+      expect not must_refuse
     }
   }
 }
@@ -528,15 +541,16 @@ test "no file from another store loses a change or brings in a job" {
 }
 
 test "no older copy of a file loses a change or brings in a job" {
-  var walk = new_walk(each(0..40))
+  var walk = new_walk(each(0..250))
   copies = [copy_files()] + walk.run_and_copy(5)
   walk.try_each_file(copies)
 }
 
 // The two folders have the same store's id. A log that's ahead looks just like a page file that's
-// behind, so the refusal may name the wrong one.
+// behind, so the refusal may name the wrong one. And a staging file that's accepted may not mend
+// the page that this store's would have, which is then reported as damaged.
 test "no file from a copy of the folder loses a change or brings in a job, once both are used" {
-  seed = each(0..40)
+  seed = each(0..300)
   var walk = new_walk(seed)
   _ = walk.run_and_copy(2)
   at_copying = copy_files()
@@ -544,7 +558,7 @@ test "no file from a copy of the folder loses a change or brings in a job, once 
   copies = other.run_and_copy(3)
   restore_files(at_copying)
   _ = walk.run_and_copy(walk.rng.below(4))
-  walk.try_each_file(copies, must_name: false)
+  walk.try_each_file(copies, is_from_copy: true)
 }
 
 test "every file from before a salvage is refused" {

@@ -9,7 +9,7 @@ import error
 import io
 import ./home { Home }
 import ./page { Page, PageNumber, Version, page_bytes }
-import ./stamp { Misfit, Roll }
+import ./stamp { Roll }
 
 pub const max_nodes = 255
 
@@ -143,24 +143,35 @@ pub fn PageFile.finish_batch(self) {
   staged = read_staged(folder) else return
 
   // A new roll that never reached the page file can be dropped, since nothing relies on it yet.
-  if staged.pairs.is_empty() and staged.header != @header() {
-    return folder.remove(staging_name, durable: false)
+  if staged.pairs.is_empty() and staged.header is some(header) {
+    next = header.roll.stamp
+    if next.may_share_store(@roll.stamp) and next.order() > @roll.stamp.order() {
+      return folder.remove(staging_name, durable: false)
+    }
   }
 
-  if @misfit_of(staged) is some(misfit) { fail stamp.refusal([staging_name], misfit) }
+  @check_batch(staged)
   @write_staged(@header().as_pair() + staged.pairs)
 }
 
-fn PageFile.misfit_of(self, staged: Staged) -> Misfit? {
+fn PageFile.check_batch(self, staged: Staged) {
   if staged.header is some(header) and header != @header() {
-    return if header.roll.stamp.store == @roll.stamp.store { :older } else { :foreign }
+    theirs = header.roll.stamp
+    if theirs.store != @roll.stamp.store { fail stamp.refusal([staging_name], :foreign) }
+    if theirs.order() > @roll.stamp.order() {
+      fail stamp.refusal([file_name, staging_name], :older)
+    }
+
+    fail stamp.refusal([staging_name], :older)
   }
 
   if staged.pairs.chunks(pair_bytes).any(pair => checked_page(pair, @shape) is none) {
     fail error.other("the staging file is damaged")
   }
 
-  if staged.header is none and @roll.stamp.is_set() { :unstamped } else { none }
+  if staged.header is none and @roll.stamp.is_set() {
+    fail stamp.refusal([staging_name], :unstamped)
+  }
 }
 
 // Durably gives the header this roll, under the stamp that follows its own.
@@ -201,7 +212,7 @@ pub fn mend(folder: io.Folder, roll: Roll) -> Mended {
     })
   }
 
-  if not staged.pairs.is_empty() { folder.save(staging_name, header.as_pair() + sound) }
+  if folder.exists(staging_name) { folder.save(staging_name, header.as_pair() + sound) }
   Mended { guessed: if stored is none { header.shape } else { none }, had_damaged_batch }
 }
 

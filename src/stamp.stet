@@ -87,21 +87,28 @@ pub fn Roll.guess(seals: [Seal?]) -> Roll {
   latest = stamps.max_by(one => (stamps.count(other => other.store == one.store), one.order()))
   stamp = latest else Stamp {}
   logs = seals.map(found => {
-    seal = found else return Listing {}
-    is_own = (seal.stamp.store == stamp.store or not seal.stamp.is_set())
-      and seal.stamp.salvages == stamp.salvages
-    Listing { token: if is_own { seal.token } else { Token.fresh() }, is_open: true }
+    token = if found is some(seal)
+        and seal.stamp.may_share_store(stamp)
+        and seal.stamp.salvages == stamp.salvages {
+      seal.token
+    } else {
+      Token.fresh()
+    }
+
+    Listing { token, is_open: true }
   })
 
   Roll { stamp, logs }
 }
 
+// Whether nothing says that the stamps are of two stores.
+pub fn Stamp.may_share_store(self, other: Stamp) -> Bool {
+  @store == other.store or not @is_set() or not other.is_set()
+}
+
 // `has_grown` says whether anything was added to the log after it was sealed.
 pub fn Roll.judge(self, seal: Seal, has_grown: Bool) -> Verdict {
-  if @stamp.is_set() and seal.stamp.is_set() and seal.stamp.store != @stamp.store {
-    return :refused(:foreign)
-  }
-
+  if not seal.stamp.may_share_store(@stamp) { return :refused(:foreign) }
   if seal.stamp.order() > @stamp.order() { return :ahead }
 
   // A log that's under another node's name is broken, but salvage can still use its entries.
