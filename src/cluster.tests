@@ -203,3 +203,22 @@ test "a log that has taken another's place during a run isn't given a new seal" 
   _ = cluster.act(1, 0, :submit("ada"))
   expect cluster.sync(1) fails BrokenLog { node: 1 }
 }
+
+test "an older page file is refused, even if the power took the entries of what was saved since" {
+  var cluster = new_cluster()
+  cluster.store.logs[1].prepare(edit cluster.store.pages)
+  _ = cluster.act(2, 0, :submit("ada"))
+  Disk.failing_syncs = 1
+  expect cluster.sync(2) fails io.Error { .. }
+  _ = take cluster
+  older = io.read("db/pages")
+
+  // The entry can be read, so this run saves its page, but it isn't on the disk.
+  Disk.power_loss_after = each(0..30)
+  _ = Cluster.open("db").1 catch io.Error(_) { [] }
+  Disk.restart(each(0..4))
+  if Cluster.open("db").0.read_saved(0).version == 0 { return }
+
+  io.save("db/pages", older)
+  expect Cluster.open("db") fails error.Error { .. }
+}

@@ -235,9 +235,10 @@ pub fn Store.cut_logs(edit self, keep: [Entry]) {
 
   @pages.check_in_place()
   saved = saved_versions(@pages, keep)
-  var roll = copy @pages.roll, cuts = List<(Size, List<Entry>, Token)>()
+  var roll = copy @pages.roll, cuts = List<(Size, List<Entry>, Token)>(), has_witness = false
   for at, log in @logs {
     (head, share) = (log.head(), keep.filter(entry => entry.node == log.node))
+    has_witness = has_witness or head.seal?.stamp == roll.stamp
     token = roll.logs[at].token
     roll.logs[at] = Listing { token, needed: digest_of_needed(share, saved) }
     if not (head.seal is some(seal) and roll.is_current(at, seal)) {
@@ -247,7 +248,12 @@ pub fn Store.cut_logs(edit self, keep: [Entry]) {
     }
   }
 
-  if cuts.is_empty() and roll == @pages.roll { return }
+  // Pages may have been saved from entries that a power cut then took. So even if every log is
+  // blank, one has to have the latest stamp, to show up an older page file.
+  if cuts.is_empty() {
+    if has_witness and roll == @pages.roll { return }
+    cuts.push((0, [], roll.logs[0].token))
+  }
 
   // No earlier copy of the page file has this stamp, so none can pass for one that has what's cut.
   @pages.restamp(roll)
