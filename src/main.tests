@@ -933,3 +933,20 @@ test "a staging file that has no pages can't take the place of one that mends a 
     expect_refused("pages.staged", concat([[0xff, 0xff, 0xff, 0xff], header]), reason, relay_jobs)
   })
 }
+
+test "a copy of the whole folder works, but its files don't mix with the first one's afterward"
+    with scenarios {
+  with_store(() => {
+    run_and_die("1 submit 7 ada")
+    for path in store_files[..4] { write_file("other/{path[3..]}", contents_of(path)) }
+    expect run_command("run db", input: "1 start 7\n").exit_code == 0
+    expect run_command("run other", input: "1 submit 8 eve\n").exit_code == 0
+    expect run_command("list other")
+      == CommandResult { stdout: "job 7 ada queued 0s\njob 8 eve queued 0s\n" }
+
+    name = each("node-1.log", "pages")
+    write_file("db/{name}", contents_of("other/{name}"))
+    result = run_command("list db")
+    expect result.exit_code == 3 and result.stderr.contains(`"node-1.log" or "pages" comes from`)
+  })
+}

@@ -41,6 +41,7 @@ pub table Misfit | reason: LogLine {
   foreign        | "comes from another store"
   unstamped      | "is in an old format, so it's an older copy or another store's"
   before_salvage | "dates from before a salvage"
+  rival          | "comes from a copy of the store that was used separately"
   older          | "is an older copy"
 }
 
@@ -115,7 +116,8 @@ pub fn Roll.judge(self, seal: Seal, has_grown: Bool) -> Verdict {
   if @logs.any(listing => listing.token == seal.token) { return :own }
   if not seal.stamp.is_set() { return :refused(:unstamped) }
   if seal.stamp.salvages < @stamp.salvages { return :refused(:before_salvage) }
-  if seal.stamp != @stamp { return :refused(:older) }
+  if seal.stamp.order() < @stamp.order() { return :refused(:older) }
+  if seal.stamp != @stamp { return :refused(:rival) }
   if has_grown { :ahead } else { :own }
 }
 

@@ -154,7 +154,7 @@ fn digest_of_needed(entries: [Entry], saved: Map<PageNumber, Version>) -> u32? {
   crc.crc32c(0, names)
 }
 
-// Names the file that doesn't belong. If no log agrees with the page file, that may be the one.
+// Names the file that doesn't belong, or both files if there's no telling which it is.
 fn Store.refusal(self) -> error.Error? {
   if @is_page_file_older { return stamp.refusal([page_file.file_name], :older) }
   log = try @logs.first_where(each => @refused.has(each.node))
@@ -163,6 +163,8 @@ fn Store.refusal(self) -> error.Error? {
     stamp.refusal([page_file.file_name], :foreign)
   } else if @accepted.is_empty() and misfit is :foreign | :unstamped {
     stamp.refusal([log.name(), page_file.file_name], :foreign)
+  } else if misfit is :rival {
+    stamp.refusal([log.name(), page_file.file_name], misfit)
   } else {
     stamp.refusal([log.name()], misfit)
   }
