@@ -5,7 +5,11 @@ import ./job { Job }
 with Fs, Disk, FileInfo, FileControl = FakeDisk.new()
 
 const file_name = "db/node-2.log"
-const seal = Seal { stamp: Stamp { store: 1, nonce: 2 }, token: Token { turn: 3 } }
+
+const seal = Seal {
+  stamp: Stamp { store: 1, salvages: 2, serial: 3, nonce: 4 },
+  token: Token { line: 5, turn: 6 },
+}
 
 // The entries for page 1, from version 1 on.
 fn entries(count: Int) -> List<Entry> {
@@ -162,6 +166,22 @@ const stored_entries: List<Text> = [
   "03 03 616461000000000000000000000000000000000000000000000000000000 0100000000000000",
   "9e31c7c4 01000000 0200000000000000 134f18b9",
 ]
+
+test "a log's bytes stay as they are" {
+  log = log_with(1)
+  expect io.read(file_name) == from_hex([
+    "0100000000000000 adcf14c5",
+    stored_count,
+    stored_count,
+    "7765617665206c6f6720330a 02",
+    "0100000000000000 0200000000000000 0300000000000000 0400000000000000 05000000 06000000",
+    "0000000000000000 000000000000000000000000000000000000000000 55908d32",
+    stored_entries[0],
+    stored_entries[1],
+    "be1d7579 01000000 0100000000000000 7ac85c62",
+  ])
+  expect read_back(log) == (entries(1), true)
+}
 
 test "a log in the second format is still read, even if its magic is damaged" {
   log = log_with(0)

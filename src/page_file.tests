@@ -61,10 +61,10 @@ test "a damaged header or staging file is refused" {
   expect reopen() fails error.Error { .. }
 }
 
-test "damage to the header's shape, or a header that's cut short, is refused" {
+test "damage to the header's shape or roll, or a header that's cut short, is refused" {
   _ = new_file()
   var contents = io.read("db/pages")
-  at = each(0..magic.size + 13)
+  at = each(0..100)
   if each(false, true) { contents[at] ^= 1 } else { contents.truncate(at) }
   io.save("db/pages", contents)
   expect reopen() fails error.Error { .. }
@@ -106,4 +106,16 @@ test "a power cut leaves the largest header old or new, and never torn" {
   after = reopen()
   expect after.roll == pages.roll or (pages.roll == before and after.roll.logs == logs)
   expect after.read(0) == Page.blank(0) and not io.exists("db/pages.staged")
+}
+
+// The checksum was worked out apart from the code, so it pins every byte before it.
+test "a header's bytes stay as they are" {
+  logs: List<Listing> = [
+    Listing { token: Token { line: 5, turn: 6 }, is_open: true },
+    Listing { token: Token { line: 7, turn: 8 }, needed: 9 },
+  ]
+
+  roll = Roll { stamp: Stamp { store: 1, salvages: 2, serial: 3, nonce: 4 }, logs }
+  header = Header { shape: Shape { nodes: 2, pages: 3 }, roll }
+  expect header.encode().le32(82) == 0x96f13c65 and Header.decode(header.encode()) == header
 }
