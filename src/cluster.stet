@@ -9,7 +9,9 @@ import ./job { Action, Job }
 import ./node { Node }
 import ./node_log { BrokenLog, Entry }
 import ./page { Change, Page, PageNumber, Slot, Version, slots_per_page }
-import ./page_file { NodeNumber, PageCount, PageFile, forgets_nothing, pages_per_batch }
+import ./page_file {
+  NodeNumber, PageCount, PageFile, forgets_nothing, has_same_pages, pages_per_batch,
+}
 import ./store { Store }
 import ./weave
 
@@ -284,7 +286,7 @@ fn held_pages(nodes: [Node]) -> List<PageNumber> {
 }
 
 fn newest_copies(edit nodes: List<Node>, pages: [PageNumber], edit file: PageFile) -> List<Page> {
-  claim have_same_copies(old nodes, nodes)
+  claim have_same_copies(old nodes, nodes) and has_same_pages(old file, file)
   claim if succeeds {
     result.size == pages.size and every at, newest in result {
       newest.number == pages[at]
@@ -294,7 +296,7 @@ fn newest_copies(edit nodes: List<Node>, pages: [PageNumber], edit file: PageFil
 
   var copies = List<Page>()
   for done, page in pages {
-    invariant have_same_copies(old nodes, nodes)
+    invariant have_same_copies(old nodes, nodes) and has_same_pages(old file, file)
     invariant copies.size == done and every at, newest in copies {
       newest.number == pages[at]
         and every node in old nodes { (node.version_of(newest.number) else 0) <= newest.version }

@@ -5,7 +5,7 @@
 import ./job { Job }
 import ./node_log { Entry, NodeLog }
 import ./page { Change, Page, PageNumber, Slot, Version }
-import ./page_file { NodeNumber, PageFile }
+import ./page_file { NodeNumber, PageFile, has_same_pages }
 
 pub type Node {
   log: NodeLog,
@@ -61,11 +61,14 @@ pub fn Node.change(edit self, page: PageNumber, change: Change) -> Version {
 
 // Logs all the waiting changes with one sync, and returns how many there were.
 pub fn Node.sync(edit self, edit file: PageFile) -> Int {
-  claim identical(@copies, old @copies)
+  claim identical(@copies, old @copies) and has_same_pages(old file, file)
   claim if succeeds { @unlogged.is_empty() } else { @unlogged == old @unlogged }
   claim if succeeds and not (old @unlogged).is_empty() {
     any NodeLog.append(log, entries) returned _ { log == @log and entries == old @unlogged }
   }
+
+  // Nothing is added to a log until the page file lists it as open.
+  claim before NodeLog.append(log, _) { last NodeLog.prepare(log, _) returned _ }
 
   count = @unlogged.size
   if count > 0 {
@@ -93,7 +96,7 @@ pub fn Node.hand_over(edit self, page: PageNumber, edit file: PageFile) -> Page 
     result.number == page and result.version == old @version_of(page)
   }
 
-  claim identical(@copies, old @copies)
+  claim identical(@copies, old @copies) and has_same_pages(old file, file)
 
   if @unlogged_pages.has(page) { _ = @sync(edit file) }
   @copies[page]

@@ -8,7 +8,7 @@ import io
 import ./home { Home }
 import ./job
 import ./page { Change, PageNumber, Slot, Version }
-import ./page_file { NodeNumber, PageCount, PageFile }
+import ./page_file { NodeNumber, PageCount, PageFile, has_same_pages }
 import ./stamp { Listing, Seal, Stamp, Token }
 
 const magic = "weave log 3\n"
@@ -62,6 +62,14 @@ pub fn NodeLog.name(self) -> Text { "node-{@node}.log" }
 // Makes sure that no copy of the log from before the last checkpoint can pass for it. This has to
 // come before each append, and only does anything for the first after a checkpoint.
 pub fn NodeLog.prepare(self, edit pages: PageFile) {
+  claim has_same_pages(old pages, pages)
+  claim if succeeds { pages.roll.logs.get(@node - 1)?.is_open == true }
+
+  // The page file never lists a token that the log doesn't have yet.
+  claim before PageFile.restamp(_, roll) {
+    any NodeLog.save(_, seal, _) returned _ { roll.logs.get(@node - 1)?.token == seal.token }
+  }
+
   listing = pages.roll.logs[@node - 1]
   if listing.is_open { return }
 

@@ -53,6 +53,10 @@ pub spec fn forgets_nothing(was: PageFile, now: PageFile) -> Bool {
   every number: PageNumber { now.known_version(number) >= was.known_version(number) }
 }
 
+pub spec fn has_same_pages(was: PageFile, now: PageFile) -> Bool {
+  identical(now.known, was.known) and now.shape == was.shape
+}
+
 // The header and the pages that are about to be saved, as pairs of a number and a block.
 type Batch {
   pairs: List<u8> = [],
@@ -176,9 +180,18 @@ fn PageFile.check_batch(self, staged: Staged) {
 
 // Durably gives the header this roll, under the stamp that follows its own.
 pub fn PageFile.restamp(edit self, roll: Roll) {
+  claim has_same_pages(old self, self)
+  claim if succeeds {
+    @roll.logs == roll.logs
+      and @roll.stamp.salvages == roll.stamp.salvages
+      and @roll.stamp.serial > roll.stamp.serial
+  }
+
+  claim if succeeds { io.File.sync returned _ }
+
   @check_in_place()
   header = Header { shape: @shape, roll: Roll { ..roll, stamp: roll.stamp.next() } }
-  @write(Batch { pairs: header.as_pair() })
+  @stage_and_write(header.as_pair())
   @roll = header.roll
 }
 
@@ -318,11 +331,15 @@ fn PageFile.write(edit self, batch: Batch) {
 
   claim if succeeds { PageFile.write_staged returned _ } else { identical(@known, old @known) }
 
-  @home.open().save(staging_name, batch.pairs)
-  @write_staged(batch.pairs)
+  @stage_and_write(batch.pairs)
   @known = proof_only(
     @known.union(batch.versions.filter((number, version) => version > @known_version(number)))
   )
+}
+
+fn PageFile.stage_and_write(self, pairs: [u8]) {
+  @home.open().save(staging_name, pairs)
+  @write_staged(pairs)
 }
 
 fn PageFile.write_staged(self, staged: [u8]) {

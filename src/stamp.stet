@@ -109,6 +109,25 @@ pub fn Stamp.may_share_store(self, other: Stamp) -> Bool {
 
 // `has_grown` says whether anything was added to the log after it was sealed.
 pub fn Roll.judge(self, seal: Seal, has_grown: Bool) -> Verdict {
+  // Another store's log is never used, even by salvage.
+  claim if seal.stamp.store != 0 and @stamp.store != 0 and seal.stamp.store != @stamp.store {
+    result is :refused(_)
+  }
+
+  // A page file never passes with a log that was sealed after it.
+  claim if result is :own {
+    seal.stamp.salvages < @stamp.salvages
+      or (seal.stamp.salvages == @stamp.salvages and seal.stamp.serial <= @stamp.serial)
+  }
+
+  // A log whose token isn't listed only passes if it was sealed just now, and has nothing new.
+  claim if result is :own and every listing in @logs { listing.token != seal.token } {
+    seal.stamp == @stamp and not has_grown
+  }
+
+  // Such a log does pass, so a run that's cut off between the two files leaves a store that opens.
+  claim if @stamp.store != 0 and seal.stamp == @stamp and not has_grown { result is :own }
+
   if not seal.stamp.may_share_store(@stamp) { return :refused(:foreign) }
   if seal.stamp.order() > @stamp.order() { return :ahead }
 
@@ -122,7 +141,8 @@ pub fn Roll.judge(self, seal: Seal, has_grown: Bool) -> Verdict {
 }
 
 // Whether the log at this index can keep its token.
-pub fn Roll.is_current(self, at: Size, seal: Seal) -> Bool {
+pub fn Roll.is_current(self, at: Size, found: Seal?) -> Bool {
+  seal = found else return false
   seal.stamp.store == @stamp.store
     and seal.stamp.salvages == @stamp.salvages
     and seal.token == @logs[at].token

@@ -5,7 +5,7 @@ import io
 import ./home { Home }
 import ./node_log { Entry, NodeLog }
 import ./page { PageNumber, Version }
-import ./page_file { Mended, NodeNumber, PageFile, Shape, max_nodes }
+import ./page_file { Mended, NodeNumber, PageFile, Shape, has_same_pages, max_nodes }
 import ./stamp { Listing, Misfit, Roll, Seal, Token }
 
 // Other runs are kept out for as long as this is open.
@@ -62,6 +62,14 @@ pub fn mend(path: Path) -> Mended {
 
 // Fails, and changes nothing, if a file doesn't belong.
 pub fn Store.open(path: Path) -> Store {
+  claim before PageFile.finish_batch(_) {
+    any Store.inspect(_) returned found {
+      not found.is_page_file_older and every log in found.logs { not found.refused.has(log.node) }
+    }
+  }
+
+  claim if succeeds { PageFile.finish_batch returned _ }
+
   store = Store.inspect(path)
   if store.refusal() is some(refusal) { fail refusal }
   store.pages.finish_batch()
@@ -76,6 +84,10 @@ pub fn Store.open_to_salvage(path: Path) -> Store {
 }
 
 fn Store.inspect(path: Path) -> Store {
+  claim io.File.write_at never called
+    and io.Folder.save never called
+    and io.Folder.remove never called
+
   home = Home.at(path)
   lock = lock_folder(home.open())
   pages = PageFile.open(home)
@@ -184,12 +196,16 @@ fn Store.agreed_roll(self) -> Roll {
 // Lists each log that was accepted, and stamps a store that has no stamp. Do this before other
 // changes, which might take away the grounds for accepting a log.
 pub fn Store.adopt_logs(edit self) {
+  claim has_same_pages(old @pages, @pages)
+
   roll = @agreed_roll()
   if roll != @pages.roll or not roll.stamp.is_set() { @pages.restamp(roll) }
 }
 
 // The next cut then gives every log a new token, so no file from before this is accepted again.
 pub fn Store.count_salvage(edit self) {
+  claim has_same_pages(old @pages, @pages)
+
   var roll = @agreed_roll()
   roll.stamp.salvages += 1
   @pages.restamp(roll)
@@ -235,35 +251,51 @@ pub fn Store.cut_logs(edit self, keep: [Entry]) {
 
   claim before NodeLog.replace(_, _, _) { PageFile.is_in_place returned true }
 
+  // No log is cut until the page file has a new stamp, and each is sealed with a later one than it
+  // had.
+  claim before NodeLog.replace(_, _, seal) {
+    PageFile.restamp returned _ and seal.stamp.serial > old @pages.roll.stamp.serial
+  }
+
+  claim has_same_pages(old @pages, @pages)
+
   @pages.check_in_place()
-  saved = saved_versions(@pages, keep)
-  var roll = copy @pages.roll, cuts = List<(Size, List<Entry>, Token)>(), has_witness = false
-  for at, log in @logs {
-    (head, share) = (log.head(), keep.filter(entry => entry.node == log.node))
-    has_witness = has_witness or head.seal?.stamp == roll.stamp
-    token = roll.logs[at].token
-    roll.logs[at] = Listing { token, needed: digest_of_needed(share, saved) }
-    if not (head.seal is some(seal) and roll.is_current(at, seal)) {
-      cuts.push((at, share, token.next(keeps_entries: not share.is_empty())))
-    } else if not (head.is_blank and share.is_empty()) {
-      cuts.push((at, share, token))
-    }
+  heads = @logs.map(log => log.head())
+  var roll = @closed_roll(keep), due = List<Size>()
+  for at, head in heads {
+    is_settled = head.is_blank and roll.is_current(at, head.seal)
+    if not is_settled or keep.any(entry => entry.node == @logs[at].node) { due.push(at) }
   }
 
   // Pages may have been saved from entries that a power cut then took. So even if every log is
   // blank, one has to have the latest stamp, to show up an older page file.
-  if cuts.is_empty() {
-    if has_witness and roll == @pages.roll { return }
-    cuts.push((0, [], roll.logs[0].token))
+  if due.is_empty() {
+    if roll == @pages.roll and heads.any(head => head.seal?.stamp == roll.stamp) { return }
+    due.push(0)
   }
 
-  // No earlier copy of the page file has this stamp, so none can pass for one that has what's cut.
   @pages.restamp(roll)
   roll.stamp = @pages.roll.stamp
-  for (at, share, token) in cuts {
-    @logs[at].replace(share, Seal { stamp: roll.stamp, token })
-    roll.logs[at].token = token
+  for at in due {
+    log = @logs[at]
+    share = keep.filter(entry => entry.node == log.node)
+    if not roll.is_current(at, heads[at].seal) {
+      roll.logs[at].token = roll.logs[at].token.next(keeps_entries: not share.is_empty())
+    }
+
+    log.replace(share, Seal { stamp: roll.stamp, token: roll.logs[at].token })
   }
 
   if roll != @pages.roll { @pages.restamp(roll) }
+}
+
+// The roll as it has to be once the logs have just these entries.
+fn Store.closed_roll(self, keep: [Entry]) -> Roll {
+  saved = saved_versions(@pages, keep)
+  logs = @logs.map(log => {
+    needed = digest_of_needed(keep.filter(entry => entry.node == log.node), saved)
+    Listing { token: @pages.roll.logs[log.node - 1].token, needed }
+  })
+
+  Roll { stamp: @pages.roll.stamp, logs }
 }
