@@ -950,3 +950,70 @@ test "a copy of the whole folder works, but its files don't mix with the first o
     expect result.exit_code == 3 and result.stderr.contains(`"node-1.log" or "pages" comes from`)
   })
 }
+
+fn expect_lines(result: CommandResult, lines: [Text]) {
+  expect result == CommandResult { stdout: lines.map(line => "{line}\n").join("") }
+}
+
+test "a store gets past a log that's really some other file, and carries on" with scenarios {
+  with_store_of(pages: 2, () => {
+    expect_lines(
+      run_command(
+        "run db",
+        input: "1 submit 7 ada\n2 start 7\ncheckpoint\n3 charge 7 42\n3 sync\ncrash 1 2 3\n",
+      ),
+      [
+        "node 1: job 7 ada queued 0s (page 0 v1, read from the page file)",
+        "node 2: job 7 ada running 0s (page 0 v2, passed by node 1)",
+        "checkpoint: saved 1 page",
+        "node 3: job 7 ada running 42s (page 0 v3, read from the page file)",
+        "node 3: logged 1 change",
+        "crash: 0 changes never logged; newest copies: 0 on living nodes, "
+          + "0 in the page file, 1 lost (page 0)",
+      ],
+    )
+
+    expect_lines(
+      run_command("run db", input: "1 submit 105 bob\n1 sync\ncrash 1\ncheckpoint\ncrash 2 3\n"),
+      [
+        "recovery: page 0 rebuilt to v3, from v2 in the page file and log 3",
+        "node 1: job 105 bob queued 0s (page 1 v1, read from the page file)",
+        "node 1: logged 1 change",
+        "crash: 0 changes never logged; newest copies: 0 on living nodes, "
+          + "0 in the page file, 1 lost (page 1)",
+        "checkpoint: saved 0 pages",
+        "crash: 0 changes never logged; newest copies: 0 on living nodes, "
+          + "0 in the page file, 1 lost (page 1)",
+      ],
+    )
+
+    write_file(
+      "db/node-2.log",
+      "This file came from somewhere else, and is no log of this store.\n",
+    )
+    expect run_command("list db") == refusal(
+      "node 2's log is missing, cut short or past reading. Put back a good copy, or run `weave salvage`."
+    )
+
+    expect_lines(run_command("salvage db"), [
+      "salvage: gave up what couldn't be read of node 2's log",
+      "salvage: page 1 was rebuilt to v1",
+      "salvage: every page is in service",
+    ])
+
+    expect_lines(run_command("run db", input: "2 finish 7\n2 start 105\n2 sync\ncrash 1 2 3\n"), [
+      "node 2: job 7 ada done 42s (page 0 v4, read from the page file)",
+      "node 2: job 105 bob running 0s (page 1 v2, read from the page file)",
+      "node 2: logged 2 changes",
+      "crash: 0 changes never logged; newest copies: 0 on living nodes, "
+        + "0 in the page file, 2 lost (pages 0 1)",
+    ])
+
+    expect_lines(run_command("recover db"), [
+      "recovery: page 0 rebuilt to v4, from v3 in the page file and log 2",
+      "recovery: page 1 rebuilt to v2, from v1 in the page file and log 2",
+    ])
+
+    expect_lines(run_command("list db"), ["job 7 ada done 42s", "job 105 bob running 0s"])
+  })
+}
