@@ -292,8 +292,9 @@ pub fn Store.cut_logs(edit self, keep: [Entry]) {
 // The roll as it has to be once the logs have just these entries.
 fn Store.closed_roll(self, keep: [Entry]) -> Roll {
   saved = saved_versions(@pages, keep)
+  shares = keep.group_by(entry => entry.node)
   logs = @logs.map(log => {
-    needed = digest_of_needed(keep.filter(entry => entry.node == log.node), saved)
+    needed = digest_of_needed(shares.get(log.node) else [], saved)
     Listing { token: @pages.roll.logs[log.node - 1].token, needed }
   })
 
