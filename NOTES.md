@@ -1,10 +1,7 @@
 # Notes
 
 ## Open questions about the spec
-- **Should a file that's put back be checked?** Today an older log or page file, or another store's
-  log, passes for sound. It can lose logged changes or bring in wrong jobs, with exit code 0. A log
-  that's put back after a salvage can undo later work. Stamping each file with its store and its
-  checkpoint would catch most of these, but needs a new format, and would refuse some good copies.
+None.
 
 ## Rules that must always hold
 1. A page never leaves a node, for another node or for the page file, before its changes are
@@ -14,11 +11,16 @@
 4. No logged change is lost, whichever nodes die and whenever the power fails.
 5. Nobody is given an outdated or damaged page.
 6. Pages that didn't lose their newest copy stay in service during recovery.
+7. Putting back one file between runs never loses a logged change or brings in a wrong job
+   unnoticed, within the limits that README.md gives.
+8. No kill, power cut or disk failure makes a store refuse its own files.
+9. Passing a page costs one sync, apart from a node's first append after a checkpoint.
 
 ## Other rules
 - An owner is 1 to 30 ASCII letters, digits, dots, dashes or underscores.
 - A store's numbers of nodes and pages never change, except that if the page file's header is
-  damaged, `salvage` takes them from the last log that's there and the page file's size.
+  damaged, `salvage` takes them from the staging file, or else from the last log that's there and
+  the page file's size.
 - `init` refuses a folder that has a page file, or a log with anything in it that it would replace.
 - One run uses a store at a time. Another is refused at once, with exit code 3.
 - A run stops with exit code 3 if it finds that its folder or its page file was moved or replaced.
@@ -37,15 +39,23 @@
 - A bad or unreadable line ends a script. The steps before it are kept, as at a normal end.
 - If the disk fails, the run stops at once, as if every node had died.
 - If a step finds a log that's missing or past reading, the living nodes save their pages, and the
-  run stops. A page with changes that can't be added to that log isn't saved, because of rule 1.
+  run stops. The same goes if a node's first append after a checkpoint finds another log in place of
+  its own. A page with changes that can't be added to that log isn't saved, because of rule 1.
 - Two entries that disagree about one version of a page are a gap. Two that agree count as one.
 - A log's header counts its synced entries, in three copies. If none can be read, the log is past
   reading. An append syncs just once, before it writes the count. So if the latest count never
   reached the disk, as after a kill or a power cut, or both its copies are damaged, then damage to
   the last batch can't be told from a torn write. That batch is dropped from the damage on.
-- Logs in the first format, which had one copy of the count, are read, and then replaced.
-- An older copy of a log or of the page file looks sound, so putting one back may lose changes
-  without a gap to show it. So may an entry from another log, at the same place in this one. Nor may
-  a log be put back after a salvage.
+- Files in the older formats are read, and are replaced by the first recovery that can read every
+  log, or by a salvage. `logs` leaves them as they are.
+- An entry from another log, at the same place in this one, looks sound.
+- A log whose seal is damaged is past reading. Salvage still uses its entries.
+- If no log agrees with the page file, the refusal names the page file. It names two files if either
+  might be the wrong one, as in a store with one node.
+- A salvage makes every earlier copy of a file useless, even if it had nothing to give up.
+- If the page file's header is damaged, salvage takes the store to be the one that most logs come
+  from, and gives up any log from elsewhere or from before an earlier salvage.
+- Salvage drops a staging file that doesn't belong. If there's no header to tell by, it uses the
+  sound pages that aren't older than the page file's.
 - A salvaged page keeps its changes up to the gap, and takes the highest version in the logs. If it
   had no image, it starts blank.
