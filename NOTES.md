@@ -14,7 +14,14 @@ None.
 7. Putting back one file between runs never loses a logged change or brings in a wrong job
    unnoticed, within the limits that README.md gives.
 8. No kill, power cut or disk failure makes a store refuse its own files.
-9. Passing a page costs one sync, apart from a node's first append after a checkpoint.
+9. Passing a page costs one sync, apart from a node's first append after a checkpoint. An archive
+   adds nothing to that, and runs don't slow down as it grows.
+10. A page restored in its own store has every logged change, once and in order, and no other, or it
+    stays out of service.
+11. No kill, power cut or disk failure drops a logged change from both the logs and the archive
+    before a whole backup has it.
+12. Restoring never gives anything up, and a refused restore changes nothing.
+13. A damaged, missing, older or foreign archive stops no command but `restore`.
 
 ## Other rules
 - An owner is 1 to 30 ASCII letters, digits, dots, dashes or underscores.
@@ -59,3 +66,18 @@ None.
   sound pages that aren't older than the page file's.
 - A salvaged page keeps its changes up to the gap, and takes the highest version in the logs. If it
   had no image, it starts blank.
+- A backup that's cut off may leave a whole FILE that isn't the latest. The one before it still is.
+- `backup` refuses a FILE that has the name of one of the store's own files, with exit code 2. If
+  FILE can't be written, the exit code is 3.
+- A checkpoint archives the entries that it cuts, so in a store with an archive it reads the logs,
+  and stops the run if one is missing or past reading. A damaged entry is archived as a gap.
+- While the archive is missing or isn't the right one, changes aren't archived, and nothing says so.
+  Once a checkpoint has cut any, the right one is an older copy.
+- Every page that's to be rebuilt needs the archive, unless nothing has been archived since the
+  backup.
+- In a restore, a damaged entry is no gap if the archive or a log has a sound one for its version.
+- A sound page with a gap gets the same line from `restore` as a damaged one, and exit code 1.
+- `restore` refuses a damaged or wrong staging file, as recovery does, unless it's rebuilding every
+  page. Then it drops that file.
+- A folder in which the making of a store was cut off counts as empty for `restore`.
+- Salvage ends the archive before it gives anything up, so one that's cut off may have ended it.
