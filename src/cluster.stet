@@ -5,6 +5,7 @@
 // node has a copy.
 part recovery
 
+import ./backup
 import ./job { Action, Job }
 import ./node { Node }
 import ./node_log { BrokenLog, Entry }
@@ -12,6 +13,7 @@ import ./page { Change, Page, PageNumber, Slot, Version, slots_per_page }
 import ./page_file {
   NodeNumber, PageCount, PageFile, forgets_nothing, has_same_pages, pages_per_batch,
 }
+import ./stamp
 import ./store { Store }
 import ./weave
 
@@ -335,6 +337,11 @@ fn Cluster.check_in_service(self, page: PageNumber) {
 }
 
 pub fn Cluster.page_count(self) -> PageCount { @store.pages.shape.pages }
+
+pub fn Cluster.new_backup_header(self) -> backup.Header {
+  pages = @store.pages
+  backup.Header { id: stamp.random_number(), shape: pages.shape, stamp: pages.roll.stamp }
+}
 
 // Reads a page that no node has a copy of, as none has after a checkpoint.
 pub fn Cluster.read_saved(self, page: PageNumber) -> Page {

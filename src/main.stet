@@ -2,6 +2,7 @@
 import cli
 import error
 import io
+import ./backup { NameTaken }
 import ./cluster { Cluster, Refused }
 import ./driver { BadScript }
 import ./node { Node }
@@ -21,6 +22,7 @@ type Command =
   | list(folder: cli.File)                    // print every job
   | logs(folder: cli.File)                    // print the logs, woven together, without recovering
   | salvage(folder: cli.File)                 // give up what can't be recovered
+  | backup(folder: cli.File, file: cli.File)  // save every page in a new file
 
 data Sizes {
   nodes: NodeNumber = 3,  // how many nodes share the table
@@ -98,22 +100,58 @@ fn service_code(cluster: Cluster) -> u8 {
 
 fn list(folder: Path) -> u8 {
   (cluster, _) = Cluster.open(folder)
-  var exit_code = exit_ok
+  is_whole = each_saved_page(cluster, page => {
+    for slot, job in page.jobs {
+      if job is not none {
+        Console.print(report.job_line(page.number * slots_per_page + slot, job))
+      }
+    }
+  })
+
+  if is_whole { exit_ok } else { exit_out_of_service }
+}
+
+// Reports each page that can't be read, and returns false if there was one.
+fn each_saved_page<E>(cluster: Cluster, found: fn(Page) fails E) -> Bool {
+  var is_whole = true
   for number in 0..cluster.page_count() {
     page = cluster.read_saved(number) catch Refused(reason) {
       io.print_error("weave: {report.refusal(reason)}")
-      exit_code = exit_out_of_service
+      is_whole = false
       continue
     }
 
-    for slot, job in page.jobs {
-      if job is not none {
-        Console.print(report.job_line(number * slots_per_page + slot, job))
-      }
-    }
+    found(page)
   }
 
-  exit_code
+  is_whole
+}
+
+data PagesMissing {}
+
+fn run_backup(folder: Path, file: Path) -> u8 {
+  backup.check_free(file)
+  if store.is_own_file(folder, file) {
+    return io.report(exit_bad_input, "weave: the store needs {file} for a file of its own")
+  }
+
+  (cluster, _) = Cluster.open(folder)
+  header = cluster.new_backup_header()
+  var jobs = 0
+  backup.save(file, header, add => {
+    is_whole = each_saved_page(cluster, page => {
+      jobs += page.jobs.count(job => job is not none)
+      add(page)
+    })
+
+    if not is_whole { fail PagesMissing {} }
+  }) catch PagesMissing(_) {
+    return exit_out_of_service
+  }
+
+  pages = report.pages(header.shape.pages)
+  Console.print("backup: saved {pages} and {jobs.with_noun("job", "jobs")}")
+  exit_ok
 }
 
 fn print_logs(folder: Path) -> u8 {
@@ -162,6 +200,9 @@ fn perform(command: Command) -> u8 {
     :logs(folder) => print_logs(folder.path())
     :salvage(folder) => run_salvage(folder.path())
     :list(folder) => list(folder.path())
+    :backup(folder, file) => run_backup(folder.path(), file.path()) catch NameTaken(_) {
+      io.report(exit_bad_input, "weave: {io.error(file.path(), :exists)}")
+    }
   }
 }
 

@@ -1017,3 +1017,44 @@ test "a store gets past a log that's really some other file, and carries on" wit
     expect_lines(run_command("list db"), ["job 7 ada done 42s", "job 105 bob running 0s"])
   })
 }
+
+fn back_up(file: Str = "monday") { expect run_command("backup db {file}").exit_code == 0 }
+
+fn damage_page(number: Int) { flip_byte("db/pages", (number + 1) * 4096 + 100) }
+
+test "a backup recovers silently, and counts every page" with scenarios {
+  with_store(() => {
+    expect_lines(run_command("backup db empty"), ["backup: saved 4 pages and 0 jobs"])
+    run_and_die("1 submit 7 ada")
+    expect_lines(run_command("backup db db/inside"), ["backup: saved 4 pages and 1 job"])
+    expect run_command("list db") == CommandResult { stdout: "job 7 ada queued 0s\n" }
+  })
+}
+
+test "a backup never replaces a file, or takes a name that the store needs" with scenarios {
+  with_store(() => {
+    crash_all_after(relay)
+    write_file("monday", "notes")
+    before = all_files()
+    expect run_command("backup db monday")
+      == CommandResult { exit_code: 2, stderr: "weave: \"monday\": it already exists\n" }
+    name = each("pages", "pages.staged", "node-4.log")
+    expect run_command("backup db db/./{name}").exit_code == 2
+    expect contents_of("monday") == "notes".bytes and all_files() == before
+  })
+}
+
+test "no backup is made while a page is out of service or damaged" with scenarios {
+  with_store(() => {
+    crash_all_after(relay)
+    damage_entry(node: 3, index: 0)
+    damage_page(3)
+    expect run_command("backup db monday") == CommandResult {
+      exit_code: 1,
+      stderr: "weave: {gap_in_page_0}\n"
+        + "weave: page 3 is out of service: it's damaged in the page file\n",
+    }
+
+    expect read_file_bytes("monday") is none
+  })
+}

@@ -57,7 +57,9 @@ pub fn NodeLog.of(home: Home, node: NodeNumber) -> NodeLog {
   NodeLog { home, node }
 }
 
-pub fn NodeLog.name(self) -> Text { "node-{@node}.log" }
+pub fn file_name_of(node: NodeNumber) -> Text { "node-{node}.log" }
+
+pub fn NodeLog.name(self) -> Text { file_name_of(@node) }
 
 // Makes sure that no copy of the log from before the last checkpoint can pass for it. This has to
 // come before each append, and only does anything for the first after a checkpoint.

@@ -16,7 +16,7 @@ pub const max_nodes = 255
 const magic = "weave pages 2\n"
 const first_magic = "weave pages 1\n"  // That header had no roll.
 pub const file_name = "pages"
-const staging_name = "pages.staged"
+pub const staging_name = "pages.staged"
 const pair_bytes = 4 + page_bytes
 
 // No page has this number, so the header is staged under it.

@@ -54,7 +54,7 @@ pub fn Stamp.is_set(self) -> Bool { @store != 0 }
 pub fn Stamp.order(self) -> (u64, u64) { (@salvages, @serial) }
 
 // This is never 0, which is what the old formats count as.
-fn random_number() -> u64 { Random.bytes(8).load_le64(0) | 1 }
+pub fn random_number() -> u64 { Random.bytes(8).load_le64(0) | 1 }
 
 pub fn Token.fresh() -> Token {
   Token { line: u32.wrap(random_number()), turn: u32.wrap(random_number()) }

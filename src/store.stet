@@ -30,6 +30,14 @@ fn logs_in(home: Home, nodes: NodeNumber) -> List<NodeLog> {
   List.filled_by(nodes, at => NodeLog.of(home, at + 1))
 }
 
+// Whether a store in this folder might use the file, which needn't exist.
+pub fn is_own_file(folder: Path, file: Path) -> Bool {
+  if not io.is_within(file, folder) { return false }
+  var names: List<Text> = [page_file.file_name, page_file.staging_name]
+  for node in 1..=max_nodes { names.push(node_log.file_name_of(node)) }
+  names.any(name => io.is_within(file, "{folder}/{name}"))
+}
+
 // The page file comes last, so a store that was only partly made can be created again.
 pub fn create(path: Path, shape: Shape) {
   io.make_folders(path)
