@@ -2,7 +2,7 @@
 import cli
 import error
 import io
-import ./backup { NameTaken }
+import ./backup { Backup, NameTaken }
 import ./cluster { Cluster, Refused }
 import ./driver { BadScript }
 import ./node { Node }
@@ -10,19 +10,21 @@ import ./node_log { BrokenLog, NodeLog }
 import ./page { Page, slots_per_page }
 import ./page_file { NodeNumber, PageCount, Shape }
 import ./report
+import ./restore
 import ./salvage
 import ./store { Store }
 import ./weave
 
 // Keeps a table of jobs in one page file, which simulated nodes share.
 type Command =
-  | init(folder: cli.File, Sizes)             // create a store
-  | run(folder: cli.File, script: cli.File?)  // take the steps in a script, or on standard input
-  | recover(folder: cli.File)                 // rebuild the pages that the last run lost
-  | list(folder: cli.File)                    // print every job
-  | logs(folder: cli.File)                    // print the logs, woven together, without recovering
-  | salvage(folder: cli.File)                 // give up what can't be recovered
-  | backup(folder: cli.File, file: cli.File)  // save every page in a new file
+  | init(folder: cli.File, Sizes)              // create a store
+  | run(folder: cli.File, script: cli.File?)   // take the steps in a script, or on standard input
+  | recover(folder: cli.File)                  // rebuild the pages that the last run lost
+  | list(folder: cli.File)                     // print every job
+  | logs(folder: cli.File)                     // print the logs, woven together, without recovering
+  | salvage(folder: cli.File)                  // give up what can't be recovered
+  | backup(folder: cli.File, file: cli.File)   // save every page in a new file
+  | restore(folder: cli.File, file: cli.File)  // rebuild damaged pages from a backup
 
 data Sizes {
   nodes: NodeNumber = 3,  // how many nodes share the table
@@ -34,7 +36,8 @@ Sizes is cli.Cli
 
 // The claims on these functions are about the whole program, since there's no other way in.
 claim never uses Store.cut_logs except [Cluster.checkpoint, salvage.salvage]
-claim never uses NodeLog.replace except [Store.cut_logs, store.create]
+claim never uses NodeLog.replace except [Store.cut_logs, store.fill]
+claim never uses store.fill except [store.create, restore.restore]
 claim never uses NodeLog.append except [Node.sync]
 claim never uses Node.change except [Cluster.act]
 claim never uses Node.receive except [Cluster.fetch, Cluster.recover_page]
@@ -52,9 +55,9 @@ const exit_bad_input: u8 = 2
 const exit_store_failed: u8 = 3
 
 fn init(folder: Path, sizes: Sizes) -> u8 {
-  store.create(folder, Shape { nodes: sizes.nodes, pages: sizes.pages })
-  nodes = sizes.nodes.with_noun("node", "nodes")
-  Console.print("created a store for {nodes} and jobs 0 to {sizes.pages * slots_per_page - 1}")
+  shape = Shape { nodes: sizes.nodes, pages: sizes.pages }
+  store.create(folder, shape)
+  Console.print(report.created_line(shape))
   exit_ok
 }
 
@@ -154,6 +157,15 @@ fn run_backup(folder: Path, file: Path) -> u8 {
   exit_ok
 }
 
+fn run_restore(folder: Path, file: Path) -> u8 {
+  match restore.restore(folder, Backup.open(file)) {
+    :created(shape) => {
+      Console.print("restore: {report.created_line(shape)}, as it was at the backup")
+      exit_ok
+    }
+  }
+}
+
 fn print_logs(folder: Path) -> u8 {
   opened = Store.open(folder)
   logs = opened.read_logs()
@@ -200,6 +212,7 @@ fn perform(command: Command) -> u8 {
     :logs(folder) => print_logs(folder.path())
     :salvage(folder) => run_salvage(folder.path())
     :list(folder) => list(folder.path())
+    :restore(folder, file) => run_restore(folder.path(), file.path())
     :backup(folder, file) => run_backup(folder.path(), file.path()) catch NameTaken(_) {
       io.report(exit_bad_input, "weave: {io.error(file.path(), :exists)}")
     }

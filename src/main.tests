@@ -1,7 +1,7 @@
 // These tests run the real main on a simulated machine.
 import server/scenarios {
-  CommandResult, check_all_or_nothing, check_concurrent, power_loss, read_file_bytes, remove_file,
-  run_command, start_command, wait_for, write_file,
+  CommandResult, check_all_or_nothing, check_concurrent, main_host, power_loss, read_file_bytes,
+  remove_file, run_command, start_command, wait_for, write_file,
 }
 import ./node_log
 
@@ -1056,5 +1056,75 @@ test "no backup is made while a page is out of service or damaged" with scenario
     }
 
     expect read_file_bytes("monday") is none
+  })
+}
+
+const created = "restore: created a store for 3 nodes and jobs 0 to 399, as it was at the backup"
+
+test "any sound backup makes a new store in a folder that's empty or missing" with scenarios {
+  with_store(() => {
+    crash_all_after(relay)
+    back_up()
+    run_and_die("1 finish 7")
+    back_up("tuesday")
+    if each(false, true) {
+      write_file("spare/notes", "")
+      remove_file("spare/notes")
+    }
+
+    expect_lines(run_command("restore spare monday"), [created])
+    expect run_command("list spare") == CommandResult { stdout: relay_jobs }
+    expect_lines(run_command("run spare", input: "3 finish 7\n"), [
+      "node 3: job 7 ada done 15s (page 0 v5, read from the page file)",
+    ])
+
+    // It's a different store.
+    expect run_command("restore spare monday")
+      == refusal(`"monday" isn't this store's latest backup`)
+    write_file("db/node-2.log", contents_of("spare/node-2.log"))
+    expect run_command("list db") == misfit("node-2.log", "comes from another store")
+  })
+}
+
+fn has_folder(path: Str) -> Bool {
+  var found = false
+  main_host().edit_disk(disk => { found = disk.is_folder(path) })
+  found
+}
+
+test "a backup that's missing or damaged anywhere is refused, and makes no folder" with scenarios {
+  with_store(() => {
+    expect run_command("restore spare monday") == refusal(`"monday": no such file or folder`)
+    back_up("sunday")
+    crash_all_after(relay)
+    back_up()
+    var contents = contents_of("monday")
+    at = each(0, 16, 24, 28, 63, 64, 5000, contents.size - 5, contents.size - 1)
+    match each("flipped", "cut", "grown", "mixed") {
+      "flipped" => contents[at] ^= 1
+      "cut" => contents.truncate(at)
+      "grown" => contents.push(0)
+      else => contents = contents[..4160] + contents_of("sunday")[4160..]
+    }
+
+    write_file("monday", contents)
+    expect run_command("restore spare monday") == refusal(`"monday" is damaged, or isn't a backup`)
+    expect has_folder("db") and not has_folder("spare")
+  })
+}
+
+test "whatever fails while a restore makes a store, running it again finishes the work"
+    with scenarios {
+  with_store(() => {
+    crash_all_after(relay)
+    back_up()
+    _ = simulate(() => run_command("restore spare monday"))
+    if each(false, true) { power_loss() }
+    if read_file_bytes("spare/pages") is none {
+      expect_lines(run_command("restore spare monday"), [created])
+      power_loss()
+    }
+
+    expect run_command("list spare") == CommandResult { stdout: relay_jobs }
   })
 }

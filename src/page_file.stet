@@ -17,6 +17,7 @@ const magic = "weave pages 2\n"
 const first_magic = "weave pages 1\n"  // That header had no roll.
 pub const file_name = "pages"
 pub const staging_name = "pages.staged"
+pub const draft_name = "pages.unfinished"
 const pair_bytes = 4 + page_bytes
 
 // No page has this number, so the header is staged under it.
@@ -123,10 +124,16 @@ pub fn exists_in(folder: io.Folder) -> Bool {
 }
 
 // Writes every block now, so that saving a page never has to grow the file.
-pub fn create(folder: io.Folder, shape: Shape, roll: Roll) {
-  folder.save_with(file_name, add => {
+pub fn create<E>(
+  folder: io.Folder,
+  name: Str,
+  shape: Shape,
+  roll: Roll,
+  page_at: fn(PageNumber) -> Page fails E,
+) {
+  folder.save_with(name, add => {
     add(Header { shape, roll }.encode())
-    for number in 0..shape.pages { add(Page.blank(number).encode()) }
+    for number in 0..shape.pages { add(page_at(number).encode()) }
   })
 }
 

@@ -11,9 +11,10 @@ fn reopen() -> PageFile {
   pages
 }
 
-fn new_file() -> PageFile {
+fn new_file(shape: Shape = Shape { nodes: 2, pages: 3 }) -> PageFile {
   io.make_folders("db")
-  create(Home.at("db").open(), Shape { nodes: 2, pages: 3 }, Roll.fresh(2))
+  roll = Roll.fresh(shape.nodes)
+  create(Home.at("db").open(), file_name, shape, roll, number => Page.blank(number))
   reopen()
 }
 
@@ -93,9 +94,7 @@ test "a staging file is refused if a page is under the wrong number, or past the
 }
 
 test "a power cut leaves the largest header old or new, and never torn" {
-  io.make_folders("db")
-  create(Home.at("db").open(), Shape { nodes: max_nodes, pages: 1 }, Roll.fresh(max_nodes))
-  var pages = reopen()
+  var pages = new_file(Shape { nodes: max_nodes, pages: 1 })
   before = copy pages.roll
   logs = before.logs.map(_ => Listing { token: Token.fresh(), needed: 7 })
   Disk.garbles_torn_writes = each(false, true)

@@ -9,6 +9,11 @@ import ./salvage { Salvaged }
 pub fn pages(count: Int) -> Text { count.with_noun("page", "pages") }
 pub fn changes(count: Int) -> Text { count.with_noun("change", "changes") }
 
+pub fn created_line(shape: Shape) -> Text {
+  nodes = shape.nodes.with_noun("node", "nodes")
+  "created a store for {nodes} and jobs 0 to {shape.pages * slots_per_page - 1}"
+}
+
 pub fn job_line(id: Int, slot: Job?) -> Text {
   job = slot else return "job {id} empty"
   "job {id} {job.owner} {job.state.name} {job.cpu_seconds}s"

@@ -4,7 +4,7 @@ import error
 import io
 import ./home { Home }
 import ./node_log { Entry, NodeLog }
-import ./page { PageNumber, Version }
+import ./page { Page, PageNumber, Version }
 import ./page_file { Mended, NodeNumber, PageFile, Shape, has_same_pages, max_nodes }
 import ./stamp { Listing, Misfit, Roll, Seal, Token }
 
@@ -20,7 +20,7 @@ pub type Store {
   pub readonly is_page_file_older: Bool,
 }
 
-fn lock_folder(folder: io.Folder) -> io.Lock {
+pub fn lock_folder(folder: io.Folder) -> io.Lock {
   folder.lock(0s) catch io.Error { reason: :busy, .. } {
     fail error.other("the store is in use by another run")
   }
@@ -33,12 +33,11 @@ fn logs_in(home: Home, nodes: NodeNumber) -> List<NodeLog> {
 // Whether a store in this folder might use the file, which needn't exist.
 pub fn is_own_file(folder: Path, file: Path) -> Bool {
   if not io.is_within(file, folder) { return false }
-  var names: List<Text> = [page_file.file_name, page_file.staging_name]
+  var names: List<Text> = [page_file.file_name, page_file.staging_name, page_file.draft_name]
   for node in 1..=max_nodes { names.push(node_log.file_name_of(node)) }
   names.any(name => io.is_within(file, "{folder}/{name}"))
 }
 
-// The page file comes last, so a store that was only partly made can be created again.
 pub fn create(path: Path, shape: Shape) {
   io.make_folders(path)
   home = Home.at(path)
@@ -49,12 +48,27 @@ pub fn create(path: Path, shape: Shape) {
     fail error.other("there's already a store in that folder")
   }
 
+  fill(home, shape, number => Page.blank(number))
+}
+
+// Whether the folder is empty, or only has what an interrupted `fill` left.
+pub fn is_vacant(home: Home) -> Bool {
+  names = home.open().list_names()
+  names.is_empty() or (names.has(page_file.draft_name) and not names.has(page_file.file_name))
+}
+
+// Makes a new store in a folder that's locked. The page file's draft comes first and gets its real
+// name last, so a store that was only partly made can't be taken for one that lost its page file.
+pub fn fill<E>(home: Home, shape: Shape, page_at: fn(PageNumber) -> Page fails E) {
+  folder = home.open()
+  _ = folder.open_to_write(page_file.draft_name)
   roll = Roll.fresh(shape.nodes)
-  for at, log in logs {
+  for at, log in logs_in(home, shape.nodes) {
     log.replace([], Seal { stamp: roll.stamp, token: roll.logs[at].token })
   }
 
-  page_file.create(folder, shape, roll)
+  page_file.create(folder, page_file.draft_name, shape, roll, page_at)
+  folder.rename(page_file.draft_name, page_file.file_name)
 }
 
 // Mends any damage that keeps the store from being opened. This is only for salvage.
