@@ -255,21 +255,22 @@ fn checksum(bytes: [u8], index: Int) -> u32 { crc.crc32c(u32.wrap(index), bytes)
 
 fn encode_entries(entries: [Entry], first_index: Int) -> List<u8> {
   var out = List<u8>()
-  for at, entry in entries {
-    if entry.change is some(change) {
-      entry.put_name(edit out)
-      out.push(u8(change.slot))
-      job.encode(change.job, edit out)
-      out.put_le32(checksum(out.last_items(body_bytes - 4), first_index + at))
-    } else {
-      out.grow_by(body_bytes, 0)
-    }
+  for at, entry in entries { entry.encode(first_index + at, edit out) }
+  out
+}
 
-    entry.put_name(edit out)
-    out.put_le32(checksum(out.last_items(label_bytes - 4), first_index + at))
+pub fn Entry.encode(self, index: Int, edit out: List<u8>) {
+  if @change is some(change) {
+    @put_name(edit out)
+    out.push(u8(change.slot))
+    job.encode(change.job, edit out)
+    out.put_le32(checksum(out.last_items(body_bytes - 4), index))
+  } else {
+    out.grow_by(body_bytes, 0)
   }
 
-  out
+  @put_name(edit out)
+  out.put_le32(checksum(out.last_items(label_bytes - 4), index))
 }
 
 pub fn Entry.put_name(self, edit out: List<u8>) {
@@ -277,7 +278,7 @@ pub fn Entry.put_name(self, edit out: List<u8>) {
   out.put_le64(u64(@version))
 }
 
-fn decode_entry(bytes: [u8], index: Int, node: NodeNumber) -> Entry? {
+pub fn decode_entry(bytes: [u8], index: Int, node: NodeNumber) -> Entry? {
   body = bytes[..body_bytes]
   if decode_name(body, index) is some((page, version)) and decode_change(body) is some(change) {
     return Entry { node, page, version, change }

@@ -33,6 +33,10 @@ pub data Listing {
   needed: u32? = none,
 }
 
+// What the page file says of the archive: the id of the latest backup, how many entries have been
+// archived since, and the tag of the last of them.
+pub data Mark { backup: u64, count: Size = 0, tag: u32 = 0 }
+
 // `logs` is in the order of the nodes.
 pub data Roll { stamp: Stamp, logs: List<Listing> }
 
