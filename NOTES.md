@@ -29,6 +29,7 @@ None.
   damaged, `salvage` takes them from the staging file, or else from the last log that's there and
   the page file's size.
 - `init` refuses a folder that has a page file, or a log with anything in it that it would replace.
+  Beside an archive, a blank log counts too, since a restore needs it.
 - One run uses a store at a time. Another is refused at once, with exit code 3.
 - A run stops with exit code 3 if it finds that its folder or its page file was moved or replaced.
   What it had logged is kept. The folder may be a link, but the files in it may not.

@@ -60,6 +60,12 @@ fn ends_at_mark(file: io.File, mark: Mark) -> Bool {
   Record.decode(last, mark.count - 1)?.tag == mark.tag
 }
 
+pub fn exists(home: Home) -> Bool { home.open().exists(file_name) }
+
+pub fn remove(home: Home) {
+  home.open().remove(file_name) catch io.Error { reason: :not_empty, .. } {}
+}
+
 // Replaces whatever has the archive's name with an empty archive.
 pub fn clear(home: Home) {
   folder = home.open()

@@ -5,6 +5,7 @@
 // node has a copy.
 part recovery
 
+import ./archive
 import ./backup
 import ./job { Action, Job }
 import ./node { Node }
@@ -341,6 +342,15 @@ pub fn Cluster.page_count(self) -> PageCount { @store.pages.shape.pages }
 pub fn Cluster.new_backup_header(self) -> backup.Header {
   pages = @store.pages
   backup.Header { id: stamp.random_number(), shape: pages.shape, stamp: pages.roll.stamp }
+}
+
+// Makes this backup the latest. It has to be on the disk, with every change so far.
+pub fn Cluster.restart_archive(edit self, backup_id: u64) {
+  @store.set_backup(backup_id)
+
+  // This gives a log the new stamp, which shows up a page file that names the backup before.
+  _ = @checkpoint()
+  archive.clear(@store.home)
 }
 
 // Reads a page that no node has a copy of, as none has after a checkpoint.

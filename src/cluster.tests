@@ -1,6 +1,7 @@
 import error
 import io
 import system { FakeDisk }
+import ./node_log
 import ./page_file { Shape }
 
 with Fs, Disk, FileInfo, FileControl = FakeDisk.new()
@@ -182,6 +183,7 @@ test "what a step reads doesn't grow with the pages that it leaves alone" {
 
 test "after each node's first append, passing a page takes just two writes and a sync" {
   var cluster = new_cluster()
+  if each(false, true) { cluster.restart_archive(1) }
   _ = cluster.act(1, 0, :submit("ada"))
   _ = cluster.act(1, 0, :start)
   for _ in 0..2 {
@@ -221,4 +223,57 @@ test "an older page file is refused, even if the power took the entries of what 
 
   io.save("db/pages", older)
   expect Cluster.open("db") fails error.Error { .. }
+}
+
+// The (node, page, version) of each entry in the archive.
+fn Cluster.archived(self) -> List<(Int, Int, Int)> {
+  var names = List<(Int, Int, Int)>()
+  mark = @store.pages.roll.archive else panic("the store has been backed up")
+  expect archive.scan(
+    @store.home,
+    mark,
+    4,
+    entry => names.push((entry.node, entry.page, entry.version)),
+  )
+  names
+}
+
+test "from a backup on, each entry is archived once, when it's cut" {
+  var cluster = new_cluster()
+  _ = cluster.act(1, 0, :submit("ada"))
+  _ = cluster.checkpoint()
+  expect not archive.exists(cluster.store.home)
+
+  cluster.restart_archive(1)
+  _ = cluster.act(1, 0, :start)
+  _ = cluster.act(1, 100, :submit("ada"))
+  _ = cluster.act(2, 0, :finish)
+  _ = cluster.sync(2)
+  _ = cluster.crash([2])
+  for _ in 0..2 { _ = cluster.checkpoint() }
+  expect cluster.archived() == [(1, 1, 1)]
+  _ = cluster.settle()
+  expect cluster.archived() == [(1, 1, 1), (1, 0, 2), (2, 0, 3)]
+
+  cluster.restart_archive(2)
+  expect cluster.archived().is_empty() and io.read("db/changes.archive") == archive.title.bytes
+}
+
+test "no log is cut if one can't be archived" {
+  var cluster = new_cluster()
+  cluster.restart_archive(1)
+  for node in [1, 2] {
+    _ = cluster.act(node, 0, if node == 1 { :submit("ada") } else { :start })
+  }
+
+  _ = cluster.sync(2)
+  store.create("other", Shape { nodes: 3, pages: 4 })
+  match each("missing", "cut", "foreign") {
+    "missing" => io.remove("db/node-2.log")
+    "cut" => io.open_to_write("db/node-2.log").resize(node_log.sealed_bytes)
+    else => io.copy_file("other/node-2.log", "db/node-2.log")
+  }
+
+  expect cluster.checkpoint() fails BrokenLog { node: 2 }
+  expect cluster.logged(1) == [(0, 1)]
 }

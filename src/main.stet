@@ -138,7 +138,7 @@ fn run_backup(folder: Path, file: Path) -> u8 {
     return io.report(exit_bad_input, "weave: the store needs {file} for a file of its own")
   }
 
-  (cluster, _) = Cluster.open(folder)
+  var cluster = Cluster.open(folder).0
   header = cluster.new_backup_header()
   var jobs = 0
   backup.save(file, header, add => {
@@ -152,6 +152,7 @@ fn run_backup(folder: Path, file: Path) -> u8 {
     return exit_out_of_service
   }
 
+  cluster.restart_archive(header.id)
   pages = report.pages(header.shape.pages)
   Console.print("backup: saved {pages} and {jobs.with_noun("job", "jobs")}")
   exit_ok
@@ -199,6 +200,7 @@ fn run_salvage(folder: Path) -> u8 {
 
   for page in done.pages { Console.print(report.salvage_line(page)) }
   Console.print("salvage: every page is in service")
+  if done.had_archive { Console.print("salvage: take a new backup") }
   exit_ok
 }
 

@@ -1038,7 +1038,7 @@ test "a backup never replaces a file, or takes a name that the store needs" with
     before = all_files()
     expect run_command("backup db monday")
       == CommandResult { exit_code: 2, stderr: "weave: \"monday\": it already exists\n" }
-    name = each("pages", "pages.staged", "node-4.log")
+    name = each("pages", "pages.staged", "node-4.log", "changes.archive")
     expect run_command("backup db db/./{name}").exit_code == 2
     expect contents_of("monday") == "notes".bytes and all_files() == before
   })
@@ -1126,5 +1126,38 @@ test "whatever fails while a restore makes a store, running it again finishes th
     }
 
     expect run_command("list spare") == CommandResult { stdout: relay_jobs }
+  })
+}
+
+const archive_file = "db/changes.archive"
+
+test "salvage ends the archive, and says so once" with scenarios {
+  with_store(() => {
+    older = contents_of("db/pages")
+    back_up()
+    expect run_command("run db", input: relay).exit_code == 0
+    match each("nothing", "log", "archive", "header", "older") {
+      "log" => remove_file("db/node-1.log")
+      "archive" => remove_file(archive_file)
+      "header" => flip_byte("db/pages", 15)
+      "older" => write_file("db/pages", older)
+      else => {}
+    }
+
+    expect run_command("salvage db").stdout.lines().last_items(2)
+      == ["salvage: every page is in service", "salvage: take a new backup"]
+    expect run_command("run db", input: "1 submit 8 eve\n").exit_code == 0
+    expect read_file_bytes(archive_file) is none
+    expect_lines(run_command("salvage db"), ["salvage: every page is in service"])
+  })
+}
+
+test "init doesn't replace the blank logs of a store that could be restored" with scenarios {
+  with_store(() => {
+    back_up()
+    remove_file("db/pages")
+    expect run_command("init db") == refusal("there's already a store in that folder")
+    for path in store_files { remove_file(path) }
+    expect run_command("init db").exit_code == 0
   })
 }

@@ -194,7 +194,7 @@ fn seal_in(start: [u8]) -> (Seal, Size)? {
 
 // Passes on each entry that can be read. Returns false if the log may have had others, in which
 // case there's no telling which pages they changed.
-pub fn NodeLog.scan(self, pages: PageCount, found: fn(Entry)) -> Bool {
+pub fn NodeLog.scan<E>(self, pages: PageCount, found: fn(Entry) fails E) -> Bool {
   file = @home.open().open(@name()) catch io.Error { reason: :missing, .. } { return false }
   var reader = file.into_reader()
   _ = reader.fill(sealed_bytes)

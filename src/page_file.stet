@@ -14,7 +14,8 @@ import ./stamp { Roll }
 pub const max_nodes = 255
 
 const magic = "weave pages 2\n"
-const first_magic = "weave pages 1\n"  // That header had no roll.
+const first_magic = "weave pages 1\n"      // That header had no roll.
+const archiving_magic = "weave pages 3\n"  // The roll has a mark for the archive.
 pub const file_name = "pages"
 pub const staging_name = "pages.staged"
 pub const draft_name = "pages.unfinished"
@@ -70,7 +71,15 @@ fn offset_of(number: PageNumber) -> Int { (number + 1) * page_bytes }
 
 fn Header.encode(self) -> List<u8> {
   is_stamped = @roll.stamp.is_set()
-  var block = copy (if is_stamped { magic } else { first_magic }).bytes
+  format = if not is_stamped {
+    first_magic
+  } else if @roll.archive is none {
+    magic
+  } else {
+    archiving_magic
+  }
+
+  var block = copy format.bytes
   block.put_le32(u32(@shape.nodes))
   block.put_le32(u32(@shape.pages))
   if is_stamped { @roll.encode(edit block) }
@@ -86,7 +95,7 @@ fn Header.decode(block: [u8]) -> Header? {
   roll = if block.starts_with(first_magic) {
     Roll.unstamped(nodes)
   } else {
-    Roll.decode(edit rest, nodes) catch _ { return none }
+    Roll.decode(edit rest, nodes, block.starts_with(archiving_magic)) catch _ { return none }
   }
 
   header = Header { shape: Shape { nodes, pages }, roll }
@@ -190,6 +199,7 @@ pub fn PageFile.restamp(edit self, roll: Roll) {
   claim has_same_pages(old self, self)
   claim if succeeds {
     @roll.logs == roll.logs
+      and @roll.archive == roll.archive
       and @roll.stamp.salvages == roll.stamp.salvages
       and @roll.stamp.serial > roll.stamp.serial
   }

@@ -1,7 +1,7 @@
 import system { FakeDisk }
 import ./job { Job }
 import ./page { Change }
-import ./stamp { Listing, Stamp, Token }
+import ./stamp { Listing, Mark, Stamp, Token }
 
 with Fs, Disk, FileInfo, FileControl = FakeDisk.new()
 
@@ -99,7 +99,7 @@ test "a power cut leaves the largest header old or new, and never torn" {
   logs = before.logs.map(_ => Listing { token: Token.fresh(), needed: 7 })
   Disk.garbles_torn_writes = each(false, true)
   Disk.power_loss_after = each(0..10)
-  pages.restamp(Roll { ..before, logs }) catch _ {}
+  pages.restamp(Roll { ..before, logs, archive: each<Mark?>(none, Mark { backup: 1 }) }) catch _ {}
   Disk.restart(each(0..8))
 
   after = reopen()
@@ -117,4 +117,11 @@ test "a header's bytes stay as they are" {
   roll = Roll { stamp: Stamp { store: 1, salvages: 2, serial: 3, nonce: 4 }, logs }
   header = Header { shape: Shape { nodes: 2, pages: 3 }, roll }
   expect header.encode().le32(82) == 0x96f13c65 and Header.decode(header.encode()) == header
+
+  marked = Header {
+    ..header,
+    roll: Roll { ..roll, archive: Mark { backup: 10, count: 11, tag: 12 } },
+  }
+
+  expect marked.encode().le32(102) == 0x8be05489 and Header.decode(marked.encode()) == marked
 }

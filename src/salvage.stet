@@ -1,5 +1,6 @@
 // The way out when recovery has stopped and there's no good copy of a file to put back. It gives up
 // what can't be recovered, so it only ever runs when a person asks for it.
+import ./archive
 import ./node_log { Entry }
 import ./page { Page, PageNumber, Version }
 import ./page_file { NodeNumber, PageFile, forgets_nothing, pages_per_batch }
@@ -9,14 +10,14 @@ import ./weave
 // The page has its changes up to `kept`. Any others, up to `newest`, are given up.
 pub data Salvaged { page: PageNumber, had_image: Bool, kept: Version, newest: Version }
 
-pub data Salvage { pages: List<Salvaged>, broken_logs: List<NodeNumber> }
+pub data Salvage { pages: List<Salvaged>, broken_logs: List<NodeNumber>, had_archive: Bool }
 
 spec fn is_caught_up(file: PageFile, logs: Logs, number: PageNumber) -> Bool {
   entries = logs.by_page.get(number) else return true
   every entry in entries { entry.version <= file.known_version(number) }
 }
 
-// Saves each page as far as it can be rebuilt, and empties the logs.
+// Saves each page as far as it can be rebuilt, empties the logs, and ends the archive.
 pub fn salvage(take store: Store) -> Salvage {
   // No log is cut until the page file has each page at the highest version in the logs.
   claim before Store.cut_logs(cut, _) {
@@ -25,8 +26,16 @@ pub fn salvage(take store: Store) -> Salvage {
     }
   }
 
-  // An older page file has to go on being refused until its pages are rebuilt.
-  if not store.is_page_file_older { store.adopt_logs() }
+  // A header that was guessed, or is an older copy, may not know of the archive.
+  had_archive = store.pages.roll.archive is not none or archive.exists(store.home)
+
+  // An older page file has to go on being refused until its pages are rebuilt. Any other would be
+  // used if this were cut off, and its salvaged pages don't follow from the archive.
+  if not store.is_page_file_older {
+    store.adopt_logs()
+    store.set_backup(none)
+  }
+
   logs = store.read_logs()
   var behind = List<PageNumber>()
   for number in 0..store.pages.shape.pages {
@@ -60,7 +69,8 @@ pub fn salvage(take store: Store) -> Salvage {
 
   store.count_salvage()
   store.cut_logs([])
-  Salvage { pages, broken_logs: logs.broken }
+  if had_archive { archive.remove(store.home) }
+  Salvage { pages, broken_logs: logs.broken, had_archive }
 }
 
 fn salvage_page(number: PageNumber, image: Page?, entries: [Entry]) -> (Page, Salvaged) {

@@ -37,8 +37,9 @@ pub data Listing {
 // archived since, and the tag of the last of them.
 pub data Mark { backup: u64, count: Size = 0, tag: u32 = 0 }
 
-// `logs` is in the order of the nodes.
-pub data Roll { stamp: Stamp, logs: List<Listing> }
+// `logs` is in the order of the nodes. There's no archive before the first backup, or after a
+// salvage.
+pub data Roll { stamp: Stamp, logs: List<Listing>, archive: Mark? = none }
 
 // Why a file doesn't belong.
 pub table Misfit | reason: LogLine {
@@ -178,11 +179,22 @@ pub fn Roll.encode(self, edit out: List<u8>) {
     out.push(if listing.needed is none { 0 } else { 1 })
     out.put_le32(listing.needed else 0)
   }
+
+  if @archive is some(mark) {
+    out.put_le64(mark.backup)
+    out.put_le64(u64(mark.count))
+    out.put_le32(mark.tag)
+  }
 }
 
-pub fn Roll.decode(edit from: Cursor, nodes: Size) -> Roll {
+pub fn Roll.decode(edit from: Cursor, nodes: Size, has_archive: Bool) -> Roll {
   stamp = Stamp.decode(edit from)
-  Roll { stamp, logs: List.filled_by(nodes, _ => Listing.decode(edit from)) }
+  logs = List.filled_by(nodes, _ => Listing.decode(edit from))
+  Roll { stamp, logs, archive: if has_archive { Mark.decode(edit from) } else { none } }
+}
+
+fn Mark.decode(edit from: Cursor) -> Mark? {
+  Mark { backup: from.le64(), count: try Size.of(from.le64()), tag: from.le32() }
 }
 
 fn Listing.decode(edit from: Cursor) -> Listing {

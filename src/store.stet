@@ -1,15 +1,17 @@
-// The folder that holds a table: the page file and one log for each node.
+// The folder that holds a table: the page file, one log for each node, and perhaps an archive.
 import crc
 import error
 import io
+import ./archive { Addition }
 import ./home { Home }
-import ./node_log { Entry, NodeLog }
+import ./node_log { BrokenLog, Entry, Head, NodeLog }
 import ./page { Page, PageNumber, Version }
 import ./page_file { Mended, NodeNumber, PageFile, Shape, has_same_pages, max_nodes }
-import ./stamp { Listing, Misfit, Roll, Seal, Token }
+import ./stamp { Listing, Mark, Misfit, Roll, Seal, Token }
 
 // Other runs are kept out for as long as this is open.
 pub type Store {
+  pub readonly home: Home,
   lock: io.Lock,
   pub pages: PageFile,
   pub readonly logs: List<NodeLog>,
@@ -33,7 +35,12 @@ fn logs_in(home: Home, nodes: NodeNumber) -> List<NodeLog> {
 // Whether a store in this folder might use the file, which needn't exist.
 pub fn is_own_file(folder: Path, file: Path) -> Bool {
   if not io.is_within(file, folder) { return false }
-  var names: List<Text> = [page_file.file_name, page_file.staging_name, page_file.draft_name]
+  var names: List<Text> = [
+    page_file.file_name,
+    page_file.staging_name,
+    page_file.draft_name,
+    archive.file_name,
+  ]
   for node in 1..=max_nodes { names.push(node_log.file_name_of(node)) }
   names.any(name => io.is_within(file, "{folder}/{name}"))
 }
@@ -44,7 +51,11 @@ pub fn create(path: Path, shape: Shape) {
   folder = home.open()
   _lock = lock_folder(folder)
   logs = logs_in(home, shape.nodes)
-  if page_file.exists_in(folder) or logs.any(log => log.exists() and not log.head().is_blank) {
+
+  // With an archive, even blank logs are needed to restore a page file that's missing.
+  is_restorable = archive.exists(home) and not is_vacant(home)
+  if page_file.exists_in(folder)
+      or logs.any(log => log.exists() and (is_restorable or not log.head().is_blank)) {
     fail error.other("there's already a store in that folder")
   }
 
@@ -135,7 +146,7 @@ fn Store.inspect(path: Path) -> Store {
     if is_page_file_older { accepted[node] = seal } else { refused[node] = :foreign }
   }
 
-  Store { lock, pages, logs, accepted, refused, is_page_file_older }
+  Store { home, lock, pages, logs, accepted, refused, is_page_file_older }
 }
 
 // Whether an older copy of a log has just the entries that are still needed, as the copy that mends
@@ -230,7 +241,16 @@ pub fn Store.count_salvage(edit self) {
 
   var roll = @agreed_roll()
   roll.stamp.salvages += 1
+  roll.archive = none
   @pages.restamp(roll)
+}
+
+// Makes this backup the latest, or ends the archive if it's none.
+pub fn Store.set_backup(edit self, id: u64?) {
+  claim has_same_pages(old @pages, @pages)
+
+  roll = Roll { ..@pages.roll, archive: id.map(backup => Mark { backup }) }
+  if roll != @pages.roll { @pages.restamp(roll) }
 }
 
 // The entries of all the logs. `broken` lists the nodes whose logs may have had more.
@@ -265,7 +285,7 @@ pub fn Store.read_logs(self) -> Logs {
   found
 }
 
-// Cuts each log down to its own share of these entries.
+// Cuts each log down to its own share of these entries, and archives those of other pages.
 pub fn Store.cut_logs(edit self, keep: [Entry]) {
   claim before NodeLog.replace(log, entries, _) {
     every entry in keep { entry.node != log.node or entries.has(entry) }
@@ -284,6 +304,7 @@ pub fn Store.cut_logs(edit self, keep: [Entry]) {
   @pages.check_in_place()
   heads = @logs.map(log => log.head())
   var roll = @closed_roll(keep), due = List<Size>()
+  if roll.archive is some(mark) { roll.archive = @archive_logs(mark, heads, keep) }
   for at, head in heads {
     is_settled = head.is_blank and roll.is_current(at, head.seal)
     if not is_settled or keep.any(entry => entry.node == @logs[at].node) { due.push(at) }
@@ -311,6 +332,24 @@ pub fn Store.cut_logs(edit self, keep: [Entry]) {
   if roll != @pages.roll { @pages.restamp(roll) }
 }
 
+// An entry that's kept is archived when it's cut at last.
+fn Store.archive_logs(self, mark: Mark, heads: [Head], keep: [Entry]) -> Mark {
+  kept_pages = Set.of(keep.map(entry => entry.page))
+  var addition = Addition.new(@home, mark)
+  for at, log in @logs {
+    // Another log may have taken its place during the run.
+    if heads[at].seal?.token != @pages.roll.logs[at].token { fail BrokenLog { node: log.node } }
+    if heads[at].is_blank { continue }
+    is_whole = log.scan(@pages.shape.pages, entry => {
+      if not kept_pages.has(entry.page) { addition.add(entry) }
+    })
+
+    if not is_whole { fail BrokenLog { node: log.node } }
+  }
+
+  addition.finish()
+}
+
 // The roll as it has to be once the logs have just these entries.
 fn Store.closed_roll(self, keep: [Entry]) -> Roll {
   saved = saved_versions(@pages, keep)
@@ -320,5 +359,5 @@ fn Store.closed_roll(self, keep: [Entry]) -> Roll {
     Listing { token: @pages.roll.logs[log.node - 1].token, needed }
   })
 
-  Roll { stamp: @pages.roll.stamp, logs }
+  Roll { ..@pages.roll, logs }
 }
