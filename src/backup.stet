@@ -3,7 +3,6 @@ import crc
 import cursor
 import error
 import io
-import system
 import ./page { Page, PageNumber, page_bytes }
 import ./page_file { NodeNumber, PageCount, Shape }
 import ./stamp { Stamp }
@@ -88,10 +87,8 @@ pub fn Backup.page(self, number: PageNumber) -> Page {
   Page.decode(number, block) else fail damaged(@file)
 }
 
-fn damaged(file: io.File) -> error.Error {
-  error.other("\"{system.unquoted_line(file.name)}\" is damaged, or isn't a backup")
-}
+fn damaged(file: io.File) -> error.Error { stamp.fault(file.name, "is damaged, or isn't a backup") }
 
 pub fn Backup.not_latest(self) -> error.Error {
-  error.other("\"{system.unquoted_line(@file.name)}\" isn't this store's latest backup")
+  stamp.fault(@file.name, "isn't this store's latest backup")
 }

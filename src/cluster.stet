@@ -105,12 +105,17 @@ spec fn is_up_to_date(nodes: [Node], file: PageFile, page: PageNumber, version: 
   }
 }
 
-// However the last run ended, all its nodes are dead now, so this is a recovery like any other.
-// Its checkpoint also rids the logs of torn ends, before anything is added to them.
 pub fn Cluster.open(folder: Path) -> (Cluster, List<Recovered>) {
   claim if succeeds { has_all_logged(result.0.history) }
 
-  store = Store.open(folder)
+  Cluster.start(Store.open(folder))
+}
+
+// However the last run ended, all its nodes are dead now, so this is a recovery like any other.
+// Its checkpoint also rids the logs of torn ends, before anything is added to them.
+pub fn Cluster.start(take store: Store) -> (Cluster, List<Recovered>) {
+  claim if succeeds { has_all_logged(result.0.history) }
+
   nodes = store.logs.map(log => Node.new(log))
   var cluster = Cluster { store, nodes }
   _ = cluster.assess()

@@ -41,7 +41,7 @@ claim never uses store.fill except [store.create, restore.restore]
 claim never uses NodeLog.append except [Node.sync]
 claim never uses Node.change except [Cluster.act]
 claim never uses Node.receive except [Cluster.fetch, Cluster.recover_page]
-claim never uses weave.rebuild except [Cluster.recover_page, salvage.salvage]
+claim never uses weave.rebuild except [Cluster.recover_page, salvage.salvage, restore.restore]
 
 // Changes are only given up when a person asks for that.
 claim never uses Page.skip_to except [salvage.salvage]
@@ -162,6 +162,12 @@ fn run_restore(folder: Path, file: Path) -> u8 {
   match restore.restore(folder, Backup.open(file)) {
     :created(shape) => {
       Console.print("restore: {report.created_line(shape)}, as it was at the backup")
+      exit_ok
+    }
+    :mended(pages) => {
+      for page in pages { Console.print(report.restore_line(page)) }
+      if pages.any(page => page.outcome is :stopped(_)) { return exit_out_of_service }
+      Console.print("restore: every page is in service")
       exit_ok
     }
   }

@@ -3,6 +3,7 @@ import server/scenarios {
   CommandResult, check_all_or_nothing, check_concurrent, main_host, power_loss, read_file_bytes,
   remove_file, run_command, start_command, wait_for, write_file,
 }
+import ./archive
 import ./node_log
 
 // Runs a scene on a machine that has a new store in db.
@@ -532,7 +533,9 @@ test "a script that opens but can't be read is a wrong script" with scenarios {
 }
 
 // Returns each of the store's files, or none for one that's missing.
-fn all_files() -> List<List<u8>?> { store_files.map(path => read_file_bytes(path)) }
+fn all_files() -> List<List<u8>?> {
+  (store_files + archive_files).map(path => read_file_bytes(path))
+}
 
 fn run_and_die(script: Str, folder: Str = "db") {
   expect run_command("run {folder}", input: "{script}\n1 sync\ncrash 1 2 3\n").exit_code == 0
@@ -1130,6 +1133,7 @@ test "whatever fails while a restore makes a store, running it again finishes th
 }
 
 const archive_file = "db/changes.archive"
+const archive_files: List<Text> = [archive_file]
 
 test "salvage ends the archive, and says so once" with scenarios {
   with_store(() => {
@@ -1159,5 +1163,195 @@ test "init doesn't replace the blank logs of a store that could be restored" wit
     expect run_command("init db") == refusal("there's already a store in that folder")
     for path in store_files { remove_file(path) }
     expect run_command("init db").exit_code == 0
+  })
+}
+
+// The backup has v1 of page 0. The archive has v2 and v3, from nodes 2 and 3, and v1 of page 1.
+// Only the logs have v4 of page 0, from node 1, and v1 of page 2, from node 2.
+fn work_after_backup() {
+  run_and_die("1 submit 7 ada")
+  back_up()
+  crash_all_after(
+    "2 start 7\n2 submit 100 bob\n3 charge 7 10\ncheckpoint\n1 charge 7 5\n1 sync\n"
+      + "2 submit 200 eve\n2 sync\n"
+  )
+}
+
+const later_jobs = "job 7 ada running 15s\njob 100 bob queued 0s\njob 200 eve queued 0s\n"
+const in_service = "restore: every page is in service"
+
+const rebuilt_lines: List<Text> = [
+  "restore: page 0 rebuilt to v4, from v1 in the backup and logs 1 2 3",
+  "restore: page 1 rebuilt to v1, from v0 in the backup and log 2",
+  "restore: page 2 rebuilt to v1, from v0 in the backup and log 2",
+  "restore: page 3 rebuilt to v0, from v0 in the backup",
+]
+
+// Damages the record's change, and leaves its label.
+fn damage_record(index: Int) {
+  flip_byte(archive_file, archive.title.size + index * archive.record_bytes + 20)
+}
+
+test "restore rebuilds just the damaged pages, and the backup can be used again" with scenarios {
+  with_store(() => {
+    work_after_backup()
+    damaged = List.filled_by(4, page => page).filter(_ => each(false, true))
+    for _ in 0..2 {
+      for page in damaged { damage_page(page) }
+      expect_lines(
+        run_command("restore db monday"),
+        damaged.map(page => rebuilt_lines[page]) + [in_service],
+      )
+      expect run_command("logs db") == CommandResult {}
+      expect run_command("list db") == CommandResult { stdout: later_jobs }
+    }
+  })
+}
+
+test "a page with a gap stays out of service, and the others are restored" with scenarios {
+  with_store(() => {
+    work_after_backup()
+    path = each(archive_file, "db/node-1.log")
+    good = contents_of(path)
+    if path == archive_file { damage_record(2) } else { damage_entry(node: 1, index: 0) }
+    if path == archive_file or each(false, true) { damage_page(0) }
+    damage_page(1)
+    gap = "gap after v{if path == archive_file { 2 } else { 3 }}, and the logs go on to v4"
+    expect run_command("restore db monday") == CommandResult {
+      exit_code: 1,
+      stdout: "restore: page 0 is out of service: {gap}\n{rebuilt_lines[1]}\n",
+    }
+
+    expect run_command("list db").stdout == "job 100 bob queued 0s\njob 200 eve queued 0s\n"
+
+    // Nothing was given up. The archive has grown since, so it's mended in place.
+    if path == archive_file { damage_record(2) } else { write_file(path, good) }
+    expect run_command("restore db monday").exit_code == 0
+    expect run_command("list db") == CommandResult { stdout: later_jobs }
+  })
+}
+
+test "damage to a page's last archived change is a gap too" with scenarios {
+  with_store(() => {
+    work_after_backup()
+    damage_record(1)
+    damage_page(1)
+    expect run_command("restore db monday") == CommandResult {
+      exit_code: 1,
+      stdout: "restore: page 1 is out of service: gap after v0, and the logs go on to v1\n",
+    }
+  })
+}
+
+fn expect_restore_refused(expected: CommandResult, file: Str = "monday") {
+  before = all_files()
+  expect run_command("restore db {file}") == expected
+  expect all_files() == before
+}
+
+fn not_latest(file: Str) -> CommandResult { refusal("\"{file}\" isn't this store's latest backup") }
+
+const no_telling = `"changes.archive" is missing, past reading or not the right one, `
+  + "so there's no telling what it lacks"
+
+// Does just what `work_after_backup` does, in another store.
+fn work_in_other_store() {
+  expect run_command("init other --pages 4").exit_code == 0
+  run_and_die("1 submit 7 ada", folder: "other")
+  expect run_command("backup other theirs").exit_code == 0
+  run_and_die("2 start 7\n2 submit 100 bob\n3 charge 7 10\ncheckpoint", folder: "other")
+}
+
+test "a wrong archive only stops a restore that needs it, and a new backup replaces it"
+    with scenarios {
+  with_store(() => {
+    work_after_backup()
+    work_in_other_store()
+    kind = each("missing", "older", "foreign", "overwritten")
+    for path in archive_files {
+      older = contents_of(path)
+      if kind == "older" {
+        expect run_command("run db", input: "3 charge 7 0\n").exit_code == 0
+      }
+
+      match kind {
+        "missing" => remove_file(path)
+        "older" => write_file(path, older)
+        "foreign" => write_file(path, contents_of("other/{path[3..]}"))
+        else => write_file(path, "text".repeat(500))
+      }
+    }
+
+    if each(false, true) { expect_lines(run_command("restore db monday"), [in_service]) }
+    damage_page(3)
+    expect_restore_refused(refusal(no_telling))
+    damage_page(3)
+    for command in ["logs", "recover", "run", "list"] {
+      expect run_command("{command} db", input: "1 submit 8 eve\n1 purge 8\n").exit_code == 0
+    }
+
+    back_up("tuesday")
+    expect run_command("run db", input: "3 submit 300 ada\n").exit_code == 0
+    damage_page(3)
+    expect run_command("restore db tuesday").exit_code == 0
+    expect run_command("list db").stdout == later_jobs + "job 300 ada queued 0s\n"
+  })
+}
+
+test "no page needs the archive until something has been archived" with scenarios {
+  with_store(() => {
+    back_up()
+    run_and_die("1 submit 7 ada")
+    remove_file(archive_file)
+    damage_page(0)
+    expect run_command("restore db monday").exit_code == 0
+    expect run_command("list db") == CommandResult { stdout: "job 7 ada queued 0s\n" }
+  })
+}
+
+test "only the store's latest backup will do, and none after a salvage" with scenarios {
+  with_store(() => {
+    back_up("sunday")
+    work_after_backup()
+    work_in_other_store()
+    file = each("sunday", "theirs", "monday")
+    if file == "monday" { expect_salvaged(later_jobs) }
+    if each(false, true) { damage_page(0) }
+    expect_restore_refused(not_latest(file), file)
+    expect_lines(run_command("restore spare {file}"), [created])
+  })
+}
+
+test "restore refuses a wrong log, page file or staging file as recovery does" with scenarios {
+  with_store(() => {
+    older = contents_of("db/node-1.log")
+    work_after_backup()
+    work_in_other_store()
+    damage_page(1)
+    match each("missing", "older", "log", "pages", "staged") {
+      "missing" => remove_file("db/node-1.log")
+      "older" => write_file("db/node-1.log", older)
+      "log" => write_file("db/node-1.log", contents_of("other/node-1.log"))
+      "pages" => write_file("db/pages", contents_of("other/pages"))
+      else => write_file("db/pages.staged", "text")
+    }
+
+    expected = run_command("recover db")
+    expect expected.exit_code == 3
+    expect_restore_refused(expected)
+  })
+}
+
+test "a page that a staged batch mends isn't restored, and a refusal doesn't finish the batch"
+    with scenarios {
+  with_store(() => {
+    back_up("sunday")
+    work_after_backup()
+    stage_first_two_pages(header: contents_of("db/pages")[..4096])
+    damage_page(1)
+    remove_file(archive_file)
+    expect_restore_refused(not_latest("sunday"), "sunday")
+    expect_lines(run_command("restore db monday"), [in_service])
+    expect run_command("list db") == CommandResult { stdout: later_jobs }
   })
 }

@@ -161,17 +161,34 @@ pub fn PageFile.finish_batch(self) {
   folder = @home.open()
   folder.sync()
   staged = read_staged(folder) else return
-
-  // A new roll that never reached the page file can be dropped, since nothing relies on it yet.
-  if staged.pairs.is_empty() and staged.header is some(header) {
-    next = header.roll.stamp
-    if next.may_share_store(@roll.stamp) and next.order() > @roll.stamp.order() {
-      return folder.remove(staging_name, durable: false)
-    }
-  }
-
+  if @is_unused_roll(staged) { return folder.remove(staging_name, durable: false) }
   @check_batch(staged)
   @write_staged(@header().as_pair() + staged.pairs)
+}
+
+// A new roll that never reached the page file can be dropped, since nothing relies on it yet.
+fn PageFile.is_unused_roll(self, staged: Staged) -> Bool {
+  next = staged.header?.roll.stamp else return false
+  staged.pairs.is_empty()
+    and next.may_share_store(@roll.stamp)
+    and next.order() > @roll.stamp.order()
+}
+
+// Returns the pages that will still be damaged after `finish_batch`, or fails as that would refuse
+// its batch. This changes nothing.
+pub fn PageFile.damaged_pages(self) -> List<PageNumber> {
+  var mended = Set<PageNumber>()
+  if read_staged(@home.open()) is some(staged) and not @is_unused_roll(staged) {
+    @check_batch(staged)
+    for pair in staged.pairs.chunks(pair_bytes) { mended.add(pair.load_le32(0)) }
+  }
+
+  var damaged = List<PageNumber>()
+  for number in 0..@shape.pages {
+    if not mended.has(number) and @read(number) is none { damaged.push(number) }
+  }
+
+  damaged
 }
 
 fn PageFile.check_batch(self, staged: Staged) {

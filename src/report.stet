@@ -1,5 +1,5 @@
 // The wording of what the commands print.
-import ./cluster { Assessment, Obstacle, Recovered, Refused, Reply }
+import ./cluster { Assessment, Obstacle, Rebuilt, Recovered, Refused, Reply }
 import ./job { Job }
 import ./node_log { Entry }
 import ./page { Page, slots_per_page }
@@ -70,6 +70,16 @@ pub fn recovery_line(recovered: Recovered) -> Text {
       place = if rebuilt.holder is some(node) { "on node {node}" } else { "in the page file" }
       "recovery: page {recovered.page} rebuilt to v{rebuilt.to}, from v{rebuilt.from} {place} "
         + "and {numbered("log", rebuilt.logs)}"
+    }
+  }
+}
+
+pub fn restore_line(restored: Recovered) -> Text {
+  match restored.outcome {
+    :stopped(obstacle) => "restore: {outage(restored.page, obstacle)}"
+    :rebuilt(Rebuilt { from, to, logs, .. }) => {
+      sources = if logs.is_empty() { "" } else { " and {numbered("log", logs)}" }
+      "restore: page {restored.page} rebuilt to v{to}, from v{from} in the backup{sources}"
     }
   }
 }

@@ -208,3 +208,8 @@ pub fn refusal(names: [Str], misfit: Misfit) -> error.Error {
   quoted = system.unquoted_line(names.map(name => "\"{name}\"").join(" or "))
   error.other("{quoted} {misfit.reason}. Put back the right file, or run `weave salvage`.")
 }
+
+// The failure for a file that stops a restore.
+pub fn fault(name: Str, reason: LogLine) -> error.Error {
+  error.other("\"{system.unquoted_line(name)}\" {reason}")
+}

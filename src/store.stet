@@ -96,14 +96,15 @@ pub fn mend(path: Path) -> Mended {
 // Fails, and changes nothing, if a file doesn't belong.
 pub fn Store.open(path: Path) -> Store {
   claim before PageFile.finish_batch(_) {
-    any Store.inspect(_) returned found {
+    any Store.inspect(_, _) returned found {
       not found.is_page_file_older and every log in found.logs { not found.refused.has(log.node) }
     }
   }
 
   claim if succeeds { PageFile.finish_batch returned _ }
 
-  store = Store.inspect(path)
+  home = Home.at(path)
+  store = Store.inspect(home, lock_folder(home.open()))
   if store.refusal() is some(refusal) { fail refusal }
   store.pages.finish_batch()
   store
@@ -111,18 +112,19 @@ pub fn Store.open(path: Path) -> Store {
 
 // The page file is trusted, even if it's an older copy. A refused log is taken to be missing.
 pub fn Store.open_to_salvage(path: Path) -> Store {
-  store = Store.inspect(path)
+  home = Home.at(path)
+  store = Store.inspect(home, lock_folder(home.open()))
   store.pages.finish_batch()
   store
 }
 
-fn Store.inspect(path: Path) -> Store {
+// Only judges the files. Before the store is used, act on its `refusal`, and finish any staged
+// batch.
+pub fn Store.inspect(home: Home, take lock: io.Lock) -> Store {
   claim io.File.write_at never called
     and io.Folder.save never called
     and io.Folder.remove never called
 
-  home = Home.at(path)
-  lock = lock_folder(home.open())
   pages = PageFile.open(home)
   logs = logs_in(home, pages.shape.nodes)
   var accepted = Map<NodeNumber, Seal>(), refused = Map<NodeNumber, Misfit>()
@@ -200,7 +202,7 @@ fn digest_of_needed(entries: [Entry], saved: Map<PageNumber, Version>) -> u32? {
 }
 
 // Names the file that doesn't belong, or both files if there's no telling which it is.
-fn Store.refusal(self) -> error.Error? {
+pub fn Store.refusal(self) -> error.Error? {
   if @is_page_file_older { return stamp.refusal([page_file.file_name], :older) }
   log = try @logs.first_where(each => @refused.has(each.node))
   misfit = @refused[log.node]
