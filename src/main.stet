@@ -190,7 +190,7 @@ fn print_logs(folder: Path) -> u8 {
 fn run_salvage(folder: Path) -> u8 {
   mended = store.mend(folder)
   opened = Store.open_to_salvage(folder)
-  if opened.is_page_file_older {
+  if opened.is_page_file_older() {
     Console.print("salvage: the page file was an older copy, so later changes may be lost")
   }
 

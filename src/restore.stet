@@ -10,7 +10,8 @@ import ./node_log { BrokenLog, Entry }
 import ./page { Page, PageNumber }
 import ./page_file { PageCount, Shape, pages_per_batch }
 import ./stamp { Mark, Roll }
-import ./store { Logs, Store }
+import ./store { Store }
+import ./survey { Logs }
 import ./weave
 
 // `mended` lists each page that was rebuilt or is still out of service, in order.

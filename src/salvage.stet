@@ -4,7 +4,8 @@ import ./archive
 import ./node_log { Entry }
 import ./page { Page, PageNumber, Version }
 import ./page_file { NodeNumber, PageFile, forgets_nothing, pages_per_batch }
-import ./store { Logs, Store }
+import ./store { Store }
+import ./survey { Logs }
 import ./weave
 
 // The page has its changes up to `kept`. Any others, up to `newest`, are given up.
@@ -31,7 +32,7 @@ pub fn salvage(take store: Store) -> Salvage {
 
   // An older page file has to go on being refused until its pages are rebuilt. Any other would be
   // used if this were cut off, and its salvaged pages don't follow from the archive.
-  if not store.is_page_file_older {
+  if not store.is_page_file_older() {
     store.adopt_logs()
     store.set_backup(none)
   }

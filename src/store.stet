@@ -1,5 +1,4 @@
 // The folder that holds a table: the page file, one log for each node, and perhaps an archive.
-import crc
 import error
 import io
 import ./archive { Addition }
@@ -8,6 +7,7 @@ import ./node_log { BrokenLog, Entry, Head, NodeLog }
 import ./page { Page, PageNumber, Version }
 import ./page_file { Mended, NodeNumber, PageFile, Shape, has_same_pages, max_nodes }
 import ./stamp { Listing, Mark, Misfit, Roll, Seal, Token }
+import ./survey { Logs, Survey }
 
 // Other runs are kept out for as long as this is open.
 pub type Store {
@@ -15,11 +15,7 @@ pub type Store {
   lock: io.Lock,
   pub pages: PageFile,
   pub readonly logs: List<NodeLog>,
-
-  // How the logs were found when it was opened. One that has no seal to read is in neither.
-  accepted: Map<NodeNumber, Seal> = Map(),
-  refused: Map<NodeNumber, Misfit> = Map(),
-  pub readonly is_page_file_older: Bool,
+  survey: Survey,  // how the logs were found when it was opened
 }
 
 pub fn lock_folder(folder: io.Folder) -> io.Lock {
@@ -97,7 +93,8 @@ pub fn mend(path: Path) -> Mended {
 pub fn Store.open(path: Path) -> Store {
   claim before PageFile.finish_batch(_) {
     any Store.inspect(_, _) returned found {
-      not found.is_page_file_older and every log in found.logs { not found.refused.has(log.node) }
+      not found.is_page_file_older()
+        and every log in found.logs { not found.survey.refused.has(log.node) }
     }
   }
 
@@ -127,88 +124,20 @@ pub fn Store.inspect(home: Home, take lock: io.Lock) -> Store {
 
   pages = PageFile.open(home)
   logs = logs_in(home, pages.shape.nodes)
-  var accepted = Map<NodeNumber, Seal>(), refused = Map<NodeNumber, Misfit>()
-  var ahead = Map<NodeNumber, Seal>()
-  for log in logs {
-    head = log.head()
-    seal = head.seal else continue
-    match pages.roll.judge(seal, head.has_grown) {
-      :own if head.has_grown and has_stray_entries(log, pages) => refused[log.node] = :older
-      :own => accepted[log.node] = seal
-      :ahead => ahead[log.node] = seal
-      :refused(:older | :unstamped) if is_good_copy(log, seal, pages) => accepted[log.node] = seal
-      :refused(misfit) => refused[log.node] = misfit
-    }
-  }
-
-  // All of a store's logs are stamped together. So if the page file and another log have no stamp,
-  // a log that has one is from elsewhere.
-  is_page_file_older = not ahead.is_empty() and (pages.roll.stamp.is_set() or accepted.is_empty())
-  for node, seal in ahead {
-    if is_page_file_older { accepted[node] = seal } else { refused[node] = :foreign }
-  }
-
-  Store { home, lock, pages, logs, accepted, refused, is_page_file_older }
+  found = Survey.of(logs, pages.roll, pages.shape.pages, number => pages.read(number)?.version)
+  Store { home, lock, pages, logs, survey: found }
 }
 
-// Whether an older copy of a log has just the entries that are still needed, as the copy that mends
-// a gap does. Its entries for pages that have been damaged since they were saved don't spoil it.
-fn is_good_copy(log: NodeLog, seal: Seal, pages: PageFile) -> Bool {
-  listing = pages.roll.logs[log.node - 1]
-  if listing.needed is none or listing.token.line != seal.token.line { return false }
-
-  entries = entries_of(log, pages)
-  saved = saved_versions(pages, entries)
-  listing.needed == digest_of_needed(entries, saved)
-    or listing.needed == digest_of_needed(entries.filter(entry => saved.has(entry.page)), saved)
-}
-
-// Whether the log goes past a page, though the last checkpoint saved all that it had. Then it's a
-// copy with a batch that the store lost to a power cut, and whose versions may have been reused.
-fn has_stray_entries(log: NodeLog, pages: PageFile) -> Bool {
-  listing = pages.roll.logs[log.node - 1]
-  if listing.is_open or listing.needed is not none { return false }
-
-  entries = entries_of(log, pages)
-  saved = saved_versions(pages, entries)
-  entries.any(entry => saved.get(entry.page) is some(version) and entry.version > version)
-}
-
-fn entries_of(log: NodeLog, pages: PageFile) -> List<Entry> {
-  var entries = List<Entry>()
-  _ = log.scan(pages.shape.pages, entry => entries.push(entry))
-  entries
-}
-
-// The page file's version of each of the entries' pages, unless it's damaged there.
-fn saved_versions(pages: PageFile, entries: [Entry]) -> Map<PageNumber, Version> {
-  var saved = Map<PageNumber, Version>()
-  for number in Set.of(entries.map(entry => entry.page)) {
-    if pages.read(number) is some(image) { saved[number] = image.version }
-  }
-
-  saved
-}
-
-// Covers the page and version of each entry that isn't in a saved page, and is none if they all
-// are. It leaves out their changes, since those may be damaged.
-fn digest_of_needed(entries: [Entry], saved: Map<PageNumber, Version>) -> u32? {
-  needed = entries.filter(entry => entry.version > (saved.get(entry.page) else 0))
-  if needed.is_empty() { return none }
-
-  var names = List<u8>()
-  for entry in needed.sorted_by(each => (each.page, each.version)) { entry.put_name(edit names) }
-  crc.crc32c(0, names)
-}
+pub fn Store.is_page_file_older(self) -> Bool { @survey.is_roll_older }
 
 // Names the file that doesn't belong, or both files if there's no telling which it is.
 pub fn Store.refusal(self) -> error.Error? {
-  if @is_page_file_older { return stamp.refusal([page_file.file_name], :older) }
-  log = try @logs.first_where(each => @refused.has(each.node))
-  misfit = @refused[log.node]
-  if @accepted.is_empty() and @refused.size > 1 {
+  if @is_page_file_older() { return stamp.refusal([page_file.file_name], :older) }
+  log = try @logs.first_where(each => @survey.refused.has(each.node))
+  misfit = @survey.refused[log.node]
+  if @survey.accepted.is_empty() and @survey.refused.size > 1 {
     stamp.refusal([page_file.file_name], :foreign)
-  } else if @accepted.is_empty() and misfit is :foreign | :unstamped {
+  } else if @survey.accepted.is_empty() and misfit is :foreign | :unstamped {
     stamp.refusal([log.name(), page_file.file_name], :foreign)
   } else if misfit is :rival {
     stamp.refusal([log.name(), page_file.file_name], misfit)
@@ -217,23 +146,12 @@ pub fn Store.refusal(self) -> error.Error? {
   }
 }
 
-// The roll as it has to be to agree with each log that was accepted.
-fn Store.agreed_roll(self) -> Roll {
-  var roll = copy @pages.roll
-  for node, seal in @accepted {
-    roll.logs[node - 1].token = seal.token
-    if seal.stamp.order() > roll.stamp.order() { roll.stamp = seal.stamp }
-  }
-
-  roll
-}
-
 // Lists each log that was accepted, and stamps a store that has no stamp. Do this before other
 // changes, which might take away the grounds for accepting a log.
 pub fn Store.adopt_logs(edit self) {
   claim has_same_pages(old @pages, @pages)
 
-  roll = @agreed_roll()
+  roll = @survey.agreed(@pages.roll)
   if roll != @pages.roll or not roll.stamp.is_set() { @pages.restamp(roll) }
 }
 
@@ -241,7 +159,7 @@ pub fn Store.adopt_logs(edit self) {
 pub fn Store.count_salvage(edit self) {
   claim has_same_pages(old @pages, @pages)
 
-  var roll = @agreed_roll()
+  var roll = @survey.agreed(@pages.roll)
   roll.stamp.salvages += 1
   roll.archive = none
   @pages.restamp(roll)
@@ -255,37 +173,7 @@ pub fn Store.set_backup(edit self, id: u64?) {
   if roll != @pages.roll { @pages.restamp(roll) }
 }
 
-// The entries of all the logs. `broken` lists the nodes whose logs may have had more.
-pub data Logs { by_page: Map<PageNumber, List<Entry>> = Map(), broken: List<NodeNumber> = [] }
-
-spec fn is_filed_by_page(by_page: Map<PageNumber, List<Entry>>) -> Bool {
-  every page, entries in by_page {
-    every entry in entries { entry.page == page }
-  }
-}
-
-pub fn Store.read_logs(self) -> Logs {
-  claim if succeeds { is_filed_by_page(result.by_page) }
-
-  // Every log is read, and one that isn't whole is reported.
-  claim if succeeds {
-    every log in @logs {
-      result.broken.has(log.node)
-        or any NodeLog.scan(scanned, _, _) returned true { scanned == log }
-    }
-  }
-
-  var found = Logs {}
-  for log in @logs {
-    is_whole = not @refused.has(log.node) and log.scan(@pages.shape.pages, entry => {
-      found.by_page.get_or_insert(entry.page, []).push(entry)
-    })
-
-    if not is_whole { found.broken.push(log.node) }
-  }
-
-  found
-}
+pub fn Store.read_logs(self) -> Logs { @survey.read_logs(@logs, @pages.shape.pages) }
 
 // Cuts each log down to its own share of these entries, and archives those of other pages.
 pub fn Store.cut_logs(edit self, keep: [Entry]) {
@@ -354,10 +242,10 @@ fn Store.archive_logs(self, mark: Mark, heads: [Head], keep: [Entry]) -> Mark {
 
 // The roll as it has to be once the logs have just these entries.
 fn Store.closed_roll(self, keep: [Entry]) -> Roll {
-  saved = saved_versions(@pages, keep)
+  saved = survey.saved_versions(keep, number => @pages.read(number)?.version)
   shares = keep.group_by(entry => entry.node)
   logs = @logs.map(log => {
-    needed = digest_of_needed(shares.get(log.node) else [], saved)
+    needed = survey.digest_of_needed(shares.get(log.node) else [], saved)
     Listing { token: @pages.roll.logs[log.node - 1].token, needed }
   })
 
