@@ -7,12 +7,15 @@
 // is from a checkpoint that was cut off, and is still in the logs.
 import crc
 import io
-import ./home { Home }
+import ./home { Home, is_absent }
 import ./node_log { Entry, entry_bytes }
 import ./page_file { NodeNumber, PageCount }
 import ./stamp { Mark }
 
 pub const file_name = "changes.archive"
+
+// The page file's module keeps the other one up to date.
+pub const file_names: List<Text> = [file_name, page_file.spare_name]
 
 // This is only for people, and isn't checked, so that damage to it costs nothing.
 pub const title = "weave archive 1\n"
@@ -49,21 +52,18 @@ fn Record.decode(bytes: [u8], index: Size) -> Record? {
   none
 }
 
-// Whether the failure says that there's no such file, and not that the disk is failing.
-pub fn is_absent(failure: io.Error) -> Bool {
-  failure.reason is :missing | :is_folder | :link | :not_file
-}
-
 fn ends_at_mark(file: io.File, mark: Mark) -> Bool {
   if mark.count == 0 { return true }
   last = file.read_exact(offset_of(mark.count - 1), record_bytes) else return false
   Record.decode(last, mark.count - 1)?.tag == mark.tag
 }
 
-pub fn exists(home: Home) -> Bool { home.open().exists(file_name) }
+pub fn exists(home: Home) -> Bool { file_names.any(name => home.open().exists(name)) }
 
 pub fn remove(home: Home) {
-  home.open().remove(file_name) catch io.Error { reason: :not_empty, .. } {}
+  for name in file_names {
+    home.open().remove(name) catch io.Error { reason: :not_empty, .. } {}
+  }
 }
 
 // Replaces whatever has the archive's name with an empty archive.

@@ -15,3 +15,8 @@ pub fn Home.open(self) -> io.Folder {
   if folder.stat() is some(seen) and seen.is_same_file(@first_seen) { return folder }
   fail error.other("the store's folder was replaced while in use")
 }
+
+// Whether the failure says that there's no such file, and not that the disk is failing.
+pub fn is_absent(failure: io.Error) -> Bool {
+  failure.reason is :missing | :is_folder | :link | :not_file
+}

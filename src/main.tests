@@ -1133,7 +1133,7 @@ test "whatever fails while a restore makes a store, running it again finishes th
 }
 
 const archive_file = "db/changes.archive"
-const archive_files: List<Text> = [archive_file]
+const archive_files: List<Text> = [archive_file, "db/header.archive"]
 
 test "salvage ends the archive, and says so once" with scenarios {
   with_store(() => {
@@ -1151,7 +1151,7 @@ test "salvage ends the archive, and says so once" with scenarios {
     expect run_command("salvage db").stdout.lines().last_items(2)
       == ["salvage: every page is in service", "salvage: take a new backup"]
     expect run_command("run db", input: "1 submit 8 eve\n").exit_code == 0
-    expect read_file_bytes(archive_file) is none
+    for path in archive_files { expect read_file_bytes(path) is none }
     expect_lines(run_command("salvage db"), ["salvage: every page is in service"])
   })
 }
@@ -1353,5 +1353,121 @@ test "a page that a staged batch mends isn't restored, and a refusal doesn't fin
     expect_restore_refused(not_latest("sunday"), "sunday")
     expect_lines(run_command("restore db monday"), [in_service])
     expect run_command("list db") == CommandResult { stdout: later_jobs }
+  })
+}
+
+// `older` is a copy of the page file from before the latest changes.
+fn lose_page_file(older: [u8]) {
+  match each("missing", "older", "header", "overwritten") {
+    "missing" => remove_file("db/pages")
+    "older" => write_file("db/pages", older)
+    "header" => flip_byte("db/pages", 15)
+    else => write_file("db/pages", "text")
+  }
+}
+
+test "if the page file is lost, every page is rebuilt" with scenarios {
+  with_store(() => {
+    older = contents_of("db/pages")
+    work_after_backup()
+    if each(false, true) {
+      stage_first_two_pages(header: contents_of("db/pages")[..4096])
+    }
+
+    for _ in 0..2 {
+      lose_page_file(older)
+      expect_lines(run_command("restore db monday"), rebuilt_lines + [in_service])
+      expect run_command("list db") == CommandResult { stdout: later_jobs }
+    }
+  })
+}
+
+test "if the page file is lost and a page has a gap, the restore is refused" with scenarios {
+  with_store(() => {
+    older = contents_of("db/pages")
+    work_after_backup()
+    lose_page_file(older)
+    (name, reached) = each(("changes.archive", 2), ("node-1.log", 3))
+    if reached == 2 { damage_record(2) } else { damage_entry(node: 1, index: 0) }
+    expect_restore_refused(
+      refusal("\"{name}\" has a gap in page 0 after v{reached}, so the page file can't be rebuilt")
+    )
+  })
+}
+
+test "if the page file is lost, any other wrong file is still named" with scenarios {
+  with_store(() => {
+    back_up("sunday")
+    work_after_backup()
+    work_in_other_store()
+    expect run_command("recover db").exit_code == 0
+    older_pages = contents_of("db/pages")
+    name = each("node-1.log", "changes.archive", "header.archive")
+    older = contents_of("db/{name}")
+    run_and_die(if name == "changes.archive" { "1 finish 7\ncheckpoint" } else { "1 finish 7" })
+    remove_file("db/pages")
+    if each(false, true) { write_file("db/pages", older_pages[..100]) }
+    for file in ["sunday", "theirs"] { expect_restore_refused(not_latest(file), file) }
+
+    kind = each("missing", "older", "foreign")
+    match kind {
+      "missing" => remove_file("db/{name}")
+      "older" => write_file("db/{name}", older)
+      else => write_file("db/{name}", contents_of("other/{name}"))
+    }
+
+    expect_restore_refused(match (name, kind) {
+      ("changes.archive", _) => refusal(no_telling)
+      ("header.archive", _) => {
+        refusal(`"header.archive" is missing, damaged or not the right one, and so is "pages"`)
+      }
+      (_, "older") => misfit(name, "is an older copy")
+      (_, "foreign") => misfit(name, "comes from another store")
+      else => refusal(
+        "node 1's log is missing, cut short or past reading. Put back a good copy, or run `weave salvage`."
+      )
+    })
+  })
+}
+
+test "a store that has lost its page file and has no archive isn't made anew" with scenarios {
+  with_store(() => {
+    back_up()
+    expect_salvaged("")
+    expect run_command("init other").exit_code == 0
+    folder = each("db", "other")
+    remove_file("{folder}/pages")
+    expect run_command("restore {folder} monday") == not_latest("monday")
+  })
+}
+
+test "a good copy of a log mends the gap that kept a page file from being rebuilt" with scenarios {
+  with_store(() => {
+    back_up()
+    crash_all_after(relay + "3 submit 300 eve\n3 sync\n")
+    good_log = use_store_with_gap(meanwhile[each(0..meanwhile.size)])
+    remove_file("db/pages")
+    expect run_command("restore db monday").exit_code == 3
+    write_file("db/node-3.log", good_log)
+    expect run_command("restore db monday").exit_code == 0
+    expect run_command("list db").stdout
+      == relay_jobs + "job 200 eve queued 0s\njob 300 eve queued 0s\n"
+  })
+}
+
+test "a backup replaces folders that have the archive's names" with scenarios {
+  with_store(() => {
+    work_after_backup()
+    for path in archive_files {
+      remove_file(path)
+      write_file("{path}/notes", "")
+    }
+
+    expect run_command("list db") == CommandResult { stdout: later_jobs }
+    for path in archive_files { remove_file("{path}/notes") }
+    back_up("tuesday")
+    run_and_die("1 finish 7\ncheckpoint")
+    remove_file("db/pages")
+    expect run_command("restore db tuesday").exit_code == 0
   })
 }

@@ -3,11 +3,14 @@
 // Pages are written in place, where a power cut could tear one. So each batch is first saved whole
 // in a staging file, and the next run writes it again if it finds that file. A batch begins
 // with the header, which says what page file it's for. A new header is a batch by itself.
+//
+// In a store with an archive, that batch is renamed and kept as the spare header, which costs no
+// more than removing it. If the page file is lost, a restore judges the other files by that.
 import crc
 import cursor
 import error
 import io
-import ./home { Home }
+import ./home { Home, is_absent }
 import ./page { Page, PageNumber, Version, page_bytes }
 import ./stamp { Roll }
 
@@ -19,6 +22,7 @@ const archiving_magic = "weave pages 3\n"  // The roll has a mark for the archiv
 pub const file_name = "pages"
 pub const staging_name = "pages.staged"
 pub const draft_name = "pages.unfinished"
+pub const spare_name = "header.archive"
 const pair_bytes = 4 + page_bytes
 
 // No page has this number, so the header is staged under it.
@@ -33,7 +37,7 @@ pub type PageCount = Int where 1 <= it < 1 << 32
 // The size of a store, which is fixed when it's created.
 pub data Shape { nodes: NodeNumber, pages: PageCount }
 
-data Header { shape: Shape, roll: Roll }
+pub data Header { shape: Shape, roll: Roll }
 
 pub type PageFile {
   home: Home,
@@ -127,6 +131,29 @@ fn staged_header(bytes: [u8]) -> Header? {
   if bytes.le32(0) == header_number { Header.decode(try bytes.slice(4, pair_bytes)) } else { none }
 }
 
+// Whether the page file is there, and `PageFile.open` would find a header for it.
+pub fn has_header(folder: io.Folder) -> Bool {
+  folder.exists(file_name) and read_header(folder.open(file_name), folder) is not none
+}
+
+// Returns the latest copy of this store's header that's outside the page file. The spare one is
+// only behind while a later one is staged.
+pub fn spare_header(folder: io.Folder, store_id: u64) -> Header? {
+  var copies = List<Header>()
+  for name in [spare_name, staging_name] {
+    bytes = folder.open(name).read_exact(0, pair_bytes) catch io.Error(failure) {
+      if is_absent(failure) { continue }
+      fail failure
+    }
+
+    if staged_header(bytes else []) is some(header) and header.roll.stamp.store == store_id {
+      copies.push(header)
+    }
+  }
+
+  copies.max_by(header => header.roll.stamp.order())
+}
+
 // A staging file counts, since its pages would be written over those of a new page file.
 pub fn exists_in(folder: io.Folder) -> Bool {
   folder.exists(file_name) or folder.exists(staging_name)
@@ -146,6 +173,20 @@ pub fn create<E>(
   })
 }
 
+// Replaces a page file that's lost, under the stamp that follows this roll's. The staging file may
+// have the only copy of the roll, so it stays until the spare header is saved.
+pub fn recreate<E>(
+  folder: io.Folder,
+  shape: Shape,
+  roll: Roll,
+  page_at: fn(PageNumber) -> Page fails E,
+) {
+  header = Header { shape, roll: Roll { ..roll, stamp: roll.stamp.next() } }
+  folder.save(spare_name, header.as_pair())
+  folder.remove(staging_name)
+  create(folder, file_name, shape, header.roll, page_at)
+}
+
 // This changes nothing. Call `finish_batch` next, once the file is known to be the right one.
 pub fn PageFile.open(home: Home) -> PageFile {
   folder = home.open()
@@ -161,7 +202,9 @@ pub fn PageFile.finish_batch(self) {
   folder = @home.open()
   folder.sync()
   staged = read_staged(folder) else return
-  if @is_unused_roll(staged) { return folder.remove(staging_name, durable: false) }
+
+  // If a power cut brought this back, it would pass for the spare header.
+  if @is_unused_roll(staged) { return folder.remove(staging_name) }
   @check_batch(staged)
   @write_staged(@header().as_pair() + staged.pairs)
 }
@@ -379,6 +422,7 @@ fn PageFile.stage_and_write(self, pairs: [u8]) {
 fn PageFile.write_staged(self, staged: [u8]) {
   // The staging file stays until all that was written has been synced.
   claim before io.Folder.remove(_, _, _) { io.File.sync returned _ }
+  claim before keep_as_spare(_) { io.File.sync returned _ }
   claim before io.File.write_at(_, _, _) { io.File.sync never called }
   claim if succeeds { io.File.sync returned _ }
 
@@ -390,7 +434,26 @@ fn PageFile.write_staged(self, staged: [u8]) {
   @file.sync()
 
   // If a power cut brings the file back, it only repeats the latest writes.
-  @home.open().remove(staging_name, durable: false)
+  folder = @home.open()
+  if staged.size == pair_bytes and staged[4..].starts_with(archiving_magic) {
+    keep_as_spare(folder)
+  } else {
+    folder.remove(staging_name, durable: false)
+  }
+}
+
+fn keep_as_spare(folder: io.Folder) {
+  folder.rename(
+    staging_name,
+    spare_name,
+    durable: false,
+  ) catch io.Error { reason: :is_folder, .. } {
+    if folder.remove_folder_if_empty(spare_name) {
+      folder.rename(staging_name, spare_name, durable: false)
+    } else {
+      folder.remove(staging_name, durable: false)
+    }
+  }
 }
 
 // Returns the pair's page, if its block really is the page that its number says.

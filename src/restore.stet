@@ -1,17 +1,18 @@
 // Brings pages back from a backup, the archive and the logs. Unlike salvage, it never gives
 // anything up. Whatever might refuse a restore comes before its first write, and so before its
 // recovery.
+import error
 import io
 import ./archive
 import ./backup { Backup }
 import ./cluster { Cluster, Outcome, Rebuilt, Recovered }
 import ./home { Home }
-import ./node_log { BrokenLog, Entry }
-import ./page { Page, PageNumber }
+import ./node_log { BrokenLog, Entry, NodeLog }
+import ./page { Page, PageNumber, Version }
 import ./page_file { PageCount, Shape, pages_per_batch }
 import ./stamp { Mark, Roll }
 import ./store { Store }
-import ./survey { Logs }
+import ./survey { Logs, Survey }
 import ./weave
 
 // `mended` lists each page that was rebuilt or is still out of service, in order.
@@ -31,8 +32,10 @@ pub fn restore(path: Path, backup: Backup) -> Done {
     return :created(backup.header.shape)
   }
 
+  var outcomes = List<Recovered>()
+  if store.has_lost_page_file(home) { outcomes = rebuild_page_file(home, backup) }
   var opened = Store.inspect(home, lock)
-  var outcomes = mend_pages(edit opened, backup)
+  outcomes.append(mend_pages(edit opened, backup))
 
   // A sound page may have a gap too.
   tried = Set.of(outcomes.map(each => each.page))
@@ -74,6 +77,81 @@ fn plan_pages(opened: Store, backup: Backup) -> (List<PageNumber>, History) {
   wanted = Set.of(damaged)
   archived = read_archive(opened.home, mark, opened.pages.shape.pages, page => wanted.has(page))
   (damaged, History { archived, logged })
+}
+
+fn rebuild_page_file(home: Home, backup: Backup) -> List<Recovered> {
+  (roll, history) = plan_page_file(home, backup)
+  shape = backup.header.shape
+
+  // Each page is rebuilt once to see that they all can be, and again as it's written.
+  outcomes = List.filled_by(shape.pages, page => {
+    Recovered { page, outcome: :rebuilt(history.whole_page(backup.page(page)).1) }
+  })
+
+  page_file.recreate(home.open(), shape, roll, page => history.whole_page(backup.page(page)).0)
+  outcomes
+}
+
+// Returns the roll for a new page file and every page's entries, or refuses the restore.
+fn plan_page_file(home: Home, backup: Backup) -> (Roll, History) {
+  shape = backup.header.shape
+  logs = store.logs_in(home, shape.nodes)
+  roll = spare_roll(home, logs, backup)
+  archived = read_archive(home, mark_for(backup, roll), shape.pages, _ => true)
+
+  // A page was saved as far as it's archived. But if the last checkpoint kept entries, it may have
+  // been saved further, so a log that goes past that isn't held against it.
+  var lenient = copy roll
+  if roll.logs.any(listing => listing.needed is not none) {
+    for edit listing in lenient.logs { listing.is_open = true }
+  }
+
+  found = Survey.of(logs, lenient, shape.pages, page => {
+    max(backup.page(page).version, weave.newest_version(archived.get(page) else []))
+  })
+
+  for node, misfit in found.refused { fail stamp.refusal([node_log.file_name_of(node)], misfit) }
+  logged = whole(found.read_logs(logs, shape.pages))
+  (found.agreed(roll), History { archived, logged })
+}
+
+// The logs show up an older spare header just as they do an older page file.
+fn spare_roll(home: Home, logs: [NodeLog], backup: Backup) -> Roll {
+  at_backup = backup.header.stamp
+  if page_file.spare_header(home.open(), at_backup.store) is some(header)
+      and header.shape == backup.header.shape
+      and not Survey.of(logs, header.roll, header.shape.pages, _ => none).is_roll_older {
+    return header.roll
+  }
+
+  now = Roll.guess(logs.map(log => log.head().seal)).stamp
+  if not now.may_share_store(at_backup) or now.salvages > at_backup.salvages {
+    fail backup.not_latest()
+  }
+
+  fail stamp.fault(
+    page_file.spare_name,
+    `is missing, damaged or not the right one, and so is "pages"`,
+  )
+}
+
+// Brings the page up to date, or refuses the restore.
+fn History.whole_page(self, image: Page) -> (Page, Rebuilt) {
+  number = image.number
+  (page, outcome) = bring_forward(image, @entries_of(number))
+  :rebuilt(rebuilt) = outcome else fail @gap_fault(number, page.version)
+  (page, rebuilt)
+}
+
+fn History.gap_fault(self, page: PageNumber, reached: Version) -> error.Error {
+  logged = @logged.get(page)?.first_where(entry => entry.version == reached + 1)
+  name: Text = if logged is some(entry) {
+    node_log.file_name_of(entry.node)
+  } else {
+    archive.file_name
+  }
+
+  stamp.fault(name, "has a gap in page {page} after v{reached}, so the page file can't be rebuilt")
 }
 
 fn whole(take logs: Logs) -> ByPage {

@@ -24,19 +24,15 @@ pub fn lock_folder(folder: io.Folder) -> io.Lock {
   }
 }
 
-fn logs_in(home: Home, nodes: NodeNumber) -> List<NodeLog> {
+pub fn logs_in(home: Home, nodes: NodeNumber) -> List<NodeLog> {
   List.filled_by(nodes, at => NodeLog.of(home, at + 1))
 }
 
 // Whether a store in this folder might use the file, which needn't exist.
 pub fn is_own_file(folder: Path, file: Path) -> Bool {
   if not io.is_within(file, folder) { return false }
-  var names: List<Text> = [
-    page_file.file_name,
-    page_file.staging_name,
-    page_file.draft_name,
-    archive.file_name,
-  ]
+  var names: List<Text> = [page_file.file_name, page_file.staging_name, page_file.draft_name]
+  names.extend(archive.file_names)
   for node in 1..=max_nodes { names.push(node_log.file_name_of(node)) }
   names.any(name => io.is_within(file, "{folder}/{name}"))
 }
@@ -124,8 +120,18 @@ pub fn Store.inspect(home: Home, take lock: io.Lock) -> Store {
 
   pages = PageFile.open(home)
   logs = logs_in(home, pages.shape.nodes)
-  found = Survey.of(logs, pages.roll, pages.shape.pages, number => pages.read(number)?.version)
-  Store { home, lock, pages, logs, survey: found }
+  Store { home, lock, survey: survey_of(logs, pages), pages, logs }
+}
+
+fn survey_of(logs: [NodeLog], pages: PageFile) -> Survey {
+  Survey.of(logs, pages.roll, pages.shape.pages, number => pages.read(number)?.version)
+}
+
+// Whether the page file is missing, is an older copy or has a damaged header.
+pub fn has_lost_page_file(home: Home) -> Bool {
+  if not page_file.has_header(home.open()) { return true }
+  pages = PageFile.open(home)
+  survey_of(logs_in(home, pages.shape.nodes), pages).is_roll_older
 }
 
 pub fn Store.is_page_file_older(self) -> Bool { @survey.is_roll_older }

@@ -1,7 +1,6 @@
 // Judges a store's logs against a roll, and reads them. It only asks for the saved pages' versions,
 // so it also works for a restore that has no page file to go by.
 import crc
-import io
 import ./node_log { Entry, NodeLog }
 import ./page { PageNumber, Version }
 import ./page_file { NodeNumber, PageCount }
@@ -15,11 +14,11 @@ pub type Survey {
 }
 
 // `saved_version` gives a page's version in the page file, or none if it's damaged there.
-pub fn Survey.of(
+pub fn Survey.of<E>(
   logs: [NodeLog],
   roll: Roll,
   pages: PageCount,
-  saved_version: fn(PageNumber) -> Version? fails io.Error,
+  saved_version: fn(PageNumber) -> Version? fails E,
 ) -> Survey {
   var accepted = Map<NodeNumber, Seal>(), refused = Map<NodeNumber, Misfit>()
   var ahead = Map<NodeNumber, Seal>()
@@ -50,12 +49,12 @@ pub fn Survey.of(
 
 // Whether an older copy of a log has just the entries that are still needed, as the copy that mends
 // a gap does. Its entries for pages that have been damaged since they were saved don't spoil it.
-fn is_good_copy(
+fn is_good_copy<E>(
   log: NodeLog,
   seal: Seal,
   listing: Listing,
   pages: PageCount,
-  saved_version: fn(PageNumber) -> Version? fails io.Error,
+  saved_version: fn(PageNumber) -> Version? fails E,
 ) -> Bool {
   if listing.needed is none or listing.token.line != seal.token.line { return false }
 
@@ -67,11 +66,11 @@ fn is_good_copy(
 
 // Whether the log goes past a page, though the last checkpoint saved all that it had. Then it's a
 // copy with a batch that the store lost to a power cut, and whose versions may have been reused.
-fn has_stray_entries(
+fn has_stray_entries<E>(
   log: NodeLog,
   listing: Listing,
   pages: PageCount,
-  saved_version: fn(PageNumber) -> Version? fails io.Error,
+  saved_version: fn(PageNumber) -> Version? fails E,
 ) -> Bool {
   if listing.is_open or listing.needed is not none { return false }
 
@@ -87,9 +86,9 @@ fn entries_of(log: NodeLog, pages: PageCount) -> List<Entry> {
 }
 
 // The page file's version of each of the entries' pages, unless it's damaged there.
-pub fn saved_versions(
+pub fn saved_versions<E>(
   entries: [Entry],
-  saved_version: fn(PageNumber) -> Version? fails io.Error,
+  saved_version: fn(PageNumber) -> Version? fails E,
 ) -> Map<PageNumber, Version> {
   var saved = Map<PageNumber, Version>()
   for number in Set.of(entries.map(entry => entry.page)) {
