@@ -120,6 +120,7 @@ pub fn Cluster.start(take store: Store) -> (Cluster, List<Recovered>) {
   var cluster = Cluster { store, nodes }
   _ = cluster.assess()
   cluster.store.adopt_logs()
+  cluster.store.make_logs_durable()
   recovered = cluster.settle()
   (cluster, recovered)
 }

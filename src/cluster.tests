@@ -277,3 +277,21 @@ test "no log is cut if one can't be archived" {
   expect cluster.checkpoint() fails BrokenLog { node: 2 }
   expect cluster.logged(1) == [(0, 1)]
 }
+
+test "an entry whose sync failed ends up in both the page file and the archive, or in neither" {
+  var cluster = new_cluster()
+  cluster.restart_archive(1)
+  cluster.store.logs[1].prepare(edit cluster.store.pages)
+  _ = cluster.act(2, 0, :submit("ada"))
+  Disk.failing_syncs = 1
+  expect cluster.sync(2) fails io.Error { .. }
+  _ = take cluster
+
+  // The entry can be read, but it isn't on the disk.
+  Disk.power_loss_after = each(0..40)
+  _ = Cluster.open("db").1 catch io.Error(_) { [] }
+  Disk.restart(each(0..4))
+  held = Cluster.open("db")
+  reopened = held.0
+  expect reopened.archived().is_empty() == (reopened.saved_version(0) == 0)
+}

@@ -5,11 +5,13 @@ import error
 import io
 import random
 import system { FakeDisk }
+import ./backup { Backup }
 import ./cluster { Assessment, Cluster, Obstacle, Recovered, Refused }
 import ./job { Action, Job }
 import ./node_log { BrokenLog, entry_bytes, sealed_bytes }
 import ./page { Page, page_bytes }
 import ./page_file { Shape }
+import ./restore
 import ./salvage
 import ./store { Store }
 
@@ -69,6 +71,8 @@ data Walk {
   down: Set<Int> = Set(),
   does_damage: Bool = false,
   met: Set<Text> = Set(),  // the kinds of trouble that the walk has run into
+  backups: Int = 0,
+  holes: Set<(Int, Int)> = Set(),  // each page and version that was damaged since the latest backup
 }
 
 fn Walk.log_changes_of(edit self, node: Int) {
@@ -243,6 +247,7 @@ fn Walk.damage(edit self) {
   version = Int(label.load_le64(4))
   if page.damaged.has(version) { return }
   page.damaged.add(version)
+  @holes.add((label.load_le32(0), version))
   flip_byte(log, at + @rng.below(entry_bytes - 16))
 }
 
@@ -410,7 +415,7 @@ test "walks with damage run into every kind of trouble" {
 // A failing sync leaves bytes that the next run can read, but that a later power cut takes away.
 type Fault = power_cut | failing_sync | failing_change
 
-fn Walk.run_until_fault(edit self) {
+fn Walk.plan_fault(edit self) -> Fault {
   delay = @rng.below(if @rng.below(2) == 0 { 15 } else { 80 })
   fault = Fault.all[@rng.below(Fault.all.size)]
   match fault {
@@ -419,7 +424,16 @@ fn Walk.run_until_fault(edit self) {
     :failing_change => Disk.failing_changes = [delay]
   }
 
+  fault
+}
+
+fn Walk.run_until_fault(edit self) {
+  fault = @plan_fault()
   @run(60, is_after_fault: true) catch io.Error(_) {}
+  @end_fault(fault)
+}
+
+fn Walk.end_fault(edit self, fault: Fault) {
   (Disk.power_loss_after, Disk.syncs_before_failure, Disk.failing_changes) = (-1, none, [])
   if fault is :power_cut { Disk.restart(@rng.below(100)) }
 }
@@ -475,7 +489,10 @@ test "if the folder is swapped for its copy during a run, both are sound stores"
 // The contents of a store's files, by name.
 type Files = Map<Text, List<u8>>
 
-const file_names: List<Text> = ["pages", "pages.staged", "node-1.log", "node-2.log", "node-3.log"]
+const file_names: List<Text> = [
+  "pages", "pages.staged", "node-1.log", "node-2.log", "node-3.log", "changes.archive",
+  "header.archive",
+]
 
 fn copy_files() -> Files {
   Map.of(file_names.filter(name => io.exists("db/{name}")), name => (name, io.read("db/{name}")))
@@ -570,4 +587,132 @@ test "every file from before a salvage is refused" {
   walk.salvage()
   _ = walk.run_and_copy(walk.rng.below(3))
   walk.try_each_file(copies + [at_salvage], must_refuse: true)
+}
+
+fn Walk.latest_backup(self) -> Path { "./backup-{@backups}" }
+
+// Salvages first, if a page is out of service.
+fn Walk.back_up(edit self) {
+  @run(0, is_after_fault: true)
+  @run(0)
+  if @pages.any(page => page.refusal(0) is not none) { @salvage() }
+
+  var cluster = Cluster.open("db").0
+  header = cluster.new_backup_header()
+  @backups += 1
+  backup.save(@latest_backup(), header, add => {
+    for number in 0..page_count { add(cluster.read_saved(number)) }
+  })
+
+  cluster.restart_archive(header.id)
+  @holes.clear()
+}
+
+// A page may only stay out of service because of an entry that was damaged.
+fn Walk.restore(edit self) {
+  before = copy_files()
+  done = restore.restore("db", Backup.open(@latest_backup())) catch error.Error(refusal) {
+    expect copy_files() == before
+    fail refusal
+  }
+
+  :mended(outcomes) = done else panic("the store was there")
+  for each in outcomes {
+    match each.outcome {
+      :rebuilt(rebuilt) => {
+        @met.add("restored")
+        @pages[each.page].saved = rebuilt.to
+      }
+      :stopped(obstacle) => {
+        @met.add("not restored")
+        expect obstacle is :gap(reached, _) and @holes.has((each.page, reached + 1))
+      }
+    }
+  }
+}
+
+// The restore may be cut off, and is then run again.
+fn Walk.restore_after_faults(edit self) {
+  for _ in 0..@rng.below(3) {
+    fault = @plan_fault()
+    @restore() catch failure {
+      if failure is error.Error(_) {
+        @end_fault(fault)
+        fail failure
+      }
+    }
+
+    @end_fault(fault)
+  }
+
+  @restore()
+}
+
+// Damages some pages or loses the page file, and restores them.
+fn Walk.lose_and_restore(edit self) {
+  if @rng.below(2) == 0 {
+    for number, edit page in @pages {
+      if @rng.below(3) == 0 { continue }
+      file = io.open_to_write("db/pages")
+      file.write_at((number + 1) * page_bytes, "damage")
+      file.sync()
+      page.saved = none
+    }
+
+    return @restore_after_faults()
+  }
+
+  io.rename("db/pages", "aside")
+  @restore_after_faults() catch error.Error(failure) {
+    expect "{failure.reason}".contains("has a gap") and not @holes.is_empty()
+    @met.add("refused")
+    io.rename("aside", "db/pages")
+  }
+}
+
+fn Walk.run_with_restores(edit self, rounds: Int) {
+  @back_up()
+  for _ in 0..rounds {
+    for _ in 0..@rng.below(4) { @run_until_fault() }
+    if @rng.below(3) == 0 { @run(20, is_after_fault: true) }
+    @lose_and_restore()
+    @run(0, is_after_fault: true)
+    if @holes.is_empty() { expect @pages.all(page => page.refusal(0) is none) }
+    if @rng.below(4) == 0 { @back_up() }
+  }
+}
+
+test "a restored page has every logged change and no other, whatever has failed" {
+  var walk = new_walk(each(0..150), does_damage: each(false, true))
+  Disk.garbles_torn_writes = walk.rng.below(2) == 0
+  walk.run_with_restores(5)
+}
+
+test "walks with restores run into every kind of outcome" {
+  var walk = new_walk(0, does_damage: true)
+  walk.run_with_restores(100)
+  expect walk.met.has_all(Set.of(["restored", "not restored", "refused"]))
+}
+
+// The page file is missing, so this is one fault more than a store is protected against otherwise.
+test "no wrong file makes a restore lose a change or bring in a job" {
+  var walk = new_walk(each(0..40))
+  walk.back_up()
+  copies = [copy_files()] + walk.run_and_copy(4)
+  var right = copy_files()
+  _ = right.swap_remove("pages")
+  for files in copies {
+    for name, contents in files {
+      var wrong = copy right, tried = copy walk
+      wrong[name] = contents
+      restore_files(wrong)
+      tried.restore() catch error.Error(failure) {
+        expect "{failure.reason}".contains("\"{name}\"") and wrong != right
+        continue
+      }
+
+      tried.run(0, is_after_fault: true)
+      expect tried.pages.all(page => page.refusal(0) is none)
+    }
+  }
 }

@@ -145,6 +145,16 @@ fn NodeLog.save(self, seal: Seal, encoded: [u8]) {
   @home.open().save(@name(), concat([header, encode_seal(seal, encoded.size), encoded]))
 }
 
+// Entries that the header doesn't count may be readable, and yet not on the disk. Only a new file
+// is sure to get them there. It has the same bytes, so it's judged and read as this one is.
+pub fn NodeLog.make_durable(self) {
+  folder = @home.open()
+  file = folder.open(@name())
+  if @checked_count(file.read_exact(0, header_bytes) else [], file.size()) is none {
+    folder.save_with(@name(), add => file.read_with(f: chunk => add(chunk)))
+  }
+}
+
 pub fn NodeLog.exists(self) -> Bool { @home.open().exists(@name()) }
 
 pub fn NodeLog.head(self) -> Head {

@@ -50,6 +50,7 @@ fn mend_pages(edit opened: Store, backup: Backup) -> List<Recovered> {
   (damaged, history) = plan_pages(opened, backup)
   opened.pages.finish_batch()
   opened.adopt_logs()
+  opened.make_logs_durable()
 
   var outcomes = List<Recovered>()
   for batch in damaged.chunks(pages_per_batch) {
@@ -88,6 +89,7 @@ fn rebuild_page_file(home: Home, backup: Backup) -> List<Recovered> {
     Recovered { page, outcome: :rebuilt(history.whole_page(backup.page(page)).1) }
   })
 
+  for log in store.logs_in(home, shape.nodes) { log.make_durable() }
   page_file.recreate(home.open(), shape, roll, page => history.whole_page(backup.page(page)).0)
   outcomes
 }

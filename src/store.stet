@@ -161,6 +161,13 @@ pub fn Store.adopt_logs(edit self) {
   if roll != @pages.roll or not roll.stamp.is_set() { @pages.restamp(roll) }
 }
 
+// Call this once the logs have been read whole, and before any page is saved from them. If a power
+// cut then took an entry, the page file would have a change that never reached the archive.
+pub fn Store.make_logs_durable(self) {
+  if @pages.roll.archive is none { return }
+  for log in @logs { log.make_durable() }
+}
+
 // The next cut then gives every log a new token, so no file from before this is accepted again.
 pub fn Store.count_salvage(edit self) {
   claim has_same_pages(old @pages, @pages)
