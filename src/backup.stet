@@ -87,8 +87,10 @@ pub fn Backup.page(self, number: PageNumber) -> Page {
   Page.decode(number, block) else fail damaged(@file)
 }
 
-fn damaged(file: io.File) -> error.Error { stamp.fault(file.name, "is damaged, or isn't a backup") }
+fn damaged(file: io.File) -> error.Error {
+  stamp.fault([file.name], "is damaged, or isn't a backup")
+}
 
 pub fn Backup.not_latest(self) -> error.Error {
-  stamp.fault(@file.name, "isn't this store's latest backup")
+  stamp.fault([@file.name], "isn't this store's latest backup")
 }

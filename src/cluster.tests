@@ -295,3 +295,17 @@ test "an entry whose sync failed ends up in both the page file and the archive, 
   reopened = held.0
   expect reopened.archived().is_empty() == (reopened.saved_version(0) == 0)
 }
+
+test "an archive adds nothing to a node's first append after a checkpoint" {
+  var cluster = new_cluster(), costs = List<Int>()
+  for slot in 0..2 {
+    _ = cluster.act(1, slot, :submit("ada"))
+    changes = Disk.changes_tried
+    _ = cluster.show(2, slot)
+    costs.push(Disk.changes_tried - changes)
+    _ = cluster.checkpoint()
+    cluster.restart_archive(1)
+  }
+
+  expect costs[1] == costs[0]
+}

@@ -1471,3 +1471,122 @@ test "a backup replaces folders that have the archive's names" with scenarios {
     expect run_command("restore db tuesday").exit_code == 0
   })
 }
+
+test "whatever fails during a restore, running it again finishes the work" with scenarios {
+  with_store(() => {
+    older = contents_of("db/pages")
+    work_after_backup()
+    match each("pages", "missing", "older") {
+      "pages" => for page in 0..2 { damage_page(page) }
+      "missing" => remove_file("db/pages")
+      else => write_file("db/pages", older)
+    }
+
+    result = simulate(() => run_command("restore db monday"))
+    if result.exit_code != 0 { expect run_command("restore db monday").exit_code == 0 }
+    power_loss()
+    expect run_command("list db") == CommandResult { stdout: later_jobs }
+    remove_file("db/pages")
+    expect_lines(run_command("restore db monday"), rebuilt_lines + [in_service])
+  })
+}
+
+test "whatever fails during a backup, it or the one before restores every change" with scenarios {
+  with_store(() => {
+    work_after_backup()
+    result = simulate(() => run_command("backup db tuesday"))
+    if each(false, true) { power_loss() }
+    is_used = each(false, true)
+    if is_used { run_and_die("1 submit 300 ada\ncheckpoint") }
+
+    remove_file("db/pages")
+    works = ["monday", "tuesday"].map(file => run_command("restore db {file}").exit_code == 0)
+    expect works[0] != works[1] and (works[1] or result.exit_code != 0)
+    jobs = later_jobs + if is_used { "job 300 ada queued 0s\n" } else { "" }
+    expect run_command("list db") == CommandResult { stdout: jobs }
+    if read_file_bytes("tuesday") is not none {
+      expect_lines(run_command("restore spare tuesday"), [created])
+    }
+  })
+}
+
+test "whatever fails during a checkpoint, each logged change can still be restored" with scenarios {
+  with_store(() => {
+    work_after_backup()
+    _ = simulate(() => run_command("recover db"))
+    if each(false, true) { power_loss() }
+    if each(false, true) { expect run_command("recover db").exit_code == 0 }
+    remove_file("db/pages")
+    expect_lines(run_command("restore db monday"), rebuilt_lines + [in_service])
+  })
+}
+
+test "whatever fails during a salvage, a restore doesn't undo what's done afterward"
+    with scenarios {
+  with_store(() => {
+    work_after_backup()
+    damage_page(1)
+    _ = simulate(() => run_command("salvage db"))
+    power_loss()
+    _ = run_command("run db", input: "1 submit 101 eve\n")
+    jobs = run_command("list db").stdout
+    remove_file("db/pages")
+    restored = run_command("restore db monday")
+    if jobs.contains("job 101") or restored.exit_code != 0 {
+      expect restored == not_latest("monday")
+    } else {
+      expect run_command("list db") == CommandResult { stdout: later_jobs }
+    }
+  })
+}
+
+test "a backup or a restore beside a run acts as if one came after the other" with scenarios {
+  with_store(() => {
+    work_after_backup()
+    write_file("script", "1 finish 7\n")
+    command = each("backup db tuesday", "restore db monday")
+    if command.starts_with("restore") { damage_page(1) }
+    check_concurrent("run db script", command, reads: ["list db"], busy: ["in use"])
+  })
+}
+
+test "a page file that was overwritten comes back with the day's charges" with scenarios {
+  with_store_of(pages: 2, () => {
+    expect_lines(
+      run_command("run db", input: "1 submit 7 ada\n1 submit 105 bob\n1 sync\ncrash 1 2 3\n"),
+      [
+        "node 1: job 7 ada queued 0s (page 0 v1, read from the page file)",
+        "node 1: job 105 bob queued 0s (page 1 v1, read from the page file)",
+        "node 1: logged 2 changes",
+        "crash: 0 changes never logged; newest copies: 0 on living nodes, "
+          + "0 in the page file, 2 lost (pages 0 1)",
+      ],
+    )
+
+    expect_lines(run_command("backup db monday"), ["backup: saved 2 pages and 2 jobs"])
+    script = "2 start 7\ncheckpoint\n3 charge 7 42\n3 sync\n3 charge 7 1000\ncrash 1 2 3\n"
+    expect_lines(run_command("run db", input: script), [
+      "node 2: job 7 ada running 0s (page 0 v2, read from the page file)",
+      "checkpoint: saved 1 page",
+      "node 3: job 7 ada running 42s (page 0 v3, read from the page file)",
+      "node 3: logged 1 change",
+      "node 3: job 7 ada running 1042s (page 0 v4)",
+      "crash: 1 change never logged; newest copies: 0 on living nodes, "
+        + "0 in the page file, 1 lost (page 0)",
+    ])
+
+    write_file("db/pages", "The page file was overwritten by mistake.\n")
+    expect_lines(run_command("restore db monday"), [
+      "restore: page 0 rebuilt to v3, from v1 in the backup and logs 2 3",
+      "restore: page 1 rebuilt to v1, from v1 in the backup",
+      "restore: every page is in service",
+    ])
+
+    expect_lines(run_command("list db"), ["job 7 ada running 42s", "job 105 bob queued 0s"])
+    expect_lines(run_command("restore spare monday"), [
+      "restore: created a store for 3 nodes and jobs 0 to 199, as it was at the backup",
+    ])
+
+    expect_lines(run_command("list spare"), ["job 7 ada queued 0s", "job 105 bob queued 0s"])
+  })
+}

@@ -136,9 +136,9 @@ pub fn has_header(folder: io.Folder) -> Bool {
   folder.exists(file_name) and read_header(folder.open(file_name), folder) is not none
 }
 
-// Returns the latest copy of this store's header that's outside the page file. The spare one is
+// Returns the copies of a header that are outside the page file, the latest first. The spare one is
 // only behind while a later one is staged.
-pub fn spare_header(folder: io.Folder, store_id: u64) -> Header? {
+pub fn spare_headers(folder: io.Folder) -> List<Header> {
   var copies = List<Header>()
   for name in [spare_name, staging_name] {
     bytes = folder.open(name).read_exact(0, pair_bytes) catch io.Error(failure) {
@@ -146,12 +146,10 @@ pub fn spare_header(folder: io.Folder, store_id: u64) -> Header? {
       fail failure
     }
 
-    if staged_header(bytes else []) is some(header) and header.roll.stamp.store == store_id {
-      copies.push(header)
-    }
+    if staged_header(bytes else []) is some(header) { copies.push(header) }
   }
 
-  copies.max_by(header => header.roll.stamp.order())
+  copies.sorted_by(header => header.roll.stamp.order()).reversed()
 }
 
 // A staging file counts, since its pages would be written over those of a new page file.

@@ -117,24 +117,30 @@ fn plan_page_file(home: Home, backup: Backup) -> (Roll, History) {
   (found.agreed(roll), History { archived, logged })
 }
 
-// The logs show up an older spare header just as they do an older page file.
+// Returns a copy of the lost roll that names this backup. The logs show up one that's outdated,
+// just as they do an older page file.
 fn spare_roll(home: Home, logs: [NodeLog], backup: Backup) -> Roll {
   at_backup = backup.header.stamp
-  if page_file.spare_header(home.open(), at_backup.store) is some(header)
+  usable = page_file.spare_headers(home.open()).filter(header => {
+    header.roll.stamp.store == at_backup.store
       and header.shape == backup.header.shape
-      and not Survey.of(logs, header.roll, header.shape.pages, _ => none).is_roll_older {
-    return header.roll
+      and not Survey.of(logs, header.roll, header.shape.pages, _ => none).is_roll_older
+  })
+
+  for header in usable {
+    if header.roll.archive?.backup == backup.header.id { return header.roll }
   }
 
   now = Roll.guess(logs.map(log => log.head().seal)).stamp
-  if not now.may_share_store(at_backup) or now.salvages > at_backup.salvages {
+  if not usable.is_empty()
+      or not now.may_share_store(at_backup)
+      or now.salvages > at_backup.salvages {
     fail backup.not_latest()
   }
 
-  fail stamp.fault(
-    page_file.spare_name,
-    `is missing, damaged or not the right one, and so is "pages"`,
-  )
+  var names: List<Str> = [page_file.spare_name]
+  if home.open().exists(page_file.staging_name) { names.push(page_file.staging_name) }
+  fail stamp.fault(names, `is missing, damaged or not the right one, and so is "pages"`)
 }
 
 // Brings the page up to date, or refuses the restore.
@@ -153,7 +159,10 @@ fn History.gap_fault(self, page: PageNumber, reached: Version) -> error.Error {
     archive.file_name
   }
 
-  stamp.fault(name, "has a gap in page {page} after v{reached}, so the page file can't be rebuilt")
+  stamp.fault(
+    [name],
+    "has a gap in page {page} after v{reached}, so the page file can't be rebuilt",
+  )
 }
 
 fn whole(take logs: Logs) -> ByPage {
@@ -179,7 +188,7 @@ fn read_archive(
 
   if is_whole { return by_page }
   fail stamp.fault(
-    archive.file_name,
+    [archive.file_name],
     "is missing, past reading or not the right one, so there's no telling what it lacks",
   )
 }

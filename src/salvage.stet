@@ -34,7 +34,7 @@ pub fn salvage(take store: Store) -> Salvage {
   // used if this were cut off, and its salvaged pages don't follow from the archive.
   if not store.is_page_file_older() {
     store.adopt_logs()
-    store.set_backup(none)
+    if had_archive { store.count_salvage() }
   }
 
   logs = store.read_logs()

@@ -203,13 +203,13 @@ fn Listing.decode(edit from: Cursor) -> Listing {
   Listing { token, is_open, needed: if has_needed { digest } else { none } }
 }
 
-// The failure for a file that doesn't belong. `names` has two if either might be the wrong one.
+// The failure for a file that doesn't belong.
 pub fn refusal(names: [Str], misfit: Misfit) -> error.Error {
-  quoted = system.unquoted_line(names.map(name => "\"{name}\"").join(" or "))
-  error.other("{quoted} {misfit.reason}. Put back the right file, or run `weave salvage`.")
+  fault(names, "{misfit.reason}. Put back the right file, or run `weave salvage`.")
 }
 
-// The failure for a file that stops a restore.
-pub fn fault(name: Str, reason: LogLine) -> error.Error {
-  error.other("\"{system.unquoted_line(name)}\" {reason}")
+// `names` has two files if either might be the wrong one.
+pub fn fault(names: [Str], reason: LogLine) -> error.Error {
+  quoted = system.unquoted_line(names.map(name => "\"{name}\"").join(" or "))
+  error.other("{quoted} {reason}")
 }

@@ -168,7 +168,8 @@ pub fn Store.make_logs_durable(self) {
   for log in @logs { log.make_durable() }
 }
 
-// The next cut then gives every log a new token, so no file from before this is accepted again.
+// Ends any archive. The next cut then gives every log a new token, so no file from before this is
+// accepted again.
 pub fn Store.count_salvage(edit self) {
   claim has_same_pages(old @pages, @pages)
 
@@ -178,12 +179,10 @@ pub fn Store.count_salvage(edit self) {
   @pages.restamp(roll)
 }
 
-// Makes this backup the latest, or ends the archive if it's none.
-pub fn Store.set_backup(edit self, id: u64?) {
+pub fn Store.set_latest_backup(edit self, backup: u64) {
   claim has_same_pages(old @pages, @pages)
 
-  roll = Roll { ..@pages.roll, archive: id.map(backup => Mark { backup }) }
-  if roll != @pages.roll { @pages.restamp(roll) }
+  @pages.restamp(Roll { ..@pages.roll, archive: Mark { backup } })
 }
 
 pub fn Store.read_logs(self) -> Logs { @survey.read_logs(@logs, @pages.shape.pages) }
