@@ -97,6 +97,10 @@ pub fn Addition.add(edit self, entry: Entry) {
 // Returns the new mark, once the entries are on the disk. If the archive is missing or isn't the
 // right one, they're dropped. The mark moves on even so, and no file will ever match it.
 pub fn Addition.finish(edit self) -> Mark {
+  claim if succeeds { @pending.is_empty() and result.backup == @start.backup }
+  claim if succeeds and @file is not none and result != @start { io.File.sync returned _ }
+  claim before io.File.write_at(_, _, _) { io.File.sync never called }
+
   if not @pending.is_empty() { @write_pending() }
   if @written == 0 { return @start }
   if @file is some(file) { file.sync() }

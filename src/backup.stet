@@ -83,6 +83,8 @@ pub fn Backup.open(path: Path) -> Backup {
 }
 
 pub fn Backup.page(self, number: PageNumber) -> Page {
+  claim if succeeds { result.number == number }
+
   block = @file.read_exact(offset_of(number), page_bytes) else []
   Page.decode(number, block) else fail damaged(@file)
 }

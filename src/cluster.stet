@@ -352,6 +352,8 @@ pub fn Cluster.new_backup_header(self) -> backup.Header {
 
 // Makes this backup the latest. It has to be on the disk, with every change so far.
 pub fn Cluster.restart_archive(edit self, backup_id: u64) {
+  claim before archive.clear(_) { Store.set_latest_backup returned _ }
+
   @store.set_latest_backup(backup_id)
 
   // This gives a log the new stamp, which shows up a page file that names the backup before.

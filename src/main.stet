@@ -14,6 +14,7 @@ import ./restore
 import ./salvage
 import ./store { Store }
 import ./weave
+import ./archive
 
 // Keeps a table of jobs in one page file, which simulated nodes share.
 type Command =
@@ -42,10 +43,15 @@ claim never uses NodeLog.append except [Node.sync]
 claim never uses Node.change except [Cluster.act]
 claim never uses Node.receive except [Cluster.fetch, Cluster.recover_page]
 claim never uses weave.rebuild except [Cluster.recover_page, salvage.salvage, restore.restore]
+claim never uses Store.set_latest_backup except [Cluster.restart_archive]
+claim never uses Cluster.restart_archive except [run_backup]
+claim never uses page_file.recreate except [restore.restore]
 
 // Changes are only given up when a person asks for that.
 claim never uses Page.skip_to except [salvage.salvage]
 claim never uses salvage.salvage except [run_salvage]
+claim never uses Store.count_salvage except [salvage.salvage]
+claim never uses archive.remove except [salvage.salvage]
 claim never uses page_file.mend except [run_salvage]
 claim never uses Store.open_to_salvage except [run_salvage]
 
@@ -133,6 +139,13 @@ fn each_saved_page<E>(cluster: Cluster, found: fn(Page) fails E) -> Bool {
 data PagesMissing {}
 
 fn run_backup(folder: Path, file: Path) -> u8 {
+  // A backup only becomes the latest once every page was read, and its file is on the disk.
+  claim before Cluster.restart_archive(_, id) {
+    (any backup.save(_, header, _) returned _ { header.id == id })
+      and (any io.save_with(_, durable, _) returned _ { durable })
+      and each_saved_page returned true
+  }
+
   backup.check_free(file)
   if store.is_own_file(folder, file) {
     return io.report(exit_bad_input, "weave: the store needs {file} for a file of its own")

@@ -218,6 +218,12 @@ fn PageFile.is_unused_roll(self, staged: Staged) -> Bool {
 // Returns the pages that will still be damaged after `finish_batch`, or fails as that would refuse
 // its batch. This changes nothing.
 pub fn PageFile.damaged_pages(self) -> List<PageNumber> {
+  claim if succeeds {
+    every page in result {
+      any PageFile.read(_, number) returned saved { number == page and saved is none }
+    }
+  }
+
   var mended = Set<PageNumber>()
   if read_staged(@home.open()) is some(staged) and not @is_unused_roll(staged) {
     @check_batch(staged)

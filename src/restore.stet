@@ -9,7 +9,7 @@ import ./cluster { Cluster, Outcome, Rebuilt, Recovered }
 import ./home { Home }
 import ./node_log { BrokenLog, Entry, NodeLog }
 import ./page { Page, PageNumber, Version }
-import ./page_file { PageCount, Shape, pages_per_batch }
+import ./page_file { PageCount, PageFile, Shape, pages_per_batch }
 import ./stamp { Mark, Roll }
 import ./store { Store }
 import ./survey { Logs, Survey }
@@ -47,6 +47,15 @@ pub fn restore(path: Path, backup: Backup) -> Done {
 }
 
 fn mend_pages(edit opened: Store, backup: Backup) -> List<Recovered> {
+  claim before PageFile.finish_batch(_) { plan_pages returned _ }
+
+  // A page is only saved if it was found damaged, and has come back whole.
+  claim before PageFile.save(_, pages) {
+    any plan_pages(_, _) returned (damaged, history) {
+      every page in pages { damaged.has(page.number) and is_restored(page, history) }
+    }
+  }
+
   (damaged, history) = plan_pages(opened, backup)
   opened.pages.finish_batch()
   opened.adopt_logs()
@@ -54,9 +63,12 @@ fn mend_pages(edit opened: Store, backup: Backup) -> List<Recovered> {
 
   var outcomes = List<Recovered>()
   for batch in damaged.chunks(pages_per_batch) {
+    prove every number in batch { damaged.has(number) }
     var pages = List<Page>()
     for number in batch {
-      (page, outcome) = bring_forward(backup.page(number), history.entries_of(number))
+      invariant every page in pages { damaged.has(page.number) and is_restored(page, history) }
+
+      (page, outcome) = history.bring_forward(backup.page(number))
       if outcome is :rebuilt(_) { pages.push(page) }
       outcomes.push(Recovered { page: number, outcome })
     }
@@ -69,6 +81,16 @@ fn mend_pages(edit opened: Store, backup: Backup) -> List<Recovered> {
 
 // Returns the damaged pages and their entries, or refuses the restore.
 fn plan_pages(opened: Store, backup: Backup) -> (List<PageNumber>, History) {
+  claim io.File.write_at never called
+    and io.Folder.save never called
+    and io.Folder.remove never called
+  claim if succeeds { opened.pages.roll.archive?.backup == backup.header.id }
+
+  // Sound pages are left alone.
+  claim if succeeds {
+    result.0.is_empty() or any PageFile.damaged_pages(_) returned found { found == result.0 }
+  }
+
   if opened.refusal() is some(refusal) { fail refusal }
   logged = whole(opened.read_logs())
   mark = mark_for(backup, opened.pages.roll)
@@ -96,6 +118,11 @@ fn rebuild_page_file(home: Home, backup: Backup) -> List<Recovered> {
 
 // Returns the roll for a new page file and every page's entries, or refuses the restore.
 fn plan_page_file(home: Home, backup: Backup) -> (Roll, History) {
+  claim io.File.write_at never called
+    and io.Folder.save never called
+    and io.Folder.remove never called
+  claim if succeeds { result.0.archive?.backup == backup.header.id }
+
   shape = backup.header.shape
   logs = store.logs_in(home, shape.nodes)
   roll = spare_roll(home, logs, backup)
@@ -145,9 +172,12 @@ fn spare_roll(home: Home, logs: [NodeLog], backup: Backup) -> Roll {
 
 // Brings the page up to date, or refuses the restore.
 fn History.whole_page(self, image: Page) -> (Page, Rebuilt) {
-  number = image.number
-  (page, outcome) = bring_forward(image, @entries_of(number))
-  :rebuilt(rebuilt) = outcome else fail @gap_fault(number, page.version)
+  claim if succeeds {
+    result.0.number == image.number and is_restored(result.0, self)
+  }
+
+  (page, outcome) = @bring_forward(image)
+  :rebuilt(rebuilt) = outcome else fail @gap_fault(page.number, page.version)
   (page, rebuilt)
 }
 
@@ -193,13 +223,28 @@ fn read_archive(
   )
 }
 
-fn History.entries_of(self, page: PageNumber) -> List<Entry> {
-  (@archived.get(page) else []) + (@logged.get(page) else [])
+// Whether no entry of the page that was found, even a damaged one, goes past it.
+spec fn is_restored(page: Page, history: History) -> Bool {
+  (every entry in history.archived.get(page.number) else [] { entry.version <= page.version })
+    and every entry in history.logged.get(page.number) else [] { entry.version <= page.version }
 }
 
 // Applies the entries to a page from the backup, as far as they allow.
-fn bring_forward(image: Page, entries: [Entry]) -> (Page, Outcome) {
+fn History.bring_forward(self, image: Page) -> (Page, Outcome) {
+  claim result.0.number == image.number
+  claim (result.1 is :rebuilt(_)) == is_restored(result.0, self)
+
+  // The page is the image as it was rebuilt from all its sound entries, and no others.
+  claim any weave.rebuild(start, given) returned rebuilt {
+    found = @entries_of(image.number)
+    rebuilt == result.0
+      and start == image
+      and (every entry in found { entry.change is none or given.has(entry) })
+      and every entry in given { found.has(entry) }
+  }
+
   // An interrupted checkpoint leaves two copies of an entry, and one that's sound is enough.
+  entries = @entries_of(image.number)
   sound = entries.filter(entry => entry.change is not none)
   page = weave.rebuild(image, sound)
   (from, to, newest) = (image.version, page.version, weave.newest_version(entries))
@@ -207,4 +252,8 @@ fn bring_forward(image: Page, entries: [Entry]) -> (Page, Outcome) {
 
   logs = Set.of(sound.filter(entry => entry.version > from).map(entry => entry.node))
   (page, :rebuilt(Rebuilt { holder: none, from, to, logs: logs.keys().sorted() }))
+}
+
+fn History.entries_of(self, page: PageNumber) -> List<Entry> {
+  (@archived.get(page) else []) + (@logged.get(page) else [])
 }

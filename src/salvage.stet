@@ -27,6 +27,11 @@ pub fn salvage(take store: Store) -> Salvage {
     }
   }
 
+  // No page is changed while the page file could go on with its archive.
+  claim before PageFile.save(file, _) {
+    file.roll.archive is none or (old store).is_page_file_older()
+  }
+
   // A header that was guessed, or is an older copy, may not know of the archive.
   had_archive = store.pages.roll.archive is not none or archive.exists(store.home)
 

@@ -201,6 +201,14 @@ pub fn Store.cut_logs(edit self, keep: [Entry]) {
     PageFile.restamp returned _ and seal.stamp.serial > old @pages.roll.stamp.serial
   }
 
+  // Nor until the logs have been archived, and the page file has the archive's new mark.
+  claim before NodeLog.replace(_, _, _) {
+    old @pages.roll.archive is none
+      or any Store.archive_logs(_, _, _, kept) returned mark {
+        kept == keep and any PageFile.restamp(_, roll) returned _ { roll.archive == mark }
+      }
+  }
+
   claim has_same_pages(old @pages, @pages)
 
   @pages.check_in_place()
@@ -236,6 +244,17 @@ pub fn Store.cut_logs(edit self, keep: [Entry]) {
 
 // An entry that's kept is archived when it's cut at last.
 fn Store.archive_logs(self, mark: Mark, heads: [Head], keep: [Entry]) -> Mark {
+  // Each log that isn't blank was read whole.
+  claim if succeeds {
+    every at, log in @logs {
+      heads[at].is_blank or any NodeLog.scan(scanned, _, _) returned true { scanned == log }
+    }
+  }
+
+  claim if succeeds {
+    any Addition.finish(_) returned finished { finished == result }
+  }
+
   kept_pages = Set.of(keep.map(entry => entry.page))
   var addition = Addition.new(@home, mark)
   for at, log in @logs {
