@@ -34,7 +34,11 @@ pub fn is_own_file(folder: Path, file: Path) -> Bool {
   var names: List<Text> = [page_file.file_name, page_file.staging_name, page_file.draft_name]
   names.extend(archive.file_names)
   for node in 1..=max_nodes { names.push(node_log.file_name_of(node)) }
-  names.any(name => io.is_within(file, "{folder}/{name}"))
+
+  // A link that leads out of the folder is denied, and can't be the file.
+  names.any(name => {
+    io.is_within(file, "{folder}/{name}") catch io.Error { reason: :denied, .. } { false }
+  })
 }
 
 pub fn create(path: Path, shape: Shape) {

@@ -1,0 +1,110 @@
+#!/usr/bin/env python3
+"""Restores on a real disk: at a large size, after kills, and with odd files in the archive's place."""
+import os
+import re
+import subprocess
+
+program = os.environ["PROGRAM"]
+in_service = "restore: every page is in service"
+
+
+def weave(*arguments, script=""):
+    done = subprocess.run([program, *arguments], input=script, capture_output=True, text=True)
+    assert done.returncode == 0, done.stderr
+    return done.stdout.splitlines()
+
+
+def damage(folder, pages):
+    with open(f"{folder}/pages", "r+b") as file:
+        for page in pages:
+            file.seek((page + 1) * 4096 + 100)
+            file.write(b"damage")
+
+
+def restore_a_large_store():
+    """The backup, the archive and the logs each have one change to each of 300,000 jobs."""
+    nodes, pages = 255, 3000
+    jobs = range(pages * 100)
+
+    def steps(turn, action):
+        return [f"{(job // 100 + turn) % nodes + 1} {action.format(job)}" for job in jobs]
+
+    weave("init", "large", "--nodes", str(nodes), "--pages", str(pages))
+    weave("run", "large", script="\n".join(steps(0, "submit {0} u{0}")))
+    assert weave("backup", "large", "monday") == ["backup: saved 3,000 pages and 300,000 jobs"]
+    everyone = [str(node) for node in range(1, nodes + 1)]
+    script = steps(1, "start {0}") + ["checkpoint"] + steps(2, "charge {0} {0}")
+    script += [f"{node} sync" for node in everyone] + ["crash " + " ".join(everyone)]
+    weave("run", "large", script="\n".join(script))
+
+    def line(page):
+        logs = " ".join(map(str, sorted((page + turn) % nodes + 1 for turn in [1, 2])))
+        return f"restore: page {page} rebuilt to v300, from v100 in the backup and logs {logs}"
+
+    expected = [f"job {job} u{job} running {job}s" for job in jobs]
+    damage("large", range(0, pages, 2))
+    assert weave("restore", "large", "monday") == [*map(line, range(0, pages, 2)), in_service]
+    assert weave("list", "large") == expected
+    os.remove("large/pages")
+    assert weave("restore", "large", "monday") == [*map(line, range(pages)), in_service]
+    assert weave("list", "large") == expected
+
+    weave("restore", "spare", "monday")
+    assert weave("list", "spare") == [f"job {job} u{job} queued 0s" for job in jobs]
+    weave("backup", "large", "tuesday")
+    assert os.path.getsize("large/changes.archive") < 100
+
+
+def restore_after_kills():
+    """Each charge adds one second, so the job's time counts the changes that were applied."""
+    weave("init", "killed", "--pages", "1")
+    weave("run", "killed", script="1 submit 0 ada\n1 start 0\n")
+    weave("backup", "killed", "before-kills")
+    with open("script", "w") as script:
+        for step in range(20_000):
+            script.write(f"{step % 3 + 1} charge 0 1\n" + "checkpoint\n" * (step % 5 == 4))
+
+    for lines_before_kill in range(2, 100, 7):
+        command = [program, "run", "killed", "script"]
+        run = subprocess.Popen(command, stdout=subprocess.PIPE, text=True)
+        printed = "".join(run.stdout.readline() for _ in range(lines_before_kill))
+        run.kill()
+        printed += run.stdout.read()
+        assert run.wait() == -9
+
+        os.remove("killed/pages")
+        rebuilt, _ = weave("restore", "killed", "before-kills")
+        seconds = int(re.search(r"rebuilt to v(\d+)", rebuilt)[1]) - 2
+        assert weave("list", "killed") == [f"job 0 ada running {seconds}s"]
+
+        # The page has left the node of every charge but the last, so those are logged.
+        assert seconds >= int(re.findall(r"running (\d+)s", printed)[-1]) - 1
+
+
+def replace_odd_archives():
+    """Neither a link nor a pipe stops a run or a backup, and nothing is written through them."""
+    with open("notes", "w") as notes:
+        notes.write("notes")
+
+    for kind, make in enumerate([lambda path: os.symlink("../notes", path), os.mkfifo]):
+        folder = f"odd-{kind}"
+        weave("init", folder, "--pages", "1")
+        weave("backup", folder, f"{folder}/first")
+        weave("run", folder, script="1 submit 0 ada\n")
+        for command in [("run", folder), ("backup", folder, f"{folder}/second")]:
+            for path in [f"{folder}/changes.archive", f"{folder}/header.archive"]:
+                os.remove(path)
+                make(path)
+            weave(*command, script="1 start 0\n")
+
+        weave("run", folder, script="1 charge 0 5\n")
+        os.remove(f"{folder}/pages")
+        weave("restore", folder, f"{folder}/second")
+        assert weave("list", folder) == ["job 0 ada running 5s"]
+
+    assert open("notes").read() == "notes"
+
+
+restore_a_large_store()
+restore_after_kills()
+replace_odd_archives()
