@@ -1590,3 +1590,18 @@ test "a page file that was overwritten comes back with the day's charges" with s
     expect_lines(run_command("list spare"), ["job 7 ada queued 0s", "job 105 bob queued 0s"])
   })
 }
+
+// This pins the formats of a backup and an archive. It has lost its page file.
+const backed_up_store = embed "../test/backed-up-store/"
+
+test "a backup and an archive in the first format are restored" with scenarios {
+  scenarios.run(main, autostart: false, () => {
+    for (name, contents) in backed_up_store { write_file("db/{name}", contents) }
+    expect_lines(run_command("restore db db/monday"), [
+      "restore: page 0 rebuilt to v3, from v1 in the backup and logs 2 3",
+      in_service,
+    ])
+
+    expect run_command("list db") == CommandResult { stdout: "job 7 ada running 42s\n" }
+  })
+}
