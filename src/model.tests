@@ -695,8 +695,8 @@ test "walks with restores run into every kind of outcome" {
 }
 
 // The page file is missing, so this is one fault more than a store is protected against otherwise.
-test "no wrong file makes a restore lose a change or bring in a job" {
-  var walk = new_walk(each(0..40))
+fn restore_with_each_file(seed: Int) {
+  var walk = new_walk(seed)
   walk.back_up()
   copies = [copy_files()] + walk.run_and_copy(4)
   var right = copy_files()
@@ -715,4 +715,13 @@ test "no wrong file makes a restore lose a change or bring in a job" {
       expect tried.pages.all(page => page.refusal(0) is none)
     }
   }
+}
+
+test "no wrong file makes a restore lose a change or bring in a job" {
+  restore_with_each_file(each(0..40))
+}
+
+// In these walks, a run is cut off when it has staged a header, and the next run drops that.
+test "a header that was staged and dropped doesn't stand in for the page file's" {
+  restore_with_each_file(each(10155, 1076, 2114, 4133, 7209, 12293))
 }

@@ -136,20 +136,23 @@ pub fn has_header(folder: io.Folder) -> Bool {
   folder.exists(file_name) and read_header(folder.open(file_name), folder) is not none
 }
 
+// A copy of the page file's header, and the file that has it.
+pub data Spare { name: Text, header: Header }
+
 // Returns the copies of a header that are outside the page file, the latest first. The spare one is
-// only behind while a later one is staged.
-pub fn spare_headers(folder: io.Folder) -> List<Header> {
-  var copies = List<Header>()
-  for name in [spare_name, staging_name] {
+// only behind while a later one is staged, so it wins a tie.
+pub fn spare_headers(folder: io.Folder) -> List<Spare> {
+  var copies = List<Spare>()
+  for name in [staging_name, spare_name] {
     bytes = folder.open(name).read_exact(0, pair_bytes) catch io.Error(failure) {
       if is_absent(failure) { continue }
       fail failure
     }
 
-    if staged_header(bytes else []) is some(header) { copies.push(header) }
+    if staged_header(bytes else []) is some(header) { copies.push(Spare { name, header }) }
   }
 
-  copies.sorted_by(header => header.roll.stamp.order()).reversed()
+  copies.sorted_by(spare => spare.header.roll.stamp.order()).reversed()
 }
 
 // A staging file counts, since its pages would be written over those of a new page file.

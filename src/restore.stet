@@ -9,7 +9,7 @@ import ./cluster { Cluster, Outcome, Rebuilt, Recovered }
 import ./home { Home }
 import ./node_log { BrokenLog, Entry, NodeLog }
 import ./page { Page, PageNumber, Version }
-import ./page_file { PageCount, PageFile, Shape, pages_per_batch }
+import ./page_file { PageCount, PageFile, Shape, Spare, pages_per_batch }
 import ./stamp { Mark, Roll }
 import ./store { Store }
 import ./survey { Logs, Survey }
@@ -103,29 +103,36 @@ fn plan_pages(opened: Store, backup: Backup) -> (List<PageNumber>, History) {
 }
 
 fn rebuild_page_file(home: Home, backup: Backup) -> List<Recovered> {
-  (roll, history) = plan_page_file(home, backup)
   shape = backup.header.shape
+  logs = store.logs_in(home, shape.nodes)
+  spare = find_spare(home, logs, backup)
+
+  // A staged header may be one that the store dropped, which would make the right files look wrong.
+  (roll, history) = plan_page_file(
+    home, logs, spare.header.roll, backup,
+  ) catch error.Error(refusal) {
+    if spare.name != page_file.staging_name { fail refusal }
+    fail stamp.fault([spare.name], "is the wrong file, or else {refusal.reason}")
+  }
 
   // Each page is rebuilt once to see that they all can be, and again as it's written.
   outcomes = List.filled_by(shape.pages, page => {
     Recovered { page, outcome: :rebuilt(history.whole_page(backup.page(page)).1) }
   })
 
-  for log in store.logs_in(home, shape.nodes) { log.make_durable() }
+  for log in logs { log.make_durable() }
   page_file.recreate(home.open(), shape, roll, page => history.whole_page(backup.page(page)).0)
   outcomes
 }
 
 // Returns the roll for a new page file and every page's entries, or refuses the restore.
-fn plan_page_file(home: Home, backup: Backup) -> (Roll, History) {
+fn plan_page_file(home: Home, logs: [NodeLog], roll: Roll, backup: Backup) -> (Roll, History) {
   claim io.File.write_at never called
     and io.Folder.save never called
     and io.Folder.remove never called
   claim if succeeds { result.0.archive?.backup == backup.header.id }
 
   shape = backup.header.shape
-  logs = store.logs_in(home, shape.nodes)
-  roll = spare_roll(home, logs, backup)
   archived = read_archive(home, mark_for(backup, roll), shape.pages, _ => true)
 
   // A page was saved as far as it's archived. But if the last checkpoint kept entries, it may have
@@ -144,21 +151,24 @@ fn plan_page_file(home: Home, backup: Backup) -> (Roll, History) {
   (found.agreed(roll), History { archived, logged })
 }
 
-// Returns a copy of the lost roll that names this backup. The logs show up one that's outdated,
-// just as they do an older page file.
-fn spare_roll(home: Home, logs: [NodeLog], backup: Backup) -> Roll {
+// Returns a copy of the lost header that names this backup. The logs show up one that's outdated,
+// just as they do an older page file, and one that was staged and then dropped for another.
+fn find_spare(home: Home, logs: [NodeLog], backup: Backup) -> Spare {
   at_backup = backup.header.stamp
-  usable = page_file.spare_headers(home.open()).filter(header => {
+  seals = logs.map(log => log.head().seal)
+  usable = page_file.spare_headers(home.open()).filter(spare => {
+    header = spare.header
     header.roll.stamp.store == at_backup.store
       and header.shape == backup.header.shape
+      and not seals.any(seal => seal is some(found) and found.stamp.is_rival_of(header.roll.stamp))
       and not Survey.of(logs, header.roll, header.shape.pages, _ => none).is_roll_older
   })
 
-  for header in usable {
-    if header.roll.archive?.backup == backup.header.id { return header.roll }
+  for spare in usable {
+    if spare.header.roll.archive?.backup == backup.header.id { return spare }
   }
 
-  now = Roll.guess(logs.map(log => log.head().seal)).stamp
+  now = Roll.guess(seals).stamp
   if not usable.is_empty()
       or not now.may_share_store(at_backup)
       or now.salvages > at_backup.salvages {

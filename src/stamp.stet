@@ -58,6 +58,10 @@ pub fn Stamp.is_set(self) -> Bool { @store != 0 }
 // Salvage may start from an older page file, so later rolls can repeat the serials of earlier ones.
 pub fn Stamp.order(self) -> (u64, u64) { (@salvages, @serial) }
 
+pub fn Stamp.is_rival_of(self, other: Stamp) -> Bool {
+  @store == other.store and @order() == other.order() and self != other
+}
+
 // This is never 0, which is what the old formats count as.
 pub fn random_number() -> u64 { Random.bytes(8).load_le64(0) | 1 }
 
