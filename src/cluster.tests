@@ -309,3 +309,20 @@ test "an archive adds nothing to a node's first append after a checkpoint" {
 
   expect costs[1] == costs[0]
 }
+
+test "a copy of the page file is refused if a power cut took back its header" {
+  var cluster = new_cluster()
+  _ = cluster.act(1, 0, :submit("ada"))
+  _ = cluster.sync(1)
+  _ = cluster.crash([1])
+  Disk.syncs_before_failure = each(0..6)
+  _ = cluster.checkpoint() catch io.Error(_) { 0 }
+  Disk.syncs_before_failure = none
+  _ = take cluster
+  older = io.read("db/pages")
+  Disk.restart(each(0..4))
+  expect Cluster.open("db").0.read_saved(0).version == 1
+
+  io.save("db/pages", older)
+  expect Cluster.open("db") fails error.Error { .. }
+}

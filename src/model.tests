@@ -723,5 +723,5 @@ test "no wrong file makes a restore lose a change or bring in a job" {
 
 // In these walks, a run is cut off when it has staged a header, and the next run drops that.
 test "a header that was staged and dropped doesn't stand in for the page file's" {
-  restore_with_each_file(each(10155, 1076, 2114, 4133, 7209, 12293))
+  restore_with_each_file(each(10155, 1076, 2114, 4133, 7209, 9399, 12293))
 }

@@ -245,7 +245,7 @@ fn PageFile.check_batch(self, staged: Staged) {
   if staged.header is some(header) and header != @header() {
     theirs = header.roll.stamp
     if theirs.store != @roll.stamp.store { fail stamp.refusal([staging_name], :foreign) }
-    if theirs.order() > @roll.stamp.order() {
+    if theirs.order() >= @roll.stamp.order() {
       fail stamp.refusal([file_name, staging_name], :older)
     }
 

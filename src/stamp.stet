@@ -58,9 +58,7 @@ pub fn Stamp.is_set(self) -> Bool { @store != 0 }
 // Salvage may start from an older page file, so later rolls can repeat the serials of earlier ones.
 pub fn Stamp.order(self) -> (u64, u64) { (@salvages, @serial) }
 
-pub fn Stamp.is_rival_of(self, other: Stamp) -> Bool {
-  @store == other.store and @order() == other.order() and self != other
-}
+pub fn Stamp.is_rival_of(self, other: Stamp) -> Bool { @order() == other.order() and self != other }
 
 // This is never 0, which is what the old formats count as.
 pub fn random_number() -> u64 { Random.bytes(8).load_le64(0) | 1 }
@@ -140,12 +138,14 @@ pub fn Roll.judge(self, seal: Seal, has_grown: Bool) -> Verdict {
   if not seal.stamp.may_share_store(@stamp) { return :refused(:foreign) }
   if seal.stamp.order() > @stamp.order() { return :ahead }
 
+  // A header that a power cut took back lists the same tokens as the one that took its place.
+  if seal.stamp.is_rival_of(@stamp) { return :refused(:rival) }
+
   // A log that's under another node's name is broken, but salvage can still use its entries.
   if @logs.any(listing => listing.token == seal.token) { return :own }
   if not seal.stamp.is_set() { return :refused(:unstamped) }
   if seal.stamp.salvages < @stamp.salvages { return :refused(:before_salvage) }
   if seal.stamp.order() < @stamp.order() { return :refused(:older) }
-  if seal.stamp != @stamp { return :refused(:rival) }
   if has_grown { :ahead } else { :own }
 }
 
