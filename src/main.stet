@@ -122,6 +122,10 @@ fn list(folder: Path) -> u8 {
 
 // Reports each page that can't be read, and returns false if there was one.
 fn each_saved_page<E>(cluster: Cluster, found: fn(Page) fails E) -> Bool {
+  claim if succeeds and result {
+    every number in 0..cluster.page_count() { Cluster.read_saved(_, number) returned _ }
+  }
+
   var is_whole = true
   for number in 0..cluster.page_count() {
     page = cluster.read_saved(number) catch Refused(reason) {
