@@ -59,7 +59,7 @@ None.
 - An entry from another log, at the same place in this one, looks sound.
 - A log whose seal is damaged is past reading. Salvage still uses its entries.
 - If no log agrees with the page file, the refusal names the page file. It names two files if either
-  might be the wrong one, as in a store with one node.
+  might be the wrong one, as in a store with one node, or if they have different stamps of one age.
 - A salvage makes every earlier copy of a file useless, even if it had nothing to give up.
 - If the page file's header is damaged, salvage takes the store to be the one that most logs come
   from, and gives up any log from elsewhere or from before an earlier salvage.
@@ -67,18 +67,21 @@ None.
   sound pages that aren't older than the page file's.
 - A salvaged page keeps its changes up to the gap, and takes the highest version in the logs. If it
   had no image, it starts blank.
-- A backup that's cut off may leave a whole FILE that isn't the latest. The one before it still is.
+- A backup that's cut off leaves no FILE or a whole one. Either that or the one before is the latest.
 - `backup` refuses a FILE that has the name of one of the store's own files, with exit code 2. If
   FILE can't be written, the exit code is 3.
 - A checkpoint archives the entries that it cuts, so in a store with an archive it reads the logs,
   and stops the run if one is missing or past reading. A damaged entry is archived as a gap.
 - While the archive is missing or isn't the right one, changes aren't archived, and nothing says so.
-  Once a checkpoint has cut any, the right one is an older copy.
+  Once a checkpoint has cut any, the right one is an older copy. If the archive can't be opened or
+  written for another reason, such as its permissions, that's a failure of the disk.
+- A copy of the archive only mends a gap in it if nothing has been archived since it was made.
 - Every page that's to be rebuilt needs the archive, unless nothing has been archived since the
   backup.
 - In a restore, a damaged entry is no gap if the archive or a log has a sound one for its version.
 - A sound page with a gap gets the same line from `restore` as a damaged one, and exit code 1.
 - `restore` refuses a damaged or wrong staging file, as recovery does, unless it's rebuilding every
   page. Then it drops that file.
-- A folder in which the making of a store was cut off counts as empty for `restore`.
+- A folder in which the making of a store was cut off counts as empty for `restore`. Once its page
+  file is there, the store is whole, and the backup isn't its own.
 - Salvage ends the archive before it gives anything up, so one that's cut off may have ended it.
