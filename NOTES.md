@@ -4,7 +4,7 @@
 None.
 
 ## Rules that must always hold
-1. A page never leaves a node, for another node or for the page file, before its changes are
+1. A page never leaves a node, for another node, the page file or a backup, before its changes are
    durably logged.
 2. Recovery applies each page's changes in version order, exactly once, and stops at any gap.
 3. A page whose newest copy survives on a living node is never rebuilt.
@@ -22,6 +22,11 @@ None.
     before a whole backup has it.
 12. Restoring never gives anything up, and a refused restore changes nothing.
 13. A damaged, missing, older or foreign archive stops no command but `restore`.
+14. A new store made from a `backup` step's file has exactly the jobs that the table had at that step.
+15. A refused `backup` step leaves no new file, and the backup before it stays the latest.
+16. A script can write no backup outside the folder that `--backups` names.
+17. The `backup` step is no checkpoint: nodes keep their copies, no page is saved to the page file,
+    and no log is emptied. Runs without the step don't pay for it.
 
 ## Other rules
 - An owner is 1 to 30 ASCII letters, digits, dots, dashes or underscores.
@@ -68,8 +73,15 @@ None.
 - A salvaged page keeps its changes up to the gap, and takes the highest version in the logs. If it
   had no image, it starts blank.
 - A backup that's cut off leaves no FILE or a whole one. Either that or the one before is the latest.
-- `backup` refuses a FILE that has the name of one of the store's own files, with exit code 2. If
-  FILE can't be written, the exit code is 3.
+- The `backup` command refuses a FILE that has the name of one of the store's own files, with exit
+  code 2. If FILE can't be written, the exit code is 3.
+- The `backup` step logs every node's changes, because of rule 1. A refused one logs nothing, unless
+  it had opened its folder and got as far as writing.
+- `.` and `..` follow the rule for a backup's name, and are refused as taken.
+- Only the backup's own file can get the step refused as unwritten. If the store's disk fails, or a
+  log is missing, the run stops as at any step. If the folder won't even let the file be removed
+  again, it stays there, and isn't the latest.
+- A step that's cut off may leave a hidden draft in the folder, whose name ends in `~`.
 - A checkpoint archives the entries that it cuts, so in a store with an archive it reads the logs,
   and stops the run if one is missing or past reading. A damaged entry is archived as a gap.
 - While the archive is missing or isn't the right one, changes aren't archived, and nothing says so.
@@ -79,7 +91,9 @@ None.
 - Every page that's to be rebuilt needs the archive, unless nothing has been archived since the
   backup.
 - In a restore, a damaged entry is no gap if the archive or a log has a sound one for its version.
-- A sound page with a gap gets the same line from `restore` as a damaged one, and exit code 1.
+- A sound page with a gap gets the same line from `restore` as a damaged one, and exit code 1. It's
+  left alone even if a `backup` step saved it from past the gap. Moving the page file aside gets it
+  rebuilt from there.
 - `restore` refuses a damaged or wrong staging file, as recovery does, unless it's rebuilding every
   page. Then it drops that file.
 - A folder in which the making of a store was cut off counts as empty for `restore`. Once its page
