@@ -361,6 +361,21 @@ pub fn Cluster.restart_archive(edit self, backup_id: u64) {
   archive.clear(@store.home)
 }
 
+// Fails as `show` would for the lowest page that it would refuse. This changes nothing.
+pub fn Cluster.check_every_page(self) {
+  for page in 0..@page_count() {
+    @check_in_service(page)
+    if newest_holder(@nodes, page) is none { _ = @read_saved(page) }
+  }
+}
+
+// Returns the page as `show` would see it, but gives no node a copy.
+pub fn Cluster.newest_page(edit self, page: PageNumber) -> Page {
+  @check_in_service(page)
+  holder = newest_holder(@nodes, page) else return @read_saved(page)
+  @nodes[holder].hand_over(page, edit @store.pages)
+}
+
 // Reads a page that no node has a copy of, as none has after a checkpoint.
 pub fn Cluster.read_saved(self, page: PageNumber) -> Page {
   require newest_holder(@nodes, page) is none

@@ -326,3 +326,35 @@ test "a copy of the page file is refused if a power cut took back its header" {
   io.save("db/pages", older)
   expect Cluster.open("db") fails error.Error { .. }
 }
+
+test "a page's newest copy is logged as it's given out, and no node gains or loses one" {
+  var cluster = new_cluster()
+  _ = cluster.act(1, 0, :submit("ada"))
+  _ = cluster.act(2, 0, :start)
+  cluster.check_every_page()
+  expect cluster.logged(2).is_empty()
+
+  expect cluster.newest_page(0).jobs[0] == Job { owner: "ada", state: :running, cpu_seconds: 0 }
+  expect cluster.newest_page(1) == Page.blank(1)
+  expect cluster.logged(2) == [(0, 2)] and cluster.saved_version(0) == 0
+  expect cluster.nodes.map(node => node.version_of(0)) == [1, 2, none]
+  expect cluster.nodes.all(node => node.version_of(1) is none)
+}
+
+test "the lowest page that's lost, or is damaged with no copy on a node, is the one refused" {
+  var cluster = new_cluster()
+  _ = cluster.show(1, 0)
+  _ = cluster.show(1, 200)
+  _ = cluster.act(2, 200, :submit("ada"))
+  _ = cluster.sync(2)
+  _ = cluster.crash([2])
+  damaged = each(0, 1, 3)
+  io.open_to_write("db/pages").write_at((damaged + 1) * 4096, "damage")
+
+  expect cluster.newest_page(2) fails Refused.awaiting_recovery(2)
+  if damaged == 1 {
+    expect cluster.check_every_page() fails Refused.out_of_service(1, :no_image)
+  } else {
+    expect cluster.check_every_page() fails Refused.awaiting_recovery(2)
+  }
+}
