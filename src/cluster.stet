@@ -5,6 +5,7 @@
 // node has a copy.
 part recovery
 
+import io
 import ./archive
 import ./backup
 import ./job { Action, Job }
@@ -359,6 +360,23 @@ pub fn Cluster.restart_archive(edit self, backup_id: u64) {
   // This gives a log the new stamp, which shows up a page file that names the backup before.
   _ = @checkpoint()
   archive.clear(@store.home)
+}
+
+// Does the same without a checkpoint. The logs still have entries from before the backup, which a
+// restore passes over.
+pub fn Cluster.restart_archive_in_run(edit self, backup_id: u64) {
+  @store.set_latest_backup(backup_id)
+  @store.reseal_shortest_log()
+
+  // A folder in the archive's place mustn't stop a run.
+  archive.clear(@store.home) catch io.Error { reason: :not_empty, .. } {}
+}
+
+// Logs every node's changes, before a backup has them. If their last batch were later dropped as a
+// torn end, other changes would get its versions, and a restore would pass those over.
+pub fn Cluster.log_everything(edit self) {
+  for edit node in @nodes { _ = node.sync(edit @store.pages) }
+  for log in @store.logs { log.sync_count() }
 }
 
 // Fails as `show` would for the lowest page that it would refuse. This changes nothing.

@@ -1,5 +1,4 @@
 import error
-import io
 import system { FakeDisk }
 import ./node_log
 import ./page_file { Shape }
@@ -357,4 +356,62 @@ test "the lowest page that's lost, or is damaged with no copy on a node, is the 
   } else {
     expect cluster.check_every_page() fails Refused.awaiting_recovery(2)
   }
+}
+
+// Each node's log has entries, and node 2's has the fewest.
+fn busy_cluster() -> Cluster {
+  var cluster = new_cluster()
+  for slot, node in [1, 1, 2, 3, 3] { _ = cluster.act(node, slot, :submit("ada")) }
+  cluster.log_everything()
+  cluster
+}
+
+test "the archive restarts in a run, and the logs and the nodes keep what they have" {
+  var cluster = new_cluster()
+  cluster.restart_archive(1)
+  _ = cluster.act(1, 0, :submit("ada"))
+  _ = cluster.checkpoint()
+  for node in 1..=3 { _ = cluster.act(node, node, :submit("ada")) }
+  cluster.log_everything()
+  cluster.restart_archive_in_run(2)
+
+  expect cluster.store.pages.roll.archive?.backup == 2
+  expect io.read("db/changes.archive") == archive.title.bytes
+  for node in 1..=3 { expect cluster.logged(node) == [(0, node + 1)] }
+  expect cluster.show(3, 0).source is :own_copy and cluster.saved_version(0) == 1
+
+  // Passing a page still takes just two writes and a sync.
+  for node in [1, 2, 3, 1] {
+    changes = Disk.changes_tried
+    _ = cluster.act(node, 100 + cluster.show(node, 100).version, :submit("ada"))
+    expect Disk.changes_tried - changes <= 3
+  }
+
+  _ = cluster.checkpoint()
+  expect cluster.archived().size == 7
+}
+
+test "a page file from before the archive restarted in a run is an older copy" {
+  var cluster = if each(false, true) { new_cluster() } else { busy_cluster() }
+  older = io.read("db/pages")
+  cluster.restart_archive_in_run(1)
+  _ = take cluster
+  Disk.restart(each(0..4))
+  io.save("db/pages", older)
+  expect Cluster.open("db") fails error.Error { .. }
+}
+
+test "a log that has taken another's place isn't resealed when the archive restarts" {
+  var cluster = busy_cluster()
+  store.create("other", Shape { nodes: 3, pages: 4 })
+  io.copy_file("other/node-2.log", "db/node-2.log")
+  expect cluster.restart_archive_in_run(1) fails BrokenLog { node: 2 }
+  expect io.read("db/node-2.log") == io.read("other/node-2.log")
+}
+
+test "once everything is logged, damage to a last batch is a gap, even after a power cut" {
+  _ = busy_cluster()
+  Disk.restart(each(0..8))
+  io.open_to_write("db/node-3.log").write_at(node_log.sealed_bytes + node_log.entry_bytes, "damage")
+  expect Cluster.open("db").1 == [Recovered { page: 0, outcome: :stopped(:gap(4, 5)) }]
 }

@@ -43,7 +43,12 @@ claim never uses NodeLog.append except [Node.sync]
 claim never uses Node.change except [Cluster.act]
 claim never uses Node.receive except [Cluster.fetch, Cluster.recover_page]
 claim never uses weave.rebuild except [Cluster.recover_page, salvage.salvage, restore.restore]
-claim never uses Store.set_latest_backup except [Cluster.restart_archive]
+
+claim never uses Store.set_latest_backup except [
+  Cluster.restart_archive,
+  Cluster.restart_archive_in_run,
+]
+
 claim never uses Cluster.restart_archive except [run_backup]
 claim never uses page_file.recreate except [restore.restore]
 

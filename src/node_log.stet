@@ -9,7 +9,7 @@ import ./home { Home }
 import ./job
 import ./page { Change, PageNumber, Slot, Version }
 import ./page_file { NodeNumber, PageCount, PageFile, has_same_pages }
-import ./stamp { Listing, Seal, Stamp, Token }
+import ./stamp { Listing, Roll, Seal, Stamp, Token }
 
 const magic = "weave log 3\n"
 
@@ -75,18 +75,33 @@ pub fn NodeLog.prepare(self, edit pages: PageFile) {
   listing = pages.roll.logs[@node - 1]
   if listing.is_open { return }
 
-  // A new seal would vouch for whatever has taken the log's place.
-  if @head().seal?.token != listing.token { fail BrokenLog { node: @node } }
-  (file, _, count) = @open_to_append()
-  kept = file.read_exact(sealed_bytes, (count - 1) * entry_bytes)
-    else fail BrokenLog { node: @node }
-
+  kept = @stored_entries(listing.token)
   var roll = copy pages.roll
   token = listing.token.next(keeps_entries: not kept.is_empty())
   roll.logs[@node - 1] = Listing { token, is_open: true }
   @save(Seal { stamp: roll.stamp, token }, kept)
   pages.restamp(roll)
 }
+
+// Gives the log the roll's stamp. It keeps its token and its entries.
+pub fn NodeLog.reseal(self, roll: Roll) {
+  token = roll.logs[@node - 1].token
+  @save(Seal { stamp: roll.stamp, token }, @stored_entries(token))
+}
+
+// Returns the bytes that follow the seal, to be saved under a new one.
+fn NodeLog.stored_entries(self, token: Token) -> List<u8> {
+  // A new seal would vouch for whatever has taken the log's place.
+  if @head().seal?.token != token { fail BrokenLog { node: @node } }
+  (file, _, count) = @open_to_append()
+  file.read_exact(sealed_bytes, (count - 1) * entry_bytes) else fail BrokenLog { node: @node }
+}
+
+// The header's count, which includes the seal.
+pub fn NodeLog.count(self) -> Int { @open_to_append().2 }
+
+// Gets the latest count onto the disk, so that damage to the last batch can't pass for a torn end.
+pub fn NodeLog.sync_count(self) { @open_to_append().0.sync() }
 
 // Returns once the entries are on the disk.
 pub fn NodeLog.append(self, entries: [Entry]) {

@@ -189,6 +189,13 @@ pub fn Store.set_latest_backup(edit self, backup: u64) {
   @pages.restamp(Roll { ..@pages.roll, archive: Mark { backup } })
 }
 
+// Gives one log the page file's stamp, as cutting them would. Any will do, and it's written anew.
+pub fn Store.reseal_shortest_log(self) {
+  counts = @logs.map(log => log.count())
+  shortest = counts.find_min_by(count => count) else panic("a store has a node")
+  @logs[shortest].reseal(@pages.roll)
+}
+
 pub fn Store.read_logs(self) -> Logs { @survey.read_logs(@logs, @pages.shape.pages) }
 
 // Cuts each log down to its own share of these entries, and archives those of other pages.
