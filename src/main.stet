@@ -3,6 +3,7 @@ import cli
 import error
 import io
 import ./backup { Backup, NameTaken }
+import ./backup_step { Folders }
 import ./cluster { Cluster, Refused }
 import ./driver { BadScript }
 import ./node { Node }
@@ -18,8 +19,9 @@ import ./archive
 
 // Keeps a table of jobs in one page file, which simulated nodes share.
 type Command =
-  | init(folder: cli.File, Sizes)              // create a store
-  | run(folder: cli.File, script: cli.File?)   // take the steps in a script, or on standard input
+  | init(folder: cli.File, Sizes)  // create a store
+  // take the steps in a script, or on standard input
+  | run(folder: cli.File, script: cli.File?, RunOptions)
   | recover(folder: cli.File)                  // rebuild the pages that the last run lost
   | list(folder: cli.File)                     // print every job
   | logs(folder: cli.File)                     // print the logs, woven together, without recovering
@@ -32,8 +34,13 @@ data Sizes {
   pages: PageCount = 10,  // how many pages it has, of 100 jobs each
 }
 
+data RunOptions {
+  backups: cli.File?,  // the folder that `backup` steps write to
+}
+
 Command is cli.Cli
 Sizes is cli.Cli
+RunOptions is cli.Cli { backups as "--backups DIR" }
 
 // The claims on these functions are about the whole program, since there's no other way in.
 claim never uses Store.cut_logs except [Cluster.checkpoint, salvage.salvage]
@@ -50,6 +57,7 @@ claim never uses Store.set_latest_backup except [
 ]
 
 claim never uses Cluster.restart_archive except [run_backup]
+claim never uses Cluster.restart_archive_in_run except [backup_step.back_up]
 claim never uses page_file.recreate except [restore.restore]
 
 // Changes are only given up when a person asks for that.
@@ -72,7 +80,7 @@ fn init(folder: Path, sizes: Sizes) -> u8 {
   exit_ok
 }
 
-fn run(folder: Path, script: cli.File?) -> u8 {
+fn run(folder: Path, script: cli.File?, options: RunOptions) -> u8 {
   input = io.reader_or_stdin(script?.path()) catch e {
     return io.report(exit_bad_input, "weave: {e}")
   }
@@ -80,15 +88,16 @@ fn run(folder: Path, script: cli.File?) -> u8 {
   (opened, recovered) = Cluster.open(folder)
   driver.print_recovered(recovered)
   var cluster = take opened
-  run_script(edit cluster, input) catch BrokenLog(log) {
+  folders = options.backups.map(backups => Folders { backups: backups.path(), store: folder })
+  run_script(edit cluster, input, folders) catch BrokenLog(log) {
     cluster.rescue()
     fail log
   }
 }
 
-fn run_script(edit cluster: Cluster, take input: io.Reader) -> u8 {
+fn run_script(edit cluster: Cluster, take input: io.Reader, folders: Folders?) -> u8 {
   var is_script_bad = false
-  driver.run(edit cluster, input) catch BadScript(fault) {
+  driver.run(edit cluster, input, folders) catch BadScript(fault) {
     match fault {
       :line(number, mistake) => io.print_error("weave: line {number}: {mistake.message}")
       :unreadable(failure) => io.print_error("weave: {failure}")
@@ -165,7 +174,7 @@ fn run_backup(folder: Path, file: Path) -> u8 {
   var jobs = 0
   backup.save(file, header, add => {
     is_whole = each_saved_page(cluster, page => {
-      jobs += page.jobs.count(job => job is not none)
+      jobs += page.job_count()
       add(page)
     })
 
@@ -175,8 +184,7 @@ fn run_backup(folder: Path, file: Path) -> u8 {
   }
 
   cluster.restart_archive(header.id)
-  pages = report.pages(header.shape.pages)
-  Console.print("backup: saved {pages} and {jobs.with_noun("job", "jobs")}")
+  Console.print(report.backup_line(header.shape.pages, jobs))
   exit_ok
 }
 
@@ -237,7 +245,7 @@ fn perform(command: Command) -> u8 {
 
   match command {
     :init(folder, sizes) => init(folder.path(), sizes)
-    :run(folder, script) => run(folder.path(), script)
+    :run(folder, script, options) => run(folder.path(), script, options)
     :recover(folder) => recover(folder.path())
     :logs(folder) => print_logs(folder.path())
     :salvage(folder) => run_salvage(folder.path())

@@ -1605,3 +1605,94 @@ test "a backup and an archive in the first format are restored" with scenarios {
     expect run_command("list db") == CommandResult { stdout: "job 7 ada running 42s\n" }
   })
 }
+
+const with_backups = "run db --backups safe"
+
+// Runs a scene on a machine that also has the folder safe.
+fn with_safe(pages: Int = 4, scene: fn()) {
+  with_store_of(pages, () => {
+    write_file("safe/about.txt", "Backups go here.\n")
+    scene()
+  })
+}
+
+test "a script takes a backup at noon, and the run goes on" with scenarios {
+  with_safe(pages: 2, () => {
+    script = "1 submit 7 ada\n2 start 7\n2 sync\nbackup noon\n2 show 7\n3 charge 7 42\n"
+      + "3 submit 105 bob\n3 sync\nbackup noon\ncrash 3\nbackup evening\ncrash 1 2\nbackup evening\n"
+    crash = "crash: 0 changes never logged; newest copies: 0 on living nodes, "
+      + "0 in the page file, 2 lost (pages 0 1)"
+    expect_lines(run_command(with_backups, input: script), [
+      "node 1: job 7 ada queued 0s (page 0 v1, read from the page file)",
+      "node 2: job 7 ada running 0s (page 0 v2, passed by node 1)",
+      "node 2: logged 1 change",
+      "backup: saved 2 pages and 1 job",
+      "node 2: job 7 ada running 0s (page 0 v2)",
+      "node 3: job 7 ada running 42s (page 0 v3, passed by node 2)",
+      "node 3: job 105 bob queued 0s (page 1 v1, read from the page file)",
+      "node 3: logged 2 changes",
+      "refused: the name noon is taken",
+      crash,
+      "refused: page 0 is waiting for recovery",
+      crash,
+      "refused: every node is down",
+    ])
+
+    expect_lines(run_command("logs db"), [
+      "page 0: v0 in the page file",
+      "  v1 in log 1: job 7 ada queued 0s",
+      "  v2 in log 2: job 7 ada running 0s",
+      "  v3 in log 3: job 7 ada running 42s",
+      "page 1: v0 in the page file",
+      "  v1 in log 3: job 105 bob queued 0s",
+    ])
+
+    write_file("db/pages", "The page file was overwritten by mistake.\n")
+    expect_lines(run_command("restore db safe/noon"), [
+      "restore: page 0 rebuilt to v3, from v2 in the backup and log 3",
+      "restore: page 1 rebuilt to v1, from v0 in the backup and log 3",
+      in_service,
+    ])
+
+    expect_lines(run_command("restore spare safe/noon"), [
+      "restore: created a store for 3 nodes and jobs 0 to 199, as it was at the backup",
+    ])
+
+    expect_lines(run_command("list spare"), ["job 7 ada running 0s"])
+    expect_lines(run_command("run db", input: "backup evening\n1 show 7\n"), [
+      "refused: this run has no folder for backups",
+      "node 1: job 7 ada running 42s (page 0 v3, read from the page file)",
+    ])
+
+    expect run_command(with_backups, input: "backup evening\nbackup ../night\n1 show 7\n")
+      == CommandResult {
+        exit_code: 2,
+        stdout: "backup: saved 2 pages and 2 jobs\n",
+        stderr: "weave: line 2: a backup's name is 1 to 30 letters, digits, dots, dashes or "
+          + "underscores\n",
+      }
+  })
+}
+
+test "a step's backup has the unlogged changes too, and they no longer die with their node"
+    with scenarios {
+  with_safe(() => {
+    write_file("script", "1 submit 7 ada\nbackup noon\ncrash 1\n2 recover\n2 start 7\n")
+    expect run_command(each("run db script --backups safe", "run --backups safe db script")).stdout
+        .lines()[1..3]
+      == [
+        "backup: saved 4 pages and 1 job",
+        "crash: 0 changes never logged; newest copies: 0 on living nodes, "
+          + "0 in the page file, 1 lost (page 0)",
+      ]
+
+    damage_page(0)
+    expect_lines(run_command("restore db safe/noon"), [
+      "restore: page 0 rebuilt to v2, from v1 in the backup and log 2",
+      in_service,
+    ])
+
+    expect_lines(run_command("restore spare safe/noon"), [created])
+    expect_lines(run_command("list spare"), ["job 7 ada queued 0s"])
+  })
+}

@@ -35,6 +35,8 @@ pub fn Page.apply(edit self, change: Change) {
   @version += 1
 }
 
+pub fn Page.job_count(self) -> Int { @jobs.count(job => job is not none) }
+
 // Moves the version on without the changes in between. This is only for salvage.
 pub fn Page.skip_to(edit self, version: Version) {
   require version >= @version

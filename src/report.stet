@@ -1,4 +1,5 @@
 // The wording of what the commands print.
+import ./backup_step { NoBackup }
 import ./cluster { Assessment, Obstacle, Rebuilt, Recovered, Refused, Reply }
 import ./job { Job }
 import ./node_log { Entry }
@@ -71,6 +72,18 @@ pub fn recovery_line(recovered: Recovered) -> Text {
       "recovery: page {recovered.page} rebuilt to v{rebuilt.to}, from v{rebuilt.from} {place} "
         + "and {numbered("log", rebuilt.logs)}"
     }
+  }
+}
+
+pub fn backup_line(page_count: Int, jobs: Int) -> Text {
+  "backup: saved {pages(page_count)} and {jobs.with_noun("job", "jobs")}"
+}
+
+pub fn backup_refusal(reason: NoBackup) -> Text {
+  match reason {
+    :no_folder => "this run has no folder for backups"
+    :taken(name) => "the name {name} is taken"
+    :unwritten(name, _) => "backup {name} couldn't be written"
   }
 }
 

@@ -1,4 +1,5 @@
 // Reads the lines of a script, each of which is one step of a simulation.
+import ./backup_step { Name }
 import ./cluster { JobId }
 import ./job { Action, Owner, Seconds }
 import ./page_file { NodeNumber, max_nodes }
@@ -9,6 +10,7 @@ pub type Step =
   | sync(NodeNumber)
   | save(NodeNumber)
   | checkpoint
+  | backup(Name)
   | crash(List<NodeNumber>)
   | restart(NodeNumber)
   | recover(NodeNumber, limit: Int?)
@@ -19,6 +21,7 @@ pub table Mistake | message: LogLine {
   bad_node        | "expected a node's number, from 1 to {max_nodes}"
   bad_job         | "expected a job's number"
   bad_owner       | "an owner is 1 to {job.max_owner_bytes} letters, digits, dots, dashes or underscores"
+  bad_name        | "a backup's name is 1 to {job.max_owner_bytes} letters, digits, dots, dashes or underscores"
   bad_seconds     | "expected a whole number of seconds"
   bad_limit       | "expected how many pages to recover"
 }
@@ -31,6 +34,7 @@ pub fn parse(line: [u8]) -> Step? {
     [] => none
     ["crash", _, ..] => :crash(words[1..].map(word => parse_node(word)))
     ["restart", node] => :restart(parse_node(node))
+    ["backup", name] => :backup(Name.of(name) else fail Mistake.bad_name)
     [node, "submit", id, owner] => act(node, id, :submit(parse_owner(owner)))
     [node, "start", id] => act(node, id, :start)
     [node, "charge", id, seconds] => act(node, id, :charge(parse_seconds(seconds)))

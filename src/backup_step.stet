@@ -1,0 +1,88 @@
+// The backup that a script takes while its run goes on.
+import io
+import ./backup { Header, NameTaken }
+import ./cluster { Cluster, Refused }
+import ./job { Owner }
+import ./stamp
+import ./store
+
+pub type Name = Owner
+
+// The folder for a run's backups, and the one that its store is in.
+pub data Folders { backups: Path, store: Path }
+
+// The step may also be refused by the cluster. Either way the run goes on.
+pub type NoBackup = no_folder | taken(Name) | unwritten(Name, io.Error)
+
+pub data Saved { pages: Int, jobs: Int }
+
+pub fn back_up(edit cluster: Cluster, given: Folders?, name: Name) -> Saved {
+  folders = given else fail NoBackup.no_folder
+  if cluster.first_living() is none { fail Refused.all_down }
+  is_free = is_name_free(folders, name) catch failure {
+    cluster.check_every_page()  // A page's refusal comes first.
+    fail NoBackup.unwritten(name, failure)
+  }
+
+  if not is_free { fail NoBackup.taken(name) }
+  cluster.check_every_page()
+  cluster.log_everything()
+  header = cluster.new_backup_header()
+  jobs = save(edit cluster, folders.backups, name, header) catch e {
+    match e {
+      io.Error(failure) if failure.reason is not :exists => fail NoBackup.unwritten(name, failure)
+      io.Error(_) | NameTaken(_) => fail NoBackup.taken(name)
+      StoreFailure(store_failure) => fail store_failure.cause
+      else => fail e
+    }
+  }
+
+  cluster.restart_archive_in_run(header.id)
+  Saved { pages: header.shape.pages, jobs }
+}
+
+// Fails if the folder can't be opened.
+fn is_name_free(folders: Folders, name: Name) -> Bool {
+  folder = io.Folder.open_to_edit(folders.backups)
+  name != "."
+    and name != ".."
+    and not folder.exists(name)
+    and not store.is_own_file(folders.store, "{folders.backups}/{name}")
+}
+
+// A plain io.Error would be taken for a failure of the backup's file.
+data StoreFailure { cause: io.Error }
+
+// Returns how many jobs it saved. It's written as a draft, since another store's run may want the
+// same name, and only a rename can take a name without replacing a file.
+fn save(edit cluster: Cluster, folder: Path, name: Name, header: Header) -> Int {
+  file: Path = "{folder}/{name}"
+  draft: Path = "{folder}/.{name}.{stamp.random_number()}~"
+  var jobs = 0, written: io.Stat? = none
+  {
+    backup.save(draft, header, add => {
+      for number in 0..cluster.page_count() {
+        page = cluster.newest_page(number) catch io.Error(cause) { fail StoreFailure { cause } }
+        jobs += page.job_count()
+        add(page)
+      }
+    })
+
+    written = io.stat(draft)
+    io.rename_new(draft, file)
+  } catch io.Error(failure) {
+    // A rename may fail after it has moved the file. If these fail too, there's no more to be done.
+    if written is some(ours) {
+      remove_if_same(file, ours) catch _ {}
+    }
+
+    io.remove(draft) catch _ {}
+    fail io.error(file, failure.reason)
+  }
+
+  jobs
+}
+
+fn remove_if_same(file: Path, ours: io.Stat) {
+  if io.stat(file) is some(found) and found.is_same_file(ours) { io.remove(file) }
+}
