@@ -51,18 +51,27 @@ pub fn check_free(path: Path) {
 // fail, and then there's no file.
 pub fn save<E>(path: Path, header: Header, fill: fn(fn(Page) fails io.Error) fails E | io.Error) {
   io.save_with(path, add => {
-    start = header.encode()
-    var checksum = crc.crc32c(0, start)
-    add(start)
-    fill(page => {
-      block = page.encode()
-      checksum = crc.crc32c(checksum, block)
-      add(block)
-    })
-
-    add(checksum.le_bytes())
+    write(header, fill, add)
     check_free(path)  // Writing may have taken a long time.
   })
+}
+
+// Passes a backup's bytes to `add`.
+pub fn write<E>(
+  header: Header,
+  fill: fn(fn(Page) fails io.Error) fails E | io.Error,
+  add: fn([u8]) fails io.Error,
+) {
+  start = header.encode()
+  var checksum = crc.crc32c(0, start)
+  add(start)
+  fill(page => {
+    block = page.encode()
+    checksum = crc.crc32c(checksum, block)
+    add(block)
+  })
+
+  add(checksum.le_bytes())
 }
 
 // A backup that was sound, from end to end, when it was opened.

@@ -1,6 +1,6 @@
 // The backup that a script takes while its run goes on.
 import io
-import ./backup { Header, NameTaken }
+import ./backup { Header }
 import ./cluster { Cluster, Refused }
 import ./job { Owner }
 import ./stamp
@@ -28,10 +28,13 @@ pub fn back_up(edit cluster: Cluster, given: Folders?, name: Name) -> Saved {
   cluster.check_every_page()
   cluster.log_everything()
   header = cluster.new_backup_header()
-  jobs = save(edit cluster, folders.backups, name, header) catch e {
+  var jobs = 0
+  save_new(folders.backups, name, add => {
+    jobs = write_pages(edit cluster, header, add)
+  }) catch e {
     match e {
-      io.Error(failure) if failure.reason is not :exists => fail NoBackup.unwritten(name, failure)
-      io.Error(_) | NameTaken(_) => fail NoBackup.taken(name)
+      io.Error(failure) if failure.reason is :exists => fail NoBackup.taken(name)
+      io.Error(failure) => fail NoBackup.unwritten(name, failure)
       StoreFailure(store_failure) => fail store_failure.cause
       else => fail e
     }
@@ -53,21 +56,28 @@ fn is_name_free(folders: Folders, name: Name) -> Bool {
 // A plain io.Error would be taken for a failure of the backup's file.
 data StoreFailure { cause: io.Error }
 
-// Returns how many jobs it saved. It's written as a draft, since another store's run may want the
-// same name, and only a rename can take a name without replacing a file.
-fn save(edit cluster: Cluster, folder: Path, name: Name, header: Header) -> Int {
+// Returns how many jobs it wrote.
+fn write_pages(edit cluster: Cluster, header: Header, add: fn([u8]) fails io.Error) -> Int {
+  var jobs = 0
+  backup.write(header, add_page => {
+    for number in 0..cluster.page_count() {
+      page = cluster.newest_page(number) catch io.Error(cause) { fail StoreFailure { cause } }
+      jobs += page.job_count()
+      add_page(page)
+    }
+  }, add)
+
+  jobs
+}
+
+// Durably makes the file, or else leaves nothing. Another store's run may want the same name, so
+// it's written as a draft, and then renamed if the name is still free.
+fn save_new<E>(folder: Path, name: Name, fill: fn(fn([u8]) fails io.Error) fails E | io.Error) {
   file: Path = "{folder}/{name}"
   draft: Path = "{folder}/.{name}.{stamp.random_number()}~"
-  var jobs = 0, written: io.Stat? = none
+  var written: io.Stat? = none
   {
-    backup.save(draft, header, add => {
-      for number in 0..cluster.page_count() {
-        page = cluster.newest_page(number) catch io.Error(cause) { fail StoreFailure { cause } }
-        jobs += page.job_count()
-        add(page)
-      }
-    })
-
+    io.stage_with(file, at: draft, fill: add => fill(add))
     written = io.stat(draft)
     io.rename_new(draft, file)
   } catch io.Error(failure) {
@@ -79,8 +89,6 @@ fn save(edit cluster: Cluster, folder: Path, name: Name, header: Header) -> Int 
     io.remove(draft) catch _ {}
     fail io.error(file, failure.reason)
   }
-
-  jobs
 }
 
 fn remove_if_same(file: Path, ours: io.Stat) {

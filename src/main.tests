@@ -1696,3 +1696,196 @@ test "a step's backup has the unlogged changes too, and they no longer die with 
     expect_lines(run_command("list spare"), ["job 7 ada queued 0s"])
   })
 }
+
+// The paths of the files in safe, even hidden ones.
+fn safe_files() -> List<Text> {
+  var paths = List<Text>()
+  main_host().edit_disk(disk => { paths = disk.files.keys() })
+  paths.filter(path => path.starts_with("safe/")).sorted()
+}
+
+// Loses the page file, and expects just this one of the backups to bring back these jobs.
+fn expect_latest(latest: Str, others: [Str], jobs: Str) {
+  remove_file("db/pages")
+  for file in others { expect_restore_refused(not_latest(file), file) }
+  expect run_command("restore db {latest}").exit_code == 0
+  expect run_command("list db") == CommandResult { stdout: jobs }
+}
+
+test "a backup step is refused for the first reason that applies, and changes nothing"
+    with scenarios {
+  with_safe(() => {
+    work_after_backup()
+    (folder, is_down) = (each("", "safe", "missing"), each(false, true))
+    (name, is_damaged) = (each("noon", "about.txt"), each(false, true))
+    if is_damaged { damage_page(3) }
+    expected = if folder == "" {
+      "this run has no folder for backups"
+    } else if is_down {
+      "every node is down"
+    } else if folder == "safe" and name == "about.txt" {
+      "the name about.txt is taken"
+    } else if is_damaged {
+      "page 3 is out of service: it's damaged in the page file"
+    } else if folder == "missing" {
+      "backup {name} couldn't be written"
+    } else {
+      return
+    }
+
+    (before, after) = if is_down { ("crash 1 2 3", "restart 1") } else { ("2 sync", "crash 1") }
+    result = run_command(
+      if folder == "" { "run db" } else { "run db --backups {folder}" },
+      input: "1 finish 7\n{before}\nbackup {name}\n{after}\n",
+    )
+
+    expect result.exit_code == 0 and result.stdout.lines().last_items(2)[0] == "refused: {expected}"
+    reason = "weave: \"missing\": no such file or folder\n"
+    expect result.stderr == if expected.contains("written") { reason } else { "" }
+    expect safe_files() == ["safe/about.txt"] and not has_folder("missing")
+
+    // The step didn't log the job's finish.
+    expect_latest("monday", others: [], later_jobs)
+  })
+}
+
+test "a backup step never takes a folder's name, or one that the store needs" with scenarios {
+  with_safe(() => {
+    (folder, name) = each(
+      ("safe", "."),
+      ("safe", ".."),
+      (".", "safe"),
+      ("db", "pages.staged"),
+      ("db/.", "node-4.log"),
+      ("safe/../db", "changes.archive"),
+    )
+
+    before = all_files()
+    expect_lines(run_command("run db --backups {folder}", input: "backup {name}\n"), [
+      "refused: the name {name} is taken",
+    ])
+
+    expect all_files() == before
+    expect_lines(run_command(with_backups, input: "backup pages\n"), [
+      "backup: saved 4 pages and 0 jobs",
+    ])
+  })
+}
+
+test "a gap refuses a backup step, and a damaged page that a node holds doesn't" with scenarios {
+  with_safe(() => {
+    crash_all_after(relay)
+    damage_entry(node: 3, index: 0)
+    result = run_command(with_backups, input: "backup noon\n")
+    expect result.exit_code == 1 and result.stdout.lines().last() == "refused: {gap_in_page_0}"
+    expect run_command("salvage db").exit_code == 0
+
+    running = start_command(with_backups)
+    running.type_text("1 show 100\n")
+    wait_for(1s, () => running.stdout().contains("job 100"))
+    damage_page(1)
+    running.type_text("backup noon\ncrash 1 2 3\n")
+    running.close_input()
+    expect running.wait_for_exit(1s) == 0
+    expect_lines(run_command("restore db safe/noon"), [
+      "restore: page 1 rebuilt to v1, from v1 in the backup",
+      in_service,
+    ])
+  })
+}
+
+test "a backup that doesn't fit on the disk is refused, and the run goes on" with scenarios {
+  with_safe(pages: 40, () => {
+    work_after_backup()
+    main_host().edit_disk(disk => { disk.free_bytes = 100_000 })
+    result = run_command(with_backups, input: "1 show 7\nbackup noon\n1 submit 300 ada\n")
+    expect result.exit_code == 0
+      and result.stdout.lines().last_items(2) == [
+        "refused: backup noon couldn't be written",
+        "node 1: job 300 ada queued 0s (page 3 v1, read from the page file)",
+      ]
+
+    expect result.stderr == "weave: \"safe/noon\": the disk is full\n"
+    expect safe_files() == ["safe/about.txt"]
+    main_host().edit_disk(disk => { disk.free_bytes = 1_000_000 })
+    expect_latest("monday", others: [], later_jobs + "job 300 ada queued 0s\n")
+  })
+}
+
+test "each step's backup is the latest in turn, whatever has the archive's name" with scenarios {
+  with_safe(() => {
+    work_after_backup()
+    expect run_command("recover db").exit_code == 0
+    kind = each("archive", "nothing", "text", "folder")
+    if kind != "archive" { remove_file(archive_file) }
+    if kind == "text" { write_file(archive_file, "text") }
+    if kind == "folder" { write_file("{archive_file}/notes", "") }
+    script = "1 submit 300 ada\nbackup noon\ncheckpoint\n2 start 300\nbackup evening\n"
+    expect run_command(
+      with_backups,
+      input: script + "3 finish 300\n3 sync\ncrash 1 2 3\n",
+    ).exit_code == 0
+    expect_latest("safe/evening", ["monday", "safe/noon"], later_jobs + "job 300 ada done 0s\n")
+  })
+}
+
+test "a page file or a spare header from before a backup step is an older copy" with scenarios {
+  with_safe(() => {
+    back_up()
+    name = each("pages", "header.archive")
+    older = contents_of("db/{name}")
+    expect run_command(with_backups, input: "backup noon\ncrash 1 2 3\n").exit_code == 0
+    if name == "pages" {
+      return expect_refused(name, older, "is an older copy", jobs: "")
+    }
+
+    remove_file("db/pages")
+    write_file("db/{name}", older)
+    expect_restore_refused(
+      refusal(`"header.archive" is missing, damaged or not the right one, and so is "pages"`)
+    )
+  })
+}
+
+test "whatever fails during a backup step, it or the one before restores every change"
+    with scenarios {
+  set_time_limit(120s)
+  with_safe(pages: 1, () => {
+    back_up()
+    expect run_command("run db", input: "2 submit 7 ada\n").exit_code == 0
+    script = "1 start 7\nbackup noon\ncrash 1 2 3\n"
+    printed = simulate(() => run_command(with_backups, input: script)).stdout
+    if each(false, true) { power_loss() }
+    if each(false, true) { expect run_command("recover db").exit_code == 0 }
+
+    remove_file("db/pages")
+    works = ["monday", "safe/noon"].map(file => run_command("restore db {file}").exit_code == 0)
+    expect works[0] != works[1]
+    if printed.contains("backup: saved") { expect works[1] }
+    if printed.contains("refused") { expect works[0] and read_file_bytes("safe/noon") is none }
+
+    (before, jobs) = ("job 7 ada queued 0s\n", "job 7 ada running 0s\n")
+    listed = run_command("list db")
+    if read_file_bytes("safe/noon") is none {
+      expect listed.exit_code == 0 and (listed.stdout == jobs or listed.stdout == before)
+      return
+    }
+
+    expect listed == CommandResult { stdout: jobs }
+    expect run_command("restore spare safe/noon").exit_code == 0
+    expect run_command("list spare") == CommandResult { stdout: jobs }
+  })
+}
+
+test "of two stores that back up under one name at once, one is refused" with scenarios {
+  with_safe(() => {
+    expect run_command("init other --pages 1").exit_code == 0
+    check_concurrent(
+      with_backups,
+      "run other --backups safe",
+      reads: ["restore db safe/noon", "restore other safe/noon"],
+      first_input: "backup noon\n",
+      second_input: "backup noon\n",
+    )
+  })
+}
