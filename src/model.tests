@@ -6,6 +6,7 @@ import io
 import random
 import system { FakeDisk }
 import ./backup { Backup }
+import ./backup_step { Folders, NoBackup, Saved }
 import ./cluster { Assessment, Cluster, Obstacle, Recovered, Refused }
 import ./job { Action, Job }
 import ./node_log { BrokenLog, entry_bytes, sealed_bytes }
@@ -72,6 +73,10 @@ data Walk {
   does_damage: Bool = false,
   met: Set<Text> = Set(),  // the kinds of trouble that the walk has run into
   backups: Int = 0,
+  has_backup_steps: Bool = false,
+
+  // The latest backup is one of these, the newest first. A step that's cut off leaves it in doubt.
+  may_be_latest: List<Int> = [],
   holes: Set<(Int, Int)> = Set(),  // each page and version that was damaged since the latest backup
 }
 
@@ -260,6 +265,7 @@ fn Walk.step(edit self, edit cluster: Cluster) {
     return
   }
 
+  if @has_backup_steps and @rng.below(15) == 0 { return @back_up_in_run(edit cluster) }
   neighbor = node % node_count + 1
   match @rng.below(30) {
     0 => @checkpoint(edit cluster)
@@ -362,9 +368,9 @@ fn Walk.salvage(edit self) {
   }
 }
 
-fn new_walk(seed: Int, does_damage: Bool = false) -> Walk {
+fn new_walk(seed: Int, does_damage: Bool = false, has_backup_steps: Bool = false) -> Walk {
   store.create("db", Shape { nodes: node_count, pages: page_count })
-  Walk { rng: random.new(seed), does_damage }
+  Walk { rng: random.new(seed), does_damage, has_backup_steps }
 }
 
 test "a cluster agrees with the model, whichever nodes die" {
@@ -589,7 +595,62 @@ test "every file from before a salvage is refused" {
   walk.try_each_file(copies + [at_salvage], must_refuse: true)
 }
 
-fn Walk.latest_backup(self) -> Path { "./backup-{@backups}" }
+fn backup_path(number: Int) -> Path { "./backup-{number}" }
+
+// The backup has each page as `show` would give it, so every change has left its node. The model's
+// copies and saved pages stay as they are.
+fn Walk.back_up_in_run(edit self, edit cluster: Cluster) {
+  @backups += 1
+  (name, file) = ("backup-{@backups}", backup_path(@backups))
+  refusal =
+    List.filled_by(page_count, at => @pages[at].refusal(at)).filter_map(each => each).first()
+  @may_be_latest.insert(0, @backups)
+  folders = Folders { backups: ".", store: "db" }
+  saved = backup_step.back_up(edit cluster, folders, name) catch failure {
+    match failure {
+      Refused(reason) => expect reason == refusal
+      NoBackup(reason) => {
+        expect reason is :unwritten(_, _)
+
+        // The failing disk ends the run, since the model can't tell what the step had logged.
+        _ = @may_be_latest.remove(0)
+        fail io.error(file, :other)
+      }
+      else => fail failure
+    }
+
+    _ = @may_be_latest.remove(0)
+    @met.add("step refused")
+    is_left = io.exists(file)
+    expect not is_left
+    return
+  }
+
+  @may_be_latest = [@backups]
+  for node in 1..=node_count { @log_changes_of(node) }
+  jobs = @pages.sum(page => slots.count(slot => page.job(slot) is not none))
+  expect refusal is none and saved == Saved { pages: page_count, jobs }
+  @met.add("step saved")
+
+  opened = Backup.open(file)
+  for number, page in @pages {
+    found = opened.page(number)
+    expect found.version == page.changes.size
+    page.expect_jobs(found)
+  }
+}
+
+fn Walk.restore_from_latest(self) -> restore.Done {
+  for number in @may_be_latest[..@may_be_latest.size - 1] {
+    if not io.exists(backup_path(number)) { continue }
+    return restore.restore("db", Backup.open(backup_path(number))) catch error.Error(refusal) {
+      if "{refusal.reason}".contains("latest backup") { continue }
+      fail refusal
+    }
+  }
+
+  restore.restore("db", Backup.open(backup_path(@may_be_latest[@may_be_latest.size - 1])))
+}
 
 // Salvages first, if a page is out of service.
 fn Walk.back_up(edit self) {
@@ -600,18 +661,19 @@ fn Walk.back_up(edit self) {
   var cluster = Cluster.open("db").0
   header = cluster.new_backup_header()
   @backups += 1
-  backup.save(@latest_backup(), header, add => {
+  backup.save(backup_path(@backups), header, add => {
     for number in 0..page_count { add(cluster.read_saved(number)) }
   })
 
   cluster.restart_archive(header.id)
+  @may_be_latest = [@backups]
   @holes.clear()
 }
 
 // A page may only stay out of service because of an entry that was damaged.
 fn Walk.restore(edit self) {
   before = copy_files()
-  done = restore.restore("db", Backup.open(@latest_backup())) catch error.Error(refusal) {
+  done = @restore_from_latest() catch error.Error(refusal) {
     expect copy_files() == before
     fail refusal
   }
@@ -695,8 +757,8 @@ test "walks with restores run into every kind of outcome" {
 }
 
 // The page file is missing, so this is one fault more than a store is protected against otherwise.
-fn restore_with_each_file(seed: Int) {
-  var walk = new_walk(seed)
+fn restore_with_each_file(seed: Int, has_backup_steps: Bool = false) {
+  var walk = new_walk(seed, has_backup_steps: has_backup_steps)
   walk.back_up()
   copies = [copy_files()] + walk.run_and_copy(4)
   var right = copy_files()
@@ -724,4 +786,31 @@ test "no wrong file makes a restore lose a change or bring in a job" {
 // In these walks, a run is cut off when it has staged a header, and the next run drops that.
 test "a header that was staged and dropped doesn't stand in for the page file's" {
   restore_with_each_file(each(10155, 1076, 2114, 4133, 7209, 9399, 12293))
+}
+
+test "a cluster agrees with the model, whenever a script takes its backups" {
+  var walk = new_walk(each(0..50), does_damage: each(false, true), has_backup_steps: true)
+  walk.run_with_damage(4)
+}
+
+test "a page restored from a step's backup has every logged change and no other" {
+  var walk = new_walk(each(0..150), does_damage: each(false, true), has_backup_steps: true)
+  Disk.garbles_torn_writes = walk.rng.below(2) == 0
+  walk.run_with_restores(5)
+}
+
+test "walks with backup steps run into every kind of outcome" {
+  var walk = new_walk(0, does_damage: true, has_backup_steps: true)
+  walk.run_with_restores(100)
+  expect walk.met.has_all(Set.of(["step saved", "step refused", "restored", "not restored"]))
+}
+
+test "no older copy of a file loses a change or brings in a job, after backup steps" {
+  var walk = new_walk(each(0..100), has_backup_steps: true)
+  copies = [copy_files()] + walk.run_and_copy(5)
+  walk.try_each_file(copies)
+}
+
+test "no wrong file makes a restore from a step's backup lose a change or bring in a job" {
+  restore_with_each_file(each(0..40), has_backup_steps: true)
 }
