@@ -1889,3 +1889,39 @@ test "of two stores that back up under one name at once, one is refused" with sc
     )
   })
 }
+
+// This is `relay`, but node 3 logs v1 of page 0 too. The backup has v2, and the page file has v0.
+fn relay_with_backup_step() {
+  script = relay.replace("1 submit 7 ada\n2 start 7\n", "3 submit 7 ada\n2 start 7\nbackup noon\n")
+  expect run_command(with_backups, input: "{script}crash 1 2 3\n").exit_code == 0
+}
+
+test "a good copy of a log mends a gap for a step's backup too, though that's ahead of the page file"
+    with scenarios {
+  with_safe(() => {
+    relay_with_backup_step()
+    second_entry = node_log.sealed_bytes + node_log.entry_bytes
+    good_log = use_store_with_gap(meanwhile[each(0..meanwhile.size)], second_entry)
+    remove_file("db/pages")
+    expect run_command("restore db safe/noon").exit_code == 3
+    write_file("db/node-3.log", good_log)
+    expect_latest("safe/noon", others: [], relay_jobs + "job 200 eve queued 0s\n")
+  })
+}
+
+test "damage to an entry that a step's backup has is no gap for a page that's rebuilt"
+    with scenarios {
+  with_safe(() => {
+    relay_with_backup_step()
+    damage_entry(node: 2, index: 0)
+    expect run_command("restore db safe/noon") == CommandResult {
+      exit_code: 1,
+      stdout: "restore: page 0 is out of service: gap after v1, and the logs go on to v4\n",
+    }
+
+    if each(false, true) { damage_page(0) } else { remove_file("db/pages") }
+    expect run_command("restore db safe/noon").stdout.lines()[0]
+      == "restore: page 0 rebuilt to v4, from v2 in the backup and logs 1 3"
+    expect run_command("list db") == CommandResult { stdout: relay_jobs }
+  })
+}

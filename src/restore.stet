@@ -138,12 +138,15 @@ fn plan_page_file(home: Home, logs: [NodeLog], roll: Roll, backup: Backup) -> (R
   // A page was saved as far as it's archived. But if the last checkpoint kept entries, it may have
   // been saved further, so a log that goes past that isn't held against it.
   var lenient = copy roll
-  if roll.logs.any(listing => listing.needed is not none) {
+  has_kept_entries = roll.logs.any(listing => listing.needed is not none)
+  if has_kept_entries {
     for edit listing in lenient.logs { listing.is_open = true }
   }
 
+  // Kept entries were needed even if the backup has them, since a step's is ahead of the page file.
   found = Survey.of(logs, lenient, shape.pages, page => {
-    max(backup.page(page).version, weave.newest_version(archived.get(page) else []))
+    cut = weave.newest_version(archived.get(page) else [])
+    if has_kept_entries { cut } else { max(backup.page(page).version, cut) }
   })
 
   for node, misfit in found.refused { fail stamp.refusal([node_log.file_name_of(node)], misfit) }
