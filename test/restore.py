@@ -81,6 +81,44 @@ def restore_after_kills():
         assert seconds >= int(re.findall(r"running (\d+)s", printed)[-1]) - 1
 
 
+def back_up_in_a_large_run():
+    """Only the nodes have the 300,000 jobs, and most of those aren't logged, when the step comes."""
+    nodes, pages = 255, 3000
+    jobs = range(pages * 100)
+    everyone = [str(node) for node in range(1, nodes + 1)]
+    script = [f"{job // 100 % nodes + 1} submit {job} u{job}" for job in jobs] + ["backup noon"]
+    script += [f"{job // 100 % nodes + 1} start {job}" for job in jobs]
+    script += [f"{node} sync" for node in everyone] + ["crash " + " ".join(everyone)]
+
+    os.mkdir("safe")
+    weave("init", "busy", "--nodes", str(nodes), "--pages", str(pages))
+    printed = weave("run", "busy", "--backups", "safe", script="\n".join(script))
+    assert printed[len(jobs)] == "backup: saved 3,000 pages and 300,000 jobs"
+    assert sum("read from the page file" in line for line in printed) == pages
+
+    os.remove("busy/pages")
+    assert weave("restore", "busy", "safe/noon")[:-1] == [
+        f"restore: page {page} rebuilt to v200, from v100 in the backup and log {page % nodes + 1}"
+        for page in range(pages)
+    ]
+    assert weave("list", "busy") == [f"job {job} u{job} running 0s" for job in jobs]
+    weave("restore", "at-noon", "safe/noon")
+    assert weave("list", "at-noon") == [f"job {job} u{job} queued 0s" for job in jobs]
+
+
+def keep_backups_in_their_folder():
+    """The folder may be a link, but no link in it is followed."""
+    os.mkdir("shelf")
+    os.symlink("shelf", "linked")
+    os.symlink("../outside", "shelf/noon")
+    weave("init", "small", "--pages", "1")
+    assert weave("run", "small", "--backups", "linked", script="backup noon\nbackup night\n") == [
+        "refused: the name noon is taken",
+        "backup: saved 1 page and 0 jobs",
+    ]
+    assert sorted(os.listdir("shelf")) == ["night", "noon"] and not os.path.exists("outside")
+
+
 def replace_odd_archives():
     """Neither a link nor a pipe stops a run or a backup, and nothing is written through them."""
     with open("notes", "w") as notes:
@@ -107,4 +145,6 @@ def replace_odd_archives():
 
 restore_a_large_store()
 restore_after_kills()
+back_up_in_a_large_run()
+keep_backups_in_their_folder()
 replace_odd_archives()
