@@ -3,8 +3,11 @@ import io
 import ./backup { Header }
 import ./cluster { Cluster, Refused }
 import ./job { Owner }
+import ./node { Node }
+import ./node_log { NodeLog }
+import ./page_file { PageFile }
 import ./stamp
-import ./store
+import ./store { Store }
 
 pub type Name = Owner
 
@@ -17,6 +20,21 @@ pub type NoBackup = no_folder | taken(Name) | unwritten(Name, io.Error)
 pub data Saved { pages: Int, jobs: Int }
 
 pub fn back_up(edit cluster: Cluster, given: Folders?, name: Name) -> Saved {
+  // It only becomes the latest once every page was written, and its file is on the disk.
+  claim before Cluster.restart_archive_in_run(_, id) {
+    (any write_pages(_, header, _) returned _ { header.id == id }) and save_new returned _
+  }
+
+  // If it's refused, the backup before it stays the latest.
+  claim if fails NoBackup(_) or fails Refused(_) { Store.set_latest_backup never called }
+
+  // It's no checkpoint.
+  claim never uses PageFile.save
+  claim never uses NodeLog.replace
+  claim never uses Node.receive
+  claim never uses Node.drop_copy
+  claim never uses Node.drop_copies
+
   folders = given else fail NoBackup.no_folder
   if cluster.first_living() is none { fail Refused.all_down }
   is_free = is_name_free(folders, name) catch failure {
@@ -58,9 +76,13 @@ data StoreFailure { cause: io.Error }
 
 // Returns how many jobs it wrote.
 fn write_pages(edit cluster: Cluster, header: Header, add: fn([u8]) fails io.Error) -> Int {
+  claim if succeeds {
+    every number in 0..header.shape.pages { Cluster.newest_page(_, number) returned _ }
+  }
+
   var jobs = 0
   backup.write(header, add_page => {
-    for number in 0..cluster.page_count() {
+    for number in 0..header.shape.pages {
       page = cluster.newest_page(number) catch io.Error(cause) { fail StoreFailure { cause } }
       jobs += page.job_count()
       add_page(page)
@@ -73,6 +95,12 @@ fn write_pages(edit cluster: Cluster, header: Header, add: fn([u8]) fails io.Err
 // Durably makes the file, or else leaves nothing. Another store's run may want the same name, so
 // it's written as a draft, and then renamed if the name is still free.
 fn save_new<E>(folder: Path, name: Name, fill: fn(fn([u8]) fails io.Error) fails E | io.Error) {
+  claim if succeeds {
+    any io.stage_with(_, staged, is_synced, _) returned _ {
+      is_synced and any io.rename_new(from, _, durable) returned _ { from == staged and durable }
+    }
+  }
+
   file: Path = "{folder}/{name}"
   draft: Path = "{folder}/.{name}.{stamp.random_number()}~"
   var written: io.Stat? = none

@@ -10,7 +10,7 @@ import ./archive
 import ./backup
 import ./job { Action, Job }
 import ./node { Node }
-import ./node_log { BrokenLog, Entry }
+import ./node_log { BrokenLog, Entry, NodeLog }
 import ./page { Change, Page, PageNumber, Slot, Version, slots_per_page }
 import ./page_file {
   NodeNumber, PageCount, PageFile, forgets_nothing, has_same_pages, pages_per_batch,
@@ -365,6 +365,15 @@ pub fn Cluster.restart_archive(edit self, backup_id: u64) {
 // Does the same without a checkpoint. The logs still have entries from before the backup, which a
 // restore passes over.
 pub fn Cluster.restart_archive_in_run(edit self, backup_id: u64) {
+  // The old archive stays until the page file names the backup, and a log has its new stamp.
+  claim before archive.clear(_) {
+    any NodeLog.reseal(_, roll) returned _ { roll.archive?.backup == backup_id }
+  }
+
+  claim before NodeLog.reseal(_, roll) {
+    Store.set_latest_backup returned _ and roll.stamp.serial > old @store.pages.roll.stamp.serial
+  }
+
   @store.set_latest_backup(backup_id)
   @store.reseal_shortest_log()
 
@@ -375,6 +384,10 @@ pub fn Cluster.restart_archive_in_run(edit self, backup_id: u64) {
 // Logs every node's changes, before a backup has them. If their last batch were later dropped as a
 // torn end, other changes would get its versions, and a restore would pass those over.
 pub fn Cluster.log_everything(edit self) {
+  claim if succeeds {
+    every node in @nodes { node.unlogged.is_empty() }
+  }
+
   for edit node in @nodes { _ = node.sync(edit @store.pages) }
   for log in @store.logs { log.sync_count() }
 }
@@ -389,6 +402,20 @@ pub fn Cluster.check_every_page(self) {
 
 // Returns the page as `show` would see it, but gives no node a copy.
 pub fn Cluster.newest_page(edit self, page: PageNumber) -> Page {
+  claim have_same_copies(old @nodes, @nodes)
+
+  // It's logged before it leaves, and it's no lost or outdated page.
+  claim if succeeds { is_from_node_or_file(result) }
+  claim if succeeds {
+    result.number == page
+      and not @outages.has(page)
+      and every node in old @nodes { (node.version_of(page) else 0) <= result.version }
+  }
+
+  claim if succeeds and @is_file_faithful and result.version >= @store.pages.known_version(page) {
+    @is_newest(page, result.version)
+  }
+
   @check_in_service(page)
   holder = newest_holder(@nodes, page) else return @read_saved(page)
   @nodes[holder].hand_over(page, edit @store.pages)
