@@ -22,7 +22,8 @@ None.
     before a whole backup has it.
 12. Restoring never gives anything up, and a refused restore changes nothing.
 13. A damaged, missing, older or foreign archive stops no command but `restore`.
-14. A new store made from a `backup` step's file has exactly the jobs that the table had at that step.
+14. A new store made from a `backup` step's file has exactly the jobs that the table had at that
+   step.
 15. A refused `backup` step leaves no new file, and the backup before it stays the latest.
 16. A script can write no backup outside the folder that `--backups` names.
 17. The `backup` step is no checkpoint: nodes keep their copies, no page is saved to the page file,
@@ -87,6 +88,8 @@ None.
 - While the archive is missing or isn't the right one, changes aren't archived, and nothing says so.
   Once a checkpoint has cut any, the right one is an older copy. If the archive can't be opened or
   written for another reason, such as its permissions, that's a failure of the disk.
+- With the page file lost, a good copy of a log that mends a gap may be refused as an older copy, if
+  that page had been saved past what the last checkpoint cut.
 - A copy of the archive only mends a gap in it if nothing has been archived since it was made.
 - Every page that's to be rebuilt needs the archive, unless nothing has been archived since the
   backup.

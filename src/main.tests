@@ -1896,7 +1896,7 @@ fn relay_with_backup_step() {
   expect run_command(with_backups, input: "{script}crash 1 2 3\n").exit_code == 0
 }
 
-test "a good copy of a log mends a gap for a step's backup too, though that's ahead of the page file"
+test "a log's good copy mends a gap for a step's backup too, which is ahead of the page file"
     with scenarios {
   with_safe(() => {
     relay_with_backup_step()
