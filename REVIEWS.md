@@ -74,3 +74,64 @@ names.
    and is hidden. Five kills left three, of 154 MB in all, which later runs didn't remove.
 8. **Should the archive be as private as the store?** After `chmod 600 db/*`, the page file and the
    logs kept that mode, but a backup made `changes.archive` anew, and readable by everyone.
+
+## 2027-01-09, a second look
+
+No code has changed since the review above, so its bugs and questions stand. Tried with the built
+program:
+- 1,500 random histories, many begun by builds of the three earlier formats. They had gaps, missing
+  logs, lost page files, good copies put back and restores, with 12,000 commands cut off by a kill
+  or a failed system call. None gave a wrong job. Four were refused for a harmless older copy of a
+  log, as README.md allows. Their salvages had nothing to give up.
+- A salvage that does give something up, cut off at each sync. Logs swapped during a run. Earlier
+  builds on today's stores. Closed and full outputs, and limits on files' sizes and number.
+- A 4.5 GB page file and a 2.2 GB log, each backed up and restored. No command took over 30 s.
+
+### Bugs
+
+**1. After a salvage that failed or was interrupted, a good log is accepted, and its page is served
+with changes missing and no warning.**
+
+    weave init db
+    printf '1 submit 901 ann\n2 submit 902 bob\n1 submit 903 cy\n2 submit 904 dee\n' > script
+    printf '2 sync\ncrash 1 2 3\n' >> script
+    weave run db script
+    mv db/node-2.log .                  # the log is mislaid
+    (ulimit -f 32; weave salvage db)    # a write fails, and it exits with 3
+    mv node-2.log db                    # the log turns up
+    weave recover db; weave list db
+
+All four changes are sound in the logs, so `list` should print four jobs. Or else the log should be
+refused, since README.md says that one from before a salvage is. NOTES.md's rule 2 has recovery stop
+at any gap, and its rule 7 says that putting back a file never loses a logged change unnoticed.
+
+`recover` printed `page 9 rebuilt to v4, from v3 in the page file and log 2`, and `list` printed just
+jobs 901 and 904. Both exited with 0. So v4 was applied without v2 and v3, and those two were then
+cut from the logs. The salvage had printed only its error, so no command ever told of a loss.
+
+Ctrl-C did the same at 7 of this salvage's 19 syncs, and it happens with an archive too. In a larger
+store, Ctrl-C after 0.4 s left 163,136 of 200,000 jobs. With a gap in place of the missing log, the
+good copy was accepted too, and only job 901 was left. Running the salvage again instead printed
+just `every page is in service`, and nothing of the three changes that were given up.
+
+### For the owner to decide
+
+Each of these was seen, and could hurt a user. README.md or NOTES.md names the gaps behind 1 to 4.
+
+1. **Should a `crash` step notice that a log was replaced during the run?** With an older copy put
+   over it, a change that had been reported as logged was gone. With another store's log, that
+   store's job entered the table for good. Both runs exited with 0, and gave no warning.
+2. **Should the messages advise `restore` where it would lose nothing?** For a page file that's an
+   older copy or another store's, they only offer the right file or `salvage`, which lost jobs and
+   ended the archive. `restore` brought every job back, once another store's file was removed.
+3. **Should `restore` get past a damaged staging file?** With one page damaged both there and in the
+   page file, `restore` and `logs` were refused. `salvage`, which README.md advises, emptied the
+   page and ended the archive. Removing `pages.staged` and restoring brought back all its jobs.
+4. **Should recovery warn when it archives a gap?** With a damaged entry whose page had been saved,
+   `recover` said that no page was lost. That page couldn't be restored when it was damaged later,
+   though a new backup in between would have prevented that.
+5. **Should a gap slow down the other pages' checkpoints?** With a million changes behind a gap, 100
+   checkpoints for another page took 42 s, against 0.5 s with no gap.
+6. **Should README.md warn against an earlier version's `salvage`?** It says that they can't open a
+   store with an archive. Two of them called its header damaged, and their `salvage` then ran. The
+   jobs were kept, but the backup was no longer accepted, and nothing said to take a new one.
