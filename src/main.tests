@@ -1925,3 +1925,44 @@ test "damage to an entry that a step's backup has is no gap for a page that's re
     expect run_command("list db") == CommandResult { stdout: relay_jobs }
   })
 }
+
+const four_jobs_on_page_9 =
+  "1 submit 901 ann\n2 submit 902 bob\n1 submit 903 cy\n2 submit 904 dee\n2 sync\n"
+
+// Cuts off a salvage that lacks some of node 2's log. Returns what it printed, and the good log.
+fn cut_off_salvage_of_page_9() -> (Text, List<u8>) {
+  crash_all_after(four_jobs_on_page_9)
+  good_log = contents_of("db/node-2.log")
+  if each(false, true) { remove_file("db/node-2.log") } else { damage_entry(node: 2, index: 0) }
+  (simulate(() => run_command("salvage db")).stdout, good_log)
+}
+
+test "wherever a salvage is cut off, the good log brings back every job or is refused"
+    with scenarios {
+  with_store_of(pages: 10, () => {
+    write_file("db/node-2.log", cut_off_salvage_of_page_9().1)
+    listed = run_command("list db")
+    if listed == misfit("node-2.log", "dates from before a salvage") { return }
+    expect_lines(listed, [
+      "job 901 ann queued 0s",
+      "job 902 bob queued 0s",
+      "job 903 cy queued 0s",
+      "job 904 dee queued 0s",
+    ])
+  })
+}
+
+test "wherever a salvage is cut off, a page's line is printed before the page is served"
+    with scenarios {
+  with_store_of(pages: 10, () => {
+    var printed = cut_off_salvage_of_page_9().0
+    line = "salvage: page 9 was rebuilt to v1, giving up"
+    if each(false, true) {
+      expect run_command("list db").stdout == "" or printed.contains(line)
+    }
+
+    printed += run_command("salvage db").stdout
+    expect printed.contains(line)
+    expect_lines(run_command("list db"), ["job 901 ann queued 0s"])
+  })
+}
