@@ -217,7 +217,15 @@ fn print_logs(folder: Path) -> u8 {
   exit_ok
 }
 
+// What's only printed may still be in a buffer.
+spec fn has_written_out() -> Bool { Stdout.flush returned :done }
+
 fn run_salvage(folder: Path) -> u8 {
+  // No file is changed until the person has been told what's given up.
+  claim before io.File.write_at(_, _, _) { has_written_out() }
+  claim before io.Folder.save(_, _, _, _, _) { has_written_out() }
+  claim before io.Folder.remove(_, _, _) { has_written_out() }
+
   mended = store.mend(folder)
   opened = Store.open_to_salvage(folder)
   if opened.is_page_file_older() {

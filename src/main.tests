@@ -1966,3 +1966,89 @@ test "wherever a salvage is cut off, a page's line is printed before the page is
     expect_lines(run_command("list db"), ["job 901 ann queued 0s"])
   })
 }
+
+// Spoils node 2's log, whose first entry is v2 of page 0.
+fn spoil_second_log(entries_start: Int = node_log.sealed_bytes) {
+  match each("missing", "gap", "cut") {
+    "missing" => remove_file("db/node-2.log")
+    "gap" => flip_byte("db/node-2.log", entries_start + 15)
+    else => write_file("db/node-2.log", contents_of("db/node-2.log")[..entries_start])
+  }
+}
+
+test "however a salvage ends, it changes no file until it has printed all that it gives up"
+    with scenarios {
+  with_store_of(pages: 2, () => {
+    older = contents_of("db/pages")
+    if each(false, true) { back_up() }
+    stage_relay()
+    match each("log", "page", "header", "staged", "older") {
+      "log" => {
+        remove_file("db/pages.staged")
+        spoil_second_log()
+      }
+      "page" => {
+        remove_file("db/pages.staged")
+        damage_page(1)
+      }
+      "header" => flip_byte("db/pages", 15)
+      "staged" => flip_byte("db/pages.staged", 5000)
+      else => write_file("db/pages", older)
+    }
+
+    before = all_files()
+    for at, path in store_files {
+      if before[at] is some(contents) { write_file("other/{path[3..]}", contents) }
+    }
+
+    losses = run_command("salvage other").stdout.cut_text("salvage: every page").0
+    expect not losses.is_empty()
+
+    // What goes to a closed pipe hasn't been printed.
+    unheard = start_command("salvage db")
+    unheard.close_output()
+    expect unheard.wait_for_exit(10s) == 3 and all_files() == before
+
+    printed = simulate(() => run_command("salvage db")).stdout
+    expect all_files() == before or printed.starts_with(losses)
+  })
+}
+
+// The good log has to bring back every job, or else be refused, by a second salvage too.
+fn expect_good_log_whole_or_refused(entries_start: Int = node_log.sealed_bytes) {
+  good_log = contents_of("db/node-2.log")
+  spoil_second_log(entries_start)
+  _ = simulate(() => run_command("salvage db"))
+  match each("nothing", "power cut", "recovery") {
+    "power cut" => power_loss()
+    "recovery" => _ = run_command("recover db")
+    else => {}
+  }
+
+  write_file("db/node-2.log", good_log)
+  if run_command("list db").exit_code == 3 {
+    again = run_command("salvage db")
+    expect again.exit_code == 0
+    if again.stdout.contains("gave up what couldn't be read of node 2's log") { return }
+  }
+
+  expect run_command("list db") == CommandResult { stdout: relay_jobs }
+}
+
+test "whatever else is wrong, a salvage that's cut off never leaves a good log half used"
+    with scenarios {
+  set_time_limit(120s)
+  with_store_of(pages: 2, () => {
+    older = contents_of("db/pages")
+    kind = each("nothing", "archive", "header", "older")
+    if kind == "archive" { back_up() }
+    crash_all_after(relay)
+    if kind == "header" { flip_byte("db/pages", 15) }
+    if kind == "older" { write_file("db/pages", older) }
+    expect_good_log_whole_or_refused()
+  })
+}
+
+test "a salvage that's cut off never leaves a good log in the old format half used" with scenarios {
+  with_old_store(() => expect_good_log_whole_or_refused(node_log.header_bytes))
+}
