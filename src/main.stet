@@ -9,7 +9,7 @@ import ./driver { BadScript }
 import ./node { Node }
 import ./node_log { BrokenLog, NodeLog }
 import ./page { Page, slots_per_page }
-import ./page_file { NodeNumber, PageCount, Shape }
+import ./page_file { NodeNumber, PageCount, Repair, Shape }
 import ./report
 import ./restore
 import ./salvage
@@ -49,7 +49,13 @@ claim never uses store.fill except [store.create, restore.restore]
 claim never uses NodeLog.append except [Node.sync]
 claim never uses Node.change except [Cluster.act]
 claim never uses Node.receive except [Cluster.fetch, Cluster.recover_page]
-claim never uses weave.rebuild except [Cluster.recover_page, salvage.salvage, restore.restore]
+
+claim never uses weave.rebuild except [
+  Cluster.recover_page,
+  salvage.plan,
+  salvage.salvage,
+  restore.restore,
+]
 
 claim never uses Store.set_latest_backup except [
   Cluster.restart_archive,
@@ -61,12 +67,12 @@ claim never uses Cluster.restart_archive_in_run except [backup_step.back_up]
 claim never uses page_file.recreate except [restore.restore]
 
 // Changes are only given up when a person asks for that.
-claim never uses Page.skip_to except [salvage.salvage]
+claim never uses Page.skip_to except [salvage.plan, salvage.salvage]
+claim never uses salvage.plan except [run_salvage]
 claim never uses salvage.salvage except [run_salvage]
 claim never uses Store.count_salvage except [salvage.salvage]
 claim never uses archive.remove except [salvage.salvage]
-claim never uses page_file.mend except [run_salvage]
-claim never uses Store.open_to_salvage except [run_salvage]
+claim never uses Repair.apply except [salvage.salvage]
 
 const exit_ok: u8 = 0
 const exit_out_of_service: u8 = 1
@@ -217,35 +223,27 @@ fn print_logs(folder: Path) -> u8 {
   exit_ok
 }
 
-// What's only printed may still be in a buffer.
-spec fn has_written_out() -> Bool { Stdout.flush returned :done }
-
 fn run_salvage(folder: Path) -> u8 {
   // No file is changed until the person has been told what's given up.
-  claim before io.File.write_at(_, _, _) { has_written_out() }
-  claim before io.Folder.save(_, _, _, _, _) { has_written_out() }
-  claim before io.Folder.remove(_, _, _) { has_written_out() }
+  claim before io.File.write_at(_, _, _) { has_told() }
+  claim before io.Folder.save(_, _, _, _, _) { has_told() }
+  claim before io.Folder.save_with(_, _, _, _, _) { has_told() }
+  claim before io.Folder.remove(_, _, _) { has_told() }
 
-  mended = store.mend(folder)
-  opened = Store.open_to_salvage(folder)
-  if opened.is_page_file_older() {
-    Console.print("salvage: the page file was an older copy, so later changes may be lost")
-  }
+  plan = salvage.plan(folder)
 
-  if mended.guessed is some(shape) { Console.print(report.header_line(shape)) }
-  if mended.had_damaged_batch {
-    Console.print("salvage: gave up what couldn't be read of the staging file")
-  }
-
-  done = salvage.salvage(opened)
-  for node in done.broken_logs {
-    Console.print("salvage: gave up what couldn't be read of node {node}'s log")
-  }
-
-  for page in done.pages { Console.print(report.salvage_line(page)) }
+  // A print could wait in a buffer, and be lost with the run.
+  io.write_stdout(report.findings(plan.findings))
+  had_archive = salvage.salvage(plan)
   Console.print("salvage: every page is in service")
-  if done.had_archive { Console.print("salvage: take a new backup") }
+  if had_archive { Console.print("salvage: take a new backup") }
   exit_ok
+}
+
+spec fn has_told() -> Bool {
+  any salvage.plan(_) returned plan {
+    any io.write_stdout(text) returned _ { text == report.findings(plan.findings).bytes }
+  }
 }
 
 fn perform(command: Command) -> u8 {

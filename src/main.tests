@@ -1932,6 +1932,7 @@ const four_jobs_on_page_9 =
 // Cuts off a salvage that lacks some of node 2's log. Returns what it printed, and the good log.
 fn cut_off_salvage_of_page_9() -> (Text, List<u8>) {
   crash_all_after(four_jobs_on_page_9)
+  power_loss()  // Or a later one could take back the damage, along with the log's unsynced count.
   good_log = contents_of("db/node-2.log")
   if each(false, true) { remove_file("db/node-2.log") } else { damage_entry(node: 2, index: 0) }
   (simulate(() => run_command("salvage db")).stdout, good_log)

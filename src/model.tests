@@ -352,10 +352,11 @@ fn Walk.run(edit self, steps: Int, is_after_fault: Bool = false) {
 // A page keeps its changes up to its gap, and those that are given up change no job. This has to
 // come just after a run of no steps.
 fn Walk.salvage(edit self) {
-  opened = Store.open_to_salvage("db")
-  done = salvage.salvage(opened)
+  plan = salvage.plan("db")
+  told = copy plan.findings.pages
+  _ = salvage.salvage(plan)
   for number, edit page in @pages {
-    salvaged = done.pages.first_where(each => each.page == number)
+    salvaged = told.first_where(each => each.page == number)
     expect (salvaged is none) == (page.refusal(number) is none)
     if salvaged is some(given_up) {
       if page.stopped_by is some(:gap(reached, newest)) {

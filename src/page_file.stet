@@ -279,12 +279,18 @@ pub fn PageFile.restamp(edit self, roll: Roll) {
   @roll = header.roll
 }
 
-// What kept a page file from being opened. If its header did, this has the shape that it was given.
-pub data Mended { guessed: Shape?, had_damaged_batch: Bool }
+// Lets a page file be opened again, if its header is damaged, or the staging file is damaged or
+// doesn't belong. This is only for salvage.
+pub type Repair {
+  file: io.File,
+  pub readonly header: Header,
+  pub readonly is_header_guessed: Bool,
+  pub readonly has_damaged_batch: Bool,
+  staged: Map<PageNumber, Page>,  // what's kept of the batch
+}
 
-// Lets the file be opened again, if its header is damaged, or the staging file is damaged or
-// doesn't belong. If the header has to be guessed, it's given this roll. This is only for salvage.
-pub fn mend(folder: io.Folder, roll: Roll) -> Mended {
+// This changes nothing. If the header has to be guessed, it's given this roll.
+pub fn Repair.plan(folder: io.Folder, roll: Roll) -> Repair {
   file = folder.open(file_name)
   staged = read_staged(folder) else Staged { header: none, pairs: [] }
   stored = read_header(file, folder)
@@ -293,24 +299,45 @@ pub fn mend(folder: io.Folder, roll: Roll) -> Mended {
 
   // A batch that has no header might be an older copy, so it never takes a page back.
   may_belong = staged.header is none or staged.header == header
-  sound = concat(staged.pairs.chunks(pair_bytes).filter(pair => {
-    page = checked_page(pair, header.shape) else return false
-    may_belong and page.version >= (read_page(file, page.number)?.version else 0)
-  }))
+  sound = staged.pairs.chunks(pair_bytes).filter_map(pair => {
+    page = try checked_page(pair, header.shape)
+    is_kept = may_belong and page.version >= (read_page(file, page.number)?.version else 0)
+    if is_kept { page } else { none }
+  })
 
-  had_damaged_batch = sound.size < staged.pairs.size
+  Repair {
+    file,
+    header,
+    is_header_guessed: stored is none,
+    has_damaged_batch: sound.size * pair_bytes < staged.pairs.size,
+    staged: Map.of(sound, page => (page.number, page)),
+  }
+}
 
+// The page's version in the page file itself, or none if it's damaged there.
+pub fn Repair.saved_version(self, number: PageNumber) -> Version? {
+  read_page(@file, number)?.version
+}
+
+// Returns the page as it will be once the file is mended, and its batch is finished.
+pub fn Repair.image(self, number: PageNumber) -> Page? {
+  copy @staged.get(number) else read_page(@file, number)
+}
+
+pub fn Repair.apply(self, folder: io.Folder) {
   // It's written anew, since a page that's dropped from the batch may have been written in place by
   // a run whose sync failed. That page can be read, but isn't on the disk.
-  if stored is none or had_damaged_batch {
+  if @is_header_guessed or @has_damaged_batch {
     folder.save_with(file_name, add => {
-      add(header.encode())
-      file.read_with(at: page_bytes, f: chunk => add(chunk))
+      add(@header.encode())
+      @file.read_with(at: page_bytes, f: chunk => add(chunk))
     })
   }
 
-  if folder.exists(staging_name) { folder.save(staging_name, header.as_pair() + sound) }
-  Mended { guessed: if stored is none { header.shape } else { none }, had_damaged_batch }
+  if not folder.exists(staging_name) { return }
+  var batch = Batch { pairs: @header.as_pair() }
+  for _, page in @staged { batch.add(page) }
+  folder.save(staging_name, batch.pairs)
 }
 
 fn guess_header(file: io.File, roll: Roll) -> Header? {

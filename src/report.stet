@@ -5,7 +5,7 @@ import ./job { Job }
 import ./node_log { Entry }
 import ./page { Page, slots_per_page }
 import ./page_file { Shape }
-import ./salvage { Salvaged }
+import ./salvage { Findings, Salvaged }
 
 pub fn pages(count: Int) -> Text { count.with_noun("page", "pages") }
 pub fn changes(count: Int) -> Text { count.with_noun("change", "changes") }
@@ -108,12 +108,32 @@ pub fn entry_line(entry: Entry) -> Text {
   "{start}: {job_line(entry.page * slots_per_page + change.slot, change.job)}"
 }
 
-pub fn header_line(guessed: Shape) -> Text {
+// Each line ends with a newline.
+pub fn findings(found: Findings) -> Text {
+  var lines = List<Text>()
+  if found.is_page_file_older {
+    lines.push("salvage: the page file was an older copy, so later changes may be lost")
+  }
+
+  if found.guessed is some(shape) { lines.push(header_line(shape)) }
+  if found.has_damaged_batch {
+    lines.push("salvage: gave up what couldn't be read of the staging file")
+  }
+
+  for node in found.broken_logs {
+    lines.push("salvage: gave up what couldn't be read of node {node}'s log")
+  }
+
+  for page in found.pages { lines.push(salvage_line(page)) }
+  lines.map(line => "{line}\n").join("")
+}
+
+fn header_line(guessed: Shape) -> Text {
   "salvage: the page file's header was damaged, so the store is taken to have "
     + "{guessed.nodes.with_noun("node", "nodes")} and {pages(guessed.pages)}"
 }
 
-pub fn salvage_line(salvaged: Salvaged) -> Text {
+fn salvage_line(salvaged: Salvaged) -> Text {
   Salvaged { page, had_image, kept, newest } = salvaged
   start = if had_image { "" } else { "was damaged in the page file, so it started blank and " }
   loss = if kept < newest { ", giving up {changes(newest - kept)}" } else { "" }

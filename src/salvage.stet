@@ -1,30 +1,85 @@
 // The way out when recovery has stopped and there's no good copy of a file to put back. It gives up
 // what can't be recovered, so it only ever runs when a person asks for it.
+import error
+import io
 import ./archive
+import ./home { Home }
 import ./node_log { Entry }
 import ./page { Page, PageNumber, Version }
-import ./page_file { NodeNumber, PageFile, forgets_nothing, pages_per_batch }
+import ./page_file { NodeNumber, PageFile, Repair, Shape, forgets_nothing, pages_per_batch }
 import ./store { Store }
-import ./survey { Logs }
+import ./survey { Logs, Survey }
 import ./weave
 
 // The page has its changes up to `kept`. Any others, up to `newest`, are given up.
 pub data Salvaged { page: PageNumber, had_image: Bool, kept: Version, newest: Version }
 
-pub data Salvage { pages: List<Salvaged>, broken_logs: List<NodeNumber>, had_archive: Bool }
+// All that a person has to be told before a salvage changes a file.
+pub data Findings {
+  is_page_file_older: Bool,
+  guessed: Shape?,  // if the page file's header was damaged
+  has_damaged_batch: Bool,
+  broken_logs: List<NodeNumber>,
+  pages: List<Salvaged>,
+}
+
+// Other runs are kept out until this is carried out or dropped.
+pub type Plan {
+  home: Home,
+  lock: io.Lock,
+  repair: Repair,
+  logs: Logs,
+  pub readonly findings: Findings,
+}
+
+// This changes nothing. The page file is trusted, even if it's an older copy. A refused log is
+// taken to be missing.
+pub fn plan(path: Path) -> Plan {
+  home = Home.at(path)
+  lock = store.lock_folder(home.open())
+  repair = Repair.plan(home.open(), store.guess_roll(home))
+  (shape, roll) = (repair.header.shape, repair.header.roll)
+  node_logs = store.logs_in(home, shape.nodes)
+  found = Survey.of(node_logs, roll, shape.pages, number => repair.saved_version(number))
+  logs = found.read_logs(node_logs, shape.pages)
+
+  var pages = List<Salvaged>()
+  for number in 0..shape.pages {
+    (image, entries) = (repair.image(number), logs.by_page.get(number) else [])
+    if image is some(saved) and saved.version >= weave.newest_version(entries) { continue }
+    pages.push(salvage_page(number, image, entries).1)
+  }
+
+  findings = Findings {
+    is_page_file_older: found.is_roll_older,
+    guessed: if repair.is_header_guessed { shape } else { none },
+    has_damaged_batch: repair.has_damaged_batch,
+    broken_logs: logs.broken,
+    pages,
+  }
+
+  Plan { home, lock, repair, logs, findings }
+}
 
 spec fn is_caught_up(file: PageFile, logs: Logs, number: PageNumber) -> Bool {
   entries = logs.by_page.get(number) else return true
   every entry in entries { entry.version <= file.known_version(number) }
 }
 
-// Saves each page as far as it can be rebuilt, empties the logs, and ends the archive.
-pub fn salvage(take store: Store) -> Salvage {
+// Saves each page as far as it can be rebuilt, empties the logs, and ends the archive. Returns
+// whether there was one.
+pub fn salvage(take planned: Plan) -> Bool {
+  Plan { home, lock, repair, logs, findings } = take planned
+  repair.apply(home.open())
+  opened = Store.inspect(home, lock)
+  opened.pages.finish_batch()
+  give_up(opened, logs, findings.pages)
+}
+
+fn give_up(take store: Store, logs: Logs, told: [Salvaged]) -> Bool {
   // No log is cut until the page file has each page at the highest version in the logs.
   claim before Store.cut_logs(cut, _) {
-    any Store.read_logs(_) returned logs {
-      every number in 0..cut.pages.shape.pages { is_caught_up(cut.pages, logs, number) }
-    }
+    every number in 0..cut.pages.shape.pages { is_caught_up(cut.pages, logs, number) }
   }
 
   // No page is changed while the page file could go on with its archive.
@@ -42,14 +97,10 @@ pub fn salvage(take store: Store) -> Salvage {
     if had_archive { store.count_salvage() }
   }
 
-  logs = store.read_logs()
-  var behind = List<PageNumber>()
-  for number in 0..store.pages.shape.pages {
-    newest = weave.newest_version(logs.by_page.get(number) else [])
-    if not store.pages.has(number, newest) { behind.push(number) }
-  }
+  behind = told.map(each => each.page)
+  check_others_saved(edit store.pages, logs, behind)
 
-  var pages = List<Salvaged>(), done = 0
+  var done = 0
   while done < behind.size {
     invariant every number in 0..store.pages.shape.pages {
       behind[done..].has(number) or is_caught_up(store.pages, logs, number)
@@ -65,8 +116,8 @@ pub fn salvage(take store: Store) -> Salvage {
 
       (page, salvaged) =
         salvage_page(number, store.pages.read(number), logs.by_page.get(number) else [])
+      if salvaged != told[done + at] { fail changed_meanwhile() }
       rebuilt.push(page)
-      pages.push(salvaged)
     }
 
     _ = store.pages.save(rebuilt)
@@ -76,7 +127,25 @@ pub fn salvage(take store: Store) -> Salvage {
   store.count_salvage()
   store.cut_logs([])
   if had_archive { archive.remove(store.home) }
-  Salvage { pages, broken_logs: logs.broken, had_archive }
+  had_archive
+}
+
+fn check_others_saved(edit file: PageFile, logs: Logs, behind: [PageNumber]) {
+  claim file.roll == old file.roll and file.shape == old file.shape
+  claim if succeeds {
+    every number: PageNumber { behind.has(number) or is_caught_up(file, logs, number) }
+  }
+
+  skipped = Set.of(behind)
+  for number, entries in logs.by_page {
+    if skipped.has(number) or file.has(number, weave.newest_version(entries)) { continue }
+    fail changed_meanwhile()
+  }
+}
+
+// The findings may have waited a long time for their reader.
+fn changed_meanwhile() -> error.Error {
+  error.other("the page file changed during the salvage. Run it again.")
 }
 
 fn salvage_page(number: PageNumber, image: Page?, entries: [Entry]) -> (Page, Salvaged) {

@@ -5,7 +5,7 @@ import ./archive { Addition }
 import ./home { Home }
 import ./node_log { BrokenLog, Entry, Head, NodeLog }
 import ./page { Page, PageNumber, Version }
-import ./page_file { Mended, NodeNumber, PageFile, Shape, has_same_pages, max_nodes }
+import ./page_file { NodeNumber, PageFile, Shape, has_same_pages, max_nodes }
 import ./stamp { Listing, Mark, Misfit, Roll, Seal, Token }
 import ./survey { Logs, Survey }
 
@@ -78,15 +78,12 @@ pub fn fill<E>(home: Home, shape: Shape, page_at: fn(PageNumber) -> Page fails E
   folder.rename(page_file.draft_name, page_file.file_name)
 }
 
-// Mends any damage that keeps the store from being opened. This is only for salvage.
-pub fn mend(path: Path) -> Mended {
-  home = Home.at(path)
-  folder = home.open()
-  _lock = lock_folder(folder)
-  names = folder.list_names()
+// Stands in for a roll that was lost with the page file's header.
+pub fn guess_roll(home: Home) -> Roll {
+  names = home.open().list_names()
   logs = logs_in(home, max_nodes)
   nodes = logs.last_where(log => names.has(log.name()))?.node else 0
-  page_file.mend(folder, Roll.guess(logs[..nodes].map(log => log.head().seal)))
+  Roll.guess(logs[..nodes].map(log => log.head().seal))
 }
 
 // Fails, and changes nothing, if a file doesn't belong.
@@ -103,14 +100,6 @@ pub fn Store.open(path: Path) -> Store {
   home = Home.at(path)
   store = Store.inspect(home, lock_folder(home.open()))
   if store.refusal() is some(refusal) { fail refusal }
-  store.pages.finish_batch()
-  store
-}
-
-// The page file is trusted, even if it's an older copy. A refused log is taken to be missing.
-pub fn Store.open_to_salvage(path: Path) -> Store {
-  home = Home.at(path)
-  store = Store.inspect(home, lock_folder(home.open()))
   store.pages.finish_batch()
   store
 }
