@@ -28,6 +28,8 @@ None.
 16. A script can write no backup outside the folder that `--backups` names.
 17. The `backup` step is no checkpoint: nodes keep their copies, no page is saved to the page file,
     and no log is emptied. Runs without the step don't pay for it.
+18. However a salvage ends, no change is given up until the line that says so has been printed.
+    Wherever it's cut off, a good log either brings back all its changes or is refused.
 
 ## Other rules
 - An owner is 1 to 30 ASCII letters, digits, dots, dashes or underscores.
@@ -102,3 +104,7 @@ None.
 - A folder in which the making of a store was cut off counts as empty for `restore`. Once its page
   file is there, the store is whole, and the backup isn't its own.
 - Salvage ends the archive before it gives anything up, so one that's cut off may have ended it.
+- A salvage that's cut off may already have made earlier copies of the files useless, and replaced a
+  missing or broken log with what could be read of it. The next one doesn't mention that log again.
+- A salvage stops with exit code 3 if a page that it has to save or rely on has changed since it
+  printed its lines.

@@ -44,7 +44,7 @@ RunOptions is cli.Cli { backups as "--backups DIR" }
 
 // The claims on these functions are about the whole program, since there's no other way in.
 claim never uses Store.cut_logs except [Cluster.checkpoint, salvage.salvage]
-claim never uses NodeLog.replace except [Store.cut_logs, store.fill]
+claim never uses NodeLog.replace except [Store.cut_logs, Store.disown_log_copies, store.fill]
 claim never uses store.fill except [store.create, restore.restore]
 claim never uses NodeLog.append except [Node.sync]
 claim never uses Node.change except [Cluster.act]
@@ -71,6 +71,7 @@ claim never uses Page.skip_to except [salvage.plan, salvage.salvage]
 claim never uses salvage.plan except [run_salvage]
 claim never uses salvage.salvage except [run_salvage]
 claim never uses Store.count_salvage except [salvage.salvage]
+claim never uses Store.disown_log_copies except [salvage.salvage]
 claim never uses archive.remove except [salvage.salvage]
 claim never uses Repair.apply except [salvage.salvage]
 

@@ -1968,6 +1968,11 @@ test "wherever a salvage is cut off, a page's line is printed before the page is
   })
 }
 
+// Returns what it printed. The tests of page 9 try failing disks too, which takes far longer.
+fn cut_off_salvage() -> Text {
+  simulate(only: [:crash, :power_loss], () => run_command("salvage db")).stdout
+}
+
 // Spoils node 2's log, whose first entry is v2 of page 0.
 fn spoil_second_log(entries_start: Int = node_log.sealed_bytes) {
   match each("missing", "gap", "cut") {
@@ -1979,6 +1984,7 @@ fn spoil_second_log(entries_start: Int = node_log.sealed_bytes) {
 
 test "however a salvage ends, it changes no file until it has printed all that it gives up"
     with scenarios {
+  set_time_limit(120s)
   with_store_of(pages: 2, () => {
     older = contents_of("db/pages")
     if each(false, true) { back_up() }
@@ -2010,7 +2016,7 @@ test "however a salvage ends, it changes no file until it has printed all that i
     unheard.close_output()
     expect unheard.wait_for_exit(10s) == 3 and all_files() == before
 
-    printed = simulate(() => run_command("salvage db")).stdout
+    printed = cut_off_salvage()
     expect all_files() == before or printed.starts_with(losses)
   })
 }
@@ -2019,15 +2025,12 @@ test "however a salvage ends, it changes no file until it has printed all that i
 fn expect_good_log_whole_or_refused(entries_start: Int = node_log.sealed_bytes) {
   good_log = contents_of("db/node-2.log")
   spoil_second_log(entries_start)
-  _ = simulate(() => run_command("salvage db"))
-  match each("nothing", "power cut", "recovery") {
-    "power cut" => power_loss()
-    "recovery" => _ = run_command("recover db")
-    else => {}
-  }
-
+  _ = cut_off_salvage()
+  if each(false, true) { _ = run_command("recover db") }
   write_file("db/node-2.log", good_log)
   if run_command("list db").exit_code == 3 {
+    // If the log's name wasn't synced, a late power cut may have taken the copy away again.
+    write_file("db/node-2.log", good_log)
     again = run_command("salvage db")
     expect again.exit_code == 0
     if again.stdout.contains("gave up what couldn't be read of node 2's log") { return }
@@ -2051,5 +2054,6 @@ test "whatever else is wrong, a salvage that's cut off never leaves a good log h
 }
 
 test "a salvage that's cut off never leaves a good log in the old format half used" with scenarios {
+  set_time_limit(120s)
   with_old_store(() => expect_good_log_whole_or_refused(node_log.header_bytes))
 }

@@ -82,6 +82,11 @@ fn give_up(take store: Store, logs: Logs, told: [Salvaged]) -> Bool {
     every number in 0..cut.pages.shape.pages { is_caught_up(cut.pages, logs, number) }
   }
 
+  // No page skips a version while a copy of a log that has it could be put back.
+  claim before PageFile.save(_, _) {
+    Store.disown_log_copies returned _ or every each in told { each.kept >= each.newest }
+  }
+
   // No page is changed while the page file could go on with its archive.
   claim before PageFile.save(file, _) {
     file.roll.archive is none or (old store).is_page_file_older()
@@ -95,6 +100,12 @@ fn give_up(take store: Store, logs: Logs, told: [Salvaged]) -> Bool {
   if not store.is_page_file_older() {
     store.adopt_logs()
     if had_archive { store.count_salvage() }
+  }
+
+  // A page that skips versions would take the later changes of a good log, and not the earlier
+  // ones.
+  if told.any(each => each.kept < each.newest) {
+    store.disown_log_copies(logs.by_page.values().flat_map(entries => entries))
   }
 
   behind = told.map(each => each.page)
@@ -157,6 +168,6 @@ fn salvage_page(number: PageNumber, image: Page?, entries: [Entry]) -> (Page, Sa
   salvaged = Salvaged { page: number, had_image: image is not none, kept: page.version, newest }
 
   // The versions that are given up are never used again, so their entries can't come back to life.
-  page.skip_to(newest)
+  page.skip_to(max(page.version, newest))
   (page, salvaged)
 }

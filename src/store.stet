@@ -172,6 +172,28 @@ pub fn Store.count_salvage(edit self) {
   @pages.restamp(roll)
 }
 
+// Has the store refuse every earlier copy of a log, and ends any archive. Each log is written anew
+// with what could be read of it, under a token of a new line. A page file that's an older copy is
+// still refused afterward, and any other store opens wherever this is cut off.
+pub fn Store.disown_log_copies(edit self, entries: [Entry]) {
+  claim has_same_pages(old @pages, @pages)
+  claim if succeeds { @pages.roll.archive is none }
+
+  var roll = @survey.agreed(@pages.roll)
+  (roll.stamp.salvages, roll.archive) = (roll.stamp.salvages + 1, none)
+
+  // The header is about to get the next stamp, so the one after that is still ahead of it.
+  stamp = if @is_page_file_older() { roll.stamp.next().next() } else { @pages.roll.stamp }
+  shares = entries.group_by(entry => entry.node)
+  for at, log in @logs {
+    roll.logs[at] = Listing { token: Token.fresh() }
+    log.replace(shares.get(log.node) else [], Seal { stamp, token: roll.logs[at].token })
+  }
+
+  @pages.restamp(roll)
+  @survey = survey_of(@logs, @pages)
+}
+
 pub fn Store.set_latest_backup(edit self, backup: u64) {
   claim has_same_pages(old @pages, @pages)
 
