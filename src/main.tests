@@ -2057,3 +2057,13 @@ test "a salvage that's cut off never leaves a good log in the old format half us
   set_time_limit(120s)
   with_old_store(() => expect_good_log_whole_or_refused(node_log.header_bytes))
 }
+
+test "of two commands that back up to one file at once, one is refused" with scenarios {
+  with_safe(() => {
+    expect run_command("init other --pages 1").exit_code == 0
+    check_concurrent("backup db safe/noon", "backup other safe/noon", reads: [
+      "restore db safe/noon",
+      "restore other safe/noon",
+    ])
+  })
+}
