@@ -66,6 +66,11 @@ claim never uses Cluster.restart_archive except [run_backup]
 claim never uses Cluster.restart_archive_in_run except [backup_step.back_up]
 claim never uses page_file.recreate except [restore.restore]
 
+// These replace whatever has the name. Only a store's own files are replaced, through its Folder.
+claim never uses io.save
+claim never uses io.save_with
+claim never uses io.rename
+
 // Changes are only given up when a person asks for that.
 claim never uses Page.skip_to except [salvage.plan, salvage.salvage]
 claim never uses salvage.plan except [run_salvage]

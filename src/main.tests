@@ -2067,3 +2067,20 @@ test "of two commands that back up to one file at once, one is refused" with sce
     ])
   })
 }
+
+test "whichever way two stores back up to one file at once, the loser keeps its earlier backup"
+    with scenarios {
+  with_safe(pages: 1, () => {
+    expect run_command("init other --pages 2").exit_code == 0
+    var commands = List<Text>(), reads = List<Text>()
+    for folder in ["db", "other"] {
+      expect run_command("backup {folder} safe/{folder}").exit_code == 0
+      commands.push(each("backup {folder} safe/noon", "run {folder} --backups safe"))
+      reads.extend(["restore {folder} safe/noon", "restore {folder} safe/{folder}"])
+    }
+
+    step = "backup noon\n"
+    check_concurrent(commands[0], commands[1], reads, first_input: step, second_input: step)
+    expect safe_files().all(path => not path.starts_with("safe/."))
+  })
+}
