@@ -30,6 +30,7 @@ None.
     and no log is emptied. Runs without the step don't pay for it.
 18. However a salvage ends, no change is given up until the line that says so has been printed.
     Wherever it's cut off, a good log either brings back all its changes or is refused.
+19. A backup that reported success is never replaced by another.
 
 ## Other rules
 - An owner is 1 to 30 ASCII letters, digits, dots, dashes or underscores.
@@ -78,6 +79,8 @@ None.
 - A backup that's cut off leaves no FILE or a whole one. Either that or the one before is the latest.
 - The `backup` command refuses a FILE that has the name of one of the store's own files, with exit
   code 2. If FILE can't be written, the exit code is 3.
+- If another `backup` command is writing to FILE, this one waits up to 5 seconds for it to finish or
+  fail. After that, it's refused as if FILE existed.
 - The `backup` step logs every node's changes, because of rule 1. A refused one logs nothing, unless
   it had opened its folder and got as far as writing.
 - `.` and `..` follow the rule for a backup's name, and are refused as taken.

@@ -6,6 +6,7 @@ import subprocess
 
 program = os.environ["PROGRAM"]
 in_service = "restore: every page is in service"
+quiet = {"stdout": subprocess.DEVNULL, "stderr": subprocess.DEVNULL}
 
 
 def weave(*arguments, script=""):
@@ -119,6 +120,28 @@ def keep_backups_in_their_folder():
     assert sorted(os.listdir("shelf")) == ["night", "noon"] and not os.path.exists("outside")
 
 
+def race_for_one_file():
+    """Exactly one of two stores gets the name, and the other keeps its earlier backup."""
+    os.mkdir("race")
+    stores = ["racer-a", "racer-b"]
+    for store in stores:
+        weave("init", store)
+        weave("backup", store, f"race/{store}")
+
+    latest = {store: f"race/{store}" for store in stores}
+    for turn in range(30):
+        file = f"race/noon-{turn}"
+        runs = [subprocess.Popen([program, "backup", store, file], **quiet) for store in stores]
+        codes = [run.wait() for run in runs]
+        assert sorted(codes) == [0, 2], codes
+        latest[stores[codes.index(0)]] = file
+        for store in stores:
+            assert weave("restore", store, latest[store]) == [in_service]
+
+    assert len(os.listdir("race")) == 32
+    assert os.stat(file).st_mode == os.stat("racer-a/pages").st_mode
+
+
 def replace_odd_archives():
     """Neither a link nor a pipe stops a run or a backup, and nothing is written through them."""
     with open("notes", "w") as notes:
@@ -147,4 +170,5 @@ restore_a_large_store()
 restore_after_kills()
 back_up_in_a_large_run()
 keep_backups_in_their_folder()
+race_for_one_file()
 replace_odd_archives()
