@@ -232,10 +232,10 @@ fn print_logs(folder: Path) -> u8 {
 
 fn run_salvage(folder: Path) -> u8 {
   // No file is changed until the person has been told what's given up.
-  claim before io.File.write_at(_, _, _) { has_told() }
-  claim before io.Folder.save(_, _, _, _, _) { has_told() }
-  claim before io.Folder.save_with(_, _, _, _, _) { has_told() }
-  claim before io.Folder.remove(_, _, _) { has_told() }
+  claim never uses files except [salvage.plan, salvage.salvage]
+  claim before salvage.salvage(plan) {
+    any io.write_stdout(text) returned _ { text == report.findings(plan.findings).bytes }
+  }
 
   plan = salvage.plan(folder)
 
@@ -245,12 +245,6 @@ fn run_salvage(folder: Path) -> u8 {
   Console.print("salvage: every page is in service")
   if had_archive { Console.print("salvage: take a new backup") }
   exit_ok
-}
-
-spec fn has_told() -> Bool {
-  any salvage.plan(_) returned plan {
-    any io.write_stdout(text) returned _ { text == report.findings(plan.findings).bytes }
-  }
 }
 
 fn perform(command: Command) -> u8 {

@@ -35,6 +35,11 @@ pub type Plan {
 // This changes nothing. The page file is trusted, even if it's an older copy. A refused log is
 // taken to be missing.
 pub fn plan(path: Path) -> Plan {
+  claim io.File.write_at never called
+    and io.Folder.save never called
+    and io.Folder.save_with never called
+    and io.Folder.remove never called
+
   home = Home.at(path)
   lock = store.lock_folder(home.open())
   repair = Repair.plan(home.open(), store.guess_roll(home))
