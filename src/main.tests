@@ -1,7 +1,7 @@
 // These tests run the real main on a simulated machine.
 import server/scenarios {
-  CommandResult, check_all_or_nothing, check_concurrent, main_host, power_loss, read_file_bytes,
-  remove_file, run_command, start_command, wait_for, write_file,
+  CommandResult, HostProcess, check_all_or_nothing, check_concurrent, main_host, power_loss,
+  read_file_bytes, remove_file, run_command, start_command, wait_for, write_file,
 }
 import ./archive
 import ./node_log
@@ -2082,5 +2082,72 @@ test "whichever way two stores back up to one file at once, the loser keeps its 
     step = "backup noon\n"
     check_concurrent(commands[0], commands[1], reads, first_input: step, second_input: step)
     expect safe_files().all(path => not path.starts_with("safe/."))
+  })
+}
+
+// Types the steps, each of which prints one line, and waits for them.
+fn take_steps(running: HostProcess, steps: Str) {
+  lines = running.stdout().lines().size + steps.lines().size
+  running.type_text(steps)
+  wait_for(10s, () => running.stdout().lines().size == lines)
+}
+
+// Types the last steps, and returns what the run printed from there on.
+fn finish_run(running: HostProcess, steps: Str) -> CommandResult {
+  printed = running.stdout().size
+  running.type_text(steps)
+  running.close_input()
+  exit_code = running.wait_for_exit(10s) else panic("the run ends")
+  CommandResult { exit_code, stdout: running.stdout()[printed..], stderr: running.stderr() }
+}
+
+const overwritten_pages = refusal(
+  `"pages" isn't the page file as this run left it. Put back the right file, or run `
+    + "`weave restore`."
+)
+
+test "a run stops if its page file is overwritten, and the good backup stays the latest"
+    with scenarios {
+  with_safe(() => {
+    expect run_command("init other --pages 4").exit_code == 0
+    expect run_command("run db", input: "1 submit 7 ada\n").exit_code == 0
+    before_run = contents_of("db/pages")
+    running = start_command(with_backups)
+    take_steps(running, "1 start 7\n1 sync\n")
+    in_run = contents_of("db/pages")
+    take_steps(running, "1 charge 7 10\ncheckpoint\nbackup good\n")
+    right = contents_of("db/pages")
+
+    kind = each("before", "during", "foreign")
+    wrong = match kind {
+      "before" => before_run
+      "during" => in_run
+      else => contents_of("other/pages")
+    }
+
+    write_file("db/pages", wrong)
+    expect finish_run(running, each("1 show 7\n", "backup bad\n", "checkpoint\n", "crash 1\n", ""))
+      == overwritten_pages
+    expect contents_of("db/pages") == wrong and read_file_bytes("safe/bad") is none
+
+    if kind == "foreign" or each(false, true) { write_file("db/pages", right) }
+    expect run_command("restore db safe/good").exit_code == 0
+    expect_lines(run_command("list db"), ["job 7 ada running 10s"])
+  })
+}
+
+test "a run stops for a copy of its page file that only lacks the last save" with scenarios {
+  with_store(() => {
+    running = start_command("run db")
+    take_steps(running, "1 submit 7 ada\n1 sync\n2 submit 107 bob\n")
+    older = contents_of("db/pages")
+    take_steps(running, "1 save\ncrash 1\n")
+    right = contents_of("db/pages")
+    write_file("db/pages", older)
+    expect finish_run(running, each("2 show 7\n", "2 sync\n", "checkpoint\n", "crash 2 3\n"))
+      == overwritten_pages
+
+    if each(false, true) { write_file("db/pages", right) }
+    expect_lines(run_command("list db"), ["job 7 ada queued 0s"])
   })
 }
