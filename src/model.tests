@@ -815,3 +815,82 @@ test "no older copy of a file loses a change or brings in a job, after backup st
 test "no wrong file makes a restore from a step's backup lose a change or bring in a job" {
   restore_with_each_file(each(0..40), has_backup_steps: true)
 }
+
+// Writes into the file that's there, as cp does.
+fn overwrite(name: Str, contents: [u8]) {
+  file = io.open_to_write("db/{name}")
+  file.resize(0)
+  file.write_at(0, contents)
+}
+
+// Takes some steps, and ends the run as main does. Returns the name of the file that stopped it.
+fn Walk.finish_run(edit self, take cluster: Cluster) -> Text? {
+  {
+    for _ in 0..@rng.below(40) { @step(edit cluster) }
+    _ = cluster.settle()
+  } catch failure {
+    match failure {
+      BrokenLog(log) => {
+        cluster.rescue()
+        return node_log.file_name_of(log.node)
+      }
+      error.Error(refusal) => {
+        return file_names.first_where(name => "{refusal.reason}".contains("\"{name}\""))
+          else panic("the file is named")
+      }
+      else => fail failure
+    }
+  }
+
+  none
+}
+
+// Between two steps, a file is overwritten with any copy that there has been of it, or with another
+// store's. The model sees to it that no step gives a wrong job. The run may only stop for that
+// file, and only if it differs. No logged change is lost then, even from the archive.
+fn overwrite_in_run(seed: Int, name: Str) {
+  var other = new_walk(seed + 1000)
+  other.run(20)
+  var copies: List<List<u8>> = [io.read("db/{name}")]
+  io.remove_tree("db")
+
+  var walk = new_walk(seed, has_backup_steps: seed % 3 == 0)
+  if seed % 3 < 2 { walk.back_up() }
+  for files in walk.run_and_copy(1) { copies.push(files[name]) }
+  var cluster = walk.open(is_after_fault: true)
+  for _ in 0..1 + walk.rng.below(60) {
+    walk.step(edit cluster)
+    copies.push(io.read("db/{name}"))
+  }
+
+  versions = Set.of(copies).keys()
+  right = io.read("db/{name}")
+  recent = versions.last_items(if walk.rng.below(2) == 0 { 3 } else { versions.size })
+  wrong = recent[walk.rng.below(recent.size)]
+  overwrite(name, wrong)
+  if walk.finish_run(cluster) is some(named) {
+    expect named == name and wrong != right and io.read("db/{name}") == wrong
+
+    // Until the right file is back, the store is refused, or the wrong one does no harm.
+    stopped = copy_files()
+    var heedless = copy walk
+    heedless.expect_all_logged() catch error.Error(_) {}
+    restore_files(stopped)
+    overwrite(name, right)
+  }
+
+  walk.expect_all_logged()
+}
+
+// Expects each logged change in the store, and in what a restore makes of it.
+fn Walk.expect_all_logged(edit self) {
+  @run(0, is_after_fault: true)
+  if @may_be_latest.is_empty() { return }
+  io.remove("db/pages")
+  @restore()
+  @run(0, is_after_fault: true)
+}
+
+test "no page file that's overwritten between two steps loses a change or brings in a job" {
+  overwrite_in_run(each(0..400), "pages")
+}
