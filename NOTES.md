@@ -31,6 +31,8 @@ None.
 18. However a salvage ends, no change is given up until the line that says so has been printed.
     Wherever it's cut off, a good log either brings back all its changes or is refused.
 19. A backup that reported success is never replaced by another.
+20. A file that's overwritten between steps never gives a wrong job unnoticed, within the limits that
+    README.md gives. Watching for that adds no file operation to passing a page.
 
 ## Other rules
 - An owner is 1 to 30 ASCII letters, digits, dots, dashes or underscores.
@@ -42,6 +44,8 @@ None.
 - One run uses a store at a time. Another is refused at once, with exit code 3.
 - A run stops with exit code 3 if it finds that its folder or its page file was moved or replaced.
   What it had logged is kept. The folder may be a link, but the files in it may not.
+- An overwritten page file stops a run at once, as if every node had died. So does damage to the
+  stamp in its header, which can't be told from that.
 - `recover` only reads the pages that are in the logs. It takes `list` to find any other page that's
   damaged in the page file.
 - Every run starts with all its nodes up.

@@ -46,6 +46,8 @@ pub type Cluster {
   outages: Map<PageNumber, Outage> = Map(),
   waiting: Deque<PageNumber> = Deque(),  // the outages that recovery has yet to try, in order
   stopped: Set<PageNumber> = Set(),  // those whose last try failed, even if they're waiting again
+  // the logged pages that the last crash left to the page file
+  left_in_file: List<PageNumber> = [],
 
   // For proofs: the entries that the logs had when nodes last died, and every change since then.
   history: ProofOnly<List<Entry>> = proof_only([]),
@@ -221,6 +223,9 @@ pub fn Cluster.checkpoint(edit self) -> Int {
   claim if succeeds { have_no_copies(@nodes) }
 
   if @first_living() is none { fail Refused.all_down }
+
+  // These pages have no copy to be compared with, and their entries are about to be cut.
+  for page in replace(edit @left_in_file, []) { @store.pages.check_still_saved(page) }
   saved = @save_newest_copies()
   drop_all_copies(edit @nodes)
   @store.cut_logs(@outages.values().flat_map(outage => outage.entries))
@@ -394,6 +399,7 @@ pub fn Cluster.log_everything(edit self) {
 
 // Fails as `show` would for the lowest page that it would refuse. This changes nothing.
 pub fn Cluster.check_every_page(self) {
+  @store.pages.check_in_place()
   for page in 0..@page_count() {
     @check_in_service(page)
     if newest_holder(@nodes, page) is none { _ = @read_saved(page) }
@@ -449,6 +455,7 @@ fn Cluster.fetch(edit self, at: Size, page: PageNumber) -> Source {
 
   @check_in_service(page)
   holder = newest_holder(@nodes, page) else {
+    @store.pages.check_not_overwritten()
     saved = @read_saved(page)
     @is_file_faithful =
       proof_only(@is_file_faithful and saved.version >= @store.pages.known_version(page))

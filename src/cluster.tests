@@ -415,3 +415,22 @@ test "once everything is logged, damage to a last batch is a gap, even after a p
   io.open_to_write("db/node-3.log").write_at(node_log.sealed_bytes + node_log.entry_bytes, "damage")
   expect Cluster.open("db").1 == [Recovered { page: 0, outcome: :stopped(:gap(4, 5)) }]
 }
+
+// A copy that's made while a run is busy may have a later save, and lack an earlier one.
+test "a page that has gone back since it was saved is never served, and its entries aren't cut" {
+  var cluster = new_cluster()
+  for id in [0, 100] { _ = cluster.act(1, id, :submit("ada")) }
+  _ = cluster.save(1)
+  _ = cluster.crash([1])
+  io.open_to_write("db/pages").write_at(4096, Page.blank(0).encode())
+
+  expect cluster.show(2, 100).version == 1
+  match each("show", "crash", "checkpoint") {
+    "show" => expect cluster.show(2, 0) fails error.Error { .. }
+    "crash" => expect cluster.crash([2]) fails error.Error { .. }
+    else => expect cluster.checkpoint() fails error.Error { .. }
+  }
+
+  _ = take cluster
+  expect Cluster.open("db").0.read_saved(0).version == 1
+}

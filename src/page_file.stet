@@ -24,6 +24,7 @@ pub const staging_name = "pages.staged"
 pub const draft_name = "pages.unfinished"
 pub const spare_name = "header.archive"
 const pair_bytes = 4 + page_bytes
+const stamp_offset = magic.size + 8
 
 // No page has this number, so the header is staged under it.
 const header_number: u32 = 0xffff_ffff
@@ -44,6 +45,11 @@ pub type PageFile {
   file: io.File,
   pub readonly shape: Shape,
   pub readonly roll: Roll,
+
+  // A copy of the file may have the same header, and lack what was saved. So these are the versions
+  // that this run has saved, and the last such page since the header changed.
+  saved: Map<PageNumber, Version> = Map(),
+  last_saved: PageNumber? = none,
 
   // For proofs: versions that were read from the file, or were written and synced. Only `has` and
   // `write` may add to it.
@@ -66,10 +72,10 @@ pub spec fn has_same_pages(was: PageFile, now: PageFile) -> Bool {
 // The header and the pages that are about to be saved, as pairs of a number and a block.
 type Batch {
   pairs: List<u8> = [],
-  size: Size = 0,
+  added: List<(PageNumber, Version)> = [],
   versions: ProofOnly<SpecMap<PageNumber, Version>> = proof_only(SpecMap<PageNumber, Version>()),
 }
-  claim @size > 0 or every number: PageNumber { not @versions.has(number) }
+  claim @added.size > 0 or every number: PageNumber { not @versions.has(number) }
 
 fn offset_of(number: PageNumber) -> Int { (number + 1) * page_bytes }
 
@@ -95,7 +101,7 @@ fn Header.encode(self) -> List<u8> {
 fn Header.decode(block: [u8]) -> Header? {
   nodes = try NodeNumber.of(try block.le32(magic.size))
   pages = try PageCount.of(try block.le32(magic.size + 4))
-  var rest = cursor.new(block[magic.size + 8..])
+  var rest = cursor.new(block[stamp_offset..])
   roll = if block.starts_with(first_magic) {
     Roll.unstamped(nodes)
   } else {
@@ -276,7 +282,7 @@ pub fn PageFile.restamp(edit self, roll: Roll) {
   @check_in_place()
   header = Header { shape: @shape, roll: Roll { ..roll, stamp: roll.stamp.next() } }
   @stage_and_write(header.as_pair())
-  @roll = header.roll
+  (@roll, @last_saved) = (header.roll, none)
 }
 
 // Lets a page file be opened again, if its header is damaged, or the staging file is damaged or
@@ -361,14 +367,46 @@ pub fn PageFile.is_in_place(self) -> Bool {
 
 // What this run saved is in the file that it opened, so it can't vouch for any other.
 pub fn PageFile.check_in_place(self) {
-  if not @is_in_place() { fail error.other("the page file was replaced while in use") }
+  if not @is_in_place() {
+    fail error.other(`the page file was replaced while in use. Put back the right "pages".`)
+  }
+
+  @check_not_overwritten()
 }
 
-// Returns none if the page's block is damaged.
-pub fn PageFile.read(self, number: PageNumber) -> Page? {
-  claim if succeeds and result is some(page) { page.number == number }
+// A step has to call this before it uses the file. Any whole copy from before the latest change has
+// another stamp, or lacks the last page that was saved. Mere damage to a page passes.
+pub fn PageFile.check_not_overwritten(self) {
+  // A store is stamped before its first step.
+  if not @roll.stamp.is_set() { return }
+  var expected = List<u8>()
+  @roll.stamp.encode(edit expected)
+  if @file.read_exact(stamp_offset, expected.size) != expected { fail overwritten() }
+  if @last_saved is some(number) { @check_still_saved(number) }
+}
 
-  read_page(@file, number)
+// Fails if the file has an older image of the page than this run saved.
+pub fn PageFile.check_still_saved(self, number: PageNumber) {
+  version = @saved.get(number) else return
+  if read_page(@file, number) is some(page) and page.version < version { fail overwritten() }
+}
+
+fn overwritten() -> error.Error {
+  stamp.fault(
+    [file_name],
+    "isn't the page file as this run left it. Put back the right file, or run `weave restore`.",
+  )
+}
+
+// Returns none if the page's block is damaged, and fails if it's older than what this run saved.
+pub fn PageFile.read(self, number: PageNumber) -> Page? {
+  claim if succeeds and result is some(page) {
+    page.number == number and page.version >= (@saved.get(number) else 0)
+  }
+
+  page = try read_page(@file, number)
+  if page.version < (@saved.get(number) else 0) { fail overwritten() }
+  page
 }
 
 fn read_page(file: io.File, number: PageNumber) -> Page? {
@@ -408,6 +446,7 @@ pub fn PageFile.save(edit self, pages: [Page]) -> Int {
     last PageFile.has(_, page.number, page.version) returned false
   }
 
+  @check_not_overwritten()
   var batch = Batch { pairs: @header().as_pair() }
   for at, page in pages {
     invariant forgets_nothing(old self, self)
@@ -418,8 +457,8 @@ pub fn PageFile.save(edit self, pages: [Page]) -> Int {
     if not @has(page.number, page.version) { batch.add(page) }
   }
 
-  if batch.size > 0 { @write(batch) }
-  batch.size
+  if not batch.added.is_empty() { @write(batch) }
+  batch.added.size
 }
 
 fn Batch.add(edit self, page: Page) {
@@ -427,7 +466,7 @@ fn Batch.add(edit self, page: Page) {
 
   @pairs.extend(u32(page.number).le_bytes())
   @pairs.append(page.encode())
-  @size += 1
+  @added.push((page.number, page.version))
   @versions = proof_only(
     @versions.with_entry(page.number, max(@versions.get(page.number) else 0, page.version))
   )
@@ -443,6 +482,7 @@ fn PageFile.write(edit self, batch: Batch) {
   claim if succeeds { PageFile.write_staged returned _ } else { identical(@known, old @known) }
 
   @stage_and_write(batch.pairs)
+  for (number, version) in batch.added { (@saved[number], @last_saved) = (version, number) }
   @known = proof_only(
     @known.union(batch.versions.filter((number, version) => version > @known_version(number)))
   )

@@ -54,6 +54,7 @@ fn Cluster.assess(edit self) -> Assessment {
     every page, outage in @outages { is_not_in_file(page, outage.entries) }
   }
 
+  @store.pages.check_not_overwritten()
   var logs = @store.read_logs()
   if logs.broken.first() is some(node) { fail BrokenLog { node } }
 
@@ -61,6 +62,7 @@ fn Cluster.assess(edit self) -> Assessment {
   @history = proof_only([])
   @outages.clear()
   @waiting.clear()
+  @left_in_file.clear()
   spec found = logs.by_page
   pages = logs.by_page.keys().sorted()
   for at, page in pages {
@@ -89,6 +91,7 @@ fn Cluster.assess(edit self) -> Assessment {
     } else if @store.pages.has(page, newest) {
       // Any copies that are left are older, and mustn't be taken for the newest.
       drop_copies_of(edit @nodes, page)
+      @left_in_file.push(page)
       assessment.in_page_file += 1
     } else {
       @outages[page] = Outage { entries }
@@ -137,6 +140,7 @@ fn survives(nodes: [Node], page: PageNumber, newest: Version) -> Bool {
 // in between. Each is back in service as soon as it's rebuilt.
 pub fn Cluster.recover(edit self, node: NodeNumber, limit: Int? = none) -> List<Recovered> {
   at = @index_of_living(node)
+  @store.pages.check_not_overwritten()
   var recovered = List<Recovered>()
   while recovered.size != limit and @waiting.pop_front() is some(page) {
     outcome = @recover_page(at, page)
@@ -234,6 +238,7 @@ fn Cluster.best_image(edit self, page: PageNumber) -> (Page, NodeNumber?)? {
 // Recovers what's still waiting, and takes a checkpoint. If every node is down, nobody can, and
 // it's left to the next run.
 pub fn Cluster.settle(edit self) -> List<Recovered> {
+  @store.pages.check_not_overwritten()
   node = @first_living() else return []
   recovered = @recover(node)
   _ = @checkpoint()
