@@ -2151,3 +2151,71 @@ test "a run stops for a copy of its page file that only lacks the last save" wit
     expect_lines(run_command("list db"), ["job 7 ada queued 0s"])
   })
 }
+
+const overwritten_log = refusal(
+  `"node-1.log" isn't node 1's log as this run left it. Put back the right file, or run `
+    + "`weave salvage`."
+)
+
+// Overwrites node 1's log with a copy that lacks job 7's start, or with another store's. Returns
+// the run and the right log.
+fn overwrite_first_log() -> (HostProcess, List<u8>) {
+  expect run_command("init other --pages 4").exit_code == 0
+  run_and_die("1 submit 8 eve\n1 start 8", folder: "other")
+  running = start_command(with_backups)
+  take_steps(running, "1 submit 7 ada\n1 sync\n")
+  older = contents_of("db/node-1.log")
+  take_steps(running, "1 start 7\n1 sync\n2 submit 107 bob\n")
+  right = contents_of("db/node-1.log")
+  write_file(
+    "db/node-1.log",
+    if each(false, true) { older } else { contents_of("other/node-1.log") },
+  )
+  (running, right)
+}
+
+const steps_that_use_the_log: List<Text> = [
+  "crash 1\n2 recover\n2 show 7\n",
+  "checkpoint\n",
+  "backup noon\n",
+  "1 finish 7\n1 sync\n",
+  "",
+]
+
+test "a run stops if a log is overwritten, and the right one then mends the store" with scenarios {
+  with_safe(() => {
+    has_archive = each(false, true)
+    if has_archive { back_up() }
+    (running, right) = overwrite_first_log()
+    wrong = contents_of("db/node-1.log")
+    ended = finish_run(running, steps_that_use_the_log[each(0..steps_that_use_the_log.size)])
+    expect CommandResult { ..ended, stdout: "" } == overwritten_log
+    expect contents_of("db/node-1.log") == wrong and read_file_bytes("safe/noon") is none
+    expect run_command("list db").stderr.starts_with(`weave: "node-1.log"`)
+
+    write_file("db/node-1.log", right)
+    jobs = "job 7 ada running 0s\njob 107 bob queued 0s\n"
+    if has_archive and each(false, true) { return expect_latest("monday", others: [], jobs) }
+    expect run_command("list db") == CommandResult { stdout: jobs }
+    if has_archive { expect_latest("monday", others: [], jobs) }
+  })
+}
+
+test "if a log is overwritten during a run, the living nodes save their pages" with scenarios {
+  with_safe(() => {
+    expect finish_run(overwrite_first_log().0, "crash 3\n") == overwritten_log
+    expect_salvaged("job 7 ada running 0s\njob 107 bob queued 0s\n")
+  })
+}
+
+test "a log that's overwritten after every node has died stops the run too" with scenarios {
+  with_store(() => {
+    running = start_command("run db")
+    take_steps(running, "1 submit 7 ada\n1 sync\n")
+    older = contents_of("db/node-1.log")
+    take_steps(running, "1 start 7\n1 sync\ncrash 1 2 3\n")
+    write_file("db/node-1.log", older)
+    expect finish_run(running, "") == overwritten_log
+    expect run_command("list db") == misfit("node-1.log", "is an older copy")
+  })
+}
