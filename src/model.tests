@@ -894,3 +894,8 @@ fn Walk.expect_all_logged(edit self) {
 test "no page file that's overwritten between two steps loses a change or brings in a job" {
   overwrite_in_run(each(0..400), "pages")
 }
+
+test "no log that's overwritten between two steps loses a change or brings in a job" {
+  seed = each(0..900)
+  overwrite_in_run(seed, "node-{1 + seed / 3 % node_count}.log")
+}
