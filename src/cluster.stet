@@ -119,7 +119,7 @@ pub fn Cluster.open(folder: Path) -> (Cluster, List<Recovered>) {
 pub fn Cluster.start(take store: Store) -> (Cluster, List<Recovered>) {
   claim if succeeds { has_all_logged(result.0.history) }
 
-  nodes = store.logs.map(log => Node.new(log))
+  nodes = store.logs.map(log => Node.new(log.node))
   var cluster = Cluster { store, nodes }
   _ = cluster.assess()
   cluster.store.adopt_logs()
@@ -175,7 +175,7 @@ pub fn Cluster.act(edit self, node: NodeNumber, id: JobId, action: Action) -> Re
 
 // Returns how many changes the node logged.
 pub fn Cluster.sync(edit self, node: NodeNumber) -> Int {
-  @nodes[@index_of_living(node)].sync(edit @store.pages)
+  @nodes[@index_of_living(node)].sync(edit @store)
 }
 
 // Saves the copies that the node has got or changed since its last save, and returns how many were
@@ -183,17 +183,17 @@ pub fn Cluster.sync(edit self, node: NodeNumber) -> Int {
 pub fn Cluster.save(edit self, node: NodeNumber) -> Int {
   edit saver = @nodes[@index_of_living(node)]
   pages = saver.take_fresh_pages()
-  save_copies(edit saver, pages, edit @store.pages)
+  save_copies(edit saver, pages, edit @store)
 }
 
-fn save_copies(edit node: Node, pages: [PageNumber], edit file: PageFile) -> Int {
+fn save_copies(edit node: Node, pages: [PageNumber], edit store: Store) -> Int {
   claim every page: PageNumber { node.version_of(page) == (old node).version_of(page) }
-  claim forgets_nothing(old file, file)
+  claim forgets_nothing(old store.pages, store.pages)
 
   var saved = 0
   for batch in pages.sorted().chunks(pages_per_batch) {
-    copies = batch.map(page => node.hand_over(page, edit file))
-    saved += file.save(copies)
+    copies = batch.map(page => node.hand_over(page, edit store))
+    saved += store.pages.save(copies)
   }
 
   saved
@@ -244,9 +244,7 @@ fn drop_all_copies(edit nodes: List<Node>) {
   for edit node in nodes { node.drop_copies() }
 }
 
-pub fn Cluster.first_living(self) -> NodeNumber? {
-  @nodes.first_where(node => node.is_up)?.number()
-}
+pub fn Cluster.first_living(self) -> NodeNumber? { @nodes.first_where(node => node.is_up)?.number }
 
 spec fn is_saved(nodes: [Node], file: PageFile, page: PageNumber) -> Bool {
   every node in nodes { (node.version_of(page) else 0) <= file.known_version(page) }
@@ -274,7 +272,7 @@ fn Cluster.save_newest_copies(edit self) -> Int {
     invariant every page in held[..done] { is_saved(old @nodes, @store.pages, page) }
 
     batch = held[done..].first_items(pages_per_batch)
-    copies = newest_copies(edit @nodes, batch, edit @store.pages)
+    copies = newest_copies(edit @nodes, batch, edit @store)
     saved += @store.pages.save(copies)
     done += batch.size
   }
@@ -300,8 +298,8 @@ fn held_pages(nodes: [Node]) -> List<PageNumber> {
   held.keys().sorted()
 }
 
-fn newest_copies(edit nodes: List<Node>, pages: [PageNumber], edit file: PageFile) -> List<Page> {
-  claim have_same_copies(old nodes, nodes) and has_same_pages(old file, file)
+fn newest_copies(edit nodes: List<Node>, pages: [PageNumber], edit store: Store) -> List<Page> {
+  claim have_same_copies(old nodes, nodes) and has_same_pages(old store.pages, store.pages)
   claim if succeeds {
     result.size == pages.size and every at, newest in result {
       newest.number == pages[at]
@@ -311,14 +309,14 @@ fn newest_copies(edit nodes: List<Node>, pages: [PageNumber], edit file: PageFil
 
   var copies = List<Page>()
   for done, page in pages {
-    invariant have_same_copies(old nodes, nodes) and has_same_pages(old file, file)
+    invariant have_same_copies(old nodes, nodes) and has_same_pages(old store.pages, store.pages)
     invariant copies.size == done and every at, newest in copies {
       newest.number == pages[at]
         and every node in old nodes { (node.version_of(newest.number) else 0) <= newest.version }
     }
 
     holder = newest_holder(nodes, page) else panic("a held page has a holder")
-    copies.push(nodes[holder].hand_over(page, edit file))
+    copies.push(nodes[holder].hand_over(page, edit store))
   }
 
   copies
@@ -393,7 +391,7 @@ pub fn Cluster.log_everything(edit self) {
     every node in @nodes { node.unlogged.is_empty() }
   }
 
-  for edit node in @nodes { _ = node.sync(edit @store.pages) }
+  for edit node in @nodes { _ = node.sync(edit @store) }
   for log in @store.logs { log.sync_count() }
 }
 
@@ -424,7 +422,7 @@ pub fn Cluster.newest_page(edit self, page: PageNumber) -> Page {
 
   @check_in_service(page)
   holder = newest_holder(@nodes, page) else return @read_saved(page)
-  @nodes[holder].hand_over(page, edit @store.pages)
+  @nodes[holder].hand_over(page, edit @store)
 }
 
 // Reads a page that no node has a copy of, as none has after a checkpoint.
@@ -464,9 +462,9 @@ fn Cluster.fetch(edit self, at: Size, page: PageNumber) -> Source {
   }
 
   if @nodes[at].version_of(page) == @nodes[holder].version_of(page) { return :own_copy }
-  passed = @nodes[holder].hand_over(page, edit @store.pages)
+  passed = @nodes[holder].hand_over(page, edit @store)
   @nodes[at].receive(passed)
-  :node(@nodes[holder].number())
+  :node(@nodes[holder].number)
 }
 
 // Returns the index of the first node that has the page's highest version.

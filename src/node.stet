@@ -5,10 +5,11 @@
 import ./job { Job }
 import ./node_log { Entry, NodeLog }
 import ./page { Change, Page, PageNumber, Slot, Version }
-import ./page_file { NodeNumber, PageFile, has_same_pages }
+import ./page_file { NodeNumber, has_same_pages }
+import ./store { Store }
 
 pub type Node {
-  log: NodeLog,
+  pub readonly number: NodeNumber,
   pub readonly is_up: Bool = true,
   copies: Map<PageNumber, Page> = Map(),
   pub readonly unlogged: List<Entry> = [],
@@ -23,9 +24,7 @@ pub type Node {
   // A change only stops waiting when it's logged, or when its node dies.
   claim every method except [sync, hand_over, die] { (old @unlogged).is_prefix_of(@unlogged) }
 
-pub fn Node.new(take log: NodeLog) -> Node { Node { log } }
-
-pub fn Node.number(self) -> NodeNumber { @log.node }
+pub fn Node.new(number: NodeNumber) -> Node { Node { number } }
 
 pub fn Node.page_numbers(self) -> List<PageNumber> {
   claim every page: PageNumber { result.has(page) == (@version_of(page) is not none) }
@@ -49,33 +48,26 @@ pub fn Node.job_at(self, page: PageNumber, slot: Slot) -> Job? { @copies[page].j
 pub fn Node.change(edit self, page: PageNumber, change: Change) -> Version {
   // Every change to a copy waits to be logged, under the page's next version.
   claim old @version_of(page) == result - 1 and @version_of(page) == result
-  claim @unlogged == old @unlogged + [Entry { node: @number(), page, version: result, change }]
+  claim @unlogged == old @unlogged + [Entry { node: @number, page, version: result, change }]
 
   @copies[page].apply(change)
   version = @copies[page].version
   @unlogged_pages.add(page)
   @fresh_pages.add(page)
-  @unlogged.push(Entry { node: @log.node, page, version, change })
+  @unlogged.push(Entry { node: @number, page, version, change })
   version
 }
 
 // Logs all the waiting changes with one sync, and returns how many there were.
-pub fn Node.sync(edit self, edit file: PageFile) -> Int {
-  claim identical(@copies, old @copies) and has_same_pages(old file, file)
+pub fn Node.sync(edit self, edit store: Store) -> Int {
+  claim identical(@copies, old @copies) and has_same_pages(old store.pages, store.pages)
   claim if succeeds { @unlogged.is_empty() } else { @unlogged == old @unlogged }
   claim if succeeds and not (old @unlogged).is_empty() {
-    any NodeLog.append(log, entries) returned _ { log == @log and entries == old @unlogged }
+    any NodeLog.append(log, entries) returned _ { log.node == @number and entries == old @unlogged }
   }
-
-  // Nothing is added to a log until the page file lists it as open.
-  claim before NodeLog.append(log, _) { last NodeLog.prepare(log, _) returned _ }
 
   count = @unlogged.size
-  if count > 0 {
-    @log.prepare(edit file)
-    @log.append(@unlogged)
-  }
-
+  if count > 0 { store.append(@number, @unlogged) }
   @unlogged.clear()
   @unlogged_pages.clear()
   count
@@ -83,22 +75,24 @@ pub fn Node.sync(edit self, edit file: PageFile) -> Int {
 
 // Gives out a page, for another node or for the page file. The node keeps its copy, which recovery
 // may start from.
-pub fn Node.hand_over(edit self, page: PageNumber, edit file: PageFile) -> Page {
+pub fn Node.hand_over(edit self, page: PageNumber, edit store: Store) -> Page {
   // A page never leaves before its changes are durably logged.
   claim if succeeds and (old @unlogged).any(entry => entry.page == page) {
-    any NodeLog.append(log, entries) returned _ { log == @log and entries == old @unlogged }
+    any NodeLog.append(log, entries) returned _ { log.node == @number and entries == old @unlogged }
   }
 
   claim @unlogged == old @unlogged
-    or any NodeLog.append(log, entries) returned _ { log == @log and entries == old @unlogged }
+    or any NodeLog.append(log, entries) returned _ {
+      log.node == @number and entries == old @unlogged
+    }
 
   claim if succeeds {
     result.number == page and result.version == old @version_of(page)
   }
 
-  claim identical(@copies, old @copies) and has_same_pages(old file, file)
+  claim identical(@copies, old @copies) and has_same_pages(old store.pages, store.pages)
 
-  if @unlogged_pages.has(page) { _ = @sync(edit file) }
+  if @unlogged_pages.has(page) { _ = @sync(edit store) }
   @copies[page]
 }
 
@@ -127,7 +121,7 @@ pub fn Node.drop_copies(edit self) {
 // Loses all that's in memory, and returns how many unlogged changes that included.
 pub fn Node.die(edit self) -> Int {
   lost = @unlogged.size
-  self = Node { log: @log, is_up: false }
+  self = Node { number: @number, is_up: false }
   lost
 }
 

@@ -230,9 +230,9 @@ fn Cluster.best_image(edit self, page: PageNumber) -> (Page, NodeNumber?)? {
 
   saved = @store.pages.read(page)
   holder = newest_holder(@nodes, page) else return (try saved, none)
-  held = @nodes[holder].hand_over(page, edit @store.pages)
+  held = @nodes[holder].hand_over(page, edit @store)
   if saved is some(image) and image.version > held.version { return (image, none) }
-  (held, @nodes[holder].number())
+  (held, @nodes[holder].number)
 }
 
 // Recovers what's still waiting, and takes a checkpoint. If every node is down, nobody can, and
@@ -249,9 +249,9 @@ pub fn Cluster.settle(edit self) -> List<Recovered> {
 // they save every page that may leave them, which is all but those with changes for that log.
 pub fn Cluster.rescue(edit self) {
   for edit node in @nodes {
-    _ = node.sync(edit @store.pages) catch BrokenLog(_) { 0 }
+    _ = node.sync(edit @store) catch BrokenLog(_) { 0 }
     pages = node.page_numbers().filter(page => not node.has_unlogged_changes(page))
-    _ = save_copies(edit node, pages, edit @store.pages)
+    _ = save_copies(edit node, pages, edit @store)
   }
 }
 

@@ -17,6 +17,7 @@ pub type Store {
   pub readonly logs: List<NodeLog>,
   survey: Survey,  // how the logs were found when it was opened
 }
+  claim every at, log in @logs { log.node == at + 1 }
 
 pub fn lock_folder(folder: io.Folder) -> io.Lock {
   folder.lock(0s) catch io.Error { reason: :busy, .. } {
@@ -25,6 +26,8 @@ pub fn lock_folder(folder: io.Folder) -> io.Lock {
 }
 
 pub fn logs_in(home: Home, nodes: NodeNumber) -> List<NodeLog> {
+  claim every at, log in result { log.node == at + 1 }
+
   List.filled_by(nodes, at => NodeLog.of(home, at + 1))
 }
 
@@ -205,6 +208,20 @@ pub fn Store.reseal_shortest_log(self) {
   counts = @logs.map(log => log.count())
   shortest = counts.find_min_by(count => count) else panic("a store has a node")
   @logs[shortest].reseal(@pages.roll)
+}
+
+// Returns once the entries are on the disk, in the node's log.
+pub fn Store.append(edit self, node: NodeNumber, entries: [Entry]) {
+  claim has_same_pages(old @pages, @pages)
+  claim if succeeds {
+    any NodeLog.append(log, added) returned _ { log.node == node and added == entries }
+  }
+
+  // Nothing is added to a log until the page file lists it as open.
+  claim before NodeLog.append(log, _) { last NodeLog.prepare(log, _) returned _ }
+
+  @logs[node - 1].prepare(edit @pages)
+  @logs[node - 1].append(entries)
 }
 
 pub fn Store.read_logs(self) -> Logs { @survey.read_logs(@logs, @pages.shape.pages) }
