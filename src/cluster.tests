@@ -106,7 +106,7 @@ test "if a log turns out to be broken, the living nodes save their pages" {
   _ = cluster.act(1, 0, :submit("ada"))
   _ = cluster.show(2, 0)
   io.remove("db/node-1.log")
-  expect cluster.crash([1]) fails BrokenLog { node: 1 }
+  expect cluster.crash([1]) fails BrokenLog { node: 1, is_overwritten: false }
   cluster.rescue()
   expect cluster.saved_version(0) == 1
 }
@@ -202,12 +202,12 @@ test "a log that has taken another's place during a run isn't given a new seal" 
   store.create("other", Shape { nodes: 3, pages: 4 })
   io.copy_file("other/node-1.log", "db/node-1.log")
   _ = cluster.act(1, 0, :submit("ada"))
-  expect cluster.sync(1) fails BrokenLog { node: 1 }
+  expect cluster.sync(1) fails BrokenLog { node: 1, is_overwritten: true }
 }
 
 test "an older page file is refused, even if the power took the entries of what was saved since" {
   var cluster = new_cluster()
-  cluster.store.logs[1].prepare(edit cluster.store.pages)
+  cluster.store.append(2, [])
   _ = cluster.act(2, 0, :submit("ada"))
   Disk.failing_syncs = 1
   expect cluster.sync(2) fails io.Error { .. }
@@ -273,14 +273,14 @@ test "no log is cut if one can't be archived" {
     else => io.copy_file("other/node-2.log", "db/node-2.log")
   }
 
-  expect cluster.checkpoint() fails BrokenLog { node: 2 }
+  expect cluster.checkpoint() fails BrokenLog { node: 2, .. }
   expect cluster.logged(1) == [(0, 1)]
 }
 
 test "an entry whose sync failed ends up in both the page file and the archive, or in neither" {
   var cluster = new_cluster()
   cluster.restart_archive(1)
-  cluster.store.logs[1].prepare(edit cluster.store.pages)
+  cluster.store.append(2, [])
   _ = cluster.act(2, 0, :submit("ada"))
   Disk.failing_syncs = 1
   expect cluster.sync(2) fails io.Error { .. }
@@ -405,7 +405,7 @@ test "a log that has taken another's place isn't resealed when the archive resta
   var cluster = busy_cluster()
   store.create("other", Shape { nodes: 3, pages: 4 })
   io.copy_file("other/node-2.log", "db/node-2.log")
-  expect cluster.restart_archive_in_run(1) fails BrokenLog { node: 2 }
+  expect cluster.restart_archive_in_run(1) fails BrokenLog { node: 2, is_overwritten: true }
   expect io.read("db/node-2.log") == io.read("other/node-2.log")
 }
 

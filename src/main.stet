@@ -270,10 +270,7 @@ fn main() -> u8 {
     match e {
       io.Error(failure) => io.report(exit_store_failed, "weave: {failure}")
       BrokenLog(log) => {
-        advice = "Put back a good copy, or run `weave salvage`."
-        io.print_error(
-          "weave: node {log.node}'s log is missing, cut short or past reading. {advice}"
-        )
+        io.print_error("weave: {report.broken_log(log)}")
         exit_store_failed
       }
       Refused(_) => panic("each refusal is handled at its step")

@@ -39,17 +39,23 @@ pub const sealed_bytes = header_bytes + entry_bytes
 // The change that brought a page to `version`. It's none if only the label could be read.
 pub data Entry { node: NodeNumber, page: PageNumber, version: Version, change: Change? }
 
-// Part of this node's log can't be read, so any page might be missing changes.
-pub data BrokenLog { node: NodeNumber }
+// Part of this node's log can't be read, or another file was put over it during the run. So any
+// page might be missing changes.
+pub data BrokenLog { node: NodeNumber, is_overwritten: Bool = false }
 
 // What a log's first bytes and its size say. It has no seal if it's missing or they're damaged.
 pub data Head {
   seal: Seal? = none,
+  size: Size = 0,
   has_grown: Bool = false,  // since it was sealed
   is_blank: Bool = false,   // it's sound, and has no entries
 }
 
-pub type NodeLog { home: Home, pub readonly node: NodeNumber }
+// A log only grows under one seal, so these tell it from any copy that has other entries.
+data Extent { seal: Seal, size: Size }
+
+// Once it knows how this run left the file, it neither reads entries from another nor adds to one.
+pub type NodeLog { home: Home, pub readonly node: NodeNumber, left: Extent? = none }
 
 pub fn NodeLog.of(home: Home, node: NodeNumber) -> NodeLog {
   claim result.node == node
@@ -63,13 +69,13 @@ pub fn NodeLog.name(self) -> Text { file_name_of(@node) }
 
 // Makes sure that no copy of the log from before the last checkpoint can pass for it. This has to
 // come before each append, and only does anything for the first after a checkpoint.
-pub fn NodeLog.prepare(self, edit pages: PageFile) {
+pub fn NodeLog.prepare(edit self, edit pages: PageFile) {
   claim has_same_pages(old pages, pages)
   claim if succeeds { pages.roll.logs.get(@node - 1)?.is_open == true }
 
   // The page file never lists a token that the log doesn't have yet.
   claim before PageFile.restamp(_, roll) {
-    any NodeLog.save(_, seal, _) returned _ { roll.logs.get(@node - 1)?.token == seal.token }
+    any NodeLog.save(_, seal, _) returned _ { roll.logs.get(old @node - 1)?.token == seal.token }
   }
 
   listing = pages.roll.logs[@node - 1]
@@ -84,16 +90,17 @@ pub fn NodeLog.prepare(self, edit pages: PageFile) {
 }
 
 // Gives the log the roll's stamp. It keeps its token and its entries.
-pub fn NodeLog.reseal(self, roll: Roll) {
+pub fn NodeLog.reseal(edit self, roll: Roll) {
   token = roll.logs[@node - 1].token
   @save(Seal { stamp: roll.stamp, token }, @stored_entries(token))
 }
 
 // Returns the bytes that follow the seal, to be saved under a new one.
 fn NodeLog.stored_entries(self, token: Token) -> List<u8> {
+  (file, _, count) = @open_to_append()
+
   // A new seal would vouch for whatever has taken the log's place.
   if @head().seal?.token != token { fail BrokenLog { node: @node } }
-  (file, _, count) = @open_to_append()
   file.read_exact(sealed_bytes, (count - 1) * entry_bytes) else fail BrokenLog { node: @node }
 }
 
@@ -104,7 +111,7 @@ pub fn NodeLog.count(self) -> Int { @open_to_append().2 }
 pub fn NodeLog.sync_count(self) { @open_to_append().0.sync() }
 
 // Returns once the entries are on the disk.
-pub fn NodeLog.append(self, entries: [Entry]) {
+pub fn NodeLog.append(edit self, entries: [Entry]) {
   claim before io.File.sync(_) { io.File.write_at returned _ }
   claim if succeeds { io.File.sync returned _ }
 
@@ -116,6 +123,8 @@ pub fn NodeLog.append(self, entries: [Entry]) {
       }
     }
   }
+
+  claim before io.File.write_at(_, _, _) { NodeLog.check_start returned _ }
 
   // The header doesn't count them until they're synced.
   claim before io.File.write_at(_, at, _) { at >= header_bytes or io.File.sync returned _ }
@@ -129,6 +138,7 @@ pub fn NodeLog.append(self, entries: [Entry]) {
   spares_first = decode_count(header[..count_bytes]) == count
   encoded = encode_count(count + entries.size)
   file.write_at(if spares_first { count_bytes } else { 0 }, encoded + encoded)
+  if edit @left is some(left) { left.size += entries.size * entry_bytes }
 }
 
 // Returns the file, its header, and the count there.
@@ -138,9 +148,45 @@ fn NodeLog.open_to_append(self) -> (io.File, List<u8>, Int) {
     fail BrokenLog { node: @node }
   }
 
-  header = file.read_exact(0, header_bytes) else []
-  count = @checked_count(header, file.size()) else fail BrokenLog { node: @node }
+  (start, size) = read_start(file)
+  @check_start(start, size)
+
+  // Its seal may be too damaged to show that it's another file.
+  if @left is some(left) and size != left.size { fail BrokenLog { node: @node } }
+  header = start.first_items(header_bytes)
+  count = @checked_count(header, size) else fail BrokenLog { node: @node }
   (file, header, count)
+}
+
+// Returns as much as the file has of a header and a seal, and its size.
+fn read_start(file: io.File) -> (List<u8>, Size) {
+  size = file.size()
+  (file.read_exact(0, min(size, sealed_bytes)) else [], size)
+}
+
+// Takes the file that's there now to be the log, for the rest of the run.
+pub fn NodeLog.remember(edit self) {
+  head = @head()
+  @left = head.seal.map(seal => Extent { seal, size: head.size })
+}
+
+// Fails if another log, or an earlier copy of this one, has taken its place. One that's only
+// missing or damaged passes.
+pub fn NodeLog.check_not_overwritten(self) {
+  file = @home.open().open(@name()) catch io.Error { reason: :missing, .. } { return }
+  (start, size) = read_start(file)
+  @check_start(start, size)
+}
+
+fn NodeLog.check_start(self, start: [u8], size: Size) {
+  left = @left else return
+  seal = @head_of(start, size).seal else return
+
+  // A log that was cut short still counts all its entries.
+  is_earlier = size < left.size
+    and @synced_count(start.first_items(header_bytes), magic) is some(count)
+    and count < (left.size - header_bytes) / entry_bytes
+  if seal != left.seal or is_earlier { fail BrokenLog { node: @node, is_overwritten: true } }
 }
 
 // Returns the number of entries, if the file ends just where its header says.
@@ -151,13 +197,14 @@ fn NodeLog.checked_count(self, header: [u8], file_size: Size) -> Int? {
 
 // Makes these entries the whole log, all at once. It writes a new file, since a sync that failed in
 // an earlier run may have left bytes in the old one that can be read but aren't on the disk.
-pub fn NodeLog.replace(self, entries: [Entry], seal: Seal) {
+pub fn NodeLog.replace(edit self, entries: [Entry], seal: Seal) {
   @save(seal, encode_entries(entries, 1))
 }
 
-fn NodeLog.save(self, seal: Seal, encoded: [u8]) {
+fn NodeLog.save(edit self, seal: Seal, encoded: [u8]) {
   header = @encode_header(1 + encoded.size / entry_bytes, magic)
   @home.open().save(@name(), concat([header, encode_seal(seal, encoded.size), encoded]))
+  @left = Extent { seal, size: sealed_bytes + encoded.size }
 }
 
 // Entries that the header doesn't count may be readable, and yet not on the disk. Only a new file
@@ -174,16 +221,19 @@ pub fn NodeLog.exists(self) -> Bool { @home.open().exists(@name()) }
 
 pub fn NodeLog.head(self) -> Head {
   file = @home.open().open(@name()) catch io.Error { reason: :missing, .. } { return Head {} }
-  size = file.size()
-  start = file.read_exact(0, min(size, sealed_bytes)) else return Head {}
+  (start, size) = read_start(file)
+  @head_of(start, size)
+}
+
+fn NodeLog.head_of(self, start: [u8], size: Size) -> Head {
   if seal_in(start) is some((seal, sealed_size)) {
     is_blank = size == sealed_bytes and start.starts_with(@encode_header(1, magic))
-    return Head { seal, has_grown: size - sealed_bytes > sealed_size, is_blank }
+    return Head { seal, size, has_grown: size - sealed_bytes > sealed_size, is_blank }
   }
 
   is_second_format = start.slice(counts_bytes, header_bytes - 1) == second_magic.bytes
   if not is_second_format and not is_first_format(start) { return Head {} }
-  Head { seal: Seal {}, is_blank: start == @encode_header(0, second_magic) }
+  Head { seal: Seal {}, size, is_blank: start == @encode_header(0, second_magic) }
 }
 
 fn is_first_format(start: [u8]) -> Bool {
@@ -220,9 +270,13 @@ fn seal_in(start: [u8]) -> (Seal, Size)? {
 // Passes on each entry that can be read. Returns false if the log may have had others, in which
 // case there's no telling which pages they changed.
 pub fn NodeLog.scan<E>(self, pages: PageCount, found: fn(Entry) fails E) -> Bool {
+  claim if succeeds and result { NodeLog.check_start returned _ }
+
   file = @home.open().open(@name()) catch io.Error { reason: :missing, .. } { return false }
+  file_size = file.size()
   var reader = file.into_reader()
   _ = reader.fill(sealed_bytes)
+  @check_start(reader.buffered().first_items(sealed_bytes), file_size)
   is_sealed = seal_in(reader.buffered()) is not none
   (size, format) = if is_first_format(reader.buffered()) {
     (first_header_bytes, first_magic)

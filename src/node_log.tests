@@ -19,9 +19,14 @@ fn entries(count: Int) -> List<Entry> {
   })
 }
 
-fn log_with(count: Int) -> NodeLog {
+// It takes whatever file it finds for the log.
+fn unseen_log() -> NodeLog {
   io.make_folders("db")
-  log = NodeLog.of(Home.at("db"), 2)
+  NodeLog.of(Home.at("db"), 2)
+}
+
+fn log_with(count: Int) -> NodeLog {
+  var log = unseen_log()
   log.replace([], seal)
   if count > 0 { log.append(entries(count)) }
   log
@@ -45,14 +50,14 @@ test "entries read back" (kept: List<(u8, u32, Change?)>, added: u8) {
     Entry { node: 2, page, version: Int(before) + 1, change }
   })
 
-  log = log_with(0)
+  var log = log_with(0)
   log.replace(first, seal)
   log.append(entries(added % 4))
   expect read_back(log) == (first + entries(added % 4), true)
 }
 
 test "a power cut during an append keeps the earlier entries, and a prefix of the new ones" {
-  log = log_with(2)
+  var log = log_with(2)
   Disk.garbles_torn_writes = each(false, true)
   Disk.power_loss_after = each(0..5)
   is_synced = {
@@ -87,7 +92,7 @@ test "a log isn't whole if an entry is past reading, but the others are still re
 }
 
 test "a log isn't whole if it's cut short, missing, another node's or another store's" {
-  log = log_with(3)
+  var log = log_with(3)
   contents = io.read(file_name)
   expect read_back(log, pages: 1) == ([], false)
 
@@ -96,7 +101,7 @@ test "a log isn't whole if it's cut short, missing, another node's or another st
 
   io.save(file_name, contents[..each(0, header_bytes, sealed_bytes, contents.size - 1)])
   expect not read_back(log).1
-  expect log.append(entries(1)) fails BrokenLog { node: 2 }
+  expect log.append(entries(1)) fails BrokenLog { node: 2, is_overwritten: false }
 
   io.remove(file_name)
   expect read_back(log) == ([], false)
@@ -142,7 +147,7 @@ test "a stale entry past the end of a log is a torn end" {
 }
 
 test "a torn entry isn't a gap, even if its label reached the disk" {
-  log = log_with(2)
+  var log = log_with(2)
   earlier = io.read(file_name)
   log.append(entries(4)[2..])
   io.save(file_name, earlier[..header_bytes] + io.read(file_name)[header_bytes..])
@@ -184,7 +189,7 @@ test "a log's bytes stay as they are" {
 }
 
 test "a log in the second format is still read, even if its magic is damaged" {
-  log = log_with(0)
+  log = unseen_log()
   header = from_hex([
     "0000000000000000 8ab2288c",
     stored_count,
@@ -199,7 +204,7 @@ test "a log in the second format is still read, even if its magic is damaged" {
 }
 
 test "a log in the first format is still read, if its one count is" {
-  log = log_with(0)
+  var log = unseen_log()
   header = from_hex([stored_count, "7765617665206c6f6720310a 02"])
   io.save(file_name, header + from_hex(stored_entries))
   expect read_back(log) == (entries(2), true)
@@ -216,7 +221,7 @@ test "a log in the first format is still read, if its one count is" {
 
 // A log whose three entries were each added by a sync of their own.
 fn log_of_three_batches() -> NodeLog {
-  log = log_with(0)
+  var log = log_with(0)
   for entry in entries(3) { log.append([entry]) }
   log
 }
@@ -274,7 +279,7 @@ test "no stretch of damage hides a loss" {
 test "after a power cut, a gap that a checkpoint kept doesn't take later entries with it" {
   var written = entries(each(2..=4))
   written[0].change = none
-  log = log_with(0)
+  var log = log_with(0)
   log.replace(written[..1], seal)
   for entry in written[1..] { log.append([entry]) }
   Disk.garbles_torn_writes = true
@@ -284,7 +289,7 @@ test "after a power cut, a gap that a checkpoint kept doesn't take later entries
 
 test "after a power cut, damage before the last batch is still a gap" {
   var written = entries(each(2..=5))
-  log = log_with(0)
+  var log = log_with(0)
   for entry in written { log.append([entry]) }
   Disk.garbles_torn_writes = true
   Disk.restart(each(0..30))
@@ -298,8 +303,21 @@ test "after a power cut, damage before the last batch is still a gap" {
 
 test "a log isn't whole if its seal is damaged, but its entries are still read" {
   log = log_with(3)
-  expect log.head() == Head { seal, has_grown: true }
+  expect log.head() == Head { seal, size: sealed_bytes + 3 * entry_bytes, has_grown: true }
   at = each(header_bytes..sealed_bytes)
   flip_bytes(at, at + 1)
   expect read_back(log) == (entries(3), false) and log.head() == Head {}
+}
+
+test "an earlier copy isn't read or added to, even if its seal is damaged" {
+  var log = log_with(1)
+  earlier = io.read(file_name)
+  log.append(entries(2)[1..])
+  io.save(file_name, earlier)
+  expect read_back(log) fails BrokenLog { node: 2, is_overwritten: true }
+  expect log.append(entries(1)) fails BrokenLog { node: 2, is_overwritten: true }
+
+  flip_bytes(header_bytes, header_bytes + 1)
+  expect not read_back(log).1
+  expect log.append(entries(1)) fails BrokenLog { node: 2, is_overwritten: false }
 }

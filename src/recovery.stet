@@ -238,8 +238,12 @@ fn Cluster.best_image(edit self, page: PageNumber) -> (Page, NodeNumber?)? {
 // Recovers what's still waiting, and takes a checkpoint. If every node is down, nobody can, and
 // it's left to the next run.
 pub fn Cluster.settle(edit self) -> List<Recovered> {
-  @store.pages.check_not_overwritten()
-  node = @first_living() else return []
+  node = @first_living() else {
+    @store.pages.check_not_overwritten()
+    @store.check_logs()
+    return []
+  }
+
   recovered = @recover(node)
   _ = @checkpoint()
   recovered

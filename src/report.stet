@@ -2,7 +2,7 @@
 import ./backup_step { NoBackup }
 import ./cluster { Assessment, Obstacle, Rebuilt, Recovered, Refused, Reply }
 import ./job { Job }
-import ./node_log { Entry }
+import ./node_log { BrokenLog, Entry }
 import ./page { Page, slots_per_page }
 import ./page_file { Shape }
 import ./salvage { Findings, Salvaged }
@@ -41,6 +41,17 @@ pub fn refusal(refused: Refused) -> Text {
     :awaiting_recovery(page) => "page {page} is waiting for recovery"
     :out_of_service(page, obstacle) => outage(page, obstacle)
   }
+}
+
+pub fn broken_log(log: BrokenLog) -> Text {
+  fault = if log.is_overwritten {
+    "\"{node_log.file_name_of(log.node)}\" isn't node {log.node}'s log as this run left it. "
+      + "Put back the right file"
+  } else {
+    "node {log.node}'s log is missing, cut short or past reading. Put back a good copy"
+  }
+
+  "{fault}, or run `weave salvage`."
 }
 
 fn outage(page: Int, obstacle: Obstacle) -> Text {

@@ -73,7 +73,8 @@ pub fn fill<E>(home: Home, shape: Shape, page_at: fn(PageNumber) -> Page fails E
   folder = home.open()
   _ = folder.open_to_write(page_file.draft_name)
   roll = Roll.fresh(shape.nodes)
-  for at, log in logs_in(home, shape.nodes) {
+  var logs = logs_in(home, shape.nodes)
+  for at, edit log in logs {
     log.replace([], Seal { stamp: roll.stamp, token: roll.logs[at].token })
   }
 
@@ -115,7 +116,8 @@ pub fn Store.inspect(home: Home, take lock: io.Lock) -> Store {
     and io.Folder.remove never called
 
   pages = PageFile.open(home)
-  logs = logs_in(home, pages.shape.nodes)
+  var logs = logs_in(home, pages.shape.nodes)
+  for edit log in logs { log.remember() }
   Store { home, lock, survey: survey_of(logs, pages), pages, logs }
 }
 
@@ -188,7 +190,7 @@ pub fn Store.disown_log_copies(edit self, entries: [Entry]) {
   // The header is about to get the next stamp, so the one after that is still ahead of it.
   stamp = if @is_page_file_older() { roll.stamp.next().next() } else { @pages.roll.stamp }
   shares = entries.group_by(entry => entry.node)
-  for at, log in @logs {
+  for at, edit log in @logs {
     roll.logs[at] = Listing { token: Token.fresh() }
     log.replace(shares.get(log.node) else [], Seal { stamp, token: roll.logs[at].token })
   }
@@ -204,7 +206,9 @@ pub fn Store.set_latest_backup(edit self, backup: u64) {
 }
 
 // Gives one log the page file's stamp, as cutting them would. Any will do, and it's written anew.
-pub fn Store.reseal_shortest_log(self) {
+pub fn Store.reseal_shortest_log(edit self) {
+  claim identical(@pages, old @pages)
+
   counts = @logs.map(log => log.count())
   shortest = counts.find_min_by(count => count) else panic("a store has a node")
   @logs[shortest].reseal(@pages.roll)
@@ -222,6 +226,11 @@ pub fn Store.append(edit self, node: NodeNumber, entries: [Entry]) {
 
   @logs[node - 1].prepare(edit @pages)
   @logs[node - 1].append(entries)
+}
+
+// Fails if a log was overwritten during the run.
+pub fn Store.check_logs(self) {
+  for log in @logs { log.check_not_overwritten() }
 }
 
 pub fn Store.read_logs(self) -> Logs { @survey.read_logs(@logs, @pages.shape.pages) }
@@ -248,9 +257,15 @@ pub fn Store.cut_logs(edit self, keep: [Entry]) {
       }
   }
 
+  // Nor if another file has been put over a log, or over the page file.
+  claim before NodeLog.replace(_, _, _) {
+    PageFile.check_not_overwritten returned _ and Store.check_logs returned _
+  }
+
   claim has_same_pages(old @pages, @pages)
 
   @pages.check_in_place()
+  @check_logs()
   heads = @logs.map(log => log.head())
   var roll = @closed_roll(keep), due = List<Size>()
   if roll.archive is some(mark) { roll.archive = @archive_logs(mark, heads, keep) }
@@ -269,7 +284,7 @@ pub fn Store.cut_logs(edit self, keep: [Entry]) {
   @pages.restamp(roll)
   roll.stamp = @pages.roll.stamp
   for at in due {
-    log = @logs[at]
+    edit log = @logs[at]
     share = keep.filter(entry => entry.node == log.node)
     if not roll.is_current(at, heads[at].seal) {
       roll.logs[at].token = roll.logs[at].token.next(keeps_entries: not share.is_empty())
@@ -297,8 +312,6 @@ fn Store.archive_logs(self, mark: Mark, heads: [Head], keep: [Entry]) -> Mark {
   kept_pages = Set.of(keep.map(entry => entry.page))
   var addition = Addition.new(@home, mark)
   for at, log in @logs {
-    // Another log may have taken its place during the run.
-    if heads[at].seal?.token != @pages.roll.logs[at].token { fail BrokenLog { node: log.node } }
     if heads[at].is_blank { continue }
     is_whole = log.scan(@pages.shape.pages, entry => {
       if not kept_pages.has(entry.page) { addition.add(entry) }
