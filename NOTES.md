@@ -59,9 +59,13 @@ None.
   looks at every copy, so it also mends a page that was damaged in the page file after it was saved.
 - A bad or unreadable line ends a script. The steps before it are kept, as at a normal end.
 - If the disk fails, the run stops at once, as if every node had died.
-- If a step finds a log that's missing or past reading, the living nodes save their pages, and the
-  run stops. The same goes if a node's first append after a checkpoint finds another log in place of
-  its own. A page with changes that can't be added to that log isn't saved, because of rule 1.
+- If a step finds a log that's missing, past reading or overwritten, the living nodes save their
+  pages, and the run stops. A `crash` step's nodes die first. A page with changes that can't be added
+  to that log isn't saved, because of rule 1.
+- Any other log, or other copy of it, counts as overwritten, even a harmless one. A copy that only
+  differs by damage doesn't.
+- Once a run has stopped for a log that had entries, any other copy of it is refused, unless it mends
+  a gap. Earlier versions of weave refuse the right one too, until this one has recovered the store.
 - Two entries that disagree about one version of a page are a gap. Two that agree count as one.
 - A log's header counts its synced entries, in three copies. If none can be read, the log is past
   reading. An append syncs just once, before it writes the count. So if the latest count never

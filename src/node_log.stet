@@ -54,6 +54,14 @@ pub data Head {
 // A log only grows under one seal, so these tell it from any copy that has other entries.
 data Extent { seal: Seal, size: Size }
 
+// A token that no other extent has. It's of the seal's line, so a gap's good copy still passes.
+fn Extent.exact_token(self) -> Token {
+  sealed = encode_seal(@seal, @size)
+  Token { ..@seal.token, turn: sealed.load_le32(entry_bytes - 4) }
+}
+
+pub fn Head.exact_token(self) -> Token? { Extent { seal: try @seal, size: @size }.exact_token() }
+
 // Once it knows how this run left the file, it neither reads entries from another nor adds to one.
 pub type NodeLog { home: Home, pub readonly node: NodeNumber, left: Extent? = none }
 
@@ -176,6 +184,12 @@ pub fn NodeLog.check_not_overwritten(self) {
   file = @home.open().open(@name()) catch io.Error { reason: :missing, .. } { return }
   (start, size) = read_start(file)
   @check_start(start, size)
+}
+
+// The token that just the file that this run left would match, if that has any entries.
+pub fn NodeLog.exact_token(self) -> Token? {
+  left = try @left
+  if left.size > sealed_bytes { left.exact_token() } else { none }
 }
 
 fn NodeLog.check_start(self, start: [u8], size: Size) {

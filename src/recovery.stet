@@ -252,6 +252,7 @@ pub fn Cluster.settle(edit self) -> List<Recovered> {
 // A broken log ends the run, and the living nodes may have the only record of what was in it. So
 // they save every page that may leave them, which is all but those with changes for that log.
 pub fn Cluster.rescue(edit self) {
+  @store.insist_on_right_logs()
   for edit node in @nodes {
     _ = node.sync(edit @store) catch BrokenLog(_) { 0 }
     pages = node.page_numbers().filter(page => not node.has_unlogged_changes(page))

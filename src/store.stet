@@ -233,6 +233,21 @@ pub fn Store.check_logs(self) {
   for log in @logs { log.check_not_overwritten() }
 }
 
+// An earlier copy of a log may have the listed token, and would pass in the next run. So each log
+// that was overwritten is listed by its exact token, until the right file is back and is adopted.
+pub fn Store.insist_on_right_logs(edit self) {
+  claim has_same_pages(old @pages, @pages)
+
+  var roll = copy @pages.roll
+  for at, log in @logs {
+    log.check_not_overwritten() catch BrokenLog(_) {
+      if log.exact_token() is some(token) { roll.logs[at].token = token }
+    }
+  }
+
+  if roll != @pages.roll { @pages.restamp(roll) }
+}
+
 pub fn Store.read_logs(self) -> Logs { @survey.read_logs(@logs, @pages.shape.pages) }
 
 // Cuts each log down to its own share of these entries, and archives those of other pages.

@@ -31,6 +31,7 @@ pub fn Survey.of<E>(
         refused[log.node] = :older
       :own => accepted[log.node] = seal
       :ahead => ahead[log.node] = seal
+      :refused(:older) if head.exact_token() == listing.token => accepted[log.node] = seal
       :refused(:older | :unstamped) if is_good_copy(log, seal, listing, pages, saved_version) =>
         accepted[log.node] = seal
       :refused(misfit) => refused[log.node] = misfit
