@@ -2219,3 +2219,19 @@ test "a log that's overwritten after every node has died stops the run too" with
     expect run_command("list db") == misfit("node-1.log", "is an older copy")
   })
 }
+
+test "restore mends a gap that the backup is past" with scenarios {
+  with_safe(pages: 1, () => {
+    script = "1 submit 7 a\n1 start 7\n1 charge 7 5\nbackup g\ncrash 1 2 3\n"
+    expect run_command(with_backups, input: script).exit_code == 0
+    flip_byte("db/node-1.log", 215)
+    if each(false, true) { expect run_command("recover db").exit_code == 1 }
+    expect_lines(run_command("restore db safe/g"), [
+      "restore: page 0 rebuilt to v3, from v3 in the backup",
+      in_service,
+    ])
+
+    expect_lines(run_command("list db"), ["job 7 a running 5s"])
+    expect_latest("safe/g", others: [], "job 7 a running 5s\n")
+  })
+}
