@@ -641,16 +641,22 @@ fn Walk.back_up_in_run(edit self, edit cluster: Cluster) {
   }
 }
 
-fn Walk.restore_from_latest(self) -> restore.Done {
+// Also returns the backup that the store accepted.
+fn Walk.restore_from_latest(self) -> (restore.Done, Backup) {
   for number in @may_be_latest[..@may_be_latest.size - 1] {
     if not io.exists(backup_path(number)) { continue }
-    return restore.restore("db", Backup.open(backup_path(number))) catch error.Error(refusal) {
+    return restore_from(number) catch error.Error(refusal) {
       if "{refusal.reason}".contains("latest backup") { continue }
       fail refusal
     }
   }
 
-  restore.restore("db", Backup.open(backup_path(@may_be_latest[@may_be_latest.size - 1])))
+  restore_from(@may_be_latest[@may_be_latest.size - 1])
+}
+
+fn restore_from(number: Int) -> (restore.Done, Backup) {
+  opened = Backup.open(backup_path(number))
+  (restore.restore("db", opened), opened)
 }
 
 // Salvages first, if a page is out of service.
@@ -671,10 +677,10 @@ fn Walk.back_up(edit self) {
   @holes.clear()
 }
 
-// A page may only stay out of service because of an entry that was damaged.
+// A page may only stay out of service because of a damaged entry that the backup doesn't have.
 fn Walk.restore(edit self) {
   before = copy_files()
-  done = @restore_from_latest() catch error.Error(refusal) {
+  (done, latest) = @restore_from_latest() catch error.Error(refusal) {
     expect copy_files() == before
     fail refusal
   }
@@ -689,6 +695,8 @@ fn Walk.restore(edit self) {
       :stopped(obstacle) => {
         @met.add("not restored")
         expect obstacle is :gap(reached, _) and @holes.has((each.page, reached + 1))
+        backed_up = latest.page(each.page).version
+        expect @holes.any(((page, version)) => page == each.page and version > backed_up)
       }
     }
   }
