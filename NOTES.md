@@ -104,12 +104,11 @@ None.
 - With the page file lost, a good copy of a log that mends a gap may be refused as an older copy, if
   that page had been saved past what the last checkpoint cut.
 - A copy of the archive only mends a gap in it if nothing has been archived since it was made.
-- Every page that's to be rebuilt needs the archive, unless nothing has been archived since the
-  backup.
+- Every damaged page that's to be rebuilt needs the archive, unless nothing has been archived since
+  the backup. A sound page with a gap only uses what can be read of it, and refuses no restore.
 - In a restore, a damaged entry is no gap if the archive or a log has a sound one for its version.
-- A sound page with a gap gets the same line from `restore` as a damaged one, and exit code 1. It's
-  left alone even if a `backup` step saved it from past the gap. Moving the page file aside gets it
-  rebuilt from there.
+- A sound page with a gap that `restore` can't get past is left alone. It gets the line that recovery
+  would give it, and exit code 1.
 - `restore` refuses a damaged or wrong staging file, as recovery does, unless it's rebuilding every
   page. Then it drops that file.
 - A folder in which the making of a store was cut off counts as empty for `restore`. Once its page

@@ -1909,17 +1909,16 @@ test "a log's good copy mends a gap for a step's backup too, which is ahead of t
   })
 }
 
-test "damage to an entry that a step's backup has is no gap for a page that's rebuilt"
-    with scenarios {
+test "damage to an entry that a step's backup has is no gap for a restore" with scenarios {
   with_safe(() => {
     relay_with_backup_step()
     damage_entry(node: 2, index: 0)
-    expect run_command("restore db safe/noon") == CommandResult {
-      exit_code: 1,
-      stdout: "restore: page 0 is out of service: gap after v1, and the logs go on to v4\n",
+    match each("sound", "damaged", "lost") {
+      "damaged" => damage_page(0)
+      "lost" => remove_file("db/pages")
+      else => {}
     }
 
-    if each(false, true) { damage_page(0) } else { remove_file("db/pages") }
     expect run_command("restore db safe/noon").stdout.lines()[0]
       == "restore: page 0 rebuilt to v4, from v2 in the backup and logs 1 3"
     expect run_command("list db") == CommandResult { stdout: relay_jobs }
@@ -2233,5 +2232,72 @@ test "restore mends a gap that the backup is past" with scenarios {
 
     expect_lines(run_command("list db"), ["job 7 a running 5s"])
     expect_latest("safe/g", others: [], "job 7 a running 5s\n")
+  })
+}
+
+test "a sound page is left as it was if it has another gap after the backup" with scenarios {
+  with_safe(() => {
+    relay_with_backup_step()
+    damage_entry(node: 2, index: 0)
+    damage_entry(node: 3, index: 1)
+    expect run_command("restore db safe/noon") == CommandResult {
+      exit_code: 1,
+      stdout: "restore: page 0 is out of service: gap after v1, and the logs go on to v4\n",
+    }
+
+    expect run_command("logs db").stdout.lines()[0] == "page 0: v0 in the page file"
+  })
+}
+
+test "a gap is mended without the archive, and whatever fails meanwhile" with scenarios {
+  with_safe(pages: 2, () => {
+    relay_with_backup_step()
+    damage_entry(node: 2, index: 0)
+    expect run_command("recover db").exit_code == 1
+    if each(false, true) { remove_file(archive_file) }
+    power_loss()
+
+    result = simulate(() => run_command("restore db safe/noon"))
+    if result.exit_code != 0 { expect run_command("restore db safe/noon").exit_code == 0 }
+    expect run_command("list db") == CommandResult { stdout: relay_jobs }
+  })
+}
+
+test "a store is salvaged, backed up in a run and restored, and keeps its backup's name"
+    with scenarios {
+  with_safe(pages: 10, () => {
+    crash = "crash: 0 changes never logged; newest copies: 0 on living nodes, "
+      + "0 in the page file, 1 lost (page 9)"
+    expect_lines(run_command("run db", input: "{four_jobs_on_page_9}crash 1 2 3\n"), [
+      "node 1: job 901 ann queued 0s (page 9 v1, read from the page file)",
+      "node 2: job 902 bob queued 0s (page 9 v2, passed by node 1)",
+      "node 1: job 903 cy queued 0s (page 9 v3, passed by node 2)",
+      "node 2: job 904 dee queued 0s (page 9 v4, passed by node 1)",
+      "node 2: logged 1 change",
+      crash,
+    ])
+
+    write_file("db/node-2.log", "This log was overwritten by mistake.\n")
+    expect_lines(run_command("salvage db"), [
+      "salvage: gave up what couldn't be read of node 2's log",
+      "salvage: page 9 was rebuilt to v1, giving up 2 changes",
+      "salvage: every page is in service",
+    ])
+
+    script = "1 show 903\n1 start 901\nbackup noon\n2 charge 901 5\n2 sync\ncrash 1 2 3\n"
+    expect_lines(run_command(with_backups, input: script), [
+      "node 1: job 903 empty (page 9 v3, read from the page file)",
+      "node 1: job 901 ann running 0s (page 9 v4)",
+      "backup: saved 10 pages and 1 job",
+      "node 2: job 901 ann running 5s (page 9 v5, passed by node 1)",
+      "node 2: logged 1 change",
+      crash,
+    ])
+
+    expect run_command("init other --pages 1").exit_code == 0
+    expect run_command("backup other safe/noon")
+      == CommandResult { exit_code: 2, stderr: "weave: \"safe/noon\": it already exists\n" }
+    expect_lines(run_command("restore db safe/noon"), [in_service])
+    expect_lines(run_command("list db"), ["job 901 ann running 5s"])
   })
 }

@@ -37,7 +37,7 @@ pub fn restore(path: Path, backup: Backup) -> Done {
   var opened = Store.inspect(home, lock)
   outcomes.append(mend_pages(edit opened, backup))
 
-  // A sound page may have a gap too.
+  // A sound page may still have a gap.
   tried = Set.of(outcomes.map(each => each.page))
   (_, recovered) = Cluster.start(opened)
   outcomes.extend(
@@ -49,31 +49,69 @@ pub fn restore(path: Path, backup: Backup) -> Done {
 fn mend_pages(edit opened: Store, backup: Backup) -> List<Recovered> {
   claim before PageFile.finish_batch(_) { plan_pages returned _ }
 
-  // A page is only saved if it was found damaged, and has come back whole.
-  claim before PageFile.save(_, pages) {
-    any plan_pages(_, _) returned (damaged, history) {
-      every page in pages { damaged.has(page.number) and is_restored(page, history) }
-    }
+  // A page is only saved if it was found damaged, or with a gap.
+  claim before save_restored(_, numbers, _, _) {
+    (any plan_pages(_, _) returned (damaged, _) { damaged == numbers })
+      or any pages_with_gaps(_, _) returned found { found == numbers }
   }
 
   (damaged, history) = plan_pages(opened, backup)
   opened.pages.finish_batch()
   opened.adopt_logs()
   opened.make_logs_durable()
+  outcomes = save_restored(edit opened.pages, damaged, history, backup)
+
+  gapped = pages_with_gaps(opened.pages, history.logged)
+  if gapped.is_empty() { return outcomes }
+
+  // The logs say how far these pages go, so they can do without what the archive lacks. One that
+  // the backup doesn't get past its gap is left as it is, for recovery to report.
+  (mark, wanted) = (mark_for(backup, opened.pages.roll), Set.of(gapped))
+  (archived, _) =
+    scan_archive(opened.home, mark, opened.pages.shape.pages, page => wanted.has(page))
+  tried =
+    save_restored(edit opened.pages, gapped, History { archived, logged: history.logged }, backup)
+  outcomes + tried.filter(each => each.outcome is :rebuilt(_))
+}
+
+// Returns the sound pages that recovery would stop short of their newest version.
+fn pages_with_gaps(file: PageFile, logged: ByPage) -> List<PageNumber> {
+  var gapped = List<PageNumber>()
+  for number, entries in logged {
+    image = file.read(number) else continue
+    newest = weave.newest_version(entries)
+    if image.version < newest and weave.rebuild(image, entries).version < newest {
+      gapped.push(number)
+    }
+  }
+
+  gapped
+}
+
+// Rebuilds these pages from the backup, and saves those that come back whole.
+fn save_restored(
+  edit file: PageFile,
+  numbers: [PageNumber],
+  history: History,
+  backup: Backup,
+) -> List<Recovered> {
+  claim before PageFile.save(_, pages) {
+    every page in pages { numbers.has(page.number) and is_restored(page, history) }
+  }
 
   var outcomes = List<Recovered>()
-  for batch in damaged.chunks(pages_per_batch) {
-    prove every number in batch { damaged.has(number) }
+  for batch in numbers.chunks(pages_per_batch) {
+    prove every number in batch { numbers.has(number) }
     var pages = List<Page>()
     for number in batch {
-      invariant every page in pages { damaged.has(page.number) and is_restored(page, history) }
+      invariant every page in pages { numbers.has(page.number) and is_restored(page, history) }
 
       (page, outcome) = history.bring_forward(backup.page(number))
       if outcome is :rebuilt(_) { pages.push(page) }
       outcomes.push(Recovered { page: number, outcome })
     }
 
-    _ = opened.pages.save(pages)
+    _ = file.save(pages)
   }
 
   outcomes
@@ -86,7 +124,7 @@ fn plan_pages(opened: Store, backup: Backup) -> (List<PageNumber>, History) {
     and io.Folder.remove never called
   claim if succeeds { opened.pages.roll.archive?.backup == backup.header.id }
 
-  // Sound pages are left alone.
+  // No sound page is among them.
   claim if succeeds {
     result.0.is_empty() or any PageFile.damaged_pages(_) returned found { found == result.0 }
   }
@@ -218,17 +256,28 @@ fn mark_for(backup: Backup, roll: Roll) -> Mark {
   fail backup.not_latest()
 }
 
+// Returns the wanted pages' entries that could be read, and whether that's all of them.
+fn scan_archive(
+  home: Home,
+  mark: Mark,
+  pages: PageCount,
+  is_wanted: fn(PageNumber) -> Bool,
+) -> (ByPage, Bool) {
+  var by_page: ByPage = Map()
+  is_whole = archive.scan(home, mark, pages, entry => {
+    if is_wanted(entry.page) { by_page.get_or_insert(entry.page, []).push(entry) }
+  })
+
+  (by_page, is_whole)
+}
+
 fn read_archive(
   home: Home,
   mark: Mark,
   pages: PageCount,
   is_wanted: fn(PageNumber) -> Bool,
 ) -> ByPage {
-  var by_page: ByPage = Map()
-  is_whole = archive.scan(home, mark, pages, entry => {
-    if is_wanted(entry.page) { by_page.get_or_insert(entry.page, []).push(entry) }
-  })
-
+  (by_page, is_whole) = scan_archive(home, mark, pages, is_wanted)
   if is_whole { return by_page }
   fail stamp.fault(
     [archive.file_name],
