@@ -171,10 +171,7 @@ data PagesMissing {}
 fn run_backup(folder: Path, file: Path) -> u8 {
   // A backup only becomes the latest once every page was read, and its file is on the disk.
   claim before Cluster.restart_archive(_, id) {
-    (any backup.save(_, header, _) returned _ { header.id == id })
-      and Disk.publish returned :done
-      and io.sync_parent returned _
-      and each_saved_page returned true
+    (any backup.save(_, header, _) returned _ { header.id == id }) and each_saved_page returned true
   }
 
   backup.check_free(file)

@@ -50,9 +50,13 @@ fn mend_pages(edit opened: Store, backup: Backup) -> List<Recovered> {
   claim before PageFile.finish_batch(_) { plan_pages returned _ }
 
   // A page is only saved if it was found damaged, or with a gap.
-  claim before save_restored(_, numbers, _, _) {
-    (any plan_pages(_, _) returned (damaged, _) { damaged == numbers })
-      or any pages_with_gaps(_, _) returned found { found == numbers }
+  claim never uses PageFile.save except [save_restored]
+  claim before save_restored(_, numbers, given, _) {
+    any plan_pages(_, _) returned (damaged, history) {
+      (numbers == damaged and given == history)
+        or (given.logged == history.logged
+          and any pages_with_gaps(_, _) returned gapped { numbers == gapped })
+    }
   }
 
   (damaged, history) = plan_pages(opened, backup)

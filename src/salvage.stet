@@ -38,7 +38,12 @@ pub fn plan(path: Path) -> Plan {
   claim io.File.write_at never called
     and io.Folder.save never called
     and io.Folder.save_with never called
+    and io.Folder.rename never called
     and io.Folder.remove never called
+
+  claim if succeeds {
+    any Survey.read_logs(_, _, _) returned logs { logs == result.logs }
+  }
 
   home = Home.at(path)
   lock = store.lock_folder(home.open())
@@ -74,6 +79,10 @@ spec fn is_caught_up(file: PageFile, logs: Logs, number: PageNumber) -> Bool {
 // Saves each page as far as it can be rebuilt, empties the logs, and ends the archive. Returns
 // whether there was one.
 pub fn salvage(take planned: Plan) -> Bool {
+  claim never uses Store.cut_logs except [give_up]
+  claim never uses PageFile.save except [give_up]
+  claim before give_up(_, logs, told) { logs == planned.logs and told == planned.findings.pages }
+
   Plan { home, lock, repair, logs, findings } = take planned
   repair.apply(home.open())
   opened = Store.inspect(home, lock)

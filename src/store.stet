@@ -222,7 +222,9 @@ pub fn Store.append(edit self, node: NodeNumber, entries: [Entry]) {
   }
 
   // Nothing is added to a log until the page file lists it as open.
-  claim before NodeLog.append(log, _) { last NodeLog.prepare(log, _) returned _ }
+  claim before NodeLog.append(log, _) {
+    any NodeLog.prepare(prepared, _) returned _ { prepared == log }
+  }
 
   @logs[node - 1].prepare(edit @pages)
   @logs[node - 1].append(entries)
