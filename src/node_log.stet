@@ -52,7 +52,11 @@ pub data Head {
 }
 
 // A log only grows under one seal, so these tell it from any copy that has other entries.
-data Extent { seal: Seal, size: Size }
+data Extent {
+  seal: Seal,
+  size: Size,
+  written: List<u8>? = none,  // the seal's bytes, if this run wrote them
+}
 
 // A token that no other extent has. It's of the seal's line, so a gap's good copy still passes.
 fn Extent.exact_token(self) -> Token {
@@ -137,19 +141,19 @@ pub fn NodeLog.append(edit self, entries: [Entry]) {
   // The header doesn't count them until they're synced.
   claim before io.File.write_at(_, at, _) { at >= header_bytes or io.File.sync returned _ }
 
-  (file, header, count) = @open_to_append()
+  (file, start, count) = @open_to_append()
   file.write_at(header_bytes + count * entry_bytes, encode_entries(entries, count))
   file.sync()
 
   // This needs no sync of its own. If it's lost, the entries are still read as the log's end.
   // The copy that's spared is at one end or the other, and has the count until now.
-  spares_first = decode_count(header[..count_bytes]) == count
+  spares_first = decode_count(start[..count_bytes]) == count
   encoded = encode_count(count + entries.size)
   file.write_at(if spares_first { count_bytes } else { 0 }, encoded + encoded)
   if edit @left is some(left) { left.size += entries.size * entry_bytes }
 }
 
-// Returns the file, its header, and the count there.
+// Returns the file, its first bytes, and the count there.
 fn NodeLog.open_to_append(self) -> (io.File, List<u8>, Int) {
   folder = @home.open()
   file = folder.open_to_write(@name(), create: false) catch io.Error { reason: :missing, .. } {
@@ -161,9 +165,8 @@ fn NodeLog.open_to_append(self) -> (io.File, List<u8>, Int) {
 
   // Its seal may be too damaged to show that it's another file.
   if @left is some(left) and size != left.size { fail BrokenLog { node: @node } }
-  header = start.first_items(header_bytes)
-  count = @checked_count(header, size) else fail BrokenLog { node: @node }
-  (file, header, count)
+  count = @checked_count(start.first_items(header_bytes), size) else fail BrokenLog { node: @node }
+  (file, start, count)
 }
 
 // Returns as much as the file has of a header and a seal, and its size.
@@ -194,6 +197,9 @@ pub fn NodeLog.exact_token(self) -> Token? {
 
 fn NodeLog.check_start(self, start: [u8], size: Size) {
   left = @left else return
+
+  // Every append comes this way, so the usual case decodes nothing.
+  if size == left.size and left.written is some(bytes) and start.ends_with(bytes) { return }
   seal = @head_of(start, size).seal else return
 
   // A log that was cut short still counts all its entries.
@@ -217,8 +223,9 @@ pub fn NodeLog.replace(edit self, entries: [Entry], seal: Seal) {
 
 fn NodeLog.save(edit self, seal: Seal, encoded: [u8]) {
   header = @encode_header(1 + encoded.size / entry_bytes, magic)
-  @home.open().save(@name(), concat([header, encode_seal(seal, encoded.size), encoded]))
-  @left = Extent { seal, size: sealed_bytes + encoded.size }
+  written = encode_seal(seal, encoded.size)
+  @home.open().save(@name(), concat([header, written, encoded]))
+  @left = Extent { seal, size: sealed_bytes + encoded.size, written }
 }
 
 // Entries that the header doesn't count may be readable, and yet not on the disk. Only a new file
