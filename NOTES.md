@@ -31,8 +31,8 @@ None.
 18. However a salvage ends, no change is given up until the line that says so has been printed.
     Wherever it's cut off, a good log either brings back all its changes or is refused.
 19. A backup that reported success is never replaced by another.
-20. A file that's overwritten between steps never gives a wrong job unnoticed, within the limits that
-    README.md gives. Watching for that adds no file operation to passing a page.
+20. A file that's overwritten between steps never gives a wrong job unnoticed, within the limits
+    that README.md gives. Watching for that adds no file operation to passing a page.
 
 ## Other rules
 - An owner is 1 to 30 ASCII letters, digits, dots, dashes or underscores.
@@ -60,12 +60,13 @@ None.
 - A bad or unreadable line ends a script. The steps before it are kept, as at a normal end.
 - If the disk fails, the run stops at once, as if every node had died.
 - If a step finds a log that's missing, past reading or overwritten, the living nodes save their
-  pages, and the run stops. A `crash` step's nodes die first. A page with changes that can't be added
-  to that log isn't saved, because of rule 1.
+  pages, and the run stops. A `crash` step's nodes die first. A page with changes that can't be
+  added to that log isn't saved, because of rule 1.
 - Any other log, or other copy of it, counts as overwritten, even a harmless one. A copy that only
   differs by damage doesn't.
-- Once a run has stopped for a log that had entries, any other copy of it is refused, unless it mends
-  a gap. Earlier versions of weave refuse the right one too, until this one has recovered the store.
+- Once a run has stopped for a log that had entries, any other copy of it is refused, unless it
+  mends a gap. Earlier versions of weave refuse the right one too, until this one has recovered the
+  store.
 - Two entries that disagree about one version of a page are a gap. Two that agree count as one.
 - A log's header counts its synced entries, in three copies. If none can be read, the log is past
   reading. An append syncs just once, before it writes the count. So if the latest count never
@@ -84,7 +85,8 @@ None.
   sound pages that aren't older than the page file's.
 - A salvaged page keeps its changes up to the gap, and takes the highest version in the logs. If it
   had no image, it starts blank.
-- A backup that's cut off leaves no FILE or a whole one. Either that or the one before is the latest.
+- A backup that's cut off leaves no FILE or a whole one. Either that or the one before is the
+  latest.
 - The `backup` command refuses a FILE that has the name of one of the store's own files, with exit
   code 2. If FILE can't be written, the exit code is 3.
 - If another `backup` command is writing to FILE, this one waits up to 5 seconds for it to finish or
@@ -107,8 +109,8 @@ None.
 - Every damaged page that's to be rebuilt needs the archive, unless nothing has been archived since
   the backup. A sound page with a gap only uses what can be read of it, and refuses no restore.
 - In a restore, a damaged entry is no gap if the archive or a log has a sound one for its version.
-- A sound page with a gap that `restore` can't get past is left alone. It gets the line that recovery
-  would give it, and exit code 1.
+- A sound page with a gap that `restore` can't get past is left alone. It gets the line that
+  recovery would give it, and exit code 1.
 - `restore` refuses a damaged or wrong staging file, as recovery does, unless it's rebuilding every
   page. Then it drops that file.
 - A folder in which the making of a store was cut off counts as empty for `restore`. Once its page

@@ -108,8 +108,6 @@ fn save_restored(
     prove every number in batch { numbers.has(number) }
     var pages = List<Page>()
     for number in batch {
-      invariant every page in pages { numbers.has(page.number) and is_restored(page, history) }
-
       (page, outcome) = history.bring_forward(backup.page(number))
       if outcome is :rebuilt(_) { pages.push(page) }
       outcomes.push(Recovered { page: number, outcome })

@@ -116,8 +116,7 @@ fn give_up(take store: Store, logs: Logs, told: [Salvaged]) -> Bool {
     if had_archive { store.count_salvage() }
   }
 
-  // A page that skips versions would take the later changes of a good log, and not the earlier
-  // ones.
+  // A page that has skipped versions would take just the later changes of a good log.
   if told.any(each => each.kept < each.newest) {
     store.disown_log_copies(logs.by_page.values().flat_map(entries => entries))
   }
