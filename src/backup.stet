@@ -5,7 +5,6 @@ import error
 import file_changes
 import io
 import system { OpenFile }
-import tasks
 import ./page { Page, PageNumber, page_bytes }
 import ./page_file { NodeNumber, PageCount, Shape }
 import ./stamp { Stamp }
@@ -97,7 +96,7 @@ fn open_draft(folder: OpenFile, path: Path) -> OpenFile {
     match Disk.draft(folder, name.bytes, :nothing, mode: none) {
       :ok(draft) => return draft
       :failed(:busy) if Clock.monotonic() < deadline => {
-        if tasks.sleep(10ms) is not :woke { fail io.error(path, :canceled) }
+        if Timer.sleep(10ms) is not :woke { fail io.error(path, :canceled) }
       }
       :failed(:busy | :exists) => fail NameTaken {}
       :failed(reason) => fail io.error(path, reason)
