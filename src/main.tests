@@ -7,21 +7,12 @@ import ./archive
 import ./node_log
 
 // Runs a scene on a machine that has a new store in db.
-fn with_store(scene: fn()) { with_store_of(pages: 4, scene) }
-
-fn with_store_of(pages: Int, scene: fn()) {
+fn with_store(pages: Int = 4, scene: fn()) {
   scenarios.run(main, autostart: false, () => {
     expect run_command("init db --nodes 3 --pages {pages}")
       == CommandResult { stdout: "created a store for 3 nodes and jobs 0 to {pages * 100 - 1}\n" }
     scene()
   })
-}
-
-// Runs a script that's given as pairs of a step and what it should print.
-fn expect_run(steps: [(Str, Str)], exit_code: Int = 0, stderr: Str = "") {
-  input = steps.map(step => "{step.0}\n").join("")
-  stdout = steps.map(step => "{step.1}\n").join("")
-  expect run_command("run db", input: input) == CommandResult { exit_code, stdout, stderr }
 }
 
 fn refusal(message: Str) -> CommandResult {
@@ -72,20 +63,36 @@ test "a damaged page is reported" with scenarios {
 
 test "nodes share a job, and it's there after the run" with scenarios {
   with_store(() => {
-    expect_run([
-      ("1 submit 107 ada", "node 1: job 107 ada queued 0s (page 1 v1, read from the page file)"),
-      ("2 start 107", "node 2: job 107 ada running 0s (page 1 v2, passed by node 1)"),
-      ("2 charge 107 40", "node 2: job 107 ada running 40s (page 1 v3)"),
-      ("2 sync", "node 2: logged 2 changes"),
-      ("2 save", "node 2: saved 1 page"),
-      ("3 finish 107", "node 3: job 107 ada done 40s (page 1 v4, passed by node 2)"),
-      ("checkpoint", "checkpoint: saved 1 page"),
-      ("3 submit 0 bob", "node 3: job 0 bob queued 0s (page 0 v1, read from the page file)"),
-      ("3 purge 0", "node 3: job 0 empty (page 0 v2)"),
-      ("3 submit 1 eve", "node 3: job 1 eve queued 0s (page 0 v3)"),
-      ("1 start 107", "refused: job 107 isn't queued"),
-      ("1 show 400", "refused: job 400 is past the end of the table"),
-      ("4 sync", "refused: there's no node 4"),
+    script = """
+      1 submit 107 ada
+      2 start 107
+      2 charge 107 40
+      2 sync
+      2 save
+      3 finish 107
+      checkpoint
+      3 submit 0 bob
+      3 purge 0
+      3 submit 1 eve
+      1 start 107
+      1 show 400
+      4 sync
+
+      """
+    expect_lines(run_command("run db", input: script), [
+      "node 1: job 107 ada queued 0s (page 1 v1, read from the page file)",
+      "node 2: job 107 ada running 0s (page 1 v2, passed by node 1)",
+      "node 2: job 107 ada running 40s (page 1 v3)",
+      "node 2: logged 2 changes",
+      "node 2: saved 1 page",
+      "node 3: job 107 ada done 40s (page 1 v4, passed by node 2)",
+      "checkpoint: saved 1 page",
+      "node 3: job 0 bob queued 0s (page 0 v1, read from the page file)",
+      "node 3: job 0 empty (page 0 v2)",
+      "node 3: job 1 eve queued 0s (page 0 v3)",
+      "refused: job 107 isn't queued",
+      "refused: job 400 is past the end of the table",
+      "refused: there's no node 4",
     ])
     expect run_command("list db")
       == CommandResult { stdout: "job 1 eve queued 0s\njob 107 ada done 40s\n" }
@@ -114,8 +121,9 @@ const relay = """
 
   """
 
-fn crash_all_after(script: Str) {
-  expect run_command("run db", input: "{script}crash 1 2 3\n").exit_code == 0
+// The changes that the script has logged stay in the logs, for the next command to recover.
+fn crash_all_after(script: Str, folder: Str = "db") {
+  expect run_command("run {folder}", input: "{script}crash 1 2 3\n").exit_code == 0
 }
 
 test "recovery starts from the best image, while the other pages stay in service" with scenarios {
@@ -280,7 +288,9 @@ test "without one of the logs, nothing is served until a salvage" with scenarios
       "salvage: page 1 was rebuilt to v1",
       "salvage: every page is in service",
     ]
-    expect_run([("3 finish 7", "node 3: job 7 ada done 0s (page 0 v5, read from the page file)")])
+    expect_lines(run_command("run db", input: "3 finish 7\n"), [
+      "node 3: job 7 ada done 0s (page 0 v5, read from the page file)",
+    ])
   })
 }
 
@@ -313,12 +323,10 @@ test "if a log goes missing during a run, the living nodes save what they had lo
     with scenarios {
   with_store(() => {
     running = start_command("run db")
-    running.type_text("1 submit 7 ada\n1 sync\n1 submit 107 bob\n2 submit 207 eve\n")
-    wait_for(1s, () => running.stdout().contains("job 207"))
+    take_steps(running, "1 submit 7 ada\n1 sync\n1 submit 107 bob\n2 submit 207 eve\n")
     remove_file("db/node-1.log")
-    running.type_text(each("crash 3\n", "1 sync\n", "2 show 107\n", "1 save\n", "checkpoint\n", ""))
-    running.close_input()
-    expect running.wait_for_exit(1s) == 3
+    step = each("crash 3\n", "1 sync\n", "2 show 107\n", "1 save\n", "checkpoint\n", "")
+    expect finish_run(running, step).exit_code == 3
 
     // Job 107 couldn't be logged, so its page couldn't leave node 1.
     expect run_command("salvage db").exit_code == 0
@@ -361,19 +369,16 @@ test "a log that's lost during a run only costs the pages that can't leave its n
     var ids = List<Int>()
     for slot, each in submissions {
       ids.push(each.page * 100 + slot)
-      running.type_text("{each.node} submit {ids[slot]} ada\n")
-      if each.syncs { running.type_text("{each.node} sync\n") }
+      take_steps(running, "{each.node} submit {ids[slot]} ada\n")
+      if each.syncs { take_steps(running, "{each.node} sync\n") }
     }
 
-    running.type_text("3 sync\n")
-    wait_for(10s, () => running.stdout().contains("node 3"))
+    take_steps(running, "3 sync\n")  // The run has started, even if there were no submissions.
     log = "db/node-{loser}.log"
     if is_removed { remove_file(log) } else { write_file(log, "cut") }
 
     steps: List<Text> = ["crash 3", "{loser} sync", "{loser} save", "3 show 0", "checkpoint", ""]
-    running.type_text("{steps[Int(next_step) % steps.size]}\n")
-    running.close_input()
-    expect running.wait_for_exit(10s) is not none
+    _ = finish_run(running, "{steps[Int(next_step) % steps.size]}\n")
 
     stranded = stranded_jobs(submissions, loser)
     kept = ids.filter(id => not stranded.has(id)).sorted()
@@ -443,10 +448,10 @@ test "whichever file is damaged, salvage brings back all that the others have" w
     write_file(path, contents)
     expect run_command("salvage db").exit_code == 0
     expect run_command("list db") == CommandResult { stdout: relay_jobs }
-    expect_run([
-      ("3 show 399", "node 3: job 399 empty (page 3 v0, read from the page file)"),
-      ("3 show 400", "refused: job 400 is past the end of the table"),
-      ("4 sync", "refused: there's no node 4"),
+    expect_lines(run_command("run db", input: "3 show 399\n3 show 400\n4 sync\n"), [
+      "node 3: job 399 empty (page 3 v0, read from the page file)",
+      "refused: job 400 is past the end of the table",
+      "refused: there's no node 4",
     ])
   })
 }
@@ -458,7 +463,7 @@ fn expect_salvaged(jobs: Str) {
 
 test "with the header damaged, salvage reads each log that's left, whichever others are missing"
     with scenarios {
-  with_store_of(pages: 2, () => {
+  with_store(pages: 2, () => {
     writer = each(1..=3)
     crash_all_after("{writer} submit 7 ada\n{writer} sync\n")
     for node in 1..=3 {
@@ -472,7 +477,7 @@ test "with the header damaged, salvage reads each log that's left, whichever oth
 
 test "salvage keeps each page that's sound in either the page file or the staging file"
     with scenarios {
-  with_store_of(pages: 2, () => {
+  with_store(pages: 2, () => {
     expect run_command("run db", input: "1 submit 7 ada\n1 submit 105 bob\n").exit_code == 0
     stage_first_two_pages(header: contents_of("db/pages")[..4096])
     for page in 0..2 {
@@ -487,7 +492,7 @@ test "salvage keeps each page that's sound in either the page file or the stagin
 }
 
 test "with the header damaged, salvage counts a last page that's cut short" with scenarios {
-  with_store_of(pages: 2, () => {
+  with_store(pages: 2, () => {
     crash_all_after("1 submit 105 bob\n1 sync\n")
     flip_byte("db/pages", 15)
     contents = contents_of("db/pages")
@@ -537,10 +542,6 @@ fn all_files() -> List<List<u8>?> {
   (store_files + archive_files).map(path => read_file_bytes(path))
 }
 
-fn run_and_die(script: Str, folder: Str = "db") {
-  expect run_command("run {folder}", input: "{script}\n1 sync\ncrash 1 2 3\n").exit_code == 0
-}
-
 fn misfit(name: Str, reason: Str) -> CommandResult {
   refusal("\"{name}\" {reason}. Put back the right file, or run `weave salvage`.")
 }
@@ -563,9 +564,9 @@ fn expect_refused(name: Str, wrong: [u8], reason: Str, jobs: Str) {
 
 test "a file from another store is refused" with scenarios {
   with_store(() => {
-    run_and_die("1 submit 7 ada")
+    crash_all_after("1 submit 7 ada\n1 sync\n")
     expect run_command("init other {each("--pages 4", "--pages 9 --nodes 5")}").exit_code == 0
-    run_and_die("1 submit 7 eve", folder: "other")
+    crash_all_after("1 submit 7 eve\n1 sync\n", folder: "other")
     name = each("node-1.log", "node-2.log", "pages")
     wrong = contents_of("other/{name}")
     expect_refused(name, wrong, "comes from another store", "job 7 ada queued 0s\n")
@@ -627,7 +628,7 @@ test "salvage gives up another store's log, even if the page file's header is da
   with_store(() => {
     crash_all_after("2 submit 100 bob\n2 sync\n")
     expect run_command("init other").exit_code == 0
-    run_and_die("1 submit 7 eve", folder: "other")
+    crash_all_after("1 submit 7 eve\n1 sync\n", folder: "other")
     write_file("db/node-1.log", contents_of("other/node-1.log"))
     if each(false, true) { flip_byte("db/pages", 15) }
     expect run_command("salvage db").stdout.lines().last_items(3) == [
@@ -743,7 +744,7 @@ test "an older copy of a log is refused" with scenarios {
   with_store(() => {
     expect run_command("run db", input: "1 submit 7 ada\n").exit_code == 0
     older = contents_of("db/node-1.log")
-    run_and_die("1 start 7")
+    crash_all_after("1 start 7\n1 sync\n")
     expect_refused("node-1.log", older, "is an older copy", "job 7 ada running 0s\n")
   })
 }
@@ -834,8 +835,7 @@ test "a log from before a gap's entry, or with another in its place, doesn't men
   with_store(() => {
     for path in store_files[..4] { write_file("other/{path[3..]}", contents_of(path)) }
     if each(false, true) {
-      script = relay.replace("charge 7 10", "charge 7 99") + "crash 1 2 3\n"
-      expect run_command("run other", input: script).exit_code == 0
+      crash_all_after(relay.replace("charge 7 10", "charge 7 99"), folder: "other")
     }
 
     crash_all_after(relay)
@@ -847,7 +847,7 @@ test "a log from before a gap's entry, or with another in its place, doesn't men
 
 test "a log from before a salvage is refused" with scenarios {
   with_store(() => {
-    run_and_die("1 submit 7 ada\n1 start 7")
+    crash_all_after("1 submit 7 ada\n1 start 7\n1 sync\n")
     name = each("node-2.log", "node-1.log")
     older = contents_of("db/{name}")
     remove_file("db/node-1.log")
@@ -872,7 +872,7 @@ test "once an older page file is salvaged, the newer one dates from before that 
 test "salvage gives up a log from before the last one, even if the page file's header is damaged"
     with scenarios {
   with_store(() => {
-    run_and_die("1 submit 7 ada\n1 start 7")
+    crash_all_after("1 submit 7 ada\n1 start 7\n1 sync\n")
     older = contents_of("db/node-1.log")
     remove_file("db/node-1.log")
     expect_salvaged("")
@@ -887,12 +887,10 @@ test "a copy of a log can't bring back an unsynced batch that the store has gone
     with scenarios {
   with_store(() => {
     running = start_command("run db")
-    running.type_text("1 submit 7 ada\n1 sync\n")
-    wait_for(1s, () => running.stdout().contains("logged"))
+    take_steps(running, "1 submit 7 ada\n1 sync\n")
+    expect running.stdout().contains("logged")
     without_batch = contents_of("db/node-1.log")
-    running.type_text("1 start 7\n1 charge 7 42\n1 sync\ncrash 1 2 3\n")
-    running.close_input()
-    expect running.wait_for_exit(1s) == 0
+    expect finish_run(running, "1 start 7\n1 charge 7 42\n1 sync\ncrash 1 2 3\n").exit_code == 0
 
     // This is what a power cut can leave, if the run was killed before that last sync.
     with_batch = contents_of("db/node-1.log")
@@ -940,7 +938,7 @@ test "a staging file that has no pages can't take the place of one that mends a 
 test "a copy of the whole folder works, but its files don't mix with the first one's afterward"
     with scenarios {
   with_store(() => {
-    run_and_die("1 submit 7 ada")
+    crash_all_after("1 submit 7 ada\n1 sync\n")
     for path in store_files[..4] { write_file("other/{path[3..]}", contents_of(path)) }
     expect run_command("run db", input: "1 start 7\n").exit_code == 0
     expect run_command("run other", input: "1 submit 8 eve\n").exit_code == 0
@@ -959,7 +957,7 @@ fn expect_lines(result: CommandResult, lines: [Text]) {
 }
 
 test "a store gets past a log that's really some other file, and carries on" with scenarios {
-  with_store_of(pages: 2, () => {
+  with_store(pages: 2, () => {
     expect_lines(
       run_command(
         "run db",
@@ -1028,7 +1026,7 @@ fn damage_page(number: Int) { flip_byte("db/pages", (number + 1) * 4096 + 100) }
 test "a backup recovers silently, and counts every page" with scenarios {
   with_store(() => {
     expect_lines(run_command("backup db empty"), ["backup: saved 4 pages and 0 jobs"])
-    run_and_die("1 submit 7 ada")
+    crash_all_after("1 submit 7 ada\n1 sync\n")
     expect_lines(run_command("backup db db/inside"), ["backup: saved 4 pages and 1 job"])
     expect run_command("list db") == CommandResult { stdout: "job 7 ada queued 0s\n" }
   })
@@ -1068,7 +1066,7 @@ test "any sound backup makes a new store in a folder that's empty or missing" wi
   with_store(() => {
     crash_all_after(relay)
     back_up()
-    run_and_die("1 finish 7")
+    crash_all_after("1 finish 7\n1 sync\n")
     back_up("tuesday")
     if each(false, true) {
       write_file("spare/notes", "")
@@ -1169,7 +1167,7 @@ test "init doesn't replace the blank logs of a store that could be restored" wit
 // The backup has v1 of page 0. The archive has v2 and v3, from nodes 2 and 3, and v1 of page 1.
 // Only the logs have v4 of page 0, from node 1, and v1 of page 2, from node 2.
 fn work_after_backup() {
-  run_and_die("1 submit 7 ada")
+  crash_all_after("1 submit 7 ada\n1 sync\n")
   back_up()
   crash_all_after(
     "2 start 7\n2 submit 100 bob\n3 charge 7 10\ncheckpoint\n1 charge 7 5\n1 sync\n"
@@ -1257,9 +1255,9 @@ const no_telling = `"changes.archive" is missing, past reading or not the right 
 // Does just what `work_after_backup` does, in another store.
 fn work_in_other_store() {
   expect run_command("init other --pages 4").exit_code == 0
-  run_and_die("1 submit 7 ada", folder: "other")
+  crash_all_after("1 submit 7 ada\n1 sync\n", folder: "other")
   expect run_command("backup other theirs").exit_code == 0
-  run_and_die("2 start 7\n2 submit 100 bob\n3 charge 7 10\ncheckpoint", folder: "other")
+  crash_all_after("2 start 7\n2 submit 100 bob\n3 charge 7 10\ncheckpoint\n", folder: "other")
 }
 
 test "a wrong archive only stops a restore that needs it, and a new backup replaces it"
@@ -1301,7 +1299,7 @@ test "a wrong archive only stops a restore that needs it, and a new backup repla
 test "no page needs the archive until something has been archived" with scenarios {
   with_store(() => {
     back_up()
-    run_and_die("1 submit 7 ada")
+    crash_all_after("1 submit 7 ada\n1 sync\n")
     remove_file(archive_file)
     damage_page(0)
     expect run_command("restore db monday").exit_code == 0
@@ -1404,7 +1402,8 @@ test "if the page file is lost, any other wrong file is still named" with scenar
     older_pages = contents_of("db/pages")
     name = each("node-1.log", "changes.archive", "header.archive")
     older = contents_of("db/{name}")
-    run_and_die(if name == "changes.archive" { "1 finish 7\ncheckpoint" } else { "1 finish 7" })
+    last_step = if name == "changes.archive" { "checkpoint" } else { "1 sync" }
+    crash_all_after("1 finish 7\n{last_step}\n")
     remove_file("db/pages")
     if each(false, true) { write_file("db/pages", older_pages[..100]) }
     for file in ["sunday", "theirs"] { expect_restore_refused(not_latest(file), file) }
@@ -1466,7 +1465,7 @@ test "a backup replaces folders that have the archive's names" with scenarios {
     expect run_command("list db") == CommandResult { stdout: later_jobs }
     for path in archive_files { remove_file("{path}/notes") }
     back_up("tuesday")
-    run_and_die("1 finish 7\ncheckpoint")
+    crash_all_after("1 finish 7\ncheckpoint\n")
     remove_file("db/pages")
     expect run_command("restore db tuesday").exit_code == 0
   })
@@ -1497,7 +1496,7 @@ test "whatever fails during a backup, it or the one before restores every change
     result = simulate(() => run_command("backup db tuesday"))
     if each(false, true) { power_loss() }
     is_used = each(false, true)
-    if is_used { run_and_die("1 submit 300 ada\ncheckpoint") }
+    if is_used { crash_all_after("1 submit 300 ada\ncheckpoint\n") }
 
     remove_file("db/pages")
     works = ["monday", "tuesday"].map(file => run_command("restore db {file}").exit_code == 0)
@@ -1551,7 +1550,7 @@ test "a backup or a restore beside a run acts as if one came after the other" wi
 }
 
 test "a page file that was overwritten comes back with the day's charges" with scenarios {
-  with_store_of(pages: 2, () => {
+  with_store(pages: 2, () => {
     expect_lines(
       run_command("run db", input: "1 submit 7 ada\n1 submit 105 bob\n1 sync\ncrash 1 2 3\n"),
       [
@@ -1610,7 +1609,7 @@ const with_backups = "run db --backups safe"
 
 // Runs a scene on a machine that also has the folder safe.
 fn with_safe(pages: Int = 4, scene: fn()) {
-  with_store_of(pages, () => {
+  with_store(pages, () => {
     write_file("safe/about.txt", "Backups go here.\n")
     scene()
   })
@@ -1781,12 +1780,10 @@ test "a gap refuses a backup step, and a damaged page that a node holds doesn't"
     expect run_command("salvage db").exit_code == 0
 
     running = start_command(with_backups)
-    running.type_text("1 show 100\n")
-    wait_for(1s, () => running.stdout().contains("job 100"))
+    take_steps(running, "1 show 100\n")
+    expect running.stdout().contains("job 100")
     damage_page(1)
-    running.type_text("backup noon\ncrash 1 2 3\n")
-    running.close_input()
-    expect running.wait_for_exit(1s) == 0
+    expect finish_run(running, "backup noon\ncrash 1 2 3\n").exit_code == 0
     expect_lines(run_command("restore db safe/noon"), [
       "restore: page 1 rebuilt to v1, from v1 in the backup",
       in_service,
@@ -1939,7 +1936,7 @@ fn cut_off_salvage_of_page_9() -> (Text, List<u8>) {
 
 test "wherever a salvage is cut off, the good log brings back every job or is refused"
     with scenarios {
-  with_store_of(pages: 10, () => {
+  with_store(pages: 10, () => {
     write_file("db/node-2.log", cut_off_salvage_of_page_9().1)
     listed = run_command("list db")
     if listed == misfit("node-2.log", "dates from before a salvage") { return }
@@ -1954,7 +1951,7 @@ test "wherever a salvage is cut off, the good log brings back every job or is re
 
 test "wherever a salvage is cut off, a page's line is printed before the page is served"
     with scenarios {
-  with_store_of(pages: 10, () => {
+  with_store(pages: 10, () => {
     var printed = cut_off_salvage_of_page_9().0
     line = "salvage: page 9 was rebuilt to v1, giving up"
     if each(false, true) {
@@ -1984,7 +1981,7 @@ fn spoil_second_log(entries_start: Int = node_log.sealed_bytes) {
 test "however a salvage ends, it changes no file until it has printed all that it gives up"
     with scenarios {
   set_time_limit(120s)
-  with_store_of(pages: 2, () => {
+  with_store(pages: 2, () => {
     older = contents_of("db/pages")
     if each(false, true) { back_up() }
     stage_relay()
@@ -2041,7 +2038,7 @@ fn expect_good_log_whole_or_refused(entries_start: Int = node_log.sealed_bytes) 
 test "whatever else is wrong, a salvage that's cut off never leaves a good log half used"
     with scenarios {
   set_time_limit(120s)
-  with_store_of(pages: 2, () => {
+  with_store(pages: 2, () => {
     older = contents_of("db/pages")
     kind = each("nothing", "archive", "header", "older")
     if kind == "archive" { back_up() }
@@ -2088,7 +2085,7 @@ test "whichever way two stores back up to one file at once, the loser keeps its 
 fn take_steps(running: HostProcess, steps: Str) {
   lines = running.stdout().lines().size + steps.lines().size
   running.type_text(steps)
-  wait_for(10s, () => running.stdout().lines().size == lines)
+  wait_for(1s, () => running.stdout().lines().size == lines)
 }
 
 // Types the last steps, and returns what the run printed from there on.
@@ -2096,7 +2093,7 @@ fn finish_run(running: HostProcess, steps: Str) -> CommandResult {
   printed = running.stdout().size
   running.type_text(steps)
   running.close_input()
-  exit_code = running.wait_for_exit(10s) else panic("the run ends")
+  exit_code = running.wait_for_exit(1s) else panic("the run ends")
   CommandResult { exit_code, stdout: running.stdout()[printed..], stderr: running.stderr() }
 }
 
@@ -2160,7 +2157,7 @@ const overwritten_log = refusal(
 // the run and the right log.
 fn overwrite_first_log() -> (HostProcess, List<u8>) {
   expect run_command("init other --pages 4").exit_code == 0
-  run_and_die("1 submit 8 eve\n1 start 8", folder: "other")
+  crash_all_after("1 submit 8 eve\n1 start 8\n1 sync\n", folder: "other")
   running = start_command(with_backups)
   take_steps(running, "1 submit 7 ada\n1 sync\n")
   older = contents_of("db/node-1.log")

@@ -506,7 +506,7 @@ fn copy_files() -> Files {
 }
 
 // Makes a new folder of these files, as copying a whole folder does.
-fn restore_files(files: Files) {
+fn put_back_folder(files: Files) {
   io.remove_tree("db")
   io.make_folders("db")
   for name, contents in files { io.save("db/{name}", contents) }
@@ -541,7 +541,7 @@ fn Walk.try_each_file(
     for name, contents in files {
       var wrong = copy right, walk = copy self
       wrong[name] = contents
-      restore_files(wrong)
+      put_back_folder(wrong)
       if name == "pages" or is_from_copy { walk.note_torn_pages(wrong["pages"]) }
       walk.run(0, is_after_fault: true) catch error.Error(failure) {
         if not is_from_copy { expect "{failure.reason}".contains("\"{name}\"") }
@@ -580,7 +580,7 @@ test "no file from a copy of the folder loses a change or brings in a job, once 
   at_copying = copy_files()
   var other = Walk { ..walk, rng: random.new(seed + 1000) }
   copies = other.run_and_copy(3)
-  restore_files(at_copying)
+  put_back_folder(at_copying)
   _ = walk.run_and_copy(walk.rng.below(4))
   walk.try_each_file(copies, is_from_copy: true)
 }
@@ -776,7 +776,7 @@ fn restore_with_each_file(seed: Int, has_backup_steps: Bool = false) {
     for name, contents in files {
       var wrong = copy right, tried = copy walk
       wrong[name] = contents
-      restore_files(wrong)
+      put_back_folder(wrong)
       tried.restore() catch error.Error(failure) {
         expect "{failure.reason}".contains("\"{name}\"") and wrong != right
         continue
@@ -883,7 +883,7 @@ fn overwrite_in_run(seed: Int, name: Str) {
     stopped = copy_files()
     var heedless = copy walk
     heedless.expect_all_logged() catch error.Error(_) {}
-    restore_files(stopped)
+    put_back_folder(stopped)
     overwrite(name, right)
   }
 
