@@ -5,6 +5,7 @@ import server/scenarios {
 }
 import ./archive
 import ./node_log
+import ./page { page_bytes }
 
 // Runs a scene on a machine that has a new store in db.
 fn with_store(pages: Int = 4, scene: fn()) {
@@ -19,15 +20,34 @@ fn refusal(message: Str) -> CommandResult {
   CommandResult { exit_code: 3, stderr: "weave: {message}\n" }
 }
 
+fn broken_log(node: Int) -> CommandResult {
+  refusal(
+    "node {node}'s log is missing, cut short or past reading. "
+      + "Put back a good copy, or run `weave salvage`."
+  )
+}
+
 fn flip_byte(path: Str, at: Int) {
-  var contents = read_file_bytes(path) else panic("the file exists")
+  var contents = contents_of(path)
   contents[at] ^= 0x40
   write_file(path, contents)
 }
 
-// Damages the entry's change, and leaves its label.
-fn damage_entry(node: Int, index: Int) {
-  flip_byte("db/node-{node}.log", node_log.sealed_bytes + index * node_log.entry_bytes + 15)
+// The header takes the first block.
+fn page_offset(number: Int) -> Int { (number + 1) * page_bytes }
+
+// Any byte of a header or a page would do, since each has a checksum.
+const in_header = 15
+const in_page = 100
+
+fn damage_header(path: Str = "db/pages") { flip_byte(path, in_header) }
+
+// This byte of an entry is in its job, so the label that names its page and version is left sound.
+const in_change = 15
+
+// A log in the old format has no seal, so its entries start at `node_log.header_bytes`.
+fn damage_entry(node: Int, index: Int, entries_start: Int = node_log.sealed_bytes) {
+  flip_byte("db/node-{node}.log", entries_start + index * node_log.entry_bytes + in_change)
 }
 
 test "a new store is empty" with scenarios {
@@ -53,7 +73,7 @@ test "a wrong command line or folder is refused" with scenarios {
 
 test "a damaged page is reported" with scenarios {
   with_store(() => {
-    flip_byte("db/pages", 2 * 4096 + 100)
+    damage_page(1)
     expect run_command("list db") == CommandResult {
       exit_code: 1,
       stderr: "weave: page 1 is out of service: it's damaged in the page file\n",
@@ -170,21 +190,20 @@ test "after every node has died, the next run recovers" with scenarios {
 test "a gap keeps one page out of service, until the log is put back" with scenarios {
   with_store(() => {
     crash_all_after(relay)
-    good_log = read_file_bytes("db/node-3.log") else panic("the log exists")
+    good_log = contents_of("db/node-3.log")
     damage_entry(node: 3, index: 0)
-    outage = "page 0 is out of service: gap after v2, and the logs go on to v4"
     expect run_command("run db", input: "1 charge 7 1\n1 start 100\n") == CommandResult {
       exit_code: 1,
-      stdout: "recovery: {outage}\n"
+      stdout: "recovery: {gap_in_page_0}\n"
         + "recovery: page 1 rebuilt to v1, from v0 in the page file and log 2\n"
-        + "refused: {outage}\n"
+        + "refused: {gap_in_page_0}\n"
         + "node 1: job 100 bob running 0s (page 1 v2, read from the page file)\n",
     }
 
     expect run_command("list db") == CommandResult {
       exit_code: 1,
       stdout: "job 100 bob running 0s\n",
-      stderr: "weave: {outage}\n",
+      stderr: "weave: {gap_in_page_0}\n",
     }
 
     write_file("db/node-3.log", good_log)
@@ -209,7 +228,9 @@ test "a gap is still found if the log's count is damaged too" with scenarios {
   with_store(() => {
     crash_all_after(relay)
     damage_entry(node: 2, index: 1)
-    flip_byte("db/node-2.log", each(0, 12, 24))
+
+    // A log begins with three copies of its count, of 12 bytes each.
+    flip_byte("db/node-2.log", 12 * each(0..3))
     expect run_command("list db") == CommandResult {
       exit_code: 1,
       stdout: "job 7 ada running 15s\n",
@@ -277,9 +298,7 @@ test "without one of the logs, nothing is served until a salvage" with scenarios
   with_store(() => {
     crash_all_after(relay)
     remove_file("db/node-3.log")
-    expect run_command(each("list db", "recover db", "run db")) == refusal(
-      "node 3's log is missing, cut short or past reading. Put back a good copy, or run `weave salvage`."
-    )
+    expect run_command(each("list db", "recover db", "run db")) == broken_log(node: 3)
     expect run_command("logs db").exit_code == 3
 
     expect run_command("salvage db").stdout.lines() == [
@@ -298,7 +317,7 @@ test "a page with no image left is out of service until a salvage" with scenario
   with_store(() => {
     expect run_command("run db", input: "1 submit 7 ada\n").exit_code == 0
     crash_all_after("1 start 7\n1 sync\n")
-    flip_byte("db/pages", 4096 + 100)
+    damage_page(0)
     expect run_command("recover db") == CommandResult {
       exit_code: 1,
       stdout: "recovery: page 0 is out of service: it's damaged in the page file\n",
@@ -396,20 +415,35 @@ const relay_jobs = "job 7 ada running 15s\njob 100 bob queued 0s\n"
 
 fn contents_of(path: Str) -> List<u8> { read_file_bytes(path) else panic("the file exists") }
 
+fn header_of(folder: Str) -> List<u8> { contents_of("{folder}/pages")[..page_bytes] }
+
+// A staging file is a list of blocks, each after its page's number. The header has the last number.
+fn staged_block(number: u32, block: [u8]) -> List<u8> { concat([number.le_bytes(), block]) }
+fn staged_header(header: [u8]) -> List<u8> { staged_block(u32.max_value(), header) }
+
+fn staged_page(number: Int) -> List<u8> {
+  staged_block(u32(number), contents_of("db/pages")[page_offset(number)..][..page_bytes])
+}
+
 fn stage_first_two_pages(header: [u8]) {
-  saved = contents_of("db/pages").chunks(4096).map(block => copy block)
-  pages = concat([[0, 0, 0, 0], saved[1], [1, 0, 0, 0], saved[2]])
-  write_file("db/pages.staged", concat([[0xff, 0xff, 0xff, 0xff], header, pages]))
+  write_file("db/pages.staged", concat([staged_header(header), staged_page(0), staged_page(1)]))
+}
+
+// The staging file has to be that of `stage_first_two_pages`.
+fn damage_staged_page(number: Int) {
+  flip_byte("db/pages.staged", staged_page(0).size * (1 + number) + in_page)
 }
 
 // Leaves the store as if a recovery had been killed just after it staged its pages. Every change is
 // then in two files.
 fn stage_relay() {
   crash_all_after(relay)
-  before = store_files[..4].map(path => contents_of(path))
+  (header, before) = (header_of("db"), store_files.map(path => read_file_bytes(path)))
   expect run_command("recover db").exit_code == 0
-  stage_first_two_pages(header: before[0][..4096])
-  for at, contents in before { write_file(store_files[at], contents) }
+  stage_first_two_pages(header)
+  for at, path in store_files {
+    if before[at] is some(contents) { write_file(path, contents) }
+  }
 }
 
 test "salvage gets past a damaged header or staging file" with scenarios {
@@ -424,13 +458,15 @@ test "salvage gets past a damaged header or staging file" with scenarios {
     )
 
     if path == "db/pages" and each(false, true) { remove_file("db/pages.staged") }
-    flip_byte(path, 15)
+    damage_header(path)
     expect run_command("list db").exit_code == 3
     result = run_command("salvage db")
     expect result.exit_code == 0 and result.stdout.lines()[0] == "salvage: {mended}"
     expect run_command("list db") == CommandResult { stdout: relay_jobs }
   })
 }
+
+const sector_bytes = 512
 
 test "whichever file is damaged, salvage brings back all that the others have" with scenarios {
   with_store(() => {
@@ -440,9 +476,9 @@ test "whichever file is damaged, salvage brings back all that the others have" w
     at = contents.size * each(0..7) / 7
     match each("flipped", "zeroed", "cut") {
       "flipped" => contents[at] ^= 1
-      "zeroed" => for zeroed in at..min(at + 512, contents.size) { contents[zeroed] = 0 }
+      "zeroed" => for zeroed in at..min(at + sector_bytes, contents.size) { contents[zeroed] = 0 }
       // Without its header or any page, a page file is as good as missing.
-      else => contents.truncate(if path == "db/pages" { max(at, 4096) } else { at })
+      else => contents.truncate(if path == "db/pages" { max(at, page_offset(0)) } else { at })
     }
 
     write_file(path, contents)
@@ -470,7 +506,7 @@ test "with the header damaged, salvage reads each log that's left, whichever oth
       if node != writer and each(false, true) { remove_file("db/node-{node}.log") }
     }
 
-    flip_byte("db/pages", 15)
+    damage_header()
     expect_salvaged("job 7 ada queued 0s\n")
   })
 }
@@ -479,11 +515,12 @@ test "salvage keeps each page that's sound in either the page file or the stagin
     with scenarios {
   with_store(pages: 2, () => {
     expect run_command("run db", input: "1 submit 7 ada\n1 submit 105 bob\n").exit_code == 0
-    stage_first_two_pages(header: contents_of("db/pages")[..4096])
+    stage_first_two_pages(header: header_of("db"))
     for page in 0..2 {
-      path = each("db/pages", "db/pages.staged", "neither")
-      if path != "neither" {
-        flip_byte(path, contents_of(path).size - (2 - page) * 4096 + 100)
+      match each("saved", "staged", "neither") {
+        "saved" => damage_page(page)
+        "staged" => damage_staged_page(page)
+        else => {}
       }
     }
 
@@ -494,9 +531,9 @@ test "salvage keeps each page that's sound in either the page file or the stagin
 test "with the header damaged, salvage counts a last page that's cut short" with scenarios {
   with_store(pages: 2, () => {
     crash_all_after("1 submit 105 bob\n1 sync\n")
-    flip_byte("db/pages", 15)
+    damage_header()
     contents = contents_of("db/pages")
-    write_file("db/pages", contents[..contents.size - each(0, 1, 2048, 4095)])
+    write_file("db/pages", contents[..contents.size - each(0, 1, page_bytes / 2, page_bytes - 1)])
     expect_salvaged("job 105 bob queued 0s\n")
   })
 }
@@ -504,7 +541,7 @@ test "with the header damaged, salvage counts a last page that's cut short" with
 test "whatever fails while salvage mends the page file, no job is lost" with scenarios {
   with_store(() => {
     stage_relay()
-    for path in ["db/pages", "db/pages.staged"] { flip_byte(path, 15) }
+    for path in ["db/pages", "db/pages.staged"] { damage_header(path) }
     _ = simulate(() => run_command("salvage db"))
     power_loss()
     expect run_command("salvage db").exit_code == 0
@@ -540,6 +577,15 @@ test "a script that opens but can't be read is a wrong script" with scenarios {
 // Returns each of the store's files, or none for one that's missing.
 fn all_files() -> List<List<u8>?> {
   (store_files + archive_files).map(path => read_file_bytes(path))
+}
+
+fn in_other_store(path: Str) -> Text { path.replace("db/", "other/") }
+
+// This leaves out any archive.
+fn copy_store_to_other() {
+  for path in store_files {
+    if read_file_bytes(path) is some(contents) { write_file(in_other_store(path), contents) }
+  }
 }
 
 fn misfit(name: Str, reason: Str) -> CommandResult {
@@ -602,8 +648,8 @@ test "a store in the old format refuses a newer store's file" with scenarios {
 
 test "a store in the old format finishes its staged batch" with scenarios {
   with_old_store(() => {
-    write_file("db/pages.staged", concat([[0, 0, 0, 0], contents_of("db/pages")[4096..8192]]))
-    flip_byte("db/pages", 4096 + 100)
+    write_file("db/pages.staged", staged_page(0))  // That format had no header there.
+    damage_page(0)
     expect run_command("list db") == CommandResult { stdout: relay_jobs }
   })
 }
@@ -630,7 +676,7 @@ test "salvage gives up another store's log, even if the page file's header is da
     expect run_command("init other").exit_code == 0
     crash_all_after("1 submit 7 eve\n1 sync\n", folder: "other")
     write_file("db/node-1.log", contents_of("other/node-1.log"))
-    if each(false, true) { flip_byte("db/pages", 15) }
+    if each(false, true) { damage_header() }
     expect run_command("salvage db").stdout.lines().last_items(3) == [
       "salvage: gave up what couldn't be read of node 1's log",
       "salvage: page 1 was rebuilt to v1",
@@ -717,12 +763,17 @@ test "a page file from before the store had stamps is an older copy" with scenar
 test "an older staging file is refused, and salvage doesn't use it" with scenarios {
   with_store(() => {
     expect run_command("run db", input: "1 submit 7 ada\n").exit_code == 0
-    stage_first_two_pages(header: contents_of("db/pages")[..4096])
+    stage_first_two_pages(header: header_of("db"))
     staged = contents_of("db/pages.staged")
     expect run_command("run db", input: "1 start 7\n").exit_code == 0
+
+    // Without its header, it's a staging file in the old format.
     (older, reason) = each(
       (staged[..], "is an older copy"),
-      (staged[4100..], "is in an old format, so it's an older copy or another store's"),
+      (
+        staged[staged_page(0).size..],
+        "is in an old format, so it's an older copy or another store's",
+      ),
     )
 
     expect_refused("pages.staged", older, reason, "job 7 ada running 0s\n")
@@ -760,9 +811,13 @@ const meanwhile: List<Text> = [
 ]
 
 // Makes a gap in node 3's log, uses the other pages, and returns the good copy.
-fn use_store_with_gap(script: Str, entries_start: Int = node_log.sealed_bytes) -> List<u8> {
+fn use_store_with_gap(
+  script: Str,
+  index: Int = 0,
+  entries_start: Int = node_log.sealed_bytes,
+) -> List<u8> {
   good_log = contents_of("db/node-3.log")
-  flip_byte("db/node-3.log", entries_start + 15)
+  damage_entry(3, index, entries_start)
   expect run_command("run db", input: script).exit_code == 1
   expect run_command("recover db").stdout.contains(gap_in_page_0)
   good_log
@@ -798,7 +853,7 @@ test "a good copy mends a gap, though another of its pages has been damaged sinc
   with_store(() => {
     crash_all_after(relay + "3 submit 300 eve\n3 sync\n")
     write_file("db/node-3.log", use_store_with_gap(meanwhile[0]))
-    flip_byte("db/pages", 4 * 4096 + 100)
+    damage_page(3)
     listed = run_command("list db")
     expect listed.exit_code == 1 and listed.stdout == relay_jobs + "job 200 eve queued 0s\n"
   })
@@ -833,7 +888,7 @@ test "a copy that would mend a gap is refused if it lacks a change that's still 
 test "a log from before a gap's entry, or with another in its place, doesn't mend the gap"
     with scenarios {
   with_store(() => {
-    for path in store_files[..4] { write_file("other/{path[3..]}", contents_of(path)) }
+    copy_store_to_other()
     if each(false, true) {
       crash_all_after(relay.replace("charge 7 10", "charge 7 99"), folder: "other")
     }
@@ -878,7 +933,7 @@ test "salvage gives up a log from before the last one, even if the page file's h
     expect_salvaged("")
     expect run_command("run db", input: "2 submit 7 bob\n").exit_code == 0
     write_file("db/node-1.log", older)
-    if each(false, true) { flip_byte("db/pages", 15) }
+    if each(false, true) { damage_header() }
     expect_salvaged("job 7 bob queued 0s\n")
   })
 }
@@ -922,16 +977,14 @@ test "a copy of a log does for a missing one, so long as its node has logged not
 test "a staging file that has no pages can't take the place of one that mends a torn page"
     with scenarios {
   with_store(() => {
-    older = contents_of("db/pages")[..4096]
+    older = header_of("db")
     stage_relay()
-    flip_byte("db/pages", 4096 + 100)
+    damage_page(0)
     expect run_command("init other").exit_code == 0
-    (header, reason) = each(
-      (older, "is an older copy"),
-      (contents_of("other/pages")[..4096], "comes from another store"),
-    )
+    (header, reason) =
+      each((older, "is an older copy"), (header_of("other"), "comes from another store"))
 
-    expect_refused("pages.staged", concat([[0xff, 0xff, 0xff, 0xff], header]), reason, relay_jobs)
+    expect_refused("pages.staged", staged_header(header), reason, relay_jobs)
   })
 }
 
@@ -939,7 +992,7 @@ test "a copy of the whole folder works, but its files don't mix with the first o
     with scenarios {
   with_store(() => {
     crash_all_after("1 submit 7 ada\n1 sync\n")
-    for path in store_files[..4] { write_file("other/{path[3..]}", contents_of(path)) }
+    copy_store_to_other()
     expect run_command("run db", input: "1 start 7\n").exit_code == 0
     expect run_command("run other", input: "1 submit 8 eve\n").exit_code == 0
     expect run_command("list other")
@@ -992,9 +1045,7 @@ test "a store gets past a log that's really some other file, and carries on" wit
       "db/node-2.log",
       "This file came from somewhere else, and is no log of this store.\n",
     )
-    expect run_command("list db") == refusal(
-      "node 2's log is missing, cut short or past reading. Put back a good copy, or run `weave salvage`."
-    )
+    expect run_command("list db") == broken_log(node: 2)
 
     expect_lines(run_command("salvage db"), [
       "salvage: gave up what couldn't be read of node 2's log",
@@ -1021,7 +1072,7 @@ test "a store gets past a log that's really some other file, and carries on" wit
 
 fn back_up(file: Str = "monday") { expect run_command("backup db {file}").exit_code == 0 }
 
-fn damage_page(number: Int) { flip_byte("db/pages", (number + 1) * 4096 + 100) }
+fn damage_page(number: Int) { flip_byte("db/pages", page_offset(number) + in_page) }
 
 test "a backup recovers silently, and counts every page" with scenarios {
   with_store(() => {
@@ -1100,12 +1151,16 @@ test "a backup that's missing or damaged anywhere is refused, and makes no folde
     crash_all_after(relay)
     back_up()
     var contents = contents_of("monday")
-    at = each(0, 16, 24, 28, 63, 64, 5000, contents.size - 5, contents.size - 1)
+
+    // These are in the magic, the id, the two sizes, some pages, and the checksum at the end.
+    pages_start = 63
+    (page_1, end) = (pages_start + page_bytes, contents.size - 1)
+    at = each(0, 16, 24, 28, pages_start, pages_start + 1, page_1 + in_page, end - 4, end)
     match each("flipped", "cut", "grown", "mixed") {
       "flipped" => contents[at] ^= 1
       "cut" => contents.truncate(at)
       "grown" => contents.push(0)
-      else => contents = contents[..4160] + contents_of("sunday")[4160..]
+      else => contents = contents[..page_1 + 1] + contents_of("sunday")[page_1 + 1..]
     }
 
     write_file("monday", contents)
@@ -1141,7 +1196,7 @@ test "salvage ends the archive, and says so once" with scenarios {
     match each("nothing", "log", "archive", "header", "older") {
       "log" => remove_file("db/node-1.log")
       "archive" => remove_file(archive_file)
-      "header" => flip_byte("db/pages", 15)
+      "header" => damage_header()
       "older" => write_file("db/pages", older)
       else => {}
     }
@@ -1185,9 +1240,10 @@ const rebuilt_lines: List<Text> = [
   "restore: page 3 rebuilt to v0, from v0 in the backup",
 ]
 
-// Damages the record's change, and leaves its label.
+// A record is an entry with a few bytes on each side. This leaves its label too.
 fn damage_record(index: Int) {
-  flip_byte(archive_file, archive.title.size + index * archive.record_bytes + 20)
+  edge = (archive.record_bytes - node_log.entry_bytes) / 2
+  flip_byte(archive_file, archive.title.size + index * archive.record_bytes + edge + in_change)
 }
 
 test "restore rebuilds just the damaged pages, and the backup can be used again" with scenarios {
@@ -1275,7 +1331,7 @@ test "a wrong archive only stops a restore that needs it, and a new backup repla
       match kind {
         "missing" => remove_file(path)
         "older" => write_file(path, older)
-        "foreign" => write_file(path, contents_of("other/{path[3..]}"))
+        "foreign" => write_file(path, contents_of(in_other_store(path)))
         else => write_file(path, "text".repeat(500))
       }
     }
@@ -1345,7 +1401,7 @@ test "a page that a staged batch mends isn't restored, and a refusal doesn't fin
   with_store(() => {
     back_up("sunday")
     work_after_backup()
-    stage_first_two_pages(header: contents_of("db/pages")[..4096])
+    stage_first_two_pages(header: header_of("db"))
     damage_page(1)
     remove_file(archive_file)
     expect_restore_refused(not_latest("sunday"), "sunday")
@@ -1359,7 +1415,7 @@ fn lose_page_file(older: [u8]) {
   match each("missing", "older", "header", "overwritten") {
     "missing" => remove_file("db/pages")
     "older" => write_file("db/pages", older)
-    "header" => flip_byte("db/pages", 15)
+    "header" => damage_header()
     else => write_file("db/pages", "text")
   }
 }
@@ -1368,9 +1424,7 @@ test "if the page file is lost, every page is rebuilt" with scenarios {
   with_store(() => {
     older = contents_of("db/pages")
     work_after_backup()
-    if each(false, true) {
-      stage_first_two_pages(header: contents_of("db/pages")[..4096])
-    }
+    if each(false, true) { stage_first_two_pages(header: header_of("db")) }
 
     for _ in 0..2 {
       lose_page_file(older)
@@ -1422,9 +1476,7 @@ test "if the page file is lost, any other wrong file is still named" with scenar
       }
       (_, "older") => misfit(name, "is an older copy")
       (_, "foreign") => misfit(name, "comes from another store")
-      else => refusal(
-        "node 1's log is missing, cut short or past reading. Put back a good copy, or run `weave salvage`."
-      )
+      else => broken_log(node: 1)
     })
   })
 }
@@ -1897,8 +1949,7 @@ test "a log's good copy mends a gap for a step's backup too, which is ahead of t
     with scenarios {
   with_safe(() => {
     relay_with_backup_step()
-    second_entry = node_log.sealed_bytes + node_log.entry_bytes
-    good_log = use_store_with_gap(meanwhile[each(0..meanwhile.size)], second_entry)
+    good_log = use_store_with_gap(meanwhile[each(0..meanwhile.size)], index: 1)
     remove_file("db/pages")
     expect run_command("restore db safe/noon").exit_code == 3
     write_file("db/node-3.log", good_log)
@@ -1973,7 +2024,7 @@ fn cut_off_salvage() -> Text {
 fn spoil_second_log(entries_start: Int = node_log.sealed_bytes) {
   match each("missing", "gap", "cut") {
     "missing" => remove_file("db/node-2.log")
-    "gap" => flip_byte("db/node-2.log", entries_start + 15)
+    "gap" => damage_entry(2, 0, entries_start)
     else => write_file("db/node-2.log", contents_of("db/node-2.log")[..entries_start])
   }
 }
@@ -1994,16 +2045,13 @@ test "however a salvage ends, it changes no file until it has printed all that i
         remove_file("db/pages.staged")
         damage_page(1)
       }
-      "header" => flip_byte("db/pages", 15)
-      "staged" => flip_byte("db/pages.staged", 5000)
+      "header" => damage_header()
+      "staged" => damage_staged_page(0)
       else => write_file("db/pages", older)
     }
 
     before = all_files()
-    for at, path in store_files {
-      if before[at] is some(contents) { write_file("other/{path[3..]}", contents) }
-    }
-
+    copy_store_to_other()
     losses = run_command("salvage other").stdout.cut_text("salvage: every page").0
     expect not losses.is_empty()
 
@@ -2043,7 +2091,7 @@ test "whatever else is wrong, a salvage that's cut off never leaves a good log h
     kind = each("nothing", "archive", "header", "older")
     if kind == "archive" { back_up() }
     crash_all_after(relay)
-    if kind == "header" { flip_byte("db/pages", 15) }
+    if kind == "header" { damage_header() }
     if kind == "older" { write_file("db/pages", older) }
     expect_good_log_whole_or_refused()
   })
@@ -2220,7 +2268,7 @@ test "restore mends a gap that the backup is past" with scenarios {
   with_safe(pages: 1, () => {
     script = "1 submit 7 a\n1 start 7\n1 charge 7 5\nbackup g\ncrash 1 2 3\n"
     expect run_command(with_backups, input: script).exit_code == 0
-    flip_byte("db/node-1.log", 215)
+    damage_entry(node: 1, index: 1)
     if each(false, true) { expect run_command("recover db").exit_code == 1 }
     expect_lines(run_command("restore db safe/g"), [
       "restore: page 0 rebuilt to v3, from v3 in the backup",
