@@ -1,54 +1,31 @@
-// These tests run the real main on a simulated machine.
+// These tests run the real main on a simulated machine. This file has the command line, `init` and
+// scripts, and scenes/ has a file for each other topic.
 import server/scenarios {
   CommandResult, HostProcess, check_all_or_nothing, check_concurrent, main_host, power_loss,
-  read_file_bytes, remove_file, run_command, start_command, wait_for, write_file,
+  read_file_bytes, remove_file, run_command, start_command, write_file,
 }
-import ./archive
 import ./node_log
 import ./page { page_bytes }
-
-// Runs a scene on a machine that has a new store in db.
-fn with_store(pages: Int = 4, scene: fn()) {
-  scenarios.run(main, autostart: false, () => {
-    expect run_command("init db --nodes 3 --pages {pages}")
-      == CommandResult { stdout: "created a store for 3 nodes and jobs 0 to {pages * 100 - 1}\n" }
-    scene()
-  })
+import ./scenes/helpers/messages {
+  broken_log, created, in_service, misfit, not_latest, older_page_file, refusal,
+}
+import ./scenes/helpers/commands {
+  back_up, crash_all_after, expect_latest, expect_lines, expect_refused, expect_restore_refused,
+  expect_salvaged, finish_run, take_steps, with_backups, with_safe, with_store,
+}
+import ./scenes/helpers/files {
+  all_files, archive_file, archive_files, contents_of, copy_store_to_other, damage_entry,
+  damage_header, damage_page, damage_record, damage_staged_page, flip_byte, has_folder, header_of,
+  in_other_store, in_page, page_offset, stage_first_two_pages, staged_header, staged_page,
+  store_files,
+}
+import ./scenes/helpers/histories {
+  four_jobs_on_page_9, gap_in_page_0, later_jobs, meanwhile, rebuilt_lines, relay, relay_jobs,
+  relay_with_backup_step, stage_relay, use_store_with_gap, with_old_store, work_after_backup,
+  work_in_other_store,
 }
 
-fn refusal(message: Str) -> CommandResult {
-  CommandResult { exit_code: 3, stderr: "weave: {message}\n" }
-}
-
-fn broken_log(node: Int) -> CommandResult {
-  refusal(
-    "node {node}'s log is missing, cut short or past reading. "
-      + "Put back a good copy, or run `weave salvage`."
-  )
-}
-
-fn flip_byte(path: Str, at: Int) {
-  var contents = contents_of(path)
-  contents[at] ^= 0x40
-  write_file(path, contents)
-}
-
-// The header takes the first block.
-fn page_offset(number: Int) -> Int { (number + 1) * page_bytes }
-
-// Any byte of a header or a page would do, since each has a checksum.
-const in_header = 15
-const in_page = 100
-
-fn damage_header(path: Str = "db/pages") { flip_byte(path, in_header) }
-
-// This byte of an entry is in its job, so the label that names its page and version is left sound.
-const in_change = 15
-
-// A log in the old format has no seal, so its entries start at `node_log.header_bytes`.
-fn damage_entry(node: Int, index: Int, entries_start: Int = node_log.sealed_bytes) {
-  flip_byte("db/node-{node}.log", entries_start + index * node_log.entry_bytes + in_change)
-}
+pub fn on_new_machine(scene: fn()) { scenarios.run(main, autostart: false, scene) }
 
 test "a new store is empty" with scenarios {
   with_store(() => { expect run_command("list db") == CommandResult {} })
@@ -127,23 +104,6 @@ test "a bad line ends the script, and the steps before it are kept" with scenari
     expect run_command("list db") == CommandResult { stdout: "job 1 ada queued 0s\n" }
     expect run_command("run db missing").exit_code == 2
   })
-}
-
-// Node 1 logs v1 and v4 of page 0, node 2 logs v2, and node 3 logs v3. Node 2 also logs page 1.
-const relay = """
-  1 submit 7 ada
-  2 start 7
-  3 charge 7 10
-  1 charge 7 5
-  1 sync
-  2 submit 100 bob
-  2 sync
-
-  """
-
-// The changes that the script has logged stay in the logs, for the next command to recover.
-fn crash_all_after(script: Str, folder: Str = "db") {
-  expect run_command("run {folder}", input: "{script}crash 1 2 3\n").exit_code == 0
 }
 
 test "recovery starts from the best image, while the other pages stay in service" with scenarios {
@@ -354,10 +314,13 @@ test "if a log goes missing during a run, the living nodes save what they had lo
   })
 }
 
+type Worker = Int where 1 <= it <= 2
+
+type SmallPage = Int where 0 <= it <= 3
+
 // Node 1 or 2 submits a job on one of the pages, and may then sync.
 data Submission { node: Worker, page: SmallPage, syncs: Bool }
-type Worker = Int where 1 <= it <= 2
-type SmallPage = Int where 0 <= it <= 3
+
 type Submissions = List<Submission> where it.size <= 12
 
 // The jobs that no other node has seen, on the pages where this node has unlogged changes.
@@ -407,45 +370,6 @@ test "a log that's lost during a run only costs the pages that can't leave its n
   })
 }
 
-const store_files: List<Text> = [
-  "db/pages", "db/node-1.log", "db/node-2.log", "db/node-3.log", "db/pages.staged",
-]
-
-const relay_jobs = "job 7 ada running 15s\njob 100 bob queued 0s\n"
-
-fn contents_of(path: Str) -> List<u8> { read_file_bytes(path) else panic("the file exists") }
-
-fn header_of(folder: Str) -> List<u8> { contents_of("{folder}/pages")[..page_bytes] }
-
-// A staging file is a list of blocks, each after its page's number. The header has the last number.
-fn staged_block(number: u32, block: [u8]) -> List<u8> { concat([number.le_bytes(), block]) }
-fn staged_header(header: [u8]) -> List<u8> { staged_block(u32.max_value(), header) }
-
-fn staged_page(number: Int) -> List<u8> {
-  staged_block(u32(number), contents_of("db/pages")[page_offset(number)..][..page_bytes])
-}
-
-fn stage_first_two_pages(header: [u8]) {
-  write_file("db/pages.staged", concat([staged_header(header), staged_page(0), staged_page(1)]))
-}
-
-// The staging file has to be that of `stage_first_two_pages`.
-fn damage_staged_page(number: Int) {
-  flip_byte("db/pages.staged", staged_page(0).size * (1 + number) + in_page)
-}
-
-// Leaves the store as if a recovery had been killed just after it staged its pages. Every change is
-// then in two files.
-fn stage_relay() {
-  crash_all_after(relay)
-  (header, before) = (header_of("db"), store_files.map(path => read_file_bytes(path)))
-  expect run_command("recover db").exit_code == 0
-  stage_first_two_pages(header)
-  for at, path in store_files {
-    if before[at] is some(contents) { write_file(path, contents) }
-  }
-}
-
 test "salvage gets past a damaged header or staging file" with scenarios {
   with_store(() => {
     stage_relay()
@@ -490,11 +414,6 @@ test "whichever file is damaged, salvage brings back all that the others have" w
       "refused: there's no node 4",
     ])
   })
-}
-
-fn expect_salvaged(jobs: Str) {
-  expect run_command("salvage db").exit_code == 0
-  expect run_command("list db") == CommandResult { stdout: jobs }
 }
 
 test "with the header damaged, salvage reads each log that's left, whichever others are missing"
@@ -574,40 +493,6 @@ test "a script that opens but can't be read is a wrong script" with scenarios {
   })
 }
 
-// Returns each of the store's files, or none for one that's missing.
-fn all_files() -> List<List<u8>?> {
-  (store_files + archive_files).map(path => read_file_bytes(path))
-}
-
-fn in_other_store(path: Str) -> Text { path.replace("db/", "other/") }
-
-// This leaves out any archive.
-fn copy_store_to_other() {
-  for path in store_files {
-    if read_file_bytes(path) is some(contents) { write_file(in_other_store(path), contents) }
-  }
-}
-
-fn misfit(name: Str, reason: Str) -> CommandResult {
-  refusal("\"{name}\" {reason}. Put back the right file, or run `weave salvage`.")
-}
-
-// Puts the wrong file in the store. No command may serve or change anything then, and the store has
-// to have these jobs once the right file is back.
-fn expect_refused(name: Str, wrong: [u8], reason: Str, jobs: Str) {
-  path = "db/{name}"
-  right = read_file_bytes(path)
-  write_file(path, wrong)
-  before = all_files()
-  for command in ["run db", "recover db", "list db", "logs db"] {
-    expect run_command(command, input: "1 submit 8 eve\n") == misfit(name, reason)
-    expect all_files() == before
-  }
-
-  if right is some(contents) { write_file(path, contents) } else { remove_file(path) }
-  expect run_command("list db") == CommandResult { stdout: jobs }
-}
-
 test "a file from another store is refused" with scenarios {
   with_store(() => {
     crash_all_after("1 submit 7 ada\n1 sync\n")
@@ -616,16 +501,6 @@ test "a file from another store is refused" with scenarios {
     name = each("node-1.log", "node-2.log", "pages")
     wrong = contents_of("other/{name}")
     expect_refused(name, wrong, "comes from another store", "job 7 ada queued 0s\n")
-  })
-}
-
-// This was written before files had stamps. It has `relay_jobs`, and every log has some entries.
-const old_store = embed "../test/old-store/"
-
-fn with_old_store(scene: fn()) {
-  scenarios.run(main, autostart: false, () => {
-    for (name, contents) in old_store { write_file("db/{name}", contents) }
-    scene()
   })
 }
 
@@ -705,8 +580,6 @@ test "an older copy of the page file is refused" with scenarios {
     expect_refused("pages", older, "is an older copy", "job 7 ada running 42s\n")
   })
 }
-
-const older_page_file = "salvage: the page file was an older copy, so later changes may be lost"
 
 // Only the page file had job 7's start. The logs have its finish, and job 100.
 fn put_back_older_page_file() {
@@ -798,29 +671,6 @@ test "an older copy of a log is refused" with scenarios {
     crash_all_after("1 start 7\n1 sync\n")
     expect_refused("node-1.log", older, "is an older copy", "job 7 ada running 0s\n")
   })
-}
-
-const gap_in_page_0 = "page 0 is out of service: gap after v2, and the logs go on to v4"
-
-// Steps on other pages, by the node whose log has the gap.
-const meanwhile: List<Text> = [
-  "3 submit 200 eve\n",
-  "3 submit 200 eve\n3 sync\ncrash 1 2 3\n",
-  "3 submit 200 eve\n3 sync\ncrash 3\ncheckpoint\n1 recover\n",
-  "3 submit 200 eve\ncheckpoint\n3 submit 201 eve\n3 purge 201\n3 sync\ncrash 3\ncheckpoint\n",
-]
-
-// Makes a gap in node 3's log, uses the other pages, and returns the good copy.
-fn use_store_with_gap(
-  script: Str,
-  index: Int = 0,
-  entries_start: Int = node_log.sealed_bytes,
-) -> List<u8> {
-  good_log = contents_of("db/node-3.log")
-  damage_entry(3, index, entries_start)
-  expect run_command("run db", input: script).exit_code == 1
-  expect run_command("recover db").stdout.contains(gap_in_page_0)
-  good_log
 }
 
 test "a good copy mends a gap, whatever its node did to other pages before `recover`"
@@ -1005,10 +855,6 @@ test "a copy of the whole folder works, but its files don't mix with the first o
   })
 }
 
-fn expect_lines(result: CommandResult, lines: [Text]) {
-  expect result == CommandResult { stdout: lines.map(line => "{line}\n").join("") }
-}
-
 test "a store gets past a log that's really some other file, and carries on" with scenarios {
   with_store(pages: 2, () => {
     expect_lines(
@@ -1070,10 +916,6 @@ test "a store gets past a log that's really some other file, and carries on" wit
   })
 }
 
-fn back_up(file: Str = "monday") { expect run_command("backup db {file}").exit_code == 0 }
-
-fn damage_page(number: Int) { flip_byte("db/pages", page_offset(number) + in_page) }
-
 test "a backup recovers silently, and counts every page" with scenarios {
   with_store(() => {
     expect_lines(run_command("backup db empty"), ["backup: saved 4 pages and 0 jobs"])
@@ -1111,8 +953,6 @@ test "no backup is made while a page is out of service or damaged" with scenario
   })
 }
 
-const created = "restore: created a store for 3 nodes and jobs 0 to 399, as it was at the backup"
-
 test "any sound backup makes a new store in a folder that's empty or missing" with scenarios {
   with_store(() => {
     crash_all_after(relay)
@@ -1136,12 +976,6 @@ test "any sound backup makes a new store in a folder that's empty or missing" wi
     write_file("db/node-2.log", contents_of("spare/node-2.log"))
     expect run_command("list db") == misfit("node-2.log", "comes from another store")
   })
-}
-
-fn has_folder(path: Str) -> Bool {
-  var found = false
-  main_host().edit_disk(disk => { found = disk.is_folder(path) })
-  found
 }
 
 test "a backup that's missing or damaged anywhere is refused, and makes no folder" with scenarios {
@@ -1185,9 +1019,6 @@ test "whatever fails while a restore makes a store, running it again finishes th
   })
 }
 
-const archive_file = "db/changes.archive"
-const archive_files: List<Text> = [archive_file, "db/header.archive"]
-
 test "salvage ends the archive, and says so once" with scenarios {
   with_store(() => {
     older = contents_of("db/pages")
@@ -1217,33 +1048,6 @@ test "init doesn't replace the blank logs of a store that could be restored" wit
     for path in store_files { remove_file(path) }
     expect run_command("init db").exit_code == 0
   })
-}
-
-// The backup has v1 of page 0. The archive has v2 and v3, from nodes 2 and 3, and v1 of page 1.
-// Only the logs have v4 of page 0, from node 1, and v1 of page 2, from node 2.
-fn work_after_backup() {
-  crash_all_after("1 submit 7 ada\n1 sync\n")
-  back_up()
-  crash_all_after(
-    "2 start 7\n2 submit 100 bob\n3 charge 7 10\ncheckpoint\n1 charge 7 5\n1 sync\n"
-      + "2 submit 200 eve\n2 sync\n"
-  )
-}
-
-const later_jobs = "job 7 ada running 15s\njob 100 bob queued 0s\njob 200 eve queued 0s\n"
-const in_service = "restore: every page is in service"
-
-const rebuilt_lines: List<Text> = [
-  "restore: page 0 rebuilt to v4, from v1 in the backup and logs 1 2 3",
-  "restore: page 1 rebuilt to v1, from v0 in the backup and log 2",
-  "restore: page 2 rebuilt to v1, from v0 in the backup and log 2",
-  "restore: page 3 rebuilt to v0, from v0 in the backup",
-]
-
-// A record is an entry with a few bytes on each side. This leaves its label too.
-fn damage_record(index: Int) {
-  edge = (archive.record_bytes - node_log.entry_bytes) / 2
-  flip_byte(archive_file, archive.title.size + index * archive.record_bytes + edge + in_change)
 }
 
 test "restore rebuilds just the damaged pages, and the backup can be used again" with scenarios {
@@ -1297,24 +1101,8 @@ test "damage to a page's last archived change is a gap too" with scenarios {
   })
 }
 
-fn expect_restore_refused(expected: CommandResult, file: Str = "monday") {
-  before = all_files()
-  expect run_command("restore db {file}") == expected
-  expect all_files() == before
-}
-
-fn not_latest(file: Str) -> CommandResult { refusal("\"{file}\" isn't this store's latest backup") }
-
 const no_telling = `"changes.archive" is missing, past reading or not the right one, `
   + "so there's no telling what it lacks"
-
-// Does just what `work_after_backup` does, in another store.
-fn work_in_other_store() {
-  expect run_command("init other --pages 4").exit_code == 0
-  crash_all_after("1 submit 7 ada\n1 sync\n", folder: "other")
-  expect run_command("backup other theirs").exit_code == 0
-  crash_all_after("2 start 7\n2 submit 100 bob\n3 charge 7 10\ncheckpoint\n", folder: "other")
-}
 
 test "a wrong archive only stops a restore that needs it, and a new backup replaces it"
     with scenarios {
@@ -1646,7 +1434,7 @@ test "a page file that was overwritten comes back with the day's charges" with s
 const backed_up_store = embed "../test/backed-up-store/"
 
 test "a backup and an archive in the first format are restored" with scenarios {
-  scenarios.run(main, autostart: false, () => {
+  on_new_machine(() => {
     for (name, contents) in backed_up_store { write_file("db/{name}", contents) }
     expect_lines(run_command("restore db db/monday"), [
       "restore: page 0 rebuilt to v3, from v1 in the backup and logs 2 3",
@@ -1654,16 +1442,6 @@ test "a backup and an archive in the first format are restored" with scenarios {
     ])
 
     expect run_command("list db") == CommandResult { stdout: "job 7 ada running 42s\n" }
-  })
-}
-
-const with_backups = "run db --backups safe"
-
-// Runs a scene on a machine that also has the folder safe.
-fn with_safe(pages: Int = 4, scene: fn()) {
-  with_store(pages, () => {
-    write_file("safe/about.txt", "Backups go here.\n")
-    scene()
   })
 }
 
@@ -1753,14 +1531,6 @@ fn safe_files() -> List<Text> {
   var paths = List<Text>()
   main_host().edit_disk(disk => { paths = disk.files.keys() })
   paths.filter(path => path.starts_with("safe/")).sorted()
-}
-
-// Loses the page file, and expects just this one of the backups to bring back these jobs.
-fn expect_latest(latest: Str, others: [Str], jobs: Str) {
-  remove_file("db/pages")
-  for file in others { expect_restore_refused(not_latest(file), file) }
-  expect run_command("restore db {latest}").exit_code == 0
-  expect run_command("list db") == CommandResult { stdout: jobs }
 }
 
 test "a backup step is refused for the first reason that applies, and changes nothing"
@@ -1939,12 +1709,6 @@ test "of two stores that back up under one name at once, one is refused" with sc
   })
 }
 
-// This is `relay`, but node 3 logs v1 of page 0 too. The backup has v2, and the page file has v0.
-fn relay_with_backup_step() {
-  script = relay.replace("1 submit 7 ada\n2 start 7\n", "3 submit 7 ada\n2 start 7\nbackup noon\n")
-  expect run_command(with_backups, input: "{script}crash 1 2 3\n").exit_code == 0
-}
-
 test "a log's good copy mends a gap for a step's backup too, which is ahead of the page file"
     with scenarios {
   with_safe(() => {
@@ -1972,9 +1736,6 @@ test "damage to an entry that a step's backup has is no gap for a restore" with 
     expect run_command("list db") == CommandResult { stdout: relay_jobs }
   })
 }
-
-const four_jobs_on_page_9 =
-  "1 submit 901 ann\n2 submit 902 bob\n1 submit 903 cy\n2 submit 904 dee\n2 sync\n"
 
 // Cuts off a salvage that lacks some of node 2's log. Returns what it printed, and the good log.
 fn cut_off_salvage_of_page_9() -> (Text, List<u8>) {
@@ -2127,22 +1888,6 @@ test "whichever way two stores back up to one file at once, the loser keeps its 
     check_concurrent(commands[0], commands[1], reads, first_input: step, second_input: step)
     expect safe_files().all(path => not path.starts_with("safe/."))
   })
-}
-
-// Types the steps, each of which prints one line, and waits for them.
-fn take_steps(running: HostProcess, steps: Str) {
-  lines = running.stdout().lines().size + steps.lines().size
-  running.type_text(steps)
-  wait_for(1s, () => running.stdout().lines().size == lines)
-}
-
-// Types the last steps, and returns what the run printed from there on.
-fn finish_run(running: HostProcess, steps: Str) -> CommandResult {
-  printed = running.stdout().size
-  running.type_text(steps)
-  running.close_input()
-  exit_code = running.wait_for_exit(1s) else panic("the run ends")
-  CommandResult { exit_code, stdout: running.stdout()[printed..], stderr: running.stderr() }
 }
 
 const overwritten_pages = refusal(
