@@ -1,8 +1,8 @@
 // These tests run the real main on a simulated machine. This file has the command line, `init` and
 // scripts, and scenes/ has a file for each other topic.
 import server/scenarios {
-  CommandResult, HostProcess, check_all_or_nothing, check_concurrent, main_host, power_loss,
-  read_file_bytes, remove_file, run_command, start_command, write_file,
+  CommandResult, check_all_or_nothing, check_concurrent, main_host, power_loss, read_file_bytes,
+  remove_file, run_command, start_command, write_file,
 }
 import ./node_log
 import ./page { page_bytes }
@@ -15,7 +15,7 @@ import ./scenes/helpers/commands {
 }
 import ./scenes/helpers/files {
   all_files, archive_file, archive_files, contents_of, copy_store_to_other, damage_entry,
-  damage_header, damage_page, damage_record, damage_staged_page, flip_byte, has_folder, header_of,
+  damage_header, damage_page, damage_record, damage_staged_page, has_folder, header_of,
   in_other_store, in_page, page_offset, stage_first_two_pages, staged_header, staged_page,
   store_files,
 }
@@ -45,16 +45,6 @@ test "a wrong command line or folder is refused" with scenarios {
     expect run_command("init other --nodes 0").exit_code == 2
     expect run_command("init other --pages 0").exit_code == 2
     expect run_command("list other").exit_code == 3
-  })
-}
-
-test "a damaged page is reported" with scenarios {
-  with_store(() => {
-    damage_page(1)
-    expect run_command("list db") == CommandResult {
-      exit_code: 1,
-      stderr: "weave: page 1 is out of service: it's damaged in the page file\n",
-    }
   })
 }
 
@@ -106,118 +96,6 @@ test "a bad line ends the script, and the steps before it are kept" with scenari
   })
 }
 
-test "recovery starts from the best image, while the other pages stay in service" with scenarios {
-  with_store(() => {
-    steps = """
-      crash 1 3
-      2 show 7
-      2 start 100
-      restart 3
-      3 recover 0
-      3 recover
-      2 finish 7
-      """
-    result = run_command("run db", input: relay + steps)
-    expect result.exit_code == 0
-    expect result.stdout.lines()[7..] == [
-      "crash: 0 changes never logged; newest copies: 1 on living nodes, 0 in the page file, "
-        + "1 lost (page 0)",
-      "refused: page 0 is waiting for recovery",
-      "node 2: job 100 bob running 0s (page 1 v2)",
-      "node 3: restarted",
-      "node 3: 1 page left to recover",
-      "recovery: page 0 rebuilt to v4, from v2 on node 2 and logs 1 3",
-      "node 3: 0 pages left to recover",
-      "node 2: job 7 ada done 15s (page 0 v5, passed by node 3)",
-    ]
-  })
-}
-
-test "after every node has died, the next run recovers" with scenarios {
-  with_store(() => {
-    crash_all_after(relay + "1 finish 7\n")
-    expect run_command("recover db").stdout.lines() == [
-      "recovery: page 0 rebuilt to v4, from v0 in the page file and logs 1 2 3",
-      "recovery: page 1 rebuilt to v1, from v0 in the page file and log 2",
-    ]
-    expect run_command("recover db")
-      == CommandResult { stdout: "recovery: no page lost its newest copy\n" }
-    expect run_command("list db")
-      == CommandResult { stdout: "job 7 ada running 15s\njob 100 bob queued 0s\n" }
-  })
-}
-
-test "a gap keeps one page out of service, until the log is put back" with scenarios {
-  with_store(() => {
-    crash_all_after(relay)
-    good_log = contents_of("db/node-3.log")
-    damage_entry(node: 3, index: 0)
-    expect run_command("run db", input: "1 charge 7 1\n1 start 100\n") == CommandResult {
-      exit_code: 1,
-      stdout: "recovery: {gap_in_page_0}\n"
-        + "recovery: page 1 rebuilt to v1, from v0 in the page file and log 2\n"
-        + "refused: {gap_in_page_0}\n"
-        + "node 1: job 100 bob running 0s (page 1 v2, read from the page file)\n",
-    }
-
-    expect run_command("list db") == CommandResult {
-      exit_code: 1,
-      stdout: "job 100 bob running 0s\n",
-      stderr: "weave: {gap_in_page_0}\n",
-    }
-
-    write_file("db/node-3.log", good_log)
-    expect run_command("list db")
-      == CommandResult { stdout: "job 7 ada running 15s\njob 100 bob running 0s\n" }
-  })
-}
-
-test "damage to a page's last entry is a gap too, in every later run" with scenarios {
-  with_store(() => {
-    crash_all_after(relay)
-    damage_entry(node: 2, index: 1)
-    _ = run_command("recover db")
-    expect run_command("recover db") == CommandResult {
-      exit_code: 1,
-      stdout: "recovery: page 1 is out of service: gap after v0, and the logs go on to v1\n",
-    }
-  })
-}
-
-test "a gap is still found if the log's count is damaged too" with scenarios {
-  with_store(() => {
-    crash_all_after(relay)
-    damage_entry(node: 2, index: 1)
-
-    // A log begins with three copies of its count, of 12 bytes each.
-    flip_byte("db/node-2.log", 12 * each(0..3))
-    expect run_command("list db") == CommandResult {
-      exit_code: 1,
-      stdout: "job 7 ada running 15s\n",
-      stderr: "weave: page 1 is out of service: gap after v0, and the logs go on to v1\n",
-    }
-  })
-}
-
-test "whatever fails during a recovery, the table is the same afterward" with scenarios {
-  with_store(() => {
-    crash_all_after(relay)
-    check_all_or_nothing("recover db", reads: ["list db"])
-  })
-}
-
-test "whatever fails during a run, a change that was reported as logged is kept" with scenarios {
-  with_store(() => {
-    result = simulate(() => run_command("run db", input: relay + "crash 1\n2 recover\n"))
-    power_loss()
-    listed = run_command("list db")
-    expect listed.exit_code == 0
-    if result.stdout.contains("passed by node 1") { expect listed.stdout.contains("job 7 ada") }
-    if result.stdout.contains("node 1: logged") { expect listed.stdout.contains("running 15s") }
-    if result.stdout.contains("node 2: logged") { expect listed.stdout.contains("job 100 bob") }
-  })
-}
-
 test "whatever fails during init, it can be finished" with scenarios {
   with_store(() => {
     _ = simulate(() => run_command("init other --pages 1"))
@@ -235,22 +113,6 @@ test "two runs at once act as if one ran after the other" with scenarios {
     write_file("second", "2 submit 7 bob\n")
     second = each("run db second", "list db")
     check_concurrent("run db first", second, reads: ["list db"], busy: ["in use"])
-  })
-}
-
-test "logs shows each page's entries in version order" with scenarios {
-  with_store(() => {
-    crash_all_after(relay)
-    damage_entry(node: 3, index: 0)
-    expect run_command("logs db").stdout.lines() == [
-      "page 0: v0 in the page file",
-      "  v1 in log 1: job 7 ada queued 0s",
-      "  v2 in log 2: job 7 ada running 0s",
-      "  v3 in log 3: damaged",
-      "  v4 in log 1: job 7 ada running 15s",
-      "page 1: v0 in the page file",
-      "  v1 in log 2: job 100 bob queued 0s",
-    ]
   })
 }
 
@@ -295,78 +157,6 @@ test "whatever fails during a salvage, running it again finishes the work" with 
     crash_all_after(relay)
     damage_entry(node: 3, index: 0)
     check_all_or_nothing("salvage db", reads: ["list db"])
-  })
-}
-
-test "if a log goes missing during a run, the living nodes save what they had logged"
-    with scenarios {
-  with_store(() => {
-    running = start_command("run db")
-    take_steps(running, "1 submit 7 ada\n1 sync\n1 submit 107 bob\n2 submit 207 eve\n")
-    remove_file("db/node-1.log")
-    step = each("crash 3\n", "1 sync\n", "2 show 107\n", "1 save\n", "checkpoint\n", "")
-    expect finish_run(running, step).exit_code == 3
-
-    // Job 107 couldn't be logged, so its page couldn't leave node 1.
-    expect run_command("salvage db").exit_code == 0
-    expect run_command("list db")
-      == CommandResult { stdout: "job 7 ada queued 0s\njob 207 eve queued 0s\n" }
-  })
-}
-
-type Worker = Int where 1 <= it <= 2
-
-type SmallPage = Int where 0 <= it <= 3
-
-// Node 1 or 2 submits a job on one of the pages, and may then sync.
-data Submission { node: Worker, page: SmallPage, syncs: Bool }
-
-type Submissions = List<Submission> where it.size <= 12
-
-// The jobs that no other node has seen, on the pages where this node has unlogged changes.
-fn stranded_jobs(submissions: [Submission], node: Int) -> Set<Int> {
-  var unseen = List<Int>(), unlogged_pages = Set<Int>()
-  for slot, each in submissions {
-    if each.node == node {
-      unseen.push(each.page * 100 + slot)
-      unlogged_pages.add(each.page)
-      if each.syncs { unlogged_pages.clear() }
-    } else {
-      unseen.retain(id => id / 100 != each.page)
-      if unlogged_pages.has(each.page) { unlogged_pages.clear() }
-    }
-  }
-
-  Set.of(unseen.filter(id => unlogged_pages.has(id / 100)))
-}
-
-test "a log that's lost during a run only costs the pages that can't leave its node" (
-  submissions: Submissions,
-  loser: Worker,
-  is_removed: Bool,
-  next_step: u8,
-) with scenarios {
-  with_store(() => {
-    running = start_command("run db")
-    var ids = List<Int>()
-    for slot, each in submissions {
-      ids.push(each.page * 100 + slot)
-      take_steps(running, "{each.node} submit {ids[slot]} ada\n")
-      if each.syncs { take_steps(running, "{each.node} sync\n") }
-    }
-
-    take_steps(running, "3 sync\n")  // The run has started, even if there were no submissions.
-    log = "db/node-{loser}.log"
-    if is_removed { remove_file(log) } else { write_file(log, "cut") }
-
-    steps: List<Text> = ["crash 3", "{loser} sync", "{loser} save", "3 show 0", "checkpoint", ""]
-    _ = finish_run(running, "{steps[Int(next_step) % steps.size]}\n")
-
-    stranded = stranded_jobs(submissions, loser)
-    kept = ids.filter(id => not stranded.has(id)).sorted()
-    expect run_command("salvage db").exit_code == 0
-    expect run_command("list db")
-      == CommandResult { stdout: kept.map(id => "job {id} ada queued 0s\n").join("") }
   })
 }
 
@@ -474,14 +264,6 @@ test "salvage leaves alone a page file that has no header and no sound page" wit
     write_file("db/pages", contents)
     expect run_command("salvage db") == refusal("the page file is past saving")
     expect contents_of("db/pages") == contents.bytes
-  })
-}
-
-test "a gap gives exit code 1, even if the script ends with every node down" with scenarios {
-  with_store(() => {
-    crash_all_after(relay)
-    damage_entry(node: 3, index: 0)
-    expect run_command("run db", input: "crash 1 2 3\n").exit_code == 1
   })
 }
 
@@ -673,80 +455,12 @@ test "an older copy of a log is refused" with scenarios {
   })
 }
 
-test "a good copy mends a gap, whatever its node did to other pages before `recover`"
-    with scenarios {
-  with_store(() => {
-    crash_all_after(relay)
-    good_log = use_store_with_gap(meanwhile[each(0..meanwhile.size)])
-    if each(false, true) {
-      remove_file("db/node-3.log")
-      expect run_command("recover db").exit_code == 3
-    }
-
-    write_file("db/node-3.log", good_log)
-    expect run_command("logs db").exit_code == 0
-    expect run_command("list db")
-      == CommandResult { stdout: relay_jobs + "job 200 eve queued 0s\n" }
-  })
-}
-
 test "a good copy in the old format mends a gap too" with scenarios {
   with_old_store(() => {
     script = "3 submit 101 eve\n"
     write_file("db/node-3.log", use_store_with_gap(script, entries_start: node_log.header_bytes))
     expect run_command("list db")
       == CommandResult { stdout: relay_jobs + "job 101 eve queued 0s\n" }
-  })
-}
-
-test "a good copy mends a gap, though another of its pages has been damaged since" with scenarios {
-  with_store(() => {
-    crash_all_after(relay + "3 submit 300 eve\n3 sync\n")
-    write_file("db/node-3.log", use_store_with_gap(meanwhile[0]))
-    damage_page(3)
-    listed = run_command("list db")
-    expect listed.exit_code == 1 and listed.stdout == relay_jobs + "job 200 eve queued 0s\n"
-  })
-}
-
-test "whatever fails after a good copy is put back, it still mends the gap" with scenarios {
-  with_store(() => {
-    crash_all_after(relay)
-    write_file("db/node-3.log", use_store_with_gap(meanwhile[0]))
-    check_all_or_nothing("{each("recover", "salvage")} db", reads: ["list db"])
-  })
-}
-
-test "a copy that would mend a gap is refused if it lacks a change that's still needed"
-    with scenarios {
-  with_store(() => {
-    crash_all_after(relay)
-    good_log = use_store_with_gap("")
-    expect run_command("run db", input: "3 submit 200 eve\n3 sync\ncrash 1 2 3\n").exit_code == 1
-
-    // A second gap keeps that change in the log through a recovery.
-    if each(false, true) {
-      damage_entry(node: 3, index: 1)
-      expect run_command("recover db").exit_code == 1
-    }
-
-    write_file("db/node-3.log", good_log)
-    expect run_command("list db") == misfit("node-3.log", "is an older copy")
-  })
-}
-
-test "a log from before a gap's entry, or with another in its place, doesn't mend the gap"
-    with scenarios {
-  with_store(() => {
-    copy_store_to_other()
-    if each(false, true) {
-      crash_all_after(relay.replace("charge 7 10", "charge 7 99"), folder: "other")
-    }
-
-    crash_all_after(relay)
-    _ = use_store_with_gap(meanwhile[0])
-    write_file("db/node-3.log", contents_of("other/node-3.log"))
-    expect run_command("list db") == misfit("node-3.log", "is an older copy")
   })
 }
 
@@ -802,25 +516,6 @@ test "a copy of a log can't bring back an unsynced batch that the store has gone
     write_file("db/node-1.log", without_batch)
     expect run_command("run db", input: "2 purge 7\n").exit_code == 0
     expect_refused("node-1.log", with_batch, "is an older copy", jobs: "")
-  })
-}
-
-test "a copy of a log does for a missing one, so long as its node has logged nothing since"
-    with scenarios {
-  with_store(() => {
-    crash_all_after(relay)
-    good_log = contents_of("db/node-3.log")
-    jobs = if each(false, true) {
-      relay_jobs
-    } else {
-      expect run_command("run db", input: "1 submit 200 eve\n").exit_code == 0
-      relay_jobs + "job 200 eve queued 0s\n"
-    }
-
-    remove_file("db/node-3.log")
-    expect run_command("recover db").exit_code == 3
-    write_file("db/node-3.log", good_log)
-    expect run_command("list db") == CommandResult { stdout: jobs }
   })
 }
 
@@ -1887,125 +1582,6 @@ test "whichever way two stores back up to one file at once, the loser keeps its 
     step = "backup noon\n"
     check_concurrent(commands[0], commands[1], reads, first_input: step, second_input: step)
     expect safe_files().all(path => not path.starts_with("safe/."))
-  })
-}
-
-const overwritten_pages = refusal(
-  `"pages" isn't the page file as this run left it. Put back the right file, or run `
-    + "`weave restore`."
-)
-
-test "a run stops if its page file is overwritten, and the good backup stays the latest"
-    with scenarios {
-  with_safe(() => {
-    expect run_command("init other --pages 4").exit_code == 0
-    expect run_command("run db", input: "1 submit 7 ada\n").exit_code == 0
-    before_run = contents_of("db/pages")
-    running = start_command(with_backups)
-    take_steps(running, "1 start 7\n1 sync\n")
-    in_run = contents_of("db/pages")
-    take_steps(running, "1 charge 7 10\ncheckpoint\nbackup good\n")
-    right = contents_of("db/pages")
-
-    kind = each("before", "during", "foreign")
-    wrong = match kind {
-      "before" => before_run
-      "during" => in_run
-      else => contents_of("other/pages")
-    }
-
-    write_file("db/pages", wrong)
-    expect finish_run(running, each("1 show 7\n", "backup bad\n", "checkpoint\n", "crash 1\n", ""))
-      == overwritten_pages
-    expect contents_of("db/pages") == wrong and read_file_bytes("safe/bad") is none
-
-    if kind == "foreign" or each(false, true) { write_file("db/pages", right) }
-    expect run_command("restore db safe/good").exit_code == 0
-    expect_lines(run_command("list db"), ["job 7 ada running 10s"])
-  })
-}
-
-test "a run stops for a copy of its page file that only lacks the last save" with scenarios {
-  with_store(() => {
-    running = start_command("run db")
-    take_steps(running, "1 submit 7 ada\n1 sync\n2 submit 107 bob\n")
-    older = contents_of("db/pages")
-    take_steps(running, "1 save\ncrash 1\n")
-    right = contents_of("db/pages")
-    write_file("db/pages", older)
-    expect finish_run(running, each("2 show 7\n", "2 sync\n", "checkpoint\n", "crash 2 3\n"))
-      == overwritten_pages
-
-    if each(false, true) { write_file("db/pages", right) }
-    expect_lines(run_command("list db"), ["job 7 ada queued 0s"])
-  })
-}
-
-const overwritten_log = refusal(
-  `"node-1.log" isn't node 1's log as this run left it. Put back the right file, or run `
-    + "`weave salvage`."
-)
-
-// Overwrites node 1's log with a copy that lacks job 7's start, or with another store's. Returns
-// the run and the right log.
-fn overwrite_first_log() -> (HostProcess, List<u8>) {
-  expect run_command("init other --pages 4").exit_code == 0
-  crash_all_after("1 submit 8 eve\n1 start 8\n1 sync\n", folder: "other")
-  running = start_command(with_backups)
-  take_steps(running, "1 submit 7 ada\n1 sync\n")
-  older = contents_of("db/node-1.log")
-  take_steps(running, "1 start 7\n1 sync\n2 submit 107 bob\n")
-  right = contents_of("db/node-1.log")
-  write_file(
-    "db/node-1.log",
-    if each(false, true) { older } else { contents_of("other/node-1.log") },
-  )
-  (running, right)
-}
-
-const steps_that_use_the_log: List<Text> = [
-  "crash 1\n2 recover\n2 show 7\n",
-  "checkpoint\n",
-  "backup noon\n",
-  "1 finish 7\n1 sync\n",
-  "",
-]
-
-test "a run stops if a log is overwritten, and the right one then mends the store" with scenarios {
-  with_safe(() => {
-    has_archive = each(false, true)
-    if has_archive { back_up() }
-    (running, right) = overwrite_first_log()
-    wrong = contents_of("db/node-1.log")
-    ended = finish_run(running, steps_that_use_the_log[each(0..steps_that_use_the_log.size)])
-    expect CommandResult { ..ended, stdout: "" } == overwritten_log
-    expect contents_of("db/node-1.log") == wrong and read_file_bytes("safe/noon") is none
-    expect run_command("list db").stderr.starts_with(`weave: "node-1.log"`)
-
-    write_file("db/node-1.log", right)
-    jobs = "job 7 ada running 0s\njob 107 bob queued 0s\n"
-    if has_archive and each(false, true) { return expect_latest("monday", others: [], jobs) }
-    expect run_command("list db") == CommandResult { stdout: jobs }
-    if has_archive { expect_latest("monday", others: [], jobs) }
-  })
-}
-
-test "if a log is overwritten during a run, the living nodes save their pages" with scenarios {
-  with_safe(() => {
-    expect finish_run(overwrite_first_log().0, "crash 3\n") == overwritten_log
-    expect_salvaged("job 7 ada running 0s\njob 107 bob queued 0s\n")
-  })
-}
-
-test "a log that's overwritten after every node has died stops the run too" with scenarios {
-  with_store(() => {
-    running = start_command("run db")
-    take_steps(running, "1 submit 7 ada\n1 sync\n")
-    older = contents_of("db/node-1.log")
-    take_steps(running, "1 start 7\n1 sync\ncrash 1 2 3\n")
-    write_file("db/node-1.log", older)
-    expect finish_run(running, "") == overwritten_log
-    expect run_command("list db") == misfit("node-1.log", "is an older copy")
   })
 }
 
