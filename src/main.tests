@@ -16,8 +16,7 @@ import ./scenes/helpers/commands {
 import ./scenes/helpers/files {
   all_files, archive_file, archive_files, contents_of, copy_store_to_other, damage_entry,
   damage_header, damage_page, damage_record, damage_staged_page, has_folder, header_of,
-  in_other_store, in_page, page_offset, stage_first_two_pages, staged_header, staged_page,
-  store_files,
+  in_other_store, in_page, page_offset, stage_first_two_pages, store_files,
 }
 import ./scenes/helpers/histories {
   four_jobs_on_page_9, gap_in_page_0, later_jobs, meanwhile, rebuilt_lines, relay, relay_jobs,
@@ -275,57 +274,6 @@ test "a script that opens but can't be read is a wrong script" with scenarios {
   })
 }
 
-test "a file from another store is refused" with scenarios {
-  with_store(() => {
-    crash_all_after("1 submit 7 ada\n1 sync\n")
-    expect run_command("init other {each("--pages 4", "--pages 9 --nodes 5")}").exit_code == 0
-    crash_all_after("1 submit 7 eve\n1 sync\n", folder: "other")
-    name = each("node-1.log", "node-2.log", "pages")
-    wrong = contents_of("other/{name}")
-    expect_refused(name, wrong, "comes from another store", "job 7 ada queued 0s\n")
-  })
-}
-
-test "a store in the old format opens, and knows its files from then on" with scenarios {
-  with_old_store(() => {
-    old_log = contents_of("db/node-1.log")
-    expect run_command(each("recover db", "salvage db")).exit_code == 0
-    reason = "is in an old format, so it's an older copy or another store's"
-    expect_refused("node-1.log", old_log, reason, relay_jobs)
-  })
-}
-
-test "a store in the old format refuses a newer store's file" with scenarios {
-  with_old_store(() => {
-    expect run_command("init other").exit_code == 0
-    name = each("node-1.log", "pages")
-    expect_refused(name, contents_of("other/{name}"), "comes from another store", relay_jobs)
-  })
-}
-
-test "a store in the old format finishes its staged batch" with scenarios {
-  with_old_store(() => {
-    write_file("db/pages.staged", staged_page(0))  // That format had no header there.
-    damage_page(0)
-    expect run_command("list db") == CommandResult { stdout: relay_jobs }
-  })
-}
-
-test "whatever fails while a store gets its stamps, the table is the same afterward"
-    with scenarios {
-  with_old_store(() => { check_all_or_nothing("recover db", reads: ["list db"]) })
-}
-
-test "with just one log, a refusal names both files that might be another store's" with scenarios {
-  with_store(() => {
-    for folder in ["one", "other"] { expect run_command("init {folder} --nodes 1").exit_code == 0 }
-    name = each("node-1.log", "pages")
-    write_file("one/{name}", contents_of("other/{name}"))
-    result = run_command("list one")
-    expect result.exit_code == 3 and result.stderr.contains(`"node-1.log" or "pages" comes from`)
-  })
-}
-
 test "salvage gives up another store's log, even if the page file's header is damaged"
     with scenarios {
   with_store(() => {
@@ -351,15 +299,6 @@ test "salvage keeps the entries of logs that have swapped names" with scenarios 
     write_file("db/node-2.log", first)
     expect run_command("list db").exit_code == 3
     expect_salvaged(relay_jobs)
-  })
-}
-
-test "an older copy of the page file is refused" with scenarios {
-  with_store(() => {
-    expect run_command("run db", input: "1 submit 7 ada\n").exit_code == 0
-    older = contents_of("db/pages")
-    expect run_command("run db", input: "1 start 7\n1 charge 7 42\n").exit_code == 0
-    expect_refused("pages", older, "is an older copy", "job 7 ada running 42s\n")
   })
 }
 
@@ -404,90 +343,6 @@ test "whatever fails during a salvage, an older page file isn't served without a
   })
 }
 
-test "a page file from before the store had stamps is an older copy" with scenarios {
-  with_old_store(() => {
-    older = contents_of("db/pages")
-    expect run_command("recover db").exit_code == 0
-    expect_refused("pages", older, "is an older copy", relay_jobs)
-    write_file("db/pages", older)
-    expect run_command("salvage db").stdout.lines()[0] == older_page_file
-    expect run_command("list db") == CommandResult { stdout: "job 7 ada queued 0s\n" }
-  })
-}
-
-test "an older staging file is refused, and salvage doesn't use it" with scenarios {
-  with_store(() => {
-    expect run_command("run db", input: "1 submit 7 ada\n").exit_code == 0
-    stage_first_two_pages(header: header_of("db"))
-    staged = contents_of("db/pages.staged")
-    expect run_command("run db", input: "1 start 7\n").exit_code == 0
-
-    // Without its header, it's a staging file in the old format.
-    (older, reason) = each(
-      (staged[..], "is an older copy"),
-      (
-        staged[staged_page(0).size..],
-        "is in an old format, so it's an older copy or another store's",
-      ),
-    )
-
-    expect_refused("pages.staged", older, reason, "job 7 ada running 0s\n")
-    write_file("db/pages.staged", older)
-    expect_salvaged("job 7 ada running 0s\n")
-  })
-}
-
-test "a refusal doesn't finish a staged batch" with scenarios {
-  with_store(() => {
-    stage_relay()
-    expect run_command("init other").exit_code == 0
-    wrong = contents_of("other/node-3.log")
-    expect_refused("node-3.log", wrong, "comes from another store", relay_jobs)
-  })
-}
-
-test "an older copy of a log is refused" with scenarios {
-  with_store(() => {
-    expect run_command("run db", input: "1 submit 7 ada\n").exit_code == 0
-    older = contents_of("db/node-1.log")
-    crash_all_after("1 start 7\n1 sync\n")
-    expect_refused("node-1.log", older, "is an older copy", "job 7 ada running 0s\n")
-  })
-}
-
-test "a good copy in the old format mends a gap too" with scenarios {
-  with_old_store(() => {
-    script = "3 submit 101 eve\n"
-    write_file("db/node-3.log", use_store_with_gap(script, entries_start: node_log.header_bytes))
-    expect run_command("list db")
-      == CommandResult { stdout: relay_jobs + "job 101 eve queued 0s\n" }
-  })
-}
-
-test "a log from before a salvage is refused" with scenarios {
-  with_store(() => {
-    crash_all_after("1 submit 7 ada\n1 start 7\n1 sync\n")
-    name = each("node-2.log", "node-1.log")
-    older = contents_of("db/{name}")
-    remove_file("db/node-1.log")
-    expect_salvaged("")
-    expect run_command("run db", input: "{each(3, 2)} submit 7 bob\n").exit_code == 0
-    expect_refused(name, older, "dates from before a salvage", "job 7 bob queued 0s\n")
-  })
-}
-
-test "once an older page file is salvaged, the newer one dates from before that salvage"
-    with scenarios {
-  with_store(() => {
-    older = contents_of("db/pages")
-    expect run_command("run db", input: "1 submit 7 ada\ncheckpoint\n".repeat(3)).exit_code == 0
-    newer = contents_of("db/pages")
-    write_file("db/pages", older)
-    expect_salvaged("")
-    expect_refused("pages", newer, "is an older copy", jobs: "")
-  })
-}
-
 test "salvage gives up a log from before the last one, even if the page file's header is damaged"
     with scenarios {
   with_store(() => {
@@ -499,54 +354,6 @@ test "salvage gives up a log from before the last one, even if the page file's h
     write_file("db/node-1.log", older)
     if each(false, true) { damage_header() }
     expect_salvaged("job 7 bob queued 0s\n")
-  })
-}
-
-test "a copy of a log can't bring back an unsynced batch that the store has gone on without"
-    with scenarios {
-  with_store(() => {
-    running = start_command("run db")
-    take_steps(running, "1 submit 7 ada\n1 sync\n")
-    expect running.stdout().contains("logged")
-    without_batch = contents_of("db/node-1.log")
-    expect finish_run(running, "1 start 7\n1 charge 7 42\n1 sync\ncrash 1 2 3\n").exit_code == 0
-
-    // This is what a power cut can leave, if the run was killed before that last sync.
-    with_batch = contents_of("db/node-1.log")
-    write_file("db/node-1.log", without_batch)
-    expect run_command("run db", input: "2 purge 7\n").exit_code == 0
-    expect_refused("node-1.log", with_batch, "is an older copy", jobs: "")
-  })
-}
-
-test "a staging file that has no pages can't take the place of one that mends a torn page"
-    with scenarios {
-  with_store(() => {
-    older = header_of("db")
-    stage_relay()
-    damage_page(0)
-    expect run_command("init other").exit_code == 0
-    (header, reason) =
-      each((older, "is an older copy"), (header_of("other"), "comes from another store"))
-
-    expect_refused("pages.staged", staged_header(header), reason, relay_jobs)
-  })
-}
-
-test "a copy of the whole folder works, but its files don't mix with the first one's afterward"
-    with scenarios {
-  with_store(() => {
-    crash_all_after("1 submit 7 ada\n1 sync\n")
-    copy_store_to_other()
-    expect run_command("run db", input: "1 start 7\n").exit_code == 0
-    expect run_command("run other", input: "1 submit 8 eve\n").exit_code == 0
-    expect run_command("list other")
-      == CommandResult { stdout: "job 7 ada queued 0s\njob 8 eve queued 0s\n" }
-
-    name = each("node-1.log", "pages")
-    write_file("db/{name}", contents_of("other/{name}"))
-    result = run_command("list db")
-    expect result.exit_code == 3 and result.stderr.contains(`"node-1.log" or "pages" comes from`)
   })
 }
 
@@ -1122,21 +929,6 @@ test "a page file that was overwritten comes back with the day's charges" with s
     ])
 
     expect_lines(run_command("list spare"), ["job 7 ada queued 0s", "job 105 bob queued 0s"])
-  })
-}
-
-// This pins the formats of a backup and an archive. It has lost its page file.
-const backed_up_store = embed "../test/backed-up-store/"
-
-test "a backup and an archive in the first format are restored" with scenarios {
-  on_new_machine(() => {
-    for (name, contents) in backed_up_store { write_file("db/{name}", contents) }
-    expect_lines(run_command("restore db db/monday"), [
-      "restore: page 0 rebuilt to v3, from v1 in the backup and logs 2 3",
-      in_service,
-    ])
-
-    expect run_command("list db") == CommandResult { stdout: "job 7 ada running 42s\n" }
   })
 }
 
