@@ -3,9 +3,9 @@
 import server/scenarios {
   CommandResult, check_concurrent, read_file_bytes, remove_file, run_command, write_file,
 }
-import ./scenes/helpers/messages { refusal }
 import ./scenes/helpers/commands { back_up, expect_lines, with_store }
 import ./scenes/helpers/files { store_files }
+import ./scenes/helpers/messages { refusal }
 
 pub fn on_new_machine(scene: fn()) { scenarios.run(main, autostart: false, scene) }
 

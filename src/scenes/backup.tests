@@ -3,7 +3,6 @@ import server/scenarios {
   CommandResult, check_concurrent, main_host, power_loss, read_file_bytes, remove_file, run_command,
   start_command, write_file,
 }
-import ./helpers/messages { created, in_service, refusal }
 import ./helpers/commands {
   back_up, crash_all_after, expect_latest, expect_lines, expect_refused, expect_restore_refused,
   finish_run, take_steps, with_backups, with_safe, with_store,
@@ -12,6 +11,7 @@ import ./helpers/files {
   all_files, archive_file, archive_files, contents_of, damage_entry, damage_page, has_folder,
 }
 import ./helpers/histories { gap_in_page_0, later_jobs, relay, work_after_backup }
+import ./helpers/messages { created, in_service, refusal }
 
 test "a backup recovers silently, and counts every page" with scenarios {
   with_store(() => {

@@ -1,8 +1,9 @@
 // The owner's examples, each of which follows one store through several commands.
 import server/scenarios { CommandResult, run_command, write_file }
-import ./helpers/messages { broken_log, in_service }
+import ../main { on_new_machine }
 import ./helpers/commands { expect_lines, with_backups, with_safe, with_store }
 import ./helpers/histories { four_jobs_on_page_9 }
+import ./helpers/messages { broken_log, in_service, not_latest, wrong_archive }
 
 test "a store gets past a log that's really some other file, and carries on" with scenarios {
   with_store(pages: 2, () => {
@@ -200,5 +201,83 @@ test "a store is salvaged, backed up in a run and restored, and keeps its backup
       == CommandResult { exit_code: 2, stderr: "weave: \"safe/noon\": it already exists\n" }
     expect_lines(run_command("restore db safe/noon"), [in_service])
     expect_lines(run_command("list db"), ["job 901 ann running 5s"])
+  })
+}
+
+test "a store of four nodes is backed up twice, and then loses its archive and its page file"
+    with scenarios {
+  on_new_machine(() => {
+    write_file("safe/about.txt", "Backups go here.\n")
+    write_file(
+      "day.txt",
+      """
+        1 submit 7 ada
+        2 start 7
+        3 submit 105 bob
+        3 save
+        3 charge 7 40
+        3 submit 299 eve
+        3 sync
+        crash 3  # Only page 1 was saved.
+        4 show 105
+        4 recover 1
+        3 show 7
+        restart 3
+        3 show 299
+        3 finish 7
+
+        """,
+    )
+
+    expect_lines(run_command("init db --nodes 4 --pages 3"), [
+      "created a store for 4 nodes and jobs 0 to 299",
+    ])
+
+    expect_lines(run_command("run db day.txt"), [
+      "node 1: job 7 ada queued 0s (page 0 v1, read from the page file)",
+      "node 2: job 7 ada running 0s (page 0 v2, passed by node 1)",
+      "node 3: job 105 bob queued 0s (page 1 v1, read from the page file)",
+      "node 3: saved 1 page",
+      "node 3: job 7 ada running 40s (page 0 v3, passed by node 2)",
+      "node 3: job 299 eve queued 0s (page 2 v1, read from the page file)",
+      "node 3: logged 2 changes",
+      "crash: 0 changes never logged; newest copies: 0 on living nodes, "
+        + "1 in the page file, 2 lost (pages 0 2)",
+      "node 4: job 105 bob queued 0s (page 1 v1, read from the page file)",
+      "recovery: page 0 rebuilt to v3, from v2 on node 2 and log 3",
+      "node 4: 1 page left to recover",
+      "refused: node 3 is down",
+      "node 3: restarted",
+      "refused: page 2 is waiting for recovery",
+      "node 3: job 7 ada done 40s (page 0 v4, passed by node 4)",
+      "recovery: page 2 rebuilt to v1, from v0 in the page file and log 3",
+    ])
+
+    expect run_command("backup db db/pages.staged") == CommandResult {
+      exit_code: 2,
+      stderr: "weave: the store needs db/pages.staged for a file of its own\n",
+    }
+
+    expect_lines(run_command("backup db monday"), ["backup: saved 3 pages and 3 jobs"])
+    script = "1 start 105\n2 purge 105\ncrash 1\n2 charge 105 9\nrestart 2\n5 sync\n2 show 300\n"
+      + "backup noon\n2 sync\n4 purge 7\n"
+    expect_lines(run_command(with_backups, input: script), [
+      "node 1: job 105 bob running 0s (page 1 v2, read from the page file)",
+      "refused: job 105 is still running",
+      "crash: 0 changes never logged; newest copies: 1 on living nodes, 0 in the page file, 0 lost",
+      "node 2: job 105 bob running 9s (page 1 v3)",
+      "refused: node 2 is already up",
+      "refused: there's no node 5",
+      "refused: job 300 is past the end of the table",
+      "backup: saved 3 pages and 3 jobs",
+      "node 2: logged 0 changes",
+      "node 4: job 7 empty (page 0 v5, read from the page file)",
+    ])
+
+    expect run_command("restore db monday") == not_latest("monday")
+    write_file("db/changes.archive", "The archive was overwritten by mistake.\n")
+    expect_lines(run_command("list db"), ["job 105 bob running 9s", "job 299 eve queued 0s"])
+    write_file("db/pages", "The page file was overwritten by mistake.\n")
+    expect run_command("restore db safe/noon") == wrong_archive
   })
 }

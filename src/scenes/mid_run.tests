@@ -2,12 +2,12 @@
 import server/scenarios {
   CommandResult, HostProcess, read_file_bytes, remove_file, run_command, start_command, write_file,
 }
-import ./helpers/messages { misfit, refusal }
 import ./helpers/commands {
   back_up, crash_all_after, expect_latest, expect_lines, expect_salvaged, finish_run, take_steps,
   with_backups, with_safe, with_store,
 }
 import ./helpers/files { contents_of }
+import ./helpers/messages { misfit, refusal }
 
 test "if a log goes missing during a run, the living nodes save what they had logged"
     with scenarios {

@@ -2,10 +2,10 @@
 import server/scenarios { CommandResult, check_all_or_nothing, run_command, write_file }
 import ../main { on_new_machine }
 import ../node_log
-import ./helpers/messages { in_service, older_page_file }
 import ./helpers/commands { expect_lines, expect_refused }
 import ./helpers/files { contents_of, damage_page, staged_page }
 import ./helpers/histories { relay_jobs, use_store_with_gap, with_old_store }
+import ./helpers/messages { in_service, older_page_file }
 
 test "a store in the old format opens, and knows its files from then on" with scenarios {
   with_old_store(() => {

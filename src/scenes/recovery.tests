@@ -2,10 +2,10 @@
 import server/scenarios {
   CommandResult, check_all_or_nothing, power_loss, remove_file, run_command, write_file,
 }
-import ./helpers/messages { misfit }
 import ./helpers/commands { crash_all_after, with_store }
 import ./helpers/files { contents_of, copy_store_to_other, damage_entry, damage_page, flip_byte }
 import ./helpers/histories { gap_in_page_0, meanwhile, relay, relay_jobs, use_store_with_gap }
+import ./helpers/messages { misfit }
 
 test "recovery starts from the best image, while the other pages stay in service" with scenarios {
   with_store(() => {

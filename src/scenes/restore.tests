@@ -3,7 +3,6 @@ import server/scenarios {
   CommandResult, power_loss, read_file_bytes, remove_file, run_command, write_file,
 }
 import ../page { page_bytes }
-import ./helpers/messages { broken_log, created, in_service, misfit, not_latest, refusal }
 import ./helpers/commands {
   back_up, crash_all_after, expect_latest, expect_lines, expect_restore_refused, expect_salvaged,
   with_backups, with_safe, with_store,
@@ -15,6 +14,9 @@ import ./helpers/files {
 import ./helpers/histories {
   later_jobs, meanwhile, rebuilt_lines, relay, relay_jobs, relay_with_backup_step,
   use_store_with_gap, work_after_backup, work_in_other_store,
+}
+import ./helpers/messages {
+  broken_log, created, in_service, misfit, not_latest, refusal, wrong_archive,
 }
 
 test "any sound backup makes a new store in a folder that's empty or missing" with scenarios {
@@ -207,9 +209,6 @@ test "only the store's latest backup will do, and none after a salvage" with sce
   })
 }
 
-const no_telling = `"changes.archive" is missing, past reading or not the right one, `
-  + "so there's no telling what it lacks"
-
 test "a wrong archive only stops a restore that needs it, and a new backup replaces it"
     with scenarios {
   with_store(() => {
@@ -232,7 +231,7 @@ test "a wrong archive only stops a restore that needs it, and a new backup repla
 
     if each(false, true) { expect_lines(run_command("restore db monday"), [in_service]) }
     damage_page(3)
-    expect_restore_refused(refusal(no_telling))
+    expect_restore_refused(wrong_archive)
     damage_page(3)
     for command in ["logs", "recover", "run", "list"] {
       expect run_command("{command} db", input: "1 submit 8 eve\n1 purge 8\n").exit_code == 0
@@ -351,7 +350,7 @@ test "if the page file is lost, any other wrong file is still named" with scenar
     }
 
     expect_restore_refused(match (name, kind) {
-      ("changes.archive", _) => refusal(no_telling)
+      ("changes.archive", _) => wrong_archive
       ("header.archive", _) => {
         refusal(`"header.archive" is missing, damaged or not the right one, and so is "pages"`)
       }

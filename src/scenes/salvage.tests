@@ -5,7 +5,6 @@ import server/scenarios {
 }
 import ../node_log
 import ../page { page_bytes }
-import ./helpers/messages { broken_log, misfit, not_latest, older_page_file, refusal }
 import ./helpers/commands { back_up, crash_all_after, expect_lines, expect_salvaged, with_store }
 import ./helpers/files {
   all_files, archive_file, archive_files, contents_of, copy_store_to_other, damage_entry,
@@ -16,6 +15,7 @@ import ./helpers/histories {
   four_jobs_on_page_9, later_jobs, relay, relay_jobs, stage_relay, with_old_store,
   work_after_backup,
 }
+import ./helpers/messages { broken_log, misfit, not_latest, older_page_file, refusal }
 
 test "without one of the logs, nothing is served until a salvage" with scenarios {
   with_store(() => {

@@ -3,8 +3,8 @@ import server/scenarios {
   CommandResult, HostProcess, read_file_bytes, remove_file, run_command, wait_for, write_file,
 }
 import ../../main { on_new_machine }
-import ./messages { misfit, not_latest }
 import ./files { all_files }
+import ./messages { misfit, not_latest }
 
 // Runs a scene on a machine that has a new store in db.
 pub fn with_store(pages: Int = 4, scene: fn()) {

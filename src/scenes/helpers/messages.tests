@@ -20,6 +20,11 @@ pub fn not_latest(file: Str) -> CommandResult {
   refusal("\"{file}\" isn't this store's latest backup")
 }
 
+pub const wrong_archive = refusal(
+  `"changes.archive" is missing, past reading or not the right one, `
+    + "so there's no telling what it lacks"
+)
+
 pub const created =
   "restore: created a store for 3 nodes and jobs 0 to 399, as it was at the backup"
 
