@@ -9,7 +9,8 @@ import crc
 import io
 import ./home { Home, is_absent }
 import ./node_log { Entry, entry_bytes }
-import ./page_file { NodeNumber, PageCount }
+import ./page_file
+import ./shape { NodeNumber, PageCount }
 import ./stamp { Mark }
 
 pub const file_name = "changes.archive"

@@ -6,7 +6,7 @@ import file_changes
 import io
 import system { OpenFile }
 import ./page { Page, PageNumber, page_bytes }
-import ./page_file { NodeNumber, PageCount, Shape }
+import ./shape { NodeNumber, PageCount, Shape }
 import ./stamp { Stamp }
 
 const magic = "weave backup 1\n"

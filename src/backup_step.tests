@@ -1,5 +1,5 @@
 import system { FakeDisk }
-import ./page_file { Shape }
+import ./shape { Shape }
 
 with Fs, Disk, FileInfo, FileControl = FakeDisk.new()
 

@@ -12,9 +12,8 @@ import ./job { Action, Job }
 import ./node { Node }
 import ./node_log { BrokenLog, Entry, NodeLog }
 import ./page { Change, Page, PageNumber, Slot, Version, slots_per_page }
-import ./page_file {
-  NodeNumber, PageCount, PageFile, forgets_nothing, has_same_pages, pages_per_batch,
-}
+import ./page_file { PageFile, forgets_nothing, has_same_pages, pages_per_batch }
+import ./shape { NodeNumber, PageCount }
 import ./stamp
 import ./store { Store }
 import ./weave

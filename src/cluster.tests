@@ -1,7 +1,7 @@
 import error
 import system { FakeDisk }
 import ./node_log
-import ./page_file { Shape }
+import ./shape { Shape }
 
 with Fs, Disk, FileInfo, FileControl = FakeDisk.new()
 

@@ -2,6 +2,7 @@
 import cli
 import error
 import io
+import ./archive
 import ./backup { Backup, NameTaken }
 import ./backup_step { Folders }
 import ./cluster { Cluster, Refused }
@@ -9,13 +10,13 @@ import ./driver { BadScript }
 import ./node { Node }
 import ./node_log { BrokenLog, NodeLog }
 import ./page { Page, slots_per_page }
-import ./page_file { NodeNumber, PageCount, Repair, Shape }
+import ./page_file { Repair }
 import ./report
 import ./restore
 import ./salvage
+import ./shape { NodeNumber, PageCount, Shape }
 import ./store { Store }
 import ./weave
-import ./archive
 
 // Keeps a table of jobs in one page file, which simulated nodes share.
 type Command =

@@ -11,9 +11,9 @@ import ./cluster { Assessment, Cluster, Obstacle, Recovered, Refused }
 import ./job { Action, Job }
 import ./node_log { BrokenLog, entry_bytes, sealed_bytes }
 import ./page { Page, page_bytes }
-import ./page_file { Shape }
 import ./restore
 import ./salvage
+import ./shape { Shape }
 import ./store { Store }
 
 with Fs, Disk, FileInfo, FileControl = FakeDisk.new()

@@ -5,7 +5,8 @@
 import ./job { Job }
 import ./node_log { Entry, NodeLog }
 import ./page { Change, Page, PageNumber, Slot, Version }
-import ./page_file { NodeNumber, has_same_pages }
+import ./page_file { has_same_pages }
+import ./shape { NodeNumber }
 import ./store { Store }
 
 pub type Node {

@@ -1,7 +1,7 @@
 import io
 import system { FakeDisk }
 import ./home { Home }
-import ./page_file { Shape }
+import ./shape { Shape }
 
 with Fs, Disk, FileInfo, FileControl = FakeDisk.new()
 

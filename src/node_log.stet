@@ -8,7 +8,8 @@ import io
 import ./home { Home }
 import ./job
 import ./page { Change, PageNumber, Slot, Version }
-import ./page_file { NodeNumber, PageCount, PageFile, has_same_pages }
+import ./page_file { PageFile, has_same_pages }
+import ./shape { NodeNumber, PageCount }
 import ./stamp { Listing, Roll, Seal, Stamp, Token }
 
 const magic = "weave log 3\n"

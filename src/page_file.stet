@@ -12,9 +12,8 @@ import error
 import io
 import ./home { Home, is_absent }
 import ./page { Page, PageNumber, Version, page_bytes }
+import ./shape { NodeNumber, PageCount, Shape }
 import ./stamp { Roll }
-
-pub const max_nodes = 255
 
 const magic = "weave pages 2\n"
 const first_magic = "weave pages 1\n"      // That header had no roll.
@@ -31,12 +30,6 @@ const header_number: u32 = 0xffff_ffff
 
 // How many pages to save at a time, so that a large save needn't hold them all twice.
 pub const pages_per_batch = 1024
-
-pub type NodeNumber = Int where 1 <= it <= max_nodes
-pub type PageCount = Int where 1 <= it < 1 << 32
-
-// The size of a store, which is fixed when it's created.
-pub data Shape { nodes: NodeNumber, pages: PageCount }
 
 pub data Header { shape: Shape, roll: Roll }
 

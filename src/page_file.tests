@@ -1,6 +1,7 @@
 import system { FakeDisk }
 import ./job { Job }
 import ./page { Change }
+import ./shape { max_nodes }
 import ./stamp { Listing, Mark, Stamp, Token }
 
 with Fs, Disk, FileInfo, FileControl = FakeDisk.new()

@@ -4,8 +4,8 @@ import ./cluster { Assessment, Obstacle, Rebuilt, Recovered, Refused, Reply }
 import ./job { Job }
 import ./node_log { BrokenLog, Entry }
 import ./page { Page, slots_per_page }
-import ./page_file { Shape }
 import ./salvage { Findings, Salvaged }
+import ./shape { Shape }
 
 pub fn pages(count: Int) -> Text { count.with_noun("page", "pages") }
 pub fn changes(count: Int) -> Text { count.with_noun("change", "changes") }

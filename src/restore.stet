@@ -9,7 +9,8 @@ import ./cluster { Cluster, Outcome, Rebuilt, Recovered }
 import ./home { Home }
 import ./node_log { BrokenLog, Entry, NodeLog }
 import ./page { Page, PageNumber, Version }
-import ./page_file { PageCount, PageFile, Shape, Spare, pages_per_batch }
+import ./page_file { PageFile, Spare, pages_per_batch }
+import ./shape { PageCount, Shape }
 import ./stamp { Mark, Roll }
 import ./store { Store }
 import ./survey { Logs, Survey }

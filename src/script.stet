@@ -2,7 +2,7 @@
 import ./backup_step { Name }
 import ./cluster { JobId }
 import ./job { Action, Owner, Seconds }
-import ./page_file { NodeNumber, max_nodes }
+import ./shape { NodeNumber, max_nodes }
 
 pub type Step =
   | act(NodeNumber, JobId, Action)

@@ -5,7 +5,8 @@ import ./archive { Addition }
 import ./home { Home }
 import ./node_log { BrokenLog, Entry, Head, NodeLog }
 import ./page { Page, PageNumber, Version }
-import ./page_file { NodeNumber, PageFile, Shape, has_same_pages, max_nodes }
+import ./page_file { PageFile, has_same_pages }
+import ./shape { NodeNumber, Shape, max_nodes }
 import ./stamp { Listing, Mark, Misfit, Roll, Seal, Token }
 import ./survey { Logs, Survey }
 

@@ -3,7 +3,7 @@
 import crc
 import ./node_log { Entry, NodeLog }
 import ./page { PageNumber, Version }
-import ./page_file { NodeNumber, PageCount }
+import ./shape { NodeNumber, PageCount }
 import ./stamp { Listing, Misfit, Roll, Seal }
 
 // A log that has no seal to read is neither accepted nor refused.
