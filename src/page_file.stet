@@ -6,32 +6,25 @@
 //
 // In a store with an archive, that batch is renamed and kept as the spare header, which costs no
 // more than removing it. If the page file is lost, a restore judges the other files by that.
-import crc
-import cursor
 import error
 import io
+import ./file_header { Header, stamp_offset }
 import ./home { Home, is_absent }
 import ./page { Page, PageNumber, Version, page_bytes }
 import ./shape { NodeNumber, PageCount, Shape }
 import ./stamp { Roll }
 
-const magic = "weave pages 2\n"
-const first_magic = "weave pages 1\n"      // That header had no roll.
-const archiving_magic = "weave pages 3\n"  // The roll has a mark for the archive.
 pub const file_name = "pages"
 pub const staging_name = "pages.staged"
 pub const draft_name = "pages.unfinished"
 pub const spare_name = "header.archive"
 const pair_bytes = 4 + page_bytes
-const stamp_offset = magic.size + 8
 
 // No page has this number, so the header is staged under it.
 const header_number: u32 = 0xffff_ffff
 
 // How many pages to save at a time, so that a large save needn't hold them all twice.
 pub const pages_per_batch = 1024
-
-pub data Header { shape: Shape, roll: Roll }
 
 pub type PageFile {
   home: Home,
@@ -72,53 +65,23 @@ type Batch {
 
 fn offset_of(number: PageNumber) -> Int { (number + 1) * page_bytes }
 
-fn Header.encode(self) -> List<u8> {
-  is_stamped = @roll.stamp.is_set()
-  format = if not is_stamped {
-    first_magic
-  } else if @roll.archive is none {
-    magic
-  } else {
-    archiving_magic
-  }
-
-  var block = copy format.bytes
-  block.put_le32(u32(@shape.nodes))
-  block.put_le32(u32(@shape.pages))
-  if is_stamped { @roll.encode(edit block) }
-  block.put_le32(crc.crc32c(0, block))
-  block.grow_to(page_bytes, 0)
-  block
-}
-
-fn Header.decode(block: [u8]) -> Header? {
-  nodes = try NodeNumber.of(try block.le32(magic.size))
-  pages = try PageCount.of(try block.le32(magic.size + 4))
-  var rest = cursor.new(block[stamp_offset..])
-  roll = if block.starts_with(first_magic) {
-    Roll.unstamped(nodes)
-  } else {
-    Roll.decode(edit rest, nodes, block.starts_with(archiving_magic)) catch _ { return none }
-  }
-
-  header = Header { shape: Shape { nodes, pages }, roll }
-  if block == header.encode() { header } else { none }
-}
-
-fn Header.as_pair(self) -> List<u8> { concat([header_number.le_bytes(), @encode()]) }
+fn header_pair(header: Header) -> List<u8> { concat([header_number.le_bytes(), header.encode()]) }
 
 fn PageFile.header(self) -> Header { Header { shape: @shape, roll: @roll } }
 
 // A power cut can tear the header, but only while it's staged by itself.
 fn read_header(file: io.File, folder: io.Folder) -> Header? {
-  Header.decode(file.read_exact(0, page_bytes) else []) else {
-    staged = try read_staged(folder)
-    return if staged.pairs.is_empty() { staged.header } else { none }
-  }
+  Header.decode(file.read_exact(0, page_bytes) else [])
+    else return read_staged(folder)?.new_header()
 }
 
 // A staging file's header, if it has a sound one, and all that follows.
 data Staged { header: Header?, pairs: List<u8> }
+
+// A header that's staged by itself is to replace the page file's.
+fn Staged.new_header(self) -> Header? {
+  if @pairs.is_empty() { @header } else { none }
+}
 
 fn read_staged(folder: io.Folder) -> Staged? {
   bytes = folder.read(staging_name) catch io.Error { reason: :missing, .. } { return none }
@@ -182,7 +145,7 @@ pub fn recreate<E>(
   page_at: fn(PageNumber) -> Page fails E,
 ) {
   header = Header { shape, roll: Roll { ..roll, stamp: roll.stamp.next() } }
-  folder.save(spare_name, header.as_pair())
+  folder.save(spare_name, header_pair(header))
   folder.remove(staging_name)
   create(folder, file_name, shape, header.roll, page_at)
 }
@@ -206,15 +169,17 @@ pub fn PageFile.finish_batch(self) {
   // If a power cut brought this back, it would pass for the spare header.
   if @is_unused_roll(staged) { return folder.remove(staging_name) }
   @check_batch(staged)
-  @write_staged(@header().as_pair() + staged.pairs)
+  if staged.new_header() is some(header) {
+    @write_header(header)
+  } else {
+    @write_pages(staged.pairs)
+  }
 }
 
 // A new roll that never reached the page file can be dropped, since nothing relies on it yet.
 fn PageFile.is_unused_roll(self, staged: Staged) -> Bool {
-  next = staged.header?.roll.stamp else return false
-  staged.pairs.is_empty()
-    and next.may_share_store(@roll.stamp)
-    and next.order() > @roll.stamp.order()
+  next = staged.new_header()?.roll.stamp else return false
+  next.may_share_store(@roll.stamp) and next.order() > @roll.stamp.order()
 }
 
 // Returns the pages that will still be damaged after `finish_batch`, or fails as that would refuse
@@ -274,7 +239,8 @@ pub fn PageFile.restamp(edit self, roll: Roll) {
 
   @check_in_place()
   header = Header { shape: @shape, roll: Roll { ..roll, stamp: roll.stamp.next() } }
-  @stage_and_write(header.as_pair())
+  @home.open().save(staging_name, header_pair(header))
+  @write_header(header)
   (@roll, @last_saved) = (header.roll, none)
 }
 
@@ -334,7 +300,7 @@ pub fn Repair.apply(self, folder: io.Folder) {
   }
 
   if not folder.exists(staging_name) { return }
-  var batch = Batch { pairs: @header.as_pair() }
+  var batch = Batch { pairs: header_pair(@header) }
   for _, page in @staged { batch.add(page) }
   folder.save(staging_name, batch.pairs)
 }
@@ -440,7 +406,7 @@ pub fn PageFile.save(edit self, pages: [Page]) -> Int {
   }
 
   @check_not_overwritten()
-  var batch = Batch { pairs: @header().as_pair() }
+  var batch = Batch { pairs: header_pair(@header()) }
   for at, page in pages {
     invariant forgets_nothing(old self, self)
     invariant every done in pages[..at] {
@@ -467,45 +433,52 @@ fn Batch.add(edit self, page: Page) {
 
 fn PageFile.write(edit self, batch: Batch) {
   // Nothing is written in place until the whole batch is in the staging file.
-  claim before PageFile.write_staged(_, pairs) {
-    pairs == batch.pairs
-      and any io.Folder.save(_, _, staged, _, durable) returned _ { durable and staged == pairs }
+  claim before PageFile.write_pages(_, pairs) {
+    pairs == batch.pairs[pair_bytes..] and any io.Folder.save(_, _, staged, _, durable) returned _ {
+      durable and staged == batch.pairs
+    }
   }
 
-  claim if succeeds { PageFile.write_staged returned _ } else { identical(@known, old @known) }
+  claim if succeeds { PageFile.write_pages returned _ } else { identical(@known, old @known) }
 
-  @stage_and_write(batch.pairs)
+  @home.open().save(staging_name, batch.pairs)
+  @write_pages(batch.pairs[pair_bytes..])
   for (number, version) in batch.added { (@saved[number], @last_saved) = (version, number) }
   @known = proof_only(
     @known.union(batch.versions.filter((number, version) => version > @known_version(number)))
   )
 }
 
-fn PageFile.stage_and_write(self, pairs: [u8]) {
-  @home.open().save(staging_name, pairs)
-  @write_staged(pairs)
+// Writes the staged pages to their places.
+fn PageFile.write_pages(self, pairs: [u8]) {
+  // The staging file stays until all that was written has been synced.
+  claim before io.Folder.remove(_, _, _) { io.File.sync returned _ }
+  claim before io.File.write_at(_, _, _) { io.File.sync never called }
+  claim if succeeds { io.File.sync returned _ }
+
+  for pair in pairs.chunks(pair_bytes) { @file.write_at(offset_of(pair.load_le32(0)), pair[4..]) }
+  @file.sync()
+
+  // If a power cut brings the file back, it only repeats the latest writes.
+  @home.open().remove(staging_name, durable: false)
 }
 
-fn PageFile.write_staged(self, staged: [u8]) {
-  // The staging file stays until all that was written has been synced.
+// Writes the staged header to its place.
+fn PageFile.write_header(self, header: Header) {
+  // The staging file stays until the header has been synced.
   claim before io.Folder.remove(_, _, _) { io.File.sync returned _ }
   claim before keep_as_spare(_) { io.File.sync returned _ }
   claim before io.File.write_at(_, _, _) { io.File.sync never called }
   claim if succeeds { io.File.sync returned _ }
 
-  if staged.size == pair_bytes { @file.write_at(0, staged[4..]) }
-  for pair in staged[pair_bytes..].chunks(pair_bytes) {
-    @file.write_at(offset_of(pair.load_le32(0)), pair[4..])
-  }
-
+  @file.write_at(0, header.encode())
   @file.sync()
 
-  // If a power cut brings the file back, it only repeats the latest writes.
   folder = @home.open()
-  if staged.size == pair_bytes and staged[4..].starts_with(archiving_magic) {
-    keep_as_spare(folder)
-  } else {
+  if header.roll.archive is none {
     folder.remove(staging_name, durable: false)
+  } else {
+    keep_as_spare(folder)
   }
 }
 

@@ -2,7 +2,7 @@ import system { FakeDisk }
 import ./job { Job }
 import ./page { Change }
 import ./shape { max_nodes }
-import ./stamp { Listing, Mark, Stamp, Token }
+import ./stamp { Listing, Mark, Token }
 
 with Fs, Disk, FileInfo, FileControl = FakeDisk.new()
 
@@ -87,7 +87,7 @@ test "a page that's cut short or in another's place is damaged, and saving it me
 }
 
 test "a staging file is refused if a page is under the wrong number, or past the end" {
-  header = new_file().header().as_pair()
+  header = header_pair(new_file().header())
   (number, page) = each((1, page_at(2, 5)), (3, page_at(3, 5)))
   io.save("db/pages.staged", concat([header, u32(number).le_bytes(), page.encode()]))
   expect reopen() fails error.Error { .. }
@@ -106,23 +106,4 @@ test "a power cut leaves the largest header old or new, and never torn" {
   after = reopen()
   expect after.roll == pages.roll or (pages.roll == before and after.roll.logs == logs)
   expect after.read(0) == Page.blank(0) and not io.exists("db/pages.staged")
-}
-
-// The checksum was worked out apart from the code, so it pins every byte before it.
-test "a header's bytes stay as they are" {
-  logs: List<Listing> = [
-    Listing { token: Token { line: 5, turn: 6 }, is_open: true },
-    Listing { token: Token { line: 7, turn: 8 }, needed: 9 },
-  ]
-
-  roll = Roll { stamp: Stamp { store: 1, salvages: 2, serial: 3, nonce: 4 }, logs }
-  header = Header { shape: Shape { nodes: 2, pages: 3 }, roll }
-  expect header.encode().le32(82) == 0x96f13c65 and Header.decode(header.encode()) == header
-
-  marked = Header {
-    ..header,
-    roll: Roll { ..roll, archive: Mark { backup: 10, count: 11, tag: 12 } },
-  }
-
-  expect marked.encode().le32(102) == 0x8be05489 and Header.decode(marked.encode()) == marked
 }
