@@ -9,14 +9,14 @@ import crc
 import io
 import ./home { Home, is_absent }
 import ./node_log { Entry, entry_bytes }
-import ./page_file
 import ./shape { NodeNumber, PageCount }
+import ./spare_header
 import ./stamp { Mark }
 
 pub const file_name = "changes.archive"
 
-// The page file's module keeps the other one up to date.
-pub const file_names: List<Text> = [file_name, page_file.spare_name]
+// The page file keeps its spare header up to date.
+pub const file_names: List<Text> = [file_name, spare_header.file_name]
 
 // This is only for people, and isn't checked, so that damage to it costs nothing.
 pub const title = "weave archive 1\n"

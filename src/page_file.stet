@@ -1,27 +1,17 @@
 // The page file that all nodes share: a header block, and then one block for each page.
-//
-// Pages are written in place, where a power cut could tear one. So each batch is first saved whole
-// in a staging file, and the next run writes it again if it finds that file. A batch begins
-// with the header, which says what page file it's for. A new header is a batch by itself.
-//
-// In a store with an archive, that batch is renamed and kept as the spare header, which costs no
-// more than removing it. If the page file is lost, a restore judges the other files by that.
+// Every write goes through the staging file first.
 import error
 import io
 import ./file_header { Header, stamp_offset }
-import ./home { Home, is_absent }
+import ./home { Home }
 import ./page { Page, PageNumber, Version, page_bytes }
 import ./shape { NodeNumber, PageCount, Shape }
+import ./spare_header
+import ./staging { Batch, Staged, pair_bytes }
 import ./stamp { Roll }
 
 pub const file_name = "pages"
-pub const staging_name = "pages.staged"
 pub const draft_name = "pages.unfinished"
-pub const spare_name = "header.archive"
-const pair_bytes = 4 + page_bytes
-
-// No page has this number, so the header is staged under it.
-const header_number: u32 = 0xffff_ffff
 
 // How many pages to save at a time, so that a large save needn't hold them all twice.
 pub const pages_per_batch = 1024
@@ -55,42 +45,14 @@ pub spec fn has_same_pages(was: PageFile, now: PageFile) -> Bool {
   identical(now.known, was.known) and now.shape == was.shape
 }
 
-// The header and the pages that are about to be saved, as pairs of a number and a block.
-type Batch {
-  pairs: List<u8> = [],
-  added: List<(PageNumber, Version)> = [],
-  versions: ProofOnly<SpecMap<PageNumber, Version>> = proof_only(SpecMap<PageNumber, Version>()),
-}
-  claim @added.size > 0 or every number: PageNumber { not @versions.has(number) }
-
 fn offset_of(number: PageNumber) -> Int { (number + 1) * page_bytes }
-
-fn header_pair(header: Header) -> List<u8> { concat([header_number.le_bytes(), header.encode()]) }
 
 fn PageFile.header(self) -> Header { Header { shape: @shape, roll: @roll } }
 
 // A power cut can tear the header, but only while it's staged by itself.
 fn read_header(file: io.File, folder: io.Folder) -> Header? {
   Header.decode(file.read_exact(0, page_bytes) else [])
-    else return read_staged(folder)?.new_header()
-}
-
-// A staging file's header, if it has a sound one, and all that follows.
-data Staged { header: Header?, pairs: List<u8> }
-
-// A header that's staged by itself is to replace the page file's.
-fn Staged.new_header(self) -> Header? {
-  if @pairs.is_empty() { @header } else { none }
-}
-
-fn read_staged(folder: io.Folder) -> Staged? {
-  bytes = folder.read(staging_name) catch io.Error { reason: :missing, .. } { return none }
-  header = staged_header(bytes) else return Staged { header: none, pairs: bytes }
-  Staged { header, pairs: bytes[pair_bytes..] }
-}
-
-fn staged_header(bytes: [u8]) -> Header? {
-  if bytes.le32(0) == header_number { Header.decode(try bytes.slice(4, pair_bytes)) } else { none }
+    else return staging.read_from(folder)?.new_header()
 }
 
 // Whether the page file is there, and `PageFile.open` would find a header for it.
@@ -98,28 +60,9 @@ pub fn has_header(folder: io.Folder) -> Bool {
   folder.exists(file_name) and read_header(folder.open(file_name), folder) is not none
 }
 
-// A copy of the page file's header, and the file that has it.
-pub data Spare { name: Text, header: Header }
-
-// Returns the copies of a header that are outside the page file, the latest first. The spare one is
-// only behind while a later one is staged, so it wins a tie.
-pub fn spare_headers(folder: io.Folder) -> List<Spare> {
-  var copies = List<Spare>()
-  for name in [staging_name, spare_name] {
-    bytes = folder.open(name).read_exact(0, pair_bytes) catch io.Error(failure) {
-      if is_absent(failure) { continue }
-      fail failure
-    }
-
-    if staged_header(bytes else []) is some(header) { copies.push(Spare { name, header }) }
-  }
-
-  copies.sorted_by(spare => spare.header.roll.stamp.order()).reversed()
-}
-
 // A staging file counts, since its pages would be written over those of a new page file.
 pub fn exists_in(folder: io.Folder) -> Bool {
-  folder.exists(file_name) or folder.exists(staging_name)
+  folder.exists(file_name) or folder.exists(staging.file_name)
 }
 
 // Writes every block now, so that saving a page never has to grow the file.
@@ -145,8 +88,8 @@ pub fn recreate<E>(
   page_at: fn(PageNumber) -> Page fails E,
 ) {
   header = Header { shape, roll: Roll { ..roll, stamp: roll.stamp.next() } }
-  folder.save(spare_name, header_pair(header))
-  folder.remove(staging_name)
+  spare_header.save(folder, header)
+  folder.remove(staging.file_name)
   create(folder, file_name, shape, header.roll, page_at)
 }
 
@@ -164,22 +107,16 @@ pub fn PageFile.finish_batch(self) {
   // An earlier run may have been killed between saving a file and syncing its name.
   folder = @home.open()
   folder.sync()
-  staged = read_staged(folder) else return
+  staged = staging.read_from(folder) else return
 
   // If a power cut brought this back, it would pass for the spare header.
-  if @is_unused_roll(staged) { return folder.remove(staging_name) }
-  @check_batch(staged)
+  if staged.is_unused(@roll) { return folder.remove(staging.file_name) }
+  staged.check(@header())
   if staged.new_header() is some(header) {
     @write_header(header)
   } else {
     @write_pages(staged.pairs)
   }
-}
-
-// A new roll that never reached the page file can be dropped, since nothing relies on it yet.
-fn PageFile.is_unused_roll(self, staged: Staged) -> Bool {
-  next = staged.new_header()?.roll.stamp else return false
-  next.may_share_store(@roll.stamp) and next.order() > @roll.stamp.order()
 }
 
 // Returns the pages that will still be damaged after `finish_batch`, or fails as that would refuse
@@ -192,9 +129,9 @@ pub fn PageFile.damaged_pages(self) -> List<PageNumber> {
   }
 
   var mended = Set<PageNumber>()
-  if read_staged(@home.open()) is some(staged) and not @is_unused_roll(staged) {
-    @check_batch(staged)
-    for pair in staged.pairs.chunks(pair_bytes) { mended.add(pair.load_le32(0)) }
+  if staging.read_from(@home.open()) is some(staged) and not staged.is_unused(@roll) {
+    staged.check(@header())
+    for pair in staged.pairs.chunks(pair_bytes) { mended.add(staging.number_in(pair)) }
   }
 
   var damaged = List<PageNumber>()
@@ -203,26 +140,6 @@ pub fn PageFile.damaged_pages(self) -> List<PageNumber> {
   }
 
   damaged
-}
-
-fn PageFile.check_batch(self, staged: Staged) {
-  if staged.header is some(header) and header != @header() {
-    theirs = header.roll.stamp
-    if theirs.store != @roll.stamp.store { fail stamp.refusal([staging_name], :foreign) }
-    if theirs.order() >= @roll.stamp.order() {
-      fail stamp.refusal([file_name, staging_name], :older)
-    }
-
-    fail stamp.refusal([staging_name], :older)
-  }
-
-  if staged.pairs.chunks(pair_bytes).any(pair => checked_page(pair, @shape) is none) {
-    fail error.other("the staging file is damaged")
-  }
-
-  if staged.header is none and @roll.stamp.is_set() {
-    fail stamp.refusal([staging_name], :unstamped)
-  }
 }
 
 // Durably gives the header this roll, under the stamp that follows its own.
@@ -239,7 +156,7 @@ pub fn PageFile.restamp(edit self, roll: Roll) {
 
   @check_in_place()
   header = Header { shape: @shape, roll: Roll { ..roll, stamp: roll.stamp.next() } }
-  @home.open().save(staging_name, header_pair(header))
+  @home.open().save(staging.file_name, staging.header_pair(header))
   @write_header(header)
   (@roll, @last_saved) = (header.roll, none)
 }
@@ -257,7 +174,7 @@ pub type Repair {
 // This changes nothing. If the header has to be guessed, it's given this roll.
 pub fn Repair.plan(folder: io.Folder, roll: Roll) -> Repair {
   file = folder.open(file_name)
-  staged = read_staged(folder) else Staged { header: none, pairs: [] }
+  staged = staging.read_from(folder) else Staged {}
   stored = read_header(file, folder)
   found = stored else copy staged.header else guess_header(file, roll)
   header = found else fail error.other("the page file is past saving")
@@ -265,7 +182,7 @@ pub fn Repair.plan(folder: io.Folder, roll: Roll) -> Repair {
   // A batch that has no header might be an older copy, so it never takes a page back.
   may_belong = staged.header is none or staged.header == header
   sound = staged.pairs.chunks(pair_bytes).filter_map(pair => {
-    page = try checked_page(pair, header.shape)
+    page = try staging.page_in(pair, header.shape)
     is_kept = may_belong and page.version >= (read_page(file, page.number)?.version else 0)
     if is_kept { page } else { none }
   })
@@ -299,10 +216,10 @@ pub fn Repair.apply(self, folder: io.Folder) {
     })
   }
 
-  if not folder.exists(staging_name) { return }
-  var batch = Batch { pairs: header_pair(@header) }
+  if not folder.exists(staging.file_name) { return }
+  var batch = Batch(@header)
   for _, page in @staged { batch.add(page) }
-  folder.save(staging_name, batch.pairs)
+  folder.save(staging.file_name, batch.bytes)
 }
 
 fn guess_header(file: io.File, roll: Roll) -> Header? {
@@ -406,7 +323,7 @@ pub fn PageFile.save(edit self, pages: [Page]) -> Int {
   }
 
   @check_not_overwritten()
-  var batch = Batch { pairs: header_pair(@header()) }
+  var batch = Batch(@header())
   for at, page in pages {
     invariant forgets_nothing(old self, self)
     invariant every done in pages[..at] {
@@ -420,29 +337,18 @@ pub fn PageFile.save(edit self, pages: [Page]) -> Int {
   batch.added.size
 }
 
-fn Batch.add(edit self, page: Page) {
-  claim @pairs == old @pairs + u32(page.number).le_bytes() + page.encode()
-
-  @pairs.extend(u32(page.number).le_bytes())
-  @pairs.append(page.encode())
-  @added.push((page.number, page.version))
-  @versions = proof_only(
-    @versions.with_entry(page.number, max(@versions.get(page.number) else 0, page.version))
-  )
-}
-
 fn PageFile.write(edit self, batch: Batch) {
   // Nothing is written in place until the whole batch is in the staging file.
   claim before PageFile.write_pages(_, pairs) {
-    pairs == batch.pairs[pair_bytes..] and any io.Folder.save(_, _, staged, _, durable) returned _ {
-      durable and staged == batch.pairs
+    pairs == batch.pairs() and any io.Folder.save(_, _, staged, _, durable) returned _ {
+      durable and staged == batch.bytes
     }
   }
 
   claim if succeeds { PageFile.write_pages returned _ } else { identical(@known, old @known) }
 
-  @home.open().save(staging_name, batch.pairs)
-  @write_pages(batch.pairs[pair_bytes..])
+  @home.open().save(staging.file_name, batch.bytes)
+  @write_pages(batch.pairs())
   for (number, version) in batch.added { (@saved[number], @last_saved) = (version, number) }
   @known = proof_only(
     @known.union(batch.versions.filter((number, version) => version > @known_version(number)))
@@ -456,18 +362,21 @@ fn PageFile.write_pages(self, pairs: [u8]) {
   claim before io.File.write_at(_, _, _) { io.File.sync never called }
   claim if succeeds { io.File.sync returned _ }
 
-  for pair in pairs.chunks(pair_bytes) { @file.write_at(offset_of(pair.load_le32(0)), pair[4..]) }
+  for pair in pairs.chunks(pair_bytes) {
+    @file.write_at(offset_of(staging.number_in(pair)), staging.block_in(pair))
+  }
+
   @file.sync()
 
   // If a power cut brings the file back, it only repeats the latest writes.
-  @home.open().remove(staging_name, durable: false)
+  @home.open().remove(staging.file_name, durable: false)
 }
 
 // Writes the staged header to its place.
 fn PageFile.write_header(self, header: Header) {
   // The staging file stays until the header has been synced.
   claim before io.Folder.remove(_, _, _) { io.File.sync returned _ }
-  claim before keep_as_spare(_) { io.File.sync returned _ }
+  claim before spare_header.keep_staged(_) { io.File.sync returned _ }
   claim before io.File.write_at(_, _, _) { io.File.sync never called }
   claim if succeeds { io.File.sync returned _ }
 
@@ -476,28 +385,8 @@ fn PageFile.write_header(self, header: Header) {
 
   folder = @home.open()
   if header.roll.archive is none {
-    folder.remove(staging_name, durable: false)
+    folder.remove(staging.file_name, durable: false)
   } else {
-    keep_as_spare(folder)
+    spare_header.keep_staged(folder)
   }
-}
-
-fn keep_as_spare(folder: io.Folder) {
-  folder.rename(
-    staging_name,
-    spare_name,
-    durable: false,
-  ) catch io.Error { reason: :is_folder, .. } {
-    if folder.remove_folder_if_empty(spare_name) {
-      folder.rename(staging_name, spare_name, durable: false)
-    } else {
-      folder.remove(staging_name, durable: false)
-    }
-  }
-}
-
-// Returns the pair's page, if its block really is the page that its number says.
-fn checked_page(pair: [u8], shape: Shape) -> Page? {
-  number = Int(try pair.le32(0))
-  if number < shape.pages { Page.decode(number, pair[4..]) } else { none }
 }

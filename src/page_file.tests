@@ -87,7 +87,7 @@ test "a page that's cut short or in another's place is damaged, and saving it me
 }
 
 test "a staging file is refused if a page is under the wrong number, or past the end" {
-  header = header_pair(new_file().header())
+  header = staging.header_pair(new_file().header())
   (number, page) = each((1, page_at(2, 5)), (3, page_at(3, 5)))
   io.save("db/pages.staged", concat([header, u32(number).le_bytes(), page.encode()]))
   expect reopen() fails error.Error { .. }

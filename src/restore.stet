@@ -9,8 +9,10 @@ import ./cluster { Cluster, Outcome, Rebuilt, Recovered }
 import ./home { Home }
 import ./node_log { BrokenLog, Entry, NodeLog }
 import ./page { Page, PageNumber, Version }
-import ./page_file { PageFile, Spare, pages_per_batch }
+import ./page_file { PageFile, pages_per_batch }
 import ./shape { PageCount, Shape }
+import ./spare_header { Spare }
+import ./staging
 import ./stamp { Mark, Roll }
 import ./store { Store }
 import ./survey { Logs, Survey }
@@ -152,7 +154,7 @@ fn rebuild_page_file(home: Home, backup: Backup) -> List<Recovered> {
   (roll, history) = plan_page_file(
     home, logs, spare.header.roll, backup,
   ) catch error.Error(refusal) {
-    if spare.name != page_file.staging_name { fail refusal }
+    if spare.name != staging.file_name { fail refusal }
     fail stamp.fault([spare.name], "is the wrong file, or else {refusal.reason}")
   }
 
@@ -200,7 +202,7 @@ fn plan_page_file(home: Home, logs: [NodeLog], roll: Roll, backup: Backup) -> (R
 fn find_spare(home: Home, logs: [NodeLog], backup: Backup) -> Spare {
   at_backup = backup.header.stamp
   seals = logs.map(log => log.head().seal)
-  usable = page_file.spare_headers(home.open()).filter(spare => {
+  usable = spare_header.find_all(home.open()).filter(spare => {
     header = spare.header
     header.roll.stamp.store == at_backup.store
       and header.shape == backup.header.shape
@@ -219,8 +221,8 @@ fn find_spare(home: Home, logs: [NodeLog], backup: Backup) -> Spare {
     fail backup.not_latest()
   }
 
-  var names: List<Str> = [page_file.spare_name]
-  if home.open().exists(page_file.staging_name) { names.push(page_file.staging_name) }
+  var names: List<Str> = [spare_header.file_name]
+  if home.open().exists(staging.file_name) { names.push(staging.file_name) }
   fail stamp.fault(names, `is missing, damaged or not the right one, and so is "pages"`)
 }
 

@@ -7,6 +7,7 @@ import ./node_log { BrokenLog, Entry, Head, NodeLog }
 import ./page { Page, PageNumber, Version }
 import ./page_file { PageFile, has_same_pages }
 import ./shape { NodeNumber, Shape, max_nodes }
+import ./staging
 import ./stamp { Listing, Mark, Misfit, Roll, Seal, Token }
 import ./survey { Logs, Survey }
 
@@ -35,7 +36,7 @@ pub fn logs_in(home: Home, nodes: NodeNumber) -> List<NodeLog> {
 // Whether a store in this folder might use the file, which needn't exist.
 pub fn is_own_file(folder: Path, file: Path) -> Bool {
   if not io.is_within(file, folder) { return false }
-  var names: List<Text> = [page_file.file_name, page_file.staging_name, page_file.draft_name]
+  var names: List<Text> = [page_file.file_name, staging.file_name, page_file.draft_name]
   names.extend(archive.file_names)
   for node in 1..=max_nodes { names.push(node_log.file_name_of(node)) }
 
