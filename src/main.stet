@@ -10,7 +10,8 @@ import ./driver { BadScript }
 import ./node { Node }
 import ./node_log { BrokenLog, NodeLog }
 import ./page { Page, slots_per_page }
-import ./page_file { Repair }
+import ./page_file
+import ./repair { Repair }
 import ./report
 import ./restore
 import ./salvage

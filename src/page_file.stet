@@ -5,9 +5,9 @@ import io
 import ./file_header { Header, stamp_offset }
 import ./home { Home }
 import ./page { Page, PageNumber, Version, page_bytes }
-import ./shape { NodeNumber, PageCount, Shape }
+import ./shape { Shape }
 import ./spare_header
-import ./staging { Batch, Staged, pair_bytes }
+import ./staging { Batch, pair_bytes }
 import ./stamp { Roll }
 
 pub const file_name = "pages"
@@ -50,7 +50,7 @@ fn offset_of(number: PageNumber) -> Int { (number + 1) * page_bytes }
 fn PageFile.header(self) -> Header { Header { shape: @shape, roll: @roll } }
 
 // A power cut can tear the header, but only while it's staged by itself.
-fn read_header(file: io.File, folder: io.Folder) -> Header? {
+pub fn read_header(file: io.File, folder: io.Folder) -> Header? {
   Header.decode(file.read_exact(0, page_bytes) else [])
     else return staging.read_from(folder)?.new_header()
 }
@@ -161,81 +161,6 @@ pub fn PageFile.restamp(edit self, roll: Roll) {
   (@roll, @last_saved) = (header.roll, none)
 }
 
-// Lets a page file be opened again, if its header is damaged, or the staging file is damaged or
-// doesn't belong. This is only for salvage.
-pub type Repair {
-  file: io.File,
-  pub readonly header: Header,
-  pub readonly is_header_guessed: Bool,
-  pub readonly has_damaged_batch: Bool,
-  staged: Map<PageNumber, Page>,  // what's kept of the batch
-}
-
-// This changes nothing. If the header has to be guessed, it's given this roll.
-pub fn Repair.plan(folder: io.Folder, roll: Roll) -> Repair {
-  file = folder.open(file_name)
-  staged = staging.read_from(folder) else Staged {}
-  stored = read_header(file, folder)
-  found = stored else copy staged.header else guess_header(file, roll)
-  header = found else fail error.other("the page file is past saving")
-
-  // A batch that has no header might be an older copy, so it never takes a page back.
-  may_belong = staged.header is none or staged.header == header
-  sound = staged.pairs.chunks(pair_bytes).filter_map(pair => {
-    page = try staging.page_in(pair, header.shape)
-    is_kept = may_belong and page.version >= (read_page(file, page.number)?.version else 0)
-    if is_kept { page } else { none }
-  })
-
-  Repair {
-    file,
-    header,
-    is_header_guessed: stored is none,
-    has_damaged_batch: sound.size * pair_bytes < staged.pairs.size,
-    staged: Map.of(sound, page => (page.number, page)),
-  }
-}
-
-// The page's version in the page file itself, or none if it's damaged there.
-pub fn Repair.saved_version(self, number: PageNumber) -> Version? {
-  read_page(@file, number)?.version
-}
-
-// Returns the page as it will be once the file is mended, and its batch is finished.
-pub fn Repair.image(self, number: PageNumber) -> Page? {
-  copy @staged.get(number) else read_page(@file, number)
-}
-
-pub fn Repair.apply(self, folder: io.Folder) {
-  // It's written anew, since a page that's dropped from the batch may have been written in place by
-  // a run whose sync failed. That page can be read, but isn't on the disk.
-  if @is_header_guessed or @has_damaged_batch {
-    folder.save_with(file_name, add => {
-      add(@header.encode())
-      @file.read_with(at: page_bytes, f: chunk => add(chunk))
-    })
-  }
-
-  if not folder.exists(staging.file_name) { return }
-  var batch = Batch(@header)
-  for _, page in @staged { batch.add(page) }
-  folder.save(staging.file_name, batch.bytes)
-}
-
-fn guess_header(file: io.File, roll: Roll) -> Header? {
-  Header { shape: try guess_shape(file, NodeNumber.of(roll.logs.size)), roll }
-}
-
-// Returns none if no page in the file is sound, since it may not be a page file at all.
-fn guess_shape(file: io.File, nodes: NodeNumber?) -> Shape? {
-  pages = try PageCount.of(file.size().ceil_div(page_bytes) - 1)
-  for number in 0..pages {
-    if read_page(file, number) is not none { return Shape { nodes: try nodes, pages } }
-  }
-
-  none
-}
-
 // Whether this is still the file that the next run would open.
 pub fn PageFile.is_in_place(self) -> Bool {
   @home.open().stat(file_name) is some(named) and named.is_same_file(@file.stat())
@@ -285,7 +210,8 @@ pub fn PageFile.read(self, number: PageNumber) -> Page? {
   page
 }
 
-fn read_page(file: io.File, number: PageNumber) -> Page? {
+// Returns none if the block is damaged. This is for a file that has no PageFile to watch it.
+pub fn read_page(file: io.File, number: PageNumber) -> Page? {
   Page.decode(number, try file.read_exact(offset_of(number), page_bytes))
 }
 

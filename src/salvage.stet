@@ -6,7 +6,8 @@ import ./archive
 import ./home { Home }
 import ./node_log { Entry }
 import ./page { Page, PageNumber, Version }
-import ./page_file { PageFile, Repair, forgets_nothing, pages_per_batch }
+import ./page_file { PageFile, forgets_nothing, pages_per_batch }
+import ./repair { Repair }
 import ./shape { NodeNumber, Shape }
 import ./store { Store }
 import ./survey { Logs, Survey }
