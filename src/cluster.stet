@@ -223,8 +223,8 @@ pub fn Cluster.checkpoint(edit self) -> Int {
 
   if @first_living() is none { fail Refused.all_down }
 
-  // These pages have no copy to be compared with, and their entries are about to be cut.
-  for page in replace(edit @left_in_file, []) { @store.pages.check_still_saved(page) }
+  @store.pages.check_before(:dropping_entries(@left_in_file))
+  @left_in_file.clear()
   saved = @save_newest_copies()
   drop_all_copies(edit @nodes)
   @store.cut_logs(@outages.values().flat_map(outage => outage.entries))
@@ -396,7 +396,7 @@ pub fn Cluster.log_everything(edit self) {
 
 // Fails as `show` would for the lowest page that it would refuse. This changes nothing.
 pub fn Cluster.check_every_page(self) {
-  @store.pages.check_in_place()
+  @store.pages.check_before(:lasting_change)
   for page in 0..@page_count() {
     @check_in_service(page)
     if newest_holder(@nodes, page) is none { _ = @read_saved(page) }
@@ -452,7 +452,7 @@ fn Cluster.fetch(edit self, at: Size, page: PageNumber) -> Source {
 
   @check_in_service(page)
   holder = newest_holder(@nodes, page) else {
-    @store.pages.check_not_overwritten()
+    @store.pages.check_before(:using_pages)
     saved = @read_saved(page)
     @is_file_faithful =
       proof_only(@is_file_faithful and saved.version >= @store.pages.known_version(page))

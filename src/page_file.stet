@@ -1,5 +1,7 @@
 // The page file that all nodes share: a header block, and then one block for each page.
 // Every write goes through the staging file first.
+part overwrites
+
 import error
 import io
 import ./file_header { Header, stamp_offset }
@@ -154,49 +156,11 @@ pub fn PageFile.restamp(edit self, roll: Roll) {
 
   claim if succeeds { io.File.sync returned _ }
 
-  @check_in_place()
+  @check_before(:lasting_change)
   header = Header { shape: @shape, roll: Roll { ..roll, stamp: roll.stamp.next() } }
   @home.open().save(staging.file_name, staging.header_pair(header))
   @write_header(header)
   (@roll, @last_saved) = (header.roll, none)
-}
-
-// Whether this is still the file that the next run would open.
-pub fn PageFile.is_in_place(self) -> Bool {
-  @home.open().stat(file_name) is some(named) and named.is_same_file(@file.stat())
-}
-
-// What this run saved is in the file that it opened, so it can't vouch for any other.
-pub fn PageFile.check_in_place(self) {
-  if not @is_in_place() {
-    fail error.other(`the page file was replaced while in use. Put back the right "pages".`)
-  }
-
-  @check_not_overwritten()
-}
-
-// A step has to call this before it uses the file. Any whole copy from before the latest change has
-// another stamp, or lacks the last page that was saved. Mere damage to a page passes.
-pub fn PageFile.check_not_overwritten(self) {
-  // A store is stamped before its first step.
-  if not @roll.stamp.is_set() { return }
-  var expected = List<u8>()
-  @roll.stamp.encode(edit expected)
-  if @file.read_exact(stamp_offset, expected.size) != expected { fail overwritten() }
-  if @last_saved is some(number) { @check_still_saved(number) }
-}
-
-// Fails if the file has an older image of the page than this run saved.
-pub fn PageFile.check_still_saved(self, number: PageNumber) {
-  version = @saved.get(number) else return
-  if read_page(@file, number) is some(page) and page.version < version { fail overwritten() }
-}
-
-fn overwritten() -> error.Error {
-  stamp.fault(
-    [file_name],
-    "isn't the page file as this run left it. Put back the right file, or run `weave restore`.",
-  )
 }
 
 // Returns none if the page's block is damaged, and fails if it's older than what this run saved.
@@ -248,7 +212,7 @@ pub fn PageFile.save(edit self, pages: [Page]) -> Int {
     last PageFile.has(_, page.number, page.version) returned false
   }
 
-  @check_not_overwritten()
+  @check_before(:using_pages)
   var batch = Batch(@header())
   for at, page in pages {
     invariant forgets_nothing(old self, self)

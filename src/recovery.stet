@@ -54,7 +54,7 @@ fn Cluster.assess(edit self) -> Assessment {
     every page, outage in @outages { is_not_in_file(page, outage.entries) }
   }
 
-  @store.pages.check_not_overwritten()
+  @store.pages.check_before(:using_pages)
   var logs = @store.read_logs()
   if logs.broken.first() is some(node) { fail BrokenLog { node } }
 
@@ -140,7 +140,7 @@ fn survives(nodes: [Node], page: PageNumber, newest: Version) -> Bool {
 // in between. Each is back in service as soon as it's rebuilt.
 pub fn Cluster.recover(edit self, node: NodeNumber, limit: Int? = none) -> List<Recovered> {
   at = @index_of_living(node)
-  @store.pages.check_not_overwritten()
+  @store.pages.check_before(:using_pages)
   var recovered = List<Recovered>()
   while recovered.size != limit and @waiting.pop_front() is some(page) {
     outcome = @recover_page(at, page)
@@ -239,7 +239,7 @@ fn Cluster.best_image(edit self, page: PageNumber) -> (Page, NodeNumber?)? {
 // it's left to the next run.
 pub fn Cluster.settle(edit self) -> List<Recovered> {
   node = @first_living() else {
-    @store.pages.check_not_overwritten()
+    @store.pages.check_before(:using_pages)
     @store.check_logs()
     return []
   }

@@ -283,7 +283,7 @@ pub fn Store.cut_logs(edit self, keep: [Entry]) {
 
   claim has_same_pages(old @pages, @pages)
 
-  @pages.check_in_place()
+  @pages.check_before(:lasting_change)
   @check_logs()
   heads = @logs.map(log => log.head())
   var roll = @closed_roll(keep), due = List<Size>()
