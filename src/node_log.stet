@@ -44,31 +44,34 @@ pub data Entry { node: NodeNumber, page: PageNumber, version: Version, change: C
 // page might be missing changes.
 pub data BrokenLog { node: NodeNumber, is_overwritten: Bool = false }
 
-// What a log's first bytes and its size say. It has no seal if it's missing or they're damaged.
-pub data Head {
-  seal: Seal? = none,
-  size: Size = 0,
-  has_grown: Bool = false,  // since it was sealed
-  is_blank: Bool = false,   // it's sound, and has no entries
-}
-
 // A log only grows under one seal, so these tell it from any copy that has other entries.
-data Extent {
-  seal: Seal,
-  size: Size,
-  written: List<u8>? = none,  // the seal's bytes, if this run wrote them
-}
+pub data Extent { seal: Seal, size: Size }
 
-// A token that no other extent has. It's of the seal's line, so a gap's good copy still passes.
-fn Extent.exact_token(self) -> Token {
+pub fn Extent.has_entries(self) -> Bool { @size > sealed_bytes }
+
+// A token that only this extent matches, since its turn is a checksum of the seal and the size. It
+// has the seal's line, so the good copy that mends a gap still passes.
+pub fn Extent.exact_token(self) -> Token {
   sealed = encode_seal(@seal, @size)
   Token { ..@seal.token, turn: sealed.load_le32(entry_bytes - 4) }
 }
 
-pub fn Head.exact_token(self) -> Token? { Extent { seal: try @seal, size: @size }.exact_token() }
+// What a log's first bytes and its size say.
+pub data Head {
+  extent: Extent? = none,   // none if the log is missing, or its seal can't be read
+  has_grown: Bool = false,  // since it was sealed
+  is_blank: Bool = false,   // it's sound, and has no entries
+}
+
+pub fn Head.seal(self) -> Seal? { @extent?.seal }
 
 // Once it knows how this run left the file, it neither reads entries from another nor adds to one.
-pub type NodeLog { home: Home, pub readonly node: NodeNumber, left: Extent? = none }
+pub type NodeLog {
+  home: Home,
+  pub readonly node: NodeNumber,
+  pub readonly left: Extent? = none,
+  written_seal: List<u8>? = none,  // the bytes of `left`'s seal, if this run wrote them
+}
 
 pub fn NodeLog.of(home: Home, node: NodeNumber) -> NodeLog {
   claim result.node == node
@@ -110,18 +113,18 @@ pub fn NodeLog.reseal(edit self, roll: Roll) {
 
 // Returns the bytes that follow the seal, to be saved under a new one.
 fn NodeLog.stored_entries(self, token: Token) -> List<u8> {
-  (file, _, count) = @open_to_append()
+  Opened { file, count, .. } = @open_checked()
 
   // A new seal would vouch for whatever has taken the log's place.
-  if @head().seal?.token != token { fail BrokenLog { node: @node } }
+  if @head().seal()?.token != token { fail BrokenLog { node: @node } }
   file.read_exact(sealed_bytes, (count - 1) * entry_bytes) else fail BrokenLog { node: @node }
 }
 
 // The header's count, which includes the seal.
-pub fn NodeLog.count(self) -> Int { @open_to_append().2 }
+pub fn NodeLog.count(self) -> Int { @open_checked().count }
 
 // Gets the latest count onto the disk, so that damage to the last batch can't pass for a torn end.
-pub fn NodeLog.sync_count(self) { @open_to_append().0.sync() }
+pub fn NodeLog.sync_count(self) { @open_checked().file.sync() }
 
 // Returns once the entries are on the disk.
 pub fn NodeLog.append(edit self, entries: [Entry]) {
@@ -142,7 +145,7 @@ pub fn NodeLog.append(edit self, entries: [Entry]) {
   // The header doesn't count them until they're synced.
   claim before io.File.write_at(_, at, _) { at >= header_bytes or io.File.sync returned _ }
 
-  (file, start, count) = @open_to_append()
+  Opened { file, start, count } = @open_checked()
   file.write_at(header_bytes + count * entry_bytes, encode_entries(entries, count))
   file.sync()
 
@@ -154,8 +157,11 @@ pub fn NodeLog.append(edit self, entries: [Entry]) {
   if edit @left is some(left) { left.size += entries.size * entry_bytes }
 }
 
-// Returns the file, its first bytes, and the count there.
-fn NodeLog.open_to_append(self) -> (io.File, List<u8>, Int) {
+// A log's file, its first bytes, and the count there.
+data Opened { file: io.File, start: List<u8>, count: Int }
+
+// Fails unless the file is as this run left it, and ends just where its count says.
+fn NodeLog.open_checked(self) -> Opened {
   folder = @home.open()
   file = folder.open_to_write(@name(), create: false) catch io.Error { reason: :missing, .. } {
     fail BrokenLog { node: @node }
@@ -167,7 +173,7 @@ fn NodeLog.open_to_append(self) -> (io.File, List<u8>, Int) {
   // Its seal may be too damaged to show that it's another file.
   if @left is some(left) and size != left.size { fail BrokenLog { node: @node } }
   count = @checked_count(start.first_items(header_bytes), size) else fail BrokenLog { node: @node }
-  (file, start, count)
+  Opened { file, start, count }
 }
 
 // Returns as much as the file has of a header and a seal, and its size.
@@ -177,10 +183,7 @@ fn read_start(file: io.File) -> (List<u8>, Size) {
 }
 
 // Takes the file that's there now to be the log, for the rest of the run.
-pub fn NodeLog.remember(edit self) {
-  head = @head()
-  @left = head.seal.map(seal => Extent { seal, size: head.size })
-}
+pub fn NodeLog.remember(edit self) { (@left, @written_seal) = (@head().extent, none) }
 
 // Fails if another log, or an earlier copy of this one, has taken its place. One that's only
 // missing or damaged passes.
@@ -190,18 +193,12 @@ pub fn NodeLog.check_not_overwritten(self) {
   @check_start(start, size)
 }
 
-// The token that just the file that this run left would match, if that has any entries.
-pub fn NodeLog.exact_token(self) -> Token? {
-  left = try @left
-  if left.size > sealed_bytes { left.exact_token() } else { none }
-}
-
 fn NodeLog.check_start(self, start: [u8], size: Size) {
   left = @left else return
 
   // Every append comes this way, so the usual case decodes nothing.
-  if size == left.size and left.written is some(bytes) and start.ends_with(bytes) { return }
-  seal = @head_of(start, size).seal else return
+  if size == left.size and @written_seal is some(bytes) and start.ends_with(bytes) { return }
+  seal = @head_of(start, size).seal() else return
 
   // A log that was cut short still counts all its entries.
   is_earlier = size < left.size
@@ -226,7 +223,7 @@ fn NodeLog.save(edit self, seal: Seal, encoded: [u8]) {
   header = @encode_header(1 + encoded.size / entry_bytes, magic)
   written = encode_seal(seal, encoded.size)
   @home.open().save(@name(), concat([header, written, encoded]))
-  @left = Extent { seal, size: sealed_bytes + encoded.size, written }
+  (@left, @written_seal) = (Extent { seal, size: sealed_bytes + encoded.size }, written)
 }
 
 // Entries that the header doesn't count may be readable, and yet not on the disk. Only a new file
@@ -250,12 +247,16 @@ pub fn NodeLog.head(self) -> Head {
 fn NodeLog.head_of(self, start: [u8], size: Size) -> Head {
   if seal_in(start) is some((seal, sealed_size)) {
     is_blank = size == sealed_bytes and start.starts_with(@encode_header(1, magic))
-    return Head { seal, size, has_grown: size - sealed_bytes > sealed_size, is_blank }
+    has_grown = size - sealed_bytes > sealed_size
+    return Head { extent: Extent { seal, size }, has_grown, is_blank }
   }
 
   is_second_format = start.slice(counts_bytes, header_bytes - 1) == second_magic.bytes
   if not is_second_format and not is_first_format(start) { return Head {} }
-  Head { seal: Seal {}, size, is_blank: start == @encode_header(0, second_magic) }
+  Head {
+    extent: Extent { seal: Seal {}, size },
+    is_blank: start == @encode_header(0, second_magic),
+  }
 }
 
 fn is_first_format(start: [u8]) -> Bool {

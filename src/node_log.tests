@@ -197,10 +197,10 @@ test "a log in the second format is still read, even if its magic is damaged" {
     "7765617665206c6f6720320a 02",
   ])
   io.save(file_name, header + from_hex(stored_entries))
-  expect read_back(log) == (entries(2), true) and log.head().seal == Seal {}
+  expect read_back(log) == (entries(2), true) and log.head().seal() == Seal {}
 
   flip_bytes(counts_bytes, header_bytes)
-  expect read_back(log) == (entries(2), false) and log.head().seal is none
+  expect read_back(log) == (entries(2), false) and log.head().seal() is none
 }
 
 test "a log in the first format is still read, if its one count is" {
@@ -303,7 +303,8 @@ test "after a power cut, damage before the last batch is still a gap" {
 
 test "a log isn't whole if its seal is damaged, but its entries are still read" {
   log = log_with(3)
-  expect log.head() == Head { seal, size: sealed_bytes + 3 * entry_bytes, has_grown: true }
+  extent = Extent { seal, size: sealed_bytes + 3 * entry_bytes }
+  expect log.head() == Head { extent, has_grown: true }
   at = each(header_bytes..sealed_bytes)
   flip_bytes(at, at + 1)
   expect read_back(log) == (entries(3), false) and log.head() == Head {}

@@ -201,7 +201,7 @@ fn plan_page_file(home: Home, logs: [NodeLog], roll: Roll, backup: Backup) -> (R
 // just as they do an older page file, and one that was staged and then dropped for another.
 fn find_spare(home: Home, logs: [NodeLog], backup: Backup) -> Spare {
   at_backup = backup.header.stamp
-  seals = logs.map(log => log.head().seal)
+  seals = logs.map(log => log.head().seal())
   usable = spare_header.find_all(home.open()).filter(spare => {
     header = spare.header
     header.roll.stamp.store == at_backup.store

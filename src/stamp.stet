@@ -1,10 +1,15 @@
-// How a store knows its own files. The page file's header has a roll, which lists a random token
-// for each log, and each log begins with a seal, which has its token. The seal also has
-// the roll's stamp, which moves on before any log is cut, so it shows up an older page file.
+// How a store knows its own files. The page file's header has a roll, which lists a token for each
+// log, and each log begins with a seal, which has its token. The seal also has the roll's stamp,
+// which moves on before any log is cut, so it shows up an older page file.
 //
-// A log gets a new token for its first append after each checkpoint, which shows up an older log.
-// Two files can't change at once. So a log gets a new token first, and the roll lists it afterward.
-// Until then, the log is known by having the roll's own stamp, and no entries since its seal.
+// A log gets a new random token for its first append after each checkpoint, which shows up an older
+// log. Two files can't change at once. So a log gets a new token first, and the roll lists it
+// afterward. Until then, the log is known by having the roll's own stamp, and no entries since its
+// seal.
+//
+// A copy that was made during a run has the same token as its log. So if a run finds a log
+// overwritten, the roll lists the right file's exact token instead, which is a checksum of its seal
+// and its size. The next run that accepts the log lists the seal's own token again.
 import cursor { Cursor }
 import error
 import system
@@ -25,7 +30,7 @@ pub data Seal { stamp: Stamp = Stamp {}, token: Token = Token {} }
 
 // What the page file says of one log.
 pub data Listing {
-  token: Token = Token {},
+  token: Token = Token {},  // the seal's, or else the log's exact token
   is_open: Bool = false,  // the token is new since the last checkpoint, so the log may be added to
 
   // A digest of the entries that are still needed, if the last checkpoint kept some and there have

@@ -89,7 +89,7 @@ pub fn guess_roll(home: Home) -> Roll {
   names = home.open().list_names()
   logs = logs_in(home, max_nodes)
   nodes = logs.last_where(log => names.has(log.name()))?.node else 0
-  Roll.guess(logs[..nodes].map(log => log.head().seal))
+  Roll.guess(logs[..nodes].map(log => log.head().seal()))
 }
 
 // Fails, and changes nothing, if a file doesn't belong.
@@ -245,7 +245,7 @@ pub fn Store.insist_on_right_logs(edit self) {
   var roll = copy @pages.roll
   for at, log in @logs {
     log.check_not_overwritten() catch BrokenLog(_) {
-      if log.exact_token() is some(token) { roll.logs[at].token = token }
+      if log.left is some(left) and left.has_entries() { roll.logs[at].token = left.exact_token() }
     }
   }
 
@@ -289,14 +289,14 @@ pub fn Store.cut_logs(edit self, keep: [Entry]) {
   var roll = @closed_roll(keep), due = List<Size>()
   if roll.archive is some(mark) { roll.archive = @archive_logs(mark, heads, keep) }
   for at, head in heads {
-    is_settled = head.is_blank and roll.is_current(at, head.seal)
+    is_settled = head.is_blank and roll.is_current(at, head.seal())
     if not is_settled or keep.any(entry => entry.node == @logs[at].node) { due.push(at) }
   }
 
   // Pages may have been saved from entries that a power cut then took. So even if every log is
   // blank, one has to have the latest stamp, to show up an older page file.
   if due.is_empty() {
-    if roll == @pages.roll and heads.any(head => head.seal?.stamp == roll.stamp) { return }
+    if roll == @pages.roll and heads.any(head => head.seal()?.stamp == roll.stamp) { return }
     due.push(0)
   }
 
@@ -305,7 +305,7 @@ pub fn Store.cut_logs(edit self, keep: [Entry]) {
   for at in due {
     edit log = @logs[at]
     share = keep.filter(entry => entry.node == log.node)
-    if not roll.is_current(at, heads[at].seal) {
+    if not roll.is_current(at, heads[at].seal()) {
       roll.logs[at].token = roll.logs[at].token.next(keeps_entries: not share.is_empty())
     }
 

@@ -24,14 +24,14 @@ pub fn Survey.of<E>(
   var ahead = Map<NodeNumber, Seal>()
   for log in logs {
     head = log.head()
-    seal = head.seal else continue
+    seal = head.seal() else continue
     listing = roll.logs[log.node - 1]
     match roll.judge(seal, head.has_grown) {
       :own if head.has_grown and has_stray_entries(log, listing, pages, saved_version) =>
         refused[log.node] = :older
       :own => accepted[log.node] = seal
       :ahead => ahead[log.node] = seal
-      :refused(:older) if head.exact_token() == listing.token => accepted[log.node] = seal
+      :refused(:older) if head.extent?.exact_token() == listing.token => accepted[log.node] = seal
       :refused(:older | :unstamped) if is_good_copy(log, seal, listing, pages, saved_version) =>
         accepted[log.node] = seal
       :refused(misfit) => refused[log.node] = misfit
