@@ -178,19 +178,19 @@ fn plan_page_file(home: Home, logs: [NodeLog], roll: Roll, backup: Backup) -> (R
   shape = backup.header.shape
   archived = read_archive(home, mark_for(backup, roll), shape.pages, _ => true)
 
-  // A page was saved as far as it's archived. But if the last checkpoint kept entries, it may have
-  // been saved further, so a log that goes past that isn't held against it.
-  var lenient = copy roll
+  // A page was saved as far as it's archived, or further if the last checkpoint kept entries. Those
+  // were needed even if the backup has them, since a step's is ahead of the page file.
   has_kept_entries = roll.logs.any(listing => listing.needed is not none)
-  if has_kept_entries {
-    for edit listing in lenient.logs { listing.is_open = true }
-  }
-
-  // Kept entries were needed even if the backup has them, since a step's is ahead of the page file.
-  found = Survey.of(logs, lenient, shape.pages, page => {
-    cut = weave.newest_version(archived.get(page) else [])
-    if has_kept_entries { cut } else { max(backup.page(page).version, cut) }
-  })
+  found = Survey.of(
+    logs,
+    roll,
+    shape.pages,
+    may_be_saved_further: has_kept_entries,
+    saved_version: page => {
+      cut = weave.newest_version(archived.get(page) else [])
+      if has_kept_entries { cut } else { max(backup.page(page).version, cut) }
+    },
+  )
 
   for node, misfit in found.refused { fail stamp.refusal([node_log.file_name_of(node)], misfit) }
   logged = whole(found.read_logs(logs, shape.pages))

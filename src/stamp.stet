@@ -10,6 +10,8 @@
 // A copy that was made during a run has the same token as its log. So if a run finds a log
 // overwritten, the roll lists the right file's exact token instead, which is a checksum of its seal
 // and its size. The next run that accepts the log lists the seal's own token again.
+//
+// survey.stet has the rule that judges a log by all this.
 import cursor { Cursor }
 import error
 import system
@@ -54,9 +56,6 @@ pub table Misfit | reason: LogLine {
   rival          | "comes from a copy of the store that was used separately"
   older          | "is an older copy"
 }
-
-// A log that's `ahead` was sealed under a later roll, so it's the page file that doesn't belong.
-pub type Verdict = own | ahead | refused(Misfit)
 
 pub fn Stamp.is_set(self) -> Bool { @store != 0 }
 
@@ -117,41 +116,6 @@ pub fn Roll.guess(seals: [Seal?]) -> Roll {
 // Whether nothing says that the stamps are of two stores.
 pub fn Stamp.may_share_store(self, other: Stamp) -> Bool {
   @store == other.store or not @is_set() or not other.is_set()
-}
-
-// `has_grown` says whether anything was added to the log after it was sealed.
-pub fn Roll.judge(self, seal: Seal, has_grown: Bool) -> Verdict {
-  // Another store's log is never used, even by salvage.
-  claim if seal.stamp.store != 0 and @stamp.store != 0 and seal.stamp.store != @stamp.store {
-    result is :refused(_)
-  }
-
-  // A page file never passes with a log that was sealed after it.
-  claim if result is :own {
-    seal.stamp.salvages < @stamp.salvages
-      or (seal.stamp.salvages == @stamp.salvages and seal.stamp.serial <= @stamp.serial)
-  }
-
-  // A log whose token isn't listed only passes if it was sealed just now, and has nothing new.
-  claim if result is :own and every listing in @logs { listing.token != seal.token } {
-    seal.stamp == @stamp and not has_grown
-  }
-
-  // Such a log does pass, so a run that's cut off between the two files leaves a store that opens.
-  claim if @stamp.store != 0 and seal.stamp == @stamp and not has_grown { result is :own }
-
-  if not seal.stamp.may_share_store(@stamp) { return :refused(:foreign) }
-  if seal.stamp.order() > @stamp.order() { return :ahead }
-
-  // A header that a power cut took back lists the same tokens as the one that took its place.
-  if seal.stamp.is_rival_of(@stamp) { return :refused(:rival) }
-
-  // A log that's under another node's name is broken, but salvage can still use its entries.
-  if @logs.any(listing => listing.token == seal.token) { return :own }
-  if not seal.stamp.is_set() { return :refused(:unstamped) }
-  if seal.stamp.salvages < @stamp.salvages { return :refused(:before_salvage) }
-  if seal.stamp.order() < @stamp.order() { return :refused(:older) }
-  if has_grown { :ahead } else { :own }
 }
 
 // Whether the log at this index can keep its token.

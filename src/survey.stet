@@ -1,10 +1,77 @@
 // Judges a store's logs against a roll, and reads them. It only asks for the saved pages' versions,
 // so it also works for a restore that has no page file to go by.
 import crc
-import ./node_log { Entry, NodeLog }
+import ./node_log { Entry, Extent, NodeLog }
 import ./page { PageNumber, Version }
 import ./shape { NodeNumber, PageCount }
-import ./stamp { Listing, Misfit, Roll, Seal }
+import ./stamp { Listing, Misfit, Roll, Seal, Token }
+
+// What a roll says of a log. The last two leave it to the log's entries, which are only read then.
+type Verdict =
+  | own
+  | ahead  // It was sealed under a later roll, so it's the page file that doesn't belong.
+  | refused(Misfit)
+  | own_unless_stray
+  | refused_unless_good_copy(Misfit)
+
+// `listing` is the roll's for this log, and `has_grown` says whether anything was added to the log
+// after it was sealed.
+fn judge(roll: Roll, listing: Listing, extent: Extent, has_grown: Bool) -> Verdict {
+  spec theirs = extent.seal.stamp
+  spec ours = roll.stamp
+
+  // Another store's log is never used, even by salvage.
+  claim if theirs.store != 0 and ours.store != 0 and theirs.store != ours.store {
+    result is :refused(_)
+  }
+
+  // A page file never passes with a log that was sealed after it.
+  claim if result is :own | :own_unless_stray | :refused_unless_good_copy(_) {
+    theirs.salvages < ours.salvages
+      or (theirs.salvages == ours.salvages and theirs.serial <= ours.serial)
+  }
+
+  // A log that isn't listed by either kind of token only passes if it was sealed just now, and has
+  // nothing new, or else as a good copy of one whose entries are still needed.
+  claim if result is :own | :own_unless_stray
+      and listing.token != extent.exact_token()
+      and every each in roll.logs { each.token != extent.seal.token } {
+    theirs == ours and not has_grown
+  }
+
+  claim if result is :refused_unless_good_copy(_) { listing.needed is not none }
+
+  // One that was sealed just now does pass, so a run that's cut off between the two files leaves a
+  // store that opens.
+  claim if ours.store != 0 and theirs == ours and not has_grown { result is :own }
+
+  Seal { stamp, token } = extent.seal
+  if not stamp.may_share_store(roll.stamp) { return :refused(:foreign) }
+  if stamp.order() > roll.stamp.order() { return :ahead }
+
+  // A header that a power cut took back lists the same tokens as the one that took its place.
+  if stamp.is_rival_of(roll.stamp) { return :refused(:rival) }
+
+  // A log that's under another node's name is broken, but salvage can still use its entries.
+  if roll.logs.any(each => each.token == token) {
+    is_all_saved = not listing.is_open and listing.needed is none
+    return if has_grown and is_all_saved { :own_unless_stray } else { :own }
+  }
+
+  if not stamp.is_set() { return judge_copy(listing, token, :unstamped) }
+  if stamp.salvages < roll.stamp.salvages { return :refused(:before_salvage) }
+  if stamp == roll.stamp {
+    return if has_grown { :ahead } else { :own }
+  }
+
+  if extent.exact_token() == listing.token { :own } else { judge_copy(listing, token, :older) }
+}
+
+// An older copy can only stand in for a log of the same line, whose entries are still needed.
+fn judge_copy(listing: Listing, token: Token, misfit: Misfit) -> Verdict {
+  may_be_good = listing.needed is not none and listing.token.line == token.line
+  if may_be_good { :refused_unless_good_copy(misfit) } else { :refused(misfit) }
+}
 
 // A log that has no seal to read is neither accepted nor refused.
 pub type Survey {
@@ -13,28 +80,32 @@ pub type Survey {
   pub readonly is_roll_older: Bool,
 }
 
-// `saved_version` gives a page's version in the page file, or none if it's damaged there.
+// `saved_version` gives a page's version in the page file, or none if it's damaged there. If that's
+// only the least that it can have been, set `may_be_saved_further`, and no entry counts as stray.
 pub fn Survey.of<E>(
   logs: [NodeLog],
   roll: Roll,
   pages: PageCount,
+  may_be_saved_further: Bool = false,
   saved_version: fn(PageNumber) -> Version? fails E,
 ) -> Survey {
   var accepted = Map<NodeNumber, Seal>(), refused = Map<NodeNumber, Misfit>()
   var ahead = Map<NodeNumber, Seal>()
   for log in logs {
-    head = log.head()
-    seal = head.seal() else continue
-    listing = roll.logs[log.node - 1]
-    match roll.judge(seal, head.has_grown) {
-      :own if head.has_grown and has_stray_entries(log, listing, pages, saved_version) =>
-        refused[log.node] = :older
-      :own => accepted[log.node] = seal
-      :ahead => ahead[log.node] = seal
-      :refused(:older) if head.extent?.exact_token() == listing.token => accepted[log.node] = seal
-      :refused(:older | :unstamped) if is_good_copy(log, seal, listing, pages, saved_version) =>
-        accepted[log.node] = seal
+    (head, listing) = (log.head(), roll.logs[log.node - 1])
+    extent = head.extent else continue
+    match judge(roll, listing, extent, head.has_grown) {
+      :own => accepted[log.node] = extent.seal
+      :ahead => ahead[log.node] = extent.seal
       :refused(misfit) => refused[log.node] = misfit
+      :own_unless_stray => {
+        is_stray = not may_be_saved_further and has_stray_entries(log, pages, saved_version)
+        if is_stray { refused[log.node] = :older } else { accepted[log.node] = extent.seal }
+      }
+      :refused_unless_good_copy(misfit) => {
+        is_good = is_good_copy(log, listing, pages, saved_version)
+        if is_good { accepted[log.node] = extent.seal } else { refused[log.node] = misfit }
+      }
     }
   }
 
@@ -52,13 +123,10 @@ pub fn Survey.of<E>(
 // a gap does. Its entries for pages that have been damaged since they were saved don't spoil it.
 fn is_good_copy<E>(
   log: NodeLog,
-  seal: Seal,
   listing: Listing,
   pages: PageCount,
   saved_version: fn(PageNumber) -> Version? fails E,
 ) -> Bool {
-  if listing.needed is none or listing.token.line != seal.token.line { return false }
-
   entries = entries_of(log, pages)
   saved = saved_versions(entries, saved_version)
   listing.needed == digest_of_needed(entries, saved)
@@ -69,12 +137,9 @@ fn is_good_copy<E>(
 // copy with a batch that the store lost to a power cut, and whose versions may have been reused.
 fn has_stray_entries<E>(
   log: NodeLog,
-  listing: Listing,
   pages: PageCount,
   saved_version: fn(PageNumber) -> Version? fails E,
 ) -> Bool {
-  if listing.is_open or listing.needed is not none { return false }
-
   entries = entries_of(log, pages)
   saved = saved_versions(entries, saved_version)
   entries.any(entry => saved.get(entry.page) is some(version) and entry.version > version)
