@@ -16,6 +16,16 @@ pub fn Home.open(self) -> io.Folder {
   fail error.other("the store's folder was replaced while in use")
 }
 
+// Whether none of the calls that change a store's files has been made.
+pub spec fn changes_no_file() -> Bool {
+  io.File.write_at never called
+    and io.File.resize never called
+    and io.Folder.save never called
+    and io.Folder.save_with never called
+    and io.Folder.rename never called
+    and io.Folder.remove never called
+}
+
 // Whether the failure says that there's no such file, and not that the disk is failing.
 pub fn is_absent(failure: io.Error) -> Bool {
   failure.reason is :missing | :is_folder | :link | :not_file

@@ -225,7 +225,7 @@ fn print_logs(folder: Path) -> u8 {
     }
   }
 
-  if logs.broken.first() is some(node) { fail BrokenLog { node } }
+  logs.check_whole()
   exit_ok
 }
 

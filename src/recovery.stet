@@ -8,9 +8,11 @@ pub data Outage { entries: List<Entry>, obstacle: Obstacle? = none }
 
 pub type Obstacle = gap(reached: Version, newest: Version) | no_image
 
-// The image that a rebuild started from, and the logs that it drew on. If the image has no holder,
-// it was the page file's.
-pub data Rebuilt { holder: NodeNumber?, from: Version, to: Version, logs: List<NodeNumber> }
+// Where the image that a rebuild started from was.
+pub type Origin = node(NodeNumber) | page_file | backup
+
+// `logs` are those that the rebuild drew on.
+pub data Rebuilt { origin: Origin, from: Version, to: Version, logs: List<NodeNumber> }
 
 pub type Outcome = rebuilt(Rebuilt) | stopped(Obstacle)
 pub data Recovered { page: PageNumber, outcome: Outcome }
@@ -56,7 +58,7 @@ fn Cluster.assess(edit self) -> Assessment {
 
   @store.pages.check_before(:using_pages)
   var logs = @store.read_logs()
-  if logs.broken.first() is some(node) { fail BrokenLog { node } }
+  logs.check_whole()
 
   var assessment = Assessment {}
   @history = proof_only([])
@@ -203,7 +205,7 @@ fn Cluster.recover_page(edit self, at: Size, page: PageNumber) -> Outcome {
   }
 
   entries = @outages[page].entries
-  (image, holder) = @best_image(page) else return :stopped(:no_image)
+  (image, origin) = @best_image(page) else return :stopped(:no_image)
   rebuilt = weave.rebuild(image, entries)
   (from, to, newest) = (image.version, rebuilt.version, weave.newest_version(entries))
   if to < newest { return :stopped(:gap(to, newest)) }
@@ -211,7 +213,7 @@ fn Cluster.recover_page(edit self, at: Size, page: PageNumber) -> Outcome {
   logs = Set.of(entries.filter(entry => entry.version > from).map(entry => entry.node))
   _ = @outages.swap_remove(page)
   @nodes[at].receive(rebuilt)
-  :rebuilt(Rebuilt { holder, from, to, logs: logs.keys().sorted() })
+  :rebuilt(Rebuilt { origin, from, to, logs: logs.keys().sorted() })
 }
 
 // Whether the page is one that a node has handed over, or that was read from the page file.
@@ -221,7 +223,7 @@ spec fn is_from_node_or_file(page: Page) -> Bool {
 }
 
 // Returns the highest version among the living nodes' copies and the page file's image.
-fn Cluster.best_image(edit self, page: PageNumber) -> (Page, NodeNumber?)? {
+fn Cluster.best_image(edit self, page: PageNumber) -> (Page, Origin)? {
   claim if succeeds and result is some((image, _)) {
     image.number == page
       and (every node in old @nodes { (node.version_of(page) else 0) <= image.version })
@@ -229,10 +231,10 @@ fn Cluster.best_image(edit self, page: PageNumber) -> (Page, NodeNumber?)? {
   }
 
   saved = @store.pages.read(page)
-  holder = newest_holder(@nodes, page) else return (try saved, none)
+  holder = newest_holder(@nodes, page) else return (try saved, :page_file)
   held = @nodes[holder].hand_over(page, edit @store)
-  if saved is some(image) and image.version > held.version { return (image, none) }
-  (held, @nodes[holder].number)
+  if saved is some(image) and image.version > held.version { return (image, :page_file) }
+  (held, :node(@nodes[holder].number))
 }
 
 // Recovers what's still waiting, and takes a checkpoint. If every node is down, nobody can, and

@@ -75,13 +75,21 @@ pub fn crash_line(unlogged: Int, assessment: Assessment) -> Text {
     + "{in_page_file} in the page file, {lost.size} lost{which}"
 }
 
+fn rebuilt_from(page: Int, rebuilt: Rebuilt) -> Text {
+  place = match rebuilt.origin {
+    :node(node) => "on node {node}"
+    :page_file => "in the page file"
+    :backup => "in the backup"
+  }
+
+  "page {page} rebuilt to v{rebuilt.to}, from v{rebuilt.from} {place}"
+}
+
 pub fn recovery_line(recovered: Recovered) -> Text {
   match recovered.outcome {
     :stopped(obstacle) => "recovery: {outage(recovered.page, obstacle)}"
     :rebuilt(rebuilt) => {
-      place = if rebuilt.holder is some(node) { "on node {node}" } else { "in the page file" }
-      "recovery: page {recovered.page} rebuilt to v{rebuilt.to}, from v{rebuilt.from} {place} "
-        + "and {numbered("log", rebuilt.logs)}"
+      "recovery: {rebuilt_from(recovered.page, rebuilt)} and {numbered("log", rebuilt.logs)}"
     }
   }
 }
@@ -101,9 +109,9 @@ pub fn backup_refusal(reason: NoBackup) -> Text {
 pub fn restore_line(restored: Recovered) -> Text {
   match restored.outcome {
     :stopped(obstacle) => "restore: {outage(restored.page, obstacle)}"
-    :rebuilt(Rebuilt { from, to, logs, .. }) => {
-      sources = if logs.is_empty() { "" } else { " and {numbered("log", logs)}" }
-      "restore: page {restored.page} rebuilt to v{to}, from v{from} in the backup{sources}"
+    :rebuilt(rebuilt) => {
+      sources = if rebuilt.logs.is_empty() { "" } else { " and {numbered("log", rebuilt.logs)}" }
+      "restore: {rebuilt_from(restored.page, rebuilt)}{sources}"
     }
   }
 }

@@ -6,8 +6,8 @@ import io
 import ./archive
 import ./backup { Backup }
 import ./cluster { Cluster, Outcome, Rebuilt, Recovered }
-import ./home { Home }
-import ./node_log { BrokenLog, Entry, NodeLog }
+import ./home { Home, changes_no_file }
+import ./node_log { Entry, NodeLog }
 import ./page { Page, PageNumber, Version }
 import ./page_file { PageFile, pages_per_batch }
 import ./shape { PageCount, Shape }
@@ -15,7 +15,7 @@ import ./spare_header { Spare }
 import ./staging
 import ./stamp { Mark, Roll }
 import ./store { Store }
-import ./survey { Logs, Survey }
+import ./survey { Survey }
 import ./weave
 
 // `mended` lists each page that was rebuilt or is still out of service, in order.
@@ -124,9 +124,7 @@ fn save_restored(
 
 // Returns the damaged pages and their entries, or refuses the restore.
 fn plan_pages(opened: Store, backup: Backup) -> (List<PageNumber>, History) {
-  claim io.File.write_at never called
-    and io.Folder.save never called
-    and io.Folder.remove never called
+  claim changes_no_file()
   claim if succeeds { opened.pages.roll.archive?.backup == backup.header.id }
 
   // No sound page is among them.
@@ -135,7 +133,9 @@ fn plan_pages(opened: Store, backup: Backup) -> (List<PageNumber>, History) {
   }
 
   if opened.refusal() is some(refusal) { fail refusal }
-  logged = whole(opened.read_logs())
+  logs = opened.read_logs()
+  logs.check_whole()
+  logged = logs.by_page
   mark = mark_for(backup, opened.pages.roll)
   damaged = opened.pages.damaged_pages()
   if damaged.is_empty() { return ([], History { archived: Map(), logged }) }
@@ -170,9 +170,7 @@ fn rebuild_page_file(home: Home, backup: Backup) -> List<Recovered> {
 
 // Returns the roll for a new page file and every page's entries, or refuses the restore.
 fn plan_page_file(home: Home, logs: [NodeLog], roll: Roll, backup: Backup) -> (Roll, History) {
-  claim io.File.write_at never called
-    and io.Folder.save never called
-    and io.Folder.remove never called
+  claim changes_no_file()
   claim if succeeds { result.0.archive?.backup == backup.header.id }
 
   shape = backup.header.shape
@@ -193,8 +191,9 @@ fn plan_page_file(home: Home, logs: [NodeLog], roll: Roll, backup: Backup) -> (R
   )
 
   for node, misfit in found.refused { fail stamp.refusal([node_log.file_name_of(node)], misfit) }
-  logged = whole(found.read_logs(logs, shape.pages))
-  (found.agreed(roll), History { archived, logged })
+  logged = found.read_logs(logs, shape.pages)
+  logged.check_whole()
+  (found.agreed(roll), History { archived, logged: logged.by_page })
 }
 
 // Returns a copy of the lost header that names this backup. The logs show up one that's outdated,
@@ -249,11 +248,6 @@ fn History.gap_fault(self, page: PageNumber, reached: Version) -> error.Error {
     [name],
     "has a gap in page {page} after v{reached}, so the page file can't be rebuilt",
   )
-}
-
-fn whole(take logs: Logs) -> ByPage {
-  if logs.broken.first() is some(node) { fail BrokenLog { node } }
-  logs.by_page
 }
 
 fn mark_for(backup: Backup, roll: Roll) -> Mark {
@@ -318,7 +312,7 @@ fn History.bring_forward(self, image: Page) -> (Page, Outcome) {
   if to < newest { return (page, :stopped(:gap(to, newest))) }
 
   logs = Set.of(sound.filter(entry => entry.version > from).map(entry => entry.node))
-  (page, :rebuilt(Rebuilt { holder: none, from, to, logs: logs.keys().sorted() }))
+  (page, :rebuilt(Rebuilt { origin: :backup, from, to, logs: logs.keys().sorted() }))
 }
 
 fn History.entries_of(self, page: PageNumber) -> List<Entry> {

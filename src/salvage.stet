@@ -3,7 +3,7 @@
 import error
 import io
 import ./archive
-import ./home { Home }
+import ./home { Home, changes_no_file }
 import ./node_log { Entry }
 import ./page { Page, PageNumber, Version }
 import ./page_file { PageFile, forgets_nothing, pages_per_batch }
@@ -37,11 +37,7 @@ pub type Plan {
 // This changes nothing. The page file is trusted, even if it's an older copy. A refused log is
 // taken to be missing.
 pub fn plan(path: Path) -> Plan {
-  claim io.File.write_at never called
-    and io.Folder.save never called
-    and io.Folder.save_with never called
-    and io.Folder.rename never called
-    and io.Folder.remove never called
+  claim changes_no_file()
 
   claim if succeeds {
     any Survey.read_logs(_, _, _) returned logs { logs == result.logs }

@@ -2,7 +2,7 @@
 import error
 import io
 import ./archive { Addition }
-import ./home { Home }
+import ./home { Home, changes_no_file }
 import ./node_log { BrokenLog, Entry, Head, NodeLog }
 import ./page { Page, PageNumber, Version }
 import ./page_file { PageFile, has_same_pages }
@@ -113,9 +113,7 @@ pub fn Store.open(path: Path) -> Store {
 // Only judges the files. Before the store is used, act on its `refusal`, and finish any staged
 // batch.
 pub fn Store.inspect(home: Home, take lock: io.Lock) -> Store {
-  claim io.File.write_at never called
-    and io.Folder.save never called
-    and io.Folder.remove never called
+  claim changes_no_file()
 
   pages = PageFile.open(home)
   var logs = logs_in(home, pages.shape.nodes)

@@ -1,7 +1,7 @@
 // Judges a store's logs against a roll, and reads them. It only asks for the saved pages' versions,
 // so it also works for a restore that has no page file to go by.
 import crc
-import ./node_log { Entry, Extent, NodeLog }
+import ./node_log { BrokenLog, Entry, Extent, NodeLog }
 import ./page { PageNumber, Version }
 import ./shape { NodeNumber, PageCount }
 import ./stamp { Listing, Misfit, Roll, Seal, Token }
@@ -187,6 +187,13 @@ pub fn Survey.agreed(self, take roll: Roll) -> Roll {
 
 // The entries of all the logs. `broken` lists the nodes whose logs may have had more.
 pub data Logs { by_page: Map<PageNumber, List<Entry>> = Map(), broken: List<NodeNumber> = [] }
+
+// Fails for the first log that's broken, since any page might then be missing changes.
+pub fn Logs.check_whole(self) {
+  claim succeeds == @broken.is_empty()
+
+  if @broken.first() is some(node) { fail BrokenLog { node } }
+}
 
 spec fn is_filed_by_page(by_page: Map<PageNumber, List<Entry>>) -> Bool {
   every page, entries in by_page {
