@@ -121,24 +121,27 @@ pub fn PageFile.finish_batch(self) {
   }
 }
 
-// Returns the pages that will still be damaged after `finish_batch`, or fails as that would refuse
-// its batch. This changes nothing.
-pub fn PageFile.damaged_pages(self) -> List<PageNumber> {
+// Returns the pages that `finish_batch` will write, or fails as that would refuse its batch. This
+// changes nothing.
+pub fn PageFile.staged_pages(self) -> Map<PageNumber, Page> {
+  staged = staging.read_from(@home.open()) else return Map()
+  if staged.is_unused(@roll) { return Map() }
+  staged.check(@header())
+  pages = staged.pairs.chunks(pair_bytes).filter_map(pair => staging.page_in(pair, @shape))
+  Map.of(pages, page => (page.number, page))
+}
+
+// Returns the pages that will still be damaged once the staged ones are written.
+pub fn PageFile.damaged_pages(self, staged: Map<PageNumber, Page>) -> List<PageNumber> {
   claim if succeeds {
     every page in result {
       any PageFile.read(_, number) returned saved { number == page and saved is none }
     }
   }
 
-  var mended = Set<PageNumber>()
-  if staging.read_from(@home.open()) is some(staged) and not staged.is_unused(@roll) {
-    staged.check(@header())
-    for pair in staged.pairs.chunks(pair_bytes) { mended.add(staging.number_in(pair)) }
-  }
-
   var damaged = List<PageNumber>()
   for number in 0..@shape.pages {
-    if not mended.has(number) and @read(number) is none { damaged.push(number) }
+    if not staged.has(number) and @read(number) is none { damaged.push(number) }
   }
 
   damaged

@@ -26,6 +26,10 @@ type ByPage = Map<PageNumber, List<Entry>>
 // The entries since the backup, of the pages that are to be rebuilt.
 data History { archived: ByPage, logged: ByPage }
 
+// The pages to rebuild in a page file that's kept. Those in `gapped` are sound, but recovery would
+// stop them short of their newest version.
+data Plan { damaged: List<PageNumber>, gapped: List<PageNumber>, history: History }
+
 pub fn restore(path: Path, backup: Backup) -> Done {
   io.make_folders(path)
   home = Home.at(path)
@@ -40,7 +44,7 @@ pub fn restore(path: Path, backup: Backup) -> Done {
   var opened = Store.inspect(home, lock)
   outcomes.append(mend_pages(edit opened, backup))
 
-  // A sound page may still have a gap.
+  // Recovery reports each sound page that still has a gap.
   tried = Set.of(outcomes.map(each => each.page))
   (_, recovered) = Cluster.start(opened)
   outcomes.extend(
@@ -55,37 +59,68 @@ fn mend_pages(edit opened: Store, backup: Backup) -> List<Recovered> {
   // A page is only saved if it was found damaged, or with a gap.
   claim never uses PageFile.save except [save_restored]
   claim before save_restored(_, numbers, given, _) {
-    any plan_pages(_, _) returned (damaged, history) {
-      (numbers == damaged and given == history)
-        or (given.logged == history.logged
-          and any pages_with_gaps(_, _) returned gapped { numbers == gapped })
+    any plan_pages(_, _) returned planned {
+      numbers == planned.damaged + planned.gapped and given == planned.history
     }
   }
 
-  (damaged, history) = plan_pages(opened, backup)
+  plan = plan_pages(opened, backup)
   opened.pages.finish_batch()
   opened.adopt_logs()
   opened.make_logs_durable()
-  outcomes = save_restored(edit opened.pages, damaged, history, backup)
+  outcomes = save_restored(edit opened.pages, plan.damaged + plan.gapped, plan.history, backup)
 
-  gapped = pages_with_gaps(opened.pages, history.logged)
-  if gapped.is_empty() { return outcomes }
-
-  // The logs say how far these pages go, so they can do without what the archive lacks. One that
-  // the backup doesn't get past its gap is left as it is, for recovery to report.
-  (mark, wanted) = (mark_for(backup, opened.pages.roll), Set.of(gapped))
-  (archived, _) =
-    scan_archive(opened.home, mark, opened.pages.shape.pages, page => wanted.has(page))
-  tried =
-    save_restored(edit opened.pages, gapped, History { archived, logged: history.logged }, backup)
-  outcomes + tried.filter(each => each.outcome is :rebuilt(_))
+  // A sound page that the backup doesn't get past its gap was left as it is, for recovery.
+  gapped = Set.of(plan.gapped)
+  outcomes.filter(each => each.outcome is :rebuilt(_) or not gapped.has(each.page))
 }
 
-// Returns the sound pages that recovery would stop short of their newest version.
-fn pages_with_gaps(file: PageFile, logged: ByPage) -> List<PageNumber> {
+// Finds the pages to rebuild and their entries, or refuses the restore.
+fn plan_pages(opened: Store, backup: Backup) -> Plan {
+  claim changes_no_file()
+  claim if succeeds { opened.pages.roll.archive?.backup == backup.header.id }
+
+  // No page is among them unless it was found damaged, or with a gap.
+  claim if succeeds {
+    (any PageFile.damaged_pages(_, _) returned found { found == result.damaged })
+      and any pages_with_gaps(_, _, _) returned found { found == result.gapped }
+  }
+
+  if opened.refusal() is some(refusal) { fail refusal }
+  logs = opened.read_logs()
+  logs.check_whole()
+  mark = mark_for(backup, opened.pages.roll)
+  staged = opened.pages.staged_pages()
+  damaged = opened.pages.damaged_pages(staged)
+  gapped = pages_with_gaps(opened.pages, staged, logs.by_page)
+
+  // The logs say how far a sound page goes, so only a damaged one needs all of the archive.
+  wanted = Set.of(damaged + gapped)
+  archived: ByPage = if wanted.is_empty() {
+    Map()
+  } else {
+    must_be_whole = not damaged.is_empty()
+    read_archive(
+      opened.home,
+      mark,
+      opened.pages.shape.pages,
+      must_be_whole,
+      page => wanted.has(page),
+    )
+  }
+
+  Plan { damaged, gapped, history: History { archived, logged: logs.by_page } }
+}
+
+// Returns the sound pages that have a gap, once the staged ones are written.
+fn pages_with_gaps(
+  file: PageFile,
+  staged: Map<PageNumber, Page>,
+  logged: ByPage,
+) -> List<PageNumber> {
   var gapped = List<PageNumber>()
   for number, entries in logged {
-    image = file.read(number) else continue
+    image = copy staged.get(number) else file.read(number) else continue
     newest = weave.newest_version(entries)
     if image.version < newest and weave.rebuild(image, entries).version < newest {
       gapped.push(number)
@@ -122,29 +157,6 @@ fn save_restored(
   outcomes
 }
 
-// Returns the damaged pages and their entries, or refuses the restore.
-fn plan_pages(opened: Store, backup: Backup) -> (List<PageNumber>, History) {
-  claim changes_no_file()
-  claim if succeeds { opened.pages.roll.archive?.backup == backup.header.id }
-
-  // No sound page is among them.
-  claim if succeeds {
-    result.0.is_empty() or any PageFile.damaged_pages(_) returned found { found == result.0 }
-  }
-
-  if opened.refusal() is some(refusal) { fail refusal }
-  logs = opened.read_logs()
-  logs.check_whole()
-  logged = logs.by_page
-  mark = mark_for(backup, opened.pages.roll)
-  damaged = opened.pages.damaged_pages()
-  if damaged.is_empty() { return ([], History { archived: Map(), logged }) }
-
-  wanted = Set.of(damaged)
-  archived = read_archive(opened.home, mark, opened.pages.shape.pages, page => wanted.has(page))
-  (damaged, History { archived, logged })
-}
-
 fn rebuild_page_file(home: Home, backup: Backup) -> List<Recovered> {
   shape = backup.header.shape
   logs = store.logs_in(home, shape.nodes)
@@ -174,7 +186,13 @@ fn plan_page_file(home: Home, logs: [NodeLog], roll: Roll, backup: Backup) -> (R
   claim if succeeds { result.0.archive?.backup == backup.header.id }
 
   shape = backup.header.shape
-  archived = read_archive(home, mark_for(backup, roll), shape.pages, _ => true)
+  archived = read_archive(
+    home,
+    mark_for(backup, roll),
+    shape.pages,
+    must_be_whole: true,
+    is_wanted: _ => true,
+  )
 
   // A page was saved as far as it's archived, or further if the last checkpoint kept entries. Those
   // were needed even if the backup has them, since a step's is ahead of the page file.
@@ -255,29 +273,20 @@ fn mark_for(backup: Backup, roll: Roll) -> Mark {
   fail backup.not_latest()
 }
 
-// Returns the wanted pages' entries that could be read, and whether that's all of them.
-fn scan_archive(
+// Returns the wanted pages' entries, as far as the archive can be read.
+fn read_archive(
   home: Home,
   mark: Mark,
   pages: PageCount,
+  must_be_whole: Bool,
   is_wanted: fn(PageNumber) -> Bool,
-) -> (ByPage, Bool) {
+) -> ByPage {
   var by_page: ByPage = Map()
   is_whole = archive.scan(home, mark, pages, entry => {
     if is_wanted(entry.page) { by_page.get_or_insert(entry.page, []).push(entry) }
   })
 
-  (by_page, is_whole)
-}
-
-fn read_archive(
-  home: Home,
-  mark: Mark,
-  pages: PageCount,
-  is_wanted: fn(PageNumber) -> Bool,
-) -> ByPage {
-  (by_page, is_whole) = scan_archive(home, mark, pages, is_wanted)
-  if is_whole { return by_page }
+  if is_whole or not must_be_whole { return by_page }
   fail stamp.fault(
     [archive.file_name],
     "is missing, past reading or not the right one, so there's no telling what it lacks",

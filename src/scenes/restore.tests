@@ -12,7 +12,7 @@ import ./helpers/files {
   has_folder, header_of, in_other_store, in_page, stage_first_two_pages,
 }
 import ./helpers/histories {
-  later_jobs, meanwhile, rebuilt_lines, relay, relay_jobs, relay_with_backup_step,
+  later_jobs, meanwhile, rebuilt_lines, relay, relay_jobs, relay_with_backup_step, stage_recovery,
   use_store_with_gap, work_after_backup, work_in_other_store,
 }
 import ./helpers/messages {
@@ -164,6 +164,16 @@ test "damage to an entry that a step's backup has is no gap for a restore" with 
 
     expect run_command("restore db safe/noon").stdout.lines()[0]
       == "restore: page 0 rebuilt to v4, from v2 in the backup and logs 1 3"
+    expect run_command("list db") == CommandResult { stdout: relay_jobs }
+  })
+}
+
+test "a staged page that's past its gap isn't restored" with scenarios {
+  with_safe(() => {
+    relay_with_backup_step()
+    stage_recovery()
+    damage_entry(node: 2, index: 0)
+    expect_lines(run_command("restore db safe/noon"), [in_service])
     expect run_command("list db") == CommandResult { stdout: relay_jobs }
   })
 }

@@ -21,14 +21,18 @@ pub const relay_jobs = "job 7 ada running 15s\njob 100 bob queued 0s\n"
 
 // Leaves the store as if a recovery had been killed just after it staged its pages. Every change is
 // then in two files.
-pub fn stage_relay() {
-  crash_all_after(relay)
+pub fn stage_recovery() {
   (header, before) = (header_of("db"), store_files.map(path => read_file_bytes(path)))
   expect run_command("recover db").exit_code == 0
   stage_first_two_pages(header)
   for at, path in store_files {
     if before[at] is some(contents) { write_file(path, contents) }
   }
+}
+
+pub fn stage_relay() {
+  crash_all_after(relay)
+  stage_recovery()
 }
 
 // This is `relay`, but node 3 logs v1 of page 0 too. The backup has v2, and the page file has v0.
