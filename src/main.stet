@@ -77,7 +77,7 @@ claim never uses io.rename
 claim never uses Page.skip_to except [salvage.plan, salvage.salvage]
 claim never uses salvage.plan except [run_salvage]
 claim never uses salvage.salvage except [run_salvage]
-claim never uses Store.count_salvage except [salvage.salvage]
+claim never uses Store.count_salvage_and_end_archive except [salvage.salvage]
 claim never uses Store.disown_log_copies except [salvage.salvage]
 claim never uses archive.remove except [salvage.salvage]
 claim never uses Repair.apply except [salvage.salvage]

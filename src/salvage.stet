@@ -1,5 +1,19 @@
 // The way out when recovery has stopped and there's no good copy of a file to put back. It gives up
 // what can't be recovered, so it only ever runs when a person asks for it.
+//
+// A salvage can be cut off anywhere. These are the stages of `give_up`, and the stamps they leave.
+// 1. `stop_archiving`. The header lists the logs that were accepted. If there's an archive, it also
+//    counts a salvage and ends that. The logs keep their seals, so a good copy still passes.
+// 2. `disown_log_copies`, if a change is to be given up. Each log gets a new token and the header's
+//    own stamp, so it passes as just sealed. Then the header counts a salvage and lists those
+//    tokens, and every earlier copy of a log is refused.
+// 3. `save_pages`. No stamp changes, and a page only skips versions after stage 2.
+// 4. `empty_logs`. The header counts a salvage, and the logs still pass by their listed tokens.
+//    Each is then emptied under a new token and the header's stamp, and the header lists those.
+//
+// A page file that's an older copy has to go on being refused until its pages are saved, which it
+// is for as long as the logs' stamps are ahead of its own. So it skips stage 1, and in stage 2 the
+// logs get a stamp that's ahead of the new header's too. The header only catches up in stage 4.
 import error
 import io
 import ./archive
@@ -107,49 +121,71 @@ fn give_up(take store: Store, logs: Logs, told: [Salvaged]) -> Bool {
   // A header that was guessed, or is an older copy, may not know of the archive.
   had_archive = store.pages.roll.archive is not none or archive.exists(store.home)
 
-  // An older page file has to go on being refused until its pages are rebuilt. Any other would be
-  // used if this were cut off, and its salvaged pages don't follow from the archive.
-  if not store.is_page_file_older() {
-    store.adopt_logs()
-    if had_archive { store.count_salvage() }
-  }
+  if not store.is_page_file_older() { stop_archiving(edit store, had_archive) }
 
   // A page that has skipped versions would take just the later changes of a good log.
   if told.any(each => each.kept < each.newest) {
     store.disown_log_copies(logs.by_page.values().flat_map(entries => entries))
   }
 
-  behind = told.map(each => each.page)
-  check_others_saved(edit store.pages, logs, behind)
-
-  var done = 0
-  while done < behind.size {
-    invariant every number in 0..store.pages.shape.pages {
-      behind[done..].has(number) or is_caught_up(store.pages, logs, number)
-    }
-
-    batch = behind[done..].first_items(pages_per_batch)
-    var rebuilt = List<Page>()
-    for at, number in batch {
-      invariant rebuilt.size == at and every index, page in rebuilt {
-        page.number == batch[index]
-          and every entry in logs.by_page.get(page.number) else [] { entry.version <= page.version }
-      }
-
-      (page, salvaged) =
-        salvage_page(number, store.pages.read(number), logs.by_page.get(number) else [])
-      if salvaged != told[done + at] { fail changed_meanwhile() }
-      rebuilt.push(page)
-    }
-
-    _ = store.pages.save(rebuilt)
-    done += batch.size
-  }
-
-  store.count_salvage()
-  store.cut_logs([])
+  save_pages(edit store.pages, logs, told)
+  empty_logs(edit store)
   if had_archive { archive.remove(store.home) }
   had_archive
+}
+
+// The store would be used if the salvage were cut off, and a restore could then undo it.
+fn stop_archiving(edit store: Store, has_archive: Bool) {
+  store.adopt_logs()
+  if has_archive { store.count_salvage_and_end_archive() }
+}
+
+// Saves the pages that the person was told of, and checks that the file has the others.
+fn save_pages(edit file: PageFile, logs: Logs, told: [Salvaged]) {
+  claim before PageFile.save(saved, _) { saved.roll == old file.roll }
+  claim if succeeds {
+    every number in 0..file.shape.pages { is_caught_up(file, logs, number) }
+  }
+
+  behind = told.map(each => each.page)
+  check_others_saved(edit file, logs, behind)
+
+  var done = 0
+  while done < told.size {
+    invariant file.roll == old file.roll
+    invariant every number in 0..file.shape.pages {
+      behind[done..].has(number) or is_caught_up(file, logs, number)
+    }
+
+    batch = told[done..].first_items(pages_per_batch)
+    _ = file.save(rebuild_as_told(file, logs, batch))
+    done += batch.size
+  }
+}
+
+fn rebuild_as_told(file: PageFile, logs: Logs, told: [Salvaged]) -> List<Page> {
+  claim if succeeds {
+    result.size == told.size and every at, page in result {
+      page.number == told[at].page
+        and every entry in logs.by_page.get(page.number) else [] { entry.version <= page.version }
+    }
+  }
+
+  var rebuilt = List<Page>()
+  for expected in told {
+    number = expected.page
+    (page, salvaged) = salvage_page(number, file.read(number), logs.by_page.get(number) else [])
+    if salvaged != expected { fail changed_meanwhile() }
+    rebuilt.push(page)
+  }
+
+  rebuilt
+}
+
+// The salvage is counted here whether or not it was before, so that every earlier file is refused.
+fn empty_logs(edit store: Store) {
+  store.count_salvage_and_end_archive()
+  store.cut_logs([])
 }
 
 fn check_others_saved(edit file: PageFile, logs: Logs, behind: [PageNumber]) {

@@ -166,26 +166,29 @@ pub fn Store.make_logs_durable(self) {
   for log in @logs { log.make_durable() }
 }
 
-// Ends any archive. The next cut then gives every log a new token, so no file from before this is
-// accepted again.
-pub fn Store.count_salvage(edit self) {
-  claim has_same_pages(old @pages, @pages)
-
+// The roll that a salvage leaves. Its salvaged pages don't follow from the archive, so it has none.
+fn Store.salvaged_roll(self) -> Roll {
   var roll = @survey.agreed(@pages.roll)
   roll.stamp.salvages += 1
   roll.archive = none
-  @pages.restamp(roll)
+  roll
 }
 
-// Has the store refuse every earlier copy of a log, and ends any archive. Each log is written anew
-// with what could be read of it, under a token of a new line. A page file that's an older copy is
-// still refused afterward, and any other store opens wherever this is cut off.
+// The next cut then gives every log a new token, so no file from before this is accepted again.
+pub fn Store.count_salvage_and_end_archive(edit self) {
+  claim has_same_pages(old @pages, @pages)
+
+  @pages.restamp(@salvaged_roll())
+}
+
+// Does the same, and has the store refuse every earlier copy of a log at once. Each log is written
+// anew with what could be read of it, under a token of a new line. The top of salvage.stet says why
+// it gets the stamp that it does.
 pub fn Store.disown_log_copies(edit self, entries: [Entry]) {
   claim has_same_pages(old @pages, @pages)
   claim if succeeds { @pages.roll.archive is none }
 
-  var roll = @survey.agreed(@pages.roll)
-  (roll.stamp.salvages, roll.archive) = (roll.stamp.salvages + 1, none)
+  var roll = @salvaged_roll()
 
   // The header is about to get the next stamp, so the one after that is still ahead of it.
   stamp = if @is_page_file_older() { roll.stamp.next().next() } else { @pages.roll.stamp }
