@@ -2,9 +2,7 @@
 import crc
 import cursor
 import error
-import file_changes
 import io
-import system { OpenFile }
 import ./page { Page, PageNumber, page_bytes }
 import ./shape { NodeNumber, PageCount, Shape }
 import ./stamp { Stamp }
@@ -42,69 +40,7 @@ fn Header.decode(bytes: [u8]) -> Header? {
   }
 }
 
-// A backup never replaces a file.
-pub data NameTaken {}
-
-pub fn check_free(path: Path) {
-  if io.exists(path) { fail NameTaken {} }
-}
-
-// Returns once the backup is whole on the disk. `fill` has to pass on every page in order, or else
-// fail, and then there's no file.
-//
-// io.save_new would need the whole backup in memory, and the limits allow no draft of our own
-// beside the file. So this has the disk make one, which only takes the name if that's still free.
-pub fn save<E>(path: Path, header: Header, fill: fn(fn(Page) fails io.Error) fails E | io.Error) {
-  claim before Disk.publish(_, _, _) {
-    io.File.sync returned _
-      and every Disk.draft(_, _, overwrite, _) returned _ { overwrite is :nothing }
-  }
-
-  claim if succeeds { Disk.publish returned :done and io.sync_parent returned _ }
-
-  folder = match Disk.open_to_change(:path(path)) {
-    :ok(opened) => opened
-    :failed(reason) => fail io.error(path, reason)
-  }
-
-  draft = io.File.of(open_draft(folder, path), path.display())
-  {
-    file_changes.write_from(draft, 0, out => write(header, fill, bytes => out.add(bytes)))
-    draft.sync()
-    match Disk.publish(draft.handle, even_if_canceled: false, stays_open: false) {
-      :done => {}
-      :failed(:exists) => fail NameTaken {}
-      :failed(reason) => fail io.error(path, reason)
-      else => fail io.error(path, :other)
-    }
-  } catch failure {
-    _ = Disk.unlink(draft.handle)  // If it stays, the next draft for this name removes it.
-    fail failure
-  }
-
-  io.sync_parent(path)
-}
-
-// How long to wait for another command that's writing to the same name, and may yet fail.
-const patience = 5s
-
-fn open_draft(folder: OpenFile, path: Path) -> OpenFile {
-  name = path.name() else fail io.error(path, :invalid)
-  if path.display().ends_with("/") { fail io.error(path, :invalid) }
-  deadline = Clock.monotonic() + patience
-  loop {
-    match Disk.draft(folder, name.bytes, :nothing, mode: none) {
-      :ok(draft) => return draft
-      :failed(:busy) if Clock.monotonic() < deadline => {
-        if Timer.sleep(10ms) is not :woke { fail io.error(path, :canceled) }
-      }
-      :failed(:busy | :exists) => fail NameTaken {}
-      :failed(reason) => fail io.error(path, reason)
-    }
-  }
-}
-
-// Passes a backup's bytes to `add`.
+// Passes a backup's bytes to `add`. `fill` has to pass on every page in order, or else fail.
 pub fn write<E>(
   header: Header,
   fill: fn(fn(Page) fails io.Error) fails E | io.Error,

@@ -1,6 +1,6 @@
 // Takes a script's steps on a cluster, and prints what happens.
 import io
-import ./backup_step { Folders, Name, NoBackup }
+import ./backing_up { Folders, Name, NoBackup }
 import ./cluster { Cluster, Recovered, Refused }
 import ./report
 import ./script { Mistake, Step }
@@ -49,13 +49,13 @@ fn take_step(edit cluster: Cluster, step: Step, folders: Folders?) {
 }
 
 fn back_up(edit cluster: Cluster, folders: Folders?, name: Name) {
-  saved = backup_step.back_up(edit cluster, folders, name) catch NoBackup(reason) {
+  saved = backing_up.by_step(edit cluster, folders, name) catch NoBackup(reason) {
     Console.print("refused: {report.backup_refusal(reason)}")
     if reason is :unwritten(_, failure) { io.print_error("weave: {failure}") }
     return
   }
 
-  Console.print(report.backup_line(saved.pages, saved.jobs))
+  Console.print(report.backup_line(saved))
 }
 
 pub fn print_recovered(recovered: [Recovered]) {

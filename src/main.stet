@@ -3,10 +3,11 @@ import cli
 import error
 import io
 import ./archive
-import ./backup { Backup, NameTaken }
-import ./backup_step { Folders }
+import ./backing_up { Folders, NameNeeded }
+import ./backup { Backup }
 import ./cluster { Cluster, Refused }
 import ./driver { BadScript }
+import ./new_file { NameTaken }
 import ./node { Node }
 import ./node_log { BrokenLog, NodeLog }
 import ./page { Page, slots_per_page }
@@ -64,8 +65,8 @@ claim never uses Store.set_latest_backup except [
   Cluster.restart_archive_in_run,
 ]
 
-claim never uses Cluster.restart_archive except [run_backup]
-claim never uses Cluster.restart_archive_in_run except [backup_step.back_up]
+claim never uses Cluster.restart_archive except [backing_up.by_command]
+claim never uses Cluster.restart_archive_in_run except [backing_up.by_step]
 claim never uses page_file.recreate except [restore.restore]
 
 // These replace whatever has the name. Only a store's own files are replaced, through its Folder.
@@ -136,20 +137,11 @@ fn service_code(cluster: Cluster) -> u8 {
 }
 
 fn list(folder: Path) -> u8 {
-  (cluster, _) = Cluster.open(folder)
-  is_whole = each_saved_page(cluster, page => {
-    for slot, job in page.jobs {
-      if job is not none {
-        Console.print(report.job_line(page.number * slots_per_page + slot, job))
-      }
-    }
-  })
-
-  if is_whole { exit_ok } else { exit_out_of_service }
+  if print_jobs(Cluster.open(folder).0) { exit_ok } else { exit_out_of_service }
 }
 
-// Reports each page that can't be read, and returns false if there was one.
-fn each_saved_page<E>(cluster: Cluster, found: fn(Page) fails E) -> Bool {
+// Returns false if a page couldn't be read.
+fn print_jobs(cluster: Cluster) -> Bool {
   claim if succeeds and result {
     every number in 0..cluster.page_count() { Cluster.read_saved(_, number) returned _ }
   }
@@ -157,46 +149,36 @@ fn each_saved_page<E>(cluster: Cluster, found: fn(Page) fails E) -> Bool {
   var is_whole = true
   for number in 0..cluster.page_count() {
     page = cluster.read_saved(number) catch Refused(reason) {
-      io.print_error("weave: {report.refusal(reason)}")
+      print_refusal(reason)
       is_whole = false
       continue
     }
 
-    found(page)
+    for slot, job in page.jobs {
+      if job is not none {
+        Console.print(report.job_line(number * slots_per_page + slot, job))
+      }
+    }
   }
 
   is_whole
 }
 
-data PagesMissing {}
+fn print_refusal(reason: Refused) { io.print_error("weave: {report.refusal(reason)}") }
 
 fn run_backup(folder: Path, file: Path) -> u8 {
-  // A backup only becomes the latest once every page was read, and its file is on the disk.
-  claim before Cluster.restart_archive(_, id) {
-    (any backup.save(_, header, _) returned _ { header.id == id }) and each_saved_page returned true
+  saved = backing_up.by_command(folder, file, print_refusal) catch e {
+    return match e {
+      NameTaken(_) => io.report(exit_bad_input, "weave: {io.error(file, :exists)}")
+      NameNeeded(_) => {
+        io.report(exit_bad_input, "weave: the store needs {file} for a file of its own")
+      }
+      Refused(_) => exit_out_of_service
+      else => fail e
+    }
   }
 
-  backup.check_free(file)
-  if store.is_own_file(folder, file) {
-    return io.report(exit_bad_input, "weave: the store needs {file} for a file of its own")
-  }
-
-  var cluster = Cluster.open(folder).0
-  header = cluster.new_backup_header()
-  var jobs = 0
-  backup.save(file, header, add => {
-    is_whole = each_saved_page(cluster, page => {
-      jobs += page.job_count()
-      add(page)
-    })
-
-    if not is_whole { fail PagesMissing {} }
-  }) catch PagesMissing(_) {
-    return exit_out_of_service
-  }
-
-  cluster.restart_archive(header.id)
-  Console.print(report.backup_line(header.shape.pages, jobs))
+  Console.print(report.backup_line(saved))
   exit_ok
 }
 
@@ -257,9 +239,7 @@ fn perform(command: Command) -> u8 {
     :salvage(folder) => run_salvage(folder.path())
     :list(folder) => list(folder.path())
     :restore(folder, file) => run_restore(folder.path(), file.path())
-    :backup(folder, file) => run_backup(folder.path(), file.path()) catch NameTaken(_) {
-      io.report(exit_bad_input, "weave: {io.error(file.path(), :exists)}")
-    }
+    :backup(folder, file) => run_backup(folder.path(), file.path())
   }
 }
 

@@ -5,8 +5,8 @@ import error
 import io
 import random
 import system { FakeDisk }
+import ./backing_up { Folders, NoBackup, Saved }
 import ./backup { Backup }
-import ./backup_step { Folders, NoBackup, Saved }
 import ./cluster { Assessment, Cluster, Obstacle, Recovered, Refused }
 import ./job { Action, Job }
 import ./node_log { BrokenLog, entry_bytes, sealed_bytes }
@@ -607,7 +607,7 @@ fn Walk.back_up_in_run(edit self, edit cluster: Cluster) {
     List.filled_by(page_count, at => @pages[at].refusal(at)).filter_map(each => each).first()
   @may_be_latest.insert(0, @backups)
   folders = Folders { backups: ".", store: "db" }
-  saved = backup_step.back_up(edit cluster, folders, name) catch failure {
+  saved = backing_up.by_step(edit cluster, folders, name) catch failure {
     match failure {
       Refused(reason) => expect reason == refusal
       NoBackup(reason) => {
@@ -665,14 +665,8 @@ fn Walk.back_up(edit self) {
   @run(0)
   if @pages.any(page => page.refusal(0) is not none) { @salvage() }
 
-  var cluster = Cluster.open("db").0
-  header = cluster.new_backup_header()
   @backups += 1
-  backup.save(backup_path(@backups), header, add => {
-    for number in 0..page_count { add(cluster.read_saved(number)) }
-  })
-
-  cluster.restart_archive(header.id)
+  _ = backing_up.by_command("db", backup_path(@backups), _ => {})
   @may_be_latest = [@backups]
   @holes.clear()
 }

@@ -1,5 +1,5 @@
 // The wording of what the commands print.
-import ./backup_step { NoBackup }
+import ./backing_up { NoBackup, Saved }
 import ./cluster { Assessment, Obstacle, Rebuilt, Recovered, Refused, Reply }
 import ./job { Job }
 import ./node_log { BrokenLog, Entry }
@@ -94,8 +94,8 @@ pub fn recovery_line(recovered: Recovered) -> Text {
   }
 }
 
-pub fn backup_line(page_count: Int, jobs: Int) -> Text {
-  "backup: saved {pages(page_count)} and {jobs.with_noun("job", "jobs")}"
+pub fn backup_line(saved: Saved) -> Text {
+  "backup: saved {pages(saved.pages)} and {saved.jobs.with_noun("job", "jobs")}"
 }
 
 pub fn backup_refusal(reason: NoBackup) -> Text {

@@ -1,5 +1,5 @@
 // Reads the lines of a script, each of which is one step of a simulation.
-import ./backup_step { Name }
+import ./backing_up { Name }
 import ./cluster { JobId }
 import ./job { Action, Owner, Seconds }
 import ./shape { NodeNumber, max_nodes }

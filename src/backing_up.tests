@@ -20,14 +20,14 @@ fn end_after_fault(at: Int) -> Text {
   var cluster = busy_cluster()
   reads = Disk.read_at.calls.size
   Disk.failing_calls = [at]
-  _ = back_up(edit cluster, folders(), "noon") catch failure {
+  _ = by_step(edit cluster, folders(), "noon") catch failure {
     if failure is io.Error(_) { return "stopped" }
     expect failure is NoBackup(:unwritten("noon", _))
 
     // Only the store's files are read, so that would have been a failure of its disk.
     expect not Disk.read_at.calls[reads..].any(call => call.result is :failed(_))
     expect io.list_names("safe").is_empty() and not io.exists("db/header.archive")
-    expect back_up(edit cluster, folders(), "noon") == Saved { pages: 2, jobs: 1 }
+    expect by_step(edit cluster, folders(), "noon") == Saved { pages: 2, jobs: 1 }
     return "refused"
   }
 
