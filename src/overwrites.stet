@@ -11,7 +11,8 @@ pub type Intent =
   // Letting these pages' entries go, with no copy on a node to compare the file with.
   | dropping_entries([PageNumber])
 
-pub fn PageFile.check_before(self, intent: Intent) {
+// This is inline so that a step only pays for its own case.
+pub inline fn PageFile.check_before(self, intent: Intent) {
   match intent {
     :using_pages => @check_not_overwritten()
     :lasting_change => {

@@ -115,7 +115,7 @@ pub fn PageFile.finish_batch(self) {
   if staged.is_unused(@roll) { return folder.remove(staging.file_name) }
   staged.check(@header())
   if staged.new_header() is some(header) {
-    @write_header(header)
+    @write_header(header.encode(), header.roll)
   } else {
     @write_pages(staged.pairs)
   }
@@ -161,8 +161,9 @@ pub fn PageFile.restamp(edit self, roll: Roll) {
 
   @check_before(:lasting_change)
   header = Header { shape: @shape, roll: Roll { ..roll, stamp: roll.stamp.next() } }
-  @home.open().save(staging.file_name, staging.header_pair(header))
-  @write_header(header)
+  pair = staging.header_pair(header)
+  @home.open().save(staging.file_name, pair)
+  @write_header(staging.block_in(pair), header.roll)
   (@roll, @last_saved) = (header.roll, none)
 }
 
@@ -265,19 +266,19 @@ fn PageFile.write_pages(self, pairs: [u8]) {
   @home.open().remove(staging.file_name, durable: false)
 }
 
-// Writes the staged header to its place.
-fn PageFile.write_header(self, header: Header) {
+// Writes the staged header, which has this roll, to its place.
+fn PageFile.write_header(self, block: [u8], roll: Roll) {
   // The staging file stays until the header has been synced.
   claim before io.Folder.remove(_, _, _) { io.File.sync returned _ }
   claim before spare_header.keep_staged(_) { io.File.sync returned _ }
   claim before io.File.write_at(_, _, _) { io.File.sync never called }
   claim if succeeds { io.File.sync returned _ }
 
-  @file.write_at(0, header.encode())
+  @file.write_at(0, block)
   @file.sync()
 
   folder = @home.open()
-  if header.roll.archive is none {
+  if roll.archive is none {
     folder.remove(staging.file_name, durable: false)
   } else {
     spare_header.keep_staged(folder)

@@ -120,14 +120,21 @@ fn pages_with_gaps(
 ) -> List<PageNumber> {
   var gapped = List<PageNumber>()
   for number, entries in logged {
-    image = copy staged.get(number) else file.read(number) else continue
-    newest = weave.newest_version(entries)
-    if image.version < newest and weave.rebuild(image, entries).version < newest {
-      gapped.push(number)
+    is_gapped = if staged.get(number) is some(image) {
+      has_gap(image, entries)
+    } else {
+      file.read(number) is some(image) and has_gap(image, entries)
     }
+
+    if is_gapped { gapped.push(number) }
   }
 
   gapped
+}
+
+fn has_gap(image: Page, entries: [Entry]) -> Bool {
+  newest = weave.newest_version(entries)
+  image.version < newest and weave.rebuild(image, entries).version < newest
 }
 
 // Rebuilds these pages from the backup, and saves those that come back whole.
