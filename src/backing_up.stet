@@ -17,8 +17,8 @@ import ./page { Page, PageNumber }
 import ./page_file { PageFile }
 import ./store { Store }
 
-// The spec gives a step's name the rule for an owner's. That allows no slash, which keeps the file
-// in its folder, and no `~`, which keeps it apart from the drafts.
+// A step's name is meant to be spelled as an owner's is. That rule allows no slash, which keeps the
+// file in its folder, and no `~`, which keeps it apart from the drafts.
 pub type Name = Owner
 
 pub data Saved { pages: Int, jobs: Int }
