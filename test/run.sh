@@ -1,5 +1,5 @@
 #!/bin/sh
-# Runs README.md's example with the built program, $PROGRAM, in an empty folder.
+# Runs examples/crash.txt with the built program, $PROGRAM, in an empty folder.
 set -eu
 project=$(dirname "$0")/..
 
